@@ -1,0 +1,132 @@
+// Reads the Esri ASCII grid format: lines of `name value`, and then heights in meters, row by row
+// from the northwest corner.
+import ./grid { Coordinate, Extent, Frame, Grid, Height }
+
+pub data Malformed { message: Text }
+
+type Field = ncols | nrows | cellsize | xllcorner | yllcorner | xllcenter | yllcenter | nodata_value
+
+type Header { values: Map<Field, Text> = Map() }
+
+type ToCentimeter = Decimal(2)
+type ToMillimeter = Decimal(3)
+type ToNanometer = Decimal(9)
+
+// The format's mark for a missing reading, where the header gives no other.
+const default_no_data = -9999.0
+
+pub fn parse(text: Str) -> Grid {
+  (header, body) = split_header(text.trim_prefix("\u{feff}"))
+  frame = header.frame()
+  no_data = header.no_data()
+  var heights = List<Height?>()
+  for word in body.words() {
+    height = parse_height(word, no_data) catch e {
+      (row, column) = (heights.size / frame.columns + 1, heights.size % frame.columns + 1)
+      fail Malformed { message: "row {row}, column {column}: {e.message}" }
+    }
+
+    heights.push(height)
+  }
+
+  if heights.size != frame.cell_count() {
+    expected = frame.cell_count().with_noun("cell")
+    fail Malformed {
+      message: "the header calls for {expected}, but the file has {heights.size.with_commas()}",
+    }
+  }
+
+  Grid { frame, heights }
+}
+
+// Rounds to the nearest centimeter. Returns none for a missing reading.
+fn parse_height(word: Str, no_data: F64?) -> Height? {
+  if is_nan(word) { return none }
+  meters = word.to_float() else fail Malformed { message: "{quoted(word)} isn't a number" }
+  if meters == no_data { return none }
+  if ToCentimeter.from_float(meters, :half_up) is some(rounded)
+      and Height.of(rounded.units) is some(height) {
+    return height
+  }
+
+  fail Malformed {
+    message: "{quoted(word)} is neither a height on Earth in meters nor the NODATA_value",
+  }
+}
+
+fn is_nan(word: Str) -> Bool { word.trim_prefix("-").equals_no_case_ascii("nan") }
+
+fn quoted(word: Str) -> Text { "\"{word.first_bytes(40)}\"" }
+
+fn split_header(text: Str) -> (Header, Str) {
+  var header = Header {}, rest = text
+  loop {
+    (line, after) = rest.trim_start().cut('\n')
+    name = line.words().first() else break
+    field = Field.from_name(name.lower_ascii()) else break
+    if header.values.has(field) {
+      fail Malformed { message: "the header gives {field.name} twice" }
+    }
+
+    header.values[field] = line.trim_prefix(name).trim()
+    rest = after else ""
+  }
+
+  (header, rest)
+}
+
+fn Header.frame(self) -> Frame {
+  (columns, rows) = (@count(:ncols), @count(:nrows))
+  cell_size = @cell_size()
+  west = @edge(:xllcorner, :xllcenter, cell_size)
+  south = @edge(:yllcorner, :yllcenter, cell_size)
+  Frame { columns, rows, cell_size, west, south }
+}
+
+fn Header.value(self, field: Field) -> Text {
+  @values.get(field) else fail Malformed { message: "the header has no {field.name}" }
+}
+
+fn Header.number(self, field: Field) -> F64 {
+  @value(field).to_float() else fail Malformed { message: "{field.name} isn't a number" }
+}
+
+fn Header.count(self, field: Field) -> Extent {
+  count = @value(field).to_int()
+    else fail Malformed { message: "{field.name} isn't a whole number" }
+  Extent.of(count) else fail out_of_range(field)
+}
+
+// A rounded cell size would skew every volume, so this forgives only floating-point error, such as
+// 0.099999999999 for 0.1.
+fn Header.cell_size(self) -> Extent {
+  meters = ToNanometer.from_float(@number(:cellsize), :half_up) else fail out_of_range(:cellsize)
+  if meters.units % 10_000_000 != 0 {
+    fail Malformed { message: "cellsize isn't a whole number of centimeters" }
+  }
+
+  Extent.of(meters.units / 10_000_000) else fail out_of_range(:cellsize)
+}
+
+// A header places the southwest cell by its corner or by its center.
+fn Header.edge(self, corner: Field, center: Field, cell_size: Extent) -> Coordinate {
+  if @values.has(corner) and @values.has(center) {
+    fail Malformed { message: "the header gives both {corner.name} and {center.name}" }
+  }
+
+  if not @values.has(center) { return @coordinate(corner) }
+  Coordinate.of(@coordinate(center) - cell_size * 5) else fail out_of_range(center)
+}
+
+fn Header.coordinate(self, field: Field) -> Coordinate {
+  meters = ToMillimeter.from_float(@number(field), :half_up) else fail out_of_range(field)
+  Coordinate.of(meters.units) else fail out_of_range(field)
+}
+
+// Returns none if the mark is NaN, which always stands for a missing reading.
+fn Header.no_data(self) -> F64? {
+  mark = @values.get(:nodata_value) else return default_no_data
+  if is_nan(mark) { none } else { @number(:nodata_value) }
+}
+
+fn out_of_range(field: Field) -> Malformed { Malformed { message: "{field.name} is out of range" } }

@@ -1,0 +1,71 @@
+import decimal
+
+const two_by_two = "ncols 2\nnrows 2\nxllcorner 100\nyllcorner -200.5\ncellsize 0.5\n"
+
+fn refusal(text: Str) -> Text {
+  _ = parse(text) catch e { return e.message }
+  "accepted"
+}
+
+test "reads the frame, and the heights in centimeters" {
+  expect parse("{two_by_two}1 2.5\n-0.07 1.2e2\n") == Grid {
+    frame: Frame { columns: 2, rows: 2, cell_size: 50, west: 100_000, south: -200_500 },
+    heights: [100, 250, -7, 12_000],
+  }
+}
+
+test "reads a header as other programs spell it" {
+  text = "\u{feff}NROWS\t1\r\nNCOLS  1\r\n\r\nXLLCENTER 10\r\nYLLCENTER 20\r\nCELLSIZE 0.249999999999\r\n 7"
+  expect parse(text).frame
+    == Frame { columns: 1, rows: 1, cell_size: 25, west: 9875, south: 19_875 }
+}
+
+test "a missing reading is none, and a reading of zero is ground" {
+  expect parse("{two_by_two}-9999 0 NaN -9999.00").heights == [none, 0, none, none]
+  expect parse("{two_by_two}NODATA_value 0\n0 0.001 0.0 1").heights == [none, 0, none, 100]
+  expect parse("{two_by_two}NODATA_value nan\nnan 0 -nan 1").heights == [none, 0, none, 100]
+  lowest = "-3.4028234663852886e+38"
+  expect parse("{two_by_two}NODATA_value {lowest}\n1 {lowest} 1 1").heights == [100, none, 100, 100]
+}
+
+test "every height reads back exactly" (height: Height) {
+  expect parse_height(decimal.text(height, 2), none) == height
+}
+
+test "finer heights round to the nearest centimeter, and halves away from zero" {
+  for millimeters in 0..20_000 {
+    expect parse_height(decimal.text(millimeters, 3), none) == (millimeters + 5) / 10
+    expect parse_height(decimal.text(-millimeters, 3), none) == -((millimeters + 5) / 10)
+  }
+
+  expect parse_height("312.339996337890625", none) == 31_234
+}
+
+test "a mark that the header doesn't declare is refused, and not taken for ground" {
+  mark = each("9999", "-32768", "-3.4e38")
+  expect refusal("{two_by_two}1 1 {mark} 1")
+    == "row 2, column 1: \"{mark}\" is neither a height on Earth in meters nor the NODATA_value"
+}
+
+test "a damaged file is refused with the reason" {
+  expect refusal("") == "the header has no ncols"
+  expect refusal("{two_by_two}1 2 3") == "the header calls for 4 cells, but the file has 3"
+  expect refusal("{two_by_two}1 2 3 4 5") == "the header calls for 4 cells, but the file has 5"
+  expect refusal("{two_by_two}1 2,5 3 4") == "row 1, column 2: \"2,5\" isn't a number"
+  expect refusal("{two_by_two}ncols 2") == "the header gives ncols twice"
+  expect refusal("{two_by_two}xllcenter 2") == "the header gives both xllcorner and xllcenter"
+  expect refusal("{two_by_two}nodata_value x") == "nodata_value isn't a number"
+  expect refusal(two_by_two.replace("nrows 2", "nrows 0")) == "nrows is out of range"
+  expect refusal(two_by_two.replace("nrows 2", "nrows 2.5")) == "nrows isn't a whole number"
+  expect refusal(two_by_two.replace("size 0.5", "size -1")) == "cellsize is out of range"
+  expect refusal(two_by_two.replace("size 0.5", "size 0.3048"))
+    == "cellsize isn't a whole number of centimeters"
+  expect refusal(two_by_two.replace("100", "1e300")) == "xllcorner is out of range"
+}
+
+test "no damage to a file makes the reader panic" (position: u8, new_byte: u8?) {
+  var bytes = copy "{two_by_two}NODATA_value -1\n1 -1\n3.25 4e1\n".bytes
+  at = Int(position) % bytes.size
+  if new_byte is some(byte) { bytes[at] = byte } else { bytes.truncate(at) }
+  _ = refusal(bytes.utf8_lossy())
+}

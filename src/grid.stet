@@ -1,0 +1,29 @@
+// Grids of ground heights, and where their cells lie on the map.
+//
+// Cells are numbered row by row from the northwest corner. Lengths are in centimeters, apart from
+// map coordinates, which are in millimeters so that the center of every cell is exact.
+
+// No ground on Earth is 9 km from sea level, so a number beyond that, such as 9999 or -32768, is
+// some program's mark for a missing reading.
+pub const max_height = 900_000
+
+pub type Height = Int where -max_height <= it <= max_height
+
+// These two ranges are only here to keep areas and coordinates from overflowing.
+pub type Extent = Int where 1 <= it <= 100_000_000
+pub type Coordinate = Int where -(1 << 60) <= it <= 1 << 60
+
+// The cells that a grid covers. `west` and `south` are its outer edges.
+pub data Frame {
+  columns: Extent,
+  rows: Extent,
+  cell_size: Extent,
+  west: Coordinate = 0,
+  south: Coordinate = 0,
+}
+
+// A cell that has no reading is none.
+pub data Grid { frame: Frame, heights: List<Height?> }
+  where heights.size == frame.columns * frame.rows
+
+pub fn Frame.cell_count(self) -> Int { @columns * @rows }
