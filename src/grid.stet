@@ -27,3 +27,32 @@ pub data Grid { frame: Frame, heights: List<Height?> }
   where heights.size == frame.columns * frame.rows
 
 pub fn Frame.cell_count(self) -> Int { @columns * @rows }
+
+// In square centimeters.
+pub fn Frame.cell_area(self) -> Int { @cell_size * @cell_size }
+
+pub fn Frame.row(self, cell: Size) -> Size { cell / @columns }
+pub fn Frame.column(self, cell: Size) -> Size { cell % @columns }
+
+// A move from one cell to another, in cells.
+pub data Step { east: Int, south: Int }
+
+// Cells touch if they share a side or a corner.
+pub const touching: [Step; 8] = [
+  Step { east: 0, south: -1 },
+  Step { east: -1, south: 0 },
+  Step { east: 1, south: 0 },
+  Step { east: 0, south: 1 },
+  Step { east: -1, south: -1 },
+  Step { east: 1, south: -1 },
+  Step { east: -1, south: 1 },
+  Step { east: 1, south: 1 },
+]
+
+// Returns none if the step leaves the grid.
+pub fn Frame.neighbor(self, cell: Size, step: Step) -> Size? {
+  claim if result is some(other) { other < @cell_count() }
+
+  (row, column) = (@row(cell) + step.south, @column(cell) + step.east)
+  if 0 <= row < @rows and 0 <= column < @columns { row * @columns + column } else { none }
+}
