@@ -1,0 +1,42 @@
+// The site's limits, as its JSON file gives them.
+import json { Json }
+
+pub type Centimeters = Int where it >= 0
+
+type Hundredths = Decimal(2)
+
+// The range is only here to keep arithmetic on slopes from overflowing.
+pub type SlopePart = Int where 1 <= it <= 100_000_000
+
+// Both parts are in hundredths, so 2.5H:1V has a run of 250 and a rise of 100.
+pub data Slope { run: SlopePart, rise: SlopePart }
+
+pub data Limits is Json {
+  max_slope: Slope,
+  min_cover_cm: Centimeters,
+  tolerance_cm: Centimeters = 0,
+}
+
+pub fn parse(text: Str) -> Limits { json.decode_strict<Limits>(text) }
+
+pub Slope is Shown {
+  fn text(self) -> Text { "{part_text(@run)}H:{part_text(@rise)}V" }
+}
+
+pub Slope is FromText {
+  misfit = "must be a slope such as 3H:1V or 25%"
+
+  // A bare "3:1" is refused, since some engineers put the rise first.
+  fn read(text: Str) -> Slope? {
+    if text.strip_suffix("%") is some(percent) {
+      return Slope { run: 10_000, rise: try read_part(percent) }
+    }
+
+    (run, some(rise)) = (try text.strip_suffix("V")).cut_text("H:") else return none
+    Slope { run: try read_part(run), rise: try read_part(rise) }
+  }
+}
+
+fn read_part(text: Str) -> SlopePart? { SlopePart.of((try Hundredths.read(text)).units) }
+
+fn part_text(part: SlopePart) -> Text { Hundredths.units(part).text().without_trailing_zeros() }
