@@ -1,0 +1,41 @@
+// What a check finds, and the rule for which areas count as violations.
+import ./areas { Depth, Measurement }
+import ./grid { Frame }
+
+pub table Kind | heading: Str | letter: Str | is_violation: Bool {
+  overfill     | "Overfill"   | "O"         | true
+  unsurveyed   | "Unsurveyed" | "U"         | false
+}
+
+pub data Finding {
+  kind: Kind,
+  cells: List<Size>,
+  measurement: Measurement?,  // An unsurveyed area has no depth or volume.
+} where not cells.is_empty()
+
+// The deepest cell, or else one halfway down the area.
+pub fn Finding.location(self) -> Size {
+  @measurement?.deepest_cell else @cells.sorted()[@cells.size / 2]
+}
+
+// The connected areas of the cells that have a depth.
+pub fn from_depths(kind: Kind, frame: Frame, depths: [Depth]) -> List<Finding> {
+  require depths.size == frame.cell_count()
+
+  areas.connected(frame, depths.map(depth => depth > 0)).map(cells => {
+    Finding { kind, cells, measurement: areas.measure(frame, cells, depths) }
+  })
+}
+
+// Whether a violation is too shallow to tell from survey error. It goes by the deepest cell, so
+// that an area which is listed keeps its shallow edges and its whole volume.
+pub fn Finding.is_within(self, tolerance: Int) -> Bool {
+  @kind.is_violation and @measurement is some(measured) and measured.depth <= tolerance
+}
+
+// Orders findings by kind, and then with the largest first.
+pub fn sort(edit found: List<Finding>) {
+  found.sort_by(finding => {
+    (Int(finding.kind), -(finding.measurement?.volume else 0), -finding.cells.size)
+  })
+}

@@ -1,0 +1,41 @@
+import ./areas { Measurement }
+import ./sketches { flat, sketch }
+
+fn under_permit(survey: Grid, top: grid.Height) -> Inputs {
+  Inputs { survey, permit: flat(survey, top), limits: sketches.limits }
+}
+
+fn cells_of(outcome: Outcome, kind: findings.Kind) -> List<List<Size>> {
+  outcome.findings.filter(finding => finding.kind == kind).map(finding => finding.cells.sorted())
+}
+
+test "ground at its permitted height passes" {
+  outcome = run(under_permit(sketch(["10 10 9"]), 10))
+  expect outcome.findings.is_empty() and outcome.verdict() == :passed
+}
+
+test "overfilled areas are listed with the largest first" {
+  outcome = run(under_permit(sketch(["11 10 12 15"]), 10))
+  expect cells_of(outcome, :overfill) == [[2, 3], [0]]
+  expect outcome.findings[0].measurement
+    == Measurement { deepest_cell: 3, depth: 5, volume: 70_000 }
+  expect outcome.verdict() == :violations
+}
+
+test "the tolerance leaves out shallow areas, but not the shallow edges of deep ones" {
+  inputs = under_permit(sketch(["15 10 11 16"]), 10)
+  outcome = run(Inputs { ..inputs, limits: Limits { ..sketches.limits, tolerance_cm: 5 } })
+  expect cells_of(outcome, :overfill) == [[2, 3]] and outcome.areas_within_tolerance == 1
+}
+
+test "a gap is unsurveyed, and isn't overfill where the permit is below zero" {
+  outcome = run(under_permit(sketch(["-20 . . -20"]), -10))
+  expect outcome.findings == [Finding { kind: :unsurveyed, cells: [1, 2], measurement: none }]
+  expect outcome.verdict() == :incomplete
+}
+
+test "beyond the footprint nothing is overfill, and gaps are only counted" {
+  outcome =
+    run(Inputs { survey: sketch(["5 9 ."]), permit: sketch(["5 . ."]), limits: sketches.limits })
+  expect outcome.findings.is_empty() and outcome.unsurveyed_cells_outside == 1
+}
