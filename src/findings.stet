@@ -7,6 +7,9 @@ pub table Kind | heading: Str | letter: Str | is_violation: Bool {
   unsurveyed   | "Unsurveyed" | "U"         | false
 }
 
+// Names the finding at this position among those of its kind, the same way in every format.
+pub fn Kind.label(self, index: Size) -> Text { "{@letter}{index + 1}" }
+
 pub data Finding {
   kind: Kind,
   cells: List<Size>,

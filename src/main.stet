@@ -3,12 +3,24 @@ import cli
 import io
 import system
 import ./ascii_grid
-import ./grid { Grid }
+import ./grid { Frame, Grid }
+import ./inspection { Inputs, Verdict }
+import ./report
+import ./site
+import ./units
 
 // Checks a landfill's surveyed surface. Grids are Esri ASCII files, in meters.
-data Options { survey: cli.File }
+data Options {
+  survey: cli.File,  // the survey to check
+  permit: cli.File,  // the permitted top surface
+  site: cli.File,    // the site's limits, in JSON
+}
 
-Options is cli.Cli { survey as "SURVEY" }
+Options is cli.Cli {
+  survey as "SURVEY"
+  permit as "--permit GRID"
+  site as "--site FILE"
+}
 
 data BadInput { message: Text }
 
@@ -25,13 +37,48 @@ fn read_grid(file: cli.File) -> Grid {
   ascii_grid.parse(text) catch e { fail bad_file(file, e.message) }
 }
 
-fn main() -> u8 {
-  options = cli.read<Options>("landfill-check") catch e { return cli.report(e) }
-  survey = read_grid(options.survey) catch e {
-    return io.report(2, "landfill-check: {system.unquoted_line(e.message)}")
+fn read_matching_grid(file: cli.File, frame: Frame) -> Grid {
+  other = read_grid(file)
+  if other.frame != frame {
+    fail bad_file(
+      file,
+      "it has {units.describe(other.frame)}, but the survey has {units.describe(frame)}",
+    )
   }
 
-  unsurveyed = survey.heights.count(height => height is none)
-  Console.print("{survey.heights.size} cells, {unsurveyed} unsurveyed")
-  0
+  other
+}
+
+fn read_inputs(options: Options) -> Inputs {
+  site_text = read_text(options.site)
+  limits = site.parse(site_text) catch e { fail bad_file(options.site, "{e}") }
+  survey = read_grid(options.survey)
+  permit = read_matching_grid(options.permit, survey.frame)
+  if permit.heights.all(top => top is none) {
+    fail bad_file(options.permit, "no cell has a permitted height")
+  }
+
+  Inputs { survey, permit, limits }
+}
+
+table exit_code(verdict: Verdict) -> u8 {
+  :passed     => 0
+  :violations => 1
+  :incomplete => 3
+}
+
+fn report_error(message: Str) -> u8 {
+  io.report(2, "landfill-check: {system.unquoted_line(message)}")
+}
+
+fn main() -> u8 {
+  options = cli.read<Options>("landfill-check") catch e { return cli.report(e) }
+  inputs = read_inputs(options) catch e { return report_error(e.message) }
+  outcome = inspection.run(inputs)
+  output = report.text(outcome)
+  io.write_stdout(output) catch e {
+    return report_error("the report is incomplete: {e.unquoted()}")
+  }
+
+  exit_code(outcome.verdict())
 }

@@ -3,24 +3,81 @@ import server/scenarios { CommandResult, run_command, write_file }
 
 const header = "ncols 3\nnrows 1\nxllcorner 0\nyllcorner 0\ncellsize 1\n"
 
-fn with_tool(scene: fn()) { scenarios.run(main, autostart: false, scene) }
+const arguments = "survey --permit permit --site site"
+
+fn with_tool(scene: fn()) {
+  scenarios.run(main, autostart: false, () => {
+    write_file("site", `{"max_slope": "3H:1V", "min_cover_cm": 30, "tolerance_cm": 2}`)
+    write_file("permit", "{header}10 10 10")
+    write_file("survey", "{header}10 10 10")
+    scene()
+  })
+}
 
 fn refused(message: Str) -> CommandResult {
   CommandResult { exit_code: 2, stderr: "landfill-check: {message}\n" }
 }
 
-test "counts the cells that have no reading" with scenarios {
+test "reports each finding's location, area, depth and volume" with scenarios {
   with_tool(() => {
-    write_file("survey", "{header}0 -9999 2")
-    expect run_command("survey") == CommandResult { stdout: "3 cells, 1 unsurveyed\n" }
+    write_file("survey", "{header}10.25 -9999 10.02")
+    stdout = """
+      Survey     3 x 1 cells of 1.00 m from 0.000 E, 0.000 N
+      Footprint  3 m²
+      Limits     slope 3H:1V, cover 30 cm, tolerance 2 cm
+
+      Overfill: 1 area, 1 m², 0.25 m³
+          Easting  Northing  Area m²  Depth m  Volume m³
+      O1    0.500     0.500        1     0.25       0.25
+
+      Unsurveyed: 1 area, 1 m²
+          Easting  Northing  Area m²
+      U1    1.500     0.500        1
+
+      Not listed: 1 area within the tolerance.
+      Result: 1 violation.
+
+      """
+    expect run_command(arguments) == CommandResult { exit_code: 1, stdout }
   })
 }
 
-test "names a file that can't be read" with scenarios {
+test "a clean survey exits with 0, and a blank one doesn't" with scenarios {
   with_tool(() => {
-    write_file("short", "{header}1 2")
-    expect run_command("short")
-      == refused("short: the header calls for 3 cells, but the file has 2")
-    expect run_command("missing") == refused("missing: no such file or folder")
+    expect run_command(arguments).exit_code == 0
+    write_file("survey", "{header}nan nan nan")
+    blank = run_command(arguments)
+    expect blank.exit_code == 3 and blank.stdout.contains("part of the footprint is unsurveyed")
+  })
+}
+
+test "gaps beyond the footprint are reported as a total" with scenarios {
+  with_tool(() => {
+    for name in ["survey", "permit"] { write_file(name, "{header}10 nan nan") }
+    expect run_command(arguments).stdout.contains("Also unsurveyed: 2 m² beyond the footprint.")
+  })
+}
+
+test "bad input is refused, with the file's name and the reason" with scenarios {
+  with_tool(() => {
+    expect run_command("missing --permit permit --site site")
+      == refused("missing: no such file or folder")
+
+    write_file("permit", "{header}1 2")
+    expect run_command(arguments)
+      == refused("permit: the header calls for 3 cells, but the file has 2")
+
+    write_file("permit", "{header}nan nan nan")
+    expect run_command(arguments) == refused("permit: no cell has a permitted height")
+
+    write_file("permit", "{header.replace("xllcorner 0", "xllcorner 1")}1 2 3")
+    size = "3 x 1 cells of 1.00 m"
+    expect run_command(arguments) == refused(
+      "permit: it has {size} from 1.000 E, 0.000 N, but the survey has {size} from 0.000 E, 0.000 N"
+    )
+
+    write_file("site", `{"max_slope": "3:1", "min_cover_cm": 30}`)
+    expect run_command(arguments)
+      == refused("site: \"max_slope\": must be a slope such as 3H:1V or 25%")
   })
 }

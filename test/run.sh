@@ -2,5 +2,7 @@
 # Runs the built program, $PROGRAM, in an empty folder.
 set -e
 
-printf 'ncols 3\nnrows 1\nxllcorner 0\nyllcorner 0\ncellsize 1\n0 -9999 2\n' > survey.asc
-test "$("$PROGRAM" survey.asc)" = "3 cells, 1 unsurveyed"
+printf 'ncols 3\nnrows 1\nxllcorner 0\nyllcorner 0\ncellsize 1\n5 5 5\n' > flat.asc
+echo '{"max_slope": "3H:1V", "min_cover_cm": 30}' > site.json
+"$PROGRAM" flat.asc --permit flat.asc --site site.json > report
+grep -qx 'Result: no violations.' report

@@ -1,0 +1,86 @@
+// Writes an outcome for the engineer to read.
+import unicode
+import ./findings { Finding, Kind }
+import ./grid { Frame }
+import ./inspection { Outcome }
+import ./units
+
+pub fn text(outcome: Outcome) -> Text {
+  var sections: List<Text> = [summary(outcome)]
+  for kind in Kind.all { sections.push(section(outcome, kind)) }
+  sections.push(conclusion(outcome))
+  sections.join("\n")
+}
+
+fn area(frame: Frame, cell_count: Int) -> Text {
+  units.square_meters(frame, cell_count).with_commas()
+}
+
+fn volume(frame: Frame, amount: i128) -> Text { units.cubic_meters(frame, amount).with_commas() }
+
+fn summary(outcome: Outcome) -> Text {
+  frame = outcome.frame
+  limits = outcome.limits
+  """
+    Survey     {units.describe(frame)}
+    Footprint  {area(frame, outcome.footprint.count(is_inside => is_inside))} m²
+    Limits     slope {limits.max_slope}, cover {limits.min_cover_cm} cm, tolerance {limits.tolerance_cm} cm
+
+    """
+}
+
+fn section(outcome: Outcome, kind: Kind) -> Text {
+  frame = outcome.frame
+  found = outcome.findings.filter(finding => finding.kind == kind)
+  if found.is_empty() { return "{kind.heading}: none\n" }
+
+  total_area = area(frame, found.sum(finding => finding.cells.size))
+  var heading = "{kind.heading}: {found.size.with_noun("area")}, {total_area} m²"
+  var rows: List<List<Text>> = [["", "Easting", "Northing", "Area m²"]]
+  if kind is not :unsurveyed {
+    heading.add(", {volume(frame, found.sum(finding => finding.measurement?.volume else 0))} m³")
+    rows[0].append(["Depth m", "Volume m³"])
+  }
+
+  for index, finding in found { rows.push(row(frame, kind.label(index), finding)) }
+  "{heading}\n{unicode.format_table(rows, [:left, :right, :right, :right, :right, :right])}"
+}
+
+fn row(frame: Frame, label: Str, finding: Finding) -> List<Text> {
+  location = finding.location()
+  var cells: List<Text> = [
+    label,
+    units.easting(frame, location),
+    units.northing(frame, location),
+    area(frame, finding.cells.size),
+  ]
+
+  if finding.measurement is some(measured) {
+    cells.append([units.meters(measured.depth), volume(frame, measured.volume)])
+  }
+
+  cells
+}
+
+fn conclusion(outcome: Outcome) -> Text {
+  var lines = ""
+  if outcome.areas_within_tolerance > 0 {
+    lines.add(
+      "Not listed: {outcome.areas_within_tolerance.with_noun("area")} within the tolerance.\n"
+    )
+  }
+
+  if outcome.unsurveyed_cells_outside > 0 {
+    outside = area(outcome.frame, outcome.unsurveyed_cells_outside)
+    lines.add("Also unsurveyed: {outside} m² beyond the footprint.\n")
+  }
+
+  verdict = match outcome.verdict() {
+    :passed => "no violations"
+    :violations =>
+      outcome.findings.count(finding => finding.kind.is_violation).with_noun("violation")
+    :incomplete => "no violations found, but part of the footprint is unsurveyed"
+  }
+
+  "{lines}Result: {verdict}.\n"
+}
