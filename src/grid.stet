@@ -34,6 +34,11 @@ pub fn Frame.cell_area(self) -> Int { @cell_size * @cell_size }
 pub fn Frame.row(self, cell: Size) -> Size { cell / @columns }
 pub fn Frame.column(self, cell: Size) -> Size { cell % @columns }
 
+pub fn Frame.is_edge(self, cell: Size) -> Bool {
+  (row, column) = (@row(cell), @column(cell))
+  row == 0 or row == @rows - 1 or column == 0 or column == @columns - 1
+}
+
 // A move from one cell to another, in cells.
 pub data Step { east: Int, south: Int }
 

@@ -1,4 +1,5 @@
 // Small grids for tests.
+import random
 import ./grid { Extent, Frame, Grid, Height }
 import ./site { Limits, Slope }
 
@@ -21,4 +22,27 @@ pub fn sketch(rows: [Str], cell_size: Extent = 100) -> Grid {
 // A grid of the same cells, all at one height.
 pub fn flat(like: Grid, height: Height) -> Grid {
   Grid { frame: like.frame, heights: List.filled(like.heights.size, some(height)) }
+}
+
+// Rough ground of up to 8 by 8 cells, with heights on both sides of zero. Half of these have gaps.
+pub fn rough(seed: u64, relief: Int) -> Grid {
+  var rng = random.new(seed)
+  frame = Frame { columns: 1 + rng.below(8), rows: 1 + rng.below(8), cell_size: 100 }
+  has_gaps = rng.below(2) == 0
+  var heights = List<Height?>()
+  for _ in 0..frame.cell_count() {
+    heights.push(
+      if has_gaps and rng.below(8) == 0 { none } else { Height(rng.below(relief) - relief / 2) }
+    )
+  }
+
+  Grid { frame, heights }
+}
+
+// The cells that touch this one, worked out without the program's help.
+pub fn around(frame: Frame, cell: Int) -> List<Size> {
+  columns = frame.columns
+  List.filled_by(columns * frame.rows, other => Size(other)).filter(other => {
+    max((other / columns - cell / columns).abs(), (other % columns - cell % columns).abs()) == 1
+  })
 }
