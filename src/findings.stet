@@ -1,19 +1,24 @@
 // What a check finds, and the rule for which areas count as violations.
 import ./areas { Depth, Measurement }
 import ./grid { Frame }
+import ./water
 
 pub table Kind | heading: Str | letter: Str | is_violation: Bool {
   overfill     | "Overfill"   | "O"         | true
+  hollow       | "Hollows"    | "H"         | true
   unsurveyed   | "Unsurveyed" | "U"         | false
 }
 
 // Names the finding at this position among those of its kind, the same way in every format.
 pub fn Kind.label(self, index: Size) -> Text { "{@letter}{index + 1}" }
 
+pub type Detail = spill(water.Spill)
+
 pub data Finding {
   kind: Kind,
   cells: List<Size>,
   measurement: Measurement?,  // An unsurveyed area has no depth or volume.
+  detail: Detail? = none,
 } where not cells.is_empty()
 
 // The deepest cell, or else one halfway down the area.
@@ -28,6 +33,15 @@ pub fn from_depths(kind: Kind, frame: Frame, depths: [Depth]) -> List<Finding> {
   areas.connected(frame, depths.map(depth => depth > 0)).map(cells => {
     Finding { kind, cells, measurement: areas.measure(frame, cells, depths) }
   })
+}
+
+pub fn from_hollow(hollow: water.Hollow) -> Finding {
+  Finding {
+    kind: :hollow,
+    cells: hollow.cells,
+    measurement: hollow.measurement,
+    detail: :spill(hollow.spill),
+  }
 }
 
 // Whether a violation is too shallow to tell from survey error. It goes by the deepest cell, so

@@ -4,6 +4,7 @@ import ./findings { Finding }
 import ./grid { Frame, Grid }
 import ./layers
 import ./site { Limits }
+import ./water
 
 pub data Inputs { survey: Grid, permit: Grid, limits: Limits } where permit.frame == survey.frame
 
@@ -26,6 +27,11 @@ pub fn run(inputs: Inputs) -> Outcome {
 
   overfill = layers.overfill(ground.heights, inputs.permit.heights)
   var found = findings.from_depths(:overfill, frame, overfill)
+
+  // A hollow that reaches into the footprint is reported whole.
+  for hollow in water.hollows(ground) {
+    if hollow.cells.any(cell => footprint[cell]) { found.push(findings.from_hollow(hollow)) }
+  }
 
   (gaps, unsurveyed_cells_outside) = unsurveyed(inputs.survey, footprint)
   found.append(gaps)

@@ -39,3 +39,10 @@ test "beyond the footprint nothing is overfill, and gaps are only counted" {
     run(Inputs { survey: sketch(["5 9 ."]), permit: sketch(["5 . ."]), limits: sketches.limits })
   expect outcome.findings.is_empty() and outcome.unsurveyed_cells_outside == 1
 }
+
+test "a hollow counts if it reaches into the footprint" {
+  survey = sketch(["9 9 9 9 9 9", "9 1 1 9 1 9", "9 9 9 9 9 9"])
+  permit = sketch(["9 9 . . . .", "9 9 . . . .", "9 9 . . . ."])
+  outcome = run(Inputs { survey, permit, limits: sketches.limits })
+  expect cells_of(outcome, :hollow) == [[7, 8]] and outcome.verdict() == :violations
+}

@@ -30,6 +30,8 @@ test "reports each finding's location, area, depth and volume" with scenarios {
           Easting  Northing  Area m²  Depth m  Volume m³
       O1    0.500     0.500        1     0.25       0.25
 
+      Hollows: none
+
       Unsurveyed: 1 area, 1 m²
           Easting  Northing  Area m²
       U1    1.500     0.500        1
@@ -79,5 +81,15 @@ test "bad input is refused, with the file's name and the reason" with scenarios 
     write_file("site", `{"max_slope": "3:1", "min_cover_cm": 30}`)
     expect run_command(arguments)
       == refused("site: \"max_slope\": must be a slope such as 3H:1V or 25%")
+  })
+}
+
+test "says where a hollow spills, and that a gap in it isn't measured" with scenarios {
+  with_tool(() => {
+    tall = header.replace("nrows 1", "nrows 4")
+    for name in ["survey", "permit"] { write_file(name, "{tall}9 8.95 9\n9 8.8 9\n9 nan 9\n9 9 9") }
+    expect run_command(arguments).stdout.lines().first_where(line => line.starts_with("H1"))
+      == "H1    1.500     2.500        1     0.15       0.15  "
+        + "spills at 8.95 m over 1.500 E, 3.500 N; part of its floor isn't measured"
   })
 }

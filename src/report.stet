@@ -59,7 +59,18 @@ fn row(frame: Frame, label: Str, finding: Finding) -> List<Text> {
     cells.append([units.meters(measured.depth), volume(frame, measured.volume)])
   }
 
+  if finding.detail is some(detail) { cells.push(remark(frame, detail)) }
   cells
+}
+
+pub fn remark(frame: Frame, detail: findings.Detail) -> Text {
+  match detail {
+    :spill(spill) => {
+      place = "{units.easting(frame, spill.cell)} E, {units.northing(frame, spill.cell)} N"
+      caveat = if spill.covers_gap { "; part of its floor isn't measured" } else { "" }
+      "spills at {units.meters(spill.level)} m over {place}{caveat}"
+    }
+  }
 }
 
 fn conclusion(outcome: Outcome) -> Text {
