@@ -40,7 +40,7 @@ pub fn Frame.is_edge(self, cell: Size) -> Bool {
 }
 
 // A move from one cell to another, in cells.
-pub data Step { east: Int, south: Int }
+pub data Step { east: i8, south: i8 }
 
 // Cells touch if they share a side or a corner.
 pub const touching: [Step; 8] = [
@@ -60,4 +60,24 @@ pub fn Frame.neighbor(self, cell: Size, step: Step) -> Size? {
 
   (row, column) = (@row(cell) + step.south, @column(cell) + step.east)
   if 0 <= row < @rows and 0 <= column < @columns { row * @columns + column } else { none }
+}
+
+pub spec fn Frame.are_touching(self, a: Size, b: Size) -> Bool {
+  a != b and -1 <= @row(a) - @row(b) <= 1 and -1 <= @column(a) - @column(b) <= 1
+}
+
+// The steps in `touching` leave no direction out.
+pub proof fn touching_is_complete(frame: Frame, a: Size, b: Size) {
+  require b < frame.cell_count() and frame.are_touching(a, b)
+
+  claim any step in touching { frame.neighbor(a, step) == b }
+
+  step = Step {
+    east: i8(frame.column(b) - frame.column(a)),
+    south: i8(frame.row(b) - frame.row(a)),
+  }
+
+  prove frame.row(b) < frame.rows
+  prove frame.neighbor(a, step) == b
+  prove touching.has(step)
 }
