@@ -3,10 +3,11 @@ import ./areas { Depth, Measurement }
 import ./grid { Frame }
 import ./water
 
-pub table Kind | heading: Str | letter: Str | is_violation: Bool {
-  overfill     | "Overfill"   | "O"         | true
-  hollow       | "Hollows"    | "H"         | true
-  unsurveyed   | "Unsurveyed" | "U"         | false
+pub table Kind | heading: Str  | letter: Str | is_violation: Bool {
+  overfill     | "Overfill"    | "O"         | true
+  steep_face   | "Steep faces" | "S"         | true
+  hollow       | "Hollows"     | "H"         | true
+  unsurveyed   | "Unsurveyed"  | "U"         | false
 }
 
 // Names the finding at this position among those of its kind, the same way in every format.

@@ -1,9 +1,10 @@
 // Runs every check on one survey.
-import ./areas
+import ./areas { Depth }
 import ./findings { Finding }
 import ./grid { Frame, Grid }
 import ./layers
 import ./site { Limits }
+import ./slopes
 import ./water
 
 pub data Inputs { survey: Grid, permit: Grid, limits: Limits } where permit.frame == survey.frame
@@ -28,6 +29,9 @@ pub fn run(inputs: Inputs) -> Outcome {
   overfill = layers.overfill(ground.heights, inputs.permit.heights)
   var found = findings.from_depths(:overfill, frame, overfill)
 
+  cuts = slopes.cut_depths(ground, limits.max_slope)
+  found.append(findings.from_depths(:steep_face, frame, within(footprint, cuts)))
+
   // A hollow that reaches into the footprint is reported whole.
   for hollow in water.hollows(ground) {
     if hollow.cells.any(cell => footprint[cell]) { found.push(findings.from_hollow(hollow)) }
@@ -47,6 +51,14 @@ pub fn run(inputs: Inputs) -> Outcome {
     areas_within_tolerance,
     unsurveyed_cells_outside,
   }
+}
+
+fn within(footprint: [Bool], take depths: List<Depth>) -> List<Depth> {
+  for cell, is_inside in footprint {
+    if not is_inside { depths[cell] = 0 }
+  }
+
+  depths
 }
 
 // Returns the unsurveyed areas of the footprint, and the number of unsurveyed cells beyond it.

@@ -46,3 +46,9 @@ test "a hollow counts if it reaches into the footprint" {
   outcome = run(Inputs { survey, permit, limits: sketches.limits })
   expect cells_of(outcome, :hollow) == [[7, 8]] and outcome.verdict() == :violations
 }
+
+test "a steep face counts inside the footprint, even if its toe is outside" {
+  survey = sketch(["500 0 50 50"])
+  outcome = run(Inputs { survey, permit: sketch([". . 50 50"]), limits: sketches.limits })
+  expect cells_of(outcome, :steep_face) == [[2]] and outcome.verdict() == :violations
+}

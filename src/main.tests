@@ -30,6 +30,8 @@ test "reports each finding's location, area, depth and volume" with scenarios {
           Easting  Northing  Area m²  Depth m  Volume m³
       O1    0.500     0.500        1     0.25       0.25
 
+      Steep faces: none
+
       Hollows: none
 
       Unsurveyed: 1 area, 1 m²

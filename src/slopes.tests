@@ -1,0 +1,64 @@
+import ./grid { Height }
+import ./sketches { rough, sketch }
+
+const three_to_one = Slope { run: 300, rise: 100 }
+
+// Compares a cell with every other, along the straight line between them.
+fn model_cut(ground: Grid, cell: Size, grade: F64) -> F64 {
+  height = ground.heights[cell] else return 0.0
+  columns = ground.frame.columns
+  var cut = 0.0
+  for other, reading in ground.heights {
+    (east, south) = (other % columns - cell % columns, other / columns - cell / columns)
+    distance = F64(east * east + south * south).sqrt() * F64(ground.frame.cell_size)
+    cut = max(cut, F64(height - (reading else continue)) - grade * distance)
+  }
+
+  cut
+}
+
+test "the cut is never more than straight lines call for, and less only by the stated margin" {
+  for seed in 0..300 {
+    ground = rough(u64(seed), 20 + 2 * seed)
+    for cell, depth in cut_depths(ground, three_to_one) {
+      expect F64(depth) <= model_cut(ground, cell, 1.0 / 3.0) + 1e-9
+      expect F64(depth + 1) > model_cut(ground, cell, 1.014 / 3.0)
+    }
+  }
+}
+
+// A square pyramid that's turned by `degrees`, with its heights rounded as a survey's are.
+fn pyramid(grade: F64, degrees: Int, cell_size: grid.Extent) -> Grid {
+  angle = F64(degrees).to_radians()
+  heights: List<Height?> = List.filled_by(41 * 41, cell => {
+    (x, y) = (F64((cell % 41 - 20) * cell_size), F64((cell / 41 - 20) * cell_size))
+    run = max((x * angle.cos() + y * angle.sin()).abs(), (y * angle.cos() - x * angle.sin()).abs())
+    some(Height((5000.3 - grade * run).round().to_int() else panic("it's a small number")))
+  })
+
+  Grid { frame: Frame { columns: 41, rows: 41, cell_size }, heights }
+}
+
+test "faces and ridges right at the limit pass, whichever way they're turned" {
+  ground = pyramid(1.0 / 3.0, 5 * each(0..18), each(10, 100))
+  expect cut_depths(ground, three_to_one).all(depth => depth == 0)
+}
+
+test "a face of 2.9H:1V is found, even where no two neighbors show it" {
+  ground = pyramid(1.0 / 2.9, 5 * each(0..18), each(10, 100))
+  expect cut_depths(ground, three_to_one).any(depth => depth > 0)
+}
+
+test "a cliff is cut back until it meets the limit" {
+  expect cut_depths(sketch(["0 0 100 100 100 100"]), three_to_one) == [0, 0, 66, 33, 0, 0]
+}
+
+test "a gap is no cliff, but a cliff is seen across a gap" {
+  expect cut_depths(sketch(["900 . 900"]), three_to_one) == [0, 0, 0]
+  expect cut_depths(sketch(["900 . 800"]), three_to_one) == [33, 0, 0]
+}
+
+test "no heights, limit or cell size overflow" (limit: Slope, cell_size: grid.Extent) {
+  expect cut_depths(sketch(["-900000 900000"], cell_size), limit)
+    == [0, max(1_800_000 - (cell_size * limit.rise).ceil_div(limit.run), 0)]
+}
