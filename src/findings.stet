@@ -6,6 +6,7 @@ import ./water
 pub table Kind | heading: Str  | letter: Str | is_violation: Bool {
   overfill     | "Overfill"    | "O"         | true
   steep_face   | "Steep faces" | "S"         | true
+  thin_cover   | "Thin cover"  | "C"         | true
   hollow       | "Hollows"     | "H"         | true
   unsurveyed   | "Unsurveyed"  | "U"         | false
 }

@@ -1,19 +1,25 @@
 // Runs every check on one survey.
 import ./areas { Depth }
 import ./findings { Finding }
-import ./grid { Frame, Grid }
+import ./grid { Frame, Grid, Height }
 import ./layers
 import ./site { Limits }
 import ./slopes
 import ./water
 
-pub data Inputs { survey: Grid, permit: Grid, limits: Limits } where permit.frame == survey.frame
+pub data Inputs {
+  survey: Grid,
+  permit: Grid,
+  limits: Limits,
+  waste: List<Grid> = [],  // Earlier surveys of waste that was yet to be covered.
+} where permit.frame == survey.frame and waste.all(other => other.frame == survey.frame)
 
 pub data Outcome {
   frame: Frame,
   limits: Limits,
   footprint: List<Bool>,  // Whether each cell has a permitted height.
   findings: List<Finding>,
+  cells_checked_for_cover: Size,
   areas_within_tolerance: Size,
   unsurveyed_cells_outside: Size,
 }
@@ -32,6 +38,11 @@ pub fn run(inputs: Inputs) -> Outcome {
   cuts = slopes.cut_depths(ground, limits.max_slope)
   found.append(findings.from_depths(:steep_face, frame, within(footprint, cuts)))
 
+  waste = top_of_waste(inputs)
+  missing = layers.missing_cover(ground.heights, waste, limits.min_cover_cm)
+  found.append(findings.from_depths(:thin_cover, frame, within(footprint, missing)))
+  cells_checked_for_cover = count_shared(footprint, ground.heights, waste)
+
   // A hollow that reaches into the footprint is reported whole.
   for hollow in water.hollows(ground) {
     if hollow.cells.any(cell => footprint[cell]) { found.push(findings.from_hollow(hollow)) }
@@ -48,9 +59,26 @@ pub fn run(inputs: Inputs) -> Outcome {
     limits,
     footprint,
     findings: found,
+    cells_checked_for_cover,
     areas_within_tolerance,
     unsurveyed_cells_outside,
   }
+}
+
+fn top_of_waste(inputs: Inputs) -> List<Height?> {
+  var top: List<Height?> = List.filled(inputs.survey.heights.size, none)
+  for survey in inputs.waste { layers.keep_highest(edit top, survey.heights) }
+  top
+}
+
+// Counts the cells of the footprint where both surfaces have a reading.
+fn count_shared(footprint: [Bool], a: [Height?], b: [Height?]) -> Size {
+  var count: Size = 0
+  for cell, is_inside in footprint {
+    if is_inside and a[cell] is not none and b[cell] is not none { count += 1 }
+  }
+
+  count
 }
 
 fn within(footprint: [Bool], take depths: List<Depth>) -> List<Depth> {

@@ -52,3 +52,24 @@ test "a steep face counts inside the footprint, even if its toe is outside" {
   outcome = run(Inputs { survey, permit: sketch([". . 50 50"]), limits: sketches.limits })
   expect cells_of(outcome, :steep_face) == [[2]] and outcome.verdict() == :violations
 }
+
+test "cover is measured from the highest waste, whatever the order of its surveys" {
+  surveys = [sketch(["70 60 .  95 150 ."]), sketch(["50 71 .  .  10  ."])]
+  inputs = under_permit(sketch(["100 100 100 100 100 100"]), 100)
+  first = each(0, 1)
+  outcome = run(Inputs { ..inputs, waste: [surveys[first], surveys[1 - first]] })
+  expect cells_of(outcome, :thin_cover) == [[3, 4], [1]] and outcome.cells_checked_for_cover == 4
+  expect outcome.findings[0].measurement
+    == Measurement { deepest_cell: 4, depth: 30, volume: 550_000 }
+}
+
+test "cover isn't judged at a gap in either survey, or beyond the footprint" {
+  outcome = run(Inputs {
+    survey: sketch(["5 . 5"]),
+    permit: sketch(["5 5 ."]),
+    limits: sketches.limits,
+    waste: [sketch([". 0 0"])],
+  })
+
+  expect cells_of(outcome, :thin_cover).is_empty() and outcome.cells_checked_for_cover == 0
+}

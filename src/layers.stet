@@ -25,3 +25,36 @@ pub fn overfill(ground: [Height?], permit: [Height?]) -> List<Depth> {
     else => 0
   })
 }
+
+// Raises `top` to a survey's readings, wherever they're higher or it has none.
+pub fn keep_highest(edit top: [Height?], survey: [Height?]) {
+  require top.size == survey.size
+
+  for cell, reading in survey {
+    if reading is some(height) { top[cell] = max(height, top[cell] else height) }
+  }
+}
+
+// How much soil each cell lacks. Ground that has sunk below the surveyed waste counts as bare.
+pub fn missing_cover(ground: [Height?], waste: [Height?], required: Depth) -> List<Depth> {
+  require ground.size == waste.size
+
+  claim result.size == ground.size
+
+  // A missing reading is never called thin cover, and no cell needs more than the full cover.
+  claim every cell, depth in result {
+    if ground[cell] is none or waste[cell] is none { depth == 0 } else { depth <= required }
+  }
+
+  // A cell passes exactly if it has enough cover, and adding what's missing gives it just enough.
+  claim every cell, depth in result {
+    if ground[cell] is some(height) and waste[cell] is some(top) {
+      max(height - top, 0) + depth == max(height - top, required)
+    }
+  }
+
+  List.filled_by(ground.size, cell => match (ground[cell], waste[cell]) {
+    (some(height), some(top)) if height - top < required => Depth(required - max(height - top, 0))
+    else => 0
+  })
+}

@@ -11,15 +11,17 @@ import ./units
 
 // Checks a landfill's surveyed surface. Grids are Esri ASCII files, in meters.
 data Options {
-  survey: cli.File,  // the survey to check
-  permit: cli.File,  // the permitted top surface
-  site: cli.File,    // the site's limits, in JSON
+  survey: cli.File,       // the survey to check
+  permit: cli.File,       // the permitted top surface
+  site: cli.File,         // the site's limits, in JSON
+  waste: List<cli.File>,  // an earlier survey of bare waste, to measure cover from
 }
 
 Options is cli.Cli {
   survey as "SURVEY"
   permit as "--permit GRID"
   site as "--site FILE"
+  waste as "--waste GRID"
 }
 
 data BadInput { message: Text }
@@ -58,7 +60,8 @@ fn read_inputs(options: Options) -> Inputs {
     fail bad_file(options.permit, "no cell has a permitted height")
   }
 
-  Inputs { survey, permit, limits }
+  waste = options.waste.map(file => read_matching_grid(file, survey.frame))
+  Inputs { survey, permit, limits, waste }
 }
 
 table exit_code(verdict: Verdict) -> u8 {

@@ -23,7 +23,7 @@ test "reports each finding's location, area, depth and volume" with scenarios {
     write_file("survey", "{header}10.25 -9999 10.02")
     stdout = """
       Survey     3 x 1 cells of 1.00 m from 0.000 E, 0.000 N
-      Footprint  3 m²
+      Footprint  3 m², with cover checked on 0 m²
       Limits     slope 3H:1V, cover 30 cm, tolerance 2 cm
 
       Overfill: 1 area, 1 m², 0.25 m³
@@ -31,6 +31,8 @@ test "reports each finding's location, area, depth and volume" with scenarios {
       O1    0.500     0.500        1     0.25       0.25
 
       Steep faces: none
+
+      Thin cover: not checked, with no surveyed waste to measure from
 
       Hollows: none
 
@@ -93,5 +95,15 @@ test "says where a hollow spills, and that a gap in it isn't measured" with scen
     expect run_command(arguments).stdout.lines().first_where(line => line.starts_with("H1"))
       == "H1    1.500     2.500        1     0.15       0.15  "
         + "spills at 8.95 m over 1.500 E, 3.500 N; part of its floor isn't measured"
+  })
+}
+
+test "cover is checked against a survey of the waste" with scenarios {
+  with_tool(() => {
+    write_file("deep", "{header}9.7 9.7 nan")
+    write_file("shallow", "{header}nan 9.8 nan")
+    expect run_command("{arguments} --waste deep").stdout.ends_with("Result: no violations.\n")
+    thin = run_command("{arguments} --waste deep --waste shallow")
+    expect thin.exit_code == 1 and thin.stdout.contains("Thin cover: 1 area, 1 m², 0.10 m³")
   })
 }

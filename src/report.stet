@@ -21,9 +21,10 @@ fn volume(frame: Frame, amount: i128) -> Text { units.cubic_meters(frame, amount
 fn summary(outcome: Outcome) -> Text {
   frame = outcome.frame
   limits = outcome.limits
+  footprint = area(frame, outcome.footprint.count(is_inside => is_inside))
   """
     Survey     {units.describe(frame)}
-    Footprint  {area(frame, outcome.footprint.count(is_inside => is_inside))} m²
+    Footprint  {footprint} m², with cover checked on {area(frame, outcome.cells_checked_for_cover)} m²
     Limits     slope {limits.max_slope}, cover {limits.min_cover_cm} cm, tolerance {limits.tolerance_cm} cm
 
     """
@@ -32,6 +33,10 @@ fn summary(outcome: Outcome) -> Text {
 fn section(outcome: Outcome, kind: Kind) -> Text {
   frame = outcome.frame
   found = outcome.findings.filter(finding => finding.kind == kind)
+  if kind is :thin_cover and outcome.cells_checked_for_cover == 0 {
+    return "{kind.heading}: not checked, with no surveyed waste to measure from\n"
+  }
+
   if found.is_empty() { return "{kind.heading}: none\n" }
 
   total_area = area(frame, found.sum(finding => finding.cells.size))
@@ -87,6 +92,7 @@ fn conclusion(outcome: Outcome) -> Text {
   }
 
   verdict = match outcome.verdict() {
+    :passed if outcome.cells_checked_for_cover == 0 => "no violations, but cover wasn't checked"
     :passed => "no violations"
     :violations =>
       outcome.findings.count(finding => finding.kind.is_violation).with_noun("violation")

@@ -1,7 +1,6 @@
 // The site's limits, as its JSON file gives them.
 import json { Json }
-
-pub type Centimeters = Int where it >= 0
+import ./areas { Depth }
 
 type Hundredths = Decimal(2)
 
@@ -11,11 +10,7 @@ pub type SlopePart = Int where 1 <= it <= 100_000_000
 // Both parts are in hundredths, so 2.5H:1V has a run of 250 and a rise of 100.
 pub data Slope { run: SlopePart, rise: SlopePart }
 
-pub data Limits is Json {
-  max_slope: Slope,
-  min_cover_cm: Centimeters,
-  tolerance_cm: Centimeters = 0,
-}
+pub data Limits is Json { max_slope: Slope, min_cover_cm: Depth, tolerance_cm: Depth = 0 }
 
 pub fn parse(text: Str) -> Limits { json.decode_strict<Limits>(text) }
 
