@@ -10,7 +10,13 @@ pub type SlopePart = Int where 1 <= it <= 100_000_000
 // Both parts are in hundredths, so 2.5H:1V has a run of 250 and a rise of 100.
 pub data Slope { run: SlopePart, rise: SlopePart }
 
-pub data Limits is Json { max_slope: Slope, min_cover_cm: Depth, tolerance_cm: Depth = 0 }
+pub data Limits is Json {
+  max_slope: Slope,
+  min_cover_cm: Depth,
+  tolerance_cm: Depth = 0,
+  min_spike_height_cm: Size = 100,
+  max_spike_area_m2: Size = 40,
+}
 
 pub fn parse(text: Str) -> Limits { json.decode_strict<Limits>(text) }
 

@@ -1,0 +1,69 @@
+import ./sketches { around, limits, rough, sketch }
+
+fn spike_cells(survey: Grid) -> List<List<Size>> {
+  find(survey, limits).map(spike => spike.cells.sorted())
+}
+
+test "a lone cell is a spike from the spike height on, up or down" {
+  expect spike_cells(sketch(["0 0 0", "0 {each(100, -100)} 0", "0 0 0"])) == [[4]]
+  expect spike_cells(sketch(["0 0 0", "0 {each(99, -99)} 0", "0 0 0"])).is_empty()
+}
+
+test "a truck on a ramp is one spike, measured from the ground around it" {
+  expect find(sketch(["0 10 20 30", "0 320 170 30", "0 10 20 30"]), limits) == [
+    Spike {
+      cells: [5, 6],
+      direction: :up,
+      base: 20,
+      measurement: Measurement { deepest_cell: 5, depth: 300, volume: 4_500_000 },
+    },
+  ]
+}
+
+test "a patch over the spike area is ground, unless it's a single cell" {
+  pair = sketch(["0 0 0 0", "0 900 900 0", "0 0 0 0"], cell_size: 400)
+  expect find(pair, Limits { ..limits, max_spike_area_m2: 32 }).size == 1
+  expect find(pair, Limits { ..limits, max_spike_area_m2: 31 }).is_empty()
+  expect spike_cells(sketch(["0 0 0", "0 900 0", "0 0 0"], cell_size: 1000)) == [[4]]
+}
+
+test "a wide hole, a ledge and a summit on a coarse grid are all ground" {
+  expect spike_cells(sketch(["0 0 0 0", "0 -300 -300 0", "0 0 0 0"])).is_empty()
+  ledge = sketch(["0 0 0", "0 300 600", "600 600 600"])
+  expect find(ledge, Limits { ..limits, max_spike_area_m2: 1 }).is_empty()
+  expect spike_cells(sketch(["0 0 0", "0 300 0", "0 0 0"], cell_size: 1000)).is_empty()
+}
+
+test "a peak beside a gap or the edge isn't known to be lone" {
+  expect spike_cells(sketch(["0 0 0", "0 300 .", "0 0 0"])).is_empty()
+  expect spike_cells(sketch(["0 0 0", "0 0 300", "0 0 0"])).is_empty()
+}
+
+test "whatever is set aside is small and walled in, and the rest is untouched" {
+  var seen = 0
+  for seed in 0..4000 {
+    survey = rough(u64(seed), 300)
+    found = find(survey, Limits { ..limits, max_spike_area_m2: 3 })
+    seen += found.size
+    for spike in found {
+      expect spike.cells.size <= 3
+      sign = if spike.direction is :up { 1 } else { -1 }
+      for cell in spike.cells {
+        walled = around(survey.frame, cell).count(other => {
+          spike.cells.has(other)
+            or ((survey.heights[cell], survey.heights[other]) is (some(a), some(b))
+              and sign * (a - b) >= 100)
+        })
+
+        expect walled == 8
+      }
+    }
+
+    for cell, height in set_aside(survey, found).heights {
+      is_listed = found.any(spike => spike.cells.has(cell))
+      expect height == if is_listed { none } else { survey.heights[cell] }
+    }
+  }
+
+  expect seen > 50
+}
