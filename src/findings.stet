@@ -1,20 +1,22 @@
 // What a check finds, and the rule for which areas count as violations.
 import ./areas { Depth, Measurement }
 import ./grid { Frame }
+import ./spikes
 import ./water
 
-pub table Kind | heading: Str  | letter: Str | is_violation: Bool {
-  overfill     | "Overfill"    | "O"         | true
-  steep_face   | "Steep faces" | "S"         | true
-  thin_cover   | "Thin cover"  | "C"         | true
-  hollow       | "Hollows"     | "H"         | true
-  unsurveyed   | "Unsurveyed"  | "U"         | false
+pub table Kind | heading: Str       | letter: Str | is_violation: Bool {
+  overfill     | "Overfill"         | "O"         | true
+  steep_face   | "Steep faces"      | "S"         | true
+  thin_cover   | "Thin cover"       | "C"         | true
+  hollow       | "Hollows"          | "H"         | true
+  spike        | "Spikes set aside" | "X"         | false
+  unsurveyed   | "Unsurveyed"       | "U"         | false
 }
 
 // Names the finding at this position among those of its kind, the same way in every format.
 pub fn Kind.label(self, index: Size) -> Text { "{@letter}{index + 1}" }
 
-pub type Detail = spill(water.Spill)
+pub type Detail = spill(water.Spill) | spike(spikes.Direction)
 
 pub data Finding {
   kind: Kind,
@@ -43,6 +45,15 @@ pub fn from_hollow(hollow: water.Hollow) -> Finding {
     cells: hollow.cells,
     measurement: hollow.measurement,
     detail: :spill(hollow.spill),
+  }
+}
+
+pub fn from_spike(spike: spikes.Spike) -> Finding {
+  Finding {
+    kind: :spike,
+    cells: spike.cells,
+    measurement: spike.measurement,
+    detail: :spike(spike.direction),
   }
 }
 

@@ -5,6 +5,7 @@ import ./grid { Frame, Grid, Height }
 import ./layers
 import ./site { Limits }
 import ./slopes
+import ./spikes
 import ./water
 
 pub data Inputs {
@@ -30,10 +31,13 @@ pub fn run(inputs: Inputs) -> Outcome {
   frame = inputs.survey.frame
   limits = inputs.limits
   footprint = inputs.permit.heights.map(top => top is not none)
-  ground = inputs.survey
+
+  lone = spikes.find(inputs.survey, limits)
+  ground = spikes.set_aside(inputs.survey, lone)
+  var found = lone.map(findings.from_spike)
 
   overfill = layers.overfill(ground.heights, inputs.permit.heights)
-  var found = findings.from_depths(:overfill, frame, overfill)
+  found.append(findings.from_depths(:overfill, frame, overfill))
 
   cuts = slopes.cut_depths(ground, limits.max_slope)
   found.append(findings.from_depths(:steep_face, frame, within(footprint, cuts)))
@@ -67,7 +71,13 @@ pub fn run(inputs: Inputs) -> Outcome {
 
 fn top_of_waste(inputs: Inputs) -> List<Height?> {
   var top: List<Height?> = List.filled(inputs.survey.heights.size, none)
-  for survey in inputs.waste { layers.keep_highest(edit top, survey.heights) }
+  for survey in inputs.waste {
+    // A vehicle that was parked on the waste would look like thin cover. It's leveled, since a gap
+    // in its place would let older and lower waste show through.
+    leveled = spikes.level_off(survey, spikes.find(survey, inputs.limits))
+    layers.keep_highest(edit top, leveled.heights)
+  }
+
   top
 }
 

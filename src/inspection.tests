@@ -73,3 +73,22 @@ test "cover isn't judged at a gap in either survey, or beyond the footprint" {
 
   expect cells_of(outcome, :thin_cover).is_empty() and outcome.cells_checked_for_cover == 0
 }
+
+test "a spike is listed, and is no violation of any kind, nor a gap" {
+  inputs = under_permit(sketch(["0 0 0", "0 {each(300, -300)} 0", "0 0 0"]), 0)
+  outcome = run(Inputs { ..inputs, waste: [flat(inputs.survey, -30)] })
+  expect outcome.findings.map(finding => finding.kind) == [:spike] and outcome.verdict() == :passed
+}
+
+test "a vehicle doesn't hide the hollow or the overfill that it stands in" {
+  survey = sketch(["9 9 9 9 9", "9 1 300 1 9", "9 9 9 9 9"])
+  outcome = run(under_permit(survey, 0))
+  expect cells_of(outcome, :hollow) == [[6, 8]]
+  expect outcome.findings[0].measurement?.volume == (12 * 9 + 2) * 10_000
+}
+
+test "a vehicle that stood on the waste isn't thin cover" {
+  waste = sketch(["0 0 0", "0 300 0", "0 0 0"])
+  outcome = run(Inputs { ..under_permit(flat(waste, 30), 30), waste: [waste] })
+  expect outcome.findings.is_empty() and outcome.cells_checked_for_cover == 9
+}

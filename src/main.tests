@@ -36,6 +36,8 @@ test "reports each finding's location, area, depth and volume" with scenarios {
 
       Hollows: none
 
+      Spikes set aside: none
+
       Unsurveyed: 1 area, 1 m²
           Easting  Northing  Area m²
       U1    1.500     0.500        1

@@ -70,6 +70,8 @@ fn row(frame: Frame, label: Str, finding: Finding) -> List<Text> {
 
 pub fn remark(frame: Frame, detail: findings.Detail) -> Text {
   match detail {
+    :spike(:up) => "possibly a vehicle or noise"
+    :spike(:down) => "a pit, possibly noise"
     :spill(spill) => {
       place = "{units.easting(frame, spill.cell)} E, {units.northing(frame, spill.cell)} N"
       caveat = if spill.covers_gap { "; part of its floor isn't measured" } else { "" }
