@@ -16,7 +16,7 @@ pub table Kind | heading: Str       | letter: Str | is_violation: Bool {
 // Names the finding at this position among those of its kind, the same way in every format.
 pub fn Kind.label(self, index: Size) -> Text { "{@letter}{index + 1}" }
 
-pub type Detail = spill(water.Spill) | spike(spikes.Direction)
+pub type Detail = spill(water.Spill) | spike(spikes.Direction) | lasting_spike
 
 pub data Finding {
   kind: Kind,
@@ -48,12 +48,12 @@ pub fn from_hollow(hollow: water.Hollow) -> Finding {
   }
 }
 
-pub fn from_spike(spike: spikes.Spike) -> Finding {
+pub fn from_spike(spike: spikes.Spike, was_there_before: Bool) -> Finding {
   Finding {
     kind: :spike,
     cells: spike.cells,
     measurement: spike.measurement,
-    detail: :spike(spike.direction),
+    detail: if was_there_before { :lasting_spike } else { :spike(spike.direction) },
   }
 }
 

@@ -2,24 +2,32 @@
 import ./areas { Depth }
 import ./findings { Finding }
 import ./grid { Frame, Grid, Height }
+import ./history
 import ./layers
 import ./site { Limits }
 import ./slopes
 import ./spikes
 import ./water
 
+pub data Earlier { name: Text, survey: Grid }
+
 pub data Inputs {
   survey: Grid,
   permit: Grid,
   limits: Limits,
   waste: List<Grid> = [],  // Earlier surveys of waste that was yet to be covered.
-} where permit.frame == survey.frame and waste.all(other => other.frame == survey.frame)
+  earlier: List<Earlier> = [],
+}
+  where permit.frame == survey.frame
+    and waste.all(other => other.frame == survey.frame)
+    and earlier.all(other => other.survey.frame == survey.frame)
 
 pub data Outcome {
   frame: Frame,
   limits: Limits,
   footprint: List<Bool>,  // Whether each cell has a permitted height.
   findings: List<Finding>,
+  changes: List<(Text, history.Change)>,  // Since each earlier survey, by its name.
   cells_checked_for_cover: Size,
   areas_within_tolerance: Size,
   unsurveyed_cells_outside: Size,
@@ -34,7 +42,9 @@ pub fn run(inputs: Inputs) -> Outcome {
 
   lone = spikes.find(inputs.survey, limits)
   ground = spikes.set_aside(inputs.survey, lone)
-  var found = lone.map(findings.from_spike)
+  (changes, earlier_spikes) = look_back(inputs, ground, footprint)
+  var found =
+    lone.map(spike => findings.from_spike(spike, spike.cells.any(cell => earlier_spikes.has(cell))))
 
   overfill = layers.overfill(ground.heights, inputs.permit.heights)
   found.append(findings.from_depths(:overfill, frame, overfill))
@@ -63,10 +73,28 @@ pub fn run(inputs: Inputs) -> Outcome {
     limits,
     footprint,
     findings: found,
+    changes,
     cells_checked_for_cover,
     areas_within_tolerance,
     unsurveyed_cells_outside,
   }
+}
+
+// Returns the change since each earlier survey, and the cells where any of them had a spike.
+fn look_back(
+  inputs: Inputs,
+  ground: Grid,
+  footprint: [Bool],
+) -> (List<(Text, history.Change)>, Set<Size>) {
+  var changes = List<(Text, history.Change)>(), spike_cells = Set<Size>()
+  for earlier in inputs.earlier {
+    lone = spikes.find(earlier.survey, inputs.limits)
+    for spike in lone { spike_cells.extend(spike.cells) }
+    change = history.change(spikes.set_aside(earlier.survey, lone), ground, footprint)
+    changes.push((earlier.name, change))
+  }
+
+  (changes, spike_cells)
 }
 
 fn top_of_waste(inputs: Inputs) -> List<Height?> {

@@ -4,17 +4,18 @@ import io
 import system
 import ./ascii_grid
 import ./grid { Frame, Grid }
-import ./inspection { Inputs, Verdict }
+import ./inspection { Earlier, Inputs, Verdict }
 import ./report
 import ./site
 import ./units
 
 // Checks a landfill's surveyed surface. Grids are Esri ASCII files, in meters.
 data Options {
-  survey: cli.File,       // the survey to check
-  permit: cli.File,       // the permitted top surface
-  site: cli.File,         // the site's limits, in JSON
-  waste: List<cli.File>,  // an earlier survey of bare waste, to measure cover from
+  survey: cli.File,         // the survey to check
+  permit: cli.File,         // the permitted top surface
+  site: cli.File,           // the site's limits, in JSON
+  waste: List<cli.File>,    // an earlier survey of bare waste, to measure cover from
+  earlier: List<cli.File>,  // any earlier survey, to show what has changed since
 }
 
 Options is cli.Cli {
@@ -22,6 +23,7 @@ Options is cli.Cli {
   permit as "--permit GRID"
   site as "--site FILE"
   waste as "--waste GRID"
+  earlier as "--earlier GRID"
 }
 
 data BadInput { message: Text }
@@ -61,7 +63,11 @@ fn read_inputs(options: Options) -> Inputs {
   }
 
   waste = options.waste.map(file => read_matching_grid(file, survey.frame))
-  Inputs { survey, permit, limits, waste }
+  earlier = options.earlier.map(file => {
+    Earlier { name: file.text(), survey: read_matching_grid(file, survey.frame) }
+  })
+
+  Inputs { survey, permit, limits, waste, earlier }
 }
 
 table exit_code(verdict: Verdict) -> u8 {

@@ -109,3 +109,17 @@ test "cover is checked against a survey of the waste" with scenarios {
     expect thin.exit_code == 1 and thin.stdout.contains("Thin cover: 1 area, 1 m², 0.10 m³")
   })
 }
+
+test "an earlier survey shows what has changed, and which spikes have stayed" with scenarios {
+  with_tool(() => {
+    tall = header.replace("nrows 1", "nrows 5")
+    for name in ["survey", "permit"] { write_file(name, "{tall}1 1 1\n1 4 1\n1 1 1\n1 4 1\n1 1 1") }
+    write_file("may", "{tall}0 0 0\n0 4 0\n0 0 0\n0 0 0\n0 0 nan")
+    lines = run_command("{arguments} --earlier may").stdout
+      .lines()
+      .map(line => line.words().list().join(" "))
+    expect lines.has("X1 1.500 3.500 1 3.00 3.00 also in an earlier survey, so it may be real")
+    expect lines.has("X2 1.500 1.500 1 3.00 3.00 possibly a vehicle or noise")
+    expect lines.has("may 12 12.00 0.00 0.00")
+  })
+}

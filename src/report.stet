@@ -8,6 +8,7 @@ import ./units
 pub fn text(outcome: Outcome) -> Text {
   var sections: List<Text> = [summary(outcome)]
   for kind in Kind.all { sections.push(section(outcome, kind)) }
+  if not outcome.changes.is_empty() { sections.push(changes(outcome)) }
   sections.push(conclusion(outcome))
   sections.join("\n")
 }
@@ -72,12 +73,27 @@ pub fn remark(frame: Frame, detail: findings.Detail) -> Text {
   match detail {
     :spike(:up) => "possibly a vehicle or noise"
     :spike(:down) => "a pit, possibly noise"
+    :lasting_spike => "also in an earlier survey, so it may be real"
     :spill(spill) => {
       place = "{units.easting(frame, spill.cell)} E, {units.northing(frame, spill.cell)} N"
       caveat = if spill.covers_gap { "; part of its floor isn't measured" } else { "" }
       "spills at {units.meters(spill.level)} m over {place}{caveat}"
     }
   }
+}
+
+fn changes(outcome: Outcome) -> Text {
+  frame = outcome.frame
+  var rows: List<List<Text>> = [
+    ["Change since", "Compared m²", "Raised m³", "Lowered m³", "Raised beyond footprint m³"],
+  ]
+  for (name, change) in outcome.changes {
+    volumes =
+      [change.raised, change.lowered, change.raised_outside].map(amount => volume(frame, amount))
+    rows.push([name, area(frame, change.compared_cells)] + volumes)
+  }
+
+  unicode.format_table(rows, [:left, :right, :right, :right, :right])
 }
 
 fn conclusion(outcome: Outcome) -> Text {

@@ -1,0 +1,48 @@
+// Compares the ground with an earlier survey.
+import ./grid { Grid, Height }
+
+// The volumes are in cubic centimeters, over the cells that both surveys have.
+pub data Change {
+  compared_cells: Size,  // In the footprint.
+  raised: i128,
+  lowered: i128,
+  raised_outside: i128,  // A stockpile, or waste beyond the footprint.
+}
+
+pub fn change(earlier: Grid, ground: Grid, footprint: [Bool]) -> Change {
+  require earlier.heights.size == footprint.size and ground.heights.size == footprint.size
+
+  // Raised less lowered is the exact net change, to which a missing reading adds nothing.
+  claim result.raised - result.lowered
+    == net_rise(earlier.heights, ground.heights, footprint, footprint.size) * ground.frame.cell_size
+      * ground.frame.cell_size
+
+  var compared_cells: Size = 0, raised = 0, lowered = 0, raised_outside = 0
+  for cell, is_inside in footprint {
+    invariant raised - lowered == net_rise(earlier.heights, ground.heights, footprint, cell)
+
+    (some(before), some(now)) = (earlier.heights[cell], ground.heights[cell]) else continue
+    if is_inside {
+      compared_cells += 1
+      if now > before { raised += now - before } else { lowered += before - now }
+    } else if now > before {
+      raised_outside += now - before
+    }
+  }
+
+  area = i128(ground.frame.cell_area())
+  Change {
+    compared_cells,
+    raised: raised * area,
+    lowered: lowered * area,
+    raised_outside: raised_outside * area,
+  }
+}
+
+spec fn net_rise(earlier: [Height?], ground: [Height?], footprint: [Bool], count: Int) -> Int {
+  range_list(0, count)
+    .sum(cell => match (footprint.get(cell), earlier.get(cell), ground.get(cell)) {
+      (some(true), some(some(before)), some(some(now))) => now - before
+      else => 0
+    })
+}
