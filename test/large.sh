@@ -1,0 +1,21 @@
+#!/bin/sh
+# Checks 4 million cells that make one hollow, whose volume is known: a flat floor of 1,998 by 1,998
+# half-meter cells, 7 cm below a notch in its rim.
+set -e
+
+awk 'BEGIN {
+  print "ncols 2000\nnrows 2000\nxllcorner 0\nyllcorner 0\ncellsize 0.5"
+  for (i = 0; i < 1998; i++) { rim = rim " 50.10"; floor = floor " 50.00" }
+  print "50.07" rim " 50.10"
+  for (i = 0; i < 1998; i++) print "50.10" floor " 50.10"
+  print "50.10" rim " 50.10"
+}' > basin.asc
+echo '{"max_slope": "3H:1V", "min_cover_cm": 30}' > site.json
+
+code=0
+"$PROGRAM" basin.asc --permit basin.asc --site site.json > report.txt || code=$?
+cat report.txt
+test "$code" = 1
+grep -qxF 'Hollows: 1 area, 998,001.00 m², 69,860.0700 m³' report.txt
+grep -qF 'spills at 50.07 m over 0.250 E, 999.750 N' report.txt
+grep -qxF 'Result: 1 violation.' report.txt
