@@ -5,6 +5,7 @@ import system
 import ./ascii_grid
 import ./grid { Frame, Grid }
 import ./inspection { Earlier, Inputs, Verdict }
+import ./plan
 import ./report
 import ./site
 import ./units
@@ -16,6 +17,7 @@ data Options {
   site: cli.File,           // the site's limits, in JSON
   waste: List<cli.File>,    // an earlier survey of bare waste, to measure cover from
   earlier: List<cli.File>,  // any earlier survey, to show what has changed since
+  svg: Bool,                // print a plan of the findings in place of the report
 }
 
 Options is cli.Cli {
@@ -84,7 +86,7 @@ fn main() -> u8 {
   options = cli.read<Options>("landfill-check") catch e { return cli.report(e) }
   inputs = read_inputs(options) catch e { return report_error(e.message) }
   outcome = inspection.run(inputs)
-  output = report.text(outcome)
+  output = if options.svg { plan.svg(inputs.survey, outcome) } else { report.text(outcome) }
   io.write_stdout(output) catch e {
     return report_error("the report is incomplete: {e.unquoted()}")
   }

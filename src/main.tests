@@ -52,7 +52,8 @@ test "reports each finding's location, area, depth and volume" with scenarios {
 
 test "a clean survey exits with 0, and a blank one doesn't" with scenarios {
   with_tool(() => {
-    expect run_command(arguments).exit_code == 0
+    clean = run_command(arguments)
+    expect clean.exit_code == 0 and clean.stdout.contains("no violations, but cover wasn't checked")
     write_file("survey", "{header}nan nan nan")
     blank = run_command(arguments)
     expect blank.exit_code == 3 and blank.stdout.contains("part of the footprint is unsurveyed")
@@ -121,5 +122,14 @@ test "an earlier survey shows what has changed, and which spikes have stayed" wi
     expect lines.has("X1 1.500 3.500 1 3.00 3.00 also in an earlier survey, so it may be real")
     expect lines.has("X2 1.500 1.500 1 3.00 3.00 possibly a vehicle or noise")
     expect lines.has("may 12 12.00 0.00 0.00")
+  })
+}
+
+test "the plan has the report's labels and exit code, even with no ground to draw" with scenarios {
+  with_tool(() => {
+    write_file("survey", "{header}nan nan nan")
+    drawn = run_command("{arguments} --svg")
+    expect drawn.exit_code == 3 and drawn.stdout.starts_with("<svg ")
+    expect drawn.stdout.contains("M3 0v1h-3v-1z") and drawn.stdout.contains(">U1</text>")
   })
 }

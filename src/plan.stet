@@ -1,0 +1,141 @@
+// Draws the findings on a plan of the site, as SVG. North is up, and higher ground is lighter.
+import markup
+import ./findings { Finding, Kind }
+import ./grid { Frame, Grid }
+import ./inspection { Outcome }
+import ./units
+
+// In pixels. The plan's longer side fills `plan_size`.
+const plan_size = 1000
+const margin = 30
+const legend_height = 70
+
+const shade_count = 16
+
+// More labels than this would hide the plan. The largest findings of each kind get them.
+const labels_per_kind = 20
+
+table color(kind: Kind) -> Str {
+  :overfill   => "#d7301f"
+  :steep_face => "#f29e0c"
+  :thin_cover => "#1a9850"
+  :hollow     => "#1f78d1"
+  :spike      => "#b52cc4"
+  :unsurveyed => "#222222"
+}
+
+pub fn svg(survey: Grid, outcome: Outcome) -> Text {
+  frame = outcome.frame
+  var shapes = terrain(survey), labels = List<Html>()
+  outside = outline(frame, cells_where(frame, cell => not outcome.footprint[cell]))
+  shapes.push("<path d='{outside}' fill='#e4eedb' opacity='0.8'/>\n")
+  for kind in Kind.all {
+    for index, finding in outcome.findings.filter(finding => finding.kind == kind) {
+      shapes.push(shape(frame, finding, kind.label(index)))
+      if index < labels_per_kind { labels.push(label(frame, finding, kind.label(index))) }
+    }
+  }
+
+  plan_height = frame.rows * plan_size / max(frame.columns, frame.rows)
+  (width, height) = (plan_size + 2 * margin, margin + plan_height + legend_height)
+  page: Html = """
+    <svg xmlns="http://www.w3.org/2000/svg" width="{width}" height="{height}" font-family="sans-serif" font-size="14">
+    <rect width="100%" height="100%" fill="white"/>
+    <g transform="translate({margin} {margin})">
+    <g transform="scale({cell_pixels(frame)})" shape-rendering="crispEdges">{shapes}</g>
+    <g stroke="white" stroke-width="3" paint-order="stroke" font-weight="bold">{labels}</g>
+    <g transform="translate(0 {plan_height})">{legend(frame)}</g>
+    </g>
+    </svg>
+
+    """
+  page.text()
+}
+
+// A shape for each band of height. It's only a backdrop, so a large survey is thinned out to keep
+// the file small.
+fn terrain(survey: Grid) -> List<Html> {
+  stride = max(survey.frame.columns, survey.frame.rows).ceil_div(plan_size)
+  sample = thinned(survey, stride)
+  readings = sample.heights.filter_map(height => height)
+  (some(low), some(high)) = (readings.min(), readings.max()) else return []
+  List.filled_by(shade_count, band => {
+    cells = cells_where(sample.frame, cell => {
+      sample.heights[cell] is some(height)
+        and (height - low) * shade_count / (high - low + 1) == band
+    })
+
+    path = outline(sample.frame, cells)
+    "<path d='{path}' transform='scale({stride})' fill='hsl(40, 15%, {62 + 2 * band}%)'/>\n"
+  })
+}
+
+// Keeps the northwest cell of each block of `stride` by `stride` cells.
+fn thinned(survey: Grid, stride: Int) -> Grid {
+  full = survey.frame
+  frame = Frame { ..full, columns: full.columns.ceil_div(stride), rows: full.rows.ceil_div(stride) }
+  heights = List.filled_by(frame.cell_count(), cell => {
+    survey.heights[(frame.row(cell) * full.columns + frame.column(cell)) * stride]
+  })
+
+  Grid { frame, heights }
+}
+
+fn cells_where(frame: Frame, is_wanted: fn(Size) -> Bool) -> List<Size> {
+  var cells = List<Size>()
+  for cell in 0..frame.cell_count() {
+    if is_wanted(cell) { cells.push(cell) }
+  }
+
+  cells
+}
+
+// A path with a rectangle for each run of cells along a row. The cells have to be in order.
+fn outline(frame: Frame, cells: [Size]) -> Text {
+  var path = "", length = 0
+  for at, cell in cells {
+    length += 1
+    end = frame.column(cell) + 1
+    if end < frame.columns and cells.get(at + 1) == cell + 1 { continue }
+    path.add("M{end} {frame.row(cell)}v1h-{length}v-1z")
+    length = 0
+  }
+
+  path
+}
+
+fn shape(frame: Frame, finding: Finding, name: Str) -> Html {
+  path = outline(frame, finding.cells.sorted())
+  "<path d='{path}' fill='{color(finding.kind)}' opacity='0.75'><title>{name}</title></path>\n"
+}
+
+// A hollow also gets a line to the point where it spills.
+fn label(frame: Frame, finding: Finding, name: Str) -> Html {
+  (x, y) = center(frame, finding.location())
+  named: Html = "<circle cx='{x}' cy='{y}' r='3' fill='{color(finding.kind)}'/><text x='{x}' y='{y}' dx='6' dy='-6'>{name}</text>\n"
+  some(:spill(spill)) = finding.detail else return named
+  (spill_x, spill_y) = center(frame, spill.cell)
+  "<path d='M{x} {y}L{spill_x} {spill_y}' stroke='navy' stroke-width='1'/><circle cx='{spill_x}' cy='{spill_y}' r='3' fill='navy'/>{named}"
+}
+
+fn legend(frame: Frame) -> List<Html> {
+  keys = Kind.all.map(kind => (color(kind), kind.heading)) + [("navy", "Spill point")]
+  var parts: List<Html> = [
+    "<text y='54'>{units.describe(frame)}. North is up, and higher ground is lighter.</text>",
+  ]
+  for at, (fill, name) in keys {
+    x = at * 148
+    parts.push(
+      "<circle cx='{x + 6}' cy='23' r='6' fill='{fill}'/><text x='{x + 17}' y='28'>{name}</text>"
+    )
+  }
+
+  parts
+}
+
+fn cell_pixels(frame: Frame) -> F64 { F64(plan_size) / F64(max(frame.columns, frame.rows)) }
+
+fn center(frame: Frame, cell: Size) -> (Text, Text) {
+  (x, y) = (F64(frame.column(cell)) + 0.5, F64(frame.row(cell)) + 0.5)
+  ((x * cell_pixels(frame)).to_fixed(1), (y * cell_pixels(frame)).to_fixed(1))
+}
