@@ -92,3 +92,50 @@ test "a vehicle that stood on the waste isn't thin cover" {
   outcome = run(Inputs { ..under_permit(flat(waste, 30), 30), waste: [waste] })
   expect outcome.findings.is_empty() and outcome.cells_checked_for_cover == 9
 }
+
+// Rough ground, with a permit and waste that have its heights and gaps in other places.
+fn rough_site(seed: Int, lift: Int) -> Inputs {
+  rough = sketches.rough(u64(seed), 20 + seed % 300)
+  heights = rough.heights.map(reading => reading.map(height => Height(height + lift)))
+  Inputs {
+    survey: Grid { frame: rough.frame, heights },
+    permit: Grid { frame: rough.frame, heights: heights.reversed() },
+    limits: Limits { ..sketches.limits, max_spike_area_m2: 2 },
+    waste: [Grid { frame: rough.frame, heights: heights[1..] + heights[..1] }],
+  }
+}
+
+// A gap that was taken for ground at any fixed height would break this.
+test "lifting or sinking a whole site changes no finding's cells, depth or volume" {
+  lift = each(-5000, 5000)
+  for seed in 0..300 {
+    (before, after) = (run(rough_site(seed, 0)), run(rough_site(seed, lift)))
+    expect before.findings.map(finding => Finding { ..finding, detail: none })
+      == after.findings.map(finding => Finding { ..finding, detail: none })
+  }
+}
+
+test "each cell that's overfilled, thinly covered or unsurveyed is reported once" {
+  for seed in 0..500 {
+    inputs = rough_site(seed, 0)
+    found = run(inputs).findings
+    waste_spikes = spikes.find(inputs.waste[0], inputs.limits)
+    for cell, reading in inputs.survey.heights {
+      kinds = found.filter(finding => finding.cells.has(cell)).map(finding => finding.kind)
+      under = waste_spikes.first_where(spike => spike.cells.has(cell))?.base
+        else inputs.waste[0].heights[cell]
+      var expected = List<findings.Kind>()
+      if inputs.permit.heights[cell] is some(top) and not kinds.has(:spike) {
+        if reading is some(height) {
+          if height > top { expected.push(:overfill) }
+          if under is some(waste) and height < waste + 30 { expected.push(:thin_cover) }
+        } else {
+          expected.push(:unsurveyed)
+        }
+      }
+
+      expect kinds.filter(kind => kind is :overfill | :thin_cover | :unsurveyed) == expected
+      if reading is none or kinds.has(:spike) { expect not kinds.any(kind => kind.is_violation) }
+    }
+  }
+}
