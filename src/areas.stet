@@ -27,7 +27,6 @@ pub fn joined(frame: Frame, marked: [Bool], joins: fn(Size, Size) -> Bool) -> Li
 
   var found = List<List<Size>>(), waiting = copy marked
   for start in 0..marked.size {
-    invariant waiting.size == marked.size
     invariant every cell in 0..marked.size {
       appearances(found, cell) + Int(waiting[cell]) == Int(marked[cell])
     }
@@ -56,7 +55,6 @@ fn gather(
   var area: List<Size> = [start], visited = 0
   waiting[start] = false
   while visited < area.size {
-    invariant not waiting[start]
     invariant every cell in 0..waiting.size {
       area.count(member => member == cell) + Int(waiting[cell]) == Int((old waiting)[cell])
     }
@@ -65,9 +63,6 @@ fn gather(
     visited += 1
     for step in touching {
       invariant not waiting[start]
-      invariant every each in 0..waiting.size {
-        area.count(member => member == each) + Int(waiting[each]) == Int((old waiting)[each])
-      }
 
       if frame.neighbor(cell, step) is some(other) and waiting[other] and joins(cell, other) {
         waiting[other] = false

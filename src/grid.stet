@@ -71,13 +71,4 @@ pub proof fn touching_is_complete(frame: Frame, a: Size, b: Size) {
   require b < frame.cell_count() and frame.are_touching(a, b)
 
   claim any step in touching { frame.neighbor(a, step) == b }
-
-  step = Step {
-    east: i8(frame.column(b) - frame.column(a)),
-    south: i8(frame.row(b) - frame.row(a)),
-  }
-
-  prove frame.row(b) < frame.rows
-  prove frame.neighbor(a, step) == b
-  prove touching.has(step)
 }

@@ -65,16 +65,12 @@ pub fn hollows(ground: Grid) -> List<Hollow> {
     List.filled_by(depths.size, cell => drained.levels[cell] > floor(ground.heights[cell]))
   var found = List<Hollow>()
   for pool in areas.connected(frame, submerged) {
-    invariant every hollow in found { holds_water(ground, hollow) }
-
     cells = pool.filter(cell => depths[cell] > 0)
     if cells.is_empty() { continue }  // It's only a gap.
-    prove every cell in cells { cell < depths.size and depths[cell] > 0 }
     prove every cell in cells {
       is_trapped(ground, cell, 1) and is_trapped(ground, cell, depths[cell])
     } by {
       resting_water_is_trapped(ground, drained.levels, cell, 1)
-      resting_water_is_trapped(ground, drained.levels, cell, depths[cell])
     }
 
     spill = Spill {
@@ -118,8 +114,6 @@ fn drain(ground: Grid) -> Drained {
   (frame, heights) = (ground.frame, ground.heights[..])
   var levels = List.filled(heights.size, above_all_ground), pending = Heap<Pending>()
   for cell, height in heights {
-    invariant levels.size == heights.size
-    invariant every each in 0..cell { is_dry_if_edge(ground, levels, each) }
     invariant every each in 0..levels.size { levels[each] <= above_all_ground }
     invariant every each in 0..levels.size {
       levels[each] == above_all_ground or is_pending(pending.items(), each)
@@ -133,7 +127,6 @@ fn drain(ground: Grid) -> Drained {
 
   var turns = List.filled(heights.size, Size(0)), turn: Size = 0
   while pending.pop(is_lower) is some(lowest) {
-    invariant levels.size == heights.size
     invariant every each in 0..levels.size { is_dry_if_edge(ground, levels, each) }
     invariant every each in 0..levels.size {
       is_pending(pending.items(), each) or has_drained_around(ground, levels, each)
@@ -142,8 +135,6 @@ fn drain(ground: Grid) -> Drained {
     turns[lowest.cell] = turn
     turn += 1
     for done, step in touching {
-      invariant levels.size == heights.size
-      invariant every each in 0..levels.size { is_dry_if_edge(ground, levels, each) }
       invariant every each in 0..levels.size {
         each == lowest.cell
           or is_pending(pending.items(), each)

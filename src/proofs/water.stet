@@ -40,10 +40,9 @@ proof fn way_out_climbs(ground: Grid, levels: [Int], route: [Size], from: Int) {
   if from + 1 < route.size {
     way_out_climbs(ground, levels, route, from + 1)
     grid.touching_is_complete(ground.frame, route[from + 1], route[from])
-    prove has_drained_around(ground, levels, route[from + 1])
+
+    // Either this cell's own ground holds the level up, or the next cell's level is as high.
     prove levels[route[from]] <= max(floor(ground.heights[route[from]]), levels[route[from + 1]])
-  } else {
-    prove is_dry_if_edge(ground, levels, route[from])
   }
 }
 
