@@ -4,7 +4,7 @@ import ./findings { Finding }
 import ./grid { Frame, Grid, Height }
 import ./history
 import ./layers
-import ./site { Limits }
+import ./site { Limits, Slope }
 import ./slopes
 import ./spikes
 import ./water
@@ -49,8 +49,7 @@ pub fn run(inputs: Inputs) -> Outcome {
   overfill = layers.overfill(ground.heights, inputs.permit.heights)
   found.append(findings.from_depths(:overfill, frame, overfill))
 
-  cuts = slopes.cut_depths(ground, limits.max_slope)
-  found.append(findings.from_depths(:steep_face, frame, within(footprint, cuts)))
+  found.append(steep_faces(ground, footprint, limits.max_slope))
 
   waste = top_of_waste(inputs)
   missing = layers.missing_cover(ground.heights, waste, limits.min_cover_cm)
@@ -78,6 +77,21 @@ pub fn run(inputs: Inputs) -> Outcome {
     areas_within_tolerance,
     unsurveyed_cells_outside,
   }
+}
+
+fn steep_faces(ground: Grid, footprint: [Bool], limit: Slope) -> List<Finding> {
+  cuts = slopes.cut_depths(ground, limit)
+  findings.from_depths(:steep_face, ground.frame, within(footprint, cuts))
+}
+
+// No height beyond the footprint makes, enlarges or hides a steep face.
+pub proof fn steep_faces_ignore_outside_ground(a: Grid, b: Grid, footprint: [Bool], limit: Slope) {
+  require a.frame == b.frame and footprint.size == a.heights.size
+  require every cell, is_inside in footprint {
+    if is_inside { a.heights[cell] == b.heights[cell] }
+  }
+
+  claim steep_faces(a, footprint, limit) == steep_faces(b, footprint, limit)
 }
 
 // Returns the change since each earlier survey, and the cells where any of them had a spike.

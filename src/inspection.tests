@@ -1,5 +1,6 @@
+import random
 import ./areas { Measurement }
-import ./sketches { flat, sketch }
+import ./sketches { flat, model_cut, sketch }
 
 fn under_permit(survey: Grid, top: grid.Height) -> Inputs {
   Inputs { survey, permit: flat(survey, top), limits: sketches.limits }
@@ -138,4 +139,71 @@ test "each cell that's overfilled, thinly covered or unsurveyed is reported once
       if reading is none or kinds.has(:spike) { expect not kinds.any(kind => kind.is_violation) }
     }
   }
+}
+
+// A rough site whose footprint is anything from a few scattered cells to nearly all of them.
+fn ragged_site(seed: Int) -> Inputs {
+  var rng = random.new(u64(seed))
+  inputs = rough_site(seed, 0)
+  heights: List<Height?> = inputs.survey.heights.map(_ => {
+    if rng.below(6) <= seed % 5 { some(Height(0)) } else { none }
+  })
+
+  Inputs { ..inputs, permit: Grid { frame: inputs.survey.frame, heights } }
+}
+
+fn of_kind(outcome: Outcome, kind: findings.Kind) -> List<Finding> {
+  outcome.findings.filter(finding => finding.kind == kind)
+}
+
+fn whole_centimeters(cut: F64) -> Int { (cut + 1e-9).floor().to_int() else panic("a cut is small") }
+
+test "steep faces have the whole cut that pairs of the footprint's cells call for, and no more" {
+  for seed in 0..500 {
+    inputs = ragged_site(seed)
+    outcome = run(inputs)
+    set_aside = cells_of(outcome, :spike).flat_map(cells => cells)
+    var judged = copy inputs.survey
+    for cell, top in inputs.permit.heights {
+      if top is none or set_aside.has(cell) { judged.heights[cell] = none }
+    }
+
+    // These differ by the margin that README.md states.
+    size = judged.heights.size
+    least = List.filled_by(size, cell => whole_centimeters(model_cut(judged, cell, 1.014 / 3.0)))
+    most = List.filled_by(size, cell => whole_centimeters(model_cut(judged, cell, 1.0 / 3.0)))
+
+    steep = cells_of(outcome, :steep_face).flat_map(cells => cells)
+    for cell in 0..size {
+      expect min(least[cell], 1) <= steep.count(other => other == cell) <= min(most[cell], 1)
+    }
+
+    for face in of_kind(outcome, :steep_face) {
+      measured = face.measurement else panic("a face is measured")
+      expect face.cells.all(cell => least[cell] <= measured.depth)
+      expect measured.depth <= most[measured.deepest_cell]
+      expect face.cells.sum(cell => least[cell]) * 10_000 <= measured.volume
+      expect measured.volume <= face.cells.sum(cell => most[cell]) * 10_000
+    }
+  }
+}
+
+test "with the same spikes set aside, reshaping the outside ground changes no steep face" {
+  var faces_compared = 0
+  for seed in 0..500 {
+    var rng = random.new(u64(seed))
+    inputs = ragged_site(seed)
+    var survey = copy inputs.survey
+    for cell, top in inputs.permit.heights {
+      if top is not none { continue }
+      survey.heights[cell] = if rng.below(8) == 0 { none } else { Height(rng.below(601) - 300) }
+    }
+
+    (before, after) = (run(inputs), run(Inputs { ..inputs, survey }))
+    if cells_of(before, :spike).sorted() != cells_of(after, :spike).sorted() { continue }
+    expect of_kind(before, :steep_face) == of_kind(after, :steep_face)
+    faces_compared += of_kind(before, :steep_face).size
+  }
+
+  expect faces_compared > 200
 }

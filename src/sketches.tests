@@ -46,3 +46,17 @@ pub fn around(frame: Frame, cell: Int) -> List<Size> {
     max((other / columns - cell / columns).abs(), (other % columns - cell % columns).abs()) == 1
   })
 }
+
+// Compares a cell with every other, along the straight line between them.
+pub fn model_cut(ground: Grid, cell: Size, grade: F64) -> F64 {
+  height = ground.heights[cell] else return 0.0
+  columns = ground.frame.columns
+  var cut = 0.0
+  for other, reading in ground.heights {
+    (east, south) = (other % columns - cell % columns, other / columns - cell / columns)
+    distance = F64(east * east + south * south).sqrt() * F64(ground.frame.cell_size)
+    cut = max(cut, F64(height - (reading else continue)) - grade * distance)
+  }
+
+  cut
+}

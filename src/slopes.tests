@@ -1,21 +1,7 @@
 import ./grid { Height }
-import ./sketches { rough, sketch }
+import ./sketches { model_cut, rough, sketch }
 
 const three_to_one = Slope { run: 300, rise: 100 }
-
-// Compares a cell with every other, along the straight line between them.
-fn model_cut(ground: Grid, cell: Size, grade: F64) -> F64 {
-  height = ground.heights[cell] else return 0.0
-  columns = ground.frame.columns
-  var cut = 0.0
-  for other, reading in ground.heights {
-    (east, south) = (other % columns - cell % columns, other / columns - cell / columns)
-    distance = F64(east * east + south * south).sqrt() * F64(ground.frame.cell_size)
-    cut = max(cut, F64(height - (reading else continue)) - grade * distance)
-  }
-
-  cut
-}
 
 test "the cut is never more than straight lines call for, and less only by the stated margin" {
   for seed in 0..300 {
