@@ -79,9 +79,10 @@ pub fn run(inputs: Inputs) -> Outcome {
   }
 }
 
+// The limit applies only between cells of the footprint, so the ground beyond it counts as a gap.
 fn steep_faces(ground: Grid, footprint: [Bool], limit: Slope) -> List<Finding> {
-  cuts = slopes.cut_depths(ground, limit)
-  findings.from_depths(:steep_face, ground.frame, within(footprint, cuts))
+  cuts = slopes.cut_depths(clip(ground, footprint), limit)
+  findings.from_depths(:steep_face, ground.frame, cuts)
 }
 
 // No height beyond the footprint makes, enlarges or hides a steep face.
@@ -92,6 +93,19 @@ pub proof fn steep_faces_ignore_outside_ground(a: Grid, b: Grid, footprint: [Boo
   }
 
   claim steep_faces(a, footprint, limit) == steep_faces(b, footprint, limit)
+
+  prove identical(clip(a, footprint), clip(b, footprint))
+}
+
+// The ground with no readings beyond the footprint.
+fn clip(ground: Grid, footprint: [Bool]) -> Grid {
+  require footprint.size == ground.heights.size
+
+  heights = List.filled_by(footprint.size, cell => {
+    if footprint[cell] { ground.heights[cell] } else { none }
+  })
+
+  Grid { frame: ground.frame, heights }
 }
 
 // Returns the change since each earlier survey, and the cells where any of them had a spike.

@@ -48,10 +48,13 @@ test "a hollow counts if it reaches into the footprint" {
   expect cells_of(outcome, :hollow) == [[7, 8]] and outcome.verdict() == :violations
 }
 
-test "a steep face counts inside the footprint, even if its toe is outside" {
+test "a steep face counts only if its top and its toe are both in the footprint" {
   survey = sketch(["500 0 50 50"])
-  outcome = run(Inputs { survey, permit: sketch([". . 50 50"]), limits: sketches.limits })
+  outcome = run(Inputs { survey, permit: sketch([". 50 50 50"]), limits: sketches.limits })
   expect cells_of(outcome, :steep_face) == [[2]] and outcome.verdict() == :violations
+
+  toe_outside = run(Inputs { survey, permit: sketch([". . 50 50"]), limits: sketches.limits })
+  expect toe_outside.findings.is_empty() and toe_outside.verdict() == :passed
 }
 
 test "cover is measured from the highest waste, whatever the order of its surveys" {
