@@ -210,3 +210,24 @@ test "with the same spikes set aside, reshaping the outside ground changes no st
 
   expect faces_compared > 200
 }
+
+test "a mound that's built to its permit at the limit passes, with a ditch along its toe" {
+  // The footprint is 140 m by 100 m. The ditch is 1 m deep, with banks of 2H:1V.
+  frame = Frame { columns: 150, rows: 110, cell_size: 100 }
+  var survey = List<Height?>(), permit = List<Height?>()
+  for cell in 0..frame.cell_count() {
+    (row, column) = (frame.row(cell), frame.column(cell))
+    inset = min(min(row, 109 - row), min(column, 149 - column)) - 5
+    height = Height(if inset >= 0 { inset * 100 / 3 } else { min(50 * (inset + 2).abs() - 100, 0) })
+    survey.push(height)
+    permit.push(if inset >= 0 { height } else { none })
+  }
+
+  outcome = run(Inputs {
+    survey: Grid { frame, heights: survey },
+    permit: Grid { frame, heights: permit },
+    limits: sketches.limits,
+  })
+
+  expect outcome.findings.is_empty() and outcome.areas_within_tolerance == 0
+}
