@@ -1,13 +1,7 @@
 # Notes
 
 ## Open questions
-- **Which earlier survey shows the bottom of the cover?** Heights can't tell soil from waste, and a
-  guess would pass a bare lift of waste as thick cover. So the engineer names the earlier surveys
-  that show bare waste. Where several overlap, cover is measured from the highest.
-- **Do the limits apply beyond the permitted footprint?** We assume not, since natural banks and
-  stormwater ponds lie there. The footprint is the cells that have a permitted height.
-- **How large may a lone spike be?** One cell would miss every vehicle on a fine grid, so it's a
-  limit in the site's file, which is about a truck's size by default.
+None.
 
 ## Rules that must always hold
 1. A hollow is reported only if water can't leave it without rising.
@@ -16,6 +10,9 @@
 4. No cell in violation is lost, or counted twice for one kind of violation.
 5. Ground that keeps to the permit and the limits is never called a violation.
 6. Only lone spikes are set aside, and each one in the survey being checked is listed.
+7. With the same spikes set aside, no height beyond the footprint makes, enlarges or hides a steep
+   face.
+8. A face that's too steep within the footprint is reported, with its whole cut.
 
 ## Other rules
 - Cells that share a side or a corner are connected, for areas and for water.
@@ -24,12 +21,13 @@
 - A height more than 9 km from sea level is refused, since it must be an undeclared mark for a
   missing reading.
 - A permit with no heights at all is refused.
-- Ground beyond the footprint still carries water away, and can be the toe of a steep face inside.
+- Ground beyond the footprint still holds water, carries it away and surrounds spikes.
 - A hollow that reaches into the footprint is reported whole. Hollows that merge before they spill
   are one.
 - Unsurveyed cells beyond the footprint are reported as one total, and don't affect the exit code.
 - Ground that's now below the surveyed waste counts as having no cover.
-- A gap in one waste survey is filled from any other that has a reading there.
+- Where waste surveys overlap, cover is measured from the highest. A gap in one is filled from any
+  other that has a reading there.
 - A spike's sides must also be steeper than the slope limit. A patch beside a gap or the grid's edge
   is never a spike.
 - The ground under a spike is unknown: no check judges it, and water passes through it as through a

@@ -49,6 +49,11 @@ times its area, and isn't rounded.
 | Hollow | the water over it when the hollow is full. The report also says where that spills |
 | Spike | its distance from the median height of the ground around it |
 
+The slope limit applies between any two cells of the footprint that are surveyed and not set aside,
+even if a gap or outside ground lies between them. A face that crosses the boundary is measured on
+its inside part alone. So a drop from the last cell of the footprint to the ground beyond isn't
+judged, however steep it is.
+
 Water leaves at the grid's edge, and passes freely through unsurveyed cells. So a gap in a hollow's
 floor doesn't hide it, but a gap in its rim may.
 
@@ -59,12 +64,15 @@ floor doesn't hide it, but a gap in its rim may.
 - Grouping marked cells into areas loses none, repeats none and adds none.
 - Given a cell's heights, its overfill and its missing cover are exactly what would put it right.
 - A cell with no reading gets no depth of overfill, cut or missing cover, and is in no hollow.
+- With the same spikes set aside, no height beyond the footprint makes, enlarges or hides a steep
+  face. Handing the ground and the footprint to the slope check is only tested.
 - The volume raised less the volume lowered is the exact net change over the cells compared.
 
 ## What's only tested
 - That no hollow is missed or understated, and where each spills, against a plain search.
-- Slopes, against a comparison of every pair of cells. A grade that's over the limit by less than
-  1.4% of it may pass in some directions, as 2.97H:1V may for 3H:1V.
+- That each steep face is found with its whole cut, against a comparison of every pair of cells in
+  the footprint. A grade that's over the limit by less than 1.4% of it may pass in some directions,
+  as 2.97H:1V may for 3H:1V, and a cut may be short by as much as that allows.
 - That areas are connected and whole, and which patches are spikes.
 - Reading the files, merging waste surveys, passing depths from one step to the next, the footprint
   and the tolerance, listing unsurveyed areas, and writing the report and the plan.
