@@ -93,8 +93,6 @@ pub proof fn steep_faces_ignore_outside_ground(a: Grid, b: Grid, footprint: [Boo
   }
 
   claim steep_faces(a, footprint, limit) == steep_faces(b, footprint, limit)
-
-  prove identical(clip(a, footprint), clip(b, footprint))
 }
 
 // The ground with no readings beyond the footprint.
