@@ -1,4 +1,5 @@
-import ./sketches { sketch }
+import ./inspection { Inputs }
+import ./sketches { flat, sketch }
 
 test "a run of cells ends at a break, and at the end of its row" {
   frame = Frame { columns: 3, rows: 2, cell_size: 100 }
@@ -7,4 +8,114 @@ test "a run of cells ends at a break, and at the end of its row" {
 
 test "thinning keeps a cell of each block, even of one that's cut off" {
   expect thinned(sketch(["1 2 3", "4 5 6", ". 8 9"]), 2) == sketch(["1 3", ". 9"])
+}
+
+fn draw(inputs: Inputs) -> Text { svg(inputs.survey, inspection.run(inputs)) }
+
+// The plan's elements that hold `mark`, in the order that they're drawn, without their brackets.
+fn elements(plan: Str, mark: Str) -> List<Text> {
+  plan.replace("><title>", " title=")
+    .split('<')
+    .filter(element => element.contains(mark))
+    .map(element => "{element.trim().trim_suffix("/>")}")
+}
+
+// Ten columns, so that a cell is 100 pixels wide. It has one finding of each kind.
+fn faulty_site() -> Inputs {
+  survey = sketch([
+    "50 50 50 50 50  50 50 50 50 90",
+    "50 48 45 49 50  50 50 50 50 60",
+    "50 50 50 49 50  50 50 50 50 50",
+    "50 50 50 49 50 300 50 50 50 50",
+    ".  50 50 49 50  50 50 50 50 50",
+  ])
+  var waste = flat(survey, 0)
+  waste.heights[7] = 30
+  Inputs { survey, permit: flat(survey, 55), limits: sketches.limits, waste: [waste] }
+}
+
+test "each finding is drawn over its own cells, in its kind's color" {
+  expect elements(draw(faulty_site()), "title=") == [
+    "path d='M10 0v1h-1v-1zM10 1v1h-1v-1z' fill='#d7301f' opacity='0.75' title=O1",
+    "path d='M10 0v1h-1v-1z' fill='#f29e0c' opacity='0.75' title=S1",
+    "path d='M8 0v1h-1v-1z' fill='#1a9850' opacity='0.75' title=C1",
+    "path d='M3 1v1h-2v-1z' fill='#1f78d1' opacity='0.75' title=H1",
+    "path d='M6 3v1h-1v-1z' fill='#b52cc4' opacity='0.75' title=X1",
+    "path d='M1 4v1h-1v-1z' fill='#222222' opacity='0.75' title=U1",
+  ]
+}
+
+test "each label is at the center of its finding's deepest cell" {
+  plan = draw(faulty_site())
+  expect elements(plan, "dx=") == [
+    "text x='950.0' y='50.0' dx='6' dy='-6'>O1",
+    "text x='950.0' y='50.0' dx='6' dy='-6'>S1",
+    "text x='750.0' y='50.0' dx='6' dy='-6'>C1",
+    "text x='250.0' y='150.0' dx='6' dy='-6'>H1",
+    "text x='550.0' y='350.0' dx='6' dy='-6'>X1",
+    "text x='50.0' y='450.0' dx='6' dy='-6'>U1",
+  ]
+
+  expect elements(plan, "r='3' fill='#") == [
+    "circle cx='950.0' cy='50.0' r='3' fill='#d7301f'",
+    "circle cx='950.0' cy='50.0' r='3' fill='#f29e0c'",
+    "circle cx='750.0' cy='50.0' r='3' fill='#1a9850'",
+    "circle cx='250.0' cy='150.0' r='3' fill='#1f78d1'",
+    "circle cx='550.0' cy='350.0' r='3' fill='#b52cc4'",
+    "circle cx='50.0' cy='450.0' r='3' fill='#222222'",
+  ]
+}
+
+test "each hollow has a line from its deepest cell to where it spills, on a tall site too" {
+  // Five rows, so that a cell is 200 pixels wide. The southern hollow is the larger.
+  survey = sketch(["9 9 9 9", "5 3 9 9", "9 9 9 9", "9 2 1 9", "9 9 9 6"])
+  plan = draw(Inputs { survey, permit: flat(survey, 9), limits: sketches.limits })
+  expect elements(plan, "stroke='navy'") == [
+    "path d='M500.0 700.0L700.0 900.0' stroke='navy' stroke-width='1'",
+    "path d='M300.0 300.0L100.0 300.0' stroke='navy' stroke-width='1'",
+  ]
+
+  expect elements(plan, "r='3' fill='navy'") == [
+    "circle cx='700.0' cy='900.0' r='3' fill='navy'",
+    "circle cx='100.0' cy='300.0' r='3' fill='navy'",
+  ]
+
+  expect elements(plan, "dx=")
+    == ["text x='500.0' y='700.0' dx='6' dy='-6'>H1", "text x='300.0' y='300.0' dx='6' dy='-6'>H2"]
+  expect plan.contains(`width="1060" height="1100"`) and plan.contains(`"scale(200)"`)
+}
+
+test "all findings are drawn, and the 20 largest of each kind are labeled" {
+  // There are 25 heaps that grow toward the east, and a gap. A cell is 20 pixels wide.
+  survey = sketch(["{List.filled_by(25, heap => "{heap + 1}").join(" 0 ")} ."])
+  plan = draw(Inputs { survey, permit: flat(survey, 0), limits: sketches.limits })
+  expect elements(plan, "title=O").size == 25
+  heaps = List.filled_by(20, at => "text x='{970 - 40 * at}.0' y='10.0' dx='6' dy='-6'>O{at + 1}")
+  expect elements(plan, "dx=") == heaps + ["text x='990.0' y='10.0' dx='6' dy='-6'>U1"]
+}
+
+test "the legend names each color" {
+  plan = draw(faulty_site())
+  fills = elements(plan, "r='6'").map(key => "{key.cut_text("fill=").1 else ""}".replace("'", ""))
+  names = elements(plan, "y='28'").map(name => "{name.cut('>').1 else ""}")
+  expect List.filled_by(fills.size, at => "{fills[at]} {names[at]}") == [
+    "#d7301f Overfill",
+    "#f29e0c Steep faces",
+    "#1a9850 Thin cover",
+    "#1f78d1 Hollows",
+    "#b52cc4 Spikes set aside",
+    "#222222 Unsurveyed",
+    "navy Spill point",
+  ]
+}
+
+test "the backdrop is lighter on higher ground, bare at a gap, and veiled beyond the footprint" {
+  plan =
+    draw(Inputs { survey: sketch(["0 . 15"]), permit: sketch(["0 0 ."]), limits: sketches.limits })
+  expect elements(plan, "hsl").filter(band => not band.contains("d=''")) == [
+    "path d='M1 0v1h-1v-1z' transform='scale(1)' fill='hsl(40, 15%, 62%)'",
+    "path d='M3 0v1h-1v-1z' transform='scale(1)' fill='hsl(40, 15%, 92%)'",
+  ]
+
+  expect elements(plan, "#e4eedb") == ["path d='M3 0v1h-1v-1z' fill='#e4eedb' opacity='0.8'"]
 }
