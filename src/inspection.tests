@@ -1,6 +1,6 @@
 import random
 import ./areas { Measurement }
-import ./sketches { flat, model_cut, sketch }
+import ./sketches { around, flat, model_cut, model_water_depth, sketch }
 
 fn under_permit(survey: Grid, top: grid.Height) -> Inputs {
   Inputs { survey, permit: flat(survey, top), limits: sketches.limits }
@@ -160,6 +160,65 @@ fn of_kind(outcome: Outcome, kind: findings.Kind) -> List<Finding> {
 }
 
 fn whole_centimeters(cut: F64) -> Int { (cut + 1e-9).floor().to_int() else panic("a cut is small") }
+
+// The survey with no readings at the spikes that the outcome lists.
+fn without_listed_spikes(survey: Grid, outcome: Outcome) -> Grid {
+  var ground = copy survey
+  for cell in cells_of(outcome, :spike).flat_map(cells => cells) { ground.heights[cell] = none }
+  ground
+}
+
+// The cells under the same water as `start`, which also runs through gaps.
+fn model_pool(ground: Grid, start: Size, level: Int) -> List<Size> {
+  var reached: List<Size> = [start], at = 0
+  while at < reached.size {
+    for other in around(ground.frame, reached[at]) {
+      if (ground.heights[other] else level - 1) < level { reached.push_unique(other) }
+    }
+
+    at += 1
+  }
+
+  reached.filter(cell => ground.heights[cell] is not none).sorted()
+}
+
+test "each hollow that reaches the footprint and is over the tolerance is reported once, whole" {
+  var listed = 0, outside = 0, shallow = 0
+  for seed in 0..2000 {
+    site = ragged_site(seed)
+    inputs = Inputs { ..site, limits: Limits { ..site.limits, tolerance_cm: seed % 3 * 5 } }
+    outcome = run(inputs)
+    ground = without_listed_spikes(inputs.survey, outcome)
+    depths = List.filled_by(ground.heights.size, cell => model_water_depth(ground, cell))
+
+    var expected = List<(List<Size>, Int, Int, Int)>()
+    for cell, depth in depths {
+      level = (ground.heights[cell] else continue) + depth
+      if depth == 0 { continue }
+      pool = model_pool(ground, cell, level)
+      if pool[0] != cell { continue }
+      deepest = pool.map(member => depths[member]).max() else panic("a pool has a cell")
+      if pool.all(member => inputs.permit.heights[member] is none) {
+        outside += 1
+      } else if deepest <= inputs.limits.tolerance_cm {
+        shallow += 1
+      } else {
+        expected.push((pool, deepest, pool.sum(member => depths[member]) * 10_000, level))
+      }
+    }
+
+    reported = of_kind(outcome, :hollow).map(hollow => {
+      (some(measured), some(:spill(spill))) =
+        (hollow.measurement, hollow.detail) else panic("a hollow is measured, and spills")
+      (hollow.cells.sorted(), Int(measured.depth), Int(measured.volume), Int(spill.level))
+    })
+
+    expect reported.sorted() == expected
+    listed += reported.size
+  }
+
+  expect listed > 200 and outside > 20 and shallow > 20
+}
 
 test "steep faces have the whole cut that pairs of the footprint's cells call for, and no more" {
   for seed in 0..500 {

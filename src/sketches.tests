@@ -60,3 +60,27 @@ pub fn model_cut(ground: Grid, cell: Size, grade: F64) -> F64 {
 
   cut
 }
+
+// Searches for a way off the grid that never climbs above `level`.
+pub fn can_escape(ground: Grid, start: Size, level: Int) -> Bool {
+  var reached: List<Size> = [start], at = 0
+  while at < reached.size {
+    neighbors = around(ground.frame, reached[at])
+    if neighbors.size < 8 { return true }
+    for other in neighbors {
+      if (ground.heights[other] else level) <= level { reached.push_unique(other) }
+    }
+
+    at += 1
+  }
+
+  false
+}
+
+// How far water has to rise to leave the cell.
+pub fn model_water_depth(ground: Grid, cell: Size) -> Int {
+  height = ground.heights[cell] else return 0
+  var depth = 0
+  while not can_escape(ground, cell, height + depth) { depth += 1 }
+  depth
+}

@@ -1,3 +1,4 @@
+import random
 import ./grid { Height }
 import ./sketches { model_cut, rough, sketch }
 
@@ -9,6 +10,36 @@ test "the cut is never more than straight lines call for, and less only by the s
     for cell, depth in cut_depths(ground, three_to_one) {
       expect F64(depth) <= model_cut(ground, cell, 1.0 / 3.0) + 1e-9
       expect F64(depth + 1) > model_cut(ground, cell, 1.014 / 3.0)
+    }
+  }
+}
+
+// A plateau with a few deep pits and many gaps, so that cuts reach far and in every direction.
+fn pitted_plateau(seed: Int, frame: Frame, pit_depth: Int) -> Grid {
+  var rng = random.new(u64(seed))
+  var heights: List<Height?> = List.filled_by(frame.cell_count(), _ => {
+    if rng.below(4) == 0 { none } else { some(Height(rng.below(3))) }
+  })
+
+  for _ in 0..1 + seed % 3 {
+    heights[rng.below(heights.size)] = -pit_depth - rng.below(50)
+  }
+
+  Grid { frame, heights }
+}
+
+test "cuts that reach across a wide or a narrow grid match straight lines too" {
+  (columns, rows) = each((45, 40), (400, 2), (3, 300))
+  (limit, cell_size) = each((three_to_one, 100), (Slope { run: 10_000, rise: 3750 }, 25))
+  grade = F64(limit.rise) / F64(limit.run)
+  pit_depth = max(columns, rows) * cell_size * limit.rise / limit.run
+  for seed in 0..3 {
+    ground = pitted_plateau(seed, Frame { columns, rows, cell_size }, pit_depth)
+    depths = cut_depths(ground, limit)
+    expect depths.count(depth => depth > 0) > depths.size / 2
+    for cell, depth in depths {
+      expect F64(depth) <= model_cut(ground, cell, grade) + 1e-9
+      expect F64(depth + 1) > model_cut(ground, cell, 1.014 * grade)
     }
   }
 }

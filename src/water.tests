@@ -1,34 +1,11 @@
 import ./areas { Measurement }
-import ./sketches { around, rough, sketch }
-
-// Searches for a way off the grid that never climbs above `level`.
-fn can_escape(ground: Grid, start: Size, level: Int) -> Bool {
-  var reached: List<Size> = [start], at = 0
-  while at < reached.size {
-    neighbors = around(ground.frame, reached[at])
-    if neighbors.size < 8 { return true }
-    for other in neighbors {
-      if (ground.heights[other] else level) <= level { reached.push_unique(other) }
-    }
-
-    at += 1
-  }
-
-  false
-}
-
-fn model_depth(ground: Grid, cell: Size) -> Int {
-  height = ground.heights[cell] else return 0
-  var depth = 0
-  while not can_escape(ground, cell, height + depth) { depth += 1 }
-  depth
-}
+import ./sketches { can_escape, model_water_depth, rough, sketch }
 
 test "hollows are exactly where a search finds no way out" {
   var seen = 0
   for seed in 0..2000 {
     ground = rough(u64(seed), 3 + seed % 12)
-    depths = List.filled_by(ground.heights.size, cell => model_depth(ground, cell))
+    depths = List.filled_by(ground.heights.size, cell => model_water_depth(ground, cell))
     found = hollows(ground)
     seen += found.size
     for cell, depth in depths {
