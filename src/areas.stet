@@ -10,12 +10,36 @@ pub data Measurement {
   volume: i128,  // In cubic centimeters.
 }
 
+// Each cell but the first touches an earlier one, so the area is in one piece.
+pub spec fn is_one_piece(frame: Frame, area: [Size]) -> Bool {
+  area.size > 0 and every i in 1..area.size {
+    any j in 0..i { frame.are_touching(area[j], area[i]) }
+  }
+}
+
+pub spec fn is_marked_piece(frame: Frame, area: [Size], marked: [Bool]) -> Bool {
+  is_one_piece(frame, area) and every cell in area { cell < marked.size and marked[cell] }
+}
+
+// No marked cell that touches the area is left out of it.
+pub spec fn is_whole(frame: Frame, area: [Size], marked: [Bool]) -> Bool {
+  every cell in area {
+    every other in 0..marked.size {
+      if marked[other] and frame.are_touching(cell, other) { area.has(other) }
+    }
+  }
+}
+
 // Groups the marked cells, so that two which touch are in the same area.
 pub fn connected(frame: Frame, marked: [Bool]) -> List<List<Size>> {
   require marked.size == frame.cell_count()
 
   // Each marked cell is in exactly one area, once, and no other cell is in any.
   claim every cell in 0..marked.size { appearances(result, cell) == Int(marked[cell]) }
+
+  // Areas are neither merged nor split.
+  claim every area in result { is_marked_piece(frame, area, marked) }
+  claim every area in result { is_whole(frame, area, marked) }
 
   joined(frame, marked, (_, _) => true)
 }
@@ -25,6 +49,10 @@ pub fn connected(frame: Frame, marked: [Bool]) -> List<List<Size>> {
 pub fn joined(frame: Frame, marked: [Bool], joins: fn(Size, Size) -> Bool) -> List<List<Size>> {
   require marked.size == frame.cell_count()
 
+  claim every cell in 0..marked.size { appearances(result, cell) == Int(marked[cell]) }
+  claim every area in result { is_marked_piece(frame, area, marked) }
+  claim every area in result { has_all_it_joins(frame, area, marked, joins) }
+
   var found = List<List<Size>>(), waiting = copy marked
   for start in 0..marked.size {
     invariant every cell in 0..marked.size {
@@ -32,6 +60,15 @@ pub fn joined(frame: Frame, marked: [Bool], joins: fn(Size, Size) -> Bool) -> Li
     }
 
     invariant every cell in 0..start { not waiting[cell] }
+    invariant every cell in 0..marked.size {
+      if waiting[cell] { marked[cell] }
+    }
+
+    invariant every area in found { is_marked_piece(frame, area, marked) }
+    invariant every area in found { has_all_it_joins(frame, area, marked, joins) }
+    invariant every cell in 0..marked.size {
+      if marked[cell] and not waiting[cell] { is_finished(frame, cell, waiting, joins) }
+    }
 
     if waiting[start] { found.push(gather(frame, start, edit waiting, joins)) }
   }
@@ -39,8 +76,38 @@ pub fn joined(frame: Frame, marked: [Bool], joins: fn(Size, Size) -> Bool) -> Li
   found
 }
 
-spec fn appearances(found: [List<Size>], cell: Int) -> Int {
+pub spec fn appearances(found: [List<Size>], cell: Int) -> Int {
   found.sum(area => area.count(member => member == cell))
+}
+
+pub spec fn has_all_it_joins(
+  frame: Frame,
+  area: [Size],
+  marked: [Bool],
+  joins: fn(Size, Size) -> Bool,
+) -> Bool {
+  every cell in area {
+    every other in 0..marked.size {
+      if marked[other]
+          and frame.are_touching(cell, other)
+          and joins(cell, other)
+          and joins(other, cell) {
+        area.has(other)
+      }
+    }
+  }
+}
+
+// No cell that this one joins is still waiting.
+spec fn is_finished(
+  frame: Frame,
+  cell: Int,
+  waiting: [Bool],
+  joins: fn(Size, Size) -> Bool,
+) -> Bool {
+  every other in 0..waiting.size {
+    if waiting[other] and frame.are_touching(cell, other) { not joins(cell, other) }
+  }
 }
 
 // Takes all the waiting cells that are linked to `start`.
@@ -51,6 +118,19 @@ fn gather(
   joins: fn(Size, Size) -> Bool,
 ) -> List<Size> {
   require start < waiting.size and waiting[start]
+  proved require waiting.size == frame.cell_count()
+
+  claim not waiting[start]
+  claim every cell in 0..waiting.size {
+    result.count(member => member == cell) + Int(waiting[cell]) == Int((old waiting)[cell])
+  }
+
+  claim every cell in 0..waiting.size {
+    waiting[cell] == ((old waiting)[cell] and not result.has(cell))
+  }
+
+  claim is_marked_piece(frame, result, old waiting)
+  claim every cell in result { is_finished(frame, cell, waiting, joins) }
 
   var area: List<Size> = [start], visited = 0
   waiting[start] = false
@@ -59,15 +139,35 @@ fn gather(
       area.count(member => member == cell) + Int(waiting[cell]) == Int((old waiting)[cell])
     }
 
+    invariant every cell in area { cell < waiting.size }
+    invariant is_one_piece(frame, area)
+    invariant every i in 0..visited { is_finished(frame, area[i], waiting, joins) }
+
     cell = area[visited]
     visited += 1
-    for step in touching {
+    for done, step in touching {
       invariant not waiting[start]
+      invariant 0 < visited <= area.size and area[visited - 1] == cell
+      invariant every member in area { member < waiting.size }
+      invariant is_one_piece(frame, area)
+      invariant every i in 0..visited - 1 { is_finished(frame, area[i], waiting, joins) }
+      invariant every i in 0..done {
+        if frame.neighbor(cell, touching[i]) is some(other) and waiting[other] {
+          not joins(cell, other)
+        }
+      }
 
       if frame.neighbor(cell, step) is some(other) and waiting[other] and joins(cell, other) {
+        prove frame.are_touching(cell, other)
         waiting[other] = false
         area.push(other)
       }
+    }
+
+    prove every other in 0..waiting.size {
+      if waiting[other] and frame.are_touching(cell, other) { not joins(cell, other) }
+    } by {
+      grid.touching_is_complete(frame, cell, other)
     }
   }
 

@@ -57,6 +57,9 @@ pub const touching: [Step; 8] = [
 // Returns none if the step leaves the grid.
 pub fn Frame.neighbor(self, cell: Size, step: Step) -> Size? {
   claim if result is some(other) { other < @cell_count() }
+  claim if result is some(other) {
+    @row(other) == @row(cell) + step.south and @column(other) == @column(cell) + step.east
+  }
 
   (row, column) = (@row(cell) + step.south, @column(cell) + step.east)
   if 0 <= row < @rows and 0 <= column < @columns { row * @columns + column } else { none }
