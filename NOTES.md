@@ -30,6 +30,8 @@ None.
   other that has a reading there.
 - A spike's sides must also be steeper than the slope limit. A patch beside a gap or the grid's edge
   is never a spike.
+- Every cell of a raised spike is above the lowest ground around it. So a truck's open bed is part
+  of the truck, but a hole with a bank around it is checked as ground, bank and all.
 - The ground under a spike is unknown: no check judges it, and water passes through it as through a
   gap. Spikes don't affect the exit code.
 - A spike in a waste survey is leveled to the ground around it, and one in another earlier survey is

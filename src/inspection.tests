@@ -91,6 +91,13 @@ test "a vehicle doesn't hide the hollow or the overfill that it stands in" {
   expect outcome.findings[0].measurement?.volume == (12 * 9 + 2) * 10_000
 }
 
+test "a pit with its spoil heaped around it is checked like any other ground" {
+  (ground, bank) = ("0 0 0 0 0 0", "0 100 100 100 100 0")
+  outcome = run(under_permit(sketch([ground, bank, "0 100 -300 -300 100 0", bank, ground]), 100))
+  expect cells_of(outcome, :spike).is_empty() and cells_of(outcome, :hollow) == [[14, 15]]
+  expect outcome.verdict() == :violations
+}
+
 test "a vehicle that stood on the waste isn't thin cover" {
   waste = sketch(["0 0 0", "0 300 0", "0 0 0"])
   outcome = run(Inputs { ..under_permit(flat(waste, 30), 30), waste: [waste] })

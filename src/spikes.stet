@@ -83,7 +83,7 @@ fn is_small(frame: Frame, cells: [Size], limits: Limits) -> Bool {
 }
 
 // Returns which way a patch sticks out, and its base. Returns none if it's beside a gap or the
-// edge, or if it's a ledge between higher and lower ground.
+// edge, if it's a ledge between higher and lower ground, or if it's a bank around a hole.
 fn surroundings(survey: Grid, patch: [Size]) -> (Direction, Height)? {
   members = Set.of(patch)
   var ring = Map<Size, Height>(), direction: Direction? = none
@@ -99,7 +99,10 @@ fn surroundings(survey: Grid, patch: [Size]) -> (Direction, Height)? {
     }
   }
 
-  (try direction, ring.values().sorted()[ring.size / 2])
+  side = try direction
+  around = ring.values().sorted()
+  if side is :up and patch.any(cell => reading(survey, cell) <= around[0]) { return none }
+  (side, around[around.size / 2])
 }
 
 fn reading(survey: Grid, cell: Size) -> Height {

@@ -34,6 +34,23 @@ test "a wide hole, a ledge and a summit on a coarse grid are all ground" {
   expect spike_cells(sketch(["0 0 0", "0 300 0", "0 0 0"], cell_size: 1000)).is_empty()
 }
 
+// A bank that's 1 m high, around a floor of two cells.
+fn banked(floor: Int) -> Grid {
+  (ground, bank) = ("0 0 0 0 0 0", "0 100 100 100 100 0")
+  sketch([ground, bank, "0 100 {floor} {floor} 100 0", bank, ground])
+}
+
+test "a hole with a bank around it is ground, but a truck's open bed is part of the truck" {
+  expect spike_cells(banked(each(-300, -1, 0))).is_empty()
+  expect spike_cells(banked(each(1, 50))).map(cells => cells.size) == [12]
+}
+
+test "a long truck on a slope is a spike, though its low end is below the ground at its high end" {
+  ramp = "0 30 60 90 120 150 180 210 240 270"
+  truck = "0 160 190 220 250 280 310 340 370 270"
+  expect spike_cells(sketch([ramp, truck, ramp])) == [[11, 12, 13, 14, 15, 16, 17, 18]]
+}
+
 test "a peak beside a gap or the edge isn't known to be lone" {
   expect spike_cells(sketch(["0 0 0", "0 300 .", "0 0 0"])).is_empty()
   expect spike_cells(sketch(["0 0 0", "0 0 300", "0 0 0"])).is_empty()
