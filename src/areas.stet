@@ -174,6 +174,20 @@ fn gather(
   area
 }
 
+// The volume is the exact sum over the cells, and the depth is the greatest, at the cell that's
+// named.
+pub spec fn is_exact(
+  frame: Frame,
+  cells: [Size],
+  measured: Measurement,
+  depth: fn(Size) -> Int,
+) -> Bool {
+  measured.volume == cells.sum(cell => depth(cell)) * frame.cell_size * frame.cell_size
+    and cells.has(measured.deepest_cell)
+    and measured.depth == depth(measured.deepest_cell)
+    and every cell in cells { depth(cell) <= measured.depth }
+}
+
 // `depths` has an entry for each cell of the frame.
 pub fn measure(frame: Frame, cells: [Size], depths: [Depth]) -> Measurement {
   require not cells.is_empty() and cells.all(cell => cell < depths.size)

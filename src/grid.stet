@@ -26,6 +26,15 @@ pub data Frame {
 pub data Grid { frame: Frame, heights: List<Height?> }
   where heights.size == frame.columns * frame.rows
 
+pub spec fn Grid.has_reading(self, cell: Int) -> Bool {
+  0 <= cell < @heights.size and @heights[cell] is not none
+}
+
+// Claims only use this for a cell that has a reading.
+pub spec fn Grid.height(self, cell: Int) -> Int {
+  if 0 <= cell < @heights.size and @heights[cell] is some(height) { height } else { 0 }
+}
+
 pub fn Frame.cell_count(self) -> Int { @columns * @rows }
 
 // In square centimeters.

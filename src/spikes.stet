@@ -3,6 +3,8 @@
 // A spike is a small patch that's parted by a wall from surveyed ground on every side, and stands
 // above all of it. A single cell that's walled in below it counts too. Anything in doubt stays in
 // the survey, since setting it aside could hide a violation.
+part proofs/spikes
+
 import ./areas { Depth, Measurement }
 import ./grid { Frame, Grid, Height, touching }
 import ./site { Limits }
@@ -16,14 +18,113 @@ pub data Spike {
   measurement: Measurement,  // From the base.
 }
 
+// The rule for what may be set aside.
+pub spec fn is_lone(survey: Grid, limits: Limits, cells: [Size], direction: Direction) -> Bool {
+  areas.is_one_piece(survey.frame, cells)
+    and (cells.size == 1 or (direction is :up and is_vehicle_sized(survey.frame, limits, cells)))
+    and every cell in cells { is_walled_in(survey, limits, cells, cell, direction) }
+    and every cell in cells { stands_out_somewhere(survey, cells, cell, direction) }
+}
+
+pub spec fn is_vehicle_sized(frame: Frame, limits: Limits, cells: [Size]) -> Bool {
+  cells.size * frame.cell_size * frame.cell_size <= limits.max_spike_area_m2 * 10_000
+}
+
+// Each of the cell's eight neighbors is in the patch, or is surveyed ground beyond a wall.
+pub spec fn is_walled_in(
+  survey: Grid,
+  limits: Limits,
+  patch: [Size],
+  cell: Size,
+  direction: Direction,
+) -> Bool {
+  frame = survey.frame
+  survey.has_reading(cell) and not frame.is_edge(cell) and every other in 0..survey.heights.size {
+    if frame.are_touching(cell, other) and not patch.has(other) {
+      survey.has_reading(other)
+        and is_wall(frame, limits, stands_out(survey, cell, other, direction))
+    }
+  }
+}
+
+// This is what rules out a hole in the middle of a raised patch.
+pub spec fn stands_out_somewhere(
+  survey: Grid,
+  patch: [Size],
+  cell: Size,
+  direction: Direction,
+) -> Bool {
+  any other in 0..survey.heights.size {
+    is_around(survey, patch, other) and stands_out(survey, cell, other, direction) > 0
+  }
+}
+
+// A step of the spike height, and steeper than the slope limit even across a cell and a half.
+pub spec fn is_wall(frame: Frame, limits: Limits, step: Int) -> Bool {
+  step >= limits.min_spike_height_cm
+    and 2 * step * limits.max_slope.run > 3 * frame.cell_size * limits.max_slope.rise
+}
+
+pub spec fn stands_out(survey: Grid, cell: Int, other: Int, direction: Direction) -> Int {
+  rise = survey.height(cell) - survey.height(other)
+  if direction is :up { rise } else { -rise }
+}
+
+// Whether `other` is surveyed ground that touches the patch.
+pub spec fn is_around(survey: Grid, patch: [Size], other: Int) -> Bool {
+  survey.has_reading(other)
+    and not patch.has(other)
+    and any cell in patch { survey.frame.are_touching(cell, other) }
+}
+
+// The spike is measured exactly, from the height of some of the ground around it.
+pub spec fn is_measured_from(
+  survey: Grid,
+  cells: [Size],
+  base: Int,
+  measurement: Measurement,
+) -> Bool {
+  (any other in 0..survey.heights.size {
+    is_around(survey, cells, other) and survey.height(other) == base
+  })
+    and areas.is_exact(survey.frame, cells, measurement, cell => (survey.height(cell) - base).abs())
+}
+
+pub spec fn times_found(found: [Spike], cell: Int) -> Int {
+  found.sum(spike => spike.cells.count(member => member == cell))
+}
+
 pub fn find(survey: Grid, limits: Limits) -> List<Spike> {
+  claim every spike in result { is_lone(survey, limits, spike.cells, spike.direction) }
+  claim every spike in result {
+    is_measured_from(survey, spike.cells, spike.base, spike.measurement)
+  }
+
+  claim every cell in 0..survey.heights.size { times_found(result, cell) <= 1 }
+
   var found = List<Spike>(), depths = List.filled(survey.heights.size, Depth(0))
-  for cells in walled_patches(survey, limits) {
+  patches = walled_patches(survey, limits)
+  for done, cells in patches {
+    invariant every spike in found { is_lone(survey, limits, spike.cells, spike.direction) }
+    invariant every spike in found {
+      is_measured_from(survey, spike.cells, spike.base, spike.measurement)
+    }
+
+    invariant every cell in 0..survey.heights.size {
+      times_found(found, cell) <= areas.appearances(patches[..done], cell)
+    }
+
     (direction, base) = surroundings(survey, cells) else continue
 
     // A vehicle doesn't make a hole, and noise doesn't make a wide one.
     if direction is :down and cells.size > 1 { continue }
-    for cell in cells { depths[cell] = (reading(survey, cell) - base).abs() }
+    for at, cell in cells {
+      invariant every i in 0..at { depths[cells[i]] == (survey.height(cells[i]) - base).abs() }
+
+      depths[cell] = (reading(survey, cell) - base).abs()
+    }
+
+    proof walled_patch_is_lone(survey, limits, cells, direction)
     found.push(Spike {
       measurement: areas.measure(survey.frame, cells, depths),
       cells,
@@ -36,17 +137,50 @@ pub fn find(survey: Grid, limits: Limits) -> List<Spike> {
 }
 
 // The survey with no readings at its spikes, since the ground there wasn't seen.
-pub fn set_aside(survey: Grid, found: [Spike]) -> Grid { overwrite(survey, found, _ => none) }
+pub fn set_aside(survey: Grid, found: [Spike]) -> Grid {
+  claim result.frame == survey.frame
+  claim every cell, height in result.heights {
+    if times_found(found, cell) > 0 { height is none } else { height == survey.heights[cell] }
+  }
+
+  overwrite(survey, found, _ => none)
+}
 
 // The survey with each spike at the height of the ground around it.
 pub fn level_off(survey: Grid, found: [Spike]) -> Grid {
+  claim result.frame == survey.frame
+  claim every cell, height in result.heights {
+    if times_found(found, cell) > 0 {
+      any spike in found { spike.cells.has(cell) and height == spike.base }
+    } else {
+      height == survey.heights[cell]
+    }
+  }
+
   overwrite(survey, found, spike => spike.base)
 }
 
 fn overwrite(survey: Grid, found: [Spike], height: fn(Spike) -> Height?) -> Grid {
   var heights = copy survey.heights
-  for spike in found {
-    for cell in spike.cells { heights[cell] = height(spike) }
+  for done, spike in found {
+    invariant every cell in 0..heights.size {
+      if times_found(found[..done], cell) > 0 {
+        any i in 0..done {
+          found[i].cells.has(cell) and heights[cell] == height(found[i])
+        }
+      } else {
+        heights[cell] == survey.heights[cell]
+      }
+    }
+
+    spec before = heights
+    for at, cell in spike.cells {
+      invariant every each in 0..heights.size {
+        heights[each] == if spike.cells[..at].has(each) { height(spike) } else { before[each] }
+      }
+
+      heights[cell] = height(spike)
+    }
   }
 
   Grid { frame: survey.frame, heights }
@@ -54,6 +188,9 @@ fn overwrite(survey: Grid, found: [Spike], height: fn(Spike) -> Height?) -> Grid
 
 // Splits the survey at its walls, and merges small pieces that touch, like a truck's cab and bed.
 fn walled_patches(survey: Grid, limits: Limits) -> List<List<Size>> {
+  claim every patch in result { is_walled_patch(survey, limits, patch) }
+  claim every cell in 0..survey.heights.size { areas.appearances(result, cell) <= 1 }
+
   frame = survey.frame
   wall = wall_height(frame, limits)
   pieces = areas.joined(frame, survey.heights.map(height => height is not none), (a, b) => {
@@ -62,9 +199,20 @@ fn walled_patches(survey: Grid, limits: Limits) -> List<List<Size>> {
 
   var is_loose = List.filled(survey.heights.size, false)
   for piece in pieces {
+    invariant every cell in 0..is_loose.size {
+      if is_loose[cell] { is_walled_off(survey, wall, cell, is_loose) }
+    }
+
     // A piece that reaches the edge may go on beyond it.
     if not is_small(frame, piece, limits) or piece.any(cell => frame.is_edge(cell)) { continue }
-    for cell in piece { is_loose[cell] = true }
+    spec before = is_loose
+    for at, cell in piece {
+      invariant every each in 0..is_loose.size {
+        is_loose[each] == (before[each] or piece[..at].has(each))
+      }
+
+      is_loose[cell] = true
+    }
   }
 
   areas.connected(frame, is_loose).filter(patch => is_small(frame, patch, limits))
@@ -85,17 +233,62 @@ fn is_small(frame: Frame, cells: [Size], limits: Limits) -> Bool {
 // Returns which way a patch sticks out, and its base. Returns none if it's beside a gap or the
 // edge, if it's a ledge between higher and lower ground, or if it's a bank around a hole.
 fn surroundings(survey: Grid, patch: [Size]) -> (Direction, Height)? {
+  proved require every cell in patch { survey.has_reading(cell) }
+
+  claim if result is some((side, _)) {
+    every cell in patch { faces_one_way(survey, patch, cell, side) }
+  }
+
+  claim if result is some((:up, _)) {
+    any other in 0..survey.heights.size {
+      is_around(survey, patch, other)
+        and every cell in patch { survey.height(cell) > survey.height(other) }
+    }
+  }
+
+  claim if result is some((_, base)) {
+    any other in 0..survey.heights.size {
+      is_around(survey, patch, other) and survey.height(other) == base
+    }
+  }
+
   members = Set.of(patch)
   var ring = Map<Size, Height>(), direction: Direction? = none
-  for cell in patch {
-    for step in touching {
+  for at, cell in patch {
+    invariant every other, height in ring {
+      is_around(survey, patch, other) and survey.height(other) == height
+    }
+
+    invariant every i in 0..at { faces_one_way(survey, patch, patch[i], direction) }
+
+    for done, step in touching {
+      invariant every other, height in ring {
+        is_around(survey, patch, other) and survey.height(other) == height
+      }
+
+      invariant every i in 0..at { faces_one_way(survey, patch, patch[i], direction) }
+      invariant every i in 0..done {
+        if survey.frame.neighbor(cell, touching[i]) is some(other) {
+          patch.has(other) or faces(survey, cell, other, direction)
+        }
+      }
+
       other = try survey.frame.neighbor(cell, step)
       if members.has(other) { continue }
       beside = try survey.heights[other]
       here: Direction = if reading(survey, cell) > beside { :up } else { :down }
       if direction is some(elsewhere) and elsewhere != here { return none }
       direction = here
+      prove survey.frame.are_touching(cell, other)
       ring[other] = beside
+    }
+
+    prove every other in 0..survey.heights.size {
+      if survey.frame.are_touching(cell, other) {
+        patch.has(other) or faces(survey, cell, other, direction)
+      }
+    } by {
+      grid.touching_is_complete(survey.frame, cell, other)
     }
   }
 

@@ -1,3 +1,4 @@
+import random
 import ./sketches { around, limits, rough, sketch }
 
 fn spike_cells(survey: Grid) -> List<List<Size>> {
@@ -83,4 +84,29 @@ test "whatever is set aside is small and walled in, and the rest is untouched" {
   }
 
   expect seen > 50
+}
+
+test "every vehicle that's parked alone on a rough slope is found, and nothing else is" {
+  frame = Frame { columns: 40, rows: 30, cell_size: 100 }
+  for seed in 0..50 {
+    var rng = random.new(u64(seed))
+    var heights: List<Height?> = List.filled_by(frame.cell_count(), cell => {
+      some(Height(10 * (cell / 40) - 7 * (cell % 40) + rng.below(10)))
+    })
+
+    // Each lot of 10 by 10 cells gets one vehicle, of up to 8 by 5.
+    var parked = List<List<Size>>()
+    for lot in 0..12 {
+      corner = (lot / 4 * 10 + 1) * 40 + lot % 4 * 10 + 1
+      (length, width, tall) = (1 + rng.below(8), 1 + rng.below(5), 130 + rng.below(300))
+      cells = List.filled_by(length * width, at => Size(corner + at / length * 40 + at % length))
+      for cell in cells {
+        heights[cell] = heights[cell].map(height => Height(height + tall))
+      }
+
+      parked.push(cells)
+    }
+
+    expect spike_cells(Grid { frame, heights }) == parked
+  }
 }
