@@ -3,6 +3,8 @@
 // A cell needs cutting if it stands higher above any other surveyed cell than the limit allows over
 // the distance between them. Unlike a test of neighbors alone, this doesn't take the rounding of
 // heights on a fine grid for steepness, and it adds up the small excesses of a long face.
+part proofs/slopes
+
 import ./areas { Depth }
 import ./grid { Frame, Grid, Step, max_height }
 import ./site { Slope }
@@ -17,6 +19,34 @@ const reach = 3
 // How much higher a cell may be than the one that's a step away.
 data Allowance { step: Step, rise: Int }
 
+// Whether `drop` is at least `rise / run` times the straight distance of a move, in cells. Both
+// sides are squared, so that this is exact.
+pub spec fn falls_at_least(drop: Int, rise: Int, run: Int, east: Int, south: Int) -> Bool {
+  drop >= 0 and square(drop * run) >= square(rise) * (square(east) + square(south))
+}
+
+pub spec fn square(n: Int) -> Int { n * n }
+
+// Whether a drop from one cell to another is at the limit, or steeper.
+pub spec fn reaches_limit(frame: Frame, limit: Slope, from: Size, to: Size, drop: Int) -> Bool {
+  (east, south) = (frame.column(to) - frame.column(from), frame.row(to) - frame.row(from))
+  falls_at_least(drop, frame.cell_size * limit.rise, limit.run, east, south)
+}
+
+// No more is cut than the limit calls for: what's left is still at the limit above some other cell.
+pub spec fn is_cut_needed(ground: Grid, limit: Slope, cell: Size, depth: Int) -> Bool {
+  ground.has_reading(cell) and any other in 0..ground.heights.size {
+    ground.has_reading(other)
+      and reaches_limit(
+        ground.frame,
+        limit,
+        cell,
+        other,
+        ground.height(cell) - depth - ground.height(other),
+      )
+  }
+}
+
 // The whole centimeters to cut from each cell. Less than one could come from rounded heights.
 pub fn cut_depths(ground: Grid, limit: Slope) -> List<Depth> {
   claim result.size == ground.heights.size
@@ -24,7 +54,22 @@ pub fn cut_depths(ground: Grid, limit: Slope) -> List<Depth> {
   // A missing reading is never called steep.
   claim every cell, depth in result { depth == 0 or ground.heights[cell] is not none }
 
+  claim every cell, depth in result { depth == 0 or is_cut_needed(ground, limit, cell, depth) }
+
   regraded = regrade(ground, limit)
+  prove every cell in 0..regraded.size {
+    depth = (ground.height(cell) * scale - regraded[cell]) / scale
+    if ground.has_reading(cell) and depth > 0 { is_cut_needed(ground, limit, cell, depth) }
+  } by {
+    supported_cut_is_needed(
+      ground,
+      limit,
+      cell,
+      regraded[cell],
+      (ground.height(cell) * scale - regraded[cell]) / scale,
+    )
+  }
+
   List.filled_by(ground.heights.size, cell => {
     height = ground.heights[cell] else return 0
     Depth((height * scale - regraded[cell]) / scale)
@@ -36,15 +81,32 @@ pub fn cut_depths(ground: Grid, limit: Slope) -> List<Depth> {
 // This is a chamfer distance transform. Two sweeps are enough, because the steps between any two
 // cells can be ordered so that all those which run with the first sweep come first.
 fn regrade(ground: Grid, limit: Slope) -> List<Int> {
+  claim is_supported(ground, limit, result)
+
   frame = ground.frame
   var surface = ground.heights.map(height => (height else max_height) * scale)
   all = allowances(frame, limit)
+  prove every cell in 0..surface.size { is_supported_at(ground, limit, cell, surface[cell]) } by {
+    ground_is_supported(ground, limit, cell)
+  }
 
   behind = all.filter(allowance => is_backward(allowance.step))
-  for cell in 0..surface.size { lower(frame, edit surface, cell, behind) }
+  for cell in 0..surface.size {
+    invariant is_supported(ground, limit, surface)
+
+    spec before = surface
+    lower(frame, edit surface, cell, behind)
+    proof lowering_keeps_support(ground, limit, before, cell, behind, surface[cell])
+  }
 
   ahead = all.filter(allowance => not is_backward(allowance.step))
-  for cell in reverse 0..surface.size { lower(frame, edit surface, cell, ahead) }
+  for cell in reverse 0..surface.size {
+    invariant is_supported(ground, limit, surface)
+
+    spec before = surface
+    lower(frame, edit surface, cell, ahead)
+    proof lowering_keeps_support(ground, limit, before, cell, ahead, surface[cell])
+  }
 
   surface
 }
@@ -52,8 +114,15 @@ fn regrade(ground: Grid, limit: Slope) -> List<Int> {
 fn is_backward(step: Step) -> Bool { step.south < 0 or (step.south == 0 and step.east < 0) }
 
 fn lower(frame: Frame, edit surface: [Int], cell: Size, toward: [Allowance]) {
+  proved require surface.size == frame.cell_count() and cell < surface.size
+
+  claim surface == (old surface).with_item_at(cell, surface[cell])
+  claim is_lowered(frame, old surface, cell, toward, surface[cell])
+
   var lowest = surface[cell]
   for allowance in toward {
+    invariant is_lowered(frame, surface, cell, toward, lowest)
+
     other = frame.neighbor(cell, allowance.step) else continue
     lowest = min(lowest, surface[other] + allowance.rise)
   }
@@ -62,12 +131,24 @@ fn lower(frame: Frame, edit surface: [Int], cell: Size, toward: [Allowance]) {
 }
 
 fn allowances(frame: Frame, limit: Slope) -> List<Allowance> {
+  claim every allowance in result {
+    is_ample(frame, limit, allowance.step.east, allowance.step.south, allowance.rise)
+  }
+
   var all = List<Allowance>()
   for south in -reach..=reach {
+    invariant every allowance in all {
+      is_ample(frame, limit, allowance.step.east, allowance.step.south, allowance.rise)
+    }
+
     for east in -reach..=reach {
+      invariant every allowance in all {
+        is_ample(frame, limit, allowance.step.east, allowance.step.south, allowance.rise)
+      }
+
       if east.abs().gcd(south.abs()) != 1 { continue }
       step = Step { east: i8(east), south: i8(south) }
-      all.push(Allowance { step, rise: allowed_rise(frame, limit, east * east + south * south) })
+      all.push(Allowance { step, rise: allowed_rise(frame, limit, step) })
     }
   }
 
@@ -75,9 +156,20 @@ fn allowances(frame: Frame, limit: Slope) -> List<Allowance> {
 }
 
 // Rounds up, so that a face which is right at the limit passes.
-fn allowed_rise(frame: Frame, limit: Slope, squared_cells: Int) -> Int {
+fn allowed_rise(frame: Frame, limit: Slope, step: Step) -> Int {
+  claim is_ample(frame, limit, step.east, step.south, result)
+
+  squared_cells = Int(step.east) * step.east + Int(step.south) * step.south
   cells = (squared_cells * scale * scale - 1).isqrt() + 1
   rise = (i128(cells) * frame.cell_size * limit.rise + limit.run - 1) / limit.run
+  proof rounding_up_is_ample(
+    frame.cell_size * limit.rise,
+    limit.run,
+    step.east,
+    step.south,
+    cells,
+    rise,
+  )
 
   // No two heights differ by more than this, so a larger allowance would mean the same.
   Int(min(rise, 2 * max_height * scale))
