@@ -3,7 +3,7 @@
 // A cell needs cutting if it stands higher above any other surveyed cell than the limit allows over
 // the distance between them. Unlike a test of neighbors alone, this doesn't take the rounding of
 // heights on a fine grid for steepness, and it adds up the small excesses of a long face.
-part proofs/slopes
+part proofs/slopes, proofs/whole_cuts
 
 import ./areas { Depth }
 import ./grid { Frame, Grid, Step, max_height }
@@ -47,6 +47,24 @@ pub spec fn is_cut_needed(ground: Grid, limit: Slope, cell: Size, depth: Int) ->
   }
 }
 
+// Whether a drop is beyond the limit by the margin, or more. To allow for rounding, the margin is
+// taken on a limit that's a millionth of a centimeter higher for each cell of distance.
+pub spec fn exceeds_margin(frame: Frame, limit: Slope, from: Size, to: Size, drop: Int) -> Bool {
+  (east, south) = (frame.column(to) - frame.column(from), frame.row(to) - frame.row(from))
+  rise = 1_000_000 * (frame.cell_size * limit.rise) + limit.run
+  falls_at_least(drop, 1014 * rise, 1000 * 1_000_000 * limit.run, east, south)
+}
+
+// The cut is whole: one more centimeter leaves the cell within the margin above every other.
+pub spec fn is_cut_enough(ground: Grid, limit: Slope, cell: Size, depth: Int) -> Bool {
+  every other in 0..ground.heights.size {
+    drop = ground.height(cell) - depth - 1 - ground.height(other)
+    if ground.has_reading(cell) and ground.has_reading(other) {
+      not exceeds_margin(ground.frame, limit, cell, other, drop)
+    }
+  }
+}
+
 // The whole centimeters to cut from each cell. Less than one could come from rounded heights.
 pub fn cut_depths(ground: Grid, limit: Slope) -> List<Depth> {
   claim result.size == ground.heights.size
@@ -55,19 +73,20 @@ pub fn cut_depths(ground: Grid, limit: Slope) -> List<Depth> {
   claim every cell, depth in result { depth == 0 or ground.heights[cell] is not none }
 
   claim every cell, depth in result { depth == 0 or is_cut_needed(ground, limit, cell, depth) }
+  claim every cell, depth in result { is_cut_enough(ground, limit, cell, depth) }
 
   regraded = regrade(ground, limit)
   prove every cell in 0..regraded.size {
-    depth = (ground.height(cell) * scale - regraded[cell]) / scale
+    depth = excess(ground, regraded, cell)
     if ground.has_reading(cell) and depth > 0 { is_cut_needed(ground, limit, cell, depth) }
   } by {
-    supported_cut_is_needed(
-      ground,
-      limit,
-      cell,
-      regraded[cell],
-      (ground.height(cell) * scale - regraded[cell]) / scale,
-    )
+    supported_cut_is_needed(ground, limit, cell, regraded[cell], excess(ground, regraded, cell))
+  }
+
+  prove every cell in 0..regraded.size {
+    is_cut_enough(ground, limit, cell, excess(ground, regraded, cell))
+  } by {
+    low_cut_is_enough(ground, limit, cell, regraded[cell], excess(ground, regraded, cell))
   }
 
   List.filled_by(ground.heights.size, cell => {
@@ -82,32 +101,32 @@ pub fn cut_depths(ground: Grid, limit: Slope) -> List<Depth> {
 // cells can be ordered so that all those which run with the first sweep come first.
 fn regrade(ground: Grid, limit: Slope) -> List<Int> {
   claim is_supported(ground, limit, result)
+  claim every cell in 0..result.size { is_low_enough(ground, limit, cell, result[cell]) }
 
   frame = ground.frame
   var surface = ground.heights.map(height => (height else max_height) * scale)
   all = allowances(frame, limit)
-  prove every cell in 0..surface.size { is_supported_at(ground, limit, cell, surface[cell]) } by {
-    ground_is_supported(ground, limit, cell)
-  }
 
   behind = all.filter(allowance => is_backward(allowance.step))
   for cell in 0..surface.size {
-    invariant is_supported(ground, limit, surface)
+    invariant every each in 0..cell { is_settled(frame, limit, surface, each, true) }
 
     spec before = surface
     lower(frame, edit surface, cell, behind)
     proof lowering_keeps_support(ground, limit, before, cell, behind, surface[cell])
   }
 
+  spec swept_once = surface
   ahead = all.filter(allowance => not is_backward(allowance.step))
   for cell in reverse 0..surface.size {
-    invariant is_supported(ground, limit, surface)
+    invariant every each in cell..surface.size { is_settled(frame, limit, surface, each, false) }
 
     spec before = surface
     lower(frame, edit surface, cell, ahead)
     proof lowering_keeps_support(ground, limit, before, cell, ahead, surface[cell])
   }
 
+  proof two_sweeps_are_enough(ground, limit, swept_once, surface)
   surface
 }
 
@@ -118,11 +137,10 @@ fn lower(frame: Frame, edit surface: [Int], cell: Size, toward: [Allowance]) {
 
   claim surface == (old surface).with_item_at(cell, surface[cell])
   claim is_lowered(frame, old surface, cell, toward, surface[cell])
+  claim keeps_to(frame, old surface, cell, toward, surface[cell])
 
   var lowest = surface[cell]
   for allowance in toward {
-    invariant is_lowered(frame, surface, cell, toward, lowest)
-
     other = frame.neighbor(cell, allowance.step) else continue
     lowest = min(lowest, surface[other] + allowance.rise)
   }
@@ -135,15 +153,18 @@ fn allowances(frame: Frame, limit: Slope) -> List<Allowance> {
     is_ample(frame, limit, allowance.step.east, allowance.step.south, allowance.rise)
   }
 
+  claim every step: Step {
+    if is_direction(step) { allows(frame, limit, result, step) }
+  }
+
   var all = List<Allowance>()
   for south in -reach..=reach {
-    invariant every allowance in all {
-      is_ample(frame, limit, allowance.step.east, allowance.step.south, allowance.rise)
-    }
-
     for east in -reach..=reach {
-      invariant every allowance in all {
-        is_ample(frame, limit, allowance.step.east, allowance.step.south, allowance.rise)
+      invariant every step: Step {
+        if is_direction(step)
+            and (step.south < south or (step.south == south and step.east < east)) {
+          allows(frame, limit, all, step)
+        }
       }
 
       if east.abs().gcd(south.abs()) != 1 { continue }
@@ -158,6 +179,7 @@ fn allowances(frame: Frame, limit: Slope) -> List<Allowance> {
 // Rounds up, so that a face which is right at the limit passes.
 fn allowed_rise(frame: Frame, limit: Slope, step: Step) -> Int {
   claim is_ample(frame, limit, step.east, step.south, result)
+  claim if is_direction(step) { result <= most_rise(frame, limit, step) }
 
   squared_cells = Int(step.east) * step.east + Int(step.south) * step.south
   cells = (squared_cells * scale * scale - 1).isqrt() + 1
@@ -170,6 +192,8 @@ fn allowed_rise(frame: Frame, limit: Slope, step: Step) -> Int {
     cells,
     rise,
   )
+
+  proof rise_is_at_most(frame, limit, step, cells)
 
   // No two heights differ by more than this, so a larger allowance would mean the same.
   Int(min(rise, 2 * max_height * scale))

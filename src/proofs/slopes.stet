@@ -52,16 +52,6 @@ spec fn is_lowered(
     })
 }
 
-proof fn ground_is_supported(ground: Grid, limit: Slope, cell: Size) {
-  require cell < ground.heights.size
-
-  claim is_supported_at(ground, limit, cell, (ground.heights[cell] else max_height) * scale)
-
-  if ground.has_reading(cell) {
-    prove rests_on(ground, limit, cell, ground.height(cell) * scale, cell)
-  }
-}
-
 proof fn lowering_keeps_support(
   ground: Grid,
   limit: Slope,
@@ -167,16 +157,12 @@ proof fn rounding_up_is_ample(
   claim falls_at_least(rise, scale * per_cell, run, east, south)
 
   squares_keep_order(cells * per_cell, rise * run)
-  mul_monotonic((square(east) + square(south)) * scale * scale, square(cells), square(per_cell))
 }
 
 proof fn larger_drop_falls_too(drop: Int, larger: Int, rise: Int, run: Int, east: Int, south: Int) {
   require falls_at_least(drop, rise, run, east, south) and drop <= larger and run > 0
 
   claim falls_at_least(larger, rise, run, east, south)
-
-  mul_monotonic(drop, larger, run)
-  squares_keep_order(drop * run, larger * run)
 }
 
 // The triangle inequality.
@@ -225,7 +211,10 @@ proof fn squares_keep_order(a: Int, b: Int) {
 
   claim square(a) <= square(b)
   claim if a < b { square(a) < square(b) }
+}
 
-  product_grows(a, a, b, b)
-  if a < b { product_grows(a + 1, a + 1, b, b) }
+spec fn excess(ground: Grid, surface: [Int], cell: Size) -> Int {
+  require cell < surface.size
+
+  (ground.height(cell) * scale - surface[cell]) / scale
 }
