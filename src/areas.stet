@@ -60,12 +60,7 @@ pub fn joined(frame: Frame, marked: [Bool], joins: fn(Size, Size) -> Bool) -> Li
     }
 
     invariant every cell in 0..start { not waiting[cell] }
-    invariant every cell in 0..marked.size {
-      if waiting[cell] { marked[cell] }
-    }
 
-    invariant every area in found { is_marked_piece(frame, area, marked) }
-    invariant every area in found { has_all_it_joins(frame, area, marked, joins) }
     invariant every cell in 0..marked.size {
       if marked[cell] and not waiting[cell] { is_finished(frame, cell, waiting, joins) }
     }
@@ -141,14 +136,11 @@ fn gather(
 
     invariant every cell in area { cell < waiting.size }
     invariant is_one_piece(frame, area)
-    invariant every i in 0..visited { is_finished(frame, area[i], waiting, joins) }
 
     cell = area[visited]
     visited += 1
     for done, step in touching {
-      invariant not waiting[start]
       invariant 0 < visited <= area.size and area[visited - 1] == cell
-      invariant every member in area { member < waiting.size }
       invariant is_one_piece(frame, area)
       invariant every i in 0..visited - 1 { is_finished(frame, area[i], waiting, joins) }
       invariant every i in 0..done {

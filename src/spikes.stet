@@ -105,7 +105,6 @@ pub fn find(survey: Grid, limits: Limits) -> List<Spike> {
   var found = List<Spike>(), depths = List.filled(survey.heights.size, Depth(0))
   patches = walled_patches(survey, limits)
   for done, cells in patches {
-    invariant every spike in found { is_lone(survey, limits, spike.cells, spike.direction) }
     invariant every spike in found {
       is_measured_from(survey, spike.cells, spike.base, spike.measurement)
     }
@@ -259,8 +258,6 @@ fn surroundings(survey: Grid, patch: [Size]) -> (Direction, Height)? {
       is_around(survey, patch, other) and survey.height(other) == height
     }
 
-    invariant every i in 0..at { faces_one_way(survey, patch, patch[i], direction) }
-
     for done, step in touching {
       invariant every other, height in ring {
         is_around(survey, patch, other) and survey.height(other) == height
@@ -279,7 +276,6 @@ fn surroundings(survey: Grid, patch: [Size]) -> (Direction, Height)? {
       here: Direction = if reading(survey, cell) > beside { :up } else { :down }
       if direction is some(elsewhere) and elsewhere != here { return none }
       direction = here
-      prove survey.frame.are_touching(cell, other)
       ring[other] = beside
     }
 

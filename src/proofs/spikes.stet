@@ -44,8 +44,6 @@ proof fn high_step_is_wall(frame: Frame, limits: Limits, step: Int) {
   require step >= wall_height(frame, limits)
 
   claim step > 0 and is_wall(frame, limits, step)
-
-  mul_monotonic(wall_height(frame, limits), step, limits.max_slope.run)
 }
 
 proof fn walled_patch_is_lone(survey: Grid, limits: Limits, patch: [Size], direction: Direction) {
