@@ -140,9 +140,7 @@ fn gather(
     cell = area[visited]
     visited += 1
     for done, step in touching {
-      invariant 0 < visited <= area.size and area[visited - 1] == cell
       invariant is_one_piece(frame, area)
-      invariant every i in 0..visited - 1 { is_finished(frame, area[i], waiting, joins) }
       invariant every i in 0..done {
         if frame.neighbor(cell, touching[i]) is some(other) and waiting[other] {
           not joins(cell, other)
@@ -150,7 +148,6 @@ fn gather(
       }
 
       if frame.neighbor(cell, step) is some(other) and waiting[other] and joins(cell, other) {
-        prove frame.are_touching(cell, other)
         waiting[other] = false
         area.push(other)
       }

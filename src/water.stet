@@ -3,7 +3,7 @@
 // Water moves between cells that touch, and leaves at the edge of the grid. A cell with no reading
 // could be at any height, so water is let through it as if it had no bottom. Whatever still pools
 // would pool however those cells turn out.
-part proofs/water
+part proofs/water, proofs/drain_order
 
 import ./areas { Depth }
 import ./grid { Frame, Grid, Height, max_height, touching }
@@ -53,10 +53,60 @@ pub spec fn holds_water(ground: Grid, hollow: Hollow) -> Bool {
     and every cell in hollow.cells { is_trapped(ground, cell, 1) }
 }
 
+pub spec data Route { cells: List<Size> }
+
+// Some way out of the cell never rises above `level`.
+pub spec fn can_leave(ground: Grid, cell: Size, level: Int) -> Bool {
+  any route: Route { leads_out(ground, route.cells, cell, level) }
+}
+
+pub spec fn leads_out(ground: Grid, route: [Size], cell: Size, level: Int) -> Bool {
+  is_way_out(ground.frame, route) and route[0] == cell and not climbs_to(ground, route, level + 1)
+}
+
+// Water over the cell has to rise to `level` to leave, and no higher.
+pub spec fn fills_to(ground: Grid, cell: Size, level: Int) -> Bool {
+  ground.height(cell) < level
+    and is_trapped(ground, cell, level - ground.height(cell))
+    and can_leave(ground, cell, level)
+}
+
+// The hollow is all the ground under one sheet of water, and is measured up to its spill level.
+pub spec fn is_full(ground: Grid, hollow: Hollow) -> Bool {
+  (cells, level) = (hollow.cells, hollow.spill.level)
+  areas.is_exact(ground.frame, cells, hollow.measurement, cell => level - ground.height(cell))
+    and (hollow.spill.covers_gap or areas.is_one_piece(ground.frame, cells))
+    and every cell in cells {
+      fills_to(ground, cell, level) and has_shore(ground, hollow, cell)
+    }
+}
+
+// Any surveyed ground beside the cell is in the hollow, or isn't under its water.
+pub spec fn has_shore(ground: Grid, hollow: Hollow, cell: Size) -> Bool {
+  every other in 0..ground.heights.size {
+    if ground.frame.are_touching(cell, other) and ground.has_reading(other) {
+      hollow.cells.has(other) or ground.height(other) >= hollow.spill.level
+    }
+  }
+}
+
+pub spec fn times_found(found: [Hollow], cell: Int) -> Int {
+  found.sum(hollow => hollow.cells.count(member => member == cell))
+}
+
 pub fn hollows(ground: Grid) -> List<Hollow> {
   // Water can't leave any cell of a hollow without rising, and from the deepest it has to rise by
   // the whole depth.
   claim every hollow in result { holds_water(ground, hollow) }
+  claim every hollow in result { is_full(ground, hollow) }
+
+  // No hollow is missed: water can leave any other surveyed cell without rising.
+  claim every cell in 0..ground.heights.size { times_found(result, cell) <= 1 }
+  claim every cell in 0..ground.heights.size {
+    if ground.has_reading(cell) and times_found(result, cell) == 0 {
+      can_leave(ground, cell, ground.height(cell))
+    }
+  }
 
   frame = ground.frame
   drained = drain(ground)
@@ -64,8 +114,25 @@ pub fn hollows(ground: Grid) -> List<Hollow> {
   submerged =
     List.filled_by(depths.size, cell => drained.levels[cell] > floor(ground.heights[cell]))
   var found = List<Hollow>()
-  for pool in areas.connected(frame, submerged) {
+  pools = areas.connected(frame, submerged)
+  prove every cell in 0..depths.size { can_leave(ground, cell, drained.levels[cell]) } by {
+    water_leaves_at_its_level(ground, drained, cell)
+  }
+
+  for done, pool in pools {
+    invariant every hollow in found { holds_water(ground, hollow) }
+    invariant every hollow in found { is_full(ground, hollow) }
+    invariant every cell in 0..depths.size {
+      times_found(found, cell)
+        == if depths[cell] > 0 { areas.appearances(pools[..done], cell) } else { 0 }
+    }
+
     cells = pool.filter(cell => depths[cell] > 0)
+    prove every cell in 0..depths.size {
+      cells.count(member => member == cell)
+        == if depths[cell] > 0 { pool.count(member => member == cell) } else { 0 }
+    }
+
     if cells.is_empty() { continue }  // It's only a gap.
     prove every cell in cells {
       is_trapped(ground, cell, 1) and is_trapped(ground, cell, depths[cell])
@@ -79,7 +146,24 @@ pub fn hollows(ground: Grid) -> List<Hollow> {
       covers_gap: cells.size < pool.size,
     }
 
-    found.push(Hollow { measurement: areas.measure(frame, cells, depths), cells, spill })
+    hollow = Hollow { measurement: areas.measure(frame, cells, depths), cells, spill }
+    proof pool_is_level(ground, drained.levels, submerged, pool, pool.size)
+    prove every cell in hollow.cells { drained.levels[cell] == spill.level }
+    prove every cell in hollow.cells { fills_to(ground, cell, spill.level) }
+    prove every cell in hollow.cells { has_shore(ground, hollow, cell) } by {
+      pool_has_shore(ground, drained.levels, submerged, pool, cell)
+    }
+
+    prove areas.is_exact(
+      frame,
+      hollow.cells,
+      hollow.measurement,
+      cell => spill.level - ground.height(cell),
+    )
+    prove spill.covers_gap or hollow.cells == pool
+    prove is_full(ground, hollow)
+
+    found.push(hollow)
   }
 
   found
@@ -110,10 +194,22 @@ fn is_lower(a: Pending, b: Pending) -> Bool { a.level < b.level }
 // means that each level is only lowered once (the Priority-Flood algorithm).
 fn drain(ground: Grid) -> Drained {
   claim is_at_rest(ground, result.levels)
+  claim is_in_order(ground, result)
 
   (frame, heights) = (ground.frame, ground.heights[..])
   var levels = List.filled(heights.size, above_all_ground), pending = Heap<Pending>()
   for cell, height in heights {
+    invariant is_heap(pending.items(), is_lower)
+    invariant every item in pending.items() { item.cell < cell and item.level == levels[item.cell] }
+    invariant every each in 0..levels.size {
+      levels[each]
+        == if each < cell and frame.is_edge(each) { floor(heights[each]) } else { above_all_ground }
+    }
+
+    invariant every each in 0..levels.size {
+      times_pending(pending.items(), each) == Int(levels[each] < above_all_ground)
+    }
+
     invariant every each in 0..levels.size { levels[each] <= above_all_ground }
     invariant every each in 0..levels.size {
       levels[each] == above_all_ground or is_pending(pending.items(), each)
@@ -126,15 +222,32 @@ fn drain(ground: Grid) -> Drained {
   }
 
   var turns = List.filled(heights.size, Size(0)), turn: Size = 0
+  spec var is_done = List.filled(heights.size, false), tide = bottomless
   while pending.pop(is_lower) is some(lowest) {
+    invariant is_heap(pending.items(), is_lower)
+    invariant is_done.size == levels.size and bottomless <= tide <= max_height
+    invariant is_queue(pending.items(), levels, is_done, tide)
+    invariant is_lowered_once(ground, levels, is_done, tide)
+    invariant has_turns(levels, turns, is_done, tide, turn)
+    invariant has_outlets(frame, levels, turns, is_done)
     invariant every each in 0..levels.size { is_dry_if_edge(ground, levels, each) }
     invariant every each in 0..levels.size {
       is_pending(pending.items(), each) or has_drained_around(ground, levels, each)
     }
 
+    prove lowest.cell < levels.size
+      and not is_done[lowest.cell]
+      and tide <= lowest.level <= max_height
+      and lowest.level == levels[lowest.cell]
+    spec is_done[lowest.cell] = true
+    spec tide = lowest.level
     turns[lowest.cell] = turn
     turn += 1
     for done, step in touching {
+      invariant is_heap(pending.items(), is_lower)
+      invariant levels[lowest.cell] == tide
+      invariant is_queue(pending.items(), levels, is_done, tide)
+      invariant is_lowered_once(ground, levels, is_done, tide)
       invariant every each in 0..levels.size {
         each == lowest.cell
           or is_pending(pending.items(), each)
@@ -146,12 +259,20 @@ fn drain(ground: Grid) -> Drained {
       other = frame.neighbor(lowest.cell, step) else continue
       level = max(floor(heights[other]), levels[lowest.cell])
       if level < levels[other] {
+        prove levels[other] == above_all_ground
+          and not is_done[other]
+          and frame.are_touching(other, lowest.cell)
         levels[other] = level
         pending.push(Pending { level, cell: other }, is_lower)
       }
     }
   }
 
+  prove every cell in 0..levels.size { levels[cell] <= max_height } by {
+    no_cell_stays_flooded(ground, levels, cell)
+  }
+
+  prove every cell in 0..levels.size { is_done[cell] }
   Drained { levels, turns }
 }
 
