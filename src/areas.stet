@@ -140,7 +140,6 @@ fn gather(
     cell = area[visited]
     visited += 1
     for done, step in touching {
-      invariant is_one_piece(frame, area)
       invariant every i in 0..done {
         if frame.neighbor(cell, touching[i]) is some(other) and waiting[other] {
           not joins(cell, other)

@@ -3,7 +3,7 @@
 // Water moves between cells that touch, and leaves at the edge of the grid. A cell with no reading
 // could be at any height, so water is let through it as if it had no bottom. Whatever still pools
 // would pool however those cells turn out.
-part proofs/water, proofs/drain_order
+part proofs/water, proofs/drain_order, proofs/spills
 
 import ./areas { Depth }
 import ./grid { Frame, Grid, Height, max_height, touching }
@@ -90,6 +90,27 @@ pub spec fn has_shore(ground: Grid, hollow: Hollow, cell: Size) -> Bool {
   }
 }
 
+// The spill point is on the rim at the water's level, and the overflow gets away from there without
+// rising or passing back through the hollow.
+pub spec fn spills_at_rim(ground: Grid, hollow: Hollow) -> Bool {
+  spill = hollow.spill
+  ground.has_reading(spill.cell)
+    and ground.height(spill.cell) == spill.level
+    and spill.covers_gap == any cell in hollow.cells { touches_gap(ground, cell) }
+    and (any cell in hollow.cells { ground.frame.are_touching(cell, spill.cell) }
+      or (spill.covers_gap and touches_gap(ground, spill.cell)))
+    and any route: Route {
+      leads_out(ground, route.cells, spill.cell, spill.level)
+        and every cell in route.cells { not hollow.cells.has(cell) }
+    }
+}
+
+pub spec fn touches_gap(ground: Grid, cell: Size) -> Bool {
+  any other in 0..ground.heights.size {
+    ground.frame.are_touching(cell, other) and not ground.has_reading(other)
+  }
+}
+
 pub spec fn times_found(found: [Hollow], cell: Int) -> Int {
   found.sum(hollow => hollow.cells.count(member => member == cell))
 }
@@ -98,7 +119,9 @@ pub fn hollows(ground: Grid) -> List<Hollow> {
   // Water can't leave any cell of a hollow without rising, and from the deepest it has to rise by
   // the whole depth.
   claim every hollow in result { holds_water(ground, hollow) }
+
   claim every hollow in result { is_full(ground, hollow) }
+  claim every hollow in result { spills_at_rim(ground, hollow) }
 
   // No hollow is missed: water can leave any other surveyed cell without rising.
   claim every cell in 0..ground.heights.size { times_found(result, cell) <= 1 }
@@ -120,6 +143,7 @@ pub fn hollows(ground: Grid) -> List<Hollow> {
   }
 
   for done, pool in pools {
+    invariant every hollow in found { spills_at_rim(ground, hollow) }
     invariant every hollow in found { holds_water(ground, hollow) }
     invariant every hollow in found { is_full(ground, hollow) }
     invariant every cell in 0..depths.size {
@@ -147,22 +171,7 @@ pub fn hollows(ground: Grid) -> List<Hollow> {
     }
 
     hollow = Hollow { measurement: areas.measure(frame, cells, depths), cells, spill }
-    proof pool_is_level(ground, drained.levels, submerged, pool, pool.size)
-    prove every cell in hollow.cells { drained.levels[cell] == spill.level }
-    prove every cell in hollow.cells { fills_to(ground, cell, spill.level) }
-    prove every cell in hollow.cells { has_shore(ground, hollow, cell) } by {
-      pool_has_shore(ground, drained.levels, submerged, pool, cell)
-    }
-
-    prove areas.is_exact(
-      frame,
-      hollow.cells,
-      hollow.measurement,
-      cell => spill.level - ground.height(cell),
-    )
-    prove spill.covers_gap or hollow.cells == pool
-    prove is_full(ground, hollow)
-
+    proof pool_is_a_hollow(ground, drained, submerged, depths, pool, hollow)
     found.push(hollow)
   }
 
@@ -227,7 +236,6 @@ fn drain(ground: Grid) -> Drained {
     invariant is_heap(pending.items(), is_lower)
     invariant is_done.size == levels.size and bottomless <= tide <= max_height
     invariant is_queue(pending.items(), levels, is_done, tide)
-    invariant is_lowered_once(ground, levels, is_done, tide)
     invariant has_turns(levels, turns, is_done, tide, turn)
     invariant has_outlets(frame, levels, turns, is_done)
     invariant every each in 0..levels.size { is_dry_if_edge(ground, levels, each) }
@@ -244,7 +252,6 @@ fn drain(ground: Grid) -> Drained {
     turns[lowest.cell] = turn
     turn += 1
     for done, step in touching {
-      invariant is_heap(pending.items(), is_lower)
       invariant levels[lowest.cell] == tide
       invariant is_queue(pending.items(), levels, is_done, tide)
       invariant is_lowered_once(ground, levels, is_done, tide)
@@ -279,10 +286,26 @@ fn drain(ground: Grid) -> Drained {
 // The first cell around the pool to have drained. Other cells of the rim may be as low, but they
 // can be shelves that lead nowhere.
 fn spill_cell(frame: Frame, pool: [Size], turns: [Size]) -> Size {
+  proved require turns.size == frame.cell_count() and every cell in pool { cell < turns.size }
+
+  claim is_in_or_beside(frame, pool, result)
+  claim every cell in pool { precedes_neighbors(frame, turns, result, cell) }
+
   var first = pool[0]
   for cell in pool {
-    for step in touching {
+    for done, step in touching {
+      invariant is_in_or_beside(frame, pool, first)
+      invariant every i in 0..done {
+        if frame.neighbor(cell, touching[i]) is some(other) { turns[first] <= turns[other] }
+      }
+
       if frame.neighbor(cell, step) is some(other) and turns[other] < turns[first] { first = other }
+    }
+
+    prove every other in 0..turns.size {
+      if frame.are_touching(cell, other) { turns[first] <= turns[other] }
+    } by {
+      grid.touching_is_complete(frame, cell, other)
     }
   }
 
