@@ -30,9 +30,39 @@ pub fn Finding.location(self) -> Size {
   @measurement?.deepest_cell else @cells.sorted()[@cells.size / 2]
 }
 
+pub spec fn times_listed(found: [Finding], cell: Int) -> Int {
+  found.sum(finding => finding.cells.count(member => member == cell))
+}
+
+// The finding is one whole connected area of the cells that have a depth, and is measured exactly.
+pub spec fn is_area(finding: Finding, frame: Frame, depths: [Depth]) -> Bool {
+  marked = depths.map(depth => depth > 0)
+  areas.is_marked_piece(frame, finding.cells, marked)
+    and areas.is_whole(frame, finding.cells, marked)
+    and finding.measurement is some(measured)
+    and areas.is_exact(frame, finding.cells, measured, cell => depths.get(cell) else 0)
+}
+
+pub spec fn is_deeper(finding: Finding, tolerance: Int) -> Bool {
+  finding.measurement is some(measured) and measured.depth > tolerance
+}
+
+// The findings are the areas that are somewhere deeper than the tolerance: all of them, once each.
+pub spec fn lists_areas(found: [Finding], frame: Frame, depths: [Depth], tolerance: Int) -> Bool {
+  every finding in found {
+    is_area(finding, frame, depths) and is_deeper(finding, tolerance)
+  }
+    and every cell, depth in depths {
+      Int(depth > tolerance) <= times_listed(found, cell) <= Int(depth > 0)
+    }
+}
+
 // The connected areas of the cells that have a depth.
 pub fn from_depths(kind: Kind, frame: Frame, depths: [Depth]) -> List<Finding> {
   require depths.size == frame.cell_count()
+
+  claim every finding in result { finding.kind == kind }
+  claim lists_areas(result, frame, depths, 0)
 
   areas.connected(frame, depths.map(depth => depth > 0)).map(cells => {
     Finding { kind, cells, measurement: areas.measure(frame, cells, depths) }

@@ -1,6 +1,8 @@
 // Runs every check on one survey.
+part proofs/inspection
+
 import ./areas { Depth }
-import ./findings { Finding }
+import ./findings { Finding, Kind, lists_areas, times_listed }
 import ./grid { Frame, Grid, Height }
 import ./history
 import ./layers
@@ -35,7 +37,40 @@ pub data Outcome {
 
 pub type Verdict = passed | violations | incomplete
 
+pub spec fn Outcome.listed(self, kind: Kind) -> [Finding] {
+  @findings.filter(finding => finding.kind == kind)
+}
+
 pub fn run(inputs: Inputs) -> Outcome {
+  spec judged = spikes.set_aside(inputs.survey, spikes.find(inputs.survey, inputs.limits))
+  spec tolerance = inputs.limits.tolerance_cm
+
+  claim result.frame == inputs.survey.frame and result.limits == inputs.limits
+  claim result.footprint == inputs.permit.heights.map(top => top is not none)
+
+  // Each area in violation is listed once, whole, with the exact sum over its cells.
+  claim lists_areas(
+    result.listed(:overfill),
+    result.frame,
+    layers.overfill(judged.heights, inputs.permit.heights),
+    tolerance,
+  )
+  claim lists_areas(
+    result.listed(:steep_face),
+    result.frame,
+    slopes.cut_depths(clip(judged, result.footprint), inputs.limits.max_slope),
+    tolerance,
+  )
+  claim lists_areas(
+    result.listed(:thin_cover),
+    result.frame,
+    within(
+      result.footprint,
+      layers.missing_cover(judged.heights, top_of_waste(inputs), inputs.limits.min_cover_cm),
+    ),
+    tolerance,
+  )
+
   frame = inputs.survey.frame
   limits = inputs.limits
   footprint = inputs.permit.heights.map(top => top is not none)
@@ -43,30 +78,38 @@ pub fn run(inputs: Inputs) -> Outcome {
   lone = spikes.find(inputs.survey, limits)
   ground = spikes.set_aside(inputs.survey, lone)
   (changes, earlier_spikes) = look_back(inputs, ground, footprint)
-  var found =
+  set_aside =
     lone.map(spike => findings.from_spike(spike, spike.cells.any(cell => earlier_spikes.has(cell))))
 
   overfill = layers.overfill(ground.heights, inputs.permit.heights)
-  found.append(findings.from_depths(:overfill, frame, overfill))
+  overfilled = findings.from_depths(:overfill, frame, overfill)
 
-  found.append(steep_faces(ground, footprint, limits.max_slope))
+  steep = steep_faces(ground, footprint, limits.max_slope)
 
   waste = top_of_waste(inputs)
-  missing = layers.missing_cover(ground.heights, waste, limits.min_cover_cm)
-  found.append(findings.from_depths(:thin_cover, frame, within(footprint, missing)))
+  missing = within(footprint, layers.missing_cover(ground.heights, waste, limits.min_cover_cm))
+  thin = findings.from_depths(:thin_cover, frame, missing)
   cells_checked_for_cover = count_shared(footprint, ground.heights, waste)
 
-  // A hollow that reaches into the footprint is reported whole.
-  for hollow in water.hollows(ground) {
-    if hollow.cells.any(cell => footprint[cell]) { found.push(findings.from_hollow(hollow)) }
-  }
-
+  pooled = hollows(ground, footprint)
   (gaps, unsurveyed_cells_outside) = unsurveyed(inputs.survey, footprint)
-  found.append(gaps)
 
+  proof kinds_stay_apart(set_aside, overfilled, steep, thin, pooled, gaps)
+  var found = set_aside + overfilled + steep + thin + pooled + gaps
+  spec all = found
   areas_within_tolerance = found.count(finding => finding.is_within(limits.tolerance_cm))
   found.retain(finding => not finding.is_within(limits.tolerance_cm))
   findings.sort(edit found)
+  proof listing_keeps_areas(found, all, :overfill, frame, overfill, limits.tolerance_cm)
+  proof listing_keeps_areas(
+    found,
+    all,
+    :steep_face,
+    frame,
+    slopes.cut_depths(clip(ground, footprint), limits.max_slope),
+    limits.tolerance_cm,
+  )
+  proof listing_keeps_areas(found, all, :thin_cover, frame, missing, limits.tolerance_cm)
   Outcome {
     frame,
     limits,
@@ -95,9 +138,30 @@ pub proof fn steep_faces_ignore_outside_ground(a: Grid, b: Grid, footprint: [Boo
   claim steep_faces(a, footprint, limit) == steep_faces(b, footprint, limit)
 }
 
+// A hollow that reaches into the footprint is reported whole.
+fn hollows(ground: Grid, footprint: [Bool]) -> List<Finding> {
+  claim every finding in result { finding.kind is :hollow }
+
+  var found = List<Finding>()
+  for hollow in water.hollows(ground) {
+    if hollow.cells.any(cell => footprint[cell]) { found.push(findings.from_hollow(hollow)) }
+  }
+
+  found
+}
+
 // The ground with no readings beyond the footprint.
 fn clip(ground: Grid, footprint: [Bool]) -> Grid {
   require footprint.size == ground.heights.size
+
+  claim result.frame == ground.frame
+  claim every cell, is_inside in footprint {
+    if is_inside {
+      result.heights[cell] == ground.heights[cell]
+    } else {
+      result.heights[cell] is none
+    }
+  }
 
   heights = List.filled_by(footprint.size, cell => {
     if footprint[cell] { ground.heights[cell] } else { none }
@@ -146,6 +210,13 @@ fn count_shared(footprint: [Bool], a: [Height?], b: [Height?]) -> Size {
 }
 
 fn within(footprint: [Bool], take depths: List<Depth>) -> List<Depth> {
+  claim result.size == (old depths).size
+  claim every cell, is_inside in footprint {
+    if cell < result.size {
+      result[cell] == if is_inside { (old depths)[cell] } else { 0 }
+    }
+  }
+
   for cell, is_inside in footprint {
     if not is_inside { depths[cell] = 0 }
   }

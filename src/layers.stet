@@ -26,9 +26,15 @@ pub fn overfill(ground: [Height?], permit: [Height?]) -> List<Depth> {
   })
 }
 
+pub spec fn higher(a: Height?, b: Height?) -> Height? {
+  if a is none or (a is some(first) and b is some(second) and second > first) { b } else { a }
+}
+
 // Raises `top` to a survey's readings, wherever they're higher or it has none.
 pub fn keep_highest(edit top: [Height?], survey: [Height?]) {
   require top.size == survey.size
+
+  claim every cell, reading in survey { top[cell] == higher((old top)[cell], reading) }
 
   for cell, reading in survey {
     if reading is some(height) { top[cell] = max(height, top[cell] else height) }

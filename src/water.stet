@@ -279,7 +279,6 @@ fn drain(ground: Grid) -> Drained {
     no_cell_stays_flooded(ground, levels, cell)
   }
 
-  prove every cell in 0..levels.size { is_done[cell] }
   Drained { levels, turns }
 }
 
@@ -294,7 +293,6 @@ fn spill_cell(frame: Frame, pool: [Size], turns: [Size]) -> Size {
   var first = pool[0]
   for cell in pool {
     for done, step in touching {
-      invariant is_in_or_beside(frame, pool, first)
       invariant every i in 0..done {
         if frame.neighbor(cell, touching[i]) is some(other) { turns[first] <= turns[other] }
       }

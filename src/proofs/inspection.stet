@@ -1,0 +1,103 @@
+// Why joining the checks' findings, applying the tolerance and sorting loses nothing that counts.
+part of inspection
+
+spec fn with_kind(found: [Finding], kind: Kind) -> [Finding] {
+  found.filter(finding => finding.kind == kind)
+}
+
+spec fn are_all(found: [Finding], kind: Kind) -> Bool {
+  every finding in found { finding.kind == kind }
+}
+
+proof fn kind_is_kept(found: [Finding], kind: Kind, wanted: Kind) {
+  require are_all(found, kind)
+
+  claim with_kind(found, wanted) == if wanted == kind { found } else { [] }
+}
+
+proof fn kinds_stay_apart(
+  set_aside: [Finding],
+  overfilled: [Finding],
+  steep: [Finding],
+  thin: [Finding],
+  pooled: [Finding],
+  gaps: [Finding],
+) {
+  require are_all(set_aside, :spike)
+    and are_all(overfilled, :overfill)
+    and are_all(steep, :steep_face)
+  require are_all(thin, :thin_cover) and are_all(pooled, :hollow) and are_all(gaps, :unsurveyed)
+
+  all = set_aside + overfilled + steep + thin + pooled + gaps
+
+  claim every kind: Kind {
+    with_kind(all, kind) == match kind {
+      :spike => set_aside
+      :overfill => overfilled
+      :steep_face => steep
+      :thin_cover => thin
+      :hollow => pooled
+      :unsurveyed => gaps
+    }
+  } by {
+    kind_is_kept(set_aside, :spike, kind)
+    kind_is_kept(overfilled, :overfill, kind)
+    kind_is_kept(steep, :steep_face, kind)
+    kind_is_kept(thin, :thin_cover, kind)
+    kind_is_kept(pooled, :hollow, kind)
+    kind_is_kept(gaps, :unsurveyed, kind)
+  }
+}
+
+spec fn is_listing(listed: [Finding], all: [Finding], tolerance: Int) -> Bool {
+  is_permutation(listed, all.filter(finding => not finding.is_within(tolerance)))
+}
+
+// A cell is listed as often as it was found, unless it's in an area that's within the tolerance.
+proof fn listing_keeps_cell(
+  listed: [Finding],
+  all: [Finding],
+  kind: Kind,
+  tolerance: Depth,
+  cell: Int,
+) {
+  require is_listing(listed, all, tolerance)
+
+  (before, after) =
+    (times_listed(with_kind(all, kind), cell), times_listed(with_kind(listed, kind), cell))
+
+  claim 0 <= after <= before
+  claim after == before or any finding in with_kind(all, kind) {
+    finding.cells.has(cell) and finding.is_within(tolerance)
+  }
+
+  prove after == listed.sum(finding => share(finding, kind, cell))
+  prove before == all.sum(finding => share(finding, kind, cell))
+  prove after == all
+    .filter(finding => not finding.is_within(tolerance))
+    .sum(finding => share(finding, kind, cell))
+}
+
+spec fn share(finding: Finding, kind: Kind, cell: Int) -> Int {
+  if finding.kind == kind { finding.cells.count(member => member == cell) } else { 0 }
+}
+
+proof fn listing_keeps_areas(
+  listed: [Finding],
+  all: [Finding],
+  kind: Kind,
+  frame: Frame,
+  depths: [Depth],
+  tolerance: Depth,
+) {
+  require is_listing(listed, all, tolerance) and kind.is_violation
+  require lists_areas(with_kind(all, kind), frame, depths, 0)
+
+  claim lists_areas(with_kind(listed, kind), frame, depths, tolerance)
+
+  prove every cell, depth in depths {
+    Int(depth > tolerance) <= times_listed(with_kind(listed, kind), cell) <= Int(depth > 0)
+  } by {
+    listing_keeps_cell(listed, all, kind, tolerance, cell)
+  }
+}
