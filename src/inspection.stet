@@ -41,12 +41,81 @@ pub spec fn Outcome.listed(self, kind: Kind) -> [Finding] {
   @findings.filter(finding => finding.kind == kind)
 }
 
+// The findings are lone spikes, and `judged` is the survey with just those cells left out.
+pub spec fn lists_spikes(found: [Finding], survey: Grid, limits: Limits, judged: Grid) -> Bool {
+  judged.frame == survey.frame
+    and every finding in found { is_spike(finding, survey, limits) }
+    and every cell, height in judged.heights {
+      times = times_listed(found, cell)
+      (times == 0 and height == survey.heights[cell]) or (times == 1 and height is none)
+    }
+}
+
+pub spec fn is_spike(finding: Finding, survey: Grid, limits: Limits) -> Bool {
+  finding.measurement is some(measured)
+    and any direction: spikes.Direction { spikes.is_lone(survey, limits, finding.cells, direction) }
+    and any base: Height {
+      spikes.is_measured_from(survey, finding.cells, base, measured)
+    }
+}
+
+// Each cell of the footprint that has no reading is listed once, and no other is.
+pub spec fn lists_gaps(found: [Finding], survey: Grid, footprint: [Bool]) -> Bool {
+  footprint.size == survey.heights.size and every cell, is_inside in footprint {
+    times_listed(found, cell) == Int(is_inside and not survey.has_reading(cell))
+  }
+}
+
+pub spec fn gaps_outside(survey: Grid, footprint: [Bool], count: Int) -> Int {
+  range_list(0, count).count(cell => footprint.get(cell) == false and not survey.has_reading(cell))
+}
+
+// The findings are the hollows that reach into the footprint and are deeper than the tolerance: all
+// of them, once each.
+pub spec fn lists_hollows(
+  found: [Finding],
+  all: [water.Hollow],
+  footprint: [Bool],
+  tolerance: Int,
+) -> Bool {
+  every finding in found {
+    any hollow in all {
+      counts(hollow, footprint, tolerance) and describes(finding, hollow)
+    }
+  }
+    and every hollow in all {
+      if counts(hollow, footprint, tolerance) {
+        any finding in found { describes(finding, hollow) }
+      }
+    }
+    and every cell in 0..footprint.size { times_listed(found, cell) <= 1 }
+}
+
+pub spec fn counts(hollow: water.Hollow, footprint: [Bool], tolerance: Int) -> Bool {
+  hollow.measurement.depth > tolerance and any cell in hollow.cells { footprint.get(cell) == true }
+}
+
+pub spec fn describes(finding: Finding, hollow: water.Hollow) -> Bool {
+  finding.cells == hollow.cells
+    and finding.measurement == hollow.measurement
+    and finding.detail is some(:spill(spill))
+    and spill == hollow.spill
+}
+
 pub fn run(inputs: Inputs) -> Outcome {
   spec judged = spikes.set_aside(inputs.survey, spikes.find(inputs.survey, inputs.limits))
   spec tolerance = inputs.limits.tolerance_cm
 
   claim result.frame == inputs.survey.frame and result.limits == inputs.limits
   claim result.footprint == inputs.permit.heights.map(top => top is not none)
+
+  // Only lone spikes are left out of the checks, and each is listed.
+  claim lists_spikes(result.listed(:spike), inputs.survey, inputs.limits, judged)
+
+  // Each gap is listed, or is counted if it's beyond the footprint.
+  claim lists_gaps(result.listed(:unsurveyed), inputs.survey, result.footprint)
+  claim result.unsurveyed_cells_outside
+    == gaps_outside(inputs.survey, result.footprint, result.footprint.size)
 
   // Each area in violation is listed once, whole, with the exact sum over its cells.
   claim lists_areas(
@@ -70,6 +139,7 @@ pub fn run(inputs: Inputs) -> Outcome {
     ),
     tolerance,
   )
+  claim lists_hollows(result.listed(:hollow), water.hollows(judged), result.footprint, tolerance)
 
   frame = inputs.survey.frame
   limits = inputs.limits
@@ -80,6 +150,10 @@ pub fn run(inputs: Inputs) -> Outcome {
   (changes, earlier_spikes) = look_back(inputs, ground, footprint)
   set_aside =
     lone.map(spike => findings.from_spike(spike, spike.cells.any(cell => earlier_spikes.has(cell))))
+
+  prove lists_spikes(set_aside, inputs.survey, limits, ground) by {
+    spikes_become_findings(set_aside, lone, inputs.survey, limits, ground)
+  }
 
   overfill = layers.overfill(ground.heights, inputs.permit.heights)
   overfilled = findings.from_depths(:overfill, frame, overfill)
@@ -110,6 +184,9 @@ pub fn run(inputs: Inputs) -> Outcome {
     limits.tolerance_cm,
   )
   proof listing_keeps_areas(found, all, :thin_cover, frame, missing, limits.tolerance_cm)
+  proof listing_keeps_hollows(found, all, water.hollows(ground), footprint, limits.tolerance_cm)
+  proof listing_keeps_others(found, all, :spike, limits.tolerance_cm, footprint.size)
+  proof listing_keeps_others(found, all, :unsurveyed, limits.tolerance_cm, footprint.size)
   Outcome {
     frame,
     limits,
@@ -140,10 +217,29 @@ pub proof fn steep_faces_ignore_outside_ground(a: Grid, b: Grid, footprint: [Boo
 
 // A hollow that reaches into the footprint is reported whole.
 fn hollows(ground: Grid, footprint: [Bool]) -> List<Finding> {
-  claim every finding in result { finding.kind is :hollow }
+  require footprint.size == ground.heights.size
 
+  claim every finding in result { finding.kind is :hollow }
+  claim lists_hollows(result, water.hollows(ground), footprint, 0)
+
+  all = water.hollows(ground)
   var found = List<Finding>()
-  for hollow in water.hollows(ground) {
+  for done, hollow in all {
+    invariant every finding in found {
+      any each in all { counts(each, footprint, 0) and describes(finding, each) }
+    }
+
+    invariant every i in 0..done {
+      if counts(all[i], footprint, 0) {
+        any finding in found { describes(finding, all[i]) }
+      }
+    }
+
+    invariant every cell in 0..footprint.size {
+      times_listed(found, cell) <= water.times_found(all[..done], cell)
+    }
+
+    prove water.is_full(ground, hollow) and hollow.measurement.depth > 0
     if hollow.cells.any(cell => footprint[cell]) { found.push(findings.from_hollow(hollow)) }
   }
 
@@ -226,8 +322,18 @@ fn within(footprint: [Bool], take depths: List<Depth>) -> List<Depth> {
 
 // Returns the unsurveyed areas of the footprint, and the number of unsurveyed cells beyond it.
 fn unsurveyed(survey: Grid, footprint: [Bool]) -> (List<Finding>, Size) {
+  require footprint.size == survey.heights.size
+
+  claim every finding in result.0 { finding.kind is :unsurveyed }
+  claim lists_gaps(result.0, survey, footprint)
+  claim result.1 == gaps_outside(survey, footprint, footprint.size)
+
   var inside = List<Bool>(), outside: Size = 0
   for cell, height in survey.heights {
+    invariant inside.size == cell and every each in 0..cell {
+      inside[each] == (footprint[each] and not survey.has_reading(each))
+    }
+
     inside.push(height is none and footprint[cell])
     if height is none and not footprint[cell] { outside += 1 }
   }

@@ -101,3 +101,62 @@ proof fn listing_keeps_areas(
     listing_keeps_cell(listed, all, kind, tolerance, cell)
   }
 }
+
+proof fn listing_keeps_hollows(
+  listed: [Finding],
+  all: [Finding],
+  pools: [water.Hollow],
+  footprint: [Bool],
+  tolerance: Depth,
+) {
+  require is_listing(listed, all, tolerance)
+    and lists_hollows(with_kind(all, :hollow), pools, footprint, 0)
+
+  claim lists_hollows(with_kind(listed, :hollow), pools, footprint, tolerance)
+
+  prove every finding in with_kind(all, :hollow) {
+    finding.is_within(tolerance) or with_kind(listed, :hollow).has(finding)
+  }
+
+  prove every cell in 0..footprint.size { times_listed(with_kind(listed, :hollow), cell) <= 1 } by {
+    listing_keeps_cell(listed, all, :hollow, tolerance, cell)
+  }
+}
+
+// The tolerance leaves out no spike and no gap.
+proof fn listing_keeps_others(
+  listed: [Finding],
+  all: [Finding],
+  kind: Kind,
+  tolerance: Depth,
+  count: Int,
+) {
+  require is_listing(listed, all, tolerance) and not kind.is_violation
+
+  claim every finding in with_kind(listed, kind) { with_kind(all, kind).has(finding) }
+  claim every cell in 0..count {
+    times_listed(with_kind(listed, kind), cell) == times_listed(with_kind(all, kind), cell)
+  }
+}
+
+proof fn spikes_become_findings(
+  found: [Finding],
+  lone: [spikes.Spike],
+  survey: Grid,
+  limits: Limits,
+  judged: Grid,
+) {
+  require found.size == lone.size and every i, spike in lone {
+    found[i].cells == spike.cells
+      and found[i].measurement == spike.measurement
+      and spikes.is_lone(survey, limits, spike.cells, spike.direction)
+      and spikes.is_measured_from(survey, spike.cells, spike.base, spike.measurement)
+  }
+
+  require judged.frame == survey.frame and every cell, height in judged.heights {
+    times = spikes.times_found(lone, cell)
+    times <= 1 and if times > 0 { height is none } else { height == survey.heights[cell] }
+  }
+
+  claim lists_spikes(found, survey, limits, judged)
+}
