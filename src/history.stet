@@ -17,9 +17,18 @@ pub fn change(earlier: Grid, ground: Grid, footprint: [Bool]) -> Change {
     == net_rise(earlier.heights, ground.heights, footprint, footprint.size) * ground.frame.cell_size
       * ground.frame.cell_size
 
+  // So is each volume by itself.
+  spec cell_area = ground.frame.cell_size * ground.frame.cell_size
+  claim result.raised == rise(earlier, ground, footprint, true, footprint.size) * cell_area
+  claim result.lowered == rise(ground, earlier, footprint, true, footprint.size) * cell_area
+  claim result.raised_outside == rise(earlier, ground, footprint, false, footprint.size) * cell_area
+
   var compared_cells: Size = 0, raised = 0, lowered = 0, raised_outside = 0
   for cell, is_inside in footprint {
     invariant raised - lowered == net_rise(earlier.heights, ground.heights, footprint, cell)
+    invariant raised == rise(earlier, ground, footprint, true, cell)
+    invariant lowered == rise(ground, earlier, footprint, true, cell)
+    invariant raised_outside == rise(earlier, ground, footprint, false, cell)
 
     (some(before), some(now)) = (earlier.heights[cell], ground.heights[cell]) else continue
     if is_inside {
@@ -45,4 +54,13 @@ spec fn net_rise(earlier: [Height?], ground: [Height?], footprint: [Bool], count
       (some(true), some(some(before)), some(some(now))) => now - before
       else => 0
     })
+}
+
+// How far `to` stands above `from`, over the first `count` cells on one side of the boundary.
+spec fn rise(from: Grid, to: Grid, footprint: [Bool], is_inside: Bool, count: Int) -> Int {
+  range_list(0, count).sum(cell => {
+    is_compared =
+      footprint.get(cell) == is_inside and from.has_reading(cell) and to.has_reading(cell)
+    if is_compared { max(to.height(cell) - from.height(cell), 0) } else { 0 }
+  })
 }

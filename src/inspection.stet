@@ -284,15 +284,53 @@ fn look_back(
 }
 
 fn top_of_waste(inputs: Inputs) -> List<Height?> {
+  claim result.size == inputs.survey.heights.size
+
+  // A cell has the highest of the waste surveys' readings, and has none only if they all lack one.
+  claim every survey in inputs.waste {
+    if leveled(survey, inputs.limits) returns waste { is_nowhere_above(waste.heights, result) }
+  }
+
+  claim every cell, top in result {
+    top is none or any survey in inputs.waste {
+      leveled(survey, inputs.limits) returns _
+        and leveled(survey, inputs.limits).heights[cell] == top
+    }
+  }
+
   var top: List<Height?> = List.filled(inputs.survey.heights.size, none)
-  for survey in inputs.waste {
-    // A vehicle that was parked on the waste would look like thin cover. It's leveled, since a gap
-    // in its place would let older and lower waste show through.
-    leveled = spikes.level_off(survey, spikes.find(survey, inputs.limits))
-    layers.keep_highest(edit top, leveled.heights)
+  for done, survey in inputs.waste {
+    invariant every i in 0..done {
+      if leveled(inputs.waste[i], inputs.limits) returns waste {
+        is_nowhere_above(waste.heights, top)
+      }
+    }
+
+    invariant every cell in 0..top.size {
+      top[cell] is none or any i in 0..done {
+        leveled(inputs.waste[i], inputs.limits) returns _
+          and leveled(inputs.waste[i], inputs.limits).heights[cell] == top[cell]
+      }
+    }
+
+    layers.keep_highest(edit top, leveled(survey, inputs.limits).heights)
   }
 
   top
+}
+
+spec fn is_nowhere_above(waste: [Height?], top: [Height?]) -> Bool {
+  waste.size == top.size and every cell, reading in waste {
+    if reading is some(height) { top[cell] is some(highest) and height <= highest }
+  }
+}
+
+// A vehicle that was parked on the waste would look like thin cover. It's leveled, since a gap in
+// its place would let older and lower waste show through.
+fn leveled(waste: Grid, limits: Limits) -> Grid {
+  claim result.frame == waste.frame
+
+  spikes.level_off(waste, spikes.find(waste, limits))
 }
 
 // Counts the cells of the footprint where both surfaces have a reading.
