@@ -1,5 +1,5 @@
 // Runs every check on one survey.
-part proofs/inspection
+part verdicts, proofs/inspection
 
 import ./areas { Depth }
 import ./findings { Finding, Kind, lists_areas, times_listed }
@@ -61,9 +61,13 @@ pub spec fn is_spike(finding: Finding, survey: Grid, limits: Limits) -> Bool {
 
 // Each cell of the footprint that has no reading is listed once, and no other is.
 pub spec fn lists_gaps(found: [Finding], survey: Grid, footprint: [Bool]) -> Bool {
-  footprint.size == survey.heights.size and every cell, is_inside in footprint {
-    times_listed(found, cell) == Int(is_inside and not survey.has_reading(cell))
-  }
+  footprint.size == survey.heights.size
+    and every finding in found {
+      every cell in finding.cells { cell < footprint.size }
+    }
+    and every cell, is_inside in footprint {
+      times_listed(found, cell) == Int(is_inside and not survey.has_reading(cell))
+    }
 }
 
 pub spec fn gaps_outside(survey: Grid, footprint: [Bool], count: Int) -> Int {
@@ -299,20 +303,7 @@ fn top_of_waste(inputs: Inputs) -> List<Height?> {
   }
 
   var top: List<Height?> = List.filled(inputs.survey.heights.size, none)
-  for done, survey in inputs.waste {
-    invariant every i in 0..done {
-      if leveled(inputs.waste[i], inputs.limits) returns waste {
-        is_nowhere_above(waste.heights, top)
-      }
-    }
-
-    invariant every cell in 0..top.size {
-      top[cell] is none or any i in 0..done {
-        leveled(inputs.waste[i], inputs.limits) returns _
-          and leveled(inputs.waste[i], inputs.limits).heights[cell] == top[cell]
-      }
-    }
-
+  for survey in inputs.waste {
     layers.keep_highest(edit top, leveled(survey, inputs.limits).heights)
   }
 
@@ -381,6 +372,10 @@ fn unsurveyed(survey: Grid, footprint: [Bool]) -> (List<Finding>, Size) {
 }
 
 pub fn Outcome.verdict(self) -> Verdict {
+  claim (result is :violations)
+    == any kind in [Kind.overfill, :steep_face, :thin_cover, :hollow] { @listed(kind).size > 0 }
+  claim if result is not :violations { (result is :incomplete) == (@listed(:unsurveyed).size > 0) }
+
   if @findings.any(finding => finding.kind.is_violation) { return :violations }
   if @findings.any(finding => finding.kind is :unsurveyed) { :incomplete } else { :passed }
 }

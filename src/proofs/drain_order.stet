@@ -158,3 +158,13 @@ proof fn pool_has_shore(ground: Grid, levels: [Int], submerged: [Bool], pool: [S
     water_runs_between(ground, levels, cell, other)
   }
 }
+
+pub proof fn shallow_water_leaves(ground: Grid, found: [Hollow], cell: Size, rise: Depth) {
+  require every hollow in found {
+    is_full(ground, hollow) and if hollow.cells.has(cell) { hollow.measurement.depth <= rise }
+  }
+
+  require if times_found(found, cell) == 0 { can_leave(ground, cell, ground.height(cell)) }
+
+  claim can_leave(ground, cell, ground.height(cell) + rise)
+}

@@ -160,3 +160,65 @@ proof fn spikes_become_findings(
 
   claim lists_spikes(found, survey, limits, judged)
 }
+
+proof fn no_depth_is_no_area(found: [Finding], frame: Frame, depths: [Depth], tolerance: Depth) {
+  require lists_areas(found, frame, depths, tolerance) and every depth in depths { depth == 0 }
+
+  claim found.size == 0
+}
+
+proof fn sound_ground_needs_no_cut(
+  inputs: Inputs,
+  judged: Grid,
+  waste: [Height?],
+  inside: Grid,
+  cuts: [Depth],
+) {
+  limit = inputs.limits.max_slope
+
+  require is_sound_site(inputs, judged, waste) and inside.frame == judged.frame
+  require every cell, height in inside.heights {
+    height is none or (is_judged(inputs, judged, cell) and height == judged.heights[cell])
+  }
+
+  require every cell, depth in cuts {
+    depth == 0 or slopes.is_cut_needed(inside, limit, cell, depth)
+  }
+
+  claim every cell in 0..cuts.size { cuts[cell] == 0 } by {
+    if cuts[cell] > 0 {
+      slopes.cut_shows_steep_ground(inside, limit, cell, cuts[cell])
+      prove every other in 0..inside.heights.size {
+        if inside.has_reading(other) {
+          is_judged(inputs, judged, other) and inside.height(other) == judged.height(other)
+        }
+      }
+    }
+  }
+}
+
+proof fn sound_ground_holds_no_water(
+  inputs: Inputs,
+  judged: Grid,
+  waste: [Height?],
+  outcome: Outcome,
+  pools: [water.Hollow],
+) {
+  require is_sound_site(inputs, judged, waste)
+  require outcome.footprint == inputs.permit.heights.map(top => top is not none)
+  require every hollow in pools { water.holds_water(judged, hollow) }
+  require lists_hollows(
+    outcome.listed(:hollow),
+    pools,
+    outcome.footprint,
+    inputs.limits.tolerance_cm,
+  )
+
+  claim outcome.listed(:hollow).size == 0
+
+  prove every hollow in pools {
+    every cell in hollow.cells {
+      water.is_trapped(judged, cell, 1) and not is_judged(inputs, judged, cell)
+    }
+  }
+}

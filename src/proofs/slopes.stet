@@ -218,3 +218,9 @@ spec fn excess(ground: Grid, surface: [Int], cell: Size) -> Int {
 
   (ground.height(cell) * scale - surface[cell]) / scale
 }
+
+pub proof fn cut_shows_steep_ground(ground: Grid, limit: Slope, cell: Size, depth: Int) {
+  require depth > 0 and is_cut_needed(ground, limit, cell, depth)
+
+  claim is_cut_needed(ground, limit, cell, 1)
+}

@@ -379,3 +379,23 @@ proof fn low_cut_is_enough(ground: Grid, limit: Slope, cell: Size, level: Int, d
     )
   }
 }
+
+pub proof fn deeper_cut_is_enough(
+  ground: Grid,
+  limit: Slope,
+  cell: Size,
+  other: Size,
+  depth: Int,
+  deeper: Int,
+) {
+  require is_cut_enough(ground, limit, cell, depth) and depth <= deeper
+  require ground.has_reading(cell) and ground.has_reading(other)
+
+  claim not exceeds_margin(
+    ground.frame,
+    limit,
+    cell,
+    other,
+    ground.height(cell) - deeper - 1 - ground.height(other),
+  )
+}
