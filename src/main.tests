@@ -91,6 +91,18 @@ test "bad input is refused, with the file's name and the reason" with scenarios 
   })
 }
 
+test "an earlier survey of other cells is refused, and so is a missing option" with scenarios {
+  with_tool(() => {
+    write_file("moved", "{header.replace("yllcorner 0", "yllcorner 1")}1 2 3")
+    size = "3 x 1 cells of 1.00 m"
+    expect run_command("{arguments} {each("--waste", "--earlier")} moved") == refused(
+      "moved: it has {size} from 0.000 E, 1.000 N, but the survey has {size} from 0.000 E, 0.000 N"
+    )
+
+    expect run_command("survey --site site").exit_code == 2
+  })
+}
+
 test "says where a hollow spills, and that a gap in it isn't measured" with scenarios {
   with_tool(() => {
     tall = header.replace("nrows 1", "nrows 4")

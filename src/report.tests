@@ -1,0 +1,79 @@
+import decimal
+import ./grid { Grid }
+import ./inspection { Inputs }
+import ./site { Limits }
+import ./sketches { flat, sketch }
+
+// Rough ground, with a permit and waste that have its heights and gaps in other places.
+fn rough_outcome(seed: Int) -> Outcome {
+  survey = sketches.rough(u64(seed), 20 + seed % 300)
+  (frame, heights) = (survey.frame, survey.heights[..])
+  inspection.run(Inputs {
+    survey,
+    permit: Grid { frame, heights: heights.reversed() },
+    limits: Limits { ..sketches.limits, max_spike_area_m2: 2 },
+    waste: [Grid { frame, heights: heights[1..] + heights[..1] }],
+  })
+}
+
+// Reads a printed number, in units of its last place.
+fn number(word: Str, places: Int) -> Int {
+  Int(decimal.read(word.replace(",", ""), places) else panic("not a number"))
+}
+
+test "each finding has one row, with its own place, area, depth and volume, and the totals add up" {
+  var kinds_seen = Set<Kind>()
+  for seed in 0..500 {
+    outcome = rough_outcome(seed)
+    (columns, rows) = (outcome.frame.columns, outcome.frame.rows)
+    lines = text(outcome).lines().map(line => "{line}")
+    for kind in Kind.all {
+      found = outcome.findings.filter(finding => finding.kind == kind)
+      printed = lines.filter(line => line.starts_with(kind.letter) and line.bytes[1].is_digit())
+      expect printed.size == found.size
+      if found.is_empty() { continue }
+      kinds_seen.add(kind)
+
+      var total_area = 0, total_volume = 0
+      for at, finding in found {
+        words = printed[at].words().list()
+        cell = (rows - 1 - number(words[2], 3) / 1000) * columns + number(words[1], 3) / 1000
+        expect words[0] == "{kind.letter}{at + 1}" and finding.cells.has(cell)
+        expect number(words[3], 0) == finding.cells.size
+        total_area += number(words[3], 0)
+        measured = finding.measurement else continue
+        expect cell == measured.deepest_cell and number(words[4], 2) == measured.depth
+        expect number(words[5], 6) == measured.volume
+        total_volume += number(words[5], 6)
+      }
+
+      heading =
+        lines.first_where(line => line.starts_with("{kind.heading}:")) else panic("no heading")
+      totals = heading.trim_prefix("{kind.heading}:").words().list()
+      expect number(totals[0], 0) == found.size and number(totals[2], 0) == total_area
+      if kind is not :unsurveyed { expect number(totals[4], 6) == total_volume }
+    }
+  }
+
+  expect kinds_seen.size == Kind.all.size
+}
+
+test "a pit isn't called a vehicle" {
+  survey = sketch(["0 0 0", "0 -300 0", "0 0 0"])
+  outcome = inspection.run(Inputs { survey, permit: flat(survey, 0), limits: sketches.limits })
+  expect text(outcome).contains("3.00  a pit, possibly noise\n")
+}
+
+test "each volume moved is in its own column" {
+  outcome = inspection.run(Inputs {
+    survey: sketch(["17 8 13"]),
+    permit: sketch(["20 20 ."]),
+    limits: sketches.limits,
+    earlier: [inspection.Earlier { name: "may", survey: sketch(["10 10 10"]) }],
+  })
+
+  expect changes(outcome).lines().map(line => line.words().list().join(" ")) == [
+    "Change since Compared m² Raised m³ Lowered m³ Raised beyond footprint m³",
+    "may 2 0.07 0.02 0.03",
+  ]
+}
