@@ -104,6 +104,27 @@ test "a vehicle that stood on the waste isn't thin cover" {
   expect outcome.findings.is_empty() and outcome.cells_checked_for_cover == 9
 }
 
+test "cover isn't counted as checked under a spike" {
+  inputs = under_permit(sketch(["0 0 0", "0 300 0", "0 0 0"]), 0)
+  expect run(Inputs { ..inputs, waste: [flat(inputs.survey, -30)] }).cells_checked_for_cover == 8
+}
+
+test "a vehicle in an earlier survey is no volume moved, and marks a spike that it overlaps" {
+  inputs = under_permit(sketch(["1 1 1 1 1", "1 300 300 1 1", "1 1 1 1 1"]), 1)
+  may = Earlier { name: "may", survey: sketch(["0 0 0 0 0", "0 0 300 300 0", "0 0 0 0 0"]) }
+  outcome = run(Inputs { ..inputs, earlier: [may] })
+  expect outcome.changes == [
+    ("may", history.Change { compared_cells: 12, raised: 120_000, lowered: 0, raised_outside: 0 }),
+  ]
+  expect outcome.findings.map(finding => finding.detail) == [some(:lasting_spike)]
+}
+
+test "gaps are listed with the largest first, each located halfway down" {
+  outcome = run(under_permit(sketch([". 0 .", "0 0 .", "0 0 ."]), 0))
+  expect cells_of(outcome, :unsurveyed) == [[2, 5, 8], [0]]
+  expect outcome.findings.map(finding => finding.location()) == [5, 0]
+}
+
 // Rough ground, with a permit and waste that have its heights and gaps in other places.
 fn rough_site(seed: Int, lift: Int) -> Inputs {
   rough = sketches.rough(u64(seed), 20 + seed % 300)

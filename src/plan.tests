@@ -119,3 +119,9 @@ test "the backdrop is lighter on higher ground, bare at a gap, and veiled beyond
 
   expect elements(plan, "#e4eedb") == ["path d='M3 0v1h-1v-1z' fill='#e4eedb' opacity='0.8'"]
 }
+
+test "a thinned backdrop is scaled back up to fill the site" {
+  survey = sketch(["0 ".repeat(2000)])
+  expect elements(draw(Inputs { survey, permit: survey, limits: sketches.limits }), "62%")
+    == ["path d='M1000 0v1h-1000v-1z' transform='scale(2)' fill='hsl(40, 15%, 62%)'"]
+}

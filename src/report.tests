@@ -77,3 +77,14 @@ test "each volume moved is in its own column" {
     "may 2 0.07 0.02 0.03",
   ]
 }
+
+test "the footprint's area leaves out the ground beyond it" {
+  outcome = inspection.run(Inputs {
+    survey: sketch(["30 30 30"]),
+    permit: sketch(["30 30 ."]),
+    limits: sketches.limits,
+    waste: [sketch(["0 . 0"])],
+  })
+
+  expect text(outcome).lines()[1] == "Footprint  2 m², with cover checked on 1 m²"
+}
