@@ -196,7 +196,7 @@ fn without_listed_spikes(survey: Grid, outcome: Outcome) -> Grid {
   ground
 }
 
-// The cells under the same water as `start`, which also runs through gaps.
+// The cells under the same water as `start`, including any gaps.
 fn model_pool(ground: Grid, start: Size, level: Int) -> List<Size> {
   var reached: List<Size> = [start], at = 0
   while at < reached.size {
@@ -207,7 +207,7 @@ fn model_pool(ground: Grid, start: Size, level: Int) -> List<Size> {
     at += 1
   }
 
-  reached.filter(cell => ground.heights[cell] is not none).sorted()
+  reached.sorted()
 }
 
 test "each hollow that reaches the footprint and is over the tolerance is reported once, whole" {
@@ -223,7 +223,7 @@ test "each hollow that reaches the footprint and is over the tolerance is report
     for cell, depth in depths {
       level = (ground.heights[cell] else continue) + depth
       if depth == 0 { continue }
-      pool = model_pool(ground, cell, level)
+      pool = model_pool(ground, cell, level).filter(member => ground.heights[member] is not none)
       if pool[0] != cell { continue }
       deepest = pool.map(member => depths[member]).max() else panic("a pool has a cell")
       if pool.all(member => inputs.permit.heights[member] is none) {
