@@ -1,7 +1,9 @@
 # Notes
 
 ## Open questions
-None.
+- **Is a small raised patch still a spike if the ground shows through its middle?** We assume not,
+  since a pit with its spoil around it looks the same. So a vehicle with a reading at ground level
+  in its middle is checked as ground, and may be reported as a violation.
 
 ## Rules that must always hold
 1. A hollow is reported only if water can't leave it without rising.

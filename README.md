@@ -58,23 +58,71 @@ Water leaves at the grid's edge, and passes freely through unsurveyed cells. So 
 floor doesn't hide it, but a gap in its rim may.
 
 ## What's proved
-- From any cell of a hollow, every route to the grid's edge rises on surveyed ground. From the
-  deepest cell, it rises by at least the hollow's depth.
-- An area's volume is the exact sum over its cells' depths, and its depth is the greatest of them.
-- Grouping marked cells into areas loses none, repeats none and adds none.
-- Given a cell's heights, its overfill and its missing cover are exactly what would put it right.
-- A cell with no reading gets no depth of overfill, cut or missing cover, and is in no hollow.
+The proofs start from the grids and limits as they were read, and end at the findings and the
+verdict that `inspection.run` gives. They hold for grids of any size. A cell is *judged* if it's in
+the footprint, has a reading and isn't set aside as a spike.
+
+**The verdict** ([src/verdicts.stet](src/verdicts.stet))
+- If no violation is found, then no judged cell is overfilled, short of cover or under standing
+  water by more than the tolerance. Nor is one too high above another by more than that, apart from
+  the slope's margin, below.
+- If every judged cell keeps to the permit and the limits, and sheds its water, no violation is
+  found.
+- A site with no violation passes exactly if its whole footprint was surveyed.
+
+**The findings**
+- An overfilled, steep or thinly covered area is listed exactly if it's somewhere deeper than the
+  tolerance. It's connected and whole, and no cell is listed twice for one kind of finding.
+- A hollow is listed, once, exactly if it reaches into the footprint and is deeper than the
+  tolerance.
+- A finding's volume is the exact sum over its cells' depths, and its depth is the greatest of them.
+- Each cell of the footprint with no reading is listed once as unsurveyed, and those beyond it are
+  counted. A cell with no reading is in no violation.
+
+**Overfill and cover**
+- A cell's overfill and its missing cover are exactly what would put it right.
+- Cover is measured from the highest of the waste surveys. Leveling their spikes first is only
+  tested.
+
+**Steep faces**
+- No cut is deeper than the limit calls for, along the straight line to some other judged cell.
+- Each cut is whole, to within a centimeter and a margin. A grade that's over the limit by less than
+  1.4% of it may pass in some directions, as 2.97H:1V may for 3H:1V, and a cut may be short by as
+  much as that allows. Rounding adds about 1 cm for each million cells of distance.
 - With the same spikes set aside, no height beyond the footprint makes, enlarges or hides a steep
-  face. Handing the ground and the footprint to the slope check is only tested.
-- The volume raised less the volume lowered is the exact net change over the cells compared.
+  face.
+
+**Hollows**
+- A surveyed cell that isn't set aside is in a hollow exactly if every route to the grid's edge
+  rises on surveyed ground. Its depth is exactly how far the water has to rise, which is to the
+  spill level.
+- The spill point is surveyed ground at that level. The overflow gets away from it without rising,
+  or passing back through the hollow.
+- A hollow that covers no gap is connected and whole, and touches its spill point. For one that
+  covers a gap, it's only tested that the right parts are joined, and that the spill point is on
+  their rim.
+
+**Spikes**
+- Only lone spikes are set aside, and each is listed once. Each is one cell, or a raised patch
+  within the area limit. On every side it's parted from surveyed ground by a step that's at least
+  the spike height and steeper than the slope limit, and no cell of a raised one is as low as all
+  that ground.
+- A spike is measured from the height of a cell beside it. That this is the median is only tested.
+
+**Volumes moved**
+- Given two surveys, each volume raised or lowered is the exact sum over the cells that both have.
+  Leaving out their spikes first is only tested.
+
+The claims and the code share `Frame.row`, `Frame.column` and `Frame.is_edge`, which tests compare
+with plain searches. The claims are about runs that finish. It isn't proved that the program always
+does: some indexes, sums and sizes are checked as it runs, and it stops if one is wrong.
 
 ## What's only tested
-- That no hollow is missed or understated, and where each spills, against a plain search.
-- That each steep face is found with its whole cut, against a comparison of every pair of cells in
-  the footprint. A grade that's over the limit by less than 1.4% of it may pass in some directions,
-  as 2.97H:1V may for 3H:1V, and a cut may be short by as much as that allows.
-- That areas are connected and whole, and which patches are spikes.
-- Reading the files, merging waste surveys, passing depths from one step to the next, the footprint
-  and the tolerance, listing unsurveyed areas, and writing the report and the plan.
+- That a vehicle is found and set aside. One that's missed is checked as ground.
+- Reading the files and the limits, and the exit code for each verdict.
+- The report: that each finding has one row with its own numbers, and that the totals add up.
+- The plan: its shapes, labels, spill lines, legend and backdrop.
+- The order of the findings, how unsurveyed cells are grouped and located, the remarks on spikes,
+  the areas compared and checked for cover, and the number of areas within the tolerance.
 
 Four grids of 25 million cells take about 10 seconds and 2.3 GB of memory.
