@@ -104,6 +104,20 @@ test "a vehicle that stood on the waste isn't thin cover" {
   expect outcome.findings.is_empty() and outcome.cells_checked_for_cover == 9
 }
 
+test "a vehicle that stood on sloping waste isn't thin cover at its low end" {
+  (slope, covered) = ("0 10 20 30 40 50", "35 45 55 65 75 85")
+  waste = sketch([slope, "0 310 320 330 340 50", slope])
+  outcome = run(Inputs { ..under_permit(sketch([covered, covered, covered]), 100), waste: [waste] })
+  expect outcome.findings.is_empty() and outcome.verdict() == :passed
+}
+
+test "cover isn't called checked where a waste survey's spike hid the waste" {
+  // The block may be a vehicle, or baled waste that's still bare.
+  waste = sketch(["0 0 0 0", "0 100 100 0", "0 0 0 0"])
+  outcome = run(Inputs { ..under_permit(flat(waste, 100), 100), waste: [waste] })
+  expect outcome.cells_checked_for_cover == 10
+}
+
 test "cover isn't counted as checked under a spike" {
   inputs = under_permit(sketch(["0 0 0", "0 300 0", "0 0 0"]), 0)
   expect run(Inputs { ..inputs, waste: [flat(inputs.survey, -30)] }).cells_checked_for_cover == 8
