@@ -290,6 +290,11 @@ fn look_back(
 fn top_of_waste(inputs: Inputs) -> List<Height?> {
   claim result.size == inputs.survey.heights.size
 
+  // Cover is only measured from a height that was surveyed at that cell.
+  claim every cell, top in result {
+    top is none or any survey in inputs.waste { survey.heights[cell] == top }
+  }
+
   // A cell has the highest of the waste surveys' readings, and has none only if they all lack one.
   claim every survey in inputs.waste {
     if leveled(survey, inputs.limits) returns waste { is_nowhere_above(waste.heights, result) }

@@ -118,6 +118,34 @@ test "cover isn't called checked where a waste survey's spike hid the waste" {
   expect outcome.cells_checked_for_cover == 10
 }
 
+test "a spike on waste of any slope makes no thin cover, and hides none beyond its own cells" {
+  frame = Frame { columns: 10, rows: 7, cell_size: 100 }
+  cover = each(29, 30)
+  for seed in 0..200 {
+    var rng = random.new(u64(seed))
+    (east, south) = (rng.below(41) - 20, rng.below(41) - 20)
+    bare = List.filled_by(70, cell => east * (cell % 10) + south * (cell / 10) + rng.below(5))
+
+    // A vehicle of up to 8 by 5 cells, or a pit of one.
+    (length, width, tall) = if seed % 4 == 0 {
+      (1, 1, -300)
+    } else {
+      (1 + rng.below(8), 1 + rng.below(5), 300)
+    }
+
+    var waste: List<Height?> = bare.map(height => some(Height(height))), seen = List<Size>()
+    for cell, height in bare {
+      is_hidden = 1 <= cell % 10 <= length and 1 <= cell / 10 <= width
+      if is_hidden { waste[cell] = Height(height + tall) } else { seen.push(cell) }
+    }
+
+    survey = Grid { frame, heights: bare.map(height => some(Height(height + cover))) }
+    outcome = run(Inputs { ..under_permit(survey, 999), waste: [Grid { frame, heights: waste }] })
+    expect cells_of(outcome, :thin_cover) == if cover < 30 { [seen] } else { [] }
+    expect outcome.cells_checked_for_cover == seen.size
+  }
+}
+
 test "cover isn't counted as checked under a spike" {
   inputs = under_permit(sketch(["0 0 0", "0 300 0", "0 0 0"]), 0)
   expect run(Inputs { ..inputs, waste: [flat(inputs.survey, -30)] }).cells_checked_for_cover == 8
