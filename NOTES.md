@@ -15,6 +15,7 @@
 7. With the same spikes set aside, no height beyond the footprint makes, enlarges or hides a steep
    face.
 8. A face that's too steep within the footprint is reported, with its whole cut.
+9. Cover is only measured from a height that a waste survey has at that cell.
 
 ## Other rules
 - Cells that share a side or a corner are connected, for areas and for water.
@@ -36,7 +37,7 @@
   of the truck, but a hole with a bank around it is checked as ground, bank and all.
 - The ground under a spike is unknown: no check judges it, and water passes through it as through a
   gap. Spikes don't affect the exit code.
-- A spike in a waste survey is leveled to the ground around it, and one in another earlier survey is
+- A spike in a waste survey counts as a gap in that survey, and one in another earlier survey is
   left out of the volumes moved. Only the spikes of the survey being checked are listed.
 - Findings of a kind are listed with the largest first. The plan draws them all, and labels the
   first 20 of each kind.

@@ -297,19 +297,19 @@ fn top_of_waste(inputs: Inputs) -> List<Height?> {
 
   // A cell has the highest of the waste surveys' readings, and has none only if they all lack one.
   claim every survey in inputs.waste {
-    if leveled(survey, inputs.limits) returns waste { is_nowhere_above(waste.heights, result) }
+    if seen_waste(survey, inputs.limits) returns waste { is_nowhere_above(waste.heights, result) }
   }
 
   claim every cell, top in result {
     top is none or any survey in inputs.waste {
-      leveled(survey, inputs.limits) returns _
-        and leveled(survey, inputs.limits).heights[cell] == top
+      seen_waste(survey, inputs.limits) returns _
+        and seen_waste(survey, inputs.limits).heights[cell] == top
     }
   }
 
   var top: List<Height?> = List.filled(inputs.survey.heights.size, none)
   for survey in inputs.waste {
-    layers.keep_highest(edit top, leveled(survey, inputs.limits).heights)
+    layers.keep_highest(edit top, seen_waste(survey, inputs.limits).heights)
   }
 
   top
@@ -321,12 +321,13 @@ spec fn is_nowhere_above(waste: [Height?], top: [Height?]) -> Bool {
   }
 }
 
-// A vehicle that was parked on the waste would look like thin cover. It's leveled, since a gap in
-// its place would let older and lower waste show through.
-fn leveled(waste: Grid, limits: Limits) -> Grid {
+// A vehicle that was parked on the waste would look like thin cover. Its cells become a gap, since
+// any height that was put in their place would be a guess.
+fn seen_waste(waste: Grid, limits: Limits) -> Grid {
   claim result.frame == waste.frame
+  claim every cell, height in result.heights { height is none or height == waste.heights[cell] }
 
-  spikes.level_off(waste, spikes.find(waste, limits))
+  spikes.set_aside(waste, spikes.find(waste, limits))
 }
 
 // Counts the cells of the footprint where both surfaces have a reading.

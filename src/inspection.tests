@@ -101,7 +101,7 @@ test "a pit with its spoil heaped around it is checked like any other ground" {
 test "a vehicle that stood on the waste isn't thin cover" {
   waste = sketch(["0 0 0", "0 300 0", "0 0 0"])
   outcome = run(Inputs { ..under_permit(flat(waste, 30), 30), waste: [waste] })
-  expect outcome.findings.is_empty() and outcome.cells_checked_for_cover == 9
+  expect outcome.findings.is_empty() and outcome.cells_checked_for_cover == 8
 }
 
 test "a vehicle that stood on sloping waste isn't thin cover at its low end" {
@@ -144,6 +144,14 @@ test "a spike on waste of any slope makes no thin cover, and hides none beyond i
     expect cells_of(outcome, :thin_cover) == if cover < 30 { [seen] } else { [] }
     expect outcome.cells_checked_for_cover == seen.size
   }
+}
+
+test "waste that a vehicle hid in one survey is taken from another that saw it" {
+  surveys = [sketch(["0 0 0", "0 300 0", "0 0 0"]), sketch([". . .", ". 5 .", ". . ."])]
+  first = each(0, 1)
+  inputs = under_permit(flat(surveys[0], 30), 30)
+  outcome = run(Inputs { ..inputs, waste: [surveys[first], surveys[1 - first]] })
+  expect cells_of(outcome, :thin_cover) == [[4]] and outcome.cells_checked_for_cover == 9
 }
 
 test "cover isn't counted as checked under a spike" {
@@ -196,8 +204,8 @@ test "each cell that's overfilled, thinly covered or unsurveyed is reported once
     waste_spikes = spikes.find(inputs.waste[0], inputs.limits)
     for cell, reading in inputs.survey.heights {
       kinds = found.filter(finding => finding.cells.has(cell)).map(finding => finding.kind)
-      under = waste_spikes.first_where(spike => spike.cells.has(cell))?.base
-        else inputs.waste[0].heights[cell]
+      is_hidden = waste_spikes.any(spike => spike.cells.has(cell))
+      under = if is_hidden { none } else { inputs.waste[0].heights[cell] }
       var expected = List<findings.Kind>()
       if inputs.permit.heights[cell] is some(top) and not kinds.has(:spike) {
         if reading is some(height) {

@@ -142,43 +142,20 @@ pub fn set_aside(survey: Grid, found: [Spike]) -> Grid {
     if times_found(found, cell) > 0 { height is none } else { height == survey.heights[cell] }
   }
 
-  overwrite(survey, found, _ => none)
-}
-
-// The survey with each spike at the height of the ground around it.
-pub fn level_off(survey: Grid, found: [Spike]) -> Grid {
-  claim result.frame == survey.frame
-  claim every cell, height in result.heights {
-    if times_found(found, cell) > 0 {
-      any spike in found { spike.cells.has(cell) and height == spike.base }
-    } else {
-      height == survey.heights[cell]
-    }
-  }
-
-  overwrite(survey, found, spike => spike.base)
-}
-
-fn overwrite(survey: Grid, found: [Spike], height: fn(Spike) -> Height?) -> Grid {
   var heights = copy survey.heights
   for done, spike in found {
     invariant every cell in 0..heights.size {
-      if times_found(found[..done], cell) > 0 {
-        any i in 0..done {
-          found[i].cells.has(cell) and heights[cell] == height(found[i])
-        }
-      } else {
-        heights[cell] == survey.heights[cell]
-      }
+      heights[cell]
+        == if times_found(found[..done], cell) > 0 { none } else { survey.heights[cell] }
     }
 
     spec before = heights
     for at, cell in spike.cells {
       invariant every each in 0..heights.size {
-        heights[each] == if spike.cells[..at].has(each) { height(spike) } else { before[each] }
+        heights[each] == if spike.cells[..at].has(each) { none } else { before[each] }
       }
 
-      heights[cell] = height(spike)
+      heights[cell] = none
     }
   }
 
