@@ -28,6 +28,13 @@ test "a missing reading is none, and a reading of zero is ground" {
   expect parse("{two_by_two}NODATA_value {lowest}\n1 {lowest} 1 1").heights == [100, none, 100, 100]
 }
 
+test "a mark that was stored in single precision is still a missing reading" {
+  expect parse("{two_by_two}NODATA_value -999.9\n1 -999.9000244140625 1 1").heights
+    == [100, none, 100, 100]
+  expect parse("{two_by_two}NODATA_value -3.4028234663852886e+38\n1 -3.4028235e+38 1 1").heights
+    == [100, none, 100, 100]
+}
+
 test "every height reads back exactly" (height: Height) {
   expect parse_height(decimal.text(height, 2), none) == height
 }
