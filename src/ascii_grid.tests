@@ -35,6 +35,26 @@ test "a mark that was stored in single precision is still a missing reading" {
     == [100, none, 100, 100]
 }
 
+type InnerHeight = Height where it.abs() < grid.max_height
+
+// The ways that a program may print a number, before and after keeping it as a 32-bit float.
+fn spellings(number: Str) -> List<Text> {
+  single = number.to_f32() else panic("not a number")
+  [number, "{single}", "{F64(single)}", single.to_fixed(20)]
+}
+
+test "any mark is missing at any precision, and a centimeter from it is ground" (
+  mark: InnerHeight,
+) {
+  (below, above) = (decimal.text(mark - 1, 2), decimal.text(mark + 1, 2))
+  for declared in spellings(decimal.text(mark, 2)) {
+    for stored in spellings(decimal.text(mark, 2)) {
+      expect parse("{two_by_two}NODATA_value {declared}\n{stored} {below} {above} nan").heights
+        == [none, Height(mark - 1), Height(mark + 1), none]
+    }
+  }
+}
+
 test "every height reads back exactly" (height: Height) {
   expect parse_height(decimal.text(height, 2), none) == height
 }
