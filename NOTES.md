@@ -21,6 +21,7 @@
 - Cells that share a side or a corner are connected, for areas and for water.
 - Heights round to the nearest centimeter as they're read, with halves away from zero. Map
   coordinates round to the millimeter.
+- A number that matches the `NODATA_value` to the precision of a 32-bit float is a missing reading.
 - A height more than 9 km from sea level is refused, since it must be an undeclared mark for a
   missing reading.
 - A permit with no heights at all is refused.

@@ -43,7 +43,7 @@ pub fn parse(text: Str) -> Grid {
 fn parse_height(word: Str, no_data: F64?) -> Height? {
   if is_nan(word) { return none }
   meters = word.to_float() else fail Malformed { message: "{quoted(word)} isn't a number" }
-  if meters == no_data { return none }
+  if no_data is some(mark) and is_mark(meters, mark) { return none }
   if ToCentimeter.from_float(meters, :half_up) is some(rounded)
       and Height.of(rounded.units) is some(height) {
     return height
@@ -53,6 +53,9 @@ fn parse_height(word: Str, no_data: F64?) -> Height? {
     message: "{quoted(word)} is neither a height on Earth in meters nor the NODATA_value",
   }
 }
+
+// Heights are often kept as 32-bit floats, so the mark -999.9 may be printed as -999.9000244.
+fn is_mark(meters: F64, mark: F64) -> Bool { meters.is_near(mark, mark.abs() * F32.epsilon()) }
 
 fn is_nan(word: Str) -> Bool { word.trim_prefix("-").equals_no_case_ascii("nan") }
 
