@@ -103,6 +103,16 @@ test "an earlier survey of other cells is refused, and so is a missing option" w
   })
 }
 
+test "a second permit or site file is refused, and doesn't replace the first" with scenarios {
+  with_tool(() => {
+    write_file("low", "{header}9 nan nan")
+    write_file("strict", `{"max_slope": "5H:1V", "min_cover_cm": 60}`)
+    (option, file) = each(("--permit", "low"), ("--site", "strict"))
+    expect run_command("{option} {file} {arguments}")
+      == refused("{option} was given twice (see --help)")
+  })
+}
+
 test "says where a hollow spills, and that a gap in it isn't measured" with scenarios {
   with_tool(() => {
     tall = header.replace("nrows 1", "nrows 4")
