@@ -25,6 +25,7 @@
 - A height more than 9 km from sea level is refused, since it must be an undeclared mark for a
   missing reading.
 - A permit with no heights at all is refused.
+- A second `--permit` or `--site` is refused.
 - Ground beyond the footprint still holds water, carries it away and surrounds spikes.
 - A hollow that reaches into the footprint is reported whole. Hollows that merge before they spill
   are one.

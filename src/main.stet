@@ -83,7 +83,10 @@ fn report_error(message: Str) -> u8 {
 }
 
 fn main() -> u8 {
-  options = cli.read<Options>("landfill-check") catch e { return cli.report(e) }
+  options = cli.read<Options>("landfill-check", reject_repeats: true) catch e {
+    return cli.report(e)
+  }
+
   inputs = read_inputs(options) catch e { return report_error(e.message) }
   outcome = inspection.run(inputs)
   output = if options.svg { plan.svg(inputs.survey, outcome) } else { report.text(outcome) }
