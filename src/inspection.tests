@@ -169,6 +169,13 @@ test "a vehicle in an earlier survey is no volume moved, and marks a spike that 
   expect outcome.findings.map(finding => finding.detail) == [some(:lasting_spike)]
 }
 
+test "a pit isn't marked as seen before because a vehicle once stood there" {
+  inputs = under_permit(sketch(["0 0 0 0", "0 -300 0 0", "0 0 0 0"]), 0)
+  may = Earlier { name: "may", survey: sketch(["0 0 0 0", "0 300 300 0", "0 0 0 0"]) }
+  expect run(Inputs { ..inputs, earlier: [may] }).findings.map(finding => finding.detail)
+    == [some(:spike(:down))]
+}
+
 test "gaps are listed with the largest first, each located halfway down" {
   outcome = run(under_permit(sketch([". 0 .", "0 0 .", "0 0 ."]), 0))
   expect cells_of(outcome, :unsurveyed) == [[2, 5, 8], [0]]
