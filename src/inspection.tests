@@ -176,6 +176,20 @@ test "a pit isn't marked as seen before because a vehicle once stood there" {
     == [some(:spike(:down))]
 }
 
+test "a spike is marked exactly if an earlier survey stuck out the same way in that place" {
+  now = each(300, -300)
+  (may, june) = (each(300, 0, -300), each(300, 0, -300))
+
+  // Each earlier survey also has a spike like today's in another place.
+  earlier = [may, june].map(height => {
+    Earlier { name: "then", survey: sketch(["0 0 0 0 0", "0 {height} 0 {now} 0", "0 0 0 0 0"]) }
+  })
+
+  inputs = under_permit(sketch(["0 0 0 0 0", "0 {now} 0 0 0", "0 0 0 0 0"]), 0)
+  [spike] = run(Inputs { ..inputs, earlier }).findings else panic("expected one")
+  expect (spike.detail is some(:lasting_spike)) == (may == now or june == now)
+}
+
 test "gaps are listed with the largest first, each located halfway down" {
   outcome = run(under_permit(sketch([". 0 .", "0 0 .", "0 0 ."]), 0))
   expect cells_of(outcome, :unsurveyed) == [[2, 5, 8], [0]]
