@@ -41,5 +41,7 @@
   gap. Spikes don't affect the exit code.
 - A spike in a waste survey counts as a gap in that survey, and one in another earlier survey is
   left out of the volumes moved. Only the spikes of the survey being checked are listed.
+- A spike is marked as seen before if it overlaps one that points the same way, up or down, in an
+  `--earlier` survey.
 - Findings of a kind are listed with the largest first. The plan draws them all, and labels the
   first 20 of each kind.

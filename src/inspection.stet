@@ -152,8 +152,9 @@ pub fn run(inputs: Inputs) -> Outcome {
   lone = spikes.find(inputs.survey, limits)
   ground = spikes.set_aside(inputs.survey, lone)
   (changes, earlier_spikes) = look_back(inputs, ground, footprint)
-  set_aside =
-    lone.map(spike => findings.from_spike(spike, spike.cells.any(cell => earlier_spikes.has(cell))))
+  set_aside = lone.map(spike => {
+    findings.from_spike(spike, spike.cells.any(cell => earlier_spikes.has((cell, spike.direction))))
+  })
 
   prove lists_spikes(set_aside, inputs.survey, limits, ground) by {
     spikes_become_findings(set_aside, lone, inputs.survey, limits, ground)
@@ -270,16 +271,20 @@ fn clip(ground: Grid, footprint: [Bool]) -> Grid {
   Grid { frame: ground.frame, heights }
 }
 
-// Returns the change since each earlier survey, and the cells where any of them had a spike.
+// Returns the change since each earlier survey, and the cells where any of them had a spike, with
+// the way that it pointed.
 fn look_back(
   inputs: Inputs,
   ground: Grid,
   footprint: [Bool],
-) -> (List<(Text, history.Change)>, Set<Size>) {
-  var changes = List<(Text, history.Change)>(), spike_cells = Set<Size>()
+) -> (List<(Text, history.Change)>, Set<(Size, spikes.Direction)>) {
+  var changes = List<(Text, history.Change)>(), spike_cells = Set<(Size, spikes.Direction)>()
   for earlier in inputs.earlier {
     lone = spikes.find(earlier.survey, inputs.limits)
-    for spike in lone { spike_cells.extend(spike.cells) }
+    for spike in lone {
+      spike_cells.extend(spike.cells.map(cell => (cell, spike.direction)))
+    }
+
     change = history.change(spikes.set_aside(earlier.survey, lone), ground, footprint)
     changes.push((earlier.name, change))
   }
