@@ -82,7 +82,7 @@ the footprint, has a reading and isn't set aside as a spike.
 **Overfill and cover**
 - A cell's overfill and its missing cover are exactly what would put it right.
 - Cover is measured from the highest reading that the waste surveys have at that cell, and never
-  from a made-up height. That their spikes, and nothing else, are left out first is only tested.
+  from a made-up height. Only their lone spikes are left out.
 
 **Steep faces**
 - No cut is deeper than the limit calls for, along the straight line to some other judged cell.

@@ -330,7 +330,14 @@ spec fn is_nowhere_above(waste: [Height?], top: [Height?]) -> Bool {
 // any height that was put in their place would be a guess.
 fn seen_waste(waste: Grid, limits: Limits) -> Grid {
   claim result.frame == waste.frame
-  claim every cell, height in result.heights { height is none or height == waste.heights[cell] }
+
+  // A reading is only lost if it's in a lone spike, and none is changed.
+  claim every cell, height in result.heights {
+    height == waste.heights[cell]
+      or (height is none and any spike in spikes.find(waste, limits) {
+        spike.cells.has(cell) and spikes.is_lone(waste, limits, spike.cells, spike.direction)
+      })
+  }
 
   spikes.set_aside(waste, spikes.find(waste, limits))
 }
