@@ -54,18 +54,23 @@ even if a gap or outside ground lies between them. A face that crosses the bound
 its inside part alone. So a drop from the last cell of the footprint to the ground beyond isn't
 judged, however steep it is.
 
-Water leaves at the grid's edge, and passes freely through unsurveyed cells. So a gap in a hollow's
-floor doesn't hide it, but a gap in its rim may.
+Water leaves at the grid's edge, and passes freely through unsurveyed cells, spikes that are set
+aside, and the corners between cells. So a gap or a vehicle on a hollow's floor doesn't hide it, but
+**one on its rim may, and the site can still pass.** Check any spike that's listed on a berm.
+
+Bare waste lacks just `min_cover_cm`, however far the ground has sunk. So thin cover is never a
+violation unless `tolerance_cm` is less than that.
 
 ## What's proved
 The proofs start from the grids and limits as they were read, and end at the findings and the
 verdict that `inspection.run` gives. They hold for grids of any size. A cell is *judged* if it's in
-the footprint, has a reading and isn't set aside as a spike.
+the footprint, has a reading and isn't set aside as a spike. All that's proved about water takes
+gaps and spikes to let it through, as above.
 
 **The verdict** ([src/verdicts.stet](src/verdicts.stet))
-- If no violation is found, then no judged cell is overfilled, short of cover or under standing
-  water by more than the tolerance. Nor is one too high above another by more than that, apart from
-  the slope's margin, below.
+- If no violation is found, then no judged cell is overfilled, under standing water, or short of
+  cover over surveyed waste, by more than the tolerance. Nor is one too high above another by more
+  than that, apart from the slope's margin, below.
 - If every judged cell keeps to the permit and the limits, and sheds its water, no violation is
   found.
 - A site with no violation passes exactly if its whole footprint was surveyed.
@@ -94,8 +99,8 @@ the footprint, has a reading and isn't set aside as a spike.
 
 **Hollows**
 - A surveyed cell that isn't set aside is in a hollow exactly if every route to the grid's edge
-  rises on surveyed ground. Its depth is exactly how far the water has to rise, which is to the
-  spill level.
+  rises on such cells. Its depth is exactly how far the water has to rise, which is to the spill
+  level.
 - The spill point is surveyed ground at that level. The overflow gets away from it without rising,
   or passing back through the hollow.
 - A hollow that covers no gap is connected and whole, and touches its spill point. For one that
