@@ -1,6 +1,25 @@
 # Notes
 
 ## Open questions
+- **Should a site pass when a spike or a gap may hide a hollow?** Today it does. On 5 m cells, one
+  truck on a berm hides a pond of 1,620 m³, with exit code 0. So does one missing reading on the rim
+  beyond the footprint. The ground there is unknown, so rule 1 forbids listing the hollow. We could
+  warn and exit with 3, but a truck that's parked in a sound ditch would then do that too.
+- **Should a tolerance that's as large as the cover be refused?** Today it's accepted. With both at
+  15 cm, wholly bare waste is "within the tolerance", and its cover is reported as checked.
+- **Should the report list what a waste survey didn't see?** Today its gaps and spikes only reduce
+  the area checked for cover. So a bare block of waste that's the size of a truck passes, and so
+  does a site whose waste survey has one reading. Where an older waste survey has a reading there,
+  cover is measured from that, and counts as checked.
+- **Should water leak between cells that meet at a corner?** Today it does, so a diagonal berm that's
+  one cell wide holds nothing. If it only crossed sides, a diagonal ditch would be a row of hollows.
+- **Should the blurred edge of a vehicle be set aside with it?** Today it isn't. A truck that covers
+  part of its outer cells leaves them raised, and they're reported as a steep face. A wider margin
+  would leave more real ground unjudged.
+- **Should a single cell be a spike however large it is?** Today it is. On 10 m cells, a sinkhole of
+  600 m³ is listed as "a pit, possibly noise", with exit code 0.
+- **Is the slope's margin of 1.4% small enough?** A face of 2.97H:1V, 45 m high, passes a limit of
+  3H:1V if it runs in certain directions. A smaller margin would make the check slower.
 - **Is a small raised patch still a spike if the ground shows through its middle?** We assume not,
   since a pit with its spoil around it looks the same. So a vehicle with a reading at ground level
   in its middle is checked as ground, and may be reported as a violation.
