@@ -133,6 +133,15 @@ test "cover is checked against a survey of the waste" with scenarios {
   })
 }
 
+test "a tolerance that's as large as the cover is refused" with scenarios {
+  with_tool(() => {
+    write_file("site", `{"max_slope": "3H:1V", "min_cover_cm": 15, "tolerance_cm": 15}`)
+    expect run_command("{arguments} --waste survey") == refused(
+      "site: with --waste, tolerance_cm must be less than min_cover_cm, or bare waste would pass"
+    )
+  })
+}
+
 test "an earlier survey shows what has changed, and which spikes have stayed" with scenarios {
   with_tool(() => {
     tall = header.replace("nrows 1", "nrows 5")
