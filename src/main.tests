@@ -142,6 +142,21 @@ test "a tolerance that's as large as the cover is refused" with scenarios {
   })
 }
 
+test "bare waste only passes if no cover is required, whatever the tolerance" with scenarios {
+  with_tool(() => {
+    (cover, tolerance) = (each(0, 1, 15), each(0, 14, 15, 16))
+    write_file(
+      "site",
+      "\{\"max_slope\": \"3H:1V\", \"min_cover_cm\": {cover}, \"tolerance_cm\": {tolerance}}",
+    )
+    expect run_command("{arguments} --waste survey").exit_code
+      == if cover == 0 { 0 } else if tolerance < cover { 1 } else { 2 }
+
+    // With no waste to check, any tolerance will do.
+    expect run_command(arguments).exit_code == 0
+  })
+}
+
 test "an earlier survey shows what has changed, and which spikes have stayed" with scenarios {
   with_tool(() => {
     tall = header.replace("nrows 1", "nrows 5")

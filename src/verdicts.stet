@@ -48,6 +48,16 @@ pub proof fn no_fault_passes(inputs: Inputs, cell: Size, other: Size) {
   water.shallow_water_leaves(judged, pools, cell, tolerance)
 }
 
+// Waste that's checked for cover and has none never passes, unless no cover is required.
+pub proof fn no_bare_waste_passes(inputs: Inputs, cell: Size) {
+  judged = spikes.set_aside(inputs.survey, spikes.find(inputs.survey, inputs.limits))
+
+  require inputs.limits.min_cover_cm > 0 and is_judged(inputs, judged, cell)
+  require top_of_waste(inputs)[cell] is some(top) and judged.height(cell) <= top
+
+  claim run(inputs).verdict() is :violations
+}
+
 // The cell keeps to the permit and the limits, and water leaves it without rising. A drop may be
 // over the limit by less than a centimeter, which can come from rounded heights.
 pub spec fn is_sound(inputs: Inputs, judged: Grid, waste: [Height?], cell: Size) -> Bool {
