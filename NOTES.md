@@ -5,8 +5,6 @@
   truck on a berm hides a pond of 1,620 m³, with exit code 0. So does one missing reading on the rim
   beyond the footprint. The ground there is unknown, so rule 1 forbids listing the hollow. We could
   warn and exit with 3, but a truck that's parked in a sound ditch would then do that too.
-- **Should a tolerance that's as large as the cover be refused?** Today it's accepted. With both at
-  15 cm, wholly bare waste is "within the tolerance", and its cover is reported as checked.
 - **Should the report list what a waste survey didn't see?** Today its gaps and spikes only reduce
   the area checked for cover. So a bare block of waste that's the size of a truck passes, and so
   does a site whose waste survey has one reading. Where an older waste survey has a reading there,
@@ -35,6 +33,7 @@
    face.
 8. A face that's too steep within the footprint is reported, with its whole cut.
 9. Cover is only measured from a height that a waste survey has at that cell.
+10. Waste that's checked for cover and has none never passes, unless no cover is required.
 
 ## Other rules
 - Cells that share a side or a corner are connected, for areas and for water.

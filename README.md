@@ -58,8 +58,8 @@ Water leaves at the grid's edge, and passes freely through unsurveyed cells, spi
 aside, and the corners between cells. So a gap or a vehicle on a hollow's floor doesn't hide it, but
 **one on its rim may, and the site can still pass.** Check any spike that's listed on a berm.
 
-Bare waste lacks just `min_cover_cm`, however far the ground has sunk. So thin cover is never a
-violation unless `tolerance_cm` is less than that.
+Bare waste lacks just `min_cover_cm`, however far the ground has sunk. So with `--waste`, a
+`tolerance_cm` that's as large as that or larger is refused, unless `min_cover_cm` is 0.
 
 ## What's proved
 The proofs start from the grids and limits as they were read, and end at the findings and the
@@ -71,6 +71,8 @@ gaps and spikes to let it through, as above.
 - If no violation is found, then no judged cell is overfilled, under standing water, or short of
   cover over surveyed waste, by more than the tolerance. Nor is one too high above another by more
   than that, apart from the slope's margin, below.
+- A judged cell that's no higher than the surveyed waste makes the site fail, whatever the
+  tolerance, unless no cover is required.
 - If every judged cell keeps to the permit and the limits, and sheds its water, no violation is
   found.
 - A site with no violation passes exactly if its whole footprint was surveyed.

@@ -23,6 +23,7 @@ pub data Inputs {
   where permit.frame == survey.frame
     and waste.all(other => other.frame == survey.frame)
     and earlier.all(other => other.survey.frame == survey.frame)
+    and (waste.is_empty() or limits.can_check_cover())
 
 pub data Outcome {
   frame: Frame,

@@ -58,6 +58,13 @@ fn read_matching_grid(file: cli.File, frame: Frame) -> Grid {
 fn read_inputs(options: Options) -> Inputs {
   site_text = read_text(options.site)
   limits = site.parse(site_text) catch e { fail bad_file(options.site, "{e}") }
+  if not options.waste.is_empty() and not limits.can_check_cover() {
+    fail bad_file(
+      options.site,
+      "with --waste, tolerance_cm must be less than min_cover_cm, or bare waste would pass",
+    )
+  }
+
   survey = read_grid(options.survey)
   permit = read_matching_grid(options.permit, survey.frame)
   if permit.heights.all(top => top is none) {

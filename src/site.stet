@@ -20,6 +20,9 @@ pub data Limits is Json {
 
 pub fn parse(text: Str) -> Limits { json.decode_strict<Limits>(text) }
 
+// Bare waste lacks just the required cover, so a tolerance as large as that would let it pass.
+pub fn Limits.can_check_cover(self) -> Bool { @min_cover_cm == 0 or @tolerance_cm < @min_cover_cm }
+
 pub Slope is Shown {
   fn text(self) -> Text { "{part_text(@run)}H:{part_text(@rise)}V" }
 }

@@ -31,6 +31,9 @@ pub proof fn no_fault_passes(inputs: Inputs, cell: Size, other: Size) {
     max(height - top, 0) + tolerance >= limits.min_cover_cm
   }
 
+  // Whatever the tolerance, waste with no cover never passes, unless none is required.
+  claim if top_of_waste(inputs)[cell] is some(top) { height > top or limits.min_cover_cm == 0 }
+
   claim water.can_leave(judged, cell, height + tolerance)
 
   outcome = run(inputs)
@@ -46,16 +49,6 @@ pub proof fn no_fault_passes(inputs: Inputs, cell: Size, other: Size) {
   pools = water.hollows(judged)
   prove every hollow in pools { not counts(hollow, outcome.footprint, tolerance) }
   water.shallow_water_leaves(judged, pools, cell, tolerance)
-}
-
-// Waste that's checked for cover and has none never passes, unless no cover is required.
-pub proof fn no_bare_waste_passes(inputs: Inputs, cell: Size) {
-  judged = spikes.set_aside(inputs.survey, spikes.find(inputs.survey, inputs.limits))
-
-  require inputs.limits.min_cover_cm > 0 and is_judged(inputs, judged, cell)
-  require top_of_waste(inputs)[cell] is some(top) and judged.height(cell) <= top
-
-  claim run(inputs).verdict() is :violations
 }
 
 // The cell keeps to the permit and the limits, and water leaves it without rising. A drop may be
