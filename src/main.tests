@@ -263,3 +263,37 @@ test "ground beyond the footprint surrounds a spike" with scenarios {
     expect check_at_four_to_one([side, "10 13 9.5", side], [top, top, top]) == (0, [spike])
   })
 }
+
+test "a sinkhole of one large cell is a hollow with steep sides, and not noise" with scenarios {
+  with_tool(() => {
+    coarse = "ncols 3\nnrows 3\nxllcorner 0\nyllcorner 0\ncellsize 10\n"
+    write_file("site", `{"max_slope": "3H:1V", "min_cover_cm": 30}`)
+    write_file("survey", "{coarse}10 10 10\n10 4 9.9\n10 10 10")
+    write_file("permit", "{coarse}{"11 ".repeat(9)}")
+    stdout = """
+      Survey     3 x 3 cells of 10.00 m from 0.000 E, 0.000 N
+      Footprint  900 m², with cover checked on 0 m²
+      Limits     slope 3H:1V, cover 30 cm, tolerance 0 cm
+
+      Overfill: none
+
+      Steep faces: 1 area, 800 m², 1,566.00 m³
+          Easting  Northing  Area m²  Depth m  Volume m³
+      S1   15.000    25.000      800     2.66   1,566.00
+
+      Thin cover: not checked, with no surveyed waste to measure from
+
+      Hollows: 1 area, 100 m², 590.00 m³
+          Easting  Northing  Area m²  Depth m  Volume m³
+      H1   15.000    15.000      100     5.90     590.00  spills at 9.90 m over 25.000 E, 15.000 N
+
+      Spikes set aside: none
+
+      Unsurveyed: none
+
+      Result: 2 violations.
+
+      """
+    expect run_command(arguments) == CommandResult { exit_code: 1, stdout }
+  })
+}
