@@ -190,6 +190,24 @@ test "a spike is marked exactly if an earlier survey stuck out the same way in t
   expect (spike.detail is some(:lasting_spike)) == (may == now or june == now)
 }
 
+test "in every survey, a cell is only set aside if it's within the spike area" {
+  (meters, largest) = (each(1, 2, 10), each(0, 1, 3, 4, 99, 100))
+  spiked = sketch(["0 0 0", "0 {each(900, -900)} 0", "0 0 0"], cell_size: 100 * meters)
+  limits = Limits { ..sketches.limits, max_spike_area_m2: largest }
+  set_aside = Int(meters * meters <= largest)
+  expect cells_of(run(Inputs { ..under_permit(spiked, 0), limits }), :spike).size == set_aside
+
+  later = run(Inputs {
+    ..under_permit(flat(spiked, 30), 30),
+    limits,
+    waste: [spiked],
+    earlier: [Earlier { name: "may", survey: spiked }],
+  })
+
+  expect later.cells_checked_for_cover == 9 - set_aside
+  expect later.changes[0].1.compared_cells == 9 - set_aside
+}
+
 test "gaps are listed with the largest first, each located halfway down" {
   outcome = run(under_permit(sketch([". 0 .", "0 0 .", "0 0 ."]), 0))
   expect cells_of(outcome, :unsurveyed) == [[2, 5, 8], [0]]

@@ -21,7 +21,8 @@ pub data Spike {
 // The rule for what may be set aside.
 pub spec fn is_lone(survey: Grid, limits: Limits, cells: [Size], direction: Direction) -> Bool {
   areas.is_one_piece(survey.frame, cells)
-    and (cells.size == 1 or (direction is :up and is_vehicle_sized(survey.frame, limits, cells)))
+    and is_vehicle_sized(survey.frame, limits, cells)
+    and (cells.size == 1 or direction is :up)
     and every cell in cells { is_walled_in(survey, limits, cells, cell, direction) }
     and every cell in cells { stands_out_somewhere(survey, cells, cell, direction) }
 }
