@@ -14,8 +14,6 @@
 - **Should the blurred edge of a vehicle be set aside with it?** Today it isn't. A truck that covers
   part of its outer cells leaves them raised, and they're reported as a steep face. A wider margin
   would leave more real ground unjudged.
-- **Should a single cell be a spike however large it is?** Today it is. On 10 m cells, a sinkhole of
-  600 m³ is listed as "a pit, possibly noise", with exit code 0.
 - **Is the slope's margin of 1.4% small enough?** A face of 2.97H:1V, 45 m high, passes a limit of
   3H:1V if it runs in certain directions. A smaller margin would make the check slower.
 - **Is a small raised patch still a spike if the ground shows through its middle?** We assume not,

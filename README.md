@@ -32,7 +32,7 @@ is `nan` or the file's `NODATA_value`, which is -9999 if it gives none.
 | `min_cover_cm` | required | The least soil over the waste, measured vertically. |
 | `tolerance_cm` | 0 | An area that's nowhere deeper than this is counted, but isn't a violation. Set it to the survey's accuracy. |
 | `min_spike_height_cm` | 100 | How far a spike stands out from the ground on every side. |
-| `max_spike_area_m2` | 40 | The largest raised spike of several cells. A pit is a spike only if it's one cell. |
+| `max_spike_area_m2` | 40 | The largest spike, up or down, in any survey, even if it's one cell. With 0, nothing is set aside. A pit is a spike only if it's one cell. |
 
 The exit code is 0 for no violations, 1 for violations, 2 for bad input or lost output, and 3 if
 none were found but part of the footprint is unsurveyed.
@@ -110,10 +110,10 @@ gaps and spikes to let it through, as above.
   their rim.
 
 **Spikes**
-- Only lone spikes are set aside, and each is listed once. Each is one cell, or a raised patch
-  within the area limit. On every side it's parted from surveyed ground by a step that's at least
-  the spike height and steeper than the slope limit, and no cell of a raised one is as low as all
-  that ground.
+- Only lone spikes are set aside, and each is listed once. Each is within the area limit, and is
+  one cell or a raised patch. On every side it's parted from surveyed ground by a step that's at
+  least the spike height and steeper than the slope limit, and no cell of a raised one is as low as
+  all that ground.
 - A spike is measured from the height of a cell beside it. That this is the median is only tested.
 
 **Volumes moved**

@@ -1,8 +1,8 @@
 // Finds lone spikes, which may be vehicles or survey noise.
 //
 // A spike is a small patch that's parted by a wall from surveyed ground on every side, and stands
-// above all of it. A single cell that's walled in below it counts too. Anything in doubt stays in
-// the survey, since setting it aside could hide a violation.
+// above all of it. A small patch of one cell that's walled in below it counts too. Anything in
+// doubt stays in the survey, since setting it aside could hide a violation.
 part proofs/spikes
 
 import ./areas { Depth, Measurement }
@@ -204,7 +204,7 @@ fn wall_height(frame: Frame, limits: Limits) -> Int {
 }
 
 fn is_small(frame: Frame, cells: [Size], limits: Limits) -> Bool {
-  cells.size == 1 or i128(cells.size) * frame.cell_area() <= i128(limits.max_spike_area_m2) * 10_000
+  i128(cells.size) * frame.cell_area() <= i128(limits.max_spike_area_m2) * 10_000
 }
 
 // Returns which way a patch sticks out, and its base. Returns none if it's beside a gap or the

@@ -21,18 +21,19 @@ test "a truck on a ramp is one spike, measured from the ground around it" {
   ]
 }
 
-test "a patch over the spike area is ground, unless it's a single cell" {
+test "a patch over the spike area is ground, even if it's a single cell" {
   pair = sketch(["0 0 0 0", "0 900 900 0", "0 0 0 0"], cell_size: 400)
   expect find(pair, Limits { ..limits, max_spike_area_m2: 32 }).size == 1
   expect find(pair, Limits { ..limits, max_spike_area_m2: 31 }).is_empty()
-  expect spike_cells(sketch(["0 0 0", "0 900 0", "0 0 0"], cell_size: 1000)) == [[4]]
+  expect spike_cells(sketch(["0 0 0", "0 900 0", "0 0 0"], cell_size: 1000)).is_empty()
 }
 
 test "a wide hole, a ledge and a summit on a coarse grid are all ground" {
   expect spike_cells(sketch(["0 0 0 0", "0 -300 -300 0", "0 0 0 0"])).is_empty()
   ledge = sketch(["0 0 0", "0 300 600", "600 600 600"])
   expect find(ledge, Limits { ..limits, max_spike_area_m2: 1 }).is_empty()
-  expect spike_cells(sketch(["0 0 0", "0 300 0", "0 0 0"], cell_size: 1000)).is_empty()
+  summit = sketch(["0 0 0", "0 300 0", "0 0 0"], cell_size: 1000)
+  expect find(summit, Limits { ..limits, max_spike_area_m2: 100 }).is_empty()
 }
 
 // A bank that's 1 m high, around a floor of two cells.

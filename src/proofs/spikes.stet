@@ -15,7 +15,7 @@ spec fn is_walled_off(survey: Grid, wall: Int, cell: Size, is_loose: [Bool]) -> 
 spec fn is_walled_patch(survey: Grid, limits: Limits, patch: [Size]) -> Bool {
   frame = survey.frame
   areas.is_one_piece(frame, patch)
-    and (patch.size == 1 or is_vehicle_sized(frame, limits, patch))
+    and is_vehicle_sized(frame, limits, patch)
     and every cell in patch { survey.has_reading(cell) and not frame.is_edge(cell) }
     and every cell in patch {
       every other in 0..survey.heights.size {
