@@ -297,3 +297,71 @@ test "a sinkhole of one large cell is a hollow with steep sides, and not noise" 
     expect run_command(arguments) == CommandResult { exit_code: 1, stdout }
   })
 }
+
+// Checks a pond whose only way out is along its middle row. The footprint is the whole grid, or
+// just its two western columns.
+fn check_pond(middle_row: Str, is_all_inside: Bool = true, tolerance: Int = 0) -> CommandResult {
+  (rim, pond) = ("10.3 10.3 10.3 10.3 10.3", "10.3 10.0 10.3 10.3 10.3")
+  top = if is_all_inside { "11 11 11 11 11" } else { "11 11 nan nan nan" }
+  write_file("survey", grid_file([rim, pond, middle_row, pond, rim]))
+  write_file("permit", grid_file([top, top, top, top, top]))
+  write_file(
+    "site",
+    "\{\"max_slope\": \"3H:1V\", \"min_cover_cm\": 30, \"tolerance_cm\": {tolerance}}",
+  )
+  run_command(arguments)
+}
+
+test "water behind a truck on a berm is a possible hollow" with scenarios {
+  with_tool(() => {
+    stdout = """
+      Survey     5 x 5 cells of 1.00 m from 0.000 E, 0.000 N
+      Footprint  25 m², with cover checked on 0 m²
+      Limits     slope 3H:1V, cover 30 cm, tolerance 0 cm
+
+      Overfill: none
+
+      Steep faces: none
+
+      Thin cover: not checked, with no surveyed waste to measure from
+
+      Hollows: none
+
+      Possible hollows: 1 area, 3 m², 0.90 m³
+          Easting  Northing  Area m²  Depth m  Volume m³
+      P1    1.500     3.500        3     0.30       0.90  may fill to 10.30 m
+
+      Spikes set aside: 1 area, 1 m², 1.70 m³
+          Easting  Northing  Area m²  Depth m  Volume m³
+      X1    2.500     2.500        1     1.70       1.70  possibly a vehicle or noise
+
+      Unsurveyed: none
+
+      Result: no violations found, but water may be held behind a spike or a gap.
+
+      """
+    expect check_pond("10.3 10.0 12 10.0 10.0") == CommandResult { exit_code: 3, stdout }
+  })
+}
+
+test "water behind a gap beyond the footprint is a possible hollow" with scenarios {
+  with_tool(() => {
+    ran = check_pond("10.3 10.0 nan 10.0 10.0", is_all_inside: false)
+    ending = """
+      Hollows: none
+
+      Possible hollows: 1 area, 3 m², 0.90 m³
+          Easting  Northing  Area m²  Depth m  Volume m³
+      P1    1.500     3.500        3     0.30       0.90  may fill to 10.30 m
+
+      Spikes set aside: none
+
+      Unsurveyed: none
+
+      Also unsurveyed: 1 m² beyond the footprint.
+      Result: no violations found, but water may be held behind a spike or a gap.
+
+      """
+    expect ran.exit_code == 3 and ran.stdout.ends_with(ending)
+  })
+}
