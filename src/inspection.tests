@@ -1,6 +1,6 @@
 import random
 import ./areas { Measurement }
-import ./sketches { around, flat, model_cut, model_water_depth, sketch }
+import ./sketches { around, flat, model_closed, model_cut, model_water_depth, sketch }
 
 fn under_permit(survey: Grid, top: grid.Height) -> Inputs {
   Inputs { survey, permit: flat(survey, top), limits: sketches.limits }
@@ -335,6 +335,51 @@ test "each hollow that reaches the footprint and is over the tolerance is report
   }
 
   expect listed > 200 and outside > 20 and shallow > 20
+}
+
+// Gentle ground with ditches, strewn with vehicles, pits and gaps. Some of it is beyond the
+// footprint.
+fn littered_site(seed: Int) -> Inputs {
+  var rng = random.new(u64(seed))
+  frame = Frame { columns: 4 + rng.below(5), rows: 4 + rng.below(5), cell_size: 100 }
+  var survey = List<Height?>(), permit = List<Height?>()
+  for _ in 0..frame.cell_count() {
+    height: Height? = match rng.below(20) {
+      0 | 1 => none
+      2 => Height(if rng.below(3) == 0 { -300 } else { 300 })
+      3..=8 => Height(-10 - rng.below(3))
+      else => Height(rng.below(3))
+    }
+
+    survey.push(height)
+    is_inside = rng.below(4) <= seed % 4 and (height is not none or seed % 5 == 0)
+    permit.push(if is_inside { Height(300) } else { none })
+  }
+
+  Inputs {
+    survey: Grid { frame, heights: survey },
+    permit: Grid { frame, heights: permit },
+    limits: Limits { ..sketches.limits, tolerance_cm: seed % 7 * 2 },
+  }
+}
+
+test "no site passes if water would stand in its footprint, with its spikes and gaps closed" {
+  var passed = 0
+  for seed in 0..3000 {
+    inputs = littered_site(seed)
+    outcome = run(inputs)
+    if outcome.verdict() is not :passed { continue }
+    passed += 1
+    ground = without_listed_spikes(inputs.survey, outcome)
+    closed = model_closed(ground)
+    for cell, is_inside in outcome.footprint {
+      if is_inside and ground.heights[cell] is not none {
+        expect model_water_depth(closed, cell) <= inputs.limits.tolerance_cm
+      }
+    }
+  }
+
+  expect passed > 200
 }
 
 test "steep faces have the whole cut that pairs of the footprint's cells call for, and no more" {

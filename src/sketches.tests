@@ -84,3 +84,29 @@ pub fn model_water_depth(ground: Grid, cell: Size) -> Int {
   while not can_escape(ground, cell, height + depth) { depth += 1 }
   depth
 }
+
+// The ground with each gap as high as the highest cell that touches its patch, unless that patch
+// reaches the edge.
+pub fn model_closed(ground: Grid) -> Grid {
+  heights = List.filled_by(ground.heights.size, start => {
+    if ground.heights[start] is not none { return ground.heights[start] }
+    var patch: List<Size> = [start], rim = List<Height>(), at = 0
+    while at < patch.size {
+      neighbors = around(ground.frame, patch[at])
+      if neighbors.size < 8 { return none }
+      for other in neighbors {
+        if ground.heights[other] is some(height) {
+          rim.push(height)
+        } else {
+          patch.push_unique(other)
+        }
+      }
+
+      at += 1
+    }
+
+    rim.max()
+  })
+
+  Grid { ..ground, heights }
+}
