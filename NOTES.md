@@ -1,10 +1,6 @@
 # Notes
 
 ## Open questions
-- **Should a site pass when a spike or a gap may hide a hollow?** Today it does. On 5 m cells, one
-  truck on a berm hides a pond of 1,620 m³, with exit code 0. So does one missing reading on the rim
-  beyond the footprint. The ground there is unknown, so rule 1 forbids listing the hollow. We could
-  warn and exit with 3, but a truck that's parked in a sound ditch would then do that too.
 - **Should the report list what a waste survey didn't see?** Today its gaps and spikes only reduce
   the area checked for cover. So a bare block of waste that's the size of a truck passes, and so
   does a site whose waste survey has one reading. Where an older waste survey has a reading there,
@@ -32,6 +28,10 @@
 8. A face that's too steep within the footprint is reported, with its whole cut.
 9. Cover is only measured from a height that a waste survey has at that cell.
 10. Waste that's checked for cover and has none never passes, unless no cover is required.
+11. A site never exits with 0 if water deeper than the tolerance would stand on surveyed ground of
+    its footprint, with the patches at the heights that README.md supposes.
+12. A supposed height never makes or changes a violation, and is never counted in a volume as a
+    cell's ground.
 
 ## Other rules
 - Cells that share a side or a corner are connected, for areas and for water.
@@ -45,7 +45,10 @@
 - Ground beyond the footprint still holds water, carries it away and surrounds spikes.
 - A hollow that reaches into the footprint is reported whole. Hollows that merge before they spill
   are one.
-- Unsurveyed cells beyond the footprint are reported as one total, and don't affect the exit code.
+- Unsurveyed cells beyond the footprint are reported as one total, and only affect the exit code
+  through a possible hollow.
+- Water whose only cells in the footprint are set aside isn't a hollow or a possible hollow.
+- If a site has both a gap in its footprint and a possible hollow, the result line names the gap.
 - Ground that's now below the surveyed waste counts as having no cover.
 - Where waste surveys overlap, cover is measured from the highest. A gap in one is filled from any
   other that has a reading there.
@@ -53,8 +56,8 @@
   is never a spike.
 - Every cell of a raised spike is above the lowest ground around it. So a truck's open bed is part
   of the truck, but a hole with a bank around it is checked as ground, bank and all.
-- The ground under a spike is unknown: no check judges it, and water passes through it as through a
-  gap. Spikes don't affect the exit code.
+- The ground under a spike is unknown: no check judges it, and water treats it as a gap. A spike
+  only affects the exit code through a possible hollow.
 - A spike in a waste survey counts as a gap in that survey, and one in another earlier survey is
   left out of the volumes moved. Only the spikes of the survey being checked are listed.
 - A spike is marked as seen before if it overlaps one that points the same way, up or down, in an

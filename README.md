@@ -35,7 +35,7 @@ is `nan` or the file's `NODATA_value`, which is -9999 if it gives none.
 | `max_spike_area_m2` | 40 | The largest spike, up or down, in any survey, even if it's one cell. With 0, nothing is set aside. A pit is a spike only if it's one cell. |
 
 The exit code is 0 for no violations, 1 for violations, 2 for bad input or lost output, and 3 if
-none were found but part of the footprint is unsurveyed.
+none were found but part of the footprint is unsurveyed, or there's a possible hollow.
 
 ## Reading the report
 A finding's location is the center of its deepest cell. Its volume is the sum of each cell's depth
@@ -47,6 +47,7 @@ times its area, and isn't rounded.
 | Steep face | the cut that would bring it within the slope limit, so the area includes the ground behind the face that would have to go |
 | Thin cover | the soil that it lacks |
 | Hollow | the water over it when the hollow is full. The report also says where that spills |
+| Possible hollow | the water over it, if the spikes and gaps nearby hold it back. The report also says how high it may fill |
 | Spike | its distance from the median height of the ground around it |
 
 The slope limit applies between any two cells of the footprint that are surveyed and not set aside,
@@ -56,10 +57,24 @@ judged, however steep it is.
 
 Water leaves at the grid's edge, and passes freely through unsurveyed cells, spikes that are set
 aside, and the corners between cells. So a gap or a vehicle on a hollow's floor doesn't hide it, but
-**one on its rim may, and the site can still pass.** Check any spike that's listed on a berm.
+one on its rim may. That's what possible hollows warn of.
 
 Bare waste lacks just `min_cover_cm`, however far the ground has sunk. So with `--waste`, a
 `tolerance_cm` that's as large as that or larger is refused, unless `min_cover_cm` is 0.
+
+### Possible hollows
+A *patch* is a connected group of cells that are unsurveyed or set aside, inside the footprint or
+not. Suppose that each stands as high as the highest surveyed cell that touches it. Water that's then
+held is a *possible hollow* if it stands higher than it does with the patches open, covers a surveyed
+cell of the footprint, and is somewhere deeper than the tolerance. It's measured whole, over its
+surveyed cells that aren't set aside, and isn't a violation. The rule has limits:
+- **A patch with a cell on the grid's edge still lets water through,** however far inland it runs. A
+  pond behind one isn't reported, and if that patch is beyond the footprint, the site can pass.
+- The real ground may be lower than is supposed. So a truck that's parked in a sound ditch gives a
+  warning, and so can a wide gap on a slope, which is all taken to be as high as its uphill side.
+- The real ground may be higher. A berm whose crest is wholly hidden can hold more than is reported,
+  or hold water where none is. A hollow that lies wholly within a patch isn't seen.
+- A possible hollow may take in a listed hollow that spills lower, so their volumes can't be added.
 
 ## What's proved
 The proofs start from the grids and limits as they were read, and end at the findings and the

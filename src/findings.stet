@@ -1,22 +1,24 @@
 // What a check finds, and the rule for which areas count as violations.
 import ./areas { Depth, Measurement }
-import ./grid { Frame }
+import ./grid { Frame, Height }
+import ./patches
 import ./spikes
 import ./water
 
-pub table Kind | heading: Str       | letter: Str | is_violation: Bool {
-  overfill     | "Overfill"         | "O"         | true
-  steep_face   | "Steep faces"      | "S"         | true
-  thin_cover   | "Thin cover"       | "C"         | true
-  hollow       | "Hollows"          | "H"         | true
-  spike        | "Spikes set aside" | "X"         | false
-  unsurveyed   | "Unsurveyed"       | "U"         | false
+pub table Kind    | heading: Str       | letter: Str | is_violation: Bool {
+  overfill        | "Overfill"         | "O"         | true
+  steep_face      | "Steep faces"      | "S"         | true
+  thin_cover      | "Thin cover"       | "C"         | true
+  hollow          | "Hollows"          | "H"         | true
+  possible_hollow | "Possible hollows" | "P"         | false
+  spike           | "Spikes set aside" | "X"         | false
+  unsurveyed      | "Unsurveyed"       | "U"         | false
 }
 
 // Names the finding at this position among those of its kind, the same way in every format.
 pub fn Kind.label(self, index: Size) -> Text { "{@letter}{index + 1}" }
 
-pub type Detail = spill(water.Spill) | spike(spikes.Direction) | lasting_spike
+pub type Detail = spill(water.Spill) | may_fill_to(Height) | spike(spikes.Direction) | lasting_spike
 
 pub data Finding {
   kind: Kind,
@@ -75,6 +77,15 @@ pub fn from_hollow(hollow: water.Hollow) -> Finding {
     cells: hollow.cells,
     measurement: hollow.measurement,
     detail: :spill(hollow.spill),
+  }
+}
+
+pub fn from_possible_hollow(hollow: patches.PossibleHollow) -> Finding {
+  Finding {
+    kind: :possible_hollow,
+    cells: hollow.cells,
+    measurement: hollow.measurement,
+    detail: :may_fill_to(hollow.level),
   }
 }
 

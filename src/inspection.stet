@@ -6,6 +6,7 @@ import ./findings { Finding, Kind, lists_areas, times_listed }
 import ./grid { Frame, Grid, Height }
 import ./history
 import ./layers
+import ./patches
 import ./site { Limits, Slope }
 import ./slopes
 import ./spikes
@@ -36,7 +37,7 @@ pub data Outcome {
   unsurveyed_cells_outside: Size,
 }
 
-pub type Verdict = passed | violations | incomplete
+pub type Verdict = passed | violations | incomplete | may_hold_water
 
 pub spec fn Outcome.listed(self, kind: Kind) -> [Finding] {
   @findings.filter(finding => finding.kind == kind)
@@ -171,11 +172,13 @@ pub fn run(inputs: Inputs) -> Outcome {
   thin = findings.from_depths(:thin_cover, frame, missing)
   cells_checked_for_cover = count_shared(footprint, ground.heights, waste)
 
-  pooled = hollows(ground, footprint)
+  open = water.hollows(ground)
+  pooled = hollows(ground, open, footprint)
+  possible = possible_hollows(ground, open, footprint, limits.tolerance_cm)
   (gaps, unsurveyed_cells_outside) = unsurveyed(inputs.survey, footprint)
 
-  proof kinds_stay_apart(set_aside, overfilled, steep, thin, pooled, gaps)
-  var found = set_aside + overfilled + steep + thin + pooled + gaps
+  proof kinds_stay_apart(set_aside, overfilled, steep, thin, pooled, possible, gaps)
+  var found = set_aside + overfilled + steep + thin + pooled + possible + gaps
   spec all = found
   areas_within_tolerance = found.count(finding => finding.is_within(limits.tolerance_cm))
   found.retain(finding => not finding.is_within(limits.tolerance_cm))
@@ -190,7 +193,7 @@ pub fn run(inputs: Inputs) -> Outcome {
     limits.tolerance_cm,
   )
   proof listing_keeps_areas(found, all, :thin_cover, frame, missing, limits.tolerance_cm)
-  proof listing_keeps_hollows(found, all, water.hollows(ground), footprint, limits.tolerance_cm)
+  proof listing_keeps_hollows(found, all, open, footprint, limits.tolerance_cm)
   proof listing_keeps_others(found, all, :spike, limits.tolerance_cm, footprint.size)
   proof listing_keeps_others(found, all, :unsurveyed, limits.tolerance_cm, footprint.size)
   Outcome {
@@ -222,13 +225,12 @@ pub proof fn steep_faces_ignore_outside_ground(a: Grid, b: Grid, footprint: [Boo
 }
 
 // A hollow that reaches into the footprint is reported whole.
-fn hollows(ground: Grid, footprint: [Bool]) -> List<Finding> {
+fn hollows(ground: Grid, all: [water.Hollow], footprint: [Bool]) -> List<Finding> {
   require footprint.size == ground.heights.size
 
   claim every finding in result { finding.kind is :hollow }
-  claim lists_hollows(result, water.hollows(ground), footprint, 0)
+  claim lists_hollows(result, all, footprint, 0)
 
-  all = water.hollows(ground)
   var found = List<Finding>()
   for done, hollow in all {
     invariant every finding in found {
@@ -250,6 +252,20 @@ fn hollows(ground: Grid, footprint: [Bool]) -> List<Finding> {
   }
 
   found
+}
+
+// One that's within the tolerance is dropped here, since it isn't counted as a violation would be.
+fn possible_hollows(
+  ground: Grid,
+  open: [water.Hollow],
+  footprint: [Bool],
+  tolerance: Depth,
+) -> List<Finding> {
+  patches.possible_hollows(ground, open)
+    .filter(
+      hollow => hollow.measurement.depth > tolerance and hollow.cells.any(cell => footprint[cell])
+    )
+    .map(hollow => findings.from_possible_hollow(hollow))
 }
 
 // The ground with no readings beyond the footprint.
@@ -396,5 +412,13 @@ pub fn Outcome.verdict(self) -> Verdict {
   claim if result is not :violations { (result is :incomplete) == (@listed(:unsurveyed).size > 0) }
 
   if @findings.any(finding => finding.kind.is_violation) { return :violations }
-  if @findings.any(finding => finding.kind is :unsurveyed) { :incomplete } else { :passed }
+  if @findings.any(finding => finding.kind is :unsurveyed) { return :incomplete }
+  if @findings.any(finding => finding.kind is :possible_hollow) { :may_hold_water } else { :passed }
+}
+
+// The kinds that get a section of the report and a key on the plan.
+pub fn Outcome.kinds_shown(self) -> List<Kind> {
+  Kind.all.filter(
+    kind => kind is not :possible_hollow or @findings.any(finding => finding.kind == kind)
+  )
 }

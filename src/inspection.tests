@@ -382,6 +382,47 @@ test "no site passes if water would stand in its footprint, with its spikes and 
   expect passed > 200
 }
 
+test "possible hollows are the pools that a search finds to stand higher, with the largest first" {
+  var listed = 0, no_higher = 0, outside = 0, shallow = 0
+  for seed in 0..3000 {
+    inputs = littered_site(seed)
+    outcome = run(inputs)
+    ground = without_listed_spikes(inputs.survey, outcome)
+    closed = model_closed(ground)
+
+    var expected = List<(List<Size>, Int, Int, Int)>()
+    for cell, reading in ground.heights {
+      height = reading else continue
+      level = height + model_water_depth(closed, cell)
+      if level == height { continue }
+      pool = model_pool(closed, cell, level).filter(member => ground.heights[member] is not none)
+      if pool[0] != cell { continue }
+      depths = pool.filter_map(member => ground.heights[member]).map(floor => level - floor)
+      deepest = depths.max() else panic("a pool has a cell")
+      if level == height + model_water_depth(ground, cell) {
+        no_higher += 1
+      } else if pool.all(member => inputs.permit.heights[member] is none) {
+        outside += 1
+      } else if deepest <= inputs.limits.tolerance_cm {
+        shallow += 1
+      } else {
+        expected.push((pool, deepest, depths.sum() * 10_000, level))
+      }
+    }
+
+    reported = of_kind(outcome, :possible_hollow).map(hollow => {
+      (some(measured), some(:may_fill_to(level))) =
+        (hollow.measurement, hollow.detail) else panic("a possible hollow is measured, to a level")
+      (hollow.cells.sorted(), Int(measured.depth), Int(measured.volume), Int(level))
+    })
+
+    expect reported.sorted() == expected and reported.map(row => -row.2).is_sorted()
+    listed += reported.size
+  }
+
+  expect listed > 200 and no_higher > 20 and outside > 20 and shallow > 20
+}
+
 test "steep faces have the whole cut that pairs of the footprint's cells call for, and no more" {
   for seed in 0..500 {
     inputs = ragged_site(seed)

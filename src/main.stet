@@ -80,9 +80,10 @@ fn read_inputs(options: Options) -> Inputs {
 }
 
 table exit_code(verdict: Verdict) -> u8 {
-  :passed     => 0
-  :violations => 1
-  :incomplete => 3
+  :passed         => 0
+  :violations     => 1
+  :incomplete     => 3
+  :may_hold_water => 3
 }
 
 fn report_error(message: Str) -> u8 {

@@ -344,6 +344,53 @@ test "water behind a truck on a berm is a possible hollow" with scenarios {
   })
 }
 
+test "a gap that reaches the edge, or water within the tolerance, isn't mentioned" with scenarios {
+  with_tool(() => {
+    passed = "Result: no violations, but cover wasn't checked.\n"
+    open = check_pond("10.3 10.0 nan nan nan", is_all_inside: false)
+    expect open.exit_code == 0 and open.stdout.contains("Hollows: none\n\nSpikes set aside: none")
+    expect open.stdout.ends_with("none\n\nAlso unsurveyed: 3 m² beyond the footprint.\n{passed}")
+
+    shallow = check_pond("10.3 10.0 12 10.0 10.0", tolerance: 30)
+    expect shallow.exit_code == 0
+      and shallow.stdout.contains("Hollows: none\n\nSpikes set aside: 1")
+    expect shallow.stdout.ends_with("Unsurveyed: none\n\n{passed}")
+    expect check_pond("10.3 10.0 12 10.0 10.0", tolerance: 29).exit_code == 3
+  })
+}
+
+test "a possible hollow may take in a listed one, and changes no other result" with scenarios {
+  with_tool(() => {
+    both = """
+      Hollows: 1 area, 3 m², 0.30 m³
+          Easting  Northing  Area m²  Depth m  Volume m³
+      H1    1.500     3.500        3     0.10       0.30  spills at 10.10 m over 3.500 E, 2.500 N; part of its floor isn't measured
+
+      Possible hollows: 1 area, 3 m², 0.90 m³
+          Easting  Northing  Area m²  Depth m  Volume m³
+      P1    1.500     3.500        3     0.30       0.90  may fill to 10.30 m
+      """
+    listed = check_pond("10.3 10.0 12 10.1 10.05")
+    expect listed.exit_code == 1 and listed.stdout.contains(both)
+    expect listed.stdout.ends_with("Result: 1 violation.\n")
+
+    gap = check_pond("10.3 10.0 nan 10.0 10.0")
+    expect gap.exit_code == 3 and gap.stdout.contains("may fill to 10.30 m")
+    expect gap.stdout.ends_with("but part of the footprint is unsurveyed.\n")
+  })
+}
+
+test "a truck in the middle of a hollow makes no possible hollow" with scenarios {
+  with_tool(() => {
+    (rim, floor) = ("10.3 10.3 10.3 10.3 10.3", "10.3 10.0 10.0 10.0 10.3")
+    write_file("survey", grid_file([rim, floor, "10.3 10.0 11.7 10.0 10.2", floor, rim]))
+    write_file("permit", grid_file([rim, rim, rim, rim, rim]))
+    ran = run_command(arguments)
+    expect ran.exit_code == 1 and ran.stdout.contains("Hollows: 1 area, 8 m², 1.60 m³")
+    expect not ran.stdout.contains("Possible")
+  })
+}
+
 test "water behind a gap beyond the footprint is a possible hollow" with scenarios {
   with_tool(() => {
     ran = check_pond("10.3 10.0 nan 10.0 10.0", is_all_inside: false)

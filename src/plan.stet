@@ -16,12 +16,13 @@ const shade_count = 16
 const labels_per_kind = 20
 
 table color(kind: Kind) -> Str {
-  :overfill   => "#d7301f"
-  :steep_face => "#f29e0c"
-  :thin_cover => "#1a9850"
-  :hollow     => "#1f78d1"
-  :spike      => "#b52cc4"
-  :unsurveyed => "#222222"
+  :overfill        => "#d7301f"
+  :steep_face      => "#f29e0c"
+  :thin_cover      => "#1a9850"
+  :hollow          => "#1f78d1"
+  :possible_hollow => "#2ed3dc"
+  :spike           => "#b52cc4"
+  :unsurveyed      => "#222222"
 }
 
 pub fn svg(survey: Grid, outcome: Outcome) -> Text {
@@ -44,7 +45,7 @@ pub fn svg(survey: Grid, outcome: Outcome) -> Text {
     <g transform="translate({margin} {margin})">
     <g transform="scale({cell_pixels(frame)})" shape-rendering="crispEdges">{shapes}</g>
     <g stroke="white" stroke-width="3" paint-order="stroke" font-weight="bold">{labels}</g>
-    <g transform="translate(0 {plan_height})">{legend(frame)}</g>
+    <g transform="translate(0 {plan_height})">{legend(frame, outcome.kinds_shown())}</g>
     </g>
     </svg>
 
@@ -118,8 +119,8 @@ fn label(frame: Frame, finding: Finding, name: Str) -> Html {
   "<path d='M{x} {y}L{spill_x} {spill_y}' stroke='navy' stroke-width='1'/><circle cx='{spill_x}' cy='{spill_y}' r='3' fill='navy'/>{named}"
 }
 
-fn legend(frame: Frame) -> List<Html> {
-  keys = Kind.all.map(kind => (color(kind), kind.heading)) + [("navy", "Spill point")]
+fn legend(frame: Frame, kinds: [Kind]) -> List<Html> {
+  keys = kinds.map(kind => (color(kind), kind.heading)) + [("navy", "Spill point")]
   var parts: List<Html> = [
     "<text y='54'>{units.describe(frame)}. North is up, and higher ground is lighter.</text>",
   ]

@@ -7,7 +7,7 @@ import ./units
 
 pub fn text(outcome: Outcome) -> Text {
   var sections: List<Text> = [summary(outcome)]
-  for kind in Kind.all { sections.push(section(outcome, kind)) }
+  for kind in outcome.kinds_shown() { sections.push(section(outcome, kind)) }
   if not outcome.changes.is_empty() { sections.push(changes(outcome)) }
   sections.push(conclusion(outcome))
   sections.join("\n")
@@ -74,6 +74,7 @@ pub fn remark(frame: Frame, detail: findings.Detail) -> Text {
     :spike(:up) => "possibly a vehicle or noise"
     :spike(:down) => "a pit, possibly noise"
     :lasting_spike => "also in an earlier survey, so it may be real"
+    :may_fill_to(level) => "may fill to {units.meters(level)} m"
     :spill(spill) => {
       place = "{units.easting(frame, spill.cell)} E, {units.northing(frame, spill.cell)} N"
       caveat = if spill.covers_gap { "; part of its floor isn't measured" } else { "" }
@@ -115,6 +116,7 @@ fn conclusion(outcome: Outcome) -> Text {
     :violations =>
       outcome.findings.count(finding => finding.kind.is_violation).with_noun("violation")
     :incomplete => "no violations found, but part of the footprint is unsurveyed"
+    :may_hold_water => "no violations found, but water may be held behind a spike or a gap"
   }
 
   "{lines}Result: {verdict}.\n"

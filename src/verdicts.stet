@@ -105,13 +105,13 @@ pub proof fn sound_ground_passes(inputs: Inputs) {
   sound_ground_holds_no_water(inputs, judged, waste, outcome, water.hollows(judged))
 }
 
-// A site with no violation passes exactly if its whole footprint was surveyed.
+// A site with no violation is called incomplete exactly if part of its footprint wasn't surveyed.
 pub proof fn no_gap_passes(inputs: Inputs) {
   verdict = run(inputs).verdict()
 
   require verdict is not :violations
 
-  claim (verdict is :passed) == every cell in 0..inputs.permit.heights.size {
+  claim (verdict is not :incomplete) == every cell in 0..inputs.permit.heights.size {
     if inputs.permit.has_reading(cell) { inputs.survey.has_reading(cell) }
   }
 

@@ -21,14 +21,16 @@ proof fn kinds_stay_apart(
   steep: [Finding],
   thin: [Finding],
   pooled: [Finding],
+  possible: [Finding],
   gaps: [Finding],
 ) {
   require are_all(set_aside, :spike)
     and are_all(overfilled, :overfill)
     and are_all(steep, :steep_face)
   require are_all(thin, :thin_cover) and are_all(pooled, :hollow) and are_all(gaps, :unsurveyed)
+  require are_all(possible, :possible_hollow)
 
-  all = set_aside + overfilled + steep + thin + pooled + gaps
+  all = set_aside + overfilled + steep + thin + pooled + possible + gaps
 
   claim every kind: Kind {
     with_kind(all, kind) == match kind {
@@ -37,6 +39,7 @@ proof fn kinds_stay_apart(
       :steep_face => steep
       :thin_cover => thin
       :hollow => pooled
+      :possible_hollow => possible
       :unsurveyed => gaps
     }
   } by {
@@ -45,6 +48,7 @@ proof fn kinds_stay_apart(
     kind_is_kept(steep, :steep_face, kind)
     kind_is_kept(thin, :thin_cover, kind)
     kind_is_kept(pooled, :hollow, kind)
+    kind_is_kept(possible, :possible_hollow, kind)
     kind_is_kept(gaps, :unsurveyed, kind)
   }
 }
