@@ -63,4 +63,4 @@
 - A spike is marked as seen before if it overlaps one that points the same way, up or down, in an
   `--earlier` survey.
 - Findings of a kind are listed with the largest first. The plan draws them all, and labels the
-  first 20 of each kind.
+  first 20 of each kind. It draws possible hollows beneath the other findings.

@@ -8,7 +8,10 @@ import ./units
 // In pixels. The plan's longer side fills `plan_size`.
 const plan_size = 1000
 const margin = 30
-const legend_height = 70
+const legend_top = 28
+const legend_row_height = 26
+
+const keys_per_row = 7
 
 const shade_count = 16
 
@@ -30,7 +33,9 @@ pub fn svg(survey: Grid, outcome: Outcome) -> Text {
   var shapes = terrain(survey), labels = List<Html>()
   outside = outline(frame, cells_where(frame, cell => not outcome.footprint[cell]))
   shapes.push("<path d='{outside}' fill='#e4eedb' opacity='0.8'/>\n")
-  for kind in Kind.all {
+
+  // Possible hollows go underneath, since they may cover listed hollows and other findings.
+  for kind in Kind.all.sorted_by(kind => kind is not :possible_hollow) {
     for index, finding in outcome.findings.filter(finding => finding.kind == kind) {
       shapes.push(shape(frame, finding, kind.label(index)))
       if index < labels_per_kind { labels.push(label(frame, finding, kind.label(index))) }
@@ -38,6 +43,7 @@ pub fn svg(survey: Grid, outcome: Outcome) -> Text {
   }
 
   plan_height = frame.rows * plan_size / max(frame.columns, frame.rows)
+  (legend_parts, legend_height) = legend(frame, outcome.kinds_shown())
   (width, height) = (plan_size + 2 * margin, margin + plan_height + legend_height)
   page: Html = """
     <svg xmlns="http://www.w3.org/2000/svg" width="{width}" height="{height}" font-family="sans-serif" font-size="14">
@@ -45,7 +51,7 @@ pub fn svg(survey: Grid, outcome: Outcome) -> Text {
     <g transform="translate({margin} {margin})">
     <g transform="scale({cell_pixels(frame)})" shape-rendering="crispEdges">{shapes}</g>
     <g stroke="white" stroke-width="3" paint-order="stroke" font-weight="bold">{labels}</g>
-    <g transform="translate(0 {plan_height})">{legend(frame, outcome.kinds_shown())}</g>
+    <g transform="translate(0 {plan_height})">{legend_parts}</g>
     </g>
     </svg>
 
@@ -113,25 +119,30 @@ fn shape(frame: Frame, finding: Finding, name: Str) -> Html {
 // A hollow also gets a line to the point where it spills.
 fn label(frame: Frame, finding: Finding, name: Str) -> Html {
   (x, y) = center(frame, finding.location())
-  named: Html = "<circle cx='{x}' cy='{y}' r='3' fill='{color(finding.kind)}'/><text x='{x}' y='{y}' dx='6' dy='-6'>{name}</text>\n"
+
+  // A possible hollow often has the same deepest cell as a listed one, and both marks have to show.
+  (radius, drop) = if finding.kind is :possible_hollow { (7, 20) } else { (3, -6) }
+  named: Html = "<circle cx='{x}' cy='{y}' r='{radius}' fill='{color(finding.kind)}'/><text x='{x}' y='{y}' dx='6' dy='{drop}'>{name}</text>\n"
   some(:spill(spill)) = finding.detail else return named
   (spill_x, spill_y) = center(frame, spill.cell)
   "<path d='M{x} {y}L{spill_x} {spill_y}' stroke='navy' stroke-width='1'/><circle cx='{spill_x}' cy='{spill_y}' r='3' fill='navy'/>{named}"
 }
 
-fn legend(frame: Frame, kinds: [Kind]) -> List<Html> {
+// Returns the legend and its height. It has rows of keys, and then a caption.
+fn legend(frame: Frame, kinds: [Kind]) -> (List<Html>, Int) {
   keys = kinds.map(kind => (color(kind), kind.heading)) + [("navy", "Spill point")]
+  caption_y = legend_top + keys.size.ceil_div(keys_per_row) * legend_row_height
   var parts: List<Html> = [
-    "<text y='54'>{units.describe(frame)}. North is up, and higher ground is lighter.</text>",
+    "<text y='{caption_y}'>{units.describe(frame)}. North is up, and higher ground is lighter.</text>",
   ]
   for at, (fill, name) in keys {
-    x = at * 148
+    (x, y) = (at % keys_per_row * 148, legend_top + at / keys_per_row * legend_row_height)
     parts.push(
-      "<circle cx='{x + 6}' cy='23' r='6' fill='{fill}'/><text x='{x + 17}' y='28'>{name}</text>"
+      "<circle cx='{x + 6}' cy='{y - 5}' r='6' fill='{fill}'/><text x='{x + 17}' y='{y}'>{name}</text>"
     )
   }
 
-  parts
+  (parts, caption_y + 16)
 }
 
 fn cell_pixels(frame: Frame) -> F64 { F64(plan_size) / F64(max(frame.columns, frame.rows)) }

@@ -109,6 +109,42 @@ test "the legend names each color" {
   ]
 }
 
+// A hollow that spills under a truck, which may hold it back. A cell is 200 pixels wide.
+fn dammed_site() -> Inputs {
+  rim = "30 30 30 30 30"
+  survey = sketch([rim, "30 20 30 30 30", "30 0 200 10 5", "30 20 30 30 30", rim])
+  Inputs { survey, permit: flat(survey, 30), limits: sketches.limits }
+}
+
+test "a possible hollow is drawn under the hollow that it takes in, and both labels show" {
+  plan = draw(dammed_site())
+  expect elements(plan, "title=") == [
+    "path d='M2 1v1h-1v-1zM2 2v1h-1v-1zM2 3v1h-1v-1z' fill='#2ed3dc' opacity='0.75' title=P1",
+    "path d='M2 2v1h-1v-1z' fill='#1f78d1' opacity='0.75' title=H1",
+    "path d='M3 2v1h-1v-1z' fill='#b52cc4' opacity='0.75' title=X1",
+  ]
+
+  expect elements(plan, "x='300.0' ") == [
+    "circle cx='300.0' cy='500.0' r='7' fill='#2ed3dc'",
+    "text x='300.0' y='500.0' dx='6' dy='20'>P1",
+    "circle cx='300.0' cy='500.0' r='3' fill='#1f78d1'",
+    "text x='300.0' y='500.0' dx='6' dy='-6'>H1",
+  ]
+}
+
+test "the legend has a key for possible hollows when there are any, and still fits the page" {
+  plan = draw(dammed_site())
+  expect elements(plan, "r='6' fill='#2ed3dc'") == ["circle cx='598' cy='23' r='6' fill='#2ed3dc'"]
+  expect elements(plan, "y='28'")[4..] == [
+    "text x='609' y='28'>Possible hollows",
+    "text x='757' y='28'>Spikes set aside",
+    "text x='905' y='28'>Unsurveyed",
+  ]
+
+  expect elements(plan, "y='54'") == ["text x='17' y='54'>Spill point"]
+  expect elements(plan, "y='80'").size == 1 and plan.contains(`width="1060" height="1126"`)
+}
+
 test "the backdrop is lighter on higher ground, bare at a gap, and veiled beyond the footprint" {
   plan =
     draw(Inputs { survey: sketch(["0 . 15"]), permit: sketch(["0 0 ."]), limits: sketches.limits })
