@@ -79,8 +79,9 @@ surveyed cells that aren't set aside, and isn't a violation. The rule has limits
 ## What's proved
 The proofs start from the grids and limits as they were read, and end at the findings and the
 verdict that `inspection.run` gives. They hold for grids of any size. A cell is *judged* if it's in
-the footprint, has a reading and isn't set aside as a spike. All that's proved about water takes
-gaps and spikes to let it through, as above.
+the footprint, has a reading and isn't set aside as a spike. What's proved about water takes gaps and
+spikes to let it through, except where it says that the patches are *closed*, at their supposed
+heights. So no supposed height makes or changes a violation.
 
 **The verdict** ([src/verdicts.stet](src/verdicts.stet))
 - If no violation is found, then no judged cell is overfilled, under standing water, or short of
@@ -90,7 +91,10 @@ gaps and spikes to let it through, as above.
   tolerance, unless no cover is required.
 - If every judged cell keeps to the permit and the limits, and sheds its water, no violation is
   found.
-- A site with no violation passes exactly if its whole footprint was surveyed.
+- A site with no violation passes exactly if its whole footprint was surveyed and no possible hollow
+  is listed.
+- If a site passes, no judged cell is under more water than the tolerance with the patches closed.
+  It only gets the warning if some judged cell then holds water.
 
 **The findings**
 - An overfilled, steep or thinly covered area is listed exactly if it's somewhere deeper than the
@@ -124,6 +128,17 @@ gaps and spikes to let it through, as above.
   covers a gap, it's only tested that the right parts are joined, and that the spill point is on
   their rim.
 
+**Possible hollows**
+- Closing the patches changes no reading. A patch that reaches the edge stays open, and any other
+  gets the height of the highest surveyed cell that touches it.
+- A possible hollow's level is exactly where water stands on its cells with the patches closed, and
+  is higher than it stands with them open. Each surveyed cell whose water is raised in that way is in
+  just one, which is listed, once, exactly if it reaches into the footprint and is deeper than the
+  tolerance.
+- Its depth and volume come from surveyed heights alone, and it leaves out no surveyed cell that's
+  beside it and under its level. It's only tested that it's one sheet of water, and that its parts
+  are joined across a patch that's under water.
+
 **Spikes**
 - Only lone spikes are set aside, and each is listed once. Each is within the area limit, and is
   one cell or a raised patch. On every side it's parted from surveyed ground by a step that's at
@@ -141,7 +156,8 @@ does: some indexes, sums and sizes are checked as it runs, and it stops if one i
 
 ## What's only tested
 - That a vehicle is found and set aside. One that's missed is checked as ground.
-- Reading the files and the limits, and the exit code for each verdict.
+- Reading the files and the limits, the refusal of a tolerance that's too large, and the exit code
+  for each verdict.
 - The report: that each finding has one row with its own numbers, and that the totals add up.
 - The plan: its shapes, labels, spill lines, legend and backdrop.
 - The order of the findings, how unsurveyed cells are grouped and located, the remarks on spikes,

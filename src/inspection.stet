@@ -6,7 +6,7 @@ import ./findings { Finding, Kind, lists_areas, times_listed }
 import ./grid { Frame, Grid, Height }
 import ./history
 import ./layers
-import ./patches
+import ./patches { PossibleHollow }
 import ./site { Limits, Slope }
 import ./slopes
 import ./spikes
@@ -108,6 +108,38 @@ pub spec fn describes(finding: Finding, hollow: water.Hollow) -> Bool {
     and spill == hollow.spill
 }
 
+// The findings are the possible hollows that reach into the footprint and are deeper than the
+// tolerance: all of them, once each.
+pub spec fn lists_possible(
+  found: [Finding],
+  all: [PossibleHollow],
+  footprint: [Bool],
+  tolerance: Int,
+) -> Bool {
+  every finding in found {
+    any hollow in all {
+      may_count(hollow, footprint, tolerance) and warns_of(finding, hollow)
+    }
+  }
+    and every hollow in all {
+      if may_count(hollow, footprint, tolerance) {
+        any finding in found { warns_of(finding, hollow) }
+      }
+    }
+    and every cell in 0..footprint.size { times_listed(found, cell) <= 1 }
+}
+
+pub spec fn may_count(hollow: PossibleHollow, footprint: [Bool], tolerance: Int) -> Bool {
+  hollow.measurement.depth > tolerance and any cell in hollow.cells { footprint.get(cell) == true }
+}
+
+pub spec fn warns_of(finding: Finding, hollow: PossibleHollow) -> Bool {
+  finding.cells == hollow.cells
+    and finding.measurement == hollow.measurement
+    and finding.detail is some(:may_fill_to(level))
+    and level == hollow.level
+}
+
 pub fn run(inputs: Inputs) -> Outcome {
   spec judged = spikes.set_aside(inputs.survey, spikes.find(inputs.survey, inputs.limits))
   spec tolerance = inputs.limits.tolerance_cm
@@ -146,6 +178,12 @@ pub fn run(inputs: Inputs) -> Outcome {
     tolerance,
   )
   claim lists_hollows(result.listed(:hollow), water.hollows(judged), result.footprint, tolerance)
+  claim lists_possible(
+    result.listed(:possible_hollow),
+    patches.possible_hollows(judged, water.hollows(judged)),
+    result.footprint,
+    tolerance,
+  )
 
   frame = inputs.survey.frame
   limits = inputs.limits
@@ -174,7 +212,8 @@ pub fn run(inputs: Inputs) -> Outcome {
 
   open = water.hollows(ground)
   pooled = hollows(ground, open, footprint)
-  possible = possible_hollows(ground, open, footprint, limits.tolerance_cm)
+  held = patches.possible_hollows(ground, open)
+  possible = possible_hollows(held, footprint, limits.tolerance_cm)
   (gaps, unsurveyed_cells_outside) = unsurveyed(inputs.survey, footprint)
 
   proof kinds_stay_apart(set_aside, overfilled, steep, thin, pooled, possible, gaps)
@@ -194,6 +233,7 @@ pub fn run(inputs: Inputs) -> Outcome {
   )
   proof listing_keeps_areas(found, all, :thin_cover, frame, missing, limits.tolerance_cm)
   proof listing_keeps_hollows(found, all, open, footprint, limits.tolerance_cm)
+  proof listing_keeps_possible(found, all, held, footprint, limits.tolerance_cm)
   proof listing_keeps_others(found, all, :spike, limits.tolerance_cm, footprint.size)
   proof listing_keeps_others(found, all, :unsurveyed, limits.tolerance_cm, footprint.size)
   Outcome {
@@ -227,6 +267,7 @@ pub proof fn steep_faces_ignore_outside_ground(a: Grid, b: Grid, footprint: [Boo
 // A hollow that reaches into the footprint is reported whole.
 fn hollows(ground: Grid, all: [water.Hollow], footprint: [Bool]) -> List<Finding> {
   require footprint.size == ground.heights.size
+  proved require water.are_all_hollows(ground, all)
 
   claim every finding in result { finding.kind is :hollow }
   claim lists_hollows(result, all, footprint, 0)
@@ -255,17 +296,36 @@ fn hollows(ground: Grid, all: [water.Hollow], footprint: [Bool]) -> List<Finding
 }
 
 // One that's within the tolerance is dropped here, since it isn't counted as a violation would be.
-fn possible_hollows(
-  ground: Grid,
-  open: [water.Hollow],
-  footprint: [Bool],
-  tolerance: Depth,
-) -> List<Finding> {
-  patches.possible_hollows(ground, open)
-    .filter(
-      hollow => hollow.measurement.depth > tolerance and hollow.cells.any(cell => footprint[cell])
-    )
-    .map(hollow => findings.from_possible_hollow(hollow))
+fn possible_hollows(all: [PossibleHollow], footprint: [Bool], tolerance: Depth) -> List<Finding> {
+  proved require every cell in 0..footprint.size { patches.times_found(all, cell) <= 1 }
+
+  claim every finding in result { finding.kind is :possible_hollow }
+  claim lists_possible(result, all, footprint, tolerance)
+
+  var found = List<Finding>()
+  for done, hollow in all {
+    invariant every finding in found {
+      any each in all {
+        may_count(each, footprint, tolerance) and warns_of(finding, each)
+      }
+    }
+
+    invariant every i in 0..done {
+      if may_count(all[i], footprint, tolerance) {
+        any finding in found { warns_of(finding, all[i]) }
+      }
+    }
+
+    invariant every cell in 0..footprint.size {
+      times_listed(found, cell) <= patches.times_found(all[..done], cell)
+    }
+
+    if hollow.measurement.depth > tolerance and hollow.cells.any(cell => footprint[cell]) {
+      found.push(findings.from_possible_hollow(hollow))
+    }
+  }
+
+  found
 }
 
 // The ground with no readings beyond the footprint.
@@ -410,6 +470,9 @@ pub fn Outcome.verdict(self) -> Verdict {
   claim (result is :violations)
     == any kind in [Kind.overfill, :steep_face, :thin_cover, :hollow] { @listed(kind).size > 0 }
   claim if result is not :violations { (result is :incomplete) == (@listed(:unsurveyed).size > 0) }
+  claim if result is :passed | :may_hold_water {
+    (result is :may_hold_water) == (@listed(:possible_hollow).size > 0)
+  }
 
   if @findings.any(finding => finding.kind.is_violation) { return :violations }
   if @findings.any(finding => finding.kind is :unsurveyed) { return :incomplete }

@@ -2,6 +2,8 @@
 //
 // A patch is a connected group of cells with no reading. `water` lets water through them all, which
 // is the least that they could hold back. Here they're closed, at a height that's only supposed.
+part proofs/patches
+
 import ./areas { Depth, Measurement }
 import ./grid { Grid, Height, touching }
 import ./water { Hollow }
@@ -9,19 +11,141 @@ import ./water { Hollow }
 // Water that stands higher with the patches closed. Its cells are the ones that have a reading.
 pub data PossibleHollow { cells: List<Size>, measurement: Measurement, level: Height }
 
-// `open` has all the hollows of the ground as it is.
+pub spec data Patch { cells: List<Size> }
+
+pub spec fn is_patch(ground: Grid, cells: [Size]) -> Bool {
+  areas.is_one_piece(ground.frame, cells) and every cell in cells {
+    cell < ground.heights.size
+      and not ground.has_reading(cell)
+      and every other in 0..ground.heights.size {
+        if ground.frame.are_touching(cell, other) { ground.has_reading(other) or cells.has(other) }
+      }
+  }
+}
+
+pub spec fn is_highest_around(ground: Grid, patch: [Size], top: Height?) -> Bool {
+  every cell in patch { is_above_neighbors(ground, cell, top) }
+    and (top is none or any other in 0..ground.heights.size {
+      ground.heights[other] == top and any cell in patch { ground.frame.are_touching(cell, other) }
+    })
+}
+
+pub spec fn is_above_neighbors(ground: Grid, cell: Size, top: Height?) -> Bool {
+  every other in 0..ground.heights.size {
+    if ground.frame.are_touching(cell, other) and ground.has_reading(other) {
+      top is some(height) and height >= ground.height(other)
+    }
+  }
+}
+
+// The rule for the height that's supposed for a cell with no reading.
+pub spec fn is_supposed(ground: Grid, cell: Size, height: Height?) -> Bool {
+  any patch: Patch {
+    patch.cells.has(cell) and stands_at(ground, patch.cells, height)
+  }
+}
+
+pub spec fn stands_at(ground: Grid, patch: [Size], height: Height?) -> Bool {
+  is_patch(ground, patch)
+    and if any cell in patch { ground.frame.is_edge(cell) } {
+      height is none
+    } else {
+      is_highest_around(ground, patch, height)
+    }
+}
+
+pub spec fn keeps_readings(ground: Grid, closed: Grid) -> Bool {
+  closed.frame == ground.frame and every cell, height in closed.heights {
+    if ground.has_reading(cell) { height == ground.heights[cell] }
+  }
+}
+
+// Water stands at this level with the patches closed, and lower with them open. It's measured
+// whole, from surveyed heights alone.
+pub spec fn is_possible(ground: Grid, closed: Grid, hollow: PossibleHollow) -> Bool {
+  (cells, level) = (hollow.cells, hollow.level)
+  areas.is_exact(ground.frame, cells, hollow.measurement, cell => level - ground.height(cell))
+    and every cell in cells {
+      ground.has_reading(cell) and water.fills_to(closed, cell, level)
+    }
+    and every cell in cells { has_shore(ground, cells, level, cell) }
+    and any cell in cells { water.can_leave(ground, cell, level - 1) }
+}
+
+// Any surveyed ground beside the cell is one of `cells`, or isn't under their water.
+pub spec fn has_shore(ground: Grid, cells: [Size], level: Int, cell: Size) -> Bool {
+  every other in 0..ground.heights.size {
+    if ground.frame.are_touching(cell, other) and ground.has_reading(other) {
+      cells.has(other) or ground.height(other) >= level
+    }
+  }
+}
+
+// Closing the patches doesn't raise the water over this cell.
+pub spec fn holds_no_more(ground: Grid, closed: Grid, cell: Size) -> Bool {
+  every level: Int {
+    if level >= ground.height(cell) and water.can_leave(ground, cell, level) {
+      water.can_leave(closed, cell, level)
+    }
+  }
+}
+
+pub spec fn times_found(found: [PossibleHollow], cell: Int) -> Int {
+  found.sum(hollow => hollow.cells.count(member => member == cell))
+}
+
 pub fn possible_hollows(ground: Grid, open: [Hollow]) -> List<PossibleHollow> {
+  proved require water.are_all_hollows(ground, open)
+
+  claim every hollow in result { is_possible(ground, close(ground), hollow) }
+
+  // None is missed, and no cell is in two.
+  claim every cell in 0..ground.heights.size { times_found(result, cell) <= 1 }
+  claim every cell in 0..ground.heights.size {
+    if ground.has_reading(cell) and times_found(result, cell) == 0 {
+      holds_no_more(ground, close(ground), cell)
+    }
+  }
+
   closed = close(ground)
   if closed == ground { return [] }  // It would only drain the same way again.
 
   held = water.hollows(closed)
   (before, after) = (depths_on(ground, open), depths_on(ground, held))
+  proof depths_are_rises(ground, ground, open, before)
+  proof depths_are_rises(ground, closed, held, after)
   var found = List<PossibleHollow>()
-  for hollow in held {
+  for done, hollow in held {
+    invariant every each in found { is_possible(ground, closed, each) }
+    invariant every cell in 0..ground.heights.size {
+      times_found(found, cell) <= water.times_found(held[..done], cell)
+    }
+
+    invariant every cell in 0..ground.heights.size {
+      if ground.has_reading(cell) and after[cell] > before[cell] {
+        times_found(found, cell) == water.times_found(held[..done], cell)
+      }
+    }
+
     cells = hollow.cells.filter(cell => ground.heights[cell] is not none)
+    prove every cell in 0..ground.heights.size {
+      cells.count(member => member == cell)
+        == if ground.has_reading(cell) { hollow.cells.count(member => member == cell) } else { 0 }
+    }
+
     if cells.all(cell => after[cell] <= before[cell]) { continue }
     measurement = areas.measure(ground.frame, cells, after)
-    found.push(PossibleHollow { cells, measurement, level: hollow.spill.level })
+    possible = PossibleHollow { cells, measurement, level: hollow.spill.level }
+    proof higher_water_is_possible(ground, closed, before, after, hollow, possible)
+    found.push(possible)
+  }
+
+  prove every cell in 0..ground.heights.size {
+    if ground.has_reading(cell) and times_found(found, cell) == 0 {
+      holds_no_more(ground, closed, cell)
+    }
+  } by {
+    no_deeper_is_no_more(ground, closed, cell, before[cell], after[cell])
   }
 
   found
@@ -30,24 +154,72 @@ pub fn possible_hollows(ground: Grid, open: [Hollow]) -> List<PossibleHollow> {
 // The ground with each patch as high as the highest cell that touches it. One that reaches the edge
 // of the grid is left open.
 pub fn close(ground: Grid) -> Grid {
+  claim keeps_readings(ground, result)
+  claim every cell, height in result.heights {
+    ground.has_reading(cell) or is_supposed(ground, cell, height)
+  }
+
   var heights = copy ground.heights
-  for patch in areas.connected(ground.frame, ground.heights.map(height => height is none)) {
-    if patch.any(cell => ground.frame.is_edge(cell)) { continue }
-    top = highest_around(ground, patch)
-    for cell in patch { heights[cell] = top }
+  patches = areas.connected(ground.frame, ground.heights.map(height => height is none))
+  for done, patch in patches {
+    invariant heights.size == ground.heights.size
+    invariant every cell in 0..heights.size {
+      if areas.appearances(patches[..done], cell) > 0 {
+        not ground.has_reading(cell) and is_supposed(ground, cell, heights[cell])
+      } else {
+        heights[cell] == ground.heights[cell]
+      }
+    }
+
+    prove is_patch(ground, patch)
+    is_open = patch.any(cell => ground.frame.is_edge(cell))
+    top = if is_open { none } else { highest_around(ground, patch) }
+    proof patch_is_supposed(ground, patch, top)
+    spec before = heights
+    for at, cell in patch {
+      invariant every each in 0..heights.size {
+        heights[each] == if patch[..at].has(each) { top } else { before[each] }
+      }
+
+      heights[cell] = top
+    }
   }
 
   Grid { frame: ground.frame, heights }
 }
 
 fn highest_around(ground: Grid, patch: [Size]) -> Height? {
+  claim is_highest_around(ground, patch, result)
+
   var top: Height? = none
-  for cell in patch {
-    for step in touching {
+  for at, cell in patch {
+    invariant is_highest_around(ground, patch[..at], top)
+
+    spec before = top
+    for done, step in touching {
+      invariant before is none or (before is some(low) and top is some(high) and low <= high)
+      invariant top == before or any other in 0..ground.heights.size {
+        ground.heights[other] == top and ground.frame.are_touching(cell, other)
+      }
+
+      invariant every i in 0..done {
+        if ground.frame.neighbor(cell, touching[i]) is some(other) and ground.has_reading(other) {
+          top is some(height) and height >= ground.height(other)
+        }
+      }
+
       if ground.frame.neighbor(cell, step) is some(other)
           and ground.heights[other] is some(height) {
         top = max(height, top else height)
       }
+    }
+
+    prove every other in 0..ground.heights.size {
+      if ground.frame.are_touching(cell, other) and ground.has_reading(other) {
+        top is some(height) and height >= ground.height(other)
+      }
+    } by {
+      grid.touching_is_complete(ground.frame, cell, other)
     }
   }
 
@@ -56,9 +228,20 @@ fn highest_around(ground: Grid, patch: [Size]) -> Height? {
 
 // The depth of the hollows' water over each cell that has a reading.
 fn depths_on(ground: Grid, hollows: [Hollow]) -> List<Depth> {
+  claim has_depths(ground, hollows, result)
+
   var depths = List.filled(ground.heights.size, Depth(0))
-  for hollow in hollows {
-    for cell in hollow.cells {
+  for done, hollow in hollows {
+    invariant has_depths(ground, hollows[..done], depths)
+
+    spec before = depths
+    for at, cell in hollow.cells {
+      invariant depths.size == before.size and every each in 0..depths.size {
+        is_covered = ground.has_reading(each) and hollow.cells[..at].has(each)
+        depths[each]
+          == if is_covered { hollow.spill.level - ground.height(each) } else { before[each] }
+      }
+
       if ground.heights[cell] is some(height) { depths[cell] = Depth(hollow.spill.level - height) }
     }
   }

@@ -122,3 +122,48 @@ pub proof fn no_gap_passes(inputs: Inputs) {
     prove inputs.permit.has_reading(cell) and not inputs.survey.has_reading(cell)
   }
 }
+
+// On a site that passes, water leaves each judged cell within the tolerance, with the patches
+// closed.
+pub proof fn no_hidden_pond_passes(inputs: Inputs, cell: Size) {
+  judged = spikes.set_aside(inputs.survey, spikes.find(inputs.survey, inputs.limits))
+  (closed, tolerance) = (patches.close(judged), inputs.limits.tolerance_cm)
+
+  require run(inputs).verdict() is :passed and is_judged(inputs, judged, cell)
+
+  // These return if `run` does, which makes the same calls.
+  require water.hollows(judged) returns _ and patches.close(judged) returns _
+  require patches.possible_hollows(judged, water.hollows(judged)) returns _
+
+  claim water.can_leave(closed, cell, judged.height(cell) + tolerance)
+
+  outcome = run(inputs)
+  prove outcome.listed(:hollow).size == 0
+  pools = water.hollows(judged)
+  prove every hollow in pools { not counts(hollow, outcome.footprint, tolerance) }
+  water.shallow_water_leaves(judged, pools, cell, tolerance)
+
+  prove outcome.listed(:possible_hollow).size == 0
+  held = patches.possible_hollows(judged, pools)
+  prove every hollow in held { not may_count(hollow, outcome.footprint, tolerance) }
+  patches.shallow_water_leaves(judged, closed, held, cell, tolerance)
+}
+
+// A site only gets the warning if some judged cell holds water with the patches closed.
+pub proof fn no_warning_without_water(inputs: Inputs) {
+  judged = spikes.set_aside(inputs.survey, spikes.find(inputs.survey, inputs.limits))
+
+  require run(inputs).verdict() is :may_hold_water
+  require patches.possible_hollows(judged, water.hollows(judged)) returns _  // As `run` calls it.
+
+  claim any cell in 0..judged.heights.size {
+    is_judged(inputs, judged, cell) and water.is_trapped(patches.close(judged), cell, 1)
+  }
+
+  outcome = run(inputs)
+  held = patches.possible_hollows(judged, water.hollows(judged))
+  prove outcome.listed(:possible_hollow).size > 0
+  prove any hollow in held {
+    may_count(hollow, outcome.footprint, inputs.limits.tolerance_cm)
+  }
+}

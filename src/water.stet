@@ -41,9 +41,9 @@ pub spec fn climbs_to(ground: Grid, route: [Size], level: Int) -> Bool {
 
 // The cell has a reading, and every way out of it rises by at least `rise` on surveyed ground.
 pub spec fn is_trapped(ground: Grid, cell: Size, rise: Int) -> Bool {
-  cell < ground.heights.size and ground.heights[cell] is some(height) and every route: List<Size> {
-    if is_way_out(ground.frame, route) and route[0] == cell {
-      climbs_to(ground, route, height + rise)
+  cell < ground.heights.size and ground.heights[cell] is some(height) and every route: Route {
+    if is_way_out(ground.frame, route.cells) and route.cells[0] == cell {
+      climbs_to(ground, route.cells, height + rise)
     }
   }
 }
@@ -113,6 +113,16 @@ pub spec fn touches_gap(ground: Grid, cell: Size) -> Bool {
 
 pub spec fn times_found(found: [Hollow], cell: Int) -> Int {
   found.sum(hollow => hollow.cells.count(member => member == cell))
+}
+
+// The part of the claims of `hollows` that says how deep the water is on each cell.
+pub spec fn are_all_hollows(ground: Grid, found: [Hollow]) -> Bool {
+  every hollow in found { is_full(ground, hollow) } and every cell in 0..ground.heights.size {
+    times_found(found, cell) <= 1
+      and if ground.has_reading(cell) and times_found(found, cell) == 0 {
+        can_leave(ground, cell, ground.height(cell))
+      }
+  }
 }
 
 pub fn hollows(ground: Grid) -> List<Hollow> {

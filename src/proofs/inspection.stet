@@ -127,7 +127,26 @@ proof fn listing_keeps_hollows(
   }
 }
 
-// The tolerance leaves out no spike and no gap.
+proof fn listing_keeps_possible(
+  listed: [Finding],
+  all: [Finding],
+  held: [PossibleHollow],
+  footprint: [Bool],
+  tolerance: Depth,
+) {
+  require is_listing(listed, all, tolerance)
+    and lists_possible(with_kind(all, :possible_hollow), held, footprint, tolerance)
+
+  claim lists_possible(with_kind(listed, :possible_hollow), held, footprint, tolerance)
+
+  prove every finding in with_kind(all, :possible_hollow) {
+    with_kind(listed, :possible_hollow).has(finding)
+  }
+
+  listing_keeps_others(listed, all, :possible_hollow, tolerance, footprint.size)
+}
+
+// The tolerance only leaves out violations.
 proof fn listing_keeps_others(
   listed: [Finding],
   all: [Finding],

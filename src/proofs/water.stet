@@ -52,11 +52,23 @@ proof fn resting_water_is_trapped(ground: Grid, levels: [Int], cell: Size, rise:
 
   claim is_trapped(ground, cell, rise)
 
-  prove every route: List<Size> {
-    if is_way_out(ground.frame, route) and route[0] == cell {
-      climbs_to(ground, route, floor(ground.heights[cell]) + rise)
+  prove every route: Route {
+    if is_way_out(ground.frame, route.cells) and route.cells[0] == cell {
+      climbs_to(ground, route.cells, floor(ground.heights[cell]) + rise)
     }
   } by {
-    way_out_climbs(ground, levels, route, 0)
+    way_out_climbs(ground, levels, route.cells, 0)
   }
+}
+
+pub proof fn leaves_at_a_higher_level(ground: Grid, cell: Size, low: Int, high: Int) {
+  require can_leave(ground, cell, low) and low <= high
+
+  claim can_leave(ground, cell, high)
+}
+
+pub proof fn trapped_water_stays(ground: Grid, cell: Size, rise: Int, level: Int) {
+  require is_trapped(ground, cell, rise) and level < ground.height(cell) + rise
+
+  claim not can_leave(ground, cell, level)
 }
