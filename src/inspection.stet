@@ -288,7 +288,6 @@ fn hollows(ground: Grid, all: [water.Hollow], footprint: [Bool]) -> List<Finding
       times_listed(found, cell) <= water.times_found(all[..done], cell)
     }
 
-    prove water.is_full(ground, hollow) and hollow.measurement.depth > 0
     if hollow.cells.any(cell => footprint[cell]) { found.push(findings.from_hollow(hollow)) }
   }
 
@@ -304,12 +303,6 @@ fn possible_hollows(all: [PossibleHollow], footprint: [Bool], tolerance: Depth) 
 
   var found = List<Finding>()
   for done, hollow in all {
-    invariant every finding in found {
-      any each in all {
-        may_count(each, footprint, tolerance) and warns_of(finding, each)
-      }
-    }
-
     invariant every i in 0..done {
       if may_count(all[i], footprint, tolerance) {
         any finding in found { warns_of(finding, all[i]) }

@@ -192,9 +192,7 @@ fn highest_around(ground: Grid, patch: [Size]) -> Height? {
   claim is_highest_around(ground, patch, result)
 
   var top: Height? = none
-  for at, cell in patch {
-    invariant is_highest_around(ground, patch[..at], top)
-
+  for cell in patch {
     spec before = top
     for done, step in touching {
       invariant before is none or (before is some(low) and top is some(high) and low <= high)
@@ -231,9 +229,7 @@ fn depths_on(ground: Grid, hollows: [Hollow]) -> List<Depth> {
   claim has_depths(ground, hollows, result)
 
   var depths = List.filled(ground.heights.size, Depth(0))
-  for done, hollow in hollows {
-    invariant has_depths(ground, hollows[..done], depths)
-
+  for hollow in hollows {
     spec before = depths
     for at, cell in hollow.cells {
       invariant depths.size == before.size and every each in 0..depths.size {

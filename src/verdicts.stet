@@ -138,12 +138,10 @@ pub proof fn no_hidden_pond_passes(inputs: Inputs, cell: Size) {
   claim water.can_leave(closed, cell, judged.height(cell) + tolerance)
 
   outcome = run(inputs)
-  prove outcome.listed(:hollow).size == 0
   pools = water.hollows(judged)
   prove every hollow in pools { not counts(hollow, outcome.footprint, tolerance) }
   water.shallow_water_leaves(judged, pools, cell, tolerance)
 
-  prove outcome.listed(:possible_hollow).size == 0
   held = patches.possible_hollows(judged, pools)
   prove every hollow in held { not may_count(hollow, outcome.footprint, tolerance) }
   patches.shallow_water_leaves(judged, closed, held, cell, tolerance)

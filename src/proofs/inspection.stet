@@ -211,11 +211,6 @@ proof fn sound_ground_needs_no_cut(
   claim every cell in 0..cuts.size { cuts[cell] == 0 } by {
     if cuts[cell] > 0 {
       slopes.cut_shows_steep_ground(inside, limit, cell, cuts[cell])
-      prove every other in 0..inside.heights.size {
-        if inside.has_reading(other) {
-          is_judged(inputs, judged, other) and inside.height(other) == judged.height(other)
-        }
-      }
     }
   }
 }

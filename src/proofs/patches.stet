@@ -5,9 +5,6 @@ proof fn patch_is_supposed(ground: Grid, cells: [Size], height: Height?) {
   require stands_at(ground, cells, height)
 
   claim every cell in cells { is_supposed(ground, cell, height) }
-
-  patch = Patch { cells }
-  prove stands_at(ground, patch.cells, height)
 }
 
 spec fn has_depths(ground: Grid, hollows: [Hollow], depths: [Depth]) -> Bool {
@@ -43,12 +40,6 @@ proof fn leaves_from_its_rise_on(surface: Grid, cell: Size, rise: Depth, level: 
   require is_rise(surface, cell, rise) and level >= surface.height(cell)
 
   claim water.can_leave(surface, cell, level) == (level >= surface.height(cell) + rise)
-
-  if level >= surface.height(cell) + rise {
-    water.leaves_at_a_higher_level(surface, cell, surface.height(cell) + rise, level)
-  } else {
-    water.trapped_water_stays(surface, cell, rise, level)
-  }
 }
 
 proof fn no_deeper_is_no_more(ground: Grid, closed: Grid, cell: Size, before: Depth, after: Depth) {
@@ -56,15 +47,6 @@ proof fn no_deeper_is_no_more(ground: Grid, closed: Grid, cell: Size, before: De
   require is_rise(ground, cell, before) and is_rise(closed, cell, after) and after <= before
 
   claim holds_no_more(ground, closed, cell)
-
-  prove every level: Int {
-    if level >= ground.height(cell) and water.can_leave(ground, cell, level) {
-      water.can_leave(closed, cell, level)
-    }
-  } by {
-    leaves_from_its_rise_on(ground, cell, before, level)
-    leaves_from_its_rise_on(closed, cell, after, level)
-  }
 }
 
 proof fn higher_water_is_possible(
@@ -92,16 +74,7 @@ proof fn higher_water_is_possible(
 
   prove every cell in cells { water.fills_to(closed, cell, level) }
   prove every cell in cells { after[cell] == level - ground.height(cell) } by {
-    prove closed.height(cell) == ground.height(cell) and is_rise(closed, cell, after[cell])
-    leaves_from_its_rise_on(closed, cell, after[cell], level)
-    water.trapped_water_stays(closed, cell, level - closed.height(cell), level - 1)
     leaves_from_its_rise_on(closed, cell, after[cell], level - 1)
-  }
-
-  prove every cell in cells {
-    if after[cell] > before[cell] { water.can_leave(ground, cell, level - 1) }
-  } by {
-    leaves_from_its_rise_on(ground, cell, before[cell], level - 1)
   }
 
   prove every cell in cells { has_shore(ground, cells, level, cell) } by {

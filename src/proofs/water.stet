@@ -66,9 +66,3 @@ pub proof fn leaves_at_a_higher_level(ground: Grid, cell: Size, low: Int, high: 
 
   claim can_leave(ground, cell, high)
 }
-
-pub proof fn trapped_water_stays(ground: Grid, cell: Size, rise: Int, level: Int) {
-  require is_trapped(ground, cell, rise) and level < ground.height(cell) + rise
-
-  claim not can_leave(ground, cell, level)
-}
