@@ -163,4 +163,5 @@ does: some indexes, sums and sizes are checked as it runs, and it stops if one i
 - The order of the findings, how unsurveyed cells are grouped and located, the remarks on spikes,
   the areas compared and checked for cover, and the number of areas within the tolerance.
 
-Four grids of 25 million cells take about 10 seconds and 2.3 GB of memory.
+Four grids of 25 million cells take about 10 seconds and 2.3 GB of memory. A spike or an inland gap
+in the survey adds about 3 seconds and 0.2 GB, since the water is then worked out twice.

@@ -19,3 +19,15 @@ test "$code" = 1
 grep -qxF 'Hollows: 1 area, 998,001.00 m², 69,860.0700 m³' report.txt
 grep -qF 'spills at 50.07 m over 0.250 E, 999.750 N' report.txt
 grep -qxF 'Result: 1 violation.' report.txt
+
+# Open the notch down to the floor, and park a truck just inside it. That leaves no hollow, but the
+# whole floor may fill to the rim, apart from the truck's cell.
+awk 'NR == 6 { $1 = "50.00" } NR == 7 { $2 = "53.00" } { print }' basin.asc > dammed.asc
+
+code=0
+"$PROGRAM" dammed.asc --permit basin.asc --site site.json > report.txt || code=$?
+cat report.txt
+test "$code" = 3
+grep -qxF 'Hollows: none' report.txt
+grep -qxF 'Possible hollows: 1 area, 998,000.75 m², 99,800.0750 m³' report.txt
+grep -qF 'may fill to 50.10 m' report.txt
