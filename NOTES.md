@@ -1,20 +1,7 @@
 # Notes
 
 ## Open questions
-- **Should the report list what a waste survey didn't see?** Today its gaps and spikes only reduce
-  the area checked for cover. So a bare block of waste that's the size of a truck passes, and so
-  does a site whose waste survey has one reading. Where an older waste survey has a reading there,
-  cover is measured from that, and counts as checked.
-- **Should water leak between cells that meet at a corner?** Today it does, so a diagonal berm that's
-  one cell wide holds nothing. If it only crossed sides, a diagonal ditch would be a row of hollows.
-- **Should the blurred edge of a vehicle be set aside with it?** Today it isn't. A truck that covers
-  part of its outer cells leaves them raised, and they're reported as a steep face. A wider margin
-  would leave more real ground unjudged.
-- **Is the slope's margin of 1.4% small enough?** A face of 2.97H:1V, 45 m high, passes a limit of
-  3H:1V if it runs in certain directions. A smaller margin would make the check slower.
-- **Is a small raised patch still a spike if the ground shows through its middle?** We assume not,
-  since a pit with its spoil around it looks the same. So a vehicle with a reading at ground level
-  in its middle is checked as ground, and may be reported as a violation.
+None.
 
 ## Rules that must always hold
 1. A hollow is reported only if water can't leave it without rising.
@@ -58,8 +45,7 @@
   of the truck, but a hole with a bank around it is checked as ground, bank and all.
 - The ground under a spike is unknown: no check judges it, and water treats it as a gap. A spike
   only affects the exit code through a possible hollow.
-- A spike in a waste survey counts as a gap in that survey, and one in another earlier survey is
-  left out of the volumes moved. Only the spikes of the survey being checked are listed.
+- A spike in an `--earlier` survey is left out of the volumes moved, and isn't listed.
 - A spike is marked as seen before if it overlaps one that points the same way, up or down, in an
   `--earlier` survey.
 - Findings of a kind are listed with the largest first. The plan draws them all, and labels the

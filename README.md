@@ -2,7 +2,8 @@
 
 Compares a landfill's surveyed surface with its permitted shape. It lists overfilled areas, steep
 faces, thin cover and hollows where rain would collect, each with a location, area, depth and
-volume. Lone spikes are set aside, and cells with no reading are reported as unsurveyed.
+volume. Lone spikes are set aside, and cells with no reading are reported as unsurveyed. It warns if
+either may be holding water back.
 
 ## Running it
 This builds the program, makes up a site, and checks it:
@@ -23,8 +24,8 @@ It prints [this report](example/report.txt). Add `--svg > plan.svg` for a plan o
 | `--earlier` | Any earlier survey. The report gives the volumes moved since, and marks spikes that were there before. Optional, and may be repeated. |
 
 Grids are Esri ASCII files (`gdal_translate -of AAIGrid`), with heights and coordinates in meters.
-They all have to cover the same cells, whose size is a whole number of centimeters. A missing reading
-is `nan` or the file's `NODATA_value`, which is -9999 if it gives none.
+They all have to cover the same cells, whose size is a whole number of centimeters. A missing
+reading is `nan` or the file's `NODATA_value`, which is -9999 if it gives none.
 
 | Limit | Default | Meaning |
 |-|-|-|
@@ -47,7 +48,7 @@ times its area, and isn't rounded.
 | Steep face | the cut that would bring it within the slope limit, so the area includes the ground behind the face that would have to go |
 | Thin cover | the soil that it lacks |
 | Hollow | the water over it when the hollow is full. The report also says where that spills |
-| Possible hollow | the water over it, if the spikes and gaps nearby hold it back. The report also says how high it may fill |
+| Possible hollow | the water over it, if spikes or gaps hold it back. The report also says how high it may fill |
 | Spike | its distance from the median height of the ground around it |
 
 The slope limit applies between any two cells of the footprint that are surveyed and not set aside,
@@ -64,23 +65,36 @@ Bare waste lacks just `min_cover_cm`, however far the ground has sunk. So with `
 
 ### Possible hollows
 A *patch* is a connected group of cells that are unsurveyed or set aside, inside the footprint or
-not. Suppose that each stands as high as the highest surveyed cell that touches it. Water that's then
-held is a *possible hollow* if it stands higher than it does with the patches open, covers a surveyed
-cell of the footprint, and is somewhere deeper than the tolerance. It's measured whole, over its
-surveyed cells that aren't set aside, and isn't a violation. The rule has limits:
+not. Suppose that each stands as high as the highest surveyed cell that touches it. Water that's
+then held is a *possible hollow* if it stands higher than it does with the patches open, covers a
+surveyed cell of the footprint, and is somewhere deeper than the tolerance. It's measured whole,
+over its surveyed cells that aren't set aside, and isn't a violation. The rule has limits:
 - **A patch with a cell on the grid's edge still lets water through,** however far inland it runs. A
   pond behind one isn't reported, and if that patch is beyond the footprint, the site can pass.
 - The real ground may be lower than is supposed. So a truck that's parked in a sound ditch gives a
   warning, and so can a wide gap on a slope, which is all taken to be as high as its uphill side.
 - The real ground may be higher. A berm whose crest is wholly hidden can hold more than is reported,
-  or hold water where none is. A hollow that lies wholly within a patch isn't seen.
+  or hold water where none is reported. A hollow that lies wholly within a patch isn't seen.
 - A possible hollow may take in a listed hollow that spills lower, so their volumes can't be added.
+
+### Other limits
+- **A waste survey's gaps and spikes aren't listed.** They only reduce the area checked for cover.
+  So a bare block of waste that's the size of a truck can pass, and so can a site whose waste survey
+  has one reading. Where another waste survey has a reading there, cover is measured from that, even
+  if it's older and lower, and counts as checked.
+- **Water crosses corners,** so a diagonal berm that's one cell wide holds nothing.
+- **A vehicle's blurred edge is checked as ground.** A truck that covers part of its outer cells
+  leaves them raised, and they may be reported as a steep face.
+- **The slope's margin is 1.4%.** A face of 2.97H:1V may pass a limit of 3H:1V if it runs in certain
+  directions.
+- **A raised patch with ground showing through its middle isn't a spike,** since a pit with its
+  spoil around it looks the same. So a vehicle with such a reading may be reported as a violation.
 
 ## What's proved
 The proofs start from the grids and limits as they were read, and end at the findings and the
 verdict that `inspection.run` gives. They hold for grids of any size. A cell is *judged* if it's in
-the footprint, has a reading and isn't set aside as a spike. What's proved about water takes gaps and
-spikes to let it through, except where it says that the patches are *closed*, at their supposed
+the footprint, has a reading and isn't set aside as a spike. What's proved about water takes gaps
+and spikes to let it through, except where it says that the patches are *closed*, at their supposed
 heights. So no supposed height makes or changes a violation.
 
 **The verdict** ([src/verdicts.stet](src/verdicts.stet))
@@ -132,9 +146,9 @@ heights. So no supposed height makes or changes a violation.
 - Closing the patches changes no reading. A patch that reaches the edge stays open, and any other
   gets the height of the highest surveyed cell that touches it.
 - A possible hollow's level is exactly where water stands on its cells with the patches closed, and
-  is higher than it stands with them open. Each surveyed cell whose water is raised in that way is in
-  just one, which is listed, once, exactly if it reaches into the footprint and is deeper than the
-  tolerance.
+  is higher than it stands with them open. Each surveyed cell whose water is raised in that way is
+  in just one, which is listed, once, exactly if it reaches into the footprint and is deeper than
+  the tolerance.
 - Its depth and volume come from surveyed heights alone, and it leaves out no surveyed cell that's
   beside it and under its level. It's only tested that it's one sheet of water, and that its parts
   are joined across a patch that's under water.
