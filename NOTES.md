@@ -12,13 +12,19 @@ None.
 6. Only lone spikes are set aside, and each one in the survey being checked is listed.
 7. With the same spikes set aside, no height beyond the footprint makes, enlarges or hides a steep
    face.
-8. A face that's too steep within the footprint is reported, with its whole cut.
+8. A face that's too steep within the footprint is reported, with its whole cut, unless it's taken
+   for noise.
 9. Cover is only measured from a height that a waste survey has at that cell.
 10. Waste that's checked for cover and has none never passes, unless no cover is required.
 11. A site never exits with 0 if water deeper than the tolerance would stand on surveyed ground of
-    its footprint, with the patches at the heights that README.md supposes.
+    its footprint, with the patches at the heights that README.md supposes, unless that water is in a
+    finding that's taken for noise.
 12. A supposed height never makes or changes a violation, and is never counted in a volume as a
     cell's ground.
+13. A core that's larger or deeper than the noise limits is always in a listed finding, and its site
+    never exits with 0.
+14. For each kind, the findings listed and those taken for noise add up exactly, in number, area and
+    volume, to what's listed without the noise limits.
 
 ## Other rules
 - Cells that share a side or a corner are connected, for areas and for water.
@@ -48,5 +54,9 @@ None.
 - A spike in an `--earlier` survey is left out of the volumes moved, and isn't listed.
 - A spike is marked as seen before if it overlaps one that points the same way, up or down, in an
   `--earlier` survey.
-- Findings of a kind are listed with the largest first. The plan draws them all, and labels the
-  first 20 of each kind. It draws possible hollows beneath the other findings.
+- Findings of a kind, and the cores of a finding, are listed with the largest volume first. Ties go
+  to the larger area, and then to the one that's met first, row by row from the northwest.
+- The plan draws every listed finding, and labels the first 20 of each kind. It also labels the
+  first 20 cores of each kind that have rows, in the report's order, clear of their finding's label.
+  It draws possible hollows beneath the other findings.
+- A noise limit that's `null` is refused, as any other limit is.
