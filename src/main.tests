@@ -412,3 +412,30 @@ test "water behind a gap beyond the footprint is a possible hollow" with scenari
     expect ran.exit_code == 3 and ran.stdout.ends_with(ending)
   })
 }
+
+const noise_limits = `"max_noise_area_m2": 2, "max_noise_depth_cm": 15`
+
+fn write_site(more_limits: Str, cover: Int = 30) {
+  write_file(
+    "site",
+    "\{\"max_slope\": \"3H:1V\", \"min_cover_cm\": {cover}, \"tolerance_cm\": 5, {more_limits}}",
+  )
+}
+
+test "the report gives the noise limits" with scenarios {
+  with_tool(() => {
+    write_site(noise_limits)
+    expect run_command(arguments).stdout.lines()[2]
+      == "Limits     slope 3H:1V, cover 30 cm, tolerance 5 cm, noise up to 2 m² and 15 cm"
+  })
+}
+
+test "one noise limit without the other is refused" with scenarios {
+  with_tool(() => {
+    (area, depth) = ("max_noise_area_m2", "max_noise_depth_cm")
+    (given, missing) = each((area, depth), (depth, area))
+    write_site("\"{given}\": {each(0, 2)}")
+    expect run_command(arguments)
+      == refused("site: {missing} is missing, and the other noise limit needs it")
+  })
+}

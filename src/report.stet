@@ -23,10 +23,12 @@ fn summary(outcome: Outcome) -> Text {
   frame = outcome.frame
   limits = outcome.limits
   footprint = area(frame, outcome.footprint.count(is_inside => is_inside))
+  noise =
+    limits.noise().map(most => ", noise up to {most.area_m2} m² and {most.depth_cm} cm") else ""
   """
     Survey     {units.describe(frame)}
     Footprint  {footprint} m², with cover checked on {area(frame, outcome.cells_checked_for_cover)} m²
-    Limits     slope {limits.max_slope}, cover {limits.min_cover_cm} cm, tolerance {limits.tolerance_cm} cm
+    Limits     slope {limits.max_slope}, cover {limits.min_cover_cm} cm, tolerance {limits.tolerance_cm} cm{noise}
 
     """
 }

@@ -10,12 +10,29 @@ pub type SlopePart = Int where 1 <= it <= 100_000_000
 // Both parts are in hundredths, so 2.5H:1V has a run of 250 and a rise of 100.
 pub data Slope { run: SlopePart, rise: SlopePart }
 
-pub data Limits is Json {
+pub type NoiseLimit = Int where it >= 0
+
+pub data Limits {
   max_slope: Slope,
   min_cover_cm: Depth,
   tolerance_cm: Depth = 0,
   min_spike_height_cm: Size = 100,
   max_spike_area_m2: Size = 40,
+  max_noise_area_m2: NoiseLimit? = none,
+  max_noise_depth_cm: NoiseLimit? = none,
+}
+  where max_noise_area_m2 is not none or max_noise_depth_cm is none,
+    "max_noise_area_m2 is missing, and the other noise limit needs it",
+    max_noise_depth_cm is not none or max_noise_area_m2 is none,
+    "max_noise_depth_cm is missing, and the other noise limit needs it"
+
+pub Limits is Json { null_is_none = false }
+
+// The largest and deepest core that may be taken for survey noise.
+pub data Noise { area_m2: NoiseLimit, depth_cm: NoiseLimit }
+
+pub fn Limits.noise(self) -> Noise? {
+  Noise { area_m2: try @max_noise_area_m2, depth_cm: try @max_noise_depth_cm }
 }
 
 pub fn parse(text: Str) -> Limits { json.decode_strict<Limits>(text) }
