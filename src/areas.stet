@@ -71,6 +71,28 @@ pub fn joined(frame: Frame, marked: [Bool], joins: fn(Size, Size) -> Bool) -> Li
   found
 }
 
+// Groups a few cells at a time, where `connected` would go over the whole grid for each few.
+pub type Splitter { pub readonly frame: Frame, waiting: List<Bool> }
+  claim @waiting.size == @frame.cell_count() and every is_waiting in @waiting { not is_waiting }
+
+pub fn Splitter.new(frame: Frame) -> Splitter {
+  Splitter { frame, waiting: List.filled(frame.cell_count(), false) }
+}
+
+// Groups the cells, so that two which touch are in the same piece.
+pub fn Splitter.split(edit self, cells: [Size]) -> List<List<Size>> {
+  for cell in cells { @waiting[cell] = true }
+
+  var found = List<List<Size>>()
+  for start in cells {
+    if @waiting[start] {
+      found.push(gather(@frame, start, edit @waiting, (_, _) => true))
+    }
+  }
+
+  found
+}
+
 pub spec fn appearances(found: [List<Size>], cell: Int) -> Int {
   found.sum(area => area.count(member => member == cell))
 }
@@ -187,7 +209,11 @@ pub fn measure(frame: Frame, cells: [Size], depths: [Depth]) -> Measurement {
   claim cells.has(result.deepest_cell) and result.depth == depths[result.deepest_cell]
   claim every cell in cells { depths[cell] <= result.depth }
 
-  deepest_cell = cells.min_by(cell => (-depths[cell], cell)) else panic("an area has a cell")
-  volume = i128(cells.sum(cell => depths[cell])) * frame.cell_area()
-  Measurement { deepest_cell, depth: depths[deepest_cell], volume }
+  measure_by(frame, cells, cell => depths[cell])
+}
+
+pub fn measure_by(frame: Frame, cells: [Size], depth: fn(Size) -> Depth) -> Measurement {
+  deepest_cell = cells.min_by(cell => (-depth(cell), cell)) else panic("an area has a cell")
+  volume = i128(cells.sum(cell => depth(cell))) * frame.cell_area()
+  Measurement { deepest_cell, depth: depth(deepest_cell), volume }
 }

@@ -1,3 +1,5 @@
+import ./sketches
+
 const frame = Frame { columns: 4, rows: 3, cell_size: 50 }
 
 // Gives each marked cell the least cell number that it's connected to.
@@ -38,4 +40,16 @@ test "an area is measured over its own cells, and a tie goes to the northwest" {
 test "the largest cells and depths don't overflow" {
   huge = Frame { columns: 2, rows: 1, cell_size: 100_000_000 }
   expect "{measure(huge, [0, 1], [1_800_000, 1]).volume}" == "18000010000000000000000"
+}
+
+test "a splitter finds the same areas as a pass over the grid, each time that it's used" {
+  for seed in 0..300 {
+    ground = sketches.rough(u64(seed), 20)
+    var splitter = Splitter(ground.frame)
+    for level in [-5, 5, 0] {
+      marked = ground.heights.map(reading => reading is some(height) and height > level)
+      cells = List.filled_by(marked.size, cell => Size(cell)).filter(cell => marked[cell])
+      expect splitter.split(cells) == connected(ground.frame, marked)
+    }
+  }
 }

@@ -5,6 +5,13 @@ import ./site { Limits, Slope }
 
 pub const limits = Limits { max_slope: Slope { run: 300, rise: 100 }, min_cover_cm: 30 }
 
+pub const noisy_limits = Limits {
+  ..limits,
+  tolerance_cm: 5,
+  max_noise_area_m2: 2,
+  max_noise_depth_cm: 15,
+}
+
 // Reads rows of heights in centimeters, in which "." is a missing reading.
 pub fn sketch(rows: [Str], cell_size: Extent = 100) -> Grid {
   var heights = List<Height?>()
