@@ -1,7 +1,9 @@
 // What a check finds, and the rule for which areas count as violations.
-import ./areas { Depth, Measurement }
-import ./grid { Frame, Height }
+import ./areas { Depth, Measurement, Splitter }
+import ./cores { Core }
+import ./grid { Frame, Grid, Height }
 import ./patches
+import ./site { Limits }
 import ./spikes
 import ./water
 
@@ -25,11 +27,22 @@ pub data Finding {
   cells: List<Size>,
   measurement: Measurement?,  // An unsurveyed area has no depth or volume.
   detail: Detail? = none,
+  cores: List<Core> = [],  // The real ones, if the site has noise limits.
 } where not cells.is_empty()
 
 // The deepest cell, or else one halfway down the area.
 pub fn Finding.location(self) -> Size {
   @measurement?.deepest_cell else @cells.sorted()[@cells.size / 2]
+}
+
+// The real cores that get rows of their own, each with its label. `name` is the finding's.
+pub fn Finding.core_rows(self, name: Str) -> List<(Text, Finding)> {
+  if @cores.any(core => core.cells.size == @cells.size) { return [] }
+
+  List.filled_by(@cores.size, at => {
+    core = @cores[at]
+    ("{name}.{at + 1}", Finding { kind: @kind, cells: core.cells, measurement: core.measurement })
+  })
 }
 
 pub spec fn times_listed(found: [Finding], cell: Int) -> Int {
@@ -60,33 +73,56 @@ pub spec fn lists_areas(found: [Finding], frame: Frame, depths: [Depth], toleran
 }
 
 // The connected areas of the cells that have a depth.
-pub fn from_depths(kind: Kind, frame: Frame, depths: [Depth]) -> List<Finding> {
+pub fn from_depths(kind: Kind, frame: Frame, depths: [Depth], limits: Limits) -> List<Finding> {
   require depths.size == frame.cell_count()
 
   claim every finding in result { finding.kind == kind }
   claim lists_areas(result, frame, depths, 0)
 
+  var splitter = Splitter(frame)
   areas.connected(frame, depths.map(depth => depth > 0)).map(cells => {
-    Finding { kind, cells, measurement: areas.measure(frame, cells, depths) }
+    real = cores.find_real(edit splitter, limits, kind, cells, cell => depths[cell])
+    Finding { kind, cells, measurement: areas.measure(frame, cells, depths), cores: real }
   })
 }
 
-pub fn from_hollow(hollow: water.Hollow) -> Finding {
+pub fn from_hollow(
+  edit splitter: Splitter,
+  ground: Grid,
+  limits: Limits,
+  hollow: water.Hollow,
+) -> Finding {
   Finding {
     kind: :hollow,
     cells: hollow.cells,
     measurement: hollow.measurement,
     detail: :spill(hollow.spill),
+    cores: cores.find_real(edit splitter, limits, :hollow, hollow.cells, cell => {
+      water_depth(ground, hollow.spill.level, cell)
+    }),
   }
 }
 
-pub fn from_possible_hollow(hollow: patches.PossibleHollow) -> Finding {
+pub fn from_possible_hollow(
+  edit splitter: Splitter,
+  ground: Grid,
+  limits: Limits,
+  hollow: patches.PossibleHollow,
+) -> Finding {
   Finding {
     kind: :possible_hollow,
     cells: hollow.cells,
     measurement: hollow.measurement,
     detail: :may_fill_to(hollow.level),
+    cores: cores.find_real(edit splitter, limits, :possible_hollow, hollow.cells, cell => {
+      water_depth(ground, hollow.level, cell)
+    }),
   }
+}
+
+fn water_depth(ground: Grid, level: Height, cell: Size) -> Depth {
+  height = ground.heights[cell] else panic("a hollow's cells have readings")
+  Depth(level - height)
 }
 
 pub fn from_spike(spike: spikes.Spike, was_there_before: Bool) -> Finding {

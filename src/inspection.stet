@@ -1,13 +1,13 @@
 // Runs every check on one survey.
 part verdicts, proofs/inspection
 
-import ./areas { Depth }
+import ./areas { Depth, Splitter }
 import ./findings { Finding, Kind, lists_areas, times_listed }
 import ./grid { Frame, Grid, Height }
 import ./history
 import ./layers
 import ./patches { PossibleHollow }
-import ./site { Limits, Slope }
+import ./site { Limits }
 import ./slopes
 import ./spikes
 import ./water
@@ -201,19 +201,19 @@ pub fn run(inputs: Inputs) -> Outcome {
   }
 
   overfill = layers.overfill(ground.heights, inputs.permit.heights)
-  overfilled = findings.from_depths(:overfill, frame, overfill)
+  overfilled = findings.from_depths(:overfill, frame, overfill, limits)
 
-  steep = steep_faces(ground, footprint, limits.max_slope)
+  steep = steep_faces(ground, footprint, limits)
 
   waste = top_of_waste(inputs)
   missing = within(footprint, layers.missing_cover(ground.heights, waste, limits.min_cover_cm))
-  thin = findings.from_depths(:thin_cover, frame, missing)
+  thin = findings.from_depths(:thin_cover, frame, missing, limits)
   cells_checked_for_cover = count_shared(footprint, ground.heights, waste)
 
   open = water.hollows(ground)
-  pooled = hollows(ground, open, footprint)
+  pooled = hollows(ground, open, footprint, limits)
   held = patches.possible_hollows(ground, open)
-  possible = possible_hollows(held, footprint, limits.tolerance_cm)
+  possible = possible_hollows(ground, held, footprint, limits)
   (gaps, unsurveyed_cells_outside) = unsurveyed(inputs.survey, footprint)
 
   proof kinds_stay_apart(set_aside, overfilled, steep, thin, pooled, possible, gaps)
@@ -249,30 +249,35 @@ pub fn run(inputs: Inputs) -> Outcome {
 }
 
 // The limit applies only between cells of the footprint, so the ground beyond it counts as a gap.
-fn steep_faces(ground: Grid, footprint: [Bool], limit: Slope) -> List<Finding> {
-  cuts = slopes.cut_depths(clip(ground, footprint), limit)
-  findings.from_depths(:steep_face, ground.frame, cuts)
+fn steep_faces(ground: Grid, footprint: [Bool], limits: Limits) -> List<Finding> {
+  cuts = slopes.cut_depths(clip(ground, footprint), limits.max_slope)
+  findings.from_depths(:steep_face, ground.frame, cuts, limits)
 }
 
 // No height beyond the footprint makes, enlarges or hides a steep face.
-pub proof fn steep_faces_ignore_outside_ground(a: Grid, b: Grid, footprint: [Bool], limit: Slope) {
+pub proof fn steep_faces_ignore_outside_ground(
+  a: Grid,
+  b: Grid,
+  footprint: [Bool],
+  limits: Limits,
+) {
   require a.frame == b.frame and footprint.size == a.heights.size
   require every cell, is_inside in footprint {
     if is_inside { a.heights[cell] == b.heights[cell] }
   }
 
-  claim steep_faces(a, footprint, limit) == steep_faces(b, footprint, limit)
+  claim steep_faces(a, footprint, limits) == steep_faces(b, footprint, limits)
 }
 
 // A hollow that reaches into the footprint is reported whole.
-fn hollows(ground: Grid, all: [water.Hollow], footprint: [Bool]) -> List<Finding> {
+fn hollows(ground: Grid, all: [water.Hollow], footprint: [Bool], limits: Limits) -> List<Finding> {
   require footprint.size == ground.heights.size
   proved require water.are_all_hollows(ground, all)
 
   claim every finding in result { finding.kind is :hollow }
   claim lists_hollows(result, all, footprint, 0)
 
-  var found = List<Finding>()
+  var found = List<Finding>(), splitter = Splitter(ground.frame)
   for done, hollow in all {
     invariant every finding in found {
       any each in all { counts(each, footprint, 0) and describes(finding, each) }
@@ -288,20 +293,28 @@ fn hollows(ground: Grid, all: [water.Hollow], footprint: [Bool]) -> List<Finding
       times_listed(found, cell) <= water.times_found(all[..done], cell)
     }
 
-    if hollow.cells.any(cell => footprint[cell]) { found.push(findings.from_hollow(hollow)) }
+    if hollow.cells.any(cell => footprint[cell]) {
+      found.push(findings.from_hollow(edit splitter, ground, limits, hollow))
+    }
   }
 
   found
 }
 
 // One that's within the tolerance is dropped here, since it isn't counted as a violation would be.
-fn possible_hollows(all: [PossibleHollow], footprint: [Bool], tolerance: Depth) -> List<Finding> {
+fn possible_hollows(
+  ground: Grid,
+  all: [PossibleHollow],
+  footprint: [Bool],
+  limits: Limits,
+) -> List<Finding> {
   proved require every cell in 0..footprint.size { patches.times_found(all, cell) <= 1 }
 
   claim every finding in result { finding.kind is :possible_hollow }
-  claim lists_possible(result, all, footprint, tolerance)
+  claim lists_possible(result, all, footprint, limits.tolerance_cm)
 
-  var found = List<Finding>()
+  tolerance = limits.tolerance_cm
+  var found = List<Finding>(), splitter = Splitter(ground.frame)
   for done, hollow in all {
     invariant every i in 0..done {
       if may_count(all[i], footprint, tolerance) {
@@ -314,7 +327,7 @@ fn possible_hollows(all: [PossibleHollow], footprint: [Bool], tolerance: Depth) 
     }
 
     if hollow.measurement.depth > tolerance and hollow.cells.any(cell => footprint[cell]) {
-      found.push(findings.from_possible_hollow(hollow))
+      found.push(findings.from_possible_hollow(edit splitter, ground, limits, hollow))
     }
   }
 

@@ -180,9 +180,14 @@ test "the plan has the report's labels and exit code, even with no ground to dra
   })
 }
 
-fn grid_file(rows: [Str]) -> Text {
+fn grid_file(rows: [Str], cell_size: Str = "1") -> Text {
   size = "ncols {rows[0].words().count()}\nnrows {rows.size}"
-  "{size}\nxllcorner 0\nyllcorner 0\ncellsize 1\n{rows.join("\n")}\n"
+  "{size}\nxllcorner 0\nyllcorner 0\ncellsize {cell_size}\n{rows.join("\n")}\n"
+}
+
+fn flat_file(columns: Int, rows: Int, height: Str, cell_size: Str = "1") -> Text {
+  row = "{height} ".repeat(columns)
+  grid_file(List.filled(rows, row[..]), cell_size)
 }
 
 // Returns the exit code, and each section of the report that lists a finding.
@@ -437,5 +442,48 @@ test "one noise limit without the other is refused" with scenarios {
     write_site("\"{given}\": {each(0, 2)}")
     expect run_command(arguments)
       == refused("site: {missing} is missing, and the other noise limit needs it")
+  })
+}
+
+test "a possible hollow's real core gets a row, and the warning stands" with scenarios {
+  with_tool(() => {
+    write_site(noise_limits)
+    write_file("survey", grid_file([
+      "10.08 10.08 10.08 10.08 10.08",
+      "10.08 10.00 10.08 10.08 10.08",
+      "10.08 10.00 12.00 10.00 10.00",
+      "10.08 10.00 10.08 10.08 10.08",
+      "10.08 10.05 10.08 10.08 10.08",
+      "10.08 10.08 10.08 10.08 10.08",
+    ]))
+    write_file("permit", flat_file(5, 6, "11.00"))
+    stdout = """
+      Survey     5 x 6 cells of 1.00 m from 0.000 E, 0.000 N
+      Footprint  30 m², with cover checked on 0 m²
+      Limits     slope 3H:1V, cover 30 cm, tolerance 5 cm, noise up to 2 m² and 15 cm
+
+      Overfill: none
+
+      Steep faces: none
+
+      Thin cover: not checked, with no surveyed waste to measure from
+
+      Hollows: none
+
+      Possible hollows: 1 area, 4 m², 0.27 m³
+            Easting  Northing  Area m²  Depth m  Volume m³
+      P1      1.500     4.500        4     0.08       0.27  may fill to 10.08 m
+      P1.1    1.500     4.500        3     0.08       0.24
+
+      Spikes set aside: 1 area, 1 m², 1.92 m³
+          Easting  Northing  Area m²  Depth m  Volume m³
+      X1    2.500     3.500        1     1.92       1.92  possibly a vehicle or noise
+
+      Unsurveyed: none
+
+      Result: no violations found, but water may be held behind a spike or a gap.
+
+      """
+    expect run_command(arguments) == CommandResult { exit_code: 3, stdout }
   })
 }

@@ -50,7 +50,11 @@ fn section(outcome: Outcome, kind: Kind) -> Text {
     rows[0].append(["Depth m", "Volume m³"])
   }
 
-  for index, finding in found { rows.push(row(frame, kind.label(index), finding)) }
+  for index, finding in found {
+    rows.push(row(frame, kind.label(index), finding))
+    for (label, core) in finding.core_rows(kind.label(index)) { rows.push(row(frame, label, core)) }
+  }
+
   "{heading}\n{unicode.format_table(rows, [:left, :right, :right, :right, :right, :right])}"
 }
 

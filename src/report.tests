@@ -88,3 +88,19 @@ test "the footprint's area leaves out the ground beyond it" {
 
   expect text(outcome).lines()[1] == "Footprint  2 m², with cover checked on 1 m²"
 }
+
+test "real cores follow their finding, unless one is all of it, and add nothing to the totals" {
+  survey = sketch(["16 1 6 6 6 1 9 0 20 20"])
+  outcome =
+    inspection.run(Inputs { survey, permit: flat(survey, 0), limits: sketches.noisy_limits })
+  expect section(outcome, :overfill) == """
+    Overfill: 2 areas, 9 m², 0.85 m³
+          Easting  Northing  Area m²  Depth m  Volume m³
+    O1      0.500     0.500        7     0.16       0.45
+    O1.1    2.500     0.500        3     0.06       0.18
+    O1.2    0.500     0.500        1     0.16       0.16
+    O2      8.500     0.500        2     0.20       0.40
+
+    """
+  expect conclusion(outcome) == "Result: 2 violations.\n"
+}
