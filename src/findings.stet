@@ -7,14 +7,14 @@ import ./site { Limits }
 import ./spikes
 import ./water
 
-pub table Kind    | heading: Str       | letter: Str | is_violation: Bool {
-  overfill        | "Overfill"         | "O"         | true
-  steep_face      | "Steep faces"      | "S"         | true
-  thin_cover      | "Thin cover"       | "C"         | true
-  hollow          | "Hollows"          | "H"         | true
-  possible_hollow | "Possible hollows" | "P"         | false
-  spike           | "Spikes set aside" | "X"         | false
-  unsurveyed      | "Unsurveyed"       | "U"         | false
+pub table Kind    | heading: Str       | letter: Str | is_violation: Bool | has_cores: Bool {
+  overfill        | "Overfill"         | "O"         | true               | true
+  steep_face      | "Steep faces"      | "S"         | true               | true
+  thin_cover      | "Thin cover"       | "C"         | true               | true
+  hollow          | "Hollows"          | "H"         | true               | true
+  possible_hollow | "Possible hollows" | "P"         | false              | true
+  spike           | "Spikes set aside" | "X"         | false              | false
+  unsurveyed      | "Unsurveyed"       | "U"         | false              | false
 }
 
 // Names the finding at this position among those of its kind, the same way in every format.
@@ -138,6 +138,11 @@ pub fn from_spike(spike: spikes.Spike, was_there_before: Bool) -> Finding {
 // that an area which is listed keeps its shallow edges and its whole volume.
 pub fn Finding.is_within(self, tolerance: Int) -> Bool {
   @kind.is_violation and @measurement is some(measured) and measured.depth <= tolerance
+}
+
+// Whether a finding that's deeper than the tolerance is taken for noise.
+pub fn Finding.is_noise(self, limits: Limits) -> Bool {
+  @kind.has_cores and limits.noise() is not none and @cores.is_empty()
 }
 
 // Orders findings by kind, and then with the largest first.

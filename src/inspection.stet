@@ -29,8 +29,9 @@ pub data Inputs {
 pub data Outcome {
   frame: Frame,
   limits: Limits,
-  footprint: List<Bool>,  // Whether each cell has a permitted height.
-  findings: List<Finding>,
+  footprint: List<Bool>,                  // Whether each cell has a permitted height.
+  findings: List<Finding>,                // The ones that are listed.
+  noise: List<Finding>,                   // The ones that are taken for noise.
   changes: List<(Text, history.Change)>,  // Since each earlier survey, by its name.
   cells_checked_for_cover: Size,
   areas_within_tolerance: Size,
@@ -236,11 +237,15 @@ pub fn run(inputs: Inputs) -> Outcome {
   proof listing_keeps_possible(found, all, held, footprint, limits.tolerance_cm)
   proof listing_keeps_others(found, all, :spike, limits.tolerance_cm, footprint.size)
   proof listing_keeps_others(found, all, :unsurveyed, limits.tolerance_cm, footprint.size)
+
+  noise = found.filter(finding => finding.is_noise(limits))
+  found.retain(finding => not finding.is_noise(limits))
   Outcome {
     frame,
     limits,
     footprint,
     findings: found,
+    noise,
     changes,
     cells_checked_for_cover,
     areas_within_tolerance,

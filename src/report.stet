@@ -8,6 +8,7 @@ import ./units
 pub fn text(outcome: Outcome) -> Text {
   var sections: List<Text> = [summary(outcome)]
   for kind in outcome.kinds_shown() { sections.push(section(outcome, kind)) }
+  if not outcome.noise.is_empty() { sections.push(taken_for_noise(outcome)) }
   if not outcome.changes.is_empty() { sections.push(changes(outcome)) }
   sections.push(conclusion(outcome))
   sections.join("\n")
@@ -87,6 +88,25 @@ pub fn remark(frame: Frame, detail: findings.Detail) -> Text {
       "spills at {units.meters(spill.level)} m over {place}{caveat}"
     }
   }
+}
+
+fn taken_for_noise(outcome: Outcome) -> Text {
+  frame = outcome.frame
+  var rows: List<List<Text>> = [["Taken for noise", "Areas", "Area m²", "Deepest m", "Volume m³"]]
+  for kind in Kind.all {
+    found = outcome.noise.filter(finding => finding.kind == kind)
+    measurements = found.filter_map(finding => finding.measurement)
+    deepest = measurements.map(measured => measured.depth).max() else continue
+    rows.push([
+      kind.heading,
+      found.size.with_commas(),
+      area(frame, found.sum(finding => finding.cells.size)),
+      units.meters(deepest),
+      volume(frame, measurements.sum(measured => measured.volume)),
+    ])
+  }
+
+  unicode.format_table(rows, [:left, :right, :right, :right, :right])
 }
 
 fn changes(outcome: Outcome) -> Text {
