@@ -1,6 +1,7 @@
 import random
 import ./areas { Measurement }
 import ./sketches { around, flat, model_closed, model_cut, model_water_depth, sketch }
+import ./cores
 
 fn under_permit(survey: Grid, top: grid.Height) -> Inputs {
   Inputs { survey, permit: flat(survey, top), limits: sketches.limits }
@@ -492,4 +493,159 @@ test "a mound that's built to its permit at the limit passes, with a ditch along
   })
 
   expect outcome.findings.is_empty() and outcome.areas_within_tolerance == 0
+}
+
+// A rough or a littered site with waste in it, and noise limits of any size.
+fn noisy_site(seed: Int) -> Inputs {
+  var rng = random.new(u64(seed))
+  site = if seed % 2 == 0 { littered_site(seed / 2) } else { ragged_site(seed / 2) }
+  (frame, heights) = (site.survey.frame, site.survey.heights[..])
+  below = heights.map(reading => reading.map(height => Height(height + 2 - rng.below(70))))
+  permit = List.filled_by(heights.size, cell => {
+    site.permit.heights[cell].map(_ => Height((heights[cell] else 0) + 30 - rng.below(50)))
+  })
+
+  Inputs {
+    survey: site.survey,
+    permit: Grid { frame, heights: permit },
+    limits: Limits {
+      ..site.limits,
+      tolerance_cm: rng.below(12),
+      max_noise_area_m2: rng.below(7),
+      max_noise_depth_cm: rng.below(if seed % 3 == 0 { 400 } else { 40 }),
+    },
+    waste: if seed % 5 < 2 { [Grid { frame, heights: below }] } else { [] },
+  }
+}
+
+fn without_noise_limits(inputs: Inputs) -> Inputs {
+  limits = Limits { ..inputs.limits, max_noise_area_m2: none, max_noise_depth_cm: none }
+  Inputs { ..inputs, limits }
+}
+
+// The depth of one of the finding's cells, and whether it's bare waste in thin cover.
+fn model_depth(inputs: Inputs, cuts: [Depth], finding: Finding, cell: Size) -> (Int, Bool) {
+  height = inputs.survey.heights[cell] else panic("a gap is in no such finding")
+  match (finding.kind, finding.detail) {
+    (:overfill, _) => (height - (inputs.permit.heights[cell] else panic("it's inside")), false)
+    (:steep_face, _) => (cuts[cell], false)
+    (:thin_cover, _) => {
+      waste = inputs.waste[0].heights[cell] else panic("its waste was seen")
+      (30 - max(height - waste, 0), height <= waste)
+    }
+    (_, some(:spill(spill))) => (spill.level - height, false)
+    (_, some(:may_fill_to(level))) => (level - height, false)
+    else => panic("it has no cores")
+  }
+}
+
+// Searches outward from each cell that's deeper than the tolerance.
+fn model_real_cores(inputs: Inputs, cuts: [Depth], finding: Finding) -> List<cores.Core> {
+  most = inputs.limits.noise() else panic("the site has noise limits")
+  deep = finding.cells.sorted().filter(cell => {
+    model_depth(inputs, cuts, finding, cell).0 > inputs.limits.tolerance_cm
+  })
+
+  var real = List<cores.Core>()
+  for start in deep {
+    var cells: List<Size> = [start], at = 0
+    while at < cells.size {
+      for other in around(inputs.survey.frame, cells[at]) {
+        if deep.has(other) { cells.push_unique(other) }
+      }
+
+      at += 1
+    }
+
+    cells.sort()
+    if cells[0] != start { continue }
+    depths = cells.map(cell => model_depth(inputs, cuts, finding, cell).0)
+    depth = depths.max() else panic("a core has a cell")
+    is_bare = cells.any(cell => model_depth(inputs, cuts, finding, cell).1)
+    if cells.size <= most.area_m2 and depth <= most.depth_cm and not is_bare { continue }
+    deepest_cell = cells[depths.find(depth) else panic("some cell is the deepest")]
+    measurement = Measurement { deepest_cell, depth, volume: depths.sum() * 10_000 }
+    real.push(cores.Core { cells, measurement })
+  }
+
+  real.sorted_by(core => (-core.measurement.volume, -core.cells.size))
+}
+
+test "noise limits only part the findings into those with a real core and those without" {
+  var noisy = Map<Kind, Int>(), with_several = Map<Kind, Int>()
+  for seed in 0..8000 {
+    inputs = noisy_site(seed)
+    (plain, sifted) = (run(without_noise_limits(inputs)), run(inputs))
+    ground = clip(without_listed_spikes(inputs.survey, plain), plain.footprint)
+    cuts = slopes.cut_depths(ground, inputs.limits.max_slope)
+
+    var listed = List<Finding>(), noise = List<Finding>()
+    for finding in plain.findings {
+      if finding.kind is :spike | :unsurveyed {
+        listed.push(finding)
+        continue
+      }
+
+      real = model_real_cores(inputs, cuts, finding)
+      if real.size > 1 { with_several.increment(finding.kind) }
+      if real.is_empty() {
+        noisy.increment(finding.kind)
+        noise.push(finding)
+      } else {
+        listed.push(Finding { ..finding, cores: real })
+      }
+    }
+
+    var reported = copy sifted
+    for edit finding in reported.findings {
+      for edit core in finding.cores { core.cells.sort() }
+    }
+
+    expect plain.noise.is_empty()
+    expect reported == Outcome { ..plain, limits: inputs.limits, findings: listed, noise }
+  }
+
+  for kind in [Kind.overfill, :steep_face, :thin_cover, :hollow, :possible_hollow] {
+    expect (noisy.get(kind) else 0) > 20 and (with_several.get(kind) else 0) > 2
+  }
+}
+
+test "no site passes with a pond that's larger or deeper than the noise limits" {
+  var excused = 0
+  for seed in 0..5000 {
+    site = littered_site(seed)
+    (area, depth) = (seed % 11, 9 + seed % 6)
+    limits = Limits { ..site.limits, max_noise_area_m2: area, max_noise_depth_cm: depth }
+    outcome = run(Inputs { ..site, limits })
+    if outcome.verdict() is not :passed { continue }
+    ground = without_listed_spikes(site.survey, outcome)
+    closed = model_closed(ground)
+    depths = List.filled_by(ground.heights.size, cell => {
+      if ground.heights[cell] is none { 0 } else { model_water_depth(closed, cell) }
+    })
+
+    for pond in areas.connected(ground.frame, depths.map(water => water > limits.tolerance_cm)) {
+      if not pond.any(cell => outcome.footprint[cell]) { continue }
+      expect pond.size <= area and pond.all(cell => depths[cell] <= depth)
+      excused += 1
+    }
+  }
+
+  expect excused > 100
+}
+
+test "a hollow is listed for a real core that lies beyond the footprint" {
+  survey = sketch(["20 20 20 20 20", "20 19 18 0 20", "20 20 20 20 20"])
+  permit = sketch(["20 20 . . .", "20 20 . . .", "20 20 . . ."])
+  [hollow] = run(Inputs { survey, permit, limits: sketches.noisy_limits }).findings
+    else panic("expected one")
+  expect hollow.cells.sorted() == [6, 7, 8] and hollow.cores.map(core => core.cells) == [[8]]
+}
+
+test "ground that has sunk below the waste is never noise, however large the limits" {
+  limits = Limits { ..sketches.noisy_limits, max_noise_area_m2: 1000, max_noise_depth_cm: 1000 }
+  waste = each(-1, 0, 1, 50)
+  inputs = under_permit(sketch(["0 0"]), 0)
+  outcome = run(Inputs { ..inputs, limits, waste: [sketch(["-30 {waste}"])] })
+  expect outcome.verdict() == if waste < 0 { :passed } else { :violations }
 }

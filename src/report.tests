@@ -5,13 +5,18 @@ import ./site { Limits }
 import ./sketches { flat, sketch }
 
 // Rough ground, with a permit and waste that have its heights and gaps in other places.
-fn rough_outcome(seed: Int) -> Outcome {
+fn rough_outcome(seed: Int, noise: site.NoiseLimit? = none) -> Outcome {
   survey = sketches.rough(u64(seed), 20 + seed % 300)
   (frame, heights) = (survey.frame, survey.heights[..])
   inspection.run(Inputs {
     survey,
     permit: Grid { frame, heights: heights.reversed() },
-    limits: Limits { ..sketches.limits, max_spike_area_m2: 2 },
+    limits: Limits {
+      ..sketches.limits,
+      max_spike_area_m2: 2,
+      max_noise_area_m2: noise,
+      max_noise_depth_cm: noise,
+    },
     waste: [Grid { frame, heights: heights[1..] + heights[..1] }],
   })
 }
@@ -103,4 +108,34 @@ test "real cores follow their finding, unless one is all of it, and add nothing 
 
     """
   expect conclusion(outcome) == "Result: 2 violations.\n"
+}
+
+test "the rows for noise and the headings add up to the headings without noise limits" {
+  var kinds_seen = Set<Kind>()
+  for seed in 0..500 {
+    plain = text(rough_outcome(seed)).lines().map(line => "{line}")
+    sifted = text(rough_outcome(seed, noise: seed % 200)).lines().map(line => "{line}")
+    for kind in Kind.all.filter(kind => kind.has_cores) {
+      var (count, total_area, total_volume) = totals(sifted, kind)
+      if sifted.first_where(line => line.starts_with("{kind.heading}  ")) is some(line) {
+        words = line.trim_prefix(kind.heading).words().list()
+        count += number(words[0], 0)
+        total_area += number(words[1], 0)
+        total_volume += number(words[3], 6)
+        kinds_seen.add(kind)
+      }
+
+      expect (count, total_area, total_volume) == totals(plain, kind)
+    }
+  }
+
+  expect kinds_seen.size == 5
+}
+
+// The number, area and volume in a kind's heading.
+fn totals(lines: [Text], kind: Kind) -> (Int, Int, Int) {
+  heading = lines.first_where(line => line.starts_with("{kind.heading}:")) else return (0, 0, 0)
+  words = heading.trim_prefix("{kind.heading}:").words().list()
+  if words[0] == "none" or words[0] == "not" { return (0, 0, 0) }
+  (number(words[0], 0), number(words[2], 0), number(words[4], 6))
 }
