@@ -161,3 +161,73 @@ test "a thinned backdrop is scaled back up to fill the site" {
   expect elements(draw(Inputs { survey, permit: survey, limits: sketches.limits }), "62%")
     == ["path d='M1000 0v1h-1000v-1z' transform='scale(2)' fill='hsl(40, 15%, 62%)'"]
 }
+
+fn draw_noisy(survey: Grid, top: grid.Height) -> Text {
+  draw(Inputs { survey, permit: flat(survey, top), limits: sketches.noisy_limits })
+}
+
+test "real cores are drawn in full color over their paler finding, and noise is left out" {
+  plan = draw_noisy(sketch(["20 1 9 1 16 0 9 0 17 ."]), 0)
+  expect elements(plan, "title=") == [
+    "path d='M5 0v1h-5v-1z' fill='#d7301f' opacity='0.25' title=O1",
+    "path d='M1 0v1h-1v-1z' fill='#d7301f' opacity='0.75' title=O1.1",
+    "path d='M5 0v1h-1v-1z' fill='#d7301f' opacity='0.75' title=O1.2",
+    "path d='M9 0v1h-1v-1z' fill='#d7301f' opacity='0.75' title=O2",
+    "path d='M10 0v1h-1v-1z' fill='#222222' opacity='0.75' title=U1",
+  ]
+
+  expect elements(plan, "dx=") == [
+    "text x='50.0' y='50.0' dx='6' dy='-22.0' text-anchor='start'>O1.1",
+    "text x='450.0' y='50.0' dx='6' dy='-22.0' text-anchor='start'>O1.2",
+    "text x='50.0' y='50.0' dx='6' dy='-6'>O1",
+    "text x='850.0' y='50.0' dx='6' dy='-6'>O2",
+    "text x='950.0' y='50.0' dx='6' dy='-6'>U1",
+  ]
+}
+
+test "the legend only explains the paler color with noise limits, and still fits the page" {
+  plan = draw_noisy(sketch(["20 1"]), 0)
+  expect elements(plan, "paler").size == 1 and elements(plan, "y='80'") == elements(plan, "paler")
+  expect plan.contains(`width="1060" height="626"`) and not draw(faulty_site()).contains("paler")
+}
+
+test "the first 20 cores of each kind that have rows are labeled" {
+  // The largest overfill is all one core. Two more have 15 cores each, and there's a hollow.
+  (whole, joined) = ("20 ".repeat(20), "16 1 ".repeat(15))
+  rim = "0 ".repeat(82)
+  plan =
+    draw_noisy(sketch(["{whole} 0 {joined} 0 {joined}", rim, "0 -16 -1 {"0 ".repeat(79)}", rim]), 0)
+  expect elements(plan, "title=O").size == 33
+  names = elements(plan, "text-anchor").map(text => "{text.cut('>').1 else ""}")
+  expect names
+    == List.filled_by(15, at => "O2.{at + 1}") + List.filled_by(5, at => "O3.{at + 1}") + ["H1.1"]
+}
+
+// How far down the plan the label with this name stands.
+fn baseline(plan: Str, name: Str) -> F64 {
+  [text] =
+    elements(plan, "dx=").filter(text => text.ends_with(">{name}")) else panic("expected one")
+  values = text.split('\'').list()
+  (values[3].to_float() else panic("no y")) + (values[7].to_float() else panic("no dy"))
+}
+
+test "a core's label is a line clear of its finding's, however near the core is" {
+  // A cell is 4 pixels wide. The finding's deepest cell is in the middle, and is a core too.
+  var heights = List.filled(250, "1")
+  heights[125] = "30"
+  heights[125 + each(-5, -4, -3, -2, 2, 3, 4, 5)] = "20"
+  plan = draw_noisy(sketch(heights), 0)
+  expect (baseline(plan, each("O1.1", "O1.2")) - baseline(plan, "O1")).abs() >= 16.0
+}
+
+test "a hollow, a possible hollow and their cores have four lines at one point" {
+  rim = "30 30 30 30 30"
+  plan = draw_noisy(sketch([rim, "30 28 30 30 30", "30 0 200 20 5", "30 18 30 30 30", rim]), 30)
+  expect ["H1.1", "H1", "P1", "P1.1"].map(name => baseline(plan, name))
+    == [478.0, 494.0, 520.0, 536.0]
+}
+
+test "a core's label at the eastern edge goes to the west of its dot" {
+  expect elements(draw_noisy(sketch(["{"1 ".repeat(49)} 20"]), 0), "text-anchor")
+    == ["text x='990.0' y='10.0' dx='-6' dy='-22.0' text-anchor='end'>O1.1"]
+}
