@@ -79,12 +79,40 @@ pub fn Splitter.new(frame: Frame) -> Splitter {
   Splitter { frame, waiting: List.filled(frame.cell_count(), false) }
 }
 
+// The piece is a whole connected group of the cells.
+pub spec fn is_piece_of(frame: Frame, piece: [Size], cells: [Size]) -> Bool {
+  is_one_piece(frame, piece) and every cell in piece {
+    cells.has(cell) and every other in cells {
+      if frame.are_touching(cell, other) { piece.has(other) }
+    }
+  }
+}
+
 // Groups the cells, so that two which touch are in the same piece.
 pub fn Splitter.split(edit self, cells: [Size]) -> List<List<Size>> {
-  for cell in cells { @waiting[cell] = true }
+  claim @frame == old @frame
+  claim every cell: Size { appearances(result, cell) == Int(cells.has(cell)) }
+  claim every piece in result { is_piece_of(@frame, piece, cells) }
+
+  for done, cell in cells {
+    invariant every each in 0..@waiting.size { @waiting[each] == cells[..done].has(each) }
+    invariant every each in cells[..done] { each < @waiting.size }
+
+    @waiting[cell] = true
+  }
 
   var found = List<List<Size>>()
-  for start in cells {
+  for done, start in cells {
+    invariant every cell in 0..@waiting.size {
+      appearances(found, cell) + Int(@waiting[cell]) == Int(cells.has(cell))
+    }
+
+    invariant every cell in cells[..done] { not @waiting[cell] }
+    invariant every piece in found { is_piece_of(@frame, piece, cells) }
+    invariant every cell in cells {
+      if not @waiting[cell] { is_finished(@frame, cell, @waiting, (_, _) => true) }
+    }
+
     if @waiting[start] {
       found.push(gather(@frame, start, edit @waiting, (_, _) => true))
     }
@@ -213,7 +241,26 @@ pub fn measure(frame: Frame, cells: [Size], depths: [Depth]) -> Measurement {
 }
 
 pub fn measure_by(frame: Frame, cells: [Size], depth: fn(Size) -> Depth) -> Measurement {
+  claim is_exact(frame, cells, result, cell => depth(cell))
+
   deepest_cell = cells.min_by(cell => (-depth(cell), cell)) else panic("an area has a cell")
   volume = i128(cells.sum(cell => depth(cell))) * frame.cell_area()
   Measurement { deepest_cell, depth: depth(deepest_cell), volume }
+}
+
+// A piece lies wholly in an area or wholly outside it, if no two of its cells touch across the
+// edge.
+pub proof fn piece_is_on_one_side(frame: Frame, piece: [Size], area: [Size], count: Int) {
+  require is_one_piece(frame, piece) and 1 <= count <= piece.size
+  require every cell in piece {
+    every other in piece {
+      if area.has(cell) and frame.are_touching(cell, other) { area.has(other) }
+    }
+  }
+
+  decreases count
+
+  claim every i in 0..count { area.has(piece[i]) == area.has(piece[0]) }
+
+  if count > 1 { piece_is_on_one_side(frame, piece, area, count - 1) }
 }
