@@ -5,10 +5,31 @@ part proofs/cores
 
 import ./areas { Depth, Measurement, Splitter }
 import ./findings { Kind }
-import ./grid { Frame }
+import ./grid { Frame, Grid, Height }
 import ./site { Limits }
 
 pub data Core { cells: List<Size>, measurement: Measurement }
+
+// Where a finding's depths come from: a list for the whole grid, or water up to a level.
+pub type Depths = by_cell([Depth]) | under_water(read Grid, Height)
+
+fn Depths.at(self, cell: Size) -> Depth {
+  claim result == @of(cell)
+
+  match self {
+    :by_cell(depths) => depths[cell]
+    :under_water(ground, level) =>
+      Depth(level - (ground.heights[cell] else panic("a hollow's cells have readings")))
+  }
+}
+
+// Claims only use this for a cell of the finding.
+pub spec fn Depths.of(self, cell: Size) -> Int {
+  match self {
+    :by_cell(depths) => depths.get(cell) else 0
+    :under_water(ground, level) => level - ground.height(cell)
+  }
+}
 
 // The group is connected, and is made of distinct cells of the finding that are each deeper than
 // the tolerance.
@@ -16,11 +37,13 @@ pub spec fn is_deep_group(
   frame: Frame,
   limits: Limits,
   cells: [Size],
-  depth: fn(Size) -> Int,
+  depths: Depths,
   group: [Size],
 ) -> Bool {
   areas.is_one_piece(frame, group) and every cell in group {
-    cells.has(cell) and depth(cell) > limits.tolerance_cm and group.count(each => each == cell) == 1
+    cells.has(cell)
+      and depths.of(cell) > limits.tolerance_cm
+      and group.count(each => each == cell) == 1
   }
 }
 
@@ -28,14 +51,14 @@ pub spec fn is_core(
   frame: Frame,
   limits: Limits,
   cells: [Size],
-  depth: fn(Size) -> Int,
+  depths: Depths,
   core: Core,
 ) -> Bool {
-  is_deep_group(frame, limits, cells, depth, core.cells)
-    and areas.is_exact(frame, core.cells, core.measurement, depth)
+  is_deep_group(frame, limits, cells, depths, core.cells)
+    and areas.is_exact(frame, core.cells, core.measurement, cell => depths.of(cell))
     and every cell in core.cells {
       every other in cells {
-        if depth(other) > limits.tolerance_cm and frame.are_touching(cell, other) {
+        if depths.of(other) > limits.tolerance_cm and frame.are_touching(cell, other) {
           core.cells.has(other)
         }
       }
@@ -56,10 +79,11 @@ pub spec fn is_real(
   frame: Frame,
   limits: Limits,
   kind: Kind,
-  depth: fn(Size) -> Int,
+  depths: Depths,
   group: [Size],
 ) -> Bool {
-  is_too_large(frame, limits, group) or any cell in group { is_too_deep(limits, kind, depth(cell)) }
+  is_too_large(frame, limits, group)
+    or any cell in group { is_too_deep(limits, kind, depths.of(cell)) }
 }
 
 pub spec fn times_found(found: [Core], cell: Int) -> Int {
@@ -73,20 +97,20 @@ pub spec fn lists_real(
   limits: Limits,
   kind: Kind,
   cells: [Size],
-  depth: fn(Size) -> Int,
+  depths: Depths,
 ) -> Bool {
   if limits.max_noise_area_m2 is none { return found.size == 0 }
 
   every core in found {
-    is_core(frame, limits, cells, depth, core) and is_real(frame, limits, kind, depth, core.cells)
+    is_core(frame, limits, cells, depths, core) and is_real(frame, limits, kind, depths, core.cells)
   }
     and every cell in cells { times_found(found, cell) <= 1 }
     and every cell in cells {
-      if depth(cell) > limits.tolerance_cm {
+      if depths.of(cell) > limits.tolerance_cm {
         any core: Core {
           core.cells.has(cell)
-            and is_core(frame, limits, cells, depth, core)
-            and (found.has(core) or not is_real(frame, limits, kind, depth, core.cells))
+            and is_core(frame, limits, cells, depths, core)
+            and (found.has(core) or not is_real(frame, limits, kind, depths, core.cells))
         }
       }
     }
@@ -99,37 +123,35 @@ pub fn find_real(
   limits: Limits,
   kind: Kind,
   cells: [Size],
-  depth: fn(Size) -> Depth,
+  depths: Depths,
 ) -> List<Core> {
   claim splitter.frame == (old splitter).frame
-  claim lists_real(result, splitter.frame, limits, kind, cells, cell => depth(cell))
+  claim lists_real(result, splitter.frame, limits, kind, cells, depths)
 
   if limits.noise() is none { return [] }
 
   frame = splitter.frame
-  var found = find_all(edit splitter, limits, cells, depth)
+  var found = find_all(edit splitter, limits, cells, depths)
   spec all = found
   found.retain(core => not core.is_noise(frame, limits, kind))
   found.sort_by(core => (-core.measurement.volume, -core.cells.size, core.cells.min() else 0))
-  proof real_cores_are_kept(found, all, frame, limits, kind, cells, cell => depth(cell))
+  proof real_cores_are_kept(found, all, frame, limits, kind, cells, depths)
   found
 }
 
-fn find_all(
-  edit splitter: Splitter,
-  limits: Limits,
-  cells: [Size],
-  depth: fn(Size) -> Depth,
-) -> List<Core> {
+fn find_all(edit splitter: Splitter, limits: Limits, cells: [Size], depths: Depths) -> List<Core> {
   claim splitter.frame == (old splitter).frame
-  claim lists_all(result, splitter.frame, limits, cells, cell => depth(cell))
+  claim lists_all(result, splitter.frame, limits, cells, depths)
 
   frame = splitter.frame
-  deep = cells.filter(cell => depth(cell) > limits.tolerance_cm)
+  deep = cells.filter(cell => depths.at(cell) > limits.tolerance_cm)
   pieces = splitter.split(deep)
-  found =
-    pieces.map(piece => Core { cells: piece, measurement: areas.measure_by(frame, piece, depth) })
-  proof pieces_are_cores(found, pieces, deep, frame, limits, cells, cell => depth(cell))
+  found = pieces.map(piece => Core {
+    cells: piece,
+    measurement: areas.measure_by(frame, piece, cell => depths.at(cell)),
+  })
+
+  proof pieces_are_cores(found, pieces, deep, frame, limits, cells, depths)
   found
 }
 

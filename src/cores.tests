@@ -14,9 +14,8 @@ fn real_in(
     .reversed()
 
   var splitter = Splitter(depths.frame)
-  find_real(edit splitter, limits, kind, cells, cell => {
-    Depth(depths.heights[cell] else panic("not in the finding"))
-  }).map(core => core.cells.sorted())
+  by_cell = depths.heights.map(depth => Depth(depth else 99))  // No gap may be looked at.
+  find_real(edit splitter, limits, kind, cells, :by_cell(by_cell)).map(core => core.cells.sorted())
 }
 
 test "a core is noise at both limits, and real just over either" {

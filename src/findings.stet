@@ -1,6 +1,6 @@
 // What a check finds, and the rule for which areas count as violations.
 import ./areas { Depth, Measurement, Splitter }
-import ./cores { Core }
+import ./cores { Core, Depths }
 import ./grid { Frame, Grid, Height }
 import ./patches
 import ./site { Limits }
@@ -72,16 +72,48 @@ pub spec fn lists_areas(found: [Finding], frame: Frame, depths: [Depth], toleran
     }
 }
 
+// The finding has all of its real cores, and nothing else as one.
+pub spec fn has_cores(finding: Finding, frame: Frame, limits: Limits, depths: Depths) -> Bool {
+  cores.lists_real(finding.cores, frame, limits, finding.kind, finding.cells, depths)
+}
+
+pub spec fn has_area_cores(
+  found: [Finding],
+  frame: Frame,
+  limits: Limits,
+  depths: [Depth],
+) -> Bool {
+  every finding in found { has_cores(finding, frame, limits, :by_cell(depths)) }
+}
+
+pub spec fn has_water_cores(found: [Finding], ground: Grid, limits: Limits) -> Bool {
+  every finding in found {
+    has_cores(finding, ground.frame, limits, :under_water(ground, finding.water_level()))
+  }
+}
+
+// Claims only use this for a hollow or a possible hollow.
+pub spec fn Finding.water_level(self) -> Height {
+  match @detail {
+    some(:spill(spill)) => spill.level
+    some(:may_fill_to(level)) => level
+    else => 0
+  }
+}
+
 // The connected areas of the cells that have a depth.
 pub fn from_depths(kind: Kind, frame: Frame, depths: [Depth], limits: Limits) -> List<Finding> {
   require depths.size == frame.cell_count()
 
   claim every finding in result { finding.kind == kind }
   claim lists_areas(result, frame, depths, 0)
+  claim has_area_cores(result, frame, limits, depths)
 
   var splitter = Splitter(frame)
   areas.connected(frame, depths.map(depth => depth > 0)).map(cells => {
-    real = cores.find_real(edit splitter, limits, kind, cells, cell => depths[cell])
+    invariant splitter.frame == frame
+
+    real = cores.find_real(edit splitter, limits, kind, cells, :by_cell(depths))
     Finding { kind, cells, measurement: areas.measure(frame, cells, depths), cores: real }
   })
 }
@@ -92,14 +124,23 @@ pub fn from_hollow(
   limits: Limits,
   hollow: water.Hollow,
 ) -> Finding {
+  proved require splitter.frame == ground.frame
+
+  claim splitter.frame == ground.frame
+  claim has_cores(result, ground.frame, limits, :under_water(ground, result.water_level()))
+
   Finding {
     kind: :hollow,
     cells: hollow.cells,
     measurement: hollow.measurement,
     detail: :spill(hollow.spill),
-    cores: cores.find_real(edit splitter, limits, :hollow, hollow.cells, cell => {
-      water_depth(ground, hollow.spill.level, cell)
-    }),
+    cores: cores.find_real(
+      edit splitter,
+      limits,
+      :hollow,
+      hollow.cells,
+      :under_water(ground, hollow.spill.level),
+    ),
   }
 }
 
@@ -109,20 +150,24 @@ pub fn from_possible_hollow(
   limits: Limits,
   hollow: patches.PossibleHollow,
 ) -> Finding {
+  proved require splitter.frame == ground.frame
+
+  claim splitter.frame == ground.frame
+  claim has_cores(result, ground.frame, limits, :under_water(ground, result.water_level()))
+
   Finding {
     kind: :possible_hollow,
     cells: hollow.cells,
     measurement: hollow.measurement,
     detail: :may_fill_to(hollow.level),
-    cores: cores.find_real(edit splitter, limits, :possible_hollow, hollow.cells, cell => {
-      water_depth(ground, hollow.level, cell)
-    }),
+    cores: cores.find_real(
+      edit splitter,
+      limits,
+      :possible_hollow,
+      hollow.cells,
+      :under_water(ground, hollow.level),
+    ),
   }
-}
-
-fn water_depth(ground: Grid, level: Height, cell: Size) -> Depth {
-  height = ground.heights[cell] else panic("a hollow's cells have readings")
-  Depth(level - height)
 }
 
 pub fn from_spike(spike: spikes.Spike, was_there_before: Bool) -> Finding {

@@ -1,8 +1,11 @@
 // Runs every check on one survey.
-part verdicts, proofs/inspection
+part verdicts, proofs/inspection, proofs/noise
 
 import ./areas { Depth, Splitter }
-import ./findings { Finding, Kind, lists_areas, times_listed }
+import ./cores { Depths }
+import ./findings {
+  Finding, Kind, has_area_cores, has_cores, has_water_cores, lists_areas, times_listed,
+}
 import ./grid { Frame, Grid, Height }
 import ./history
 import ./layers
@@ -42,6 +45,23 @@ pub type Verdict = passed | violations | incomplete | may_hold_water
 
 pub spec fn Outcome.listed(self, kind: Kind) -> [Finding] {
   @findings.filter(finding => finding.kind == kind)
+}
+
+pub spec fn Outcome.taken_for_noise(self, kind: Kind) -> [Finding] {
+  @noise.filter(finding => finding.kind == kind)
+}
+
+// The findings that are listed, together with those that are taken for noise.
+pub spec fn Outcome.found(self, kind: Kind) -> [Finding] {
+  (@findings + @noise).filter(finding => finding.kind == kind)
+}
+
+// With noise limits, a finding is taken for noise exactly if it has no real core. A spike or a gap
+// never is, and nor is anything without them.
+pub spec fn is_noise(finding: Finding, limits: Limits) -> Bool {
+  limits.max_noise_area_m2 is not none
+    and finding.kind is not :spike | :unsurveyed
+    and finding.cores.size == 0
 }
 
 // The findings are lone spikes, and `judged` is the survey with just those cells left out.
@@ -156,21 +176,21 @@ pub fn run(inputs: Inputs) -> Outcome {
   claim result.unsurveyed_cells_outside
     == gaps_outside(inputs.survey, result.footprint, result.footprint.size)
 
-  // Each area in violation is listed once, whole, with the exact sum over its cells.
+  // Each area in violation is found once, whole, with the exact sum over its cells.
   claim lists_areas(
-    result.listed(:overfill),
+    result.found(:overfill),
     result.frame,
     layers.overfill(judged.heights, inputs.permit.heights),
     tolerance,
   )
   claim lists_areas(
-    result.listed(:steep_face),
+    result.found(:steep_face),
     result.frame,
     slopes.cut_depths(clip(judged, result.footprint), inputs.limits.max_slope),
     tolerance,
   )
   claim lists_areas(
-    result.listed(:thin_cover),
+    result.found(:thin_cover),
     result.frame,
     within(
       result.footprint,
@@ -178,13 +198,40 @@ pub fn run(inputs: Inputs) -> Outcome {
     ),
     tolerance,
   )
-  claim lists_hollows(result.listed(:hollow), water.hollows(judged), result.footprint, tolerance)
+  claim lists_hollows(result.found(:hollow), water.hollows(judged), result.footprint, tolerance)
   claim lists_possible(
-    result.listed(:possible_hollow),
+    result.found(:possible_hollow),
     patches.possible_hollows(judged, water.hollows(judged)),
     result.footprint,
     tolerance,
   )
+
+  // Each has its real cores, and those decide whether it's listed.
+  claim has_area_cores(
+    result.found(:overfill),
+    result.frame,
+    inputs.limits,
+    layers.overfill(judged.heights, inputs.permit.heights),
+  )
+  claim has_area_cores(
+    result.found(:steep_face),
+    result.frame,
+    inputs.limits,
+    slopes.cut_depths(clip(judged, result.footprint), inputs.limits.max_slope),
+  )
+  claim has_area_cores(
+    result.found(:thin_cover),
+    result.frame,
+    inputs.limits,
+    within(
+      result.footprint,
+      layers.missing_cover(judged.heights, top_of_waste(inputs), inputs.limits.min_cover_cm),
+    ),
+  )
+  claim has_water_cores(result.found(:hollow), judged, inputs.limits)
+  claim has_water_cores(result.found(:possible_hollow), judged, inputs.limits)
+  claim every finding in result.findings { not is_noise(finding, inputs.limits) }
+  claim every finding in result.noise { is_noise(finding, inputs.limits) }
 
   frame = inputs.survey.frame
   limits = inputs.limits
@@ -223,23 +270,25 @@ pub fn run(inputs: Inputs) -> Outcome {
   areas_within_tolerance = found.count(finding => finding.is_within(limits.tolerance_cm))
   found.retain(finding => not finding.is_within(limits.tolerance_cm))
   findings.sort(edit found)
-  proof listing_keeps_areas(found, all, :overfill, frame, overfill, limits.tolerance_cm)
+  spec sorted = found
+  noise = found.filter(finding => finding.is_noise(limits))
+  found.retain(finding => not finding.is_noise(limits))
+  spec both = found + noise
+  proof sifting_loses_nothing(found, noise, sorted, all, limits)
+  proof listing_keeps_areas(both, all, :overfill, frame, overfill, limits.tolerance_cm)
   proof listing_keeps_areas(
-    found,
+    both,
     all,
     :steep_face,
     frame,
     slopes.cut_depths(clip(ground, footprint), limits.max_slope),
     limits.tolerance_cm,
   )
-  proof listing_keeps_areas(found, all, :thin_cover, frame, missing, limits.tolerance_cm)
-  proof listing_keeps_hollows(found, all, open, footprint, limits.tolerance_cm)
-  proof listing_keeps_possible(found, all, held, footprint, limits.tolerance_cm)
-  proof listing_keeps_others(found, all, :spike, limits.tolerance_cm, footprint.size)
-  proof listing_keeps_others(found, all, :unsurveyed, limits.tolerance_cm, footprint.size)
-
-  noise = found.filter(finding => finding.is_noise(limits))
-  found.retain(finding => not finding.is_noise(limits))
+  proof listing_keeps_areas(both, all, :thin_cover, frame, missing, limits.tolerance_cm)
+  proof listing_keeps_hollows(both, all, open, footprint, limits.tolerance_cm)
+  proof listing_keeps_possible(both, all, held, footprint, limits.tolerance_cm)
+  proof listing_keeps_others(both, all, :spike, limits.tolerance_cm, footprint.size)
+  proof listing_keeps_others(both, all, :unsurveyed, limits.tolerance_cm, footprint.size)
   Outcome {
     frame,
     limits,
@@ -281,6 +330,7 @@ fn hollows(ground: Grid, all: [water.Hollow], footprint: [Bool], limits: Limits)
 
   claim every finding in result { finding.kind is :hollow }
   claim lists_hollows(result, all, footprint, 0)
+  claim has_water_cores(result, ground, limits)
 
   var found = List<Finding>(), splitter = Splitter(ground.frame)
   for done, hollow in all {
@@ -317,6 +367,7 @@ fn possible_hollows(
 
   claim every finding in result { finding.kind is :possible_hollow }
   claim lists_possible(result, all, footprint, limits.tolerance_cm)
+  claim has_water_cores(result, ground, limits)
 
   tolerance = limits.tolerance_cm
   var found = List<Finding>(), splitter = Splitter(ground.frame)

@@ -7,48 +7,72 @@ pub spec fn is_judged(inputs: Inputs, judged: Grid, cell: Size) -> Bool {
   inputs.permit.has_reading(cell) and judged.has_reading(cell)
 }
 
-// A site with no violation is nowhere wrong by more than the tolerance.
+// How far a cell may be wrong in this way without being listed. That's the tolerance, unless the
+// cell is in a finding of the kind that's taken for noise.
+pub spec fn Outcome.allowance(self, kind: Kind, cell: Size) -> Depth {
+  if @limits.max_noise_depth_cm is some(most) and times_listed(@taken_for_noise(kind), cell) > 0 {
+    max(min(most, 2 * grid.max_height), @limits.tolerance_cm)  // No cell can be deeper than that.
+  } else {
+    @limits.tolerance_cm
+  }
+}
+
+// A site with no violation is nowhere wrong by more than its allowance.
 pub proof fn no_fault_passes(inputs: Inputs, cell: Size, other: Size) {
   limits = inputs.limits
   judged = spikes.set_aside(inputs.survey, spikes.find(inputs.survey, limits))
-  (height, tolerance) = (judged.height(cell), limits.tolerance_cm)
+  (outcome, height) = (run(inputs), judged.height(cell))
 
-  require run(inputs).verdict() is not :violations and is_judged(inputs, judged, cell)
+  require outcome.verdict() is not :violations and is_judged(inputs, judged, cell)
   require water.hollows(judged) returns _  // It does if `run` does, which makes the same call.
 
-  claim height <= inputs.permit.height(cell) + tolerance
+  claim height <= inputs.permit.height(cell) + outcome.allowance(:overfill, cell)
   claim if is_judged(inputs, judged, other) {
     not slopes.exceeds_margin(
       judged.frame,
       limits.max_slope,
       cell,
       other,
-      height - tolerance - 1 - judged.height(other),
+      height - outcome.allowance(:steep_face, cell) - 1 - judged.height(other),
     )
   }
 
   claim if top_of_waste(inputs)[cell] is some(top) {
-    max(height - top, 0) + tolerance >= limits.min_cover_cm
+    max(height - top, 0) + outcome.allowance(:thin_cover, cell) >= limits.min_cover_cm
   }
 
-  // Whatever the tolerance, waste with no cover never passes, unless none is required.
+  // Whatever the limits, waste with no cover never passes, unless none is required.
   claim if top_of_waste(inputs)[cell] is some(top) { height > top or limits.min_cover_cm == 0 }
 
-  claim water.can_leave(judged, cell, height + tolerance)
+  claim water.can_leave(judged, cell, height + outcome.allowance(:hollow, cell))
 
-  outcome = run(inputs)
   prove outcome.listed(:overfill).size == 0 and outcome.listed(:steep_face).size == 0
   prove outcome.listed(:thin_cover).size == 0 and outcome.listed(:hollow).size == 0
+  unlisted_area_is_shallow(
+    outcome,
+    :overfill,
+    layers.overfill(judged.heights, inputs.permit.heights),
+    cell,
+  )
+
   inside = clip(judged, outcome.footprint)
-  cut = slopes.cut_depths(inside, limits.max_slope)[cell]
-  prove cut <= tolerance
+  cuts = slopes.cut_depths(inside, limits.max_slope)
+  unlisted_area_is_shallow(outcome, :steep_face, cuts, cell)
   if is_judged(inputs, judged, other) {
-    slopes.deeper_cut_is_enough(inside, limits.max_slope, cell, other, cut, tolerance)
+    slopes.deeper_cut_is_enough(
+      inside,
+      limits.max_slope,
+      cell,
+      other,
+      cuts[cell],
+      outcome.allowance(:steep_face, cell),
+    )
   }
 
-  pools = water.hollows(judged)
-  prove every hollow in pools { not counts(hollow, outcome.footprint, tolerance) }
-  water.shallow_water_leaves(judged, pools, cell, tolerance)
+  missing = layers.missing_cover(judged.heights, top_of_waste(inputs), limits.min_cover_cm)
+  unlisted_area_is_shallow(outcome, :thin_cover, within(outcome.footprint, missing), cell)
+
+  unlisted_hollow_is_shallow(outcome, judged, water.hollows(judged), cell)
 }
 
 // The cell keeps to the permit and the limits, and water leaves it without rising. A drop may be
@@ -90,17 +114,17 @@ pub proof fn sound_ground_passes(inputs: Inputs) {
   limits = inputs.limits
   overfill = layers.overfill(judged.heights, inputs.permit.heights)
   prove every depth in overfill { depth == 0 }
-  no_depth_is_no_area(outcome.listed(:overfill), judged.frame, overfill, limits.tolerance_cm)
+  no_depth_is_no_area(outcome.found(:overfill), judged.frame, overfill, limits.tolerance_cm)
 
   inside = clip(judged, outcome.footprint)
   cuts = slopes.cut_depths(inside, limits.max_slope)
   sound_ground_needs_no_cut(inputs, judged, waste, inside, cuts)
-  no_depth_is_no_area(outcome.listed(:steep_face), judged.frame, cuts, limits.tolerance_cm)
+  no_depth_is_no_area(outcome.found(:steep_face), judged.frame, cuts, limits.tolerance_cm)
 
   missing =
     within(outcome.footprint, layers.missing_cover(judged.heights, waste, limits.min_cover_cm))
   prove every depth in missing { depth == 0 }
-  no_depth_is_no_area(outcome.listed(:thin_cover), judged.frame, missing, limits.tolerance_cm)
+  no_depth_is_no_area(outcome.found(:thin_cover), judged.frame, missing, limits.tolerance_cm)
 
   sound_ground_holds_no_water(inputs, judged, waste, outcome, water.hollows(judged))
 }
@@ -123,28 +147,33 @@ pub proof fn no_gap_passes(inputs: Inputs) {
   }
 }
 
-// On a site that passes, water leaves each judged cell within the tolerance, with the patches
+// On a site that passes, water leaves each judged cell within its allowance, with the patches
 // closed.
 pub proof fn no_hidden_pond_passes(inputs: Inputs, cell: Size) {
   judged = spikes.set_aside(inputs.survey, spikes.find(inputs.survey, inputs.limits))
-  (closed, tolerance) = (patches.close(judged), inputs.limits.tolerance_cm)
+  (outcome, closed) = (run(inputs), patches.close(judged))
+  allowance = max(outcome.allowance(:hollow, cell), outcome.allowance(:possible_hollow, cell))
 
-  require run(inputs).verdict() is :passed and is_judged(inputs, judged, cell)
+  require outcome.verdict() is :passed and is_judged(inputs, judged, cell)
 
   // These return if `run` does, which makes the same calls.
   require water.hollows(judged) returns _ and patches.close(judged) returns _
   require patches.possible_hollows(judged, water.hollows(judged)) returns _
 
-  claim water.can_leave(closed, cell, judged.height(cell) + tolerance)
+  claim water.can_leave(closed, cell, judged.height(cell) + allowance)
 
-  outcome = run(inputs)
   pools = water.hollows(judged)
-  prove every hollow in pools { not counts(hollow, outcome.footprint, tolerance) }
-  water.shallow_water_leaves(judged, pools, cell, tolerance)
+  unlisted_hollow_is_shallow(outcome, judged, pools, cell)
+  water.leaves_at_a_higher_level(
+    judged,
+    cell,
+    judged.height(cell) + outcome.allowance(:hollow, cell),
+    judged.height(cell) + allowance,
+  )
 
   held = patches.possible_hollows(judged, pools)
-  prove every hollow in held { not may_count(hollow, outcome.footprint, tolerance) }
-  patches.shallow_water_leaves(judged, closed, held, cell, tolerance)
+  unlisted_possible_is_shallow(outcome, judged, held, cell)
+  patches.shallow_water_leaves(judged, closed, held, cell, allowance)
 }
 
 // A site only gets the warning if some judged cell holds water with the patches closed.
@@ -161,6 +190,7 @@ pub proof fn no_warning_without_water(inputs: Inputs) {
   outcome = run(inputs)
   held = patches.possible_hollows(judged, water.hollows(judged))
   prove outcome.listed(:possible_hollow).size > 0
+  prove outcome.found(:possible_hollow).size > 0
   prove any hollow in held {
     may_count(hollow, outcome.footprint, inputs.limits.tolerance_cm)
   }

@@ -6,10 +6,10 @@ spec fn lists_all(
   frame: Frame,
   limits: Limits,
   cells: [Size],
-  depth: fn(Size) -> Int,
+  depths: Depths,
 ) -> Bool {
-  every core in found { is_core(frame, limits, cells, depth, core) } and every cell in cells {
-    times_found(found, cell) == Int(depth(cell) > limits.tolerance_cm)
+  every core in found { is_core(frame, limits, cells, depths, core) } and every cell in cells {
+    times_found(found, cell) == Int(depths.of(cell) > limits.tolerance_cm)
   }
 }
 
@@ -20,19 +20,20 @@ proof fn pieces_are_cores(
   frame: Frame,
   limits: Limits,
   cells: [Size],
-  depth: fn(Size) -> Int,
+  depths: Depths,
 ) {
   require every cell: Size {
-    deep.has(cell) == (cells.has(cell) and depth(cell) > limits.tolerance_cm)
+    deep.has(cell) == (cells.has(cell) and depths.of(cell) > limits.tolerance_cm)
   }
 
   require every cell: Size { areas.appearances(pieces, cell) == Int(deep.has(cell)) }
   require every piece in pieces { areas.is_piece_of(frame, piece, deep) }
   require found.size == pieces.size and every i, core in found {
-    core.cells == pieces[i] and areas.is_exact(frame, core.cells, core.measurement, depth)
+    core.cells == pieces[i]
+      and areas.is_exact(frame, core.cells, core.measurement, cell => depths.of(cell))
   }
 
-  claim lists_all(found, frame, limits, cells, depth)
+  claim lists_all(found, frame, limits, cells, depths)
 
   prove every cell: Size { times_found(found, cell) == areas.appearances(pieces, cell) }
   prove every core in found { areas.is_piece_of(frame, core.cells, deep) }
@@ -48,28 +49,28 @@ proof fn real_cores_are_kept(
   limits: Limits,
   kind: Kind,
   cells: [Size],
-  depth: fn(Size) -> Int,
+  depths: Depths,
 ) {
-  require limits.max_noise_area_m2 is not none and lists_all(all, frame, limits, cells, depth)
+  require limits.max_noise_area_m2 is not none and lists_all(all, frame, limits, cells, depths)
   require is_permutation(found, all.filter(core => not core.is_noise(frame, limits, kind)))
 
-  claim lists_real(found, frame, limits, kind, cells, depth)
+  claim lists_real(found, frame, limits, kind, cells, depths)
 
   prove every core in all {
-    core.is_noise(frame, limits, kind) == not is_real(frame, limits, kind, depth, core.cells)
+    core.is_noise(frame, limits, kind) == not is_real(frame, limits, kind, depths, core.cells)
   }
 
   prove every core in found {
-    all.has(core) and is_real(frame, limits, kind, depth, core.cells)
+    all.has(core) and is_real(frame, limits, kind, depths, core.cells)
   }
 
   prove every core in all {
-    found.has(core) or not is_real(frame, limits, kind, depth, core.cells)
+    found.has(core) or not is_real(frame, limits, kind, depths, core.cells)
   }
 
   prove every cell in cells { times_found(found, cell) <= times_found(all, cell) }
   prove every cell in cells {
-    if depth(cell) > limits.tolerance_cm {
+    if depths.of(cell) > limits.tolerance_cm {
       any core in all { core.cells.has(cell) }
     }
   }
@@ -83,26 +84,26 @@ pub proof fn real_group_is_in_a_core(
   limits: Limits,
   kind: Kind,
   cells: [Size],
-  depth: fn(Size) -> Int,
+  depths: Depths,
   group: [Size],
 ) {
   require limits.max_noise_area_m2 is not none
-    and lists_real(found, frame, limits, kind, cells, depth)
-  require is_deep_group(frame, limits, cells, depth, group)
-    and is_real(frame, limits, kind, depth, group)
+    and lists_real(found, frame, limits, kind, cells, depths)
+  require is_deep_group(frame, limits, cells, depths, group)
+    and is_real(frame, limits, kind, depths, group)
 
   claim any core in found {
     every cell in group { core.cells.has(cell) }
   }
 
-  prove cells.has(group[0]) and depth(group[0]) > limits.tolerance_cm
+  prove cells.has(group[0]) and depths.of(group[0]) > limits.tolerance_cm
   prove every core: Core {
-    if core.cells.has(group[0]) and is_core(frame, limits, cells, depth, core) {
-      is_real(frame, limits, kind, depth, core.cells)
+    if core.cells.has(group[0]) and is_core(frame, limits, cells, depths, core) {
+      is_real(frame, limits, kind, depths, core.cells)
         and every cell in group { core.cells.has(cell) }
     }
   } by {
-    core_holds_group(core, frame, limits, kind, cells, depth, group)
+    core_holds_group(core, frame, limits, kind, cells, depths, group)
   }
 }
 
@@ -112,15 +113,15 @@ proof fn core_holds_group(
   limits: Limits,
   kind: Kind,
   cells: [Size],
-  depth: fn(Size) -> Int,
+  depths: Depths,
   group: [Size],
 ) {
-  require is_deep_group(frame, limits, cells, depth, group)
-    and is_real(frame, limits, kind, depth, group)
-  require core.cells.has(group[0]) and is_core(frame, limits, cells, depth, core)
+  require is_deep_group(frame, limits, cells, depths, group)
+    and is_real(frame, limits, kind, depths, group)
+  require core.cells.has(group[0]) and is_core(frame, limits, cells, depths, core)
 
   claim every cell in group { core.cells.has(cell) }
-  claim is_real(frame, limits, kind, depth, core.cells)
+  claim is_real(frame, limits, kind, depths, core.cells)
 
   areas.piece_is_on_one_side(frame, group, core.cells, group.size)
   pigeonhole(group, cell => cell, core.cells)

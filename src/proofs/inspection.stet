@@ -57,6 +57,27 @@ spec fn is_listing(listed: [Finding], all: [Finding], tolerance: Int) -> Bool {
   is_permutation(listed, all.filter(finding => not finding.is_within(tolerance)))
 }
 
+proof fn sifting_loses_nothing(
+  listed: [Finding],
+  noise: [Finding],
+  sorted: [Finding],
+  all: [Finding],
+  limits: Limits,
+) {
+  require is_listing(sorted, all, limits.tolerance_cm)
+  require noise == sorted.filter(finding => finding.is_noise(limits))
+  require listed == sorted.filter(finding => not finding.is_noise(limits))
+
+  claim is_listing(listed + noise, all, limits.tolerance_cm)
+  claim every finding in listed { not is_noise(finding, limits) }
+  claim every finding in noise { is_noise(finding, limits) }
+  claim with_kind(listed + noise, :spike) == with_kind(listed, :spike)
+  claim with_kind(listed + noise, :unsurveyed) == with_kind(listed, :unsurveyed)
+  claim every kind: Kind {
+    every finding in with_kind(listed + noise, kind) { with_kind(all, kind).has(finding) }
+  }
+}
+
 // A cell is listed as often as it was found, unless it's in an area that's within the tolerance.
 proof fn listing_keeps_cell(
   listed: [Finding],
@@ -226,13 +247,13 @@ proof fn sound_ground_holds_no_water(
   require outcome.footprint == inputs.permit.heights.map(top => top is not none)
   require every hollow in pools { water.holds_water(judged, hollow) }
   require lists_hollows(
-    outcome.listed(:hollow),
+    outcome.found(:hollow),
     pools,
     outcome.footprint,
     inputs.limits.tolerance_cm,
   )
 
-  claim outcome.listed(:hollow).size == 0
+  claim outcome.found(:hollow).size == 0
 
   prove every hollow in pools {
     every cell in hollow.cells {

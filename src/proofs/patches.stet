@@ -92,8 +92,7 @@ pub proof fn shallow_water_leaves(
   level = ground.height(cell) + rise
 
   require every hollow in found {
-    is_possible(ground, closed, hollow)
-      and if hollow.cells.has(cell) { hollow.measurement.depth <= rise }
+    is_possible(ground, closed, hollow) and if hollow.cells.has(cell) { hollow.level <= level }
   }
 
   require if times_found(found, cell) == 0 { holds_no_more(ground, closed, cell) }
