@@ -195,3 +195,87 @@ pub proof fn no_warning_without_water(inputs: Inputs) {
     may_count(hollow, outcome.footprint, inputs.limits.tolerance_cm)
   }
 }
+
+// The cells are connected, distinct, surveyed and not set aside.
+pub spec fn is_stretch(judged: Grid, cells: [Size]) -> Bool {
+  areas.is_one_piece(judged.frame, cells) and every cell in cells {
+    judged.has_reading(cell) and cells.count(each => each == cell) == 1
+  }
+}
+
+// On a site with no violation, no stretch that's larger than the noise area is all overfilled, all
+// too steep or all short of cover, by more than the tolerance.
+pub proof fn no_large_fault_passes(inputs: Inputs, cells: [Size]) {
+  limits = inputs.limits
+  judged = spikes.set_aside(inputs.survey, spikes.find(inputs.survey, limits))
+  (outcome, tolerance) = (run(inputs), limits.tolerance_cm)
+  cuts = slopes.cut_depths(clip(judged, outcome.footprint), limits.max_slope)
+  waste = top_of_waste(inputs)
+
+  require outcome.verdict() is not :violations
+  require is_stretch(judged, cells) and every cell in cells { inputs.permit.has_reading(cell) }
+  require cores.is_too_large(judged.frame, limits, cells)
+
+  claim any cell in cells {
+    judged.height(cell) <= inputs.permit.height(cell) + tolerance
+  }
+
+  claim any cell in cells { cuts[cell] <= tolerance }
+  claim any cell in cells {
+    if waste[cell] is some(top) {
+      max(judged.height(cell) - top, 0) + tolerance >= limits.min_cover_cm
+    }
+  }
+
+  prove outcome.listed(:overfill).size == 0 and outcome.listed(:steep_face).size == 0
+  prove outcome.listed(:thin_cover).size == 0
+  unlisted_area_is_small(
+    outcome,
+    :overfill,
+    judged,
+    layers.overfill(judged.heights, inputs.permit.heights),
+    cells,
+  )
+  unlisted_area_is_small(outcome, :steep_face, judged, cuts, cells)
+  missing = layers.missing_cover(judged.heights, waste, limits.min_cover_cm)
+  unlisted_area_is_small(outcome, :thin_cover, judged, within(outcome.footprint, missing), cells)
+}
+
+// Water at this level would be deeper than the tolerance on the whole stretch, and larger or deeper
+// than the noise limits.
+pub spec fn is_real_pond(judged: Grid, limits: Limits, cells: [Size], level: Height) -> Bool {
+  is_stretch(judged, cells)
+    and every cell in cells { level - judged.height(cell) > limits.tolerance_cm }
+    and limits.max_noise_depth_cm is some(most)
+    and (cores.is_too_large(judged.frame, limits, cells)
+      or any cell in cells { level - judged.height(cell) > most })
+}
+
+// Such a pond can't stand on a site with no violation, if any one cell of it is in the footprint:
+// its water leaves at a lower level. If the site passes, it does so with the patches closed too.
+pub proof fn no_real_pond_passes(inputs: Inputs, cells: [Size], level: Height, cell: Size) {
+  judged = spikes.set_aside(inputs.survey, spikes.find(inputs.survey, inputs.limits))
+  (outcome, closed) = (run(inputs), patches.close(judged))
+
+  require outcome.verdict() is not :violations and is_real_pond(judged, inputs.limits, cells, level)
+  require cells.has(cell) and is_judged(inputs, judged, cell)
+
+  // These return if `run` does, which makes the same calls.
+  require water.hollows(judged) returns _ and patches.close(judged) returns _
+  require patches.possible_hollows(judged, water.hollows(judged)) returns _
+
+  claim water.can_leave(judged, cell, level - 1)
+  claim if outcome.verdict() is :passed { water.can_leave(closed, cell, level - 1) }
+
+  pools = water.hollows(judged)
+  rise = level - 1 - judged.height(cell)
+  prove outcome.listed(:hollow).size == 0
+  real_pond_is_over_unlisted_hollows(outcome, judged, pools, cells, level, cell)
+  water.shallow_water_leaves(judged, pools, cell, rise)
+
+  if outcome.verdict() is :passed {
+    held = patches.possible_hollows(judged, pools)
+    real_pond_is_over_unlisted_possible(outcome, judged, closed, held, cells, level, cell)
+    patches.shallow_water_leaves(judged, closed, held, cell, rise)
+  }
+}

@@ -143,3 +143,159 @@ proof fn unlisted_possible_is_shallow(
 
   unlisted_water_is_shallow(outcome, :possible_hollow, ground, cell)
 }
+
+proof fn unlisted_area_is_small(
+  outcome: Outcome,
+  kind: Kind,
+  ground: Grid,
+  depths: [Depth],
+  cells: [Size],
+) {
+  (frame, limits) = (outcome.frame, outcome.limits)
+
+  require lists_none(outcome, kind) and ground.frame == frame and depths.size == ground.heights.size
+  require lists_areas(outcome.found(kind), frame, depths, limits.tolerance_cm)
+  require has_area_cores(outcome.found(kind), frame, limits, depths)
+  require is_stretch(ground, cells) and cores.is_too_large(frame, limits, cells)
+
+  claim any cell in cells { depths[cell] <= limits.tolerance_cm }
+
+  unlisted_is_noise(outcome, kind)
+  if every cell in cells { depths[cell] > limits.tolerance_cm } {
+    prove times_listed(outcome.found(kind), cells[0]) > 0
+    some_finding_has(outcome.found(kind), cells[0])
+    prove every finding in outcome.found(kind) { not finding.cells.has(cells[0]) } by {
+      if finding.cells.has(cells[0]) {
+        large_area_has_a_core(finding, ground, limits, depths, cells)
+      }
+    }
+  }
+}
+
+proof fn large_area_has_a_core(
+  finding: Finding,
+  ground: Grid,
+  limits: Limits,
+  depths: [Depth],
+  cells: [Size],
+) {
+  frame = ground.frame
+
+  require findings.is_area(finding, frame, depths)
+    and has_cores(finding, frame, limits, :by_cell(depths))
+  require is_stretch(ground, cells) and cores.is_too_large(frame, limits, cells)
+  require depths.size == ground.heights.size
+    and every cell in cells { depths[cell] > limits.tolerance_cm }
+  require finding.cells.has(cells[0])
+
+  claim finding.cores.size > 0
+
+  areas.piece_is_on_one_side(frame, cells, finding.cells, cells.size)
+  cores.real_group_is_in_a_core(
+    finding.cores,
+    frame,
+    limits,
+    finding.kind,
+    finding.cells,
+    :by_cell(depths),
+    cells,
+  )
+}
+
+proof fn real_pond_has_a_core(
+  finding: Finding,
+  ground: Grid,
+  limits: Limits,
+  cells: [Size],
+  level: Height,
+  cell: Size,
+) {
+  (frame, top) = (ground.frame, finding.water_level())
+
+  require has_cores(finding, frame, limits, :under_water(ground, top))
+  require every each in finding.cells { patches.has_shore(ground, finding.cells, top, each) }
+  require is_real_pond(ground, limits, cells, level) and level <= top
+  require cells.has(cell) and finding.cells.has(cell)
+
+  claim finding.cores.size > 0
+
+  areas.piece_is_on_one_side(frame, cells, finding.cells, cells.size)
+  prove every each in cells { finding.cells.has(each) }
+  cores.real_group_is_in_a_core(
+    finding.cores,
+    frame,
+    limits,
+    finding.kind,
+    finding.cells,
+    :under_water(ground, top),
+    cells,
+  )
+}
+
+proof fn real_pond_is_over_unlisted_hollows(
+  outcome: Outcome,
+  ground: Grid,
+  pools: [water.Hollow],
+  cells: [Size],
+  level: Height,
+  cell: Size,
+) {
+  (found, limits) = (outcome.found(:hollow), outcome.limits)
+
+  require lists_none(outcome, :hollow) and every hollow in pools { water.is_full(ground, hollow) }
+  require lists_hollows(found, pools, outcome.footprint, limits.tolerance_cm)
+  require has_water_cores(found, ground, limits) and is_real_pond(ground, limits, cells, level)
+  require cells.has(cell) and outcome.footprint.get(cell) == true
+
+  claim every hollow in pools {
+    if hollow.cells.has(cell) { hollow.spill.level < level }
+  }
+
+  unlisted_is_noise(outcome, :hollow)
+  prove every finding in found {
+    if finding.cells.has(cell) { finding.water_level() < level }
+  } by {
+    prove every each in finding.cells {
+      patches.has_shore(ground, finding.cells, finding.water_level(), each)
+    }
+
+    if finding.water_level() >= level {
+      real_pond_has_a_core(finding, ground, limits, cells, level, cell)
+    }
+  }
+}
+
+proof fn real_pond_is_over_unlisted_possible(
+  outcome: Outcome,
+  ground: Grid,
+  closed: Grid,
+  held: [PossibleHollow],
+  cells: [Size],
+  level: Height,
+  cell: Size,
+) {
+  (found, limits) = (outcome.found(:possible_hollow), outcome.limits)
+
+  require lists_none(outcome, :possible_hollow)
+    and every hollow in held { patches.is_possible(ground, closed, hollow) }
+  require lists_possible(found, held, outcome.footprint, limits.tolerance_cm)
+  require has_water_cores(found, ground, limits) and is_real_pond(ground, limits, cells, level)
+  require cells.has(cell) and outcome.footprint.get(cell) == true
+
+  claim every hollow in held {
+    if hollow.cells.has(cell) { hollow.level < level }
+  }
+
+  unlisted_is_noise(outcome, :possible_hollow)
+  prove every finding in found {
+    if finding.cells.has(cell) { finding.water_level() < level }
+  } by {
+    prove every each in finding.cells {
+      patches.has_shore(ground, finding.cells, finding.water_level(), each)
+    }
+
+    if finding.water_level() >= level {
+      real_pond_has_a_core(finding, ground, limits, cells, level, cell)
+    }
+  }
+}
