@@ -108,7 +108,6 @@ pub fn Splitter.split(edit self, cells: [Size]) -> List<List<Size>> {
     }
 
     invariant every cell in cells[..done] { not @waiting[cell] }
-    invariant every piece in found { is_piece_of(@frame, piece, cells) }
     invariant every cell in cells {
       if not @waiting[cell] { is_finished(@frame, cell, @waiting, (_, _) => true) }
     }

@@ -111,8 +111,6 @@ pub fn from_depths(kind: Kind, frame: Frame, depths: [Depth], limits: Limits) ->
 
   var splitter = Splitter(frame)
   areas.connected(frame, depths.map(depth => depth > 0)).map(cells => {
-    invariant splitter.frame == frame
-
     real = cores.find_real(edit splitter, limits, kind, cells, :by_cell(depths))
     Finding { kind, cells, measurement: areas.measure(frame, cells, depths), cores: real }
   })

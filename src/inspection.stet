@@ -334,16 +334,6 @@ fn hollows(ground: Grid, all: [water.Hollow], footprint: [Bool], limits: Limits)
 
   var found = List<Finding>(), splitter = Splitter(ground.frame)
   for done, hollow in all {
-    invariant every finding in found {
-      any each in all { counts(each, footprint, 0) and describes(finding, each) }
-    }
-
-    invariant every i in 0..done {
-      if counts(all[i], footprint, 0) {
-        any finding in found { describes(finding, all[i]) }
-      }
-    }
-
     invariant every cell in 0..footprint.size {
       times_listed(found, cell) <= water.times_found(all[..done], cell)
     }

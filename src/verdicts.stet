@@ -227,7 +227,6 @@ pub proof fn no_large_fault_passes(inputs: Inputs, cells: [Size]) {
     }
   }
 
-  prove outcome.listed(:overfill).size == 0 and outcome.listed(:steep_face).size == 0
   prove outcome.listed(:thin_cover).size == 0
   unlisted_area_is_small(
     outcome,
@@ -269,7 +268,6 @@ pub proof fn no_real_pond_passes(inputs: Inputs, cells: [Size], level: Height, c
 
   pools = water.hollows(judged)
   rise = level - 1 - judged.height(cell)
-  prove outcome.listed(:hollow).size == 0
   real_pond_is_over_unlisted_hollows(outcome, judged, pools, cells, level, cell)
   water.shallow_water_leaves(judged, pools, cell, rise)
 

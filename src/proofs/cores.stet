@@ -35,8 +35,6 @@ proof fn pieces_are_cores(
 
   claim lists_all(found, frame, limits, cells, depths)
 
-  prove every cell: Size { times_found(found, cell) == areas.appearances(pieces, cell) }
-  prove every core in found { areas.is_piece_of(frame, core.cells, deep) }
   prove every core in found {
     every cell in core.cells { core.cells.count(each => each == cell) == 1 }
   }
@@ -96,7 +94,6 @@ pub proof fn real_group_is_in_a_core(
     every cell in group { core.cells.has(cell) }
   }
 
-  prove cells.has(group[0]) and depths.of(group[0]) > limits.tolerance_cm
   prove every core: Core {
     if core.cells.has(group[0]) and is_core(frame, limits, cells, depths, core) {
       is_real(frame, limits, kind, depths, core.cells)

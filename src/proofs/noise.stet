@@ -46,9 +46,7 @@ proof fn unlisted_area_is_shallow(outcome: Outcome, kind: Kind, depths: [Depth],
     depths[cell] <= limits.tolerance_cm or depths[cell] < limits.min_cover_cm
   }
 
-  unlisted_is_noise(outcome, kind)
   if depths[cell] > limits.tolerance_cm {
-    prove times_listed(outcome.found(kind), cell) > 0
     some_finding_has(outcome.found(kind), cell)
     prove every finding in outcome.found(kind) {
       if finding.cells.has(cell) { not cores.is_too_deep(limits, kind, depths[cell]) }
@@ -71,7 +69,6 @@ proof fn unlisted_water_is_shallow(outcome: Outcome, kind: Kind, ground: Grid, c
   } by {
     unlisted_is_noise(outcome, kind)
     if finding.cells.has(cell) {
-      prove times_listed(outcome.found(kind), cell) > 0
       noise_is_shallow(
         finding,
         ground.frame,
@@ -104,10 +101,6 @@ proof fn unlisted_hollow_is_shallow(
   claim water.can_leave(ground, cell, level)
 
   unlisted_water_is_shallow(outcome, :hollow, ground, cell)
-  prove every hollow in pools {
-    if hollow.cells.has(cell) { hollow.spill.level <= level }
-  }
-
   water.shallow_water_leaves(ground, pools, cell, outcome.allowance(:hollow, cell))
 }
 
@@ -162,7 +155,6 @@ proof fn unlisted_area_is_small(
 
   unlisted_is_noise(outcome, kind)
   if every cell in cells { depths[cell] > limits.tolerance_cm } {
-    prove times_listed(outcome.found(kind), cells[0]) > 0
     some_finding_has(outcome.found(kind), cells[0])
     prove every finding in outcome.found(kind) { not finding.cells.has(cells[0]) } by {
       if finding.cells.has(cells[0]) {
@@ -220,7 +212,6 @@ proof fn real_pond_has_a_core(
   claim finding.cores.size > 0
 
   areas.piece_is_on_one_side(frame, cells, finding.cells, cells.size)
-  prove every each in cells { finding.cells.has(each) }
   cores.real_group_is_in_a_core(
     finding.cores,
     frame,
@@ -255,10 +246,6 @@ proof fn real_pond_is_over_unlisted_hollows(
   prove every finding in found {
     if finding.cells.has(cell) { finding.water_level() < level }
   } by {
-    prove every each in finding.cells {
-      patches.has_shore(ground, finding.cells, finding.water_level(), each)
-    }
-
     if finding.water_level() >= level {
       real_pond_has_a_core(finding, ground, limits, cells, level, cell)
     }
@@ -290,10 +277,6 @@ proof fn real_pond_is_over_unlisted_possible(
   prove every finding in found {
     if finding.cells.has(cell) { finding.water_level() < level }
   } by {
-    prove every each in finding.cells {
-      patches.has_shore(ground, finding.cells, finding.water_level(), each)
-    }
-
     if finding.water_level() >= level {
       real_pond_has_a_core(finding, ground, limits, cells, level, cell)
     }
