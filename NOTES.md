@@ -17,8 +17,8 @@ None.
 9. Cover is only measured from a height that a waste survey has at that cell.
 10. Waste that's checked for cover and has none never passes, unless no cover is required.
 11. A site never exits with 0 if water deeper than the tolerance would stand on surveyed ground of
-    its footprint, with the patches at the heights that README.md supposes, unless that water is in a
-    finding that's taken for noise.
+    its footprint, with the patches at the heights that README.md supposes, unless that water is in
+    a finding that's taken for noise.
 12. A supposed height never makes or changes a violation, and is never counted in a volume as a
     cell's ground.
 13. A core that's larger or deeper than the noise limits is always in a listed finding, and its site

@@ -3,7 +3,7 @@
 Compares a landfill's surveyed surface with its permitted shape. It lists overfilled areas, steep
 faces, thin cover and hollows where rain would collect, each with a location, area, depth and
 volume. Lone spikes are set aside, and cells with no reading are reported as unsurveyed. It warns if
-either may be holding water back.
+either may be holding water back. Given noise limits, it also tells real faults from survey noise.
 
 ## Running it
 This builds the program, makes up a site, and checks it:
@@ -34,6 +34,8 @@ reading is `nan` or the file's `NODATA_value`, which is -9999 if it gives none.
 | `tolerance_cm` | 0 | An area that's nowhere deeper than this is counted, but isn't a violation. Set it to the survey's accuracy. |
 | `min_spike_height_cm` | 100 | How far a spike stands out from the ground on every side. |
 | `max_spike_area_m2` | 40 | The largest spike, up or down, in any survey, even if it's one cell. With 0, nothing is set aside. A pit is a spike only if it's one cell. |
+| `max_noise_area_m2` | none | The largest core that may be [survey noise](#noise). |
+| `max_noise_depth_cm` | none | The deepest such core. Give both noise limits, or neither. |
 
 The exit code is 0 for no violations, 1 for violations, 2 for bad input or lost output, and 3 if
 none were found but part of the footprint is unsurveyed, or there's a possible hollow.
@@ -77,6 +79,38 @@ over its surveyed cells that aren't set aside, and isn't a violation. The rule h
   or hold water where none is reported. A hollow that lies wholly within a patch isn't seen.
 - A possible hollow may take in a listed hollow that spills lower, so their volumes can't be added.
 
+### Noise
+With the noise limits, each overfill, steep face, thin cover, hollow and possible hollow is searched
+for *cores*. A core is a whole connected group of its cells that are each deeper than the tolerance.
+It's *noise* if its area and its greatest depth are both at or under the limits, and otherwise it's
+*real*. A core of thin cover that has any bare waste is always real.
+
+A finding with a real core is listed whole. Its real cores follow it as O1.1, O1.2 and so on, unless
+one is the whole finding. They're measured like findings, and add nothing to the totals. On the plan
+they're in full color, and the rest of the finding is paler.
+
+A finding with no real core is *taken for noise*. It isn't listed or drawn, and doesn't affect the
+result or the exit code. The table "Taken for noise" adds these up for each kind.
+
+**To choose the limits,** keep the tolerance at the survey's accuracy, and check ground that you
+know is sound with both limits at 0, which lists every core. Set each limit a little above the
+largest area and the greatest depth among those cores, and no higher than a fault that you could
+leave unmended. A larger site has larger cores by chance, and so does noise that comes in patches.
+As a guide, take cells of 1 m, each with its own 3 cm of noise (one standard deviation), and a
+tolerance of 5 cm. A made-up site of 100 hectares that's built to its permit then passes with 10 m²
+and 20 cm. Cover is the difference of two surveys, so it's noisier, and may need more.
+
+**What they can hide:**
+- Any real fault that's within both limits, such as a small puddle, or cover that's thin but not
+  bare. With a depth limit that's as large as the cover, 1 cm of soil on a small area passes.
+- A core that a gap or a spike splits in two. Each part is judged alone, and both may be noise. So
+  may the part that's left where a gap, a spike or the footprint's boundary cuts a fault short.
+- A wide fault that's about as deep as the tolerance, which noise can break into many small cores.
+- Any number of noise cores, since they're never added together. One finding that's taken for noise
+  may be far larger than the area limit, so watch that table's areas and volumes.
+
+A noise core in a listed finding gets no row, but is still in that finding's area and volume.
+
 ### Other limits
 - **A waste survey's gaps and spikes aren't listed.** They only reduce the area checked for cover.
   So a bare block of waste that's the size of a truck can pass, and so can a site whose waste survey
@@ -95,29 +129,44 @@ The proofs start from the grids and limits as they were read, and end at the fin
 verdict that `inspection.run` gives. They hold for grids of any size. A cell is *judged* if it's in
 the footprint, has a reading and isn't set aside as a spike. What's proved about water takes gaps
 and spikes to let it through, except where it says that the patches are *closed*, at their supposed
-heights. So no supposed height makes or changes a violation.
+heights. So no supposed height makes or changes a violation. A finding is *found* if it's listed or
+taken for noise. A cell's *allowance* is the tolerance, unless it's in a finding of the kind in
+question that's taken for noise. Then it's the larger of that and the noise depth.
 
 **The verdict** ([src/verdicts.stet](src/verdicts.stet))
-- If no violation is found, then no judged cell is overfilled, under standing water, or short of
-  cover over surveyed waste, by more than the tolerance. Nor is one too high above another by more
+- If no violation is listed, then no judged cell is overfilled, under standing water, or short of
+  cover over surveyed waste, by more than its allowance. Nor is one too high above another by more
   than that, apart from the slope's margin, below.
+- Nor is any connected group of judged cells that's larger than the noise area all overfilled, all
+  in need of a cut, all short of cover or all under one sheet of water, by more than the tolerance.
+  For water, the group needs just one cell in the footprint, and is also ruled out if it's small but
+  somewhere deeper than the noise depth.
 - A judged cell that's no higher than the surveyed waste makes the site fail, whatever the
-  tolerance, unless no cover is required.
+  tolerance and the noise limits, unless no cover is required.
 - If every judged cell keeps to the permit and the limits, and sheds its water, no violation is
-  found.
+  listed.
 - A site with no violation passes exactly if its whole footprint was surveyed and no possible hollow
   is listed.
-- If a site passes, no judged cell is under more water than the tolerance with the patches closed.
-  It only gets the warning if some judged cell then holds water.
+- If a site passes, no judged cell is under more water than its allowance with the patches closed,
+  and there's then no such group under water either. It only gets the warning if some judged cell
+  then holds water.
 
 **The findings**
-- An overfilled, steep or thinly covered area is listed exactly if it's somewhere deeper than the
-  tolerance. It's connected and whole, and no cell is listed twice for one kind of finding.
-- A hollow is listed, once, exactly if it reaches into the footprint and is deeper than the
+- An overfilled, steep or thinly covered area is found exactly if it's somewhere deeper than the
+  tolerance. It's connected and whole, and no cell is found twice for one kind of finding.
+- A hollow is found, once, exactly if it reaches into the footprint and is deeper than the
   tolerance.
 - A finding's volume is the exact sum over its cells' depths, and its depth is the greatest of them.
 - Each cell of the footprint with no reading is listed once as unsurveyed, and those beyond it are
   counted. A cell with no reading is in no violation.
+
+**Noise**
+- With noise limits, each finding of the five kinds has all of its real cores, once each, and no
+  others. Each is connected, whole and measured exactly.
+- Such a finding is listed exactly if it has a real core. Nothing else is taken for noise, and
+  nothing is without the limits.
+- What's found obeys the rules above whatever the noise limits are. That its totals match those of a
+  second run without them is only tested.
 
 **Overfill and cover**
 - A cell's overfill and its missing cover are exactly what would put it right.
@@ -147,7 +196,7 @@ heights. So no supposed height makes or changes a violation.
   gets the height of the highest surveyed cell that touches it.
 - A possible hollow's level is exactly where water stands on its cells with the patches closed, and
   is higher than it stands with them open. Each surveyed cell whose water is raised in that way is
-  in just one, which is listed, once, exactly if it reaches into the footprint and is deeper than
+  in just one, which is found, once, exactly if it reaches into the footprint and is deeper than
   the tolerance.
 - Its depth and volume come from surveyed heights alone, and it leaves out no surveyed cell that's
   beside it and under its level. It's only tested that it's one sheet of water, and that its parts
@@ -172,10 +221,12 @@ does: some indexes, sums and sizes are checked as it runs, and it stops if one i
 - That a vehicle is found and set aside. One that's missed is checked as ground.
 - Reading the files and the limits, the refusal of a tolerance that's too large, and the exit code
   for each verdict.
-- The report: that each finding has one row with its own numbers, and that the totals add up.
+- The report: that each listed finding has one row with its own numbers, which cores get rows, and
+  that the totals add up, including those for noise.
 - The plan: its shapes, labels, spill lines, legend and backdrop.
-- The order of the findings, how unsurveyed cells are grouped and located, the remarks on spikes,
-  the areas compared and checked for cover, and the number of areas within the tolerance.
+- The order of the findings and cores, how unsurveyed cells are grouped and located, the remarks on
+  spikes, the areas compared and checked for cover, and the number of areas within the tolerance.
 
 Four grids of 25 million cells take about 10 seconds and 2.3 GB of memory. A spike or an inland gap
-in the survey adds about 3 seconds and 0.2 GB, since the water is then worked out twice.
+in the survey adds about 3 seconds and 0.2 GB, since the water is then worked out twice. The
+noise limits add about half a second.
