@@ -1,12 +1,15 @@
 # Notes
 
 ## Open questions
-None.
+- Is permitted ground that lies past the survey's grid unsurveyed? The owner said to trim waste and
+  earlier surveys, but not the permit. By rule 3 it's taken to be, so a flight that misses part of
+  the footprint can't exit with 0.
 
 ## Rules that must always hold
 1. A hollow is reported only if water can't leave it without rising.
 2. A volume is the exact sum over its cells, with heights in whole centimeters.
-3. A cell with no reading is reported as unsurveyed, and is never treated as ground at zero.
+3. A cell with no reading is reported as unsurveyed, and is never treated as ground at zero. That
+   includes each cell of the footprint that lies past the survey's grid.
 4. No cell in violation is lost, or counted twice for one kind of violation.
 5. Ground that keeps to the permit and the limits is never called a violation.
 6. Only lone spikes are set aside, and each one in the survey being checked is listed.
@@ -25,6 +28,11 @@ None.
     never exits with 0.
 14. For each kind, the findings listed and those taken for noise add up exactly, in number, area and
     volume, to what's listed without the noise limits.
+15. A height is only ever used at its own place on the map.
+16. Adding a margin of missing readings around an accepted permit, waste survey or earlier survey
+    never changes the report.
+17. Grids that match cell for cell give the same report and plan as they did when no others were
+    accepted.
 
 ## Other rules
 - Cells that share a side or a corner are connected, for areas and for water.
@@ -33,13 +41,16 @@ None.
 - A number that matches the `NODATA_value` to the precision of a 32-bit float is a missing reading.
 - A height more than 9 km from sea level is refused, since it must be an undeclared mark for a
   missing reading.
-- A permit with no heights at all is refused.
+- A permit with no heights at all is refused. One whose heights all lie past the survey's grid is
+  accepted, and its whole footprint is unsurveyed.
 - A second `--permit` or `--site` is refused.
 - Ground beyond the footprint still holds water, carries it away and surrounds spikes.
 - A hollow that reaches into the footprint is reported whole. Hollows that merge before they spill
   are one.
 - Unsurveyed cells beyond the footprint are reported as one total, and only affect the exit code
-  through a possible hollow.
+  through a possible hollow. Only cells of the survey's own grid are counted.
+- Footprint that lies past the survey's grid is one unsurveyed area with any gap in the footprint
+  that it touches.
 - Water whose only cells in the footprint are set aside isn't a hollow or a possible hollow.
 - If a site has both a gap in its footprint and a possible hollow, the result line names the gap.
 - Ground that's now below the surveyed waste counts as having no cover.
@@ -59,4 +70,6 @@ None.
 - The plan draws every listed finding, and labels the first 20 of each kind. It also labels the
   first 20 cores of each kind that have rows, in the report's order, clear of their finding's label.
   It draws possible hollows beneath the other findings.
+- The plan covers the survey's grid, and grows just enough to show any footprint that lies past it.
+  Its caption describes the cells that it covers.
 - A noise limit that's `null` is refused, as any other limit is.
