@@ -26,6 +26,34 @@ pub fn sketch(rows: [Str], cell_size: Extent = 100) -> Grid {
   Grid { frame: Frame { columns: heights.size / rows.size, rows: rows.size, cell_size }, heights }
 }
 
+// The grid with its southwest corner moved by this many cells.
+pub fn moved(source: Grid, east: Int, north: Int) -> Grid {
+  (frame, width) = (source.frame, 10 * source.frame.cell_size)
+  Grid {
+    ..source,
+    frame: Frame { ..frame, west: frame.west + east * width, south: frame.south + north * width },
+  }
+}
+
+// The center of a cell on the map, worked out without the program's help.
+pub fn place(frame: Frame, cell: Int) -> (Int, Int) {
+  (east, north) = (cell % frame.columns, frame.rows - 1 - cell / frame.columns)
+  (frame.west + (10 * east + 5) * frame.cell_size, frame.south + (10 * north + 5) * frame.cell_size)
+}
+
+// Trims and pads a grid by searching it for each of the frame's cells.
+pub fn model_fit(source: Grid, frame: Frame) -> Grid {
+  heights = List.filled_by(frame.cell_count(), cell => {
+    for other, height in source.heights {
+      if place(source.frame, other) == place(frame, cell) { return height }
+    }
+
+    none
+  })
+
+  Grid { frame, heights }
+}
+
 // A grid of the same cells, all at one height.
 pub fn flat(like: Grid, height: Height) -> Grid {
   Grid { frame: like.frame, heights: List.filled(like.heights.size, some(height)) }

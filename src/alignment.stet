@@ -1,0 +1,84 @@
+// Matches the cells of two grids by their places on the map. Nothing is shifted or resampled.
+import ./grid { Frame, Grid }
+
+pub table Misfit | reason: Str {
+  cell_size      | "their cells differ in size"
+  offset         | "their cells don't line up"
+  no_shared_cell | "they share no cell"
+}
+
+// The two cells are the same square of ground.
+pub spec fn is_same_place(a: Frame, cell: Size, b: Frame, other: Size) -> Bool {
+  cell < a.cell_count()
+    and other < b.cell_count()
+    and a.cell_size == b.cell_size
+    and west_side(a, cell) == west_side(b, other)
+    and north_side(a, cell) == north_side(b, other)
+}
+
+pub spec fn west_side(frame: Frame, cell: Size) -> Int {
+  frame.west + frame.column(cell) * 10 * frame.cell_size
+}
+
+pub spec fn north_side(frame: Frame, cell: Size) -> Int {
+  frame.south + (frame.rows - frame.row(cell)) * 10 * frame.cell_size
+}
+
+// Returns why two grids can't be used together, or none if they can.
+pub fn misfit(a: Frame, b: Frame) -> Misfit? {
+  claim (result is none) == any cell in 0..a.cell_count() {
+    any other in 0..b.cell_count() { is_same_place(a, cell, b, other) }
+  }
+
+  if a.cell_size != b.cell_size { return :cell_size }
+  if not lines_up(a, b) { return :offset }
+  (column, row) = origin(a, b)
+  if -a.columns < column < b.columns and -a.rows < row < b.rows { none } else { :no_shared_cell }
+}
+
+pub fn lines_up(a: Frame, b: Frame) -> Bool {
+  width = 10 * a.cell_size
+  a.cell_size == b.cell_size and (a.west - b.west) % width == 0 and (a.south - b.south) % width == 0
+}
+
+// The column and row of `base` at which `frame` has its northwest cell. They may be outside `base`.
+pub fn origin(frame: Frame, base: Frame) -> (Int, Int) {
+  require lines_up(frame, base)
+
+  width = 10 * frame.cell_size
+  ((frame.west - base.west) / width, base.rows - frame.rows - (frame.south - base.south) / width)
+}
+
+// `fitted` has each height of `source` whose place it covers, at that place, and no other height.
+pub spec fn is_fitted(fitted: Grid, source: Grid) -> Bool {
+  every cell, height in fitted.heights {
+    (height is none or any other in 0..source.heights.size {
+      is_same_place(fitted.frame, cell, source.frame, other)
+    })
+      and every other, reading in source.heights {
+        if is_same_place(fitted.frame, cell, source.frame, other) { height == reading }
+      }
+  }
+}
+
+// Trims a grid to the frame, and pads it with missing readings where it stops short.
+pub fn fit(take source: Grid, frame: Frame) -> Grid {
+  require lines_up(frame, source.frame)
+
+  claim result.frame == frame and is_fitted(result, old source)
+
+  if source.frame == frame { return source }
+
+  from = source.frame
+  (first_column, first_row) = origin(frame, from)
+  heights = List.filled_by(frame.cell_count(), cell => {
+    (column, row) = (first_column + frame.column(cell), first_row + frame.row(cell))
+    if 0 <= column < from.columns and 0 <= row < from.rows {
+      source.heights[row * from.columns + column]
+    } else {
+      none
+    }
+  })
+
+  Grid { frame, heights }
+}
