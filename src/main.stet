@@ -2,6 +2,7 @@
 import cli
 import io
 import system
+import ./alignment
 import ./ascii_grid
 import ./grid { Frame, Grid }
 import ./inspection { Earlier, Inputs, Verdict }
@@ -55,6 +56,22 @@ fn read_matching_grid(file: cli.File, frame: Frame) -> Grid {
   other
 }
 
+fn read_aligned_grid(file: cli.File, survey: Frame) -> Grid {
+  other = read_grid(file)
+  if alignment.misfit(other.frame, survey) is some(misfit) {
+    (its, surveys) = (units.describe(other.frame), units.describe(survey))
+    fail bad_file(file, "it has {its}, but the survey has {surveys}, and {misfit.reason}")
+  }
+
+  other
+}
+
+// A waste or earlier survey is fitted before anything looks at it, so that its spikes don't depend
+// on where its own edges are.
+fn read_fitted_grid(file: cli.File, survey: Frame) -> Grid {
+  alignment.fit(read_aligned_grid(file, survey), survey)
+}
+
 fn read_inputs(options: Options) -> Inputs {
   site_text = read_text(options.site)
   limits = site.parse(site_text) catch e { fail bad_file(options.site, "{e}") }
@@ -71,9 +88,9 @@ fn read_inputs(options: Options) -> Inputs {
     fail bad_file(options.permit, "no cell has a permitted height")
   }
 
-  waste = options.waste.map(file => read_matching_grid(file, survey.frame))
+  waste = options.waste.map(file => read_fitted_grid(file, survey.frame))
   earlier = options.earlier.map(file => {
-    Earlier { name: file.text(), survey: read_matching_grid(file, survey.frame) }
+    Earlier { name: file.text(), survey: read_fitted_grid(file, survey.frame) }
   })
 
   Inputs { survey, permit, limits, waste, earlier }

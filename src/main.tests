@@ -97,6 +97,7 @@ test "an earlier survey of other cells is refused, and so is a missing option" w
     size = "3 x 1 cells of 1.00 m"
     expect run_command("{arguments} {each("--waste", "--earlier")} moved") == refused(
       "moved: it has {size} from 0.000 E, 1.000 N, but the survey has {size} from 0.000 E, 0.000 N"
+        + ", and they share no cell"
     )
 
     expect run_command("survey --site site").exit_code == 2
@@ -180,14 +181,20 @@ test "the plan has the report's labels and exit code, even with no ground to dra
   })
 }
 
-fn grid_file(rows: [Str], cell_size: Str = "1") -> Text {
+fn grid_file(rows: [Str], cell_size: Str = "1", corner: (Str, Str) = ("0", "0")) -> Text {
   size = "ncols {rows[0].words().count()}\nnrows {rows.size}"
-  "{size}\nxllcorner 0\nyllcorner 0\ncellsize {cell_size}\n{rows.join("\n")}\n"
+  "{size}\nxllcorner {corner.0}\nyllcorner {corner.1}\ncellsize {cell_size}\n{rows.join("\n")}\n"
 }
 
-fn flat_file(columns: Int, rows: Int, height: Str, cell_size: Str = "1") -> Text {
+fn flat_file(
+  columns: Int,
+  rows: Int,
+  height: Str,
+  cell_size: Str = "1",
+  corner: (Str, Str) = ("0", "0"),
+) -> Text {
   row = "{height} ".repeat(columns)
-  grid_file(List.filled(rows, row[..]), cell_size)
+  grid_file(List.filled(rows, row[..]), cell_size, corner)
 }
 
 // Returns the exit code, and each section of the report that lists a finding.
@@ -746,5 +753,144 @@ test "a possible hollow that's taken for noise has no section, and gives no warn
 
       """
     expect run_command(arguments) == CommandResult { exit_code: 0, stdout }
+  })
+}
+
+const plain_limits = `{"max_slope": "3H:1V", "min_cover_cm": 30}`
+
+test "cover is measured where each waste survey lies on the map" with scenarios {
+  with_tool(() => {
+    write_file("site", plain_limits)
+    write_file("survey", flat_file(5, 4, "20", cell_size: "0.5", corner: ("512000", "4180000")))
+    write_file("permit", flat_file(5, 4, "21", cell_size: "0.5", corner: ("512000", "4180000")))
+    write_file(
+      "waste1.asc",
+      grid_file(
+        ["19.95 19.95 19.95 19.95", "19.95 19.6 19.6 19.6", "19.95 19.6 19.8 19.75"],
+        cell_size: "0.5",
+        corner: ("511999.5", "4180001"),
+      ),
+    )
+    write_file(
+      "waste2.asc",
+      """
+        ncols 2
+        nrows 2
+        xllcenter 512001.25
+        yllcenter 4180000.75
+        cellsize 0.5
+        NODATA_value -9999
+        19.85 19.6
+        19.6 19.7
+        """,
+    )
+    stdout = """
+      Survey     5 x 4 cells of 0.50 m from 512000.000 E, 4180000.000 N
+      Footprint  5.00 m², with cover checked on 2.25 m²
+      Limits     slope 3H:1V, cover 30 cm, tolerance 0 cm
+
+      Overfill: none
+
+      Steep faces: none
+
+      Thin cover: 1 area, 0.50 m², 0.0625 m³
+             Easting     Northing  Area m²  Depth m  Volume m³
+      C1  512001.250  4180001.250     0.50     0.15     0.0625
+
+      Hollows: none
+
+      Spikes set aside: none
+
+      Unsurveyed: none
+
+      Result: 1 violation.
+
+      """
+    expect run_command("{arguments} --waste waste1.asc --waste waste2.asc")
+      == CommandResult { exit_code: 1, stdout }
+  })
+}
+
+test "an earlier survey is trimmed before its spikes are found" with scenarios {
+  with_tool(() => {
+    write_file("site", plain_limits)
+    write_file("survey", flat_file(3, 3, "10", corner: ("10", "10")))
+    write_file("permit", flat_file(3, 3, "11", corner: ("10", "10")))
+    write_file(
+      "earlier.asc",
+      grid_file(
+        [
+          "9.5 9.5 9.5 9.5 9.5 9.5",
+          "9.5 9.5 9.5 9.5 9.5 9.5",
+          "9.5 9.5 12 9.5 9.5 9.5",
+          "9.5 9.5 9.5 9.5 9.5 9.5",
+          "9.5 9.5 9.5 9.5 9.5 9.5",
+        ],
+        corner: ("8", "9"),
+      ),
+    )
+    stdout = """
+      Survey     3 x 3 cells of 1.00 m from 10.000 E, 10.000 N
+      Footprint  9 m², with cover checked on 0 m²
+      Limits     slope 3H:1V, cover 30 cm, tolerance 0 cm
+
+      Overfill: none
+
+      Steep faces: none
+
+      Thin cover: not checked, with no surveyed waste to measure from
+
+      Hollows: none
+
+      Spikes set aside: none
+
+      Unsurveyed: none
+
+      Change since  Compared m²  Raised m³  Lowered m³  Raised beyond footprint m³
+      earlier.asc             9       4.00        2.00                        0.00
+
+      Result: no violations, but cover wasn't checked.
+
+      """
+    expect run_command("{arguments} --earlier earlier.asc")
+      == CommandResult { exit_code: 0, stdout }
+  })
+}
+
+test "a waste survey's spikes are found as if it had been trimmed and padded" with scenarios {
+  with_tool(() => {
+    for name in ["survey", "permit"] { write_file(name, flat_file(5, 3, "10")) }
+
+    // The western block is on the survey's edge, so it's ground, and the eastern one is a spike.
+    side = "9 9 9 9 9 9"
+    write_file("waste", grid_file([side, "9 12 9 9 12 9", side], corner: ("-1", "0")))
+    stdout = run_command("{arguments} --waste waste").stdout
+    expect stdout.contains("cover checked on 14 m²")
+    expect stdout.contains("C1    0.500     1.500        1     0.30       0.30\n\n")
+  })
+}
+
+test "a grid that doesn't fit the survey is refused, with its name and the reason" with scenarios {
+  with_tool(() => {
+    for name in ["survey", "permit"] { write_file(name, flat_file(4, 4, "10")) }
+    (size, east, north, reason) = each(
+      ("1.00", "1.000", "1.001", "their cells don't line up"),
+      ("1.00", "-0.500", "0.000", "their cells don't line up"),
+      ("2.00", "0.000", "0.000", "their cells differ in size"),
+      ("1.00", "4.000", "1.000", "they share no cell"),
+      ("1.00", "-2.000", "-2.000", "they share no cell"),
+    )
+    write_file("other", flat_file(2, 2, "9", size, (east, north)))
+    expect run_command("{arguments} {each("--waste", "--earlier")} other") == refused(
+      "other: it has 2 x 2 cells of {size} m from {east} E, {north} N, "
+        + "but the survey has 4 x 4 cells of 1.00 m from 0.000 E, 0.000 N, and {reason}"
+    )
+  })
+}
+
+test "a corner is rounded to the millimeter, and a shared cell needs no reading" with scenarios {
+  with_tool(() => {
+    write_file("other", grid_file(["nan 9.9"], corner: ("2.0004", "-0.0004")))
+    expect run_command("{arguments} --waste other") == run_command(arguments)
   })
 }
