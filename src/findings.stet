@@ -22,6 +22,7 @@ pub fn Kind.label(self, index: Size) -> Text { "{@letter}{index + 1}" }
 
 pub type Detail = spill(water.Spill) | may_fill_to(Height) | spike(spikes.Direction) | lasting_spike
 
+// Its cells are numbered in the grid that `Outcome.frame_of` gives for its kind.
 pub data Finding {
   kind: Kind,
   cells: List<Size>,

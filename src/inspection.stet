@@ -1,6 +1,7 @@
 // Runs every check on one survey.
 part verdicts, proofs/inspection, proofs/noise
 
+import ./alignment
 import ./areas { Depth, Splitter }
 import ./cores { Depths }
 import ./findings {
@@ -17,6 +18,7 @@ import ./water
 
 pub data Earlier { name: Text, survey: Grid }
 
+// The permit keeps its own extent, since trimming it would hide footprint that the survey missed.
 pub data Inputs {
   survey: Grid,
   permit: Grid,
@@ -24,15 +26,17 @@ pub data Inputs {
   waste: List<Grid> = [],  // Earlier surveys of waste that was yet to be covered.
   earlier: List<Earlier> = [],
 }
-  where permit.frame == survey.frame
+  where alignment.lines_up(survey.frame, permit.frame)
     and waste.all(other => other.frame == survey.frame)
     and earlier.all(other => other.survey.frame == survey.frame)
     and (waste.is_empty() or limits.can_check_cover())
 
 pub data Outcome {
-  frame: Frame,
+  frame: Frame,  // The survey's.
+  permit_frame: Frame,
   limits: Limits,
-  footprint: List<Bool>,                  // Whether each cell has a permitted height.
+  footprint: List<Bool>,                  // Whether each cell of the survey has a permitted height.
+  footprint_cell_count: Size,             // Including any that lie past the survey's grid.
   findings: List<Finding>,                // The ones that are listed.
   noise: List<Finding>,                   // The ones that are taken for noise.
   changes: List<(Text, history.Change)>,  // Since each earlier survey, by its name.
@@ -42,6 +46,12 @@ pub data Outcome {
 }
 
 pub type Verdict = passed | violations | incomplete | may_hold_water
+
+// The grid whose cells a finding names. An unsurveyed area may run past the survey's, but it's
+// always within the permit's.
+pub fn Outcome.frame_of(self, kind: Kind) -> Frame {
+  if kind is :unsurveyed { @permit_frame } else { @frame }
+}
 
 pub spec fn Outcome.listed(self, kind: Kind) -> [Finding] {
   @findings.filter(finding => finding.kind == kind)
@@ -83,14 +93,20 @@ pub spec fn is_spike(finding: Finding, survey: Grid, limits: Limits) -> Bool {
 }
 
 // Each cell of the footprint that has no reading is listed once, and no other is.
-pub spec fn lists_gaps(found: [Finding], survey: Grid, footprint: [Bool]) -> Bool {
-  footprint.size == survey.heights.size
-    and every finding in found {
-      every cell in finding.cells { cell < footprint.size }
+pub spec fn lists_gaps(found: [Finding], survey: Grid, permit: Grid) -> Bool {
+  every finding in found {
+    every cell in finding.cells { cell < permit.heights.size }
+  }
+    and every cell, top in permit.heights {
+      times_listed(found, cell) == Int(top is not none and not was_surveyed(survey, permit, cell))
     }
-    and every cell, is_inside in footprint {
-      times_listed(found, cell) == Int(is_inside and not survey.has_reading(cell))
-    }
+}
+
+// The survey has a reading at the place of this cell of the permit.
+pub spec fn was_surveyed(survey: Grid, permit: Grid, cell: Size) -> Bool {
+  any other in 0..survey.heights.size {
+    alignment.is_same_place(permit.frame, cell, survey.frame, other) and survey.has_reading(other)
+  }
 }
 
 pub spec fn gaps_outside(survey: Grid, footprint: [Bool], count: Int) -> Int {
@@ -163,16 +179,19 @@ pub spec fn warns_of(finding: Finding, hollow: PossibleHollow) -> Bool {
 
 pub fn run(inputs: Inputs) -> Outcome {
   spec judged = spikes.set_aside(inputs.survey, spikes.find(inputs.survey, inputs.limits))
+  spec permitted = alignment.fit(inputs.permit, inputs.survey.frame)
   spec tolerance = inputs.limits.tolerance_cm
 
   claim result.frame == inputs.survey.frame and result.limits == inputs.limits
-  claim result.footprint == inputs.permit.heights.map(top => top is not none)
+  claim result.permit_frame == inputs.permit.frame
+  claim result.footprint == permitted.heights.map(top => top is not none)
+  claim result.footprint_cell_count == inputs.permit.heights.count(top => top is not none)
 
   // Only lone spikes are left out of the checks, and each is listed.
   claim lists_spikes(result.listed(:spike), inputs.survey, inputs.limits, judged)
 
   // Each gap is listed, or is counted if it's beyond the footprint.
-  claim lists_gaps(result.listed(:unsurveyed), inputs.survey, result.footprint)
+  claim lists_gaps(result.listed(:unsurveyed), inputs.survey, inputs.permit)
   claim result.unsurveyed_cells_outside
     == gaps_outside(inputs.survey, result.footprint, result.footprint.size)
 
@@ -180,7 +199,7 @@ pub fn run(inputs: Inputs) -> Outcome {
   claim lists_areas(
     result.found(:overfill),
     result.frame,
-    layers.overfill(judged.heights, inputs.permit.heights),
+    layers.overfill(judged.heights, permitted.heights),
     tolerance,
   )
   claim lists_areas(
@@ -211,7 +230,7 @@ pub fn run(inputs: Inputs) -> Outcome {
     result.found(:overfill),
     result.frame,
     inputs.limits,
-    layers.overfill(judged.heights, inputs.permit.heights),
+    layers.overfill(judged.heights, permitted.heights),
   )
   claim has_area_cores(
     result.found(:steep_face),
@@ -235,7 +254,8 @@ pub fn run(inputs: Inputs) -> Outcome {
 
   frame = inputs.survey.frame
   limits = inputs.limits
-  footprint = inputs.permit.heights.map(top => top is not none)
+  permit = alignment.fit(inputs.permit, frame)
+  footprint = permit.heights.map(top => top is not none)
 
   lone = spikes.find(inputs.survey, limits)
   ground = spikes.set_aside(inputs.survey, lone)
@@ -248,7 +268,7 @@ pub fn run(inputs: Inputs) -> Outcome {
     spikes_become_findings(set_aside, lone, inputs.survey, limits, ground)
   }
 
-  overfill = layers.overfill(ground.heights, inputs.permit.heights)
+  overfill = layers.overfill(ground.heights, permit.heights)
   overfilled = findings.from_depths(:overfill, frame, overfill, limits)
 
   steep = steep_faces(ground, footprint, limits)
@@ -262,7 +282,7 @@ pub fn run(inputs: Inputs) -> Outcome {
   pooled = hollows(ground, open, footprint, limits)
   held = patches.possible_hollows(ground, open)
   possible = possible_hollows(ground, held, footprint, limits)
-  (gaps, unsurveyed_cells_outside) = unsurveyed(inputs.survey, footprint)
+  gaps = unsurveyed(inputs.survey, inputs.permit)
 
   proof kinds_stay_apart(set_aside, overfilled, steep, thin, pooled, possible, gaps)
   var found = set_aside + overfilled + steep + thin + pooled + possible + gaps
@@ -288,17 +308,21 @@ pub fn run(inputs: Inputs) -> Outcome {
   proof listing_keeps_hollows(both, all, open, footprint, limits.tolerance_cm)
   proof listing_keeps_possible(both, all, held, footprint, limits.tolerance_cm)
   proof listing_keeps_others(both, all, :spike, limits.tolerance_cm, footprint.size)
-  proof listing_keeps_others(both, all, :unsurveyed, limits.tolerance_cm, footprint.size)
+  proof listing_keeps_others(
+    both, all, :unsurveyed, limits.tolerance_cm, inputs.permit.heights.size,
+  )
   Outcome {
     frame,
+    permit_frame: inputs.permit.frame,
     limits,
+    footprint_cell_count: inputs.permit.heights.count(top => top is not none),
+    unsurveyed_cells_outside: count_gaps_outside(inputs.survey, footprint),
     footprint,
     findings: found,
     noise,
     changes,
     cells_checked_for_cover,
     areas_within_tolerance,
-    unsurveyed_cells_outside,
   }
 }
 
@@ -496,26 +520,31 @@ fn within(footprint: [Bool], take depths: List<Depth>) -> List<Depth> {
   depths
 }
 
-// Returns the unsurveyed areas of the footprint, and the number of unsurveyed cells beyond it.
-fn unsurveyed(survey: Grid, footprint: [Bool]) -> (List<Finding>, Size) {
+// Returns the unsurveyed areas of the whole footprint, as cells of the permit.
+fn unsurveyed(survey: Grid, permit: Grid) -> List<Finding> {
+  claim every finding in result { finding.kind is :unsurveyed }
+  claim lists_gaps(result, survey, permit)
+
+  seen = alignment.fit(survey, permit.frame)
+  is_gap = List.filled_by(permit.heights.size, cell => {
+    permit.heights[cell] is not none and seen.heights[cell] is none
+  })
+
+  gaps = areas.connected(permit.frame, is_gap)
+  gaps.map(cells => Finding { kind: :unsurveyed, cells, measurement: none })
+}
+
+fn count_gaps_outside(survey: Grid, footprint: [Bool]) -> Size {
   require footprint.size == survey.heights.size
 
-  claim every finding in result.0 { finding.kind is :unsurveyed }
-  claim lists_gaps(result.0, survey, footprint)
-  claim result.1 == gaps_outside(survey, footprint, footprint.size)
+  claim result == gaps_outside(survey, footprint, footprint.size)
 
-  var inside = List<Bool>(), outside: Size = 0
+  var count: Size = 0
   for cell, height in survey.heights {
-    invariant inside.size == cell and every each in 0..cell {
-      inside[each] == (footprint[each] and not survey.has_reading(each))
-    }
-
-    inside.push(height is none and footprint[cell])
-    if height is none and not footprint[cell] { outside += 1 }
+    if height is none and not footprint[cell] { count += 1 }
   }
 
-  gaps = areas.connected(survey.frame, inside)
-  (gaps.map(cells => Finding { kind: :unsurveyed, cells, measurement: none }), outside)
+  count
 }
 
 pub fn Outcome.verdict(self) -> Verdict {

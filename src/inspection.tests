@@ -1,6 +1,6 @@
 import random
 import ./areas { Measurement }
-import ./sketches { around, flat, model_closed, model_cut, model_water_depth, sketch }
+import ./sketches { around, flat, model_closed, model_cut, model_water_depth, moved, sketch }
 import ./cores
 
 fn under_permit(survey: Grid, top: grid.Height) -> Inputs {
@@ -648,4 +648,30 @@ test "ground that has sunk below the waste is never noise, however large the lim
   inputs = under_permit(sketch(["0 0"]), 0)
   outcome = run(Inputs { ..inputs, limits, waste: [sketch(["-30 {waste}"])] })
   expect outcome.verdict() == if waste < 0 { :passed } else { :violations }
+}
+
+test "the permit is judged at its own place, and ground that it stops short of is beyond it" {
+  survey = sketch(["9 9 9 9", "9 9 9 ."])
+  outcome = run(Inputs { survey, permit: moved(sketch([". 9 5"]), -1, 1), limits: sketches.limits })
+  expect cells_of(outcome, :overfill) == [[1]] and outcome.findings.size == 1
+  expect outcome.footprint_cell_count == 2 and outcome.unsurveyed_cells_outside == 1
+}
+
+test "footprint that lies past the survey on any side is unsurveyed, and the site doesn't pass" {
+  survey = sketch(["9 9", "9 9"])
+  (east, north, missed) = each((-1, 0, [0, 2]), (1, 0, [1, 3]), (0, 1, [0, 1]), (0, -1, [2, 3]))
+  outcome = run(Inputs { survey, permit: moved(survey, east, north), limits: sketches.limits })
+  expect cells_of(outcome, :unsurveyed) == [missed.map(cell => Size(cell))]
+  expect outcome.verdict() == :incomplete and outcome.unsurveyed_cells_outside == 0
+}
+
+test "a long survey across a long permit needs no grid that covers them both" {
+  survey = Grid {
+    frame: Frame { columns: 50_000, rows: 1, cell_size: 100 },
+    heights: List.filled(50_000, some(Height(0))),
+  }
+
+  permit = Grid { ..survey, frame: Frame { columns: 1, rows: 50_000, cell_size: 100 } }
+  outcome = run(Inputs { survey, permit, limits: sketches.limits })
+  expect outcome.findings.map(finding => finding.cells.size) == [49_999]
 }

@@ -23,7 +23,7 @@ fn volume(frame: Frame, amount: i128) -> Text { units.cubic_meters(frame, amount
 fn summary(outcome: Outcome) -> Text {
   frame = outcome.frame
   limits = outcome.limits
-  footprint = area(frame, outcome.footprint.count(is_inside => is_inside))
+  footprint = area(frame, outcome.footprint_cell_count)
   noise =
     limits.noise().map(most => ", noise up to {most.area_m2} m² and {most.depth_cm} cm") else ""
   """
@@ -35,7 +35,7 @@ fn summary(outcome: Outcome) -> Text {
 }
 
 fn section(outcome: Outcome, kind: Kind) -> Text {
-  frame = outcome.frame
+  frame = outcome.frame_of(kind)
   found = outcome.findings.filter(finding => finding.kind == kind)
   if kind is :thin_cover and outcome.cells_checked_for_cover == 0 {
     return "{kind.heading}: not checked, with no surveyed waste to measure from\n"

@@ -139,3 +139,24 @@ fn totals(lines: [Text], kind: Kind) -> (Int, Int, Int) {
   if words[0] == "none" or words[0] == "not" { return (0, 0, 0) }
   (number(words[0], 0), number(words[2], 0), number(words[4], 6))
 }
+
+test "footprint past the survey is counted, and is one area with a gap that it touches" {
+  outcome = inspection.run(Inputs {
+    survey: sketch([". 9 .", "9 9 9"]),
+    permit: sketches.moved(sketch(["9 . . . .", ". . 9 9 .", ". . 9 9 9"]), -3, 1),
+    limits: sketches.limits,
+  })
+
+  expect text(outcome).lines()[..2].join("\n") == """
+    Survey     3 x 2 cells of 1.00 m from 0.000 E, 0.000 N
+    Footprint  6 m², with cover checked on 0 m²
+    """
+  expect section(outcome, :unsurveyed) == """
+    Unsurveyed: 2 areas, 5 m²
+        Easting  Northing  Area m²
+    U1   -0.500     1.500        4
+    U2   -2.500     3.500        1
+
+    """
+  expect conclusion(outcome).starts_with("Also unsurveyed: 1 m² beyond the footprint.\n")
+}
