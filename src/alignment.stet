@@ -49,6 +49,12 @@ pub fn origin(frame: Frame, base: Frame) -> (Int, Int) {
   ((frame.west - base.west) / width, base.rows - frame.rows - (frame.south - base.south) / width)
 }
 
+// The cell of `to` that's at the same place as this cell of `from`, which `to` has to cover.
+pub fn same_cell(from: Frame, cell: Size, to: Frame) -> Size {
+  (first_column, first_row) = origin(from, to)
+  (first_row + from.row(cell)) * to.columns + first_column + from.column(cell)
+}
+
 // `fitted` has each height of `source` whose place it covers, at that place, and no other height.
 pub spec fn is_fitted(fitted: Grid, source: Grid) -> Bool {
   every cell, height in fitted.heights {

@@ -9,14 +9,15 @@ pub const max_height = 900_000
 
 pub type Height = Int where -max_height <= it <= max_height
 
-// These two ranges are only here to keep areas and coordinates from overflowing.
+// These ranges are only here to keep areas and coordinates from overflowing.
 pub type Extent = Int where 1 <= it <= 100_000_000
+pub type Span = Int where 1 <= it <= 200_000_000  // A plan may cover two grids, end to end.
 pub type Coordinate = Int where -(1 << 60) <= it <= 1 << 60
 
 // The cells that a grid covers. `west` and `south` are its outer edges.
 pub data Frame {
-  columns: Extent,
-  rows: Extent,
+  columns: Span,
+  rows: Span,
   cell_size: Extent,
   west: Coordinate = 0,
   south: Coordinate = 0,

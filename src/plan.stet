@@ -1,5 +1,6 @@
 // Draws the findings on a plan of the site, as SVG. North is up, and higher ground is lighter.
 import markup
+import ./alignment
 import ./findings { Finding, Kind }
 import ./grid { Frame, Grid }
 import ./inspection { Outcome }
@@ -32,15 +33,16 @@ table color(kind: Kind) -> Str {
 }
 
 pub fn svg(survey: Grid, outcome: Outcome) -> Text {
-  frame = outcome.frame
-  var shapes = terrain(survey), labels = List<Html>(), core_labels = List<Html>()
-  outside = outline(frame, cells_where(frame, cell => not outcome.footprint[cell]))
-  shapes.push("<path d='{outside}' fill='#e4eedb' opacity='0.8'/>\n")
+  frame = sheet(outcome)
+  var shapes = backdrop(survey, outcome.footprint, frame)
+  var labels = List<Html>(), core_labels = List<Html>()
 
   // Possible hollows go underneath, since they may cover listed hollows and other findings.
   for kind in Kind.all.sorted_by(kind => kind is not :possible_hollow) {
     var cores_drawn = 0
-    for index, finding in outcome.findings.filter(finding => finding.kind == kind) {
+    var found = outcome.findings.filter(finding => finding.kind == kind)
+    for edit finding in found { renumber(edit finding, outcome.frame_of(kind), frame) }
+    for index, finding in found {
       rows = finding.core_rows(kind.label(index))
       shapes.push(shape(frame, finding, kind.label(index), is_pale: not rows.is_empty()))
       if index < labels_per_kind { labels.push(label(frame, finding, kind.label(index))) }
@@ -56,7 +58,7 @@ pub fn svg(survey: Grid, outcome: Outcome) -> Text {
   }
 
   plan_height = frame.rows * plan_size / max(frame.columns, frame.rows)
-  (legend_parts, legend_height) = legend(outcome)
+  (legend_parts, legend_height) = legend(outcome, frame)
   (width, height) = (plan_size + 2 * margin, margin + plan_height + legend_height)
   page: Html = """
     <svg xmlns="http://www.w3.org/2000/svg" width="{width}" height="{height}" font-family="sans-serif" font-size="14">
@@ -70,6 +72,59 @@ pub fn svg(survey: Grid, outcome: Outcome) -> Text {
 
     """
   page.text()
+}
+
+// The cells that the plan covers: the survey's grid, and any of the footprint that lies past it.
+fn sheet(outcome: Outcome) -> Frame {
+  (survey, permit) = (outcome.frame, outcome.permit_frame)
+  (first_column, first_row) = alignment.origin(permit, survey)
+  var left = 0, top = 0, right: Int = survey.columns, bottom: Int = survey.rows
+  for finding in outcome.findings {
+    if finding.kind is not :unsurveyed { continue }
+    for cell in finding.cells {
+      (column, row) = (first_column + permit.column(cell), first_row + permit.row(cell))
+      (left, right) = (min(left, column), max(right, column + 1))
+      (top, bottom) = (min(top, row), max(bottom, row + 1))
+    }
+  }
+
+  width = 10 * survey.cell_size
+  Frame {
+    columns: right - left,
+    rows: bottom - top,
+    cell_size: survey.cell_size,
+    west: survey.west + left * width,
+    south: survey.south - (bottom - survey.rows) * width,
+  }
+}
+
+// Gives a finding's cells the numbers that they have in another frame, which has to cover them.
+fn renumber(edit finding: Finding, from: Frame, to: Frame) {
+  if from == to { return }
+  finding.cells = finding.cells.map(cell => alignment.same_cell(from, cell, to))
+  if edit finding.measurement is some(measured) {
+    measured.deepest_cell = alignment.same_cell(from, measured.deepest_cell, to)
+  }
+
+  if edit finding.detail is some(:spill(spill)) {
+    spill.cell = alignment.same_cell(from, spill.cell, to)
+  }
+
+  for edit core in finding.cores {
+    core.cells = core.cells.map(cell => alignment.same_cell(from, cell, to))
+    core.measurement.deepest_cell = alignment.same_cell(from, core.measurement.deepest_cell, to)
+  }
+}
+
+// The surveyed ground at its place on the plan, veiled where it's beyond the footprint.
+fn backdrop(survey: Grid, footprint: [Bool], frame: Frame) -> List<Html> {
+  var shapes = terrain(survey)
+  outside = outline(survey.frame, cells_where(survey.frame, cell => not footprint[cell]))
+  shapes.push("<path d='{outside}' fill='#e4eedb' opacity='0.8'/>\n")
+  if survey.frame == frame { return shapes }
+
+  (column, row) = alignment.origin(survey.frame, frame)
+  ["<g transform='translate({column} {row})'>{shapes}</g>\n"]
 }
 
 // A shape for each band of height. It's only a backdrop, so a large survey is thinned out to keep
@@ -163,8 +218,7 @@ fn core_label(frame: Frame, finding: Finding, core: Finding, name: Str) -> Html 
 }
 
 // Returns the legend and its height. It has rows of keys, and then a caption.
-fn legend(outcome: Outcome) -> (List<Html>, Int) {
-  frame = outcome.frame
+fn legend(outcome: Outcome, frame: Frame) -> (List<Html>, Int) {
   keys = outcome.kinds_shown().map(kind => (color(kind), kind.heading)) + [("navy", "Spill point")]
   caption_y = legend_top + keys.size.ceil_div(keys_per_row) * legend_row_height
   var parts: List<Html> = [

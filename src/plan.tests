@@ -1,5 +1,5 @@
 import ./inspection { Inputs }
-import ./sketches { flat, sketch }
+import ./sketches { flat, moved, sketch }
 
 test "a run of cells ends at a break, and at the end of its row" {
   frame = Frame { columns: 3, rows: 2, cell_size: 100 }
@@ -230,4 +230,36 @@ test "a hollow, a possible hollow and their cores have four lines at one point" 
 test "a core's label at the eastern edge goes to the west of its dot" {
   expect elements(draw_noisy(sketch(["{"1 ".repeat(49)} 20"]), 0), "text-anchor")
     == ["text x='990.0' y='10.0' dx='-6' dy='-22.0' text-anchor='end'>O1.1"]
+}
+
+test "the plan grows to show footprint past the survey, with each finding at its own place" {
+  // The footprint reaches a cell past the north and two past the west, so a cell is 200 pixels
+  // wide.
+  survey = sketch(["30 30 30", "30 0 20", "30 18 30", "30 30 30"])
+  permit = moved(sketch(["30 . . .", ". . . 30", ". . . 30", ". . . 30"]), -2, 1)
+  plan = draw(Inputs { survey, permit, limits: sketches.noisy_limits })
+  expect elements(plan, "title=") == [
+    "path d='M4 2v1h-1v-1zM4 3v1h-1v-1z' fill='#1f78d1' opacity='0.25' title=H1",
+    "path d='M4 2v1h-1v-1z' fill='#1f78d1' opacity='0.75' title=H1.1",
+    "path d='M1 0v1h-1v-1z' fill='#222222' opacity='0.75' title=U1",
+  ]
+
+  expect elements(plan, "dx=") == [
+    "text x='700.0' y='500.0' dx='6' dy='-22.0' text-anchor='start'>H1.1",
+    "text x='700.0' y='500.0' dx='6' dy='-6'>H1",
+    "text x='100.0' y='100.0' dx='6' dy='-6'>U1",
+  ]
+
+  expect elements(plan, "r='3' fill='navy'") == ["circle cx='900.0' cy='500.0' r='3' fill='navy'"]
+  expect elements(plan, "translate(2 1)").size == 1 and plan.contains(`"scale(200)"`)
+  expect plan.contains(">5 x 5 cells of 1.00 m from -2.000 E, 0.000 N. North is up")
+}
+
+test "the plan grows to the south and east too, but not for a permit's blank margin" {
+  survey = sketch(["0 0", "0 0"])
+  permit = moved(sketch([". . . . .", ". 0 0 . .", ". 0 0 . .", ". . . 0 .", ". . . . ."]), -1, -2)
+  plan = draw(Inputs { survey, permit, limits: sketches.limits })
+  expect elements(plan, "title=")
+    == ["path d='M3 2v1h-1v-1z' fill='#222222' opacity='0.75' title=U1"]
+  expect plan.contains(">3 x 3 cells of 1.00 m from 0.000 E, -1.000 N. North is up")
 }
