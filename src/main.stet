@@ -44,18 +44,6 @@ fn read_grid(file: cli.File) -> Grid {
   ascii_grid.parse(text) catch e { fail bad_file(file, e.message) }
 }
 
-fn read_matching_grid(file: cli.File, frame: Frame) -> Grid {
-  other = read_grid(file)
-  if other.frame != frame {
-    fail bad_file(
-      file,
-      "it has {units.describe(other.frame)}, but the survey has {units.describe(frame)}",
-    )
-  }
-
-  other
-}
-
 fn read_aligned_grid(file: cli.File, survey: Frame) -> Grid {
   other = read_grid(file)
   if alignment.misfit(other.frame, survey) is some(misfit) {
@@ -83,7 +71,7 @@ fn read_inputs(options: Options) -> Inputs {
   }
 
   survey = read_grid(options.survey)
-  permit = read_matching_grid(options.permit, survey.frame)
+  permit = read_aligned_grid(options.permit, survey.frame)
   if permit.heights.all(top => top is none) {
     fail bad_file(options.permit, "no cell has a permitted height")
   }

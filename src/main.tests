@@ -79,10 +79,11 @@ test "bad input is refused, with the file's name and the reason" with scenarios 
     write_file("permit", "{header}nan nan nan")
     expect run_command(arguments) == refused("permit: no cell has a permitted height")
 
-    write_file("permit", "{header.replace("xllcorner 0", "xllcorner 1")}1 2 3")
+    write_file("permit", "{header.replace("xllcorner 0", "xllcorner 3")}1 2 3")
     size = "3 x 1 cells of 1.00 m"
     expect run_command(arguments) == refused(
-      "permit: it has {size} from 1.000 E, 0.000 N, but the survey has {size} from 0.000 E, 0.000 N"
+      "permit: it has {size} from 3.000 E, 0.000 N, but the survey has {size} from 0.000 E, 0.000 N"
+        + ", and they share no cell"
     )
 
     write_file("site", `{"max_slope": "3:1", "min_cover_cm": 30}`)
@@ -881,7 +882,12 @@ test "a grid that doesn't fit the survey is refused, with its name and the reaso
       ("1.00", "-2.000", "-2.000", "they share no cell"),
     )
     write_file("other", flat_file(2, 2, "9", size, (east, north)))
-    expect run_command("{arguments} {each("--waste", "--earlier")} other") == refused(
+    command = each(
+      "survey --permit other --site site",
+      "survey --permit permit --site site --waste other",
+      "survey --permit permit --site site --earlier other",
+    )
+    expect run_command(command) == refused(
       "other: it has 2 x 2 cells of {size} m from {east} E, {north} N, "
         + "but the survey has 4 x 4 cells of 1.00 m from 0.000 E, 0.000 N, and {reason}"
     )
@@ -892,5 +898,194 @@ test "a corner is rounded to the millimeter, and a shared cell needs no reading"
   with_tool(() => {
     write_file("other", grid_file(["nan 9.9"], corner: ("2.0004", "-0.0004")))
     expect run_command("{arguments} --waste other") == run_command(arguments)
+  })
+}
+
+test "a permit that stops short of the survey leaves the rest beyond the footprint" with scenarios {
+  with_tool(() => {
+    write_file("site", plain_limits)
+    write_file(
+      "survey",
+      grid_file(
+        [
+          "10.2 10.2 10.2 10.2 10.2 10.2",
+          "10.2 10.2 10.2 10.2 10.2 10.2",
+          "10.2 10.4 10.2 10.0 10.05 10.1",
+          "10.2 10.2 10.2 10.2 10.2 10.2",
+          "10.2 10.2 10.2 10.2 10.2 10.2",
+          "10.2 10.2 10.2 10.2 10.2 10.2",
+        ],
+        corner: ("100", "200"),
+      ),
+    )
+    write_file("permit", grid_file(["10.5 10.5 10.15", "10.3 10.5 10.5"], corner: ("101", "203")))
+    stdout = """
+      Survey     6 x 6 cells of 1.00 m from 100.000 E, 200.000 N
+      Footprint  6 m², with cover checked on 0 m²
+      Limits     slope 3H:1V, cover 30 cm, tolerance 0 cm
+
+      Overfill: 2 areas, 2 m², 0.15 m³
+          Easting  Northing  Area m²  Depth m  Volume m³
+      O1  101.500   203.500        1     0.10       0.10
+      O2  103.500   204.500        1     0.05       0.05
+
+      Steep faces: none
+
+      Thin cover: not checked, with no surveyed waste to measure from
+
+      Hollows: 1 area, 2 m², 0.15 m³
+          Easting  Northing  Area m²  Depth m  Volume m³
+      H1  103.500   203.500        2     0.10       0.15  spills at 10.10 m over 105.500 E, 203.500 N
+
+      Spikes set aside: none
+
+      Unsurveyed: none
+
+      Result: 3 violations.
+
+      """
+    expect run_command(arguments) == CommandResult { exit_code: 1, stdout }
+  })
+}
+
+test "a permit's blank margin past the survey isn't unsurveyed" with scenarios {
+  with_tool(() => {
+    write_file("site", plain_limits)
+    write_file(
+      "survey",
+      grid_file(
+        ["10 10 10 -9999", "10 10 10 10", "10 10 10 10"],
+        cell_size: "2",
+        corner: ("-4", "-2"),
+      ),
+    )
+    write_file(
+      "permit",
+      grid_file(
+        [
+          "-9999 -9999 -9999 -9999 -9999 -9999 -9999",
+          "-9999 -9999 -9999 -9999 -9999 -9999 -9999",
+          "-9999 -9999 -9999 -9999 -9999 -9999 -9999",
+          "-9999 -9999 -9999 10 10 -9999 -9999",
+          "-9999 -9999 10 10 10 -9999 -9999",
+          "-9999 -9999 -9999 -9999 -9999 -9999 -9999",
+        ],
+        cell_size: "2",
+        corner: ("-8", "-4"),
+      ),
+    )
+    stdout = """
+      Survey     4 x 3 cells of 2.00 m from -4.000 E, -2.000 N
+      Footprint  20 m², with cover checked on 0 m²
+      Limits     slope 3H:1V, cover 30 cm, tolerance 0 cm
+
+      Overfill: none
+
+      Steep faces: none
+
+      Thin cover: not checked, with no surveyed waste to measure from
+
+      Hollows: none
+
+      Spikes set aside: none
+
+      Unsurveyed: none
+
+      Also unsurveyed: 4 m² beyond the footprint.
+      Result: no violations, but cover wasn't checked.
+
+      """
+    expect run_command(arguments) == CommandResult { exit_code: 0, stdout }
+  })
+}
+
+test "an earlier survey is compared, and marks spikes, where it lies on the map" with scenarios {
+  with_tool(() => {
+    write_file("site", plain_limits)
+    write_file("survey", grid_file([
+      "10 10 10 10 10 10 10",
+      "10 10 10 10 13 10 10",
+      "10 10 10 10 10 10 10",
+      "10 12 10 10 10 10 10",
+      "10 10 10 10 10 10 10",
+    ]))
+    write_file("permit", flat_file(5, 3, "11", corner: ("1", "1")))
+    write_file(
+      "earlier.asc",
+      grid_file(
+        [
+          "9.7 9.7 9.7 9.7 9.7",
+          "9.9 9.9 9.9 9.9 9.7",
+          "9.8 12.8 9.8 9.9 9.7",
+          "9.8 9.8 10.1 9.9 9.7",
+        ],
+        corner: ("3", "2"),
+      ),
+    )
+    stdout = """
+      Survey     7 x 5 cells of 1.00 m from 0.000 E, 0.000 N
+      Footprint  15 m², with cover checked on 0 m²
+      Limits     slope 3H:1V, cover 30 cm, tolerance 0 cm
+
+      Overfill: none
+
+      Steep faces: none
+
+      Thin cover: not checked, with no surveyed waste to measure from
+
+      Hollows: none
+
+      Spikes set aside: 2 areas, 2 m², 5.00 m³
+          Easting  Northing  Area m²  Depth m  Volume m³
+      X1    4.500     3.500        1     3.00       3.00  also in an earlier survey, so it may be real
+      X2    1.500     1.500        1     2.00       2.00  possibly a vehicle or noise
+
+      Unsurveyed: none
+
+      Change since  Compared m²  Raised m³  Lowered m³  Raised beyond footprint m³
+      earlier.asc             5       0.80        0.10                        0.60
+
+      Result: no violations, but cover wasn't checked.
+
+      """
+    expect run_command("{arguments} --earlier earlier.asc")
+      == CommandResult { exit_code: 0, stdout }
+  })
+}
+
+test "a flight that misses part of the footprint doesn't pass" with scenarios {
+  with_tool(() => {
+    write_file("permit", flat_file(5, 1, "10"))
+    stdout = """
+      Survey     3 x 1 cells of 1.00 m from 0.000 E, 0.000 N
+      Footprint  5 m², with cover checked on 0 m²
+      Limits     slope 3H:1V, cover 30 cm, tolerance 2 cm
+
+      Overfill: none
+
+      Steep faces: none
+
+      Thin cover: not checked, with no surveyed waste to measure from
+
+      Hollows: none
+
+      Spikes set aside: none
+
+      Unsurveyed: 1 area, 2 m²
+          Easting  Northing  Area m²
+      U1    4.500     0.500        2
+
+      Result: no violations found, but part of the footprint is unsurveyed.
+
+      """
+    expect run_command(arguments) == CommandResult { exit_code: 3, stdout }
+  })
+}
+
+test "a permit whose heights all lie past the survey is all unsurveyed" with scenarios {
+  with_tool(() => {
+    write_file("permit", grid_file(["10 10 nan"], corner: ("-2", "0")))
+    ran = run_command(arguments)
+    expect ran.exit_code == 3 and ran.stdout.contains("Unsurveyed: 1 area, 2 m²")
   })
 }
