@@ -1,5 +1,9 @@
 // These tests run the real main on a simulated machine.
+import decimal
+import random
 import server/scenarios { CommandResult, run_command, write_file }
+import ./grid { Height }
+import ./sketches { model_fit, moved }
 
 const header = "ncols 3\nnrows 1\nxllcorner 0\nyllcorner 0\ncellsize 1\n"
 
@@ -1087,5 +1091,136 @@ test "a permit whose heights all lie past the survey is all unsurveyed" with sce
     write_file("permit", grid_file(["10 10 nan"], corner: ("-2", "0")))
     ran = run_command(arguments)
     expect ran.exit_code == 3 and ran.stdout.contains("Unsurveyed: 1 area, 2 m²")
+  })
+}
+
+data Site { survey: Grid, permit: Grid, waste: Grid, earlier: Grid }
+
+// Uneven ground of up to 9 by 9 cells, with a few gaps and vehicles.
+fn random_grid(edit rng: random.Rng, base: Int) -> Grid {
+  (columns, rows) = (1 + rng.below(9), 1 + rng.below(9))
+  frame = Frame { columns, rows, cell_size: 50, west: -1234, south: 567 }
+  var heights = List<Height?>()
+  for _ in 0..columns * rows {
+    roll = rng.below(20)
+    height = Height(base + rng.below(25) + if roll < 3 { 300 } else { 0 })
+    heights.push(if roll == 19 and not heights.is_empty() { none } else { height })
+  }
+
+  Grid { frame, heights }
+}
+
+// A grid that lies anywhere that it shares a cell with the survey.
+fn overlapping_grid(edit rng: random.Rng, base: Int, survey: Frame) -> Grid {
+  other = random_grid(edit rng, base)
+  east = rng.below(survey.columns) - rng.below(other.frame.columns)
+  moved(other, east, rng.below(survey.rows) - rng.below(other.frame.rows))
+}
+
+fn random_site(edit rng: random.Rng) -> Site {
+  survey = random_grid(edit rng, 0)
+  Site {
+    permit: overlapping_grid(edit rng, 0, survey.frame),
+    waste: overlapping_grid(edit rng, -30, survey.frame),
+    earlier: overlapping_grid(edit rng, -5, survey.frame),
+    survey,
+  }
+}
+
+// Pads a grid with missing readings, as deep on each side as `depth` says.
+fn with_margin(source: Grid, depth: fn() -> Int) -> Grid {
+  (west, east, south, north) = (depth(), depth(), depth(), depth())
+  frame = moved(source, -west, -south).frame
+  (columns, rows) = (frame.columns + west + east, frame.rows + south + north)
+  model_fit(source, Frame { ..frame, columns, rows })
+}
+
+fn write_grid(name: Str, source: Grid) {
+  frame = source.frame
+  rows = source.heights.chunks(frame.columns).map(row => {
+    row.map(reading => reading.map(height => decimal.text(height, 2)) else "nan").join(" ")
+  })
+
+  (west, south) = (decimal.text(frame.west, 3), decimal.text(frame.south, 3))
+  write_file(
+    name,
+    grid_file(rows.map(row => row[..]), units.meters(frame.cell_size), (west, south)),
+  )
+}
+
+fn check_site(given: Site, option: Str = "") -> CommandResult {
+  write_grid("survey", given.survey)
+  write_grid("permit", given.permit)
+  write_grid("waste", given.waste)
+  write_grid("earlier", given.earlier)
+  ran = run_command("{arguments} --waste waste --earlier earlier {option}")
+  expect ran.stderr == ""
+  ran
+}
+
+test "a blank margin around a permit, waste or earlier survey changes nothing" with scenarios {
+  with_tool(() => {
+    option = each("", "--svg")
+    for seed in 0..150 {
+      var rng = random.new(u64(seed))
+      given = random_site(edit rng)
+      padded = Site {
+        survey: given.survey,
+        permit: with_margin(given.permit, () => rng.below(3)),
+        waste: with_margin(given.waste, () => rng.below(3)),
+        earlier: with_margin(given.earlier, () => rng.below(3)),
+      }
+
+      expect check_site(padded, option) == check_site(given, option)
+    }
+  })
+}
+
+test "the report and the plan are those of grids that were fitted by hand" with scenarios {
+  with_tool(() => {
+    option = each("", "--svg")
+    for seed in 0..150 {
+      var rng = random.new(u64(seed))
+      var given = random_site(edit rng)
+      frame = given.survey.frame
+      permit = model_fit(given.permit, frame)
+      if permit.heights.all(top => top is none) { continue }
+
+      // The permit keeps its extent, but has no heights past the survey.
+      given.permit = model_fit(permit, given.permit.frame)
+      (waste, earlier) = (model_fit(given.waste, frame), model_fit(given.earlier, frame))
+      expect check_site(given, option)
+        == check_site(Site { survey: given.survey, permit, waste, earlier }, option)
+    }
+  })
+}
+
+// The report without the lines that describe the survey's own grid, or the points where hollows
+// spill, which may be any of several at one level.
+fn without_extent(stdout: Str) -> List<Text> {
+  stdout.lines()
+    .filter(line => not line.starts_with("Survey") and not line.starts_with("Also unsurveyed"))
+    .map(line => "{line.cut_text(" m over ").0}")
+}
+
+test "footprint past the survey is reported as if the survey had gaps there" with scenarios {
+  with_tool(() => {
+    // Padding the survey would move its edge, on which its spikes depend.
+    write_site(`"max_spike_area_m2": 0`)
+    for seed in 0..150 {
+      var rng = random.new(u64(seed))
+      given = random_site(edit rng)
+      survey = with_margin(given.survey, () => 8)
+      padded = Site {
+        permit: model_fit(given.permit, survey.frame),
+        waste: model_fit(given.waste, survey.frame),
+        earlier: model_fit(given.earlier, survey.frame),
+        survey,
+      }
+
+      (ran, expected) = (check_site(given), check_site(padded))
+      expect ran.exit_code == expected.exit_code
+      expect without_extent(ran.stdout) == without_extent(expected.stdout)
+    }
   })
 }
