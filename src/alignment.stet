@@ -1,5 +1,7 @@
 // Matches the cells of two grids by their places on the map. Nothing is shifted or resampled.
-import ./grid { Frame, Grid }
+part proofs/alignment
+
+import ./grid { Frame, Grid, Height }
 
 pub table Misfit | reason: Str {
   cell_size      | "their cells differ in size"
@@ -30,9 +32,11 @@ pub fn misfit(a: Frame, b: Frame) -> Misfit? {
     any other in 0..b.cell_count() { is_same_place(a, cell, b, other) }
   }
 
+  proof shared_cells_need_alignment(a, b)
   if a.cell_size != b.cell_size { return :cell_size }
   if not lines_up(a, b) { return :offset }
   (column, row) = origin(a, b)
+  proof shared_cells_need_overlap(a, b, column, row)
   if -a.columns < column < b.columns and -a.rows < row < b.rows { none } else { :no_shared_cell }
 }
 
@@ -41,9 +45,18 @@ pub fn lines_up(a: Frame, b: Frame) -> Bool {
   a.cell_size == b.cell_size and (a.west - b.west) % width == 0 and (a.south - b.south) % width == 0
 }
 
+pub spec fn is_origin(frame: Frame, base: Frame, column: Int, row: Int) -> Bool {
+  width = 10 * frame.cell_size
+  frame.cell_size == base.cell_size
+    and frame.west == base.west + column * width
+    and frame.south == base.south + (base.rows - frame.rows - row) * width
+}
+
 // The column and row of `base` at which `frame` has its northwest cell. They may be outside `base`.
 pub fn origin(frame: Frame, base: Frame) -> (Int, Int) {
   require lines_up(frame, base)
+
+  claim is_origin(frame, base, result.0, result.1)
 
   width = 10 * frame.cell_size
   ((frame.west - base.west) / width, base.rows - frame.rows - (frame.south - base.south) / width)
@@ -57,14 +70,16 @@ pub fn same_cell(from: Frame, cell: Size, to: Frame) -> Size {
 
 // `fitted` has each height of `source` whose place it covers, at that place, and no other height.
 pub spec fn is_fitted(fitted: Grid, source: Grid) -> Bool {
-  every cell, height in fitted.heights {
-    (height is none or any other in 0..source.heights.size {
-      is_same_place(fitted.frame, cell, source.frame, other)
-    })
-      and every other, reading in source.heights {
-        if is_same_place(fitted.frame, cell, source.frame, other) { height == reading }
-      }
-  }
+  every cell, height in fitted.heights { is_height_at(fitted.frame, cell, source, height) }
+}
+
+// `height` is what `source` has at the place of this cell, or none if it doesn't reach there.
+pub spec fn is_height_at(frame: Frame, cell: Size, source: Grid, height: Height?) -> Bool {
+  (height is none
+      or any other in 0..source.heights.size { is_same_place(frame, cell, source.frame, other) })
+    and every other, reading in source.heights {
+      if is_same_place(frame, cell, source.frame, other) { height == reading }
+    }
 }
 
 // Trims a grid to the frame, and pads it with missing readings where it stops short.
@@ -73,7 +88,13 @@ pub fn fit(take source: Grid, frame: Frame) -> Grid {
 
   claim result.frame == frame and is_fitted(result, old source)
 
-  if source.frame == frame { return source }
+  if source.frame == frame {
+    prove every cell, height in source.heights { is_height_at(frame, cell, source, height) } by {
+      height_is_in_place(frame, cell, source, 0, 0, height)
+    }
+
+    return source
+  }
 
   from = source.frame
   (first_column, first_row) = origin(frame, from)
@@ -86,5 +107,20 @@ pub fn fit(take source: Grid, frame: Frame) -> Grid {
     }
   })
 
+  prove every cell, height in heights { is_height_at(frame, cell, source, height) } by {
+    height_is_in_place(frame, cell, source, first_column, first_row, height)
+  }
+
   Grid { frame, heights }
+}
+
+// The grids have the same heights at the same places, so they differ only by missing readings.
+pub spec fn has_same_heights(a: Grid, b: Grid) -> Bool { is_fitted(a, b) and is_fitted(b, a) }
+
+// A margin of missing readings makes no difference to a grid once it's fitted.
+pub proof fn margin_changes_nothing(plain: Grid, padded: Grid, frame: Frame) {
+  require lines_up(frame, plain.frame) and lines_up(frame, padded.frame)
+  require has_same_heights(plain, padded)
+
+  claim fit(plain, frame) == fit(padded, frame)
 }

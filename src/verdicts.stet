@@ -2,9 +2,10 @@
 // of the depths that the checks work out.
 part of inspection
 
-// The cell is in the footprint, and has a reading that wasn't set aside.
-pub spec fn is_judged(inputs: Inputs, judged: Grid, cell: Size) -> Bool {
-  inputs.permit.has_reading(cell) and judged.has_reading(cell)
+// The cell is in the footprint, and has a reading that wasn't set aside. Here and below, `permit`
+// is fitted to the survey.
+pub spec fn is_judged(permit: Grid, judged: Grid, cell: Size) -> Bool {
+  permit.has_reading(cell) and judged.has_reading(cell)
 }
 
 // How far a cell may be wrong in this way without being listed. That's the tolerance, unless the
@@ -21,13 +22,14 @@ pub spec fn Outcome.allowance(self, kind: Kind, cell: Size) -> Depth {
 pub proof fn no_fault_passes(inputs: Inputs, cell: Size, other: Size) {
   limits = inputs.limits
   judged = spikes.set_aside(inputs.survey, spikes.find(inputs.survey, limits))
+  permit = alignment.fit(inputs.permit, inputs.survey.frame)
   (outcome, height) = (run(inputs), judged.height(cell))
 
-  require outcome.verdict() is not :violations and is_judged(inputs, judged, cell)
+  require outcome.verdict() is not :violations and is_judged(permit, judged, cell)
   require water.hollows(judged) returns _  // It does if `run` does, which makes the same call.
 
-  claim height <= inputs.permit.height(cell) + outcome.allowance(:overfill, cell)
-  claim if is_judged(inputs, judged, other) {
+  claim height <= permit.height(cell) + outcome.allowance(:overfill, cell)
+  claim if is_judged(permit, judged, other) {
     not slopes.exceeds_margin(
       judged.frame,
       limits.max_slope,
@@ -51,14 +53,14 @@ pub proof fn no_fault_passes(inputs: Inputs, cell: Size, other: Size) {
   unlisted_area_is_shallow(
     outcome,
     :overfill,
-    layers.overfill(judged.heights, inputs.permit.heights),
+    layers.overfill(judged.heights, permit.heights),
     cell,
   )
 
   inside = clip(judged, outcome.footprint)
   cuts = slopes.cut_depths(inside, limits.max_slope)
   unlisted_area_is_shallow(outcome, :steep_face, cuts, cell)
-  if is_judged(inputs, judged, other) {
+  if is_judged(permit, judged, other) {
     slopes.deeper_cut_is_enough(
       inside,
       limits.max_slope,
@@ -77,11 +79,17 @@ pub proof fn no_fault_passes(inputs: Inputs, cell: Size, other: Size) {
 
 // The cell keeps to the permit and the limits, and water leaves it without rising. A drop may be
 // over the limit by less than a centimeter, which can come from rounded heights.
-pub spec fn is_sound(inputs: Inputs, judged: Grid, waste: [Height?], cell: Size) -> Bool {
-  (height, limits) = (judged.height(cell), inputs.limits)
-  height <= inputs.permit.height(cell)
+pub spec fn is_sound(
+  limits: Limits,
+  permit: Grid,
+  judged: Grid,
+  waste: [Height?],
+  cell: Size,
+) -> Bool {
+  height = judged.height(cell)
+  height <= permit.height(cell)
     and every other in 0..judged.heights.size {
-      if is_judged(inputs, judged, other) {
+      if is_judged(permit, judged, other) {
         not slopes.reaches_limit(
           judged.frame,
           limits.max_slope,
@@ -95,30 +103,31 @@ pub spec fn is_sound(inputs: Inputs, judged: Grid, waste: [Height?], cell: Size)
     and not water.is_trapped(judged, cell, 1)
 }
 
-pub spec fn is_sound_site(inputs: Inputs, judged: Grid, waste: [Height?]) -> Bool {
+pub spec fn is_sound_site(limits: Limits, permit: Grid, judged: Grid, waste: [Height?]) -> Bool {
   every cell in 0..judged.heights.size {
-    if is_judged(inputs, judged, cell) { is_sound(inputs, judged, waste, cell) }
+    if is_judged(permit, judged, cell) { is_sound(limits, permit, judged, waste, cell) }
   }
 }
 
 // A site that's sound wherever it's judged has no violation.
 pub proof fn sound_ground_passes(inputs: Inputs) {
   judged = spikes.set_aside(inputs.survey, spikes.find(inputs.survey, inputs.limits))
+  permit = alignment.fit(inputs.permit, inputs.survey.frame)
   waste = top_of_waste(inputs)
 
-  require is_sound_site(inputs, judged, waste)
+  require is_sound_site(inputs.limits, permit, judged, waste)
 
   claim run(inputs).verdict() is not :violations
 
   outcome = run(inputs)
   limits = inputs.limits
-  overfill = layers.overfill(judged.heights, inputs.permit.heights)
+  overfill = layers.overfill(judged.heights, permit.heights)
   prove every depth in overfill { depth == 0 }
   no_depth_is_no_area(outcome.found(:overfill), judged.frame, overfill, limits.tolerance_cm)
 
   inside = clip(judged, outcome.footprint)
   cuts = slopes.cut_depths(inside, limits.max_slope)
-  sound_ground_needs_no_cut(inputs, judged, waste, inside, cuts)
+  sound_ground_needs_no_cut(limits, permit, judged, waste, inside, cuts)
   no_depth_is_no_area(outcome.found(:steep_face), judged.frame, cuts, limits.tolerance_cm)
 
   missing =
@@ -126,24 +135,25 @@ pub proof fn sound_ground_passes(inputs: Inputs) {
   prove every depth in missing { depth == 0 }
   no_depth_is_no_area(outcome.found(:thin_cover), judged.frame, missing, limits.tolerance_cm)
 
-  sound_ground_holds_no_water(inputs, judged, waste, outcome, water.hollows(judged))
+  sound_ground_holds_no_water(limits, permit, judged, waste, outcome, water.hollows(judged))
 }
 
-// A site with no violation is called incomplete exactly if part of its footprint wasn't surveyed.
+// A site with no violation is called incomplete exactly if part of its footprint wasn't surveyed,
+// within the survey's grid or past it.
 pub proof fn no_gap_passes(inputs: Inputs) {
   verdict = run(inputs).verdict()
 
   require verdict is not :violations
 
   claim (verdict is not :incomplete) == every cell in 0..inputs.permit.heights.size {
-    if inputs.permit.has_reading(cell) { inputs.survey.has_reading(cell) }
+    if inputs.permit.has_reading(cell) { was_surveyed(inputs.survey, inputs.permit, cell) }
   }
 
   gaps = run(inputs).listed(:unsurveyed)
   if gaps.size > 0 {
     cell = gaps[0].cells[0]
     prove times_listed(gaps, cell) > 0
-    prove inputs.permit.has_reading(cell) and not inputs.survey.has_reading(cell)
+    prove inputs.permit.has_reading(cell) and not was_surveyed(inputs.survey, inputs.permit, cell)
   }
 }
 
@@ -151,10 +161,11 @@ pub proof fn no_gap_passes(inputs: Inputs) {
 // closed.
 pub proof fn no_hidden_pond_passes(inputs: Inputs, cell: Size) {
   judged = spikes.set_aside(inputs.survey, spikes.find(inputs.survey, inputs.limits))
+  permit = alignment.fit(inputs.permit, inputs.survey.frame)
   (outcome, closed) = (run(inputs), patches.close(judged))
   allowance = max(outcome.allowance(:hollow, cell), outcome.allowance(:possible_hollow, cell))
 
-  require outcome.verdict() is :passed and is_judged(inputs, judged, cell)
+  require outcome.verdict() is :passed and is_judged(permit, judged, cell)
 
   // These return if `run` does, which makes the same calls.
   require water.hollows(judged) returns _ and patches.close(judged) returns _
@@ -179,12 +190,13 @@ pub proof fn no_hidden_pond_passes(inputs: Inputs, cell: Size) {
 // A site only gets the warning if some judged cell holds water with the patches closed.
 pub proof fn no_warning_without_water(inputs: Inputs) {
   judged = spikes.set_aside(inputs.survey, spikes.find(inputs.survey, inputs.limits))
+  permit = alignment.fit(inputs.permit, inputs.survey.frame)
 
   require run(inputs).verdict() is :may_hold_water
   require patches.possible_hollows(judged, water.hollows(judged)) returns _  // As `run` calls it.
 
   claim any cell in 0..judged.heights.size {
-    is_judged(inputs, judged, cell) and water.is_trapped(patches.close(judged), cell, 1)
+    is_judged(permit, judged, cell) and water.is_trapped(patches.close(judged), cell, 1)
   }
 
   outcome = run(inputs)
@@ -208,17 +220,16 @@ pub spec fn is_stretch(judged: Grid, cells: [Size]) -> Bool {
 pub proof fn no_large_fault_passes(inputs: Inputs, cells: [Size]) {
   limits = inputs.limits
   judged = spikes.set_aside(inputs.survey, spikes.find(inputs.survey, limits))
+  permit = alignment.fit(inputs.permit, inputs.survey.frame)
   (outcome, tolerance) = (run(inputs), limits.tolerance_cm)
   cuts = slopes.cut_depths(clip(judged, outcome.footprint), limits.max_slope)
   waste = top_of_waste(inputs)
 
   require outcome.verdict() is not :violations
-  require is_stretch(judged, cells) and every cell in cells { inputs.permit.has_reading(cell) }
+  require is_stretch(judged, cells) and every cell in cells { permit.has_reading(cell) }
   require cores.is_too_large(judged.frame, limits, cells)
 
-  claim any cell in cells {
-    judged.height(cell) <= inputs.permit.height(cell) + tolerance
-  }
+  claim any cell in cells { judged.height(cell) <= permit.height(cell) + tolerance }
 
   claim any cell in cells { cuts[cell] <= tolerance }
   claim any cell in cells {
@@ -232,7 +243,7 @@ pub proof fn no_large_fault_passes(inputs: Inputs, cells: [Size]) {
     outcome,
     :overfill,
     judged,
-    layers.overfill(judged.heights, inputs.permit.heights),
+    layers.overfill(judged.heights, permit.heights),
     cells,
   )
   unlisted_area_is_small(outcome, :steep_face, judged, cuts, cells)
@@ -254,10 +265,11 @@ pub spec fn is_real_pond(judged: Grid, limits: Limits, cells: [Size], level: Hei
 // its water leaves at a lower level. If the site passes, it does so with the patches closed too.
 pub proof fn no_real_pond_passes(inputs: Inputs, cells: [Size], level: Height, cell: Size) {
   judged = spikes.set_aside(inputs.survey, spikes.find(inputs.survey, inputs.limits))
+  permit = alignment.fit(inputs.permit, inputs.survey.frame)
   (outcome, closed) = (run(inputs), patches.close(judged))
 
   require outcome.verdict() is not :violations and is_real_pond(judged, inputs.limits, cells, level)
-  require cells.has(cell) and is_judged(inputs, judged, cell)
+  require cells.has(cell) and is_judged(permit, judged, cell)
 
   // These return if `run` does, which makes the same calls.
   require water.hollows(judged) returns _ and patches.close(judged) returns _

@@ -212,17 +212,18 @@ proof fn no_depth_is_no_area(found: [Finding], frame: Frame, depths: [Depth], to
 }
 
 proof fn sound_ground_needs_no_cut(
-  inputs: Inputs,
+  limits: Limits,
+  permit: Grid,
   judged: Grid,
   waste: [Height?],
   inside: Grid,
   cuts: [Depth],
 ) {
-  limit = inputs.limits.max_slope
+  limit = limits.max_slope
 
-  require is_sound_site(inputs, judged, waste) and inside.frame == judged.frame
+  require is_sound_site(limits, permit, judged, waste) and inside.frame == judged.frame
   require every cell, height in inside.heights {
-    height is none or (is_judged(inputs, judged, cell) and height == judged.heights[cell])
+    height is none or (is_judged(permit, judged, cell) and height == judged.heights[cell])
   }
 
   require every cell, depth in cuts {
@@ -237,27 +238,23 @@ proof fn sound_ground_needs_no_cut(
 }
 
 proof fn sound_ground_holds_no_water(
-  inputs: Inputs,
+  limits: Limits,
+  permit: Grid,
   judged: Grid,
   waste: [Height?],
   outcome: Outcome,
   pools: [water.Hollow],
 ) {
-  require is_sound_site(inputs, judged, waste)
-  require outcome.footprint == inputs.permit.heights.map(top => top is not none)
+  require is_sound_site(limits, permit, judged, waste)
+  require outcome.footprint == permit.heights.map(top => top is not none)
   require every hollow in pools { water.holds_water(judged, hollow) }
-  require lists_hollows(
-    outcome.found(:hollow),
-    pools,
-    outcome.footprint,
-    inputs.limits.tolerance_cm,
-  )
+  require lists_hollows(outcome.found(:hollow), pools, outcome.footprint, limits.tolerance_cm)
 
   claim outcome.found(:hollow).size == 0
 
   prove every hollow in pools {
     every cell in hollow.cells {
-      water.is_trapped(judged, cell, 1) and not is_judged(inputs, judged, cell)
+      water.is_trapped(judged, cell, 1) and not is_judged(permit, judged, cell)
     }
   }
 }
