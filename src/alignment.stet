@@ -88,13 +88,7 @@ pub fn fit(take source: Grid, frame: Frame) -> Grid {
 
   claim result.frame == frame and is_fitted(result, old source)
 
-  if source.frame == frame {
-    prove every cell, height in source.heights { is_height_at(frame, cell, source, height) } by {
-      height_is_in_place(frame, cell, source, 0, 0, height)
-    }
-
-    return source
-  }
+  if source.frame == frame { return source }
 
   from = source.frame
   (first_column, first_row) = origin(frame, from)

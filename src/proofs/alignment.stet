@@ -8,13 +8,6 @@ proof fn places_match(a: Frame, cell: Size, b: Frame, other: Size, column: Int, 
     == (b.column(other) == column + a.column(cell) and b.row(other) == row + a.row(cell))
 }
 
-proof fn cell_is_at(frame: Frame, column: Int, row: Int, cell: Int) {
-  require 0 <= column < frame.columns and 0 <= row < frame.rows
-  require cell == row * frame.columns + column
-
-  claim 0 <= cell < frame.cell_count() and frame.column(cell) == column and frame.row(cell) == row
-}
-
 proof fn shared_cells_need_alignment(a: Frame, b: Frame) {
   claim every cell in 0..a.cell_count() {
     every other in 0..b.cell_count() {
@@ -35,16 +28,7 @@ proof fn shared_cells_need_overlap(a: Frame, b: Frame, column: Int, row: Int) {
     // The northwest cell of their overlap.
     cell = max(-row, 0) * a.columns + max(-column, 0)
     other = max(row, 0) * b.columns + max(column, 0)
-    cell_is_at(a, max(-column, 0), max(-row, 0), cell)
-    cell_is_at(b, max(column, 0), max(row, 0), other)
     places_match(a, cell, b, other, column, row)
-    prove is_same_place(a, cell, b, other)
-  } else {
-    prove every cell in 0..a.cell_count() {
-      every other in 0..b.cell_count() { not is_same_place(a, cell, b, other) }
-    } by {
-      places_match(a, cell, b, other, column, row)
-    }
   }
 }
 
@@ -73,11 +57,9 @@ proof fn height_is_in_place(
     is_same_place(frame, cell, from, other) == (is_covered and other == row * from.columns + column)
   } by {
     places_match(frame, cell, from, other, first_column, first_row)
-    if is_covered { cell_is_at(from, column, row, row * from.columns + column) }
   }
 
   if is_covered {
-    cell_is_at(from, column, row, row * from.columns + column)
     prove is_same_place(frame, cell, from, row * from.columns + column)
   }
 }
