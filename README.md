@@ -23,9 +23,10 @@ It prints [this report](example/report.txt). Add `--svg > plan.svg` for a plan o
 | `--waste` | An earlier survey of bare waste, clipped to the area that has to be covered. Cover is only checked where one has a reading. Optional, and may be repeated. |
 | `--earlier` | Any earlier survey. The report gives the volumes moved since, and marks spikes that were there before. Optional, and may be repeated. |
 
-Grids are Esri ASCII files (`gdal_translate -of AAIGrid`), with heights and coordinates in meters.
-They all have to cover the same cells, whose size is a whole number of centimeters. A missing
-reading is `nan` or the file's `NODATA_value`, which is -9999 if it gives none.
+Grids are Esri ASCII files (`gdal_translate -of AAIGrid`), with heights and coordinates in meters. A
+cell's size is a whole number of centimeters. A missing reading is `nan` or the file's
+`NODATA_value`, which is -9999 if it gives none. The grids have to
+[line up](#which-grids-are-accepted), but needn't have the same extent.
 
 | Limit | Default | Meaning |
 |-|-|-|
@@ -39,6 +40,26 @@ reading is `nan` or the file's `NODATA_value`, which is -9999 if it gives none.
 
 The exit code is 0 for no violations, 1 for violations, 2 for bad input or lost output, and 3 if
 none were found but part of the footprint is unsurveyed, or there's a possible hollow.
+
+### Which grids are accepted
+A `--permit`, `--waste` or `--earlier` grid is accepted if all of these are true, and is otherwise
+refused with exit code 2. No grid is ever shifted or resampled.
+- It has the survey's cell size.
+- Its southwest corner is a whole number of cells from the survey's, both east and north, with
+  coordinates rounded to the millimeter.
+- It shares at least one cell with the survey's grid, with a reading or not.
+
+Cells are matched by their place on the map. Adding a margin of missing readings around an accepted
+grid makes no difference.
+
+| Grid | Where it stops short of the survey | Where it has heights past the survey |
+|-|-|-|
+| `--permit` | The ground is beyond the footprint. | **That footprint is unsurveyed,** so the site can't exit with 0. The plan grows to show it. |
+| `--waste` | No cover is measured from it. | They're trimmed off, before its spikes are found. |
+| `--earlier` | The ground isn't compared with it. | They're trimmed off, before its spikes are found. |
+
+The "Survey" line describes the survey's own grid, and the "Footprint" line the permit's whole
+footprint. Elsewhere on this page, the grid's edge is the survey's.
 
 ## Reading the report
 A finding's location is the center of its deepest cell. Its volume is the sum of each cell's depth
@@ -125,10 +146,11 @@ A noise core in a listed finding gets no row, but is still in that finding's are
   spoil around it looks the same. So a vehicle with such a reading may be reported as a violation.
 
 ## What's proved
-The proofs start from the grids and limits as they were read, and end at the findings and the
-verdict that `inspection.run` gives. They hold for grids of any size. A cell is *judged* if it's in
-the footprint, has a reading and isn't set aside as a spike. What's proved about water takes gaps
-and spikes to let it through, except where it says that the patches are *closed*, at their supposed
+The proofs start from the grids and limits as they were read, with the waste and earlier surveys
+already trimmed and padded to the survey, and end at the findings and the verdict that
+`inspection.run` gives. They hold for grids of any size. A cell is *judged* if it's in the
+footprint, has a reading and isn't set aside as a spike. What's proved about water takes gaps and
+spikes to let it through, except where it says that the patches are *closed*, at their supposed
 heights. So no supposed height makes or changes a violation. A finding is *found* if it's listed or
 taken for noise. A cell's *allowance* is the tolerance, unless it's in a finding of the kind in
 question that's taken for noise. Then it's the larger of that and the noise depth.
@@ -146,10 +168,18 @@ question that's taken for noise. Then it's the larger of that and the noise dept
 - If every judged cell keeps to the permit and the limits, and sheds its water, no violation is
   listed.
 - A site with no violation passes exactly if its whole footprint was surveyed and no possible hollow
-  is listed.
+  is listed. That includes any footprint past the survey's grid.
 - If a site passes, no judged cell is under more water than its allowance with the patches closed,
   and there's then no such group under water either. It only gets the warning if some judged cell
   then holds water.
+
+**Other extents** ([src/alignment.stet](src/alignment.stet))
+- Two grids are found to fit exactly if some cell of each is the same square of ground.
+- Trimming and padding a grid keeps each height that's within the survey's grid at its own place on
+  the map, and makes up none. The checks use the permit in that form. That the command trims and
+  pads each waste and earlier survey, and refuses a grid that doesn't fit, is only tested.
+- A margin of missing readings makes no difference to a grid once it's trimmed and padded. That it
+  makes none to the report or the plan is only tested.
 
 **The findings**
 - An overfilled, steep or thinly covered area is found exactly if it's somewhere deeper than the
@@ -157,8 +187,9 @@ question that's taken for noise. Then it's the larger of that and the noise dept
 - A hollow is found, once, exactly if it reaches into the footprint and is deeper than the
   tolerance.
 - A finding's volume is the exact sum over its cells' depths, and its depth is the greatest of them.
-- Each cell of the footprint with no reading is listed once as unsurveyed, and those beyond it are
-  counted. A cell with no reading is in no violation.
+- Each cell of the footprint with no reading is listed once as unsurveyed, even if it's past the
+  survey's grid. The survey's gaps beyond the footprint are counted. A cell with no reading is in no
+  violation.
 
 **Noise**
 - With noise limits, each finding of the five kinds has all of its real cores, once each, and no
@@ -223,7 +254,7 @@ does: some indexes, sums and sizes are checked as it runs, and it stops if one i
   for each verdict.
 - The report: that each listed finding has one row with its own numbers, which cores get rows, and
   that the totals add up, including those for noise.
-- The plan: its shapes, labels, spill lines, legend and backdrop.
+- The plan: its extent, shapes, labels, spill lines, legend and backdrop.
 - The order of the findings and cores, how unsurveyed cells are grouped and located, the remarks on
   spikes, the areas compared and checked for cover, and the number of areas within the tolerance.
 
