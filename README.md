@@ -146,35 +146,45 @@ A noise core in a listed finding gets no row, but is still in that finding's are
   spoil around it looks the same. So a vehicle with such a reading may be reported as a violation.
 
 ## What's proved
-The proofs start from the grids and limits as they were read, with the waste and earlier surveys
-already trimmed and padded to the survey, and end at the findings and the verdict that
-`inspection.run` gives. They hold for grids of any size. A cell is *judged* if it's in the
-footprint, has a reading and isn't set aside as a spike. What's proved about water takes gaps and
-spikes to let it through, except where it says that the patches are *closed*, at their supposed
-heights. So no supposed height makes or changes a violation. A finding is *found* if it's listed or
-taken for noise. A cell's *allowance* is the tolerance, unless it's in a finding of the kind in
-question that's taken for noise. Then it's the larger of that and the noise depth.
+The proofs hold for grids of any size. They start from the grids and limits as they were read, with
+the waste and earlier surveys already trimmed and padded to the survey. They end at the findings and
+the verdict, before those are printed.
+
+**Nothing is proved about the ground under a spike,** in the survey or in a waste survey. A site can
+pass with overfill, a steep face, a pond or bare waste there.
+
+These words are used below:
+- A cell is *judged* if it's in the footprint, has a reading and isn't set aside as a spike.
+- The *waste* at a cell is the highest reading that the waste surveys have there, once their spikes
+  are left out. A cell with no such reading isn't checked for cover.
+- A finding is *found* if it's listed or taken for noise.
+- A cell's *allowance* for a kind of fault is the tolerance. In a finding of that kind that's taken
+  for noise, it's the noise depth, if that's larger.
+- Gaps and spikes let water through, except where the patches are said to be *closed*. Then they
+  stand at their supposed heights, but one that reaches the grid's edge still lets water through.
 
 **The verdict** ([src/verdicts.stet](src/verdicts.stet))
-- If no violation is listed, then no judged cell is overfilled, under standing water, or short of
-  cover over surveyed waste, by more than its allowance. Nor is one too high above another by more
-  than that, apart from the slope's margin, below.
-- Nor is any connected group of judged cells that's larger than the noise area all overfilled, all
-  in need of a cut, all short of cover or all under one sheet of water, by more than the tolerance.
-  For water, the group needs just one cell in the footprint, and is also ruled out if it's small but
-  somewhere deeper than the noise depth.
-- A judged cell that's no higher than the surveyed waste makes the site fail, whatever the
-  tolerance and the noise limits, unless no cover is required.
+- If no violation is listed:
+  - No judged cell is overfilled, under standing water or short of cover by more than its allowance.
+    Nor is one too high above another by more than that, apart from the slope's margin, below.
+  - With noise limits, no connected group of judged cells that's larger than the noise area is all
+    overfilled, all in need of a cut or all short of cover, by more than the tolerance.
+  - With noise limits, no pond that covers a judged cell is larger or deeper than they allow. Here a
+    pond is a connected group of surveyed cells, not set aside, that are each under more water than
+    the tolerance.
+- A judged cell that's no higher than the waste makes the site fail, whatever the tolerance and the
+  noise limits, unless no cover is required.
 - If every judged cell keeps to the permit and the limits, and sheds its water, no violation is
   listed.
 - A site with no violation passes exactly if its whole footprint was surveyed and no possible hollow
   is listed. That includes any footprint past the survey's grid.
-- If a site passes, no judged cell is under more water than its allowance with the patches closed,
-  and there's then no such group under water either. It only gets the warning if some judged cell
-  then holds water.
+- If a site passes, the two rules above on standing water and ponds also hold with the patches
+  closed. A site only gets the warning of a possible hollow if a judged cell holds water with them
+  closed.
 
 **Other extents** ([src/alignment.stet](src/alignment.stet))
-- Two grids are found to fit exactly if some cell of each is the same square of ground.
+- Two grids are said to fit if they have a cell that's the same square of ground, and never
+  otherwise.
 - Trimming and padding a grid keeps each height that's within the survey's grid at its own place on
   the map, and makes up none. The checks use the permit in that form. That the command trims and
   pads each waste and earlier survey, and refuses a grid that doesn't fit, is only tested.
@@ -192,17 +202,17 @@ question that's taken for noise. Then it's the larger of that and the noise dept
   violation.
 
 **Noise**
-- With noise limits, each finding of the five kinds has all of its real cores, once each, and no
-  others. Each is connected, whole and measured exactly.
-- Such a finding is listed exactly if it has a real core. Nothing else is taken for noise, and
-  nothing is without the limits.
+- With noise limits, each violation and possible hollow that's found has all of its real cores, once
+  each, and no others. Each is connected, whole and measured exactly.
+- Such a finding is listed exactly if it has a real core. A spike or a gap is never taken for noise,
+  and without noise limits nothing is.
 - What's found obeys the rules above whatever the noise limits are. That its totals match those of a
   second run without them is only tested.
 
 **Overfill and cover**
 - A cell's overfill and its missing cover are exactly what would put it right.
-- Cover is measured from the highest reading that the waste surveys have at that cell, and never
-  from a made-up height. Only their lone spikes are left out.
+- Cover is measured from the waste at that cell, and never from a made-up height. Only lone spikes
+  are left out of a waste survey.
 
 **Steep faces**
 - No cut is deeper than the limit calls for, along the straight line to some other judged cell.
@@ -214,8 +224,8 @@ question that's taken for noise. Then it's the larger of that and the noise dept
 
 **Hollows**
 - A surveyed cell that isn't set aside is in a hollow exactly if every route to the grid's edge
-  rises on such cells. Its depth is exactly how far the water has to rise, which is to the spill
-  level.
+  crosses higher ground. Its depth is exactly how far the water has to rise, which is to the spill
+  level. No supposed height makes or changes a hollow, or any other violation.
 - The spill point is surveyed ground at that level. The overflow gets away from it without rising,
   or passing back through the hollow.
 - A hollow that covers no gap is connected and whole, and touches its spill point. For one that
@@ -225,10 +235,10 @@ question that's taken for noise. Then it's the larger of that and the noise dept
 **Possible hollows**
 - Closing the patches changes no reading. A patch that reaches the edge stays open, and any other
   gets the height of the highest surveyed cell that touches it.
-- A possible hollow's level is exactly where water stands on its cells with the patches closed, and
-  is higher than it stands with them open. Each surveyed cell whose water is raised in that way is
-  in just one, which is found, once, exactly if it reaches into the footprint and is deeper than
-  the tolerance.
+- A possible hollow's level is exactly where water stands on its cells with the patches closed. On
+  at least one of them, that's higher than it stands with the patches open.
+- Each surveyed cell whose water is raised in that way is in just one possible hollow. That's found,
+  once, exactly if it reaches into the footprint and is deeper than the tolerance.
 - Its depth and volume come from surveyed heights alone, and it leaves out no surveyed cell that's
   beside it and under its level. It's only tested that it's one sheet of water, and that its parts
   are joined across a patch that's under water.
@@ -236,13 +246,14 @@ question that's taken for noise. Then it's the larger of that and the noise dept
 **Spikes**
 - Only lone spikes are set aside, and each is listed once. Each is within the area limit, and is
   one cell or a raised patch. On every side it's parted from surveyed ground by a step that's at
-  least the spike height and steeper than the slope limit, and no cell of a raised one is as low as
-  all that ground.
+  least the spike height and steeper than the slope limit.
+- Every cell of a raised spike is above the lowest ground around it. That doesn't rule out a hole
+  with a bank around it, unless the ground is exactly level (bug 1 in [REVIEWS.md](REVIEWS.md)).
 - A spike is measured from the height of a cell beside it. That this is the median is only tested.
 
 **Volumes moved**
 - Given two surveys, each volume raised or lowered is the exact sum over the cells that both have.
-  Leaving out their spikes first is only tested.
+  That the command compares the right two, with their spikes left out, is only tested.
 
 The claims and the code share `Frame.row`, `Frame.column` and `Frame.is_edge`, which tests compare
 with plain searches. The claims are about runs that finish. It isn't proved that the program always
