@@ -58,3 +58,65 @@ Each was run. README.md or NOTES.md allows all but the last, but they could hurt
   ends, limits and file names. Empty, doubled and cut files, a pipe and a full disk.
 - 25 million noisy cells with a million findings (16 s, 2.3 GB), 9 million cells full of spikes and
   gaps (6 s), and a survey and permit of a million cells each that cross at one cell.
+
+## 2027-01-09, at 872f273
+A second review of the same code, which looks where the first didn't. It uses the same cells, corner
+and limits unless a case says otherwise. The two bugs above are still open.
+
+### Bugs
+**3. Minor: a face that's built right at the slope limit fails if it crosses a height of zero.**
+- Input: `{"max_slope": "4H:1V", "min_cover_cm": 30}`, so the tolerance is its default of 0. One
+  grid of 3 x 3 cells is both survey and permit, and each of its rows is `-0.125 0.125 0.375`. That's
+  a plane at exactly 4H:1V, as a site by the sea or on a local datum could have.
+- Right answer: exit 0, with no steep face. NOTES.md's rule 5 says "Ground that keeps to the permit
+  and the limits is never called a violation", and a verdict shouldn't depend on the datum. The same
+  plane 1 m higher, at `0.875 1.125 1.375`, passes.
+- What it did: exit 1, with a steep face of 6 m² and 0.06 m³ that's 0.01 m deep. On 21 x 21 cells of
+  0.5 m, at `0.125 * (column - 10)`, it gave five violations, and none at 100 m higher or lower.
+- I only saw it with heights that end in half a centimeter on both sides of zero, and never deeper
+  than 1 cm. The proofs start from the heights as they were rounded, so they don't rule it out.
+
+### For the owner to decide
+Each was run. None breaks a rule, but they could hurt.
+- **How should noise be handled on slopes that are built at the limit?** README.md's guide, that a
+  site of 100 hectares with 3 cm of noise passes with 10 m² and 20 cm, held for sides of 4H:1V. With
+  sides of 3H:1V that are 20 m high, the same site exits with 1. It has a steep face of 200,741 m²
+  and 11,701.63 m³, with a real core of 40,411 m². Without the noise it passes. Following "To choose
+  the limits" would set the noise area above 4 hectares, for every kind of fault. With 10 m² and
+  30 cm it still failed at a tolerance of 10 cm, and passed at 15 cm, which is half the cover.
+- **How many waste surveys should it take?** Each costs as much memory as a whole survey, however
+  small it is. With a survey of 25 million cells, 50 waste surveys of 100 x 100 cells (60 KB each)
+  took 12.6 GB and 20 s. One file for the same area took 1.6 GB and 7 s. At that rate, about 65
+  would fill 16 GB. I didn't run it out of memory.
+- **Should the report give the size of what's within the tolerance?** Overfill of 5 cm on 9 hectares
+  is 4,500 m³. It exits with 0, and the only sign is "Not listed: 1 area within the tolerance."
+- **Should fill beyond the footprint give a warning?** A heap of 615 m³ just outside it, 4.5 m high
+  with sides of 2H:1V, exits with 0. Without `--earlier`, the report has no word of it.
+- **Should a waste survey mark a spike as seen before?** A bare block of 36 m² that's 1 m over the
+  permit, and is at the same height in the waste survey, is "possibly a vehicle or noise". The result
+  is "no violations". Only `--earlier` surveys give the remark that it may be real.
+- **Should a core that a spike splits be judged as one?** With noise limits of 10 m² and 20 cm, an
+  overfill of 14 x 3 m and 20 cm fails. Park a truck of 8 x 3 m on its middle, and the site passes.
+- **Should rows of the wrong length be refused?** A grid of 3 x 3 cells with lines of 2, 4 and 3
+  numbers is accepted, and the first height on its second line is used at the end of the first row.
+- **Are these still wanted?**
+  - On 5 m cells, a sinkhole of 100 m³ that's 4 m deep, and 3.5 m into the waste, passes as "a pit,
+    possibly noise".
+  - A gap of 100 m² in a waste survey counts as checked, from an older one that's 2.5 m lower.
+  - A truck with one missing reading at its corner gives two violations, and so do two trucks of
+    24 m² side by side. A truck in a sound ditch exits with 3.
+  - A pond beyond the footprint is a violation of 100.01 m³ if it covers one cell of it by 1 cm.
+
+### What else was tried, with no bug found
+- 4,000 random sites, each also mirrored and transposed with its heights shifted by whole
+  centimeters. Every area, depth, volume and exit code stayed the same, and every plan was
+  well-formed XML. They had cells from 1 cm to 1,000 km, heights of ±8.9 km, extreme slopes, gaps,
+  spikes and noise limits, and none caused a panic.
+- 2,000 heights that end in half a centimeter, which all rounded as NOTES.md says. Site files with a
+  byte order mark, a doubled key, fractions, commas and huge numbers. Infinite and huge marks for a
+  missing reading. Two files after one `--earlier`, a folder and an empty path. README.md's example.
+- A berm whose crest is all in a gap, which gave a warning. Overfill of 2 to 4 cm on 4 hectares
+  under 3 cm of noise, which was listed.
+- One core of 2 million cells among half a million small ones (2 s).
+- I had no way to render a plan. By the font's widths, a label such as O12 in the easternmost column
+  of a 300-cell plan would lose half its last digit off the page in DejaVu Sans Bold.
