@@ -1,9 +1,7 @@
 # Notes
 
 ## Open questions
-- Is permitted ground that lies past the survey's grid unsurveyed? The owner said to trim waste and
-  earlier surveys, but not the permit. By rule 3 it's taken to be, so a flight that misses part of
-  the footprint can't exit with 0.
+None.
 
 ## Rules that must always hold
 1. A hollow is reported only if water can't leave it without rising.
@@ -32,7 +30,7 @@
 16. Adding a margin of missing readings around an accepted permit, waste survey or earlier survey
     never changes the report.
 17. Grids that match cell for cell give the same report and plan as they did when no others were
-    accepted.
+    accepted, except where the owner has since changed a rule for all grids.
 
 ## Other rules
 - Cells that share a side or a corner are connected, for areas and for water.
