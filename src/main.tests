@@ -1224,3 +1224,198 @@ test "footprint past the survey is reported as if the survey had gaps there" wit
     }
   })
 }
+
+const survey_limits = `{"max_slope": "3H:1V", "min_cover_cm": 30, "tolerance_cm": 5}`
+
+// A grid of 1 m cells, given the height in centimeters at each column and row.
+fn shaped_file(columns: Int, rows: Int, height: fn(Int, Int) -> Int) -> Text {
+  lines = List.filled_by(rows, row => {
+    List.filled_by(columns, column => decimal.text(height(column, row), 2)).join(" ")
+  })
+
+  grid_file(lines.map(line => line[..]))
+}
+
+// The height of a square bank that's 1.5 m high, at this far from its middle.
+fn bank(east: Int, south: Int, radius: Int) -> Int {
+  if max(east.abs(), south.abs()) == radius { 150 } else { 0 }
+}
+
+test "a banked pond on a slope isn't a vehicle" with scenarios {
+  with_tool(() => {
+    write_file("site", survey_limits)
+    write_file("survey", shaped_file(11, 11, (x, y) => 10_000 - 2 * x + bank(x - 5, y - 5, 2)))
+    write_file("permit", flat_file(11, 11, "100.5"))
+    stdout = """
+      Survey     11 x 11 cells of 1.00 m from 0.000 E, 0.000 N
+      Footprint  121 m², with cover checked on 0 m²
+      Limits     slope 3H:1V, cover 30 cm, tolerance 5 cm
+
+      Overfill: 1 area, 16 m², 14.40 m³
+          Easting  Northing  Area m²  Depth m  Volume m³
+      O1    3.500     7.500       16     0.94      14.40
+
+      Steep faces: 1 area, 16 m², 18.72 m³
+          Easting  Northing  Area m²  Depth m  Volume m³
+      S1    7.500     7.500       16     1.18      18.72
+
+      Thin cover: not checked, with no surveyed waste to measure from
+
+      Hollows: 1 area, 9 m², 13.14 m³
+          Easting  Northing  Area m²  Depth m  Volume m³
+      H1    6.500     6.500        9     1.48      13.14  spills at 101.36 m over 7.500 E, 4.500 N
+
+      Spikes set aside: none
+
+      Unsurveyed: none
+
+      Result: 3 violations.
+
+      """
+    expect run_command(arguments) == CommandResult { exit_code: 1, stdout }
+  })
+}
+
+test "a bank isn't a vehicle because its pond is larger than one" with scenarios {
+  with_tool(() => {
+    write_file("site", survey_limits)
+    write_file("survey", shaped_file(11, 11, (x, y) => 10_000 + bank(x - 5, y - 5, 4)))
+    write_file("permit", flat_file(11, 11, "100.5"))
+    stdout = """
+      Survey     11 x 11 cells of 1.00 m from 0.000 E, 0.000 N
+      Footprint  121 m², with cover checked on 0 m²
+      Limits     slope 3H:1V, cover 30 cm, tolerance 5 cm
+
+      Overfill: 1 area, 32 m², 32.00 m³
+          Easting  Northing  Area m²  Depth m  Volume m³
+      O1    1.500     9.500       32     1.00      32.00
+
+      Steep faces: 1 area, 32 m², 37.12 m³
+          Easting  Northing  Area m²  Depth m  Volume m³
+      S1    1.500     9.500       32     1.16      37.12
+
+      Thin cover: not checked, with no surveyed waste to measure from
+
+      Hollows: 1 area, 49 m², 73.50 m³
+          Easting  Northing  Area m²  Depth m  Volume m³
+      H1    2.500     8.500       49     1.50      73.50  spills at 101.50 m over 1.500 E, 9.500 N
+
+      Spikes set aside: none
+
+      Unsurveyed: none
+
+      Result: 3 violations.
+
+      """
+    expect run_command(arguments) == CommandResult { exit_code: 1, stdout }
+  })
+}
+
+// A truck on a slope of 10%, with a bed that's this far above the ground.
+fn check_open_truck(bed: Int) -> CommandResult {
+  write_file("site", survey_limits)
+  write_file("survey", shaped_file(9, 7, (x, y) => {
+    1200 - 10 * x + if (x, y) == (4, 3) { bed } else { bank(x - 4, y - 3, 1) }
+  }))
+
+  write_file("permit", shaped_file(9, 7, (x, _) => 1250 - 10 * x))
+  run_command(arguments)
+}
+
+test "an open bed at half the spike height is part of its truck" with scenarios {
+  with_tool(() => {
+    stdout = """
+      Survey     9 x 7 cells of 1.00 m from 0.000 E, 0.000 N
+      Footprint  63 m², with cover checked on 0 m²
+      Limits     slope 3H:1V, cover 30 cm, tolerance 5 cm
+
+      Overfill: none
+
+      Steep faces: none
+
+      Thin cover: not checked, with no surveyed waste to measure from
+
+      Hollows: none
+
+      Spikes set aside: 1 area, 9 m², 12.50 m³
+          Easting  Northing  Area m²  Depth m  Volume m³
+      X1    3.500     4.500        9     1.60      12.50  possibly a vehicle or noise
+
+      Unsurveyed: none
+
+      Result: no violations, but cover wasn't checked.
+
+      """
+    expect check_open_truck(50) == CommandResult { exit_code: 0, stdout }
+  })
+}
+
+test "an open bed that's any lower is a banked pond" with scenarios {
+  with_tool(() => {
+    stdout = """
+      Survey     9 x 7 cells of 1.00 m from 0.000 E, 0.000 N
+      Footprint  63 m², with cover checked on 0 m²
+      Limits     slope 3H:1V, cover 30 cm, tolerance 5 cm
+
+      Overfill: 1 area, 8 m², 8.00 m³
+          Easting  Northing  Area m²  Depth m  Volume m³
+      O1    3.500     4.500        8     1.00       8.00
+
+      Steep faces: 1 area, 9 m², 9.50 m³
+          Easting  Northing  Area m²  Depth m  Volume m³
+      S1    5.500     4.500        9     1.26       9.50
+
+      Thin cover: not checked, with no surveyed waste to measure from
+
+      Hollows: 1 area, 1 m², 0.91 m³
+          Easting  Northing  Area m²  Depth m  Volume m³
+      H1    4.500     3.500        1     0.91       0.91  spills at 13.00 m over 5.500 E, 3.500 N
+
+      Spikes set aside: none
+
+      Unsurveyed: none
+
+      Result: 3 violations.
+
+      """
+    expect check_open_truck(49) == CommandResult { exit_code: 1, stdout }
+  })
+}
+
+test "a banked pond on a ridge isn't a vehicle" with scenarios {
+  with_tool(() => {
+    write_file("site", survey_limits)
+    write_file(
+      "survey",
+      shaped_file(7, 7, (x, y) => 1000 - 30 * (y - 3).abs() + bank(x - 3, y - 3, 1)),
+    )
+    write_file("permit", shaped_file(7, 7, (_, y) => 1050 - 30 * (y - 3).abs()))
+    stdout = """
+      Survey     7 x 7 cells of 1.00 m from 0.000 E, 0.000 N
+      Footprint  49 m², with cover checked on 0 m²
+      Limits     slope 3H:1V, cover 30 cm, tolerance 5 cm
+
+      Overfill: 1 area, 8 m², 8.00 m³
+          Easting  Northing  Area m²  Depth m  Volume m³
+      O1    2.500     4.500        8     1.00       8.00
+
+      Steep faces: 1 area, 8 m², 11.62 m³
+          Easting  Northing  Area m²  Depth m  Volume m³
+      S1    2.500     4.500        8     1.46      11.62
+
+      Thin cover: not checked, with no surveyed waste to measure from
+
+      Hollows: 1 area, 1 m², 1.20 m³
+          Easting  Northing  Area m²  Depth m  Volume m³
+      H1    3.500     3.500        1     1.20       1.20  spills at 11.20 m over 2.500 E, 2.500 N
+
+      Spikes set aside: none
+
+      Unsurveyed: none
+
+      Result: 3 violations.
+
+      """
+    expect run_command(arguments) == CommandResult { exit_code: 1, stdout }
+  })
+}
