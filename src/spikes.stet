@@ -6,6 +6,7 @@
 part proofs/spikes
 
 import ./areas { Depth, Measurement }
+import ./banks
 import ./grid { Frame, Grid, Height, touching }
 import ./site { Limits }
 
@@ -25,6 +26,7 @@ pub spec fn is_lone(survey: Grid, limits: Limits, cells: [Size], direction: Dire
     and (cells.size == 1 or direction is :up)
     and every cell in cells { is_walled_in(survey, limits, cells, cell, direction) }
     and every cell in cells { stands_out_somewhere(survey, cells, cell, direction) }
+    and (direction is :down or banks.is_no_bank(survey, limits, cells))
 }
 
 pub spec fn is_vehicle_sized(frame: Frame, limits: Limits, cells: [Size]) -> Bool {
@@ -48,7 +50,7 @@ pub spec fn is_walled_in(
   }
 }
 
-// This is what rules out a hole in the middle of a raised patch.
+// The cell is above the lowest ground around a raised patch, or below the highest around a pit.
 pub spec fn stands_out_somewhere(
   survey: Grid,
   patch: [Size],
@@ -136,6 +138,26 @@ pub fn find(survey: Grid, limits: Limits) -> List<Spike> {
   found
 }
 
+// On any even slope, a whole closed bank with untouched ground inside is never set aside.
+pub proof fn no_bank_is_set_aside(
+  survey: Grid,
+  limits: Limits,
+  slope: banks.EvenSlope,
+  bank: [Size],
+  floor: [Size],
+) {
+  require banks.is_banked_slope(survey, slope, bank, floor)
+
+  claim every spike in find(survey, limits) {
+    any cell in bank { not spike.cells.has(cell) }
+  } by {
+    if every cell in bank { spike.cells.has(cell) } {
+      banks.whole_bank_is_told(survey, limits, slope, bank, floor, spike.cells)
+      banks.bank_has_two_cells(survey.frame, bank, floor)
+    }
+  }
+}
+
 // The survey with no readings at its spikes, since the ground there wasn't seen.
 pub fn set_aside(survey: Grid, found: [Spike]) -> Grid {
   claim result.frame == survey.frame
@@ -208,7 +230,8 @@ fn is_small(frame: Frame, cells: [Size], limits: Limits) -> Bool {
 }
 
 // Returns which way a patch sticks out, and its base. Returns none if it's beside a gap or the
-// edge, if it's a ledge between higher and lower ground, or if it's a bank around a hole.
+// edge, if it's a ledge between higher and lower ground, or if it has a hole that's as low as all
+// the ground around it.
 fn surroundings(survey: Grid, patch: [Size]) -> (Direction, Height)? {
   proved require every cell in patch { survey.has_reading(cell) }
 

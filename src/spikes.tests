@@ -111,3 +111,104 @@ test "every vehicle that's parked alone on a rough slope is found, and nothing e
     expect spike_cells(Grid { frame, heights }) == parked
   }
 }
+
+// An even slope in any direction, with a closed bank of any size, thickness and height on it.
+// Returns the survey and the bank's cells.
+fn banked_slope(edit rng: random.Rng) -> (Grid, List<Size>) {
+  (thickness, tall) = (1 + rng.below(2), 1 + rng.below(400))
+  (wide, long) = (2 * thickness + 1 + rng.below(8), 2 * thickness + 1 + rng.below(8))
+  frame = Frame { columns: wide + 4, rows: long + 4, cell_size: 100 }
+
+  // In millimeters for each cell, so that the heights are rounded.
+  steepest = [0, 30, 300, 1500][rng.below(4)]
+  (east, south) = (rng.below(2 * steepest + 1) - steepest, rng.below(2 * steepest + 1) - steepest)
+  var heights = List<Height?>(), bank = List<Size>()
+  for cell in 0..frame.cell_count() {
+    (x, y) = (cell % frame.columns - 2, cell / frame.columns - 2)
+    is_bank = 0 <= min(min(x, wide - 1 - x), min(y, long - 1 - y)) < thickness
+    heights.push(Height((east * x + south * y).floor_div(10) + if is_bank { tall } else { 0 }))
+    if is_bank { bank.push(cell) }
+  }
+
+  (Grid { frame, heights }, bank)
+}
+
+test "no part of a closed bank on an even slope is set aside, whatever the limits" {
+  min_spike_height_cm = each(0, 1, 2, 100, 101)
+  for seed in 0..600 {
+    var rng = random.new(u64(seed))
+    (survey, bank) = banked_slope(edit rng)
+    site = Limits { ..limits, min_spike_height_cm, max_spike_area_m2: rng.below(120) }
+    expect not find(survey, site).any(spike => spike.cells.any(cell => bank.has(cell)))
+  }
+}
+
+// Walls the patch up, and searches for a way off the grid from each other cell.
+fn model_encloses(frame: Frame, patch: [Size]) -> Bool {
+  heights = List.filled_by(frame.cell_count(), cell => some(Height(Int(patch.has(cell)))))
+  walled = Grid { frame, heights }
+  var beside = patch.flat_map(cell => around(frame, cell)).sorted()
+  beside.dedup()
+  beside.any(cell => not patch.has(cell) and not sketches.can_escape(walled, cell, 0))
+}
+
+// Whether the cell is less than half of `spike_height` above its ground line in this direction.
+fn model_is_low(survey: Grid, patch: [Size], cell: Size, stride: Int, spike_height: Int) -> Bool {
+  var back = 1, ahead = 1
+  while patch.has(cell - back * stride) { back += 1 }
+  while patch.has(cell + ahead * stride) { ahead += 1 }
+  (from, to) = (reading(survey, cell - back * stride), reading(survey, cell + ahead * stride))
+  2 * (reading(survey, cell) - from) * (back + ahead) - 2 * (to - from) * back
+    < spike_height * (back + ahead)
+}
+
+test "a raised patch of any shape is a spike unless it encloses a cell or has a low one" {
+  frame = Frame { columns: 9, rows: 8, cell_size: 100 }
+  var enclosing = 0, low = 0, lone = 0
+  for seed in 0..1000 {
+    var rng = random.new(u64(seed))
+    is_raised = List.filled_by(frame.cell_count(), cell => {
+      not frame.is_edge(cell) and rng.below(10) < 5 + seed % 5
+    })
+
+    patch = areas.connected(frame, is_raised).max_by(cells => cells.size)?.sorted() else continue
+
+    // Uneven ground, and a patch that may have beds at about half the spike height.
+    var heights = List.filled_by(frame.cell_count(), _ => some(Height(rng.below(4))))
+    for cell in patch {
+      is_inner = around(frame, cell).all(other => patch.has(other))
+      heights[cell] = Height(if is_inner and rng.below(2) == 0 { 50 + rng.below(6) } else { 200 })
+    }
+
+    // A yard that's small enough would join the patch, so the area limit leaves it no room.
+    survey = Grid { frame, heights }
+    spike_height = 100 + seed % 2
+    site = Limits { ..limits, min_spike_height_cm: spike_height, max_spike_area_m2: patch.size }
+    found = find(survey, site).map(spike => spike.cells.sorted())
+    if model_encloses(frame, patch) {
+      enclosing += 1
+      expect found.is_empty()
+    } else if patch.any(cell => {
+      [1, frame.columns].any(stride => model_is_low(survey, patch, cell, stride, spike_height))
+    }) {
+      low += 1
+      expect found.is_empty()
+    } else {
+      lone += 1
+      expect found == [patch]
+    }
+  }
+
+  expect enclosing > 50 and low > 50 and lone > 50
+}
+
+test "a ring around a large yard is a spike only if a route leaves the yard, even by a corner" {
+  var survey = sketch(["0 ".repeat(11)[..]; 11])
+  for cell in 0..121 {
+    if max((cell % 11 - 5).abs(), (cell / 11 - 5).abs()) == 4 { survey.heights[cell] = 150 }
+  }
+
+  expect spike_cells(survey).is_empty()
+  survey.heights[each(12, 16, 20, 56, 64, 100, 104, 108)] = 0
+  expect spike_cells(survey).map(cells => cells.size) == [31]
+}

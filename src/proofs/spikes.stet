@@ -49,6 +49,7 @@ proof fn high_step_is_wall(frame: Frame, limits: Limits, step: Int) {
 proof fn walled_patch_is_lone(survey: Grid, limits: Limits, patch: [Size], direction: Direction) {
   require is_walled_patch(survey, limits, patch) and (patch.size == 1 or direction is :up)
   require every cell in patch { faces_one_way(survey, patch, cell, direction) }
+  require direction is :down or banks.is_no_bank(survey, limits, patch)
   require any other in 0..survey.heights.size {
     is_around(survey, patch, other)
       and (direction is :down or every cell in patch { survey.height(cell) > survey.height(other) })

@@ -1,0 +1,160 @@
+// Why no bank on an even slope passes.
+part of banks
+
+// A plane, whose height in centimeters is `(base + east * column + south * row) / scale`.
+pub spec data EvenSlope { base: Int, east: Int, south: Int, scale: Int }
+
+// The cell has the slope's height, rounded to a centimeter. `base` can make that the nearest one.
+pub spec fn is_untouched(survey: Grid, slope: EvenSlope, cell: Size) -> Bool {
+  exact = slope.base + slope.east * survey.frame.column(cell) + slope.south * survey.frame.row(cell)
+  0 <= exact - slope.scale * survey.height(cell) < slope.scale
+}
+
+// The bank is closed, and all the other ground, inside it and out, is one even slope.
+pub spec fn is_banked_slope(survey: Grid, slope: EvenSlope, bank: [Size], floor: [Size]) -> Bool {
+  encloses(survey.frame, bank, floor)
+    and every cell in 0..survey.heights.size { bank.has(cell) or is_untouched(survey, slope, cell) }
+}
+
+pub proof fn whole_bank_is_told(
+  survey: Grid,
+  limits: Limits,
+  slope: EvenSlope,
+  bank: [Size],
+  floor: [Size],
+  patch: [Size],
+) {
+  require is_banked_slope(survey, slope, bank, floor) and every cell in bank { patch.has(cell) }
+  require every cell in patch {
+    cell < survey.heights.size and not survey.frame.is_edge(cell)
+  }
+
+  claim not is_no_bank(survey, limits, patch)
+
+  if floor.find_where(cell => patch.has(cell)) is some(found) {
+    cell = floor[found]
+    run_exists(survey.frame, patch, cell, cell, 1)
+    prove every first in patch {
+      every length: Size {
+        if is_row_run(survey.frame, patch, cell, first, length) {
+          not is_clear(survey, limits, first, 1, length, cell - first)
+        }
+      }
+    } by {
+      if is_row_run(survey.frame, patch, cell, first, length) {
+        untouched_is_low(survey, limits, slope, first, length, cell - first)
+      }
+    }
+  } else {
+    yard = Yard { cells: floor }
+    prove encloses(survey.frame, patch, yard.cells)
+  }
+}
+
+// The run takes in `cell`, and the ground at both of its ends is in the same row.
+spec fn is_row_run(frame: Frame, patch: [Size], cell: Int, first: Size, length: Size) -> Bool {
+  is_run(patch, first, 1, length)
+    and first <= cell < first + length
+    and first + length < frame.cell_count()
+    and 0 < frame.column(first) < frame.columns - length
+}
+
+// Grows a stretch of a row until it crosses the patch.
+proof fn run_exists(frame: Frame, patch: [Size], cell: Int, start: Size, count: Size) {
+  require every each in patch { each < frame.cell_count() and not frame.is_edge(each) }
+  require start <= cell < start + count and every at in 0..count { is_in(patch, start + at) }
+  require frame.column(start) + count <= frame.columns
+
+  decreases frame.columns - count
+
+  claim any first in patch {
+    any length: Size { is_row_run(frame, patch, cell, first, length) }
+  }
+
+  prove is_in(patch, start + 0) and is_in(patch, start + (count - 1))
+  prove frame.column(start + count - 1) == frame.column(start) + count - 1
+  prove 0 < frame.column(start) < frame.columns - count
+
+  if is_in(patch, start - 1) {
+    run_exists(frame, patch, cell, start - 1, count + 1)
+  } else if is_in(patch, start + count) {
+    run_exists(frame, patch, cell, start, count + 1)
+  } else {
+    prove is_row_run(frame, patch, cell, start, count)
+  }
+}
+
+proof fn untouched_is_low(
+  survey: Grid,
+  limits: Limits,
+  slope: EvenSlope,
+  first: Size,
+  length: Size,
+  at: Size,
+) {
+  frame = survey.frame
+
+  require at < length and first + length < frame.cell_count()
+  require 0 < frame.column(first) < frame.columns - length
+  require is_untouched(survey, slope, first - 1) and is_untouched(survey, slope, first + length)
+  require is_untouched(survey, slope, first + at)
+
+  claim not is_clear(survey, limits, first, 1, length, at)
+
+  prove frame.row(first - 1) == frame.row(first)
+    and frame.column(first - 1) == frame.column(first) - 1
+  prove frame.row(first + at) == frame.row(first)
+    and frame.column(first + at) == frame.column(first) + at
+  prove frame.row(first + length) == frame.row(first)
+    and frame.column(first + length) == frame.column(first) + length
+  start = slope.base + slope.east * (frame.column(first) - 1) + slope.south * frame.row(first)
+  rounding_lifts_little(
+    start,
+    slope.east,
+    slope.scale,
+    at + 1,
+    length - at,
+    survey.height(first - 1),
+    survey.height(first + at),
+    survey.height(first + length),
+  )
+}
+
+// Of three rounded heights on a straight line, the middle one is less than 1 above the others'
+// line.
+proof fn rounding_lifts_little(
+  start: Int,
+  rise: Int,
+  scale: Int,
+  back: Int,
+  ahead: Int,
+  before: Int,
+  here: Int,
+  after: Int,
+) {
+  require back > 0 and ahead > 0
+  require 0 <= start - scale * before < scale
+  require 0 <= start + back * rise - scale * here
+  require 0 <= start + (back + ahead) * rise - scale * after < scale
+
+  claim (back + ahead) * here - ahead * before - back * after < back + ahead
+
+  prove ahead * (start - scale * before) < ahead * scale
+  prove back * (start + (back + ahead) * rise - scale * after) < back * scale
+  prove 0 <= (back + ahead) * (start + back * rise - scale * here)
+  prove scale * ((back + ahead) * here - ahead * before - back * after) < scale * (back + ahead)
+}
+
+// A closed bank has a cell to the north of its floor and another to the south, so it's not a pit.
+pub proof fn bank_has_two_cells(frame: Frame, bank: [Size], floor: [Size]) {
+  require encloses(frame, bank, floor)
+
+  claim any a in bank {
+    any b in bank { a != b }
+  }
+
+  (some(first), some(last)) = (floor.min(), floor.max()) else return
+  prove first >= frame.columns and frame.are_touching(first, first - frame.columns)
+  prove last + frame.columns < frame.cell_count() and frame.are_touching(last, last + frame.columns)
+  prove bank.has(first - frame.columns) and bank.has(last + frame.columns)
+}
