@@ -1,7 +1,9 @@
 # Notes
 
 ## Open questions
-None.
+- Should a raised spike have to stand 1 cm above its ground lines when `min_spike_height_cm` is 0 or
+  1? The owner asked for half of it, but that would let a bank on an even slope be set aside. By
+  rule 18, it has to.
 
 ## Rules that must always hold
 1. A hollow is reported only if water can't leave it without rising.
@@ -31,6 +33,7 @@ None.
     never changes the report.
 17. Grids that match cell for cell give the same report and plan as they did when no others were
     accepted, except where the owner has since changed a rule for all grids.
+18. On any even slope, a whole closed bank with untouched ground inside is never set aside.
 
 ## Other rules
 - Cells that share a side or a corner are connected, for areas and for water.
@@ -56,8 +59,8 @@ None.
   other that has a reading there.
 - A spike's sides must also be steeper than the slope limit. A patch beside a gap or the grid's edge
   is never a spike.
-- Every cell of a raised spike is above the lowest ground around it. So a truck's open bed is part
-  of the truck, but a hole with a bank around it is checked as ground, bank and all.
+- A truck's open bed is part of the truck. A raised patch that README.md's rule for banks turns down
+  is checked as ground, bank and all.
 - The ground under a spike is unknown: no check judges it, and water treats it as a gap. A spike
   only affects the exit code through a possible hollow.
 - A spike in an `--earlier` survey is left out of the volumes moved, and isn't listed.

@@ -132,6 +132,24 @@ and 20 cm. Cover is the difference of two surveys, so it's noisier, and may need
 
 A noise core in a listed finding gets no row, but is still in that finding's area and volume.
 
+### Banks and vehicles
+In any survey, a raised patch isn't a spike if either of these is true:
+- It encloses a cell that isn't its own, so that every route from there to the grid's edge crosses
+  the patch. Routes cross corners, as water does.
+- Any of its cells stands less than half of `min_spike_height_cm`, or less than 1 cm, above either
+  of that cell's *ground lines*. One runs along its row and one along its column, straight between
+  the heights of the nearest cells outside the patch on either side. Nothing is rounded.
+
+Heights can't always tell a bank from a truck's open bed, so the rule has limits:
+- **A banked pond that fits in the spike area still passes as a vehicle if its whole floor is at
+  least half the spike height above those lines.** That can be a floor that's been filled, one on a
+  knoll, or the surface of water that's already standing there.
+- A bank around a larger floor may be set aside if it has a breach, even one where two of its cells
+  only meet at a corner. Such a bank holds no water.
+- A vehicle is checked as ground if its bed is lower than that, if the ground shows through it, or
+  if it stands in a dip that's deep enough. It may then be reported as a violation. In a waste
+  survey it may give thin cover, and in an earlier survey it counts in the volumes moved.
+
 ### Other limits
 - **A waste survey's gaps and spikes aren't listed.** They only reduce the area checked for cover.
   So a bare block of waste that's the size of a truck can pass, and so can a site whose waste survey
@@ -142,8 +160,6 @@ A noise core in a listed finding gets no row, but is still in that finding's are
   leaves them raised, and they may be reported as a steep face.
 - **The slope's margin is 1.4%.** A face of 2.97H:1V may pass a limit of 3H:1V if it runs in certain
   directions.
-- **A raised patch with ground showing through its middle isn't a spike,** since a pit with its
-  spoil around it looks the same. So a vehicle with such a reading may be reported as a violation.
 
 ## What's proved
 The proofs hold for grids of any size. They start from the grids and limits as they were read, with
@@ -247,8 +263,11 @@ These words are used below:
 - Only lone spikes are set aside, and each is listed once. Each is within the area limit, and is
   one cell or a raised patch. On every side it's parted from surveyed ground by a step that's at
   least the spike height and steeper than the slope limit.
-- Every cell of a raised spike is above the lowest ground around it. That doesn't rule out a hole
-  with a bank around it, unless the ground is exactly level (bug 1 in [REVIEWS.md](REVIEWS.md)).
+- A raised spike encloses no cell. Each of its cells is above the lowest ground around it, and at
+  least half the spike height above both of its ground lines.
+- If a survey is one even slope apart from a closed bank, no spike takes in the whole bank, whatever
+  the limits, and though the heights are rounded. That no part of a bank of even height is set aside
+  is only tested.
 - A spike is measured from the height of a cell beside it. That this is the median is only tested.
 
 **Volumes moved**

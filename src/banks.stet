@@ -2,7 +2,8 @@
 // then encloses it. A small floor joins the patch, and is a low part of it.
 part proofs/banks
 
-import ./grid { Frame, Grid }
+import ./areas { Splitter }
+import ./grid { Frame, Grid, Height, touching }
 import ./site { Limits }
 
 pub spec fn is_no_bank(survey: Grid, limits: Limits, patch: [Size]) -> Bool {
@@ -70,4 +71,120 @@ pub spec fn is_clear(
   line = (length - at) * before + (at + 1) * after
   lift = (length + 1) * survey.height(first + at * stride) - line
   2 * lift >= (length + 1) * max(limits.min_spike_height_cm, 2)
+}
+
+// The patch has to be in one piece, with surveyed ground all around it.
+pub fn may_be_bank(edit splitter: Splitter, survey: Grid, limits: Limits, patch: [Size]) -> Bool {
+  proved require splitter.frame == survey.frame
+  proved require every cell in patch {
+    cell < survey.heights.size and not survey.frame.is_edge(cell)
+  }
+
+  claim splitter.frame == survey.frame
+  claim result or is_no_bank(survey, limits, patch)
+
+  members = Set.of(patch)
+  has_low_cell(survey, limits, patch, members, 1)
+    or has_low_cell(survey, limits, patch, members, survey.frame.columns)
+    or has_yard(edit splitter, patch, members)
+}
+
+fn has_low_cell(
+  survey: Grid,
+  limits: Limits,
+  patch: [Size],
+  members: Set<Size>,
+  stride: Size,
+) -> Bool {
+  proved require every cell: Size { members.has(cell) == patch.has(cell) }
+
+  claim result or stands_clear(survey, limits, patch, stride)
+
+  for done, first in patch {
+    invariant every i in 0..done { starts_no_low_run(survey, limits, patch, patch[i], stride) }
+
+    if members.has(first - stride) { continue }
+    var length: Size = 1
+    while members.has(first + length * stride) {
+      invariant every at in 0..length { is_in(patch, first + at * stride) }
+
+      length += 1
+    }
+
+    prove every other: Size {
+      if is_run(patch, first, stride, other) { other == length }
+    } by {
+      prove is_in(patch, first + 0 * stride) and not is_in(patch, first + length * stride)
+    }
+
+    if dips(survey, limits, first, stride, length) { return true }
+  }
+
+  false
+}
+
+// Heights are multiplied by the line's length, so that nothing is rounded.
+fn dips(survey: Grid, limits: Limits, first: Size, stride: Size, length: Size) -> Bool {
+  claim result == any at in 0..length { not is_clear(survey, limits, first, stride, length, at) }
+
+  (before, after) = (reading(survey, first - stride), reading(survey, first + length * stride))
+  least = i128(length + 1) * max(limits.min_spike_height_cm, 2)
+  for at in 0..length {
+    line = (length + 1) * before + (at + 1) * (after - before)
+    if 2 * ((length + 1) * reading(survey, first + at * stride) - line) < least { return true }
+  }
+
+  false
+}
+
+// The cells that touch a patch are in one piece, unless it cuts some of them off from the rest.
+fn has_yard(edit splitter: Splitter, patch: [Size], members: Set<Size>) -> Bool {
+  proved require every cell: Size { members.has(cell) == patch.has(cell) }
+  proved require every cell in patch {
+    cell < splitter.frame.cell_count() and not splitter.frame.is_edge(cell)
+  }
+
+  claim splitter.frame == old splitter.frame
+  claim result or every yard: Yard { not encloses(splitter.frame, patch, yard.cells) }
+
+  frame = splitter.frame
+  ring = ring_around(frame, patch, members)
+  pieces = splitter.split(ring)
+  prove if pieces.size <= 1 {
+    every yard: Yard { not encloses(frame, patch, yard.cells) }
+  } by {
+    whole_ring_leaves_no_yard(frame, patch, ring, pieces)
+  }
+
+  pieces.size > 1
+}
+
+// A cell may be listed more than once.
+fn ring_around(frame: Frame, patch: [Size], members: Set<Size>) -> List<Size> {
+  proved require every cell: Size { members.has(cell) == patch.has(cell) }
+
+  claim is_ring(frame, patch, result)
+
+  var ring = List<Size>()
+  for cell in patch {
+    for done, step in touching {
+      invariant every i in 0..done {
+        if frame.neighbor(cell, touching[i]) is some(other) { patch.has(other) or ring.has(other) }
+      }
+
+      if frame.neighbor(cell, step) is some(other) and not members.has(other) { ring.push(other) }
+    }
+
+    prove every other in 0..frame.cell_count() {
+      if frame.are_touching(cell, other) { patch.has(other) or ring.has(other) }
+    } by {
+      grid.touching_is_complete(frame, cell, other)
+    }
+  }
+
+  ring
+}
+
+fn reading(survey: Grid, cell: Size) -> Height {
+  survey.heights[cell] else panic("a patch and the ground around it are surveyed")
 }

@@ -5,7 +5,7 @@
 // doubt stays in the survey, since setting it aside could hide a violation.
 part proofs/spikes
 
-import ./areas { Depth, Measurement }
+import ./areas { Depth, Measurement, Splitter }
 import ./banks
 import ./grid { Frame, Grid, Height, touching }
 import ./site { Limits }
@@ -107,6 +107,7 @@ pub fn find(survey: Grid, limits: Limits) -> List<Spike> {
 
   var found = List<Spike>(), depths = List.filled(survey.heights.size, Depth(0))
   patches = walled_patches(survey, limits)
+  var splitter = Splitter(survey.frame)
   for done, cells in patches {
     invariant every spike in found {
       is_measured_from(survey, spike.cells, spike.base, spike.measurement)
@@ -120,6 +121,7 @@ pub fn find(survey: Grid, limits: Limits) -> List<Spike> {
 
     // A vehicle doesn't make a hole, and noise doesn't make a wide one.
     if direction is :down and cells.size > 1 { continue }
+    if direction is :up and banks.may_be_bank(edit splitter, survey, limits, cells) { continue }
     for at, cell in cells {
       invariant every i in 0..at { depths[cells[i]] == (survey.height(cells[i]) - base).abs() }
 

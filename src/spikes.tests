@@ -43,8 +43,8 @@ fn banked(floor: Int) -> Grid {
 }
 
 test "a hole with a bank around it is ground, but a truck's open bed is part of the truck" {
-  expect spike_cells(banked(each(-300, -1, 0))).is_empty()
-  expect spike_cells(banked(each(1, 50))).map(cells => cells.size) == [12]
+  expect spike_cells(banked(each(-300, -1, 0, 1, 49))).is_empty()
+  expect spike_cells(banked(each(50, 99))).map(cells => cells.size) == [12]
 }
 
 test "a long truck on a slope is a spike, though its low end is below the ground at its high end" {

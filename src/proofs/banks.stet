@@ -1,5 +1,58 @@
-// Why no bank on an even slope passes.
+// Why a patch with a whole ring around it encloses nothing, and why no bank on an even slope
+// passes.
 part of banks
+
+// The ring has each cell that touches the patch, and none of the patch's own.
+spec fn is_ring(frame: Frame, patch: [Size], ring: [Size]) -> Bool {
+  every cell in ring { cell < frame.cell_count() and not patch.has(cell) } and every cell in patch {
+    every other in 0..frame.cell_count() {
+      if frame.are_touching(cell, other) { patch.has(other) or ring.has(other) }
+    }
+  }
+}
+
+proof fn whole_ring_leaves_no_yard(
+  frame: Frame,
+  patch: [Size],
+  ring: [Size],
+  pieces: [List<Size>],
+) {
+  require every cell in patch { cell < frame.cell_count() and not frame.is_edge(cell) }
+  require is_ring(frame, patch, ring) and pieces.size <= 1
+  require every cell: Size { areas.appearances(pieces, cell) == Int(ring.has(cell)) }
+  require every piece in pieces { areas.is_piece_of(frame, piece, ring) }
+
+  claim every yard: Yard { not encloses(frame, patch, yard.cells) } by {
+    if encloses(frame, patch, yard.cells) {
+      if pieces.size == 1 {
+        prove every cell in ring { pieces[0].has(cell) }
+        areas.piece_is_on_one_side(frame, pieces[0], yard.cells, pieces[0].size)
+      }
+
+      no_way_north(frame, patch, ring, yard.cells, yard.cells[0])
+    }
+  }
+}
+
+// If the ring were all in the yard, or all outside it, a walk north from the yard would never reach
+// the grid's edge.
+proof fn no_way_north(frame: Frame, patch: [Size], ring: [Size], yard: [Size], cell: Size) {
+  require every each in patch { each < frame.cell_count() and not frame.is_edge(each) }
+  require is_ring(frame, patch, ring) and encloses(frame, patch, yard)
+  require every a in ring {
+    every b in ring { yard.has(a) == yard.has(b) }
+  }
+
+  require yard.has(cell) or (patch.has(cell) and any each in ring { yard.has(each) })
+
+  decreases cell
+
+  claim false
+
+  north = cell - frame.columns
+  prove north >= 0 and frame.are_touching(cell, north)
+  no_way_north(frame, patch, ring, yard, north)
+}
 
 // A plane, whose height in centimeters is `(base + east * column + south * row) / scale`.
 pub spec data EvenSlope { base: Int, east: Int, south: Int, scale: Int }
