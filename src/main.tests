@@ -1419,3 +1419,42 @@ test "a banked pond on a ridge isn't a vehicle" with scenarios {
     expect run_command(arguments) == CommandResult { exit_code: 1, stdout }
   })
 }
+
+test "a spike that's in a waste survey too may be real" with scenarios {
+  with_tool(() => {
+    write_file("site", survey_limits)
+    write_file("permit", flat_file(9, 6, "10.5"))
+
+    // Both have the block. Where the survey has a vehicle, the waste has a pit.
+    for (name, ground, odd) in [("survey", 1040, 1240), ("waste", 1000, 800)] {
+      write_file(name, shaped_file(9, 6, (x, y) => {
+        if 2 <= x <= 3 and 2 <= y <= 3 { 1150 } else if (x, y) == (6, 3) { odd } else { ground }
+      }))
+    }
+
+    stdout = """
+      Survey     9 x 6 cells of 1.00 m from 0.000 E, 0.000 N
+      Footprint  54 m², with cover checked on 49 m²
+      Limits     slope 3H:1V, cover 30 cm, tolerance 5 cm
+
+      Overfill: none
+
+      Steep faces: none
+
+      Thin cover: none
+
+      Hollows: none
+
+      Spikes set aside: 2 areas, 5 m², 6.40 m³
+          Easting  Northing  Area m²  Depth m  Volume m³
+      X1    2.500     3.500        4     1.10       4.40  also in an earlier survey, so it may be real
+      X2    6.500     2.500        1     2.00       2.00  possibly a vehicle or noise
+
+      Unsurveyed: none
+
+      Result: no violations.
+
+      """
+    expect run_command("{arguments} --waste waste") == CommandResult { exit_code: 0, stdout }
+  })
+}
