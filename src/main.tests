@@ -1458,3 +1458,40 @@ test "a spike that's in a waste survey too may be real" with scenarios {
     expect run_command("{arguments} --waste waste") == CommandResult { exit_code: 0, stdout }
   })
 }
+
+fn spike_rows(stdout: Str) -> List<Text> {
+  stdout.lines().filter(line => line.starts_with("X")).map(line => "{line}")
+}
+
+test "spikes get the same remarks whichever option a past survey is given by" with scenarios {
+  with_tool(() => {
+    write_site(`"max_spike_area_m2": 1`)
+    var marked = 0, unmarked = 0
+    for seed in 0..300 {
+      var rng = random.new(u64(seed))
+      survey = random_grid(edit rng, 0)
+      for name in ["survey", "permit"] { write_grid(name, survey) }
+
+      // Each has the survey's shape, but some of its bumps have gone, or were pits.
+      for name in ["may", "june"] {
+        heights = survey.heights.map(reading => {
+          reading.map(
+            height => Height(if height < 300 { height } else { 300 * rng.below(3) - 300 })
+          )
+        })
+
+        write_grid(name, with_margin(Grid { ..survey, heights }, () => rng.below(2)))
+      }
+
+      rows = spike_rows(run_command("{arguments} --earlier may --earlier june").stdout)
+      for past in ["--waste may --waste june", "--earlier may --waste june"] {
+        expect spike_rows(run_command("{arguments} {past}").stdout) == rows
+      }
+
+      marked += rows.count(row => row.ends_with("may be real"))
+      unmarked += rows.count(row => row.ends_with("noise"))
+    }
+
+    expect marked > 20 and unmarked > 20
+  })
+}
