@@ -65,7 +65,7 @@
   only affects the exit code through a possible hollow.
 - A spike in an `--earlier` survey is left out of the volumes moved, and isn't listed.
 - A spike is marked as seen before if it overlaps one that points the same way, up or down, in an
-  `--earlier` survey.
+  `--earlier` or `--waste` survey.
 - Findings of a kind, and the cores of a finding, are listed with the largest volume first. Ties go
   to the larger area, and then to the one that's met first, row by row from the northwest.
 - The plan draws every listed finding, and labels the first 20 of each kind. It also labels the

@@ -20,7 +20,7 @@ It prints [this report](example/report.txt). Add `--svg > plan.svg` for a plan o
 | `SURVEY` | The survey to check. |
 | `--permit` | The permitted top surface. Its cells that have a height are the *footprint*, where the limits apply. |
 | `--site` | The site's limits, as a JSON object. |
-| `--waste` | An earlier survey of bare waste, clipped to the area that has to be covered. Cover is only checked where one has a reading. Optional, and may be repeated. |
+| `--waste` | An earlier survey of bare waste, clipped to the area that has to be covered. Cover is only checked where one has a reading. It also marks spikes that were there before. Optional, and may be repeated. |
 | `--earlier` | Any earlier survey. The report gives the volumes moved since, and marks spikes that were there before. Optional, and may be repeated. |
 
 Grids are Esri ASCII files (`gdal_translate -of AAIGrid`), with heights and coordinates in meters. A
@@ -151,10 +151,11 @@ Heights can't always tell a bank from a truck's open bed, so the rule has limits
   survey it may give thin cover, and in an earlier survey it counts in the volumes moved.
 
 ### Other limits
-- **A waste survey's gaps and spikes aren't listed.** They only reduce the area checked for cover.
-  So a bare block of waste that's the size of a truck can pass, and so can a site whose waste survey
-  has one reading. Where another waste survey has a reading there, cover is measured from that, even
-  if it's older and lower, and counts as checked.
+- **A waste survey's gaps and spikes aren't listed.** They reduce the area checked for cover. So a
+  bare block of waste that's the size of a truck can pass, though if it's still a spike, its row
+  says that it may be real. So can a site whose waste survey has one reading. Where another waste
+  survey has a reading there, cover is measured from that, even if it's older and lower, and counts
+  as checked.
 - **Water crosses corners,** so a diagonal berm that's one cell wide holds nothing.
 - **A vehicle's blurred edge is checked as ground.** A truck that covers part of its outer cells
   leaves them raised, and they may be reported as a steep face.

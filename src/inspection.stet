@@ -213,7 +213,7 @@ pub fn run(inputs: Inputs) -> Outcome {
     result.frame,
     within(
       result.footprint,
-      layers.missing_cover(judged.heights, top_of_waste(inputs), inputs.limits.min_cover_cm),
+      layers.missing_cover(judged.heights, merge_waste(inputs).top, inputs.limits.min_cover_cm),
     ),
     tolerance,
   )
@@ -244,7 +244,7 @@ pub fn run(inputs: Inputs) -> Outcome {
     inputs.limits,
     within(
       result.footprint,
-      layers.missing_cover(judged.heights, top_of_waste(inputs), inputs.limits.min_cover_cm),
+      layers.missing_cover(judged.heights, merge_waste(inputs).top, inputs.limits.min_cover_cm),
     ),
   )
   claim has_water_cores(result.found(:hollow), judged, inputs.limits)
@@ -260,23 +260,25 @@ pub fn run(inputs: Inputs) -> Outcome {
   lone = spikes.find(inputs.survey, limits)
   ground = spikes.set_aside(inputs.survey, lone)
   (changes, earlier_spikes) = look_back(inputs, ground, footprint)
-  set_aside = lone.map(spike => {
-    findings.from_spike(spike, spike.cells.any(cell => earlier_spikes.has((cell, spike.direction))))
-  })
-
-  prove lists_spikes(set_aside, inputs.survey, limits, ground) by {
-    spikes_become_findings(set_aside, lone, inputs.survey, limits, ground)
-  }
 
   overfill = layers.overfill(ground.heights, permit.heights)
   overfilled = findings.from_depths(:overfill, frame, overfill, limits)
 
   steep = steep_faces(ground, footprint, limits)
 
-  waste = top_of_waste(inputs)
-  missing = within(footprint, layers.missing_cover(ground.heights, waste, limits.min_cover_cm))
+  waste = merge_waste(inputs)
+  missing = within(footprint, layers.missing_cover(ground.heights, waste.top, limits.min_cover_cm))
   thin = findings.from_depths(:thin_cover, frame, missing, limits)
-  cells_checked_for_cover = count_shared(footprint, ground.heights, waste)
+  cells_checked_for_cover = count_shared(footprint, ground.heights, waste.top)
+
+  past_spikes = earlier_spikes.union(waste.spike_cells)
+  set_aside = lone.map(spike => {
+    findings.from_spike(spike, spike.cells.any(cell => past_spikes.has((cell, spike.direction))))
+  })
+
+  prove lists_spikes(set_aside, inputs.survey, limits, ground) by {
+    spikes_become_findings(set_aside, lone, inputs.survey, limits, ground)
+  }
 
   open = water.hollows(ground)
   pooled = hollows(ground, open, footprint, limits)
@@ -424,53 +426,58 @@ fn clip(ground: Grid, footprint: [Bool]) -> Grid {
   Grid { frame: ground.frame, heights }
 }
 
-// Returns the change since each earlier survey, and the cells where any of them had a spike, with
-// the way that it pointed.
+// A cell where a waste or earlier survey had a spike, and the way that it pointed.
+type SpikeCell = (Size, spikes.Direction)
+
+// Returns the change since each earlier survey, and where any of them had a spike.
 fn look_back(
   inputs: Inputs,
   ground: Grid,
   footprint: [Bool],
-) -> (List<(Text, history.Change)>, Set<(Size, spikes.Direction)>) {
-  var changes = List<(Text, history.Change)>(), spike_cells = Set<(Size, spikes.Direction)>()
+) -> (List<(Text, history.Change)>, Set<SpikeCell>) {
+  var changes = List<(Text, history.Change)>(), spike_cells = Set<SpikeCell>()
   for earlier in inputs.earlier {
-    lone = spikes.find(earlier.survey, inputs.limits)
-    for spike in lone {
-      spike_cells.extend(spike.cells.map(cell => (cell, spike.direction)))
-    }
-
-    change = history.change(spikes.set_aside(earlier.survey, lone), ground, footprint)
-    changes.push((earlier.name, change))
+    seen = without_spikes(earlier.survey, inputs.limits)
+    spike_cells.extend(seen.spike_cells)
+    changes.push((earlier.name, history.change(seen.ground, ground, footprint)))
   }
 
   (changes, spike_cells)
 }
 
-fn top_of_waste(inputs: Inputs) -> List<Height?> {
-  claim result.size == inputs.survey.heights.size
+data Waste { top: List<Height?>, spike_cells: Set<SpikeCell> }
+
+fn merge_waste(inputs: Inputs) -> Waste {
+  claim result.top.size == inputs.survey.heights.size
 
   // Cover is only measured from a height that was surveyed at that cell.
-  claim every cell, top in result {
+  claim every cell, top in result.top {
     top is none or any survey in inputs.waste { survey.heights[cell] == top }
   }
 
   // A cell has the highest of the waste surveys' readings, and has none only if they all lack one.
   claim every survey in inputs.waste {
-    if seen_waste(survey, inputs.limits) returns waste { is_nowhere_above(waste.heights, result) }
+    if without_spikes(survey, inputs.limits) returns seen {
+      is_nowhere_above(seen.ground.heights, result.top)
+    }
   }
 
-  claim every cell, top in result {
+  claim every cell, top in result.top {
     top is none or any survey in inputs.waste {
-      seen_waste(survey, inputs.limits) returns _
-        and seen_waste(survey, inputs.limits).heights[cell] == top
+      without_spikes(survey, inputs.limits) returns _
+        and without_spikes(survey, inputs.limits).ground.heights[cell] == top
     }
   }
 
   var top: List<Height?> = List.filled(inputs.survey.heights.size, none)
+  var spike_cells = Set<SpikeCell>()
   for survey in inputs.waste {
-    layers.keep_highest(edit top, seen_waste(survey, inputs.limits).heights)
+    seen = without_spikes(survey, inputs.limits)
+    spike_cells.extend(seen.spike_cells)
+    layers.keep_highest(edit top, seen.ground.heights)
   }
 
-  top
+  Waste { top, spike_cells }
 }
 
 spec fn is_nowhere_above(waste: [Height?], top: [Height?]) -> Bool {
@@ -479,20 +486,24 @@ spec fn is_nowhere_above(waste: [Height?], top: [Height?]) -> Bool {
   }
 }
 
-// A vehicle that was parked on the waste would look like thin cover. Its cells become a gap, since
-// any height that was put in their place would be a guess.
-fn seen_waste(waste: Grid, limits: Limits) -> Grid {
-  claim result.frame == waste.frame
+data Seen { ground: Grid, spike_cells: List<SpikeCell> }
+
+// A vehicle in a past survey would look like thin cover, or like a volume that was moved. Its cells
+// become a gap, since any height that was put in their place would be a guess.
+fn without_spikes(past: Grid, limits: Limits) -> Seen {
+  claim result.ground.frame == past.frame
 
   // A reading is only lost if it's in a lone spike, and none is changed.
-  claim every cell, height in result.heights {
-    height == waste.heights[cell]
-      or (height is none and any spike in spikes.find(waste, limits) {
-        spike.cells.has(cell) and spikes.is_lone(waste, limits, spike.cells, spike.direction)
+  claim every cell, height in result.ground.heights {
+    height == past.heights[cell]
+      or (height is none and any spike in spikes.find(past, limits) {
+        spike.cells.has(cell) and spikes.is_lone(past, limits, spike.cells, spike.direction)
       })
   }
 
-  spikes.set_aside(waste, spikes.find(waste, limits))
+  lone = spikes.find(past, limits)
+  spike_cells = lone.flat_map(spike => spike.cells.map(cell => (cell, spike.direction)))
+  Seen { ground: spikes.set_aside(past, lone), spike_cells }
 }
 
 // Counts the cells of the footprint where both surfaces have a reading.

@@ -39,12 +39,12 @@ pub proof fn no_fault_passes(inputs: Inputs, cell: Size, other: Size) {
     )
   }
 
-  claim if top_of_waste(inputs)[cell] is some(top) {
+  claim if merge_waste(inputs).top[cell] is some(top) {
     max(height - top, 0) + outcome.allowance(:thin_cover, cell) >= limits.min_cover_cm
   }
 
   // Whatever the limits, waste with no cover never passes, unless none is required.
-  claim if top_of_waste(inputs)[cell] is some(top) { height > top or limits.min_cover_cm == 0 }
+  claim if merge_waste(inputs).top[cell] is some(top) { height > top or limits.min_cover_cm == 0 }
 
   claim water.can_leave(judged, cell, height + outcome.allowance(:hollow, cell))
 
@@ -71,7 +71,7 @@ pub proof fn no_fault_passes(inputs: Inputs, cell: Size, other: Size) {
     )
   }
 
-  missing = layers.missing_cover(judged.heights, top_of_waste(inputs), limits.min_cover_cm)
+  missing = layers.missing_cover(judged.heights, merge_waste(inputs).top, limits.min_cover_cm)
   unlisted_area_is_shallow(outcome, :thin_cover, within(outcome.footprint, missing), cell)
 
   unlisted_hollow_is_shallow(outcome, judged, water.hollows(judged), cell)
@@ -113,7 +113,7 @@ pub spec fn is_sound_site(limits: Limits, permit: Grid, judged: Grid, waste: [He
 pub proof fn sound_ground_passes(inputs: Inputs) {
   judged = spikes.set_aside(inputs.survey, spikes.find(inputs.survey, inputs.limits))
   permit = alignment.fit(inputs.permit, inputs.survey.frame)
-  waste = top_of_waste(inputs)
+  waste = merge_waste(inputs).top
 
   require is_sound_site(inputs.limits, permit, judged, waste)
 
@@ -223,7 +223,7 @@ pub proof fn no_large_fault_passes(inputs: Inputs, cells: [Size]) {
   permit = alignment.fit(inputs.permit, inputs.survey.frame)
   (outcome, tolerance) = (run(inputs), limits.tolerance_cm)
   cuts = slopes.cut_depths(clip(judged, outcome.footprint), limits.max_slope)
-  waste = top_of_waste(inputs)
+  waste = merge_waste(inputs).top
 
   require outcome.verdict() is not :violations
   require is_stretch(judged, cells) and every cell in cells { permit.has_reading(cell) }
