@@ -1495,3 +1495,63 @@ test "spikes get the same remarks whichever option a past survey is given by" wi
     expect marked > 20 and unmarked > 20
   })
 }
+
+test "a face at the slope limit passes where it crosses a height of zero" with scenarios {
+  with_tool(() => {
+    write_file("site", `{"max_slope": "4H:1V", "min_cover_cm": 30}`)
+    for name in ["survey", "permit"] { write_file(name, flat_file(1, 3, "-0.125 0.125 0.375")) }
+    stdout = """
+      Survey     3 x 3 cells of 1.00 m from 0.000 E, 0.000 N
+      Footprint  9 m², with cover checked on 0 m²
+      Limits     slope 4H:1V, cover 30 cm, tolerance 0 cm
+
+      Overfill: none
+
+      Steep faces: none
+
+      Thin cover: not checked, with no surveyed waste to measure from
+
+      Hollows: none
+
+      Spikes set aside: none
+
+      Unsurveyed: none
+
+      Result: no violations, but cover wasn't checked.
+
+      """
+    expect run_command(arguments) == CommandResult { exit_code: 0, stdout }
+  })
+}
+
+test "29 cm of cover is thin where it crosses a height of zero" with scenarios {
+  with_tool(() => {
+    write_file("site", plain_limits)
+    write_file("survey", flat_file(3, 3, "0.125"))
+    write_file("permit", flat_file(3, 3, "1"))
+    write_file("waste", flat_file(3, 3, "-0.165"))
+    stdout = """
+      Survey     3 x 3 cells of 1.00 m from 0.000 E, 0.000 N
+      Footprint  9 m², with cover checked on 9 m²
+      Limits     slope 3H:1V, cover 30 cm, tolerance 0 cm
+
+      Overfill: none
+
+      Steep faces: none
+
+      Thin cover: 1 area, 9 m², 0.09 m³
+          Easting  Northing  Area m²  Depth m  Volume m³
+      C1    0.500     2.500        9     0.01       0.09
+
+      Hollows: none
+
+      Spikes set aside: none
+
+      Unsurveyed: none
+
+      Result: 1 violation.
+
+      """
+    expect run_command("{arguments} --waste waste") == CommandResult { exit_code: 1, stdout }
+  })
+}
