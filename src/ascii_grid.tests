@@ -96,3 +96,13 @@ test "no damage to a file makes the reader panic" (position: u8, new_byte: u8?) 
   if new_byte is some(byte) { bytes[at] = byte } else { bytes.truncate(at) }
   _ = refusal(bytes.utf8_lossy())
 }
+
+// The fraction of a centimeter is a half, or is off it by any power of ten that fits.
+test "a height rounds the same way at any datum, however many places it has" (height: InnerHeight) {
+  (places, nudge) = (each(3..=18), each(-1, 0, 1))
+  centimeter = i128(10.pow(places - 2))
+  for floor in [-13, -1, 0, 12, 10_012, Int(height)] {
+    word = decimal.text(floor * centimeter + centimeter / 2 + nudge, places)
+    expect parse_height(word, none) == Height(if nudge < 0 { floor } else { floor + 1 })
+  }
+}

@@ -1136,11 +1136,17 @@ fn with_margin(source: Grid, depth: fn() -> Int) -> Grid {
 }
 
 fn write_grid(name: Str, source: Grid) {
+  write_spelled(name, source, (_, height) => decimal.text(height, 2))
+}
+
+// `spell` is given each cell that has a reading, and its height.
+fn write_spelled(name: Str, source: Grid, spell: fn(Size, Height) -> Text) {
   frame = source.frame
-  rows = source.heights.chunks(frame.columns).map(row => {
-    row.map(reading => reading.map(height => decimal.text(height, 2)) else "nan").join(" ")
+  words = List.filled_by(frame.cell_count(), cell => {
+    source.heights[cell].map(height => spell(cell, height)) else "nan"
   })
 
+  rows = words.chunks(frame.columns).map(row => row.join(" "))
   (west, south) = (decimal.text(frame.west, 3), decimal.text(frame.south, 3))
   write_file(
     name,
@@ -1553,5 +1559,38 @@ test "29 cm of cover is thin where it crosses a height of zero" with scenarios {
 
       """
     expect run_command("{arguments} --waste waste") == CommandResult { exit_code: 1, stdout }
+  })
+}
+
+// Gives each height a digit for millimeters, which is mostly a 5, and raises it by `lift` cm.
+fn write_raised(name: Str, source: Grid, lift: Int) {
+  write_spelled(name, source, (cell, height) => {
+    decimal.text(10 * (height + lift) + if cell % 3 == 0 { cell % 10 } else { 5 }, 3)
+  })
+}
+
+// The exit code, and the report without the levels of its water.
+fn check_raised(given: Site, lift: Int) -> (Int, List<Text>) {
+  write_raised("survey", given.survey, lift)
+  write_raised("permit", given.permit, lift)
+  write_raised("waste", given.waste, lift)
+  write_raised("earlier", given.earlier, lift)
+  ran = run_command("{arguments} --waste waste --earlier earlier")
+  expect ran.stderr == ""
+  lines = ran.stdout.lines().map(line => line.cut_text("spills at").0.cut_text("may fill to").0)
+  (ran.exit_code, lines.map(line => "{line}"))
+}
+
+test "raising every height in the files by whole centimeters changes no finding" with scenarios {
+  with_tool(() => {
+    write_file("site", plain_limits)
+    for seed in 0..150 {
+      var rng = random.new(u64(seed))
+      given = random_site(edit rng)
+      expected = check_raised(given, 10_000)
+      for lift in [-rng.below(25), -rng.below(800_000)] {
+        expect check_raised(given, lift) == expected
+      }
+    }
   })
 }
