@@ -34,11 +34,14 @@
 17. Grids that match cell for cell give the same report and plan as they did when no others were
     accepted, except where the owner has since changed a rule for all grids.
 18. On any even slope, a whole closed bank with untouched ground inside is never set aside.
+19. Raising every height by the same whole number of centimeters changes no finding's location,
+    area, depth or volume.
 
 ## Other rules
 - Cells that share a side or a corner are connected, for areas and for water.
-- Heights round to the nearest centimeter as they're read, with halves away from zero. Map
-  coordinates round to the millimeter.
+- Heights round to the nearest centimeter as they're read, with exact halves upward, so -0.125 is
+  -0.12. Every digit that's written counts, so 1.0049999999999998934 is 1.00. Map coordinates round
+  to the millimeter, with halves away from zero.
 - A number that matches the `NODATA_value` to the precision of a 32-bit float is a missing reading.
 - A height more than 9 km from sea level is refused, since it must be an undeclared mark for a
   missing reading.

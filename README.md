@@ -281,6 +281,7 @@ does: some indexes, sums and sizes are checked as it runs, and it stops if one i
 
 ## What's only tested
 - That a vehicle is found and set aside. One that's missed is checked as ground.
+- That raising every height by whole centimeters changes no finding.
 - Reading the files and the limits, the refusal of a tolerance that's too large, and the exit code
   for each verdict.
 - The report: that each listed finding has one row with its own numbers, which cores get rows, and

@@ -1,5 +1,6 @@
 // Reads the Esri ASCII grid format: lines of `name value`, and then heights in meters, row by row
 // from the northwest corner.
+import decimal
 import ./grid { Coordinate, Extent, Frame, Grid, Height }
 
 pub data Malformed { message: Text }
@@ -8,7 +9,6 @@ type Field = ncols | nrows | cellsize | xllcorner | yllcorner | xllcenter | yllc
 
 type Header { values: Map<Field, Text> = Map() }
 
-type ToCentimeter = Decimal(2)
 type ToMillimeter = Decimal(3)
 type ToNanometer = Decimal(9)
 
@@ -39,19 +39,42 @@ pub fn parse(text: Str) -> Grid {
   Grid { frame, heights }
 }
 
-// Rounds to the nearest centimeter. Returns none for a missing reading.
+// Returns none for a missing reading.
 fn parse_height(word: Str, no_data: F64?) -> Height? {
   if is_nan(word) { return none }
   meters = word.to_float() else fail Malformed { message: "{quoted(word)} isn't a number" }
   if no_data is some(mark) and is_mark(meters, mark) { return none }
-  if ToCentimeter.from_float(meters, :half_up) is some(rounded)
-      and Height.of(rounded.units) is some(height) {
-    return height
-  }
+  if to_centimeters(word) is some(rounded) and Height.of(rounded) is some(height) { return height }
 
   fail Malformed {
     message: "{quoted(word)} is neither a height on Earth in meters nor the NODATA_value",
   }
+}
+
+// Rounds to the nearest, and a half upward. It goes by the digits, since a float holds fewer places
+// of a larger height, and so would round by the datum. Returns none if the number is far too large.
+fn to_centimeters(meters: Str) -> Int? {
+  number = try decimal.split(meters)
+  var millimeters = 0, has_rest = false
+  var digits_left = number.whole.size + number.exponent + 3  // Down to the millimeters.
+  for digits in [number.whole, number.fraction] {
+    for digit in digits.bytes {
+      if digits_left <= 0 {
+        has_rest = has_rest or digit != '0'
+        continue
+      }
+
+      millimeters = try (try millimeters.checked_mul(10)).checked_add(digit - '0')
+      digits_left -= 1
+    }
+  }
+
+  if digits_left > 0 and millimeters > 0 {
+    millimeters = try millimeters.checked_mul(try 10.checked_pow(digits_left))
+  }
+
+  rounded_down = if number.is_negative { -millimeters - Int(has_rest) } else { millimeters }
+  (try rounded_down.checked_add(5)).floor_div(10)
 }
 
 // Heights are often kept as 32-bit floats, so the mark -999.9 may be printed as -999.9000244.

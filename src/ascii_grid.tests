@@ -59,13 +59,31 @@ test "every height reads back exactly" (height: Height) {
   expect parse_height(decimal.text(height, 2), none) == height
 }
 
-test "finer heights round to the nearest centimeter, and halves away from zero" {
+test "finer heights round to the nearest centimeter, and halves upward" {
   for millimeters in 0..20_000 {
     expect parse_height(decimal.text(millimeters, 3), none) == (millimeters + 5) / 10
-    expect parse_height(decimal.text(-millimeters, 3), none) == -((millimeters + 5) / 10)
+    expect parse_height(decimal.text(-millimeters, 3), none) == -((millimeters + 4) / 10)
   }
 
   expect parse_height("312.339996337890625", none) == 31_234
+}
+
+test "a height rounds the same way however it's spelled" {
+  expect parse_height(each("-.125", "-125e-3", "-0.00125E+2", "-000.125000000000000000000"), none)
+    == -12
+  expect parse_height(each("+12.", "12e0", "0.012e3", "1200e-2"), none) == 1200
+  expect parse_height(each("-0", "0e99999999999999999999", "-1e-99999999999999999999"), none) == 0
+}
+
+test "a height is refused once it rounds past the limit, however large it is" {
+  expect parse("{two_by_two}9000.0049 -9000.005 0 0").heights == [900_000, -900_000, 0, 0]
+  word = each("9000.005", "-9000.0051", "9223372036854775.807", "-9223372036854775.8071", "1e16")
+  expect refusal("{two_by_two}{word} 1 1 1").ends_with("nor the NODATA_value")
+}
+
+test "a map coordinate's half millimeter rounds away from zero" {
+  frame = parse("ncols 1\nnrows 1\nxllcorner -0.0015\nyllcorner 0.0015\ncellsize 1\n0").frame
+  expect (frame.west, frame.south) == (-2, 2)
 }
 
 test "a mark that the header doesn't declare is refused, and not taken for ground" {
