@@ -1594,3 +1594,36 @@ test "raising every height in the files by whole centimeters changes no finding"
     }
   })
 }
+
+// Stands in for main, and prints how many cells are held for each waste and earlier survey.
+fn print_cells_held() -> u8 {
+  options = cli.read<Options>("cells-held") catch e { return cli.report(e) }
+  inputs = read_inputs(options) catch e { return report_error(e.message) }
+  for past in inputs.waste + inputs.earlier.map(earlier => earlier.survey) {
+    Console.print("{past.heights.size}")
+  }
+
+  0
+}
+
+fn cells_held(options: Str) -> List<Int> {
+  ran = run_command("{arguments} {options}")
+  expect ran.exit_code == 0
+  ran.stdout.lines().map(line => line.to_int() else panic("not a count"))
+}
+
+test "50 small surveys take at most 1.5 times the cells of one for the same ground" with scenarios {
+  scenarios.run(print_cells_held, autostart: false, () => {
+    write_file("site", plain_limits)
+    for name in ["survey", "permit"] { write_file(name, flat_file(200, 200, "10")) }
+    write_file("whole", flat_file(200, 100, "9"))
+    option = each("--waste", "--earlier")
+    parts = List.filled_by(50, at => {
+      corner = ("{at % 10 * 20}", "{at / 10 * 20}")
+      write_file("part{at}", flat_file(20, 20, "9", corner: (corner.0, corner.1)))
+      "{option} part{at}"
+    })
+
+    expect 2 * cells_held(parts.join(" ")).sum() <= 3 * cells_held("{option} whole").sum()
+  })
+}
