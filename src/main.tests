@@ -1627,3 +1627,23 @@ test "50 small surveys take at most 1.5 times the cells of one for the same grou
     expect 2 * cells_held(parts.join(" ")).sum() <= 3 * cells_held("{option} whole").sum()
   })
 }
+
+test "a past survey is held as no more than the ground that it shares, and a cell around that"
+    with scenarios {
+  scenarios.run(print_cells_held, autostart: false, () => {
+    write_file("site", plain_limits)
+    for seed in 0..150 {
+      var rng = random.new(u64(seed))
+      survey = with_margin(random_grid(edit rng, 0), () => rng.below(4))
+      past = overlapping_grid(edit rng, 0, survey.frame)
+      for name in ["survey", "permit"] { write_grid(name, survey) }
+      write_grid("past", past)
+
+      grown = with_margin(past, () => 1)
+      near =
+        model_fit(sketches.flat(grown, 0), survey.frame).heights.count(height => height is not none)
+      held = cells_held("--waste past --earlier past")
+      expect held.size == 2 and held.all(count => count <= near)
+    }
+  })
+}
