@@ -164,8 +164,8 @@ Heights can't always tell a bank from a truck's open bed, so the rule has limits
 
 ## What's proved
 The proofs hold for grids of any size. They start from the grids and limits as they were read, with
-the waste and earlier surveys already trimmed and padded to the survey. They end at the findings and
-the verdict, before those are printed.
+the waste and earlier surveys already trimmed to the survey, and padded by a cell where they stop
+short of it. They end at the findings and the verdict, before those are printed.
 
 **Nothing is proved about the ground under a spike,** in the survey or in a waste survey. A site can
 pass with overfill, a steep face, a pond or bare waste there.
@@ -273,7 +273,8 @@ These words are used below:
 
 **Volumes moved**
 - Given two surveys, each volume raised or lowered is the exact sum over the cells that both have.
-  That the command compares the right two, with their spikes left out, is only tested.
+  That the command compares the right two, place for place and with their spikes left out, is only
+  tested.
 
 The claims and the code share `Frame.row`, `Frame.column` and `Frame.is_edge`, which tests compare
 with plain searches. The claims are about runs that finish. It isn't proved that the program always
@@ -292,4 +293,5 @@ does: some indexes, sums and sizes are checked as it runs, and it stops if one i
 
 Four grids of 25 million cells take about 10 seconds and 2.3 GB of memory. A spike or an inland gap
 in the survey adds about 3 seconds and 0.2 GB, since the water is then worked out twice. The
-noise limits add about half a second.
+noise limits add about half a second. A waste or earlier survey costs by the part of the survey's
+grid that it covers, so 50 small ones take about the same time and memory as one for the same ground.

@@ -62,10 +62,55 @@ pub fn origin(frame: Frame, base: Frame) -> (Int, Int) {
   ((frame.west - base.west) / width, base.rows - frame.rows - (frame.south - base.south) / width)
 }
 
+// Each cell of `inner` is a cell of `outer`.
+pub fn is_within(inner: Frame, outer: Frame) -> Bool {
+  if not lines_up(inner, outer) { return false }
+  (column, row) = origin(inner, outer)
+  0 <= column <= outer.columns - inner.columns and 0 <= row <= outer.rows - inner.rows
+}
+
+// The cells of `base` that `frame` covers or touches. They have to share one.
+pub fn window(frame: Frame, base: Frame) -> Frame {
+  (column, row) = origin(frame, base)
+  (left, right) = (max(column - 1, 0), min(column + frame.columns + 1, base.columns))
+  (top, bottom) = (max(row - 1, 0), min(row + frame.rows + 1, base.rows))
+  block(base, left, top, right, bottom)
+}
+
+// The cells of `base` from `left` and `top` up to `right` and `bottom`. They may be outside it.
+pub fn block(base: Frame, left: Int, top: Int, right: Int, bottom: Int) -> Frame {
+  width = 10 * base.cell_size
+  Frame {
+    columns: right - left,
+    rows: bottom - top,
+    cell_size: base.cell_size,
+    west: base.west + left * width,
+    south: base.south + (base.rows - bottom) * width,
+  }
+}
+
 // The cell of `to` that's at the same place as this cell of `from`, which `to` has to cover.
 pub fn same_cell(from: Frame, cell: Size, to: Frame) -> Size {
+  claim if is_within(from, to) and cell < from.cell_count() {
+    is_same_place(from, cell, to, result)
+  }
+
   (first_column, first_row) = origin(from, to)
-  (first_row + from.row(cell)) * to.columns + first_column + from.column(cell)
+  other = (first_row + from.row(cell)) * to.columns + first_column + from.column(cell)
+  prove if is_within(from, to) and cell < from.cell_count() {
+    is_same_place(from, cell, to, other)
+  } by {
+    places_match(from, cell, to, other, first_column, first_row)
+  }
+
+  other
+}
+
+// Takes the values of `inner`'s cells from a list that has one for each cell of `outer`.
+pub fn crop<T: Copy>(values: [T], outer: Frame, inner: Frame) -> List<T> {
+  require is_within(inner, outer) and values.size == outer.cell_count()
+
+  List.filled_by(inner.cell_count(), cell => values[same_cell(inner, cell, outer)])
 }
 
 // `fitted` has each height of `source` whose place it covers, at that place, and no other height.

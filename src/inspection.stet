@@ -19,6 +19,7 @@ import ./water
 pub data Earlier { name: Text, survey: Grid }
 
 // The permit keeps its own extent, since trimming it would hide footprint that the survey missed.
+// A waste or earlier survey may cover any part of the survey's grid.
 pub data Inputs {
   survey: Grid,
   permit: Grid,
@@ -27,8 +28,8 @@ pub data Inputs {
   earlier: List<Earlier> = [],
 }
   where alignment.lines_up(survey.frame, permit.frame)
-    and waste.all(other => other.frame == survey.frame)
-    and earlier.all(other => other.survey.frame == survey.frame)
+    and waste.all(other => alignment.is_within(other.frame, survey.frame))
+    and earlier.all(other => alignment.is_within(other.survey.frame, survey.frame))
     and (waste.is_empty() or limits.can_check_cover())
 
 pub data Outcome {
@@ -426,7 +427,7 @@ fn clip(ground: Grid, footprint: [Bool]) -> Grid {
   Grid { frame: ground.frame, heights }
 }
 
-// A cell where a waste or earlier survey had a spike, and the way that it pointed.
+// A cell of the survey where a past one had a spike, and the way that it pointed.
 type SpikeCell = (Size, spikes.Direction)
 
 // Returns the change since each earlier survey, and where any of them had a spike.
@@ -438,8 +439,11 @@ fn look_back(
   var changes = List<(Text, history.Change)>(), spike_cells = Set<SpikeCell>()
   for earlier in inputs.earlier {
     seen = without_spikes(earlier.survey, inputs.limits)
-    spike_cells.extend(seen.spike_cells)
-    changes.push((earlier.name, history.change(seen.ground, ground, footprint)))
+    spike_cells.extend(seen.spike_cells(inputs.survey.frame))
+    frame = seen.ground.frame
+    now = Grid { frame, heights: alignment.crop(ground.heights, ground.frame, frame) }
+    change = history.change(seen.ground, now, alignment.crop(footprint, ground.frame, frame))
+    changes.push((earlier.name, change))
   }
 
   (changes, spike_cells)
@@ -448,24 +452,26 @@ fn look_back(
 data Waste { top: List<Height?>, spike_cells: Set<SpikeCell> }
 
 fn merge_waste(inputs: Inputs) -> Waste {
+  spec frame = inputs.survey.frame
+
   claim result.top.size == inputs.survey.heights.size
 
   // Cover is only measured from a height that was surveyed at that cell.
   claim every cell, top in result.top {
-    top is none or any survey in inputs.waste { survey.heights[cell] == top }
+    top is none or any survey in inputs.waste { layers.has_reading_at(survey, frame, cell, top) }
   }
 
   // A cell has the highest of the waste surveys' readings, and has none only if they all lack one.
   claim every survey in inputs.waste {
     if without_spikes(survey, inputs.limits) returns seen {
-      is_nowhere_above(seen.ground.heights, result.top)
+      layers.is_nowhere_above(seen.ground, frame, result.top)
     }
   }
 
   claim every cell, top in result.top {
     top is none or any survey in inputs.waste {
       without_spikes(survey, inputs.limits) returns _
-        and without_spikes(survey, inputs.limits).ground.heights[cell] == top
+        and layers.has_reading_at(without_spikes(survey, inputs.limits).ground, frame, cell, top)
     }
   }
 
@@ -473,20 +479,20 @@ fn merge_waste(inputs: Inputs) -> Waste {
   var spike_cells = Set<SpikeCell>()
   for survey in inputs.waste {
     seen = without_spikes(survey, inputs.limits)
-    spike_cells.extend(seen.spike_cells)
-    layers.keep_highest(edit top, seen.ground.heights)
+    spike_cells.extend(seen.spike_cells(inputs.survey.frame))
+    layers.keep_highest(edit top, inputs.survey.frame, seen.ground)
   }
 
   Waste { top, spike_cells }
 }
 
-spec fn is_nowhere_above(waste: [Height?], top: [Height?]) -> Bool {
-  waste.size == top.size and every cell, reading in waste {
-    if reading is some(height) { top[cell] is some(highest) and height <= highest }
-  }
-}
+data Seen { ground: Grid, lone: List<spikes.Spike> }
 
-data Seen { ground: Grid, spike_cells: List<SpikeCell> }
+fn Seen.spike_cells(self, survey: Frame) -> List<SpikeCell> {
+  @lone.flat_map(spike => {
+    spike.cells.map(cell => (alignment.same_cell(@ground.frame, cell, survey), spike.direction))
+  })
+}
 
 // A vehicle in a past survey would look like thin cover, or like a volume that was moved. Its cells
 // become a gap, since any height that was put in their place would be a guess.
@@ -502,8 +508,7 @@ fn without_spikes(past: Grid, limits: Limits) -> Seen {
   }
 
   lone = spikes.find(past, limits)
-  spike_cells = lone.flat_map(spike => spike.cells.map(cell => (cell, spike.direction)))
-  Seen { ground: spikes.set_aside(past, lone), spike_cells }
+  Seen { ground: spikes.set_aside(past, lone), lone }
 }
 
 // Counts the cells of the footprint where both surfaces have a reading.

@@ -675,3 +675,44 @@ test "a long survey across a long permit needs no grid that covers them both" {
   outcome = run(Inputs { survey, permit, limits: sketches.limits })
   expect outcome.findings.map(finding => finding.cells.size) == [49_999]
 }
+
+test "past surveys give the same outcome in their windows as when they're padded to the survey" {
+  var compared = 0
+  for seed in 0..3000 {
+    var rng = random.new(u64(seed))
+    inputs = littered_site(seed)
+    frame = inputs.survey.frame
+    past = List.filled_by(3, _ => {
+      moved(littered_site(rng.below(3000)).survey, rng.below(7) - 3, rng.below(7) - 3)
+    })
+
+    padded = past.map(other => sketches.model_fit(other, frame))
+    small = past.map(other => alignment.fit(other, alignment.window(other.frame, frame)))
+    [expected, outcome] = [padded, small].map(waste => {
+      run(Inputs {
+        ..inputs,
+        waste,
+        earlier: waste.map(survey => Earlier { name: "then", survey }),
+      })
+    }) else panic("there are two")
+
+    expect outcome == expected
+    compared += small.count(other => other.frame != frame)
+  }
+
+  expect compared > 3000
+}
+
+// This would run out of time if each of them took a pass over the survey.
+test "a great many tiny past surveys cost no more than their own cells" {
+  survey = Grid {
+    frame: Frame { columns: 400, rows: 400, cell_size: 100 },
+    heights: List.filled(160_000, some(Height(30))),
+  }
+
+  waste = List.filled_by(160_000, cell => moved(sketch(["0"]), cell % 400, cell / 400))
+  earlier = waste.map(other => Earlier { name: "then", survey: other })
+  outcome = run(Inputs { ..under_permit(survey, 30), waste, earlier })
+  expect outcome.verdict() == :passed and outcome.cells_checked_for_cover == 160_000
+  expect outcome.changes.sum(change => change.1.raised) == 160_000 * 300_000
+}

@@ -1,6 +1,7 @@
 // Compares the surveyed ground with another surface, cell by cell.
+import ./alignment
 import ./areas { Depth }
-import ./grid { Height }
+import ./grid { Frame, Grid, Height }
 
 // How far each cell stands above its permitted height.
 pub fn overfill(ground: [Height?], permit: [Height?]) -> List<Depth> {
@@ -26,18 +27,56 @@ pub fn overfill(ground: [Height?], permit: [Height?]) -> List<Depth> {
   })
 }
 
-pub spec fn higher(a: Height?, b: Height?) -> Height? {
-  if a is none or (a is some(first) and b is some(second) and second > first) { b } else { a }
+// Each of the survey's readings has one in `top` that's at the same place, and is no lower.
+pub spec fn is_nowhere_above(survey: Grid, frame: Frame, top: [Height?]) -> Bool {
+  every cell, reading in survey.heights {
+    if reading is some(height) { is_under(survey.frame, cell, height, frame, top) }
+  }
 }
 
-// Raises `top` to a survey's readings, wherever they're higher or it has none.
-pub fn keep_highest(edit top: [Height?], survey: [Height?]) {
-  require top.size == survey.size
+pub spec fn is_under(
+  from: Frame,
+  cell: Size,
+  height: Height,
+  frame: Frame,
+  top: [Height?],
+) -> Bool {
+  any other in 0..top.size {
+    alignment.is_same_place(from, cell, frame, other)
+      and top[other] is some(highest)
+      and height <= highest
+  }
+}
 
-  claim every cell, reading in survey { top[cell] == higher((old top)[cell], reading) }
+// The survey has this reading at the place of this cell of the frame.
+pub spec fn has_reading_at(survey: Grid, frame: Frame, cell: Size, reading: Height?) -> Bool {
+  any other in 0..survey.heights.size {
+    alignment.is_same_place(survey.frame, other, frame, cell) and survey.heights[other] == reading
+  }
+}
 
-  for cell, reading in survey {
-    if reading is some(height) { top[cell] = max(height, top[cell] else height) }
+// Raises `top` to a survey's readings, wherever they're higher or it has none. `top` has an entry
+// for each cell of the frame, and the survey may cover just a part of that.
+pub fn keep_highest(edit top: [Height?], frame: Frame, survey: Grid) {
+  require top.size == frame.cell_count() and alignment.is_within(survey.frame, frame)
+
+  claim is_nowhere_above(survey, frame, top)
+  claim every cell, was in old top {
+    if was is some(height) { top[cell] is some(highest) and height <= highest }
+  }
+
+  claim every cell, was in old top {
+    top[cell] == was or has_reading_at(survey, frame, cell, top[cell])
+  }
+
+  for cell, reading in survey.heights {
+    invariant every done in 0..cell {
+      if survey.heights[done] is some(height) { is_under(survey.frame, done, height, frame, top) }
+    }
+
+    height = reading else continue
+    other = alignment.same_cell(survey.frame, cell, frame)
+    top[other] = max(height, top[other] else height)
   }
 }
 

@@ -55,9 +55,12 @@ fn read_aligned_grid(file: cli.File, survey: Frame) -> Grid {
 }
 
 // A waste or earlier survey is fitted before anything looks at it, so that its spikes don't depend
-// on where its own edges are.
+// on where its own edges are. One cell of padding does as well as any more, since it makes a gap of
+// each edge that's inside the survey.
 fn read_fitted_grid(file: cli.File, survey: Frame) -> Grid {
-  alignment.fit(read_aligned_grid(file, survey), survey)
+  other = read_aligned_grid(file, survey)
+  window = alignment.window(other.frame, survey)
+  alignment.fit(other, window)
 }
 
 fn read_inputs(options: Options) -> Inputs {

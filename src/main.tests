@@ -1634,8 +1634,9 @@ test "a past survey is held as no more than the ground that it shares, and a cel
     write_file("site", plain_limits)
     for seed in 0..150 {
       var rng = random.new(u64(seed))
-      survey = with_margin(random_grid(edit rng, 0), () => rng.below(4))
-      past = overlapping_grid(edit rng, 0, survey.frame)
+      middle = random_grid(edit rng, 0)
+      past = overlapping_grid(edit rng, 0, middle.frame)
+      survey = with_margin(middle, () => rng.below(4))
       for name in ["survey", "permit"] { write_grid(name, survey) }
       write_grid("past", past)
 
@@ -1645,5 +1646,20 @@ test "a past survey is held as no more than the ground that it shares, and a cel
       held = cells_held("--waste past --earlier past")
       expect held.size == 2 and held.all(count => count <= near)
     }
+  })
+}
+
+test "a past survey's edge inside the survey is a gap, beside which nothing is a spike"
+    with scenarios {
+  with_tool(() => {
+    for name in ["survey", "permit"] { write_file(name, flat_file(5, 5, "10")) }
+
+    // Its ground is small enough to be one patch with the peak, and that patch is beside the gap.
+    peak = sketches.sketch(["900 900 900", "900 1200 900", "900 900 900"])
+    (east, north) = each((0, 0), (1, 1), (2, 2), (0, 2), (2, 0), (1, 0), (0, 1))
+    past = moved(peak, east, north)
+    write_grid("small", past)
+    write_grid("padded", model_fit(past, Frame { columns: 5, rows: 5, cell_size: 100 }))
+    expect run_command("{arguments} --waste small") == run_command("{arguments} --waste padded")
   })
 }

@@ -88,14 +88,7 @@ fn sheet(outcome: Outcome) -> Frame {
     }
   }
 
-  width = 10 * survey.cell_size
-  Frame {
-    columns: right - left,
-    rows: bottom - top,
-    cell_size: survey.cell_size,
-    west: survey.west + left * width,
-    south: survey.south - (bottom - survey.rows) * width,
-  }
+  alignment.block(survey, left, top, right, bottom)
 }
 
 // Gives a finding's cells the numbers that they have in another frame, which has to cover them.
