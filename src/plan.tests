@@ -263,3 +263,27 @@ test "the plan grows to the south and east too, but not for a permit's blank mar
     == ["path d='M3 2v1h-1v-1z' fill='#222222' opacity='0.75' title=U1"]
   expect plan.contains(">3 x 3 cells of 1.00 m from 0.000 E, -1.000 N. North is up")
 }
+
+test "a heap that's too high and too steep has two dots, and two labels on their own lines" {
+  // A cone that's 5 m high and 10 m in radius.
+  heights = List.filled_by(41 * 41, cell => {
+    (east, south) = (cell % 41 - 20, cell / 41 - 20)
+    some(grid.Height(max(500 - (2500 * (east * east + south * south)).isqrt(), 0)))
+  })
+
+  survey = Grid { frame: Frame { columns: 41, rows: 41, cell_size: 100 }, heights }
+  plan = draw(Inputs { survey, permit: flat(survey, 200), limits: sketches.limits })
+  expect elements(plan, "x='500.0' ") == [
+    "circle cx='500.0' cy='500.0' r='7' fill='#d7301f'",
+    "text x='500.0' y='500.0' dx='10' dy='-6'>O1",
+    "circle cx='500.0' cy='500.0' r='3' fill='#f29e0c'",
+    "text x='500.0' y='500.0' dx='10' dy='10'>S1",
+  ]
+}
+
+test "a finding's label at the eastern edge goes to the west of its dot" {
+  survey = sketch(["{"9 0 ".repeat(11)} {"0 ".repeat(277)} 1"])
+  plan = draw(Inputs { survey, permit: flat(survey, 0), limits: sketches.limits })
+  expect elements(plan, "text-anchor")
+    == ["text x='998.3' y='1.7' dx='-6' dy='-6' text-anchor='end'>O12"]
+}
