@@ -1,3 +1,4 @@
+import random
 import ./inspection { Inputs }
 import ./sketches { flat, moved, sketch }
 
@@ -286,4 +287,101 @@ test "a finding's label at the eastern edge goes to the west of its dot" {
   plan = draw(Inputs { survey, permit: flat(survey, 0), limits: sketches.limits })
   expect elements(plan, "text-anchor")
     == ["text x='998.3' y='1.7' dx='-6' dy='-6' text-anchor='end'>O12"]
+}
+
+fn attribute(element: Str, name: Str) -> Str {
+  (element.cut_text(" {name}='").1 else panic("no {name}")).cut('\'').0
+}
+
+fn number(element: Str, name: Str) -> F64 {
+  attribute(element, name).to_float() else panic("not a number")
+}
+
+// A label as it's read back, with its outline, in pixels from the plan's northwest corner. Its
+// letters are taken to be as large as those of DejaVu Sans Bold, which is a wide font.
+data Printed { name: Text, place: (F64, F64), baseline: F64, left: F64, right: F64 }
+
+fn printed_labels(plan: Str) -> List<Printed> {
+  elements(plan, "dx=").map(text => {
+    name = text.cut('>').1 else panic("no name")
+    (x, y) = (number(text, "x"), number(text, "y"))
+    width = 12.0 + 9.8 * F64(name.size - 1)
+    left = x + number(text, "dx") - if text.contains("'end'") { width } else { 0.0 }
+    baseline = y + number(text, "dy")
+    Printed { name, place: (x, y), baseline, left: left - 1.5, right: left + width + 1.5 }
+  })
+}
+
+// The colors that can be seen at a place. A dot's white outline hides 1.5 pixels around it.
+fn colors_showing(plan: Str, place: (F64, F64)) -> List<Text> {
+  dots = elements(plan, "circle").filter(dot => (number(dot, "cx"), number(dot, "cy")) == place)
+  var colors = List<Text>(), hidden = 0.0
+  for dot in reverse dots {
+    if number(dot, "r") >= hidden + 2.0 { colors.push(attribute(dot, "fill")) }
+    hidden = max(hidden, number(dot, "r") + 1.5)
+  }
+
+  colors
+}
+
+// A strip of small cells, lying east or south, with faults of every kind crowded at both its ends.
+fn crowded_site(seed: Int) -> Inputs {
+  var rng = random.new(u64(seed))
+  (long, short) = ([8, 60, 300][seed % 3], 1 + rng.below(6))
+  (columns, rows) = if seed % 2 == 0 { (long, short) } else { (short, long) }
+  frame = Frame { columns, rows, cell_size: 100 }
+  var survey = List<grid.Height?>(), permit = List<grid.Height?>(), waste = List<grid.Height?>()
+  for cell in 0..frame.cell_count() {
+    along = if seed % 2 == 0 { frame.column(cell) } else { frame.row(cell) }
+    is_rough = along < 7 or along >= long - 7
+    roll = if is_rough { rng.below(25) } else { 24 }
+    height = grid.Height(if roll == 0 { 400 } else if roll < 24 { rng.below(90) } else { 0 })
+    survey.push(if roll == 1 { none } else { height })
+    permit.push(grid.Height(height - if is_rough { rng.below(40) - 10 } else { 0 }))
+    waste.push(grid.Height(height - if is_rough { rng.below(45) } else { 30 }))
+  }
+
+  Inputs {
+    survey: Grid { frame, heights: survey },
+    permit: Grid { frame, heights: permit },
+    limits: if seed % 5 == 0 { sketches.limits } else { sketches.noisy_limits },
+    waste: [Grid { frame, heights: waste }],
+  }
+}
+
+test "on any plan, each label is on the page, and each label and kind at one place shows" {
+  var crowded = 0
+  for seed in 0..300 {
+    plan = draw(crowded_site(seed))
+    labels = printed_labels(plan)
+
+    // The legend is always the last group, and the page ends below it.
+    legend = elements(plan, "translate(0 ").last() else panic("no legend")
+    legend_y = legend.trim_suffix(")\">").cut_last(' ').1?.to_float() else panic("no height")
+    for label in labels {
+      expect -30.0 <= label.left and label.right <= 1030.0
+      expect -30.0 <= label.baseline - 14.5 and label.baseline + 1.5 <= legend_y + 17.0
+
+      others = labels.filter(other => other.place == label.place and other.name != label.name)
+      expect others.all(other => (other.baseline - label.baseline).abs() > 15.8)
+      if others.size >= 3 { crowded += 1 }
+
+      kind = Kind.all.first_where(kind => label.name.starts_with(kind.letter)) else panic("no kind")
+      expect colors_showing(plan, label.place).has(color(kind))
+
+      // A core is also a line clear of its finding, wherever that is.
+      if label.name.cut('.') is (parent, some(_)) {
+        expect labels.all(
+          other => other.name != parent or (other.baseline - label.baseline).abs() > 15.8
+        )
+      }
+    }
+
+    for spill in elements(plan, "r='")
+        .filter(dot => dot.ends_with("'navy'") and not dot.contains("r='6'")) {
+      expect colors_showing(plan, (number(spill, "cx"), number(spill, "cy"))).has("navy")
+    }
+  }
+
+  expect crowded > 200
 }
