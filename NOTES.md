@@ -36,6 +36,7 @@
 18. On any even slope, a whole closed bank with untouched ground inside is never set aside.
 19. Raising every height by the same whole number of centimeters changes no finding's location,
     area, depth or volume.
+20. No label on the plan hides another that has the same location.
 
 ## Other rules
 - Cells that share a side or a corner are connected, for areas and for water.
@@ -74,6 +75,10 @@
 - The plan draws every listed finding, and labels the first 20 of each kind. It also labels the
   first 20 cores of each kind that have rows, in the report's order, clear of their finding's label.
   It draws possible hollows beneath the other findings.
+- Labels that share a location each get a line, and the dots there are drawn as rings around one
+  another, one for each kind and for a spill point. A label near the eastern edge goes to the west
+  of its dot, and one near the top moves down, so that it's wholly on the page. The legend moves down
+  if a label would run into it. Labels of different locations may overlap.
 - The plan covers the survey's grid, and grows just enough to show any footprint that lies past it.
   Its caption describes the cells that it covers.
 - A noise limit that's `null` is refused, as any other limit is.

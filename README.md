@@ -287,7 +287,8 @@ does: some indexes, sums and sizes are checked as it runs, and it stops if one i
   for each verdict.
 - The report: that each listed finding has one row with its own numbers, which cores get rows, and
   that the totals add up, including those for noise.
-- The plan: its extent, shapes, labels, spill lines, legend and backdrop.
+- The plan: its extent, shapes, spill lines, legend and backdrop, and that each label is on the page
+  and hides no other at its location.
 - The order of the findings and cores, how unsurveyed cells are grouped and located, the remarks on
   spikes, the areas compared and checked for cover, and the number of areas within the tolerance.
 

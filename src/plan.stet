@@ -1,4 +1,6 @@
 // Draws the findings on a plan of the site, as SVG. North is up, and higher ground is lighter.
+part marks
+
 import markup
 import ./alignment
 import ./findings { Finding, Kind }
@@ -10,9 +12,8 @@ import ./units
 const plan_size = 1000
 const margin = 30
 const legend_top = 28
+const legend_gap = 17  // The blank space above its first row.
 const legend_row_height = 26
-const label_height = 16
-const label_width = 80  // Enough for a long one, such as O12.345.
 
 const keys_per_row = 7
 
@@ -35,7 +36,7 @@ table color(kind: Kind) -> Str {
 pub fn svg(survey: Grid, outcome: Outcome) -> Text {
   frame = sheet(outcome)
   var shapes = backdrop(survey, outcome.footprint, frame)
-  var labels = List<Html>(), core_labels = List<Html>()
+  var marks = Marks { frame }
 
   // Possible hollows go underneath, since they may cover listed hollows and other findings.
   for kind in Kind.all.sorted_by(kind => kind is not :possible_hollow) {
@@ -45,28 +46,26 @@ pub fn svg(survey: Grid, outcome: Outcome) -> Text {
     for index, finding in found {
       rows = finding.core_rows(kind.label(index))
       shapes.push(shape(frame, finding, kind.label(index), is_pale: not rows.is_empty()))
-      if index < labels_per_kind { labels.push(label(frame, finding, kind.label(index))) }
+      if index < labels_per_kind { marks.add_finding(finding, kind.label(index)) }
       for (name, core) in rows {
         shapes.push(shape(frame, core, name, is_pale: false))
-        if cores_drawn < labels_per_kind {
-          core_labels.push(core_label(frame, finding, core, name))
-        }
-
+        if cores_drawn < labels_per_kind { marks.add_core(finding, core, name) }
         cores_drawn += 1
       }
     }
   }
 
   plan_height = frame.rows * plan_size / max(frame.columns, frame.rows)
+  legend_y = max(plan_height, marks.bottom() - legend_gap)
   (legend_parts, legend_height) = legend(outcome, frame)
-  (width, height) = (plan_size + 2 * margin, margin + plan_height + legend_height)
+  (width, height) = (plan_size + 2 * margin, margin + legend_y + legend_height)
   page: Html = """
     <svg xmlns="http://www.w3.org/2000/svg" width="{width}" height="{height}" font-family="sans-serif" font-size="14">
     <rect width="100%" height="100%" fill="white"/>
     <g transform="translate({margin} {margin})">
     <g transform="scale({cell_pixels(frame)})" shape-rendering="crispEdges">{shapes}</g>
-    <g stroke="white" stroke-width="3" paint-order="stroke" font-weight="bold">{core_labels}{labels}</g>
-    <g transform="translate(0 {plan_height})">{legend_parts}</g>
+    <g stroke="white" stroke-width="3" paint-order="stroke" font-weight="bold">{marks.draw()}</g>
+    <g transform="translate(0 {legend_y})">{legend_parts}</g>
     </g>
     </svg>
 
@@ -178,38 +177,6 @@ fn shape(frame: Frame, finding: Finding, name: Str, is_pale: Bool) -> Html {
   "<path d='{path}' fill='{color(finding.kind)}' opacity='{opacity}'><title>{name}</title></path>\n"
 }
 
-// A hollow also gets a line to the point where it spills.
-fn label(frame: Frame, finding: Finding, name: Str) -> Html {
-  (x, y) = center(frame, finding.location())
-  (radius, drop) = mark(finding.kind)
-  named: Html = "<circle cx='{x}' cy='{y}' r='{radius}' fill='{color(finding.kind)}'/><text x='{x}' y='{y}' dx='6' dy='{drop}'>{name}</text>\n"
-  some(:spill(spill)) = finding.detail else return named
-  (spill_x, spill_y) = center(frame, spill.cell)
-  "<path d='M{x} {y}L{spill_x} {spill_y}' stroke='navy' stroke-width='1'/><circle cx='{spill_x}' cy='{spill_y}' r='3' fill='navy'/>{named}"
-}
-
-// The radius of a finding's dot, and how far below it the label goes. A possible hollow often has
-// the same deepest cell as a listed one, and both marks have to show.
-fn mark(kind: Kind) -> (Int, Int) {
-  if kind is :possible_hollow { (7, 20) } else { (3, -6) }
-}
-
-// A label that would share a line with its finding's moves to the next line, on its own side. If
-// they're level, it moves away from the dot.
-fn core_label(frame: Frame, finding: Finding, core: Finding, name: Str) -> Html {
-  (cell, drop) = (core.location(), mark(core.kind).1)
-  below = F64(frame.row(cell) - frame.row(finding.location())) * cell_pixels(frame)
-  side = if below > 0.0 or (below == 0.0 and drop > 0) { 1.0 } else { -1.0 }
-  dy = F64(drop) + side * max(F64(label_height) - below.abs(), 0.0)
-
-  // A label that's cut off at the page's edge could be read as another core's.
-  is_at_edge =
-    (F64(frame.column(cell)) + 0.5) * cell_pixels(frame) > F64(plan_size + margin - label_width)
-  (anchor, dx) = if is_at_edge { ("end", -6) } else { ("start", 6) }
-  (x, y) = center(frame, cell)
-  "<circle cx='{x}' cy='{y}' r='3' fill='{color(core.kind)}'/><text x='{x}' y='{y}' dx='{dx}' dy='{dy.to_fixed(1)}' text-anchor='{anchor}'>{name}</text>\n"
-}
-
 // Returns the legend and its height. It has rows of keys, and then a caption.
 fn legend(outcome: Outcome, frame: Frame) -> (List<Html>, Int) {
   keys = outcome.kinds_shown().map(kind => (color(kind), kind.heading)) + [("navy", "Spill point")]
@@ -234,8 +201,3 @@ fn legend(outcome: Outcome, frame: Frame) -> (List<Html>, Int) {
 }
 
 fn cell_pixels(frame: Frame) -> F64 { F64(plan_size) / F64(max(frame.columns, frame.rows)) }
-
-fn center(frame: Frame, cell: Size) -> (Text, Text) {
-  (x, y) = (F64(frame.column(cell)) + 0.5, F64(frame.row(cell)) + 0.5)
-  ((x * cell_pixels(frame)).to_fixed(1), (y * cell_pixels(frame)).to_fixed(1))
-}

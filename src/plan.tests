@@ -49,16 +49,16 @@ test "each finding is drawn over its own cells, in its kind's color" {
 test "each label is at the center of its finding's deepest cell" {
   plan = draw(faulty_site())
   expect elements(plan, "dx=") == [
-    "text x='950.0' y='50.0' dx='6' dy='-6'>O1",
-    "text x='950.0' y='50.0' dx='6' dy='-6'>S1",
+    "text x='950.0' y='50.0' dx='10' dy='-6'>O1",
+    "text x='950.0' y='50.0' dx='10' dy='10'>S1",
     "text x='750.0' y='50.0' dx='6' dy='-6'>C1",
     "text x='250.0' y='150.0' dx='6' dy='-6'>H1",
     "text x='550.0' y='350.0' dx='6' dy='-6'>X1",
     "text x='50.0' y='450.0' dx='6' dy='-6'>U1",
   ]
 
-  expect elements(plan, "r='3' fill='#") == [
-    "circle cx='950.0' cy='50.0' r='3' fill='#d7301f'",
+  expect elements(plan, "0.0' r=").filter(dot => not dot.contains("navy")) == [
+    "circle cx='950.0' cy='50.0' r='7' fill='#d7301f'",
     "circle cx='950.0' cy='50.0' r='3' fill='#f29e0c'",
     "circle cx='750.0' cy='50.0' r='3' fill='#1a9850'",
     "circle cx='250.0' cy='150.0' r='3' fill='#1f78d1'",
@@ -351,7 +351,7 @@ fn crowded_site(seed: Int) -> Inputs {
 
 test "on any plan, each label is on the page, and each label and kind at one place shows" {
   var crowded = 0
-  for seed in 0..300 {
+  for seed in 0..500 {
     plan = draw(crowded_site(seed))
     labels = printed_labels(plan)
 
