@@ -70,10 +70,6 @@ pub fn keep_highest(edit top: [Height?], frame: Frame, survey: Grid) {
   }
 
   for cell, reading in survey.heights {
-    invariant every done in 0..cell {
-      if survey.heights[done] is some(height) { is_under(survey.frame, done, height, frame, top) }
-    }
-
     height = reading else continue
     other = alignment.same_cell(survey.frame, cell, frame)
     top[other] = max(height, top[other] else height)

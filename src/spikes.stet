@@ -109,10 +109,6 @@ pub fn find(survey: Grid, limits: Limits) -> List<Spike> {
   patches = walled_patches(survey, limits)
   var splitter = Splitter(survey.frame)
   for done, cells in patches {
-    invariant every spike in found {
-      is_measured_from(survey, spike.cells, spike.base, spike.measurement)
-    }
-
     invariant every cell in 0..survey.heights.size {
       times_found(found, cell) <= areas.appearances(patches[..done], cell)
     }

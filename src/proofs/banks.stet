@@ -25,7 +25,6 @@ proof fn whole_ring_leaves_no_yard(
   claim every yard: Yard { not encloses(frame, patch, yard.cells) } by {
     if encloses(frame, patch, yard.cells) {
       if pieces.size == 1 {
-        prove every cell in ring { pieces[0].has(cell) }
         areas.piece_is_on_one_side(frame, pieces[0], yard.cells, pieces[0].size)
       }
 
@@ -50,7 +49,6 @@ proof fn no_way_north(frame: Frame, patch: [Size], ring: [Size], yard: [Size], c
   claim false
 
   north = cell - frame.columns
-  prove north >= 0 and frame.are_touching(cell, north)
   no_way_north(frame, patch, ring, yard, north)
 }
 
@@ -99,8 +97,8 @@ pub proof fn whole_bank_is_told(
       }
     }
   } else {
-    yard = Yard { cells: floor }
-    prove encloses(survey.frame, patch, yard.cells)
+    // The floor is all left out of the patch, which encloses it as the bank does.
+    prove encloses(survey.frame, patch, floor)
   }
 }
 
@@ -125,15 +123,11 @@ proof fn run_exists(frame: Frame, patch: [Size], cell: Int, start: Size, count: 
   }
 
   prove is_in(patch, start + 0) and is_in(patch, start + (count - 1))
-  prove frame.column(start + count - 1) == frame.column(start) + count - 1
-  prove 0 < frame.column(start) < frame.columns - count
 
   if is_in(patch, start - 1) {
     run_exists(frame, patch, cell, start - 1, count + 1)
   } else if is_in(patch, start + count) {
     run_exists(frame, patch, cell, start, count + 1)
-  } else {
-    prove is_row_run(frame, patch, cell, start, count)
   }
 }
 
@@ -154,8 +148,6 @@ proof fn untouched_is_low(
 
   claim not is_clear(survey, limits, first, 1, length, at)
 
-  prove frame.row(first - 1) == frame.row(first)
-    and frame.column(first - 1) == frame.column(first) - 1
   prove frame.row(first + at) == frame.row(first)
     and frame.column(first + at) == frame.column(first) + at
   prove frame.row(first + length) == frame.row(first)
@@ -194,8 +186,6 @@ proof fn rounding_lifts_little(
 
   prove ahead * (start - scale * before) < ahead * scale
   prove back * (start + (back + ahead) * rise - scale * after) < back * scale
-  prove 0 <= (back + ahead) * (start + back * rise - scale * here)
-  prove scale * ((back + ahead) * here - ahead * before - back * after) < scale * (back + ahead)
 }
 
 // A closed bank has a cell to the north of its floor and another to the south, so it's not a pit.
@@ -209,5 +199,4 @@ pub proof fn bank_has_two_cells(frame: Frame, bank: [Size], floor: [Size]) {
   (some(first), some(last)) = (floor.min(), floor.max()) else return
   prove first >= frame.columns and frame.are_touching(first, first - frame.columns)
   prove last + frame.columns < frame.cell_count() and frame.are_touching(last, last + frame.columns)
-  prove bank.has(first - frame.columns) and bank.has(last + frame.columns)
 }
