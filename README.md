@@ -144,8 +144,9 @@ Heights can't always tell a bank from a truck's open bed, so the rule has limits
 - **A banked pond that fits in the spike area still passes as a vehicle if its whole floor is at
   least half the spike height above those lines.** That can be a floor that's been filled, one on a
   knoll, or the surface of water that's already standing there.
-- A bank around a larger floor may be set aside if it has a breach, even one where two of its cells
-  only meet at a corner. Such a bank holds no water.
+- A bank around a larger floor may be set aside if it isn't closed: if it has a notch that's lower
+  than the spike height, or two of its cells only meet at a corner. Water that it holds below the
+  notch is then only a possible hollow.
 - A vehicle is checked as ground if its bed is lower than that, if the ground shows through it, or
   if it stands in a dip that's deep enough. It may then be reported as a violation. In a waste
   survey it may give thin cover, and in an earlier survey it counts in the volumes moved.
@@ -295,4 +296,5 @@ does: some indexes, sums and sizes are checked as it runs, and it stops if one i
 Four grids of 25 million cells take about 10 seconds and 2.3 GB of memory. A spike or an inland gap
 in the survey adds about 3 seconds and 0.2 GB, since the water is then worked out twice. The
 noise limits add about half a second. A waste or earlier survey costs by the part of the survey's
-grid that it covers, so 50 small ones take about the same time and memory as one for the same ground.
+grid that it covers, so 50 small ones take about the same time and memory as one file for the same
+ground.

@@ -1,4 +1,7 @@
 # Reviews
+Bugs 1 to 3 below have been fixed. So have the memory that small waste surveys took, the remark on a
+spike that's in a waste survey, and labels that ran off the plan. The owner has left the other points
+as they are.
 
 ## 2027-01-09, at 8410fe5
 Unless a case says otherwise, cells are 1 m, grids start at 0 E, 0 N, columns and rows count from 0
