@@ -1,4 +1,5 @@
-import ./sketches { model_fit, moved, sketch }
+import ./models { model_fit }
+import ./sketches { moved, sketch }
 
 const survey = Frame { columns: 4, rows: 3, cell_size: 50, west: -1250, south: 700 }
 

@@ -1,7 +1,8 @@
 import random
 import ./areas { Measurement }
-import ./sketches { around, flat, model_closed, model_cut, model_water_depth, moved, sketch }
 import ./cores
+import ./models { around, model_closed, model_cut, model_fit, model_pool, model_water_depth }
+import ./sketches { flat, moved, sketch }
 
 fn under_permit(survey: Grid, top: grid.Height) -> Inputs {
   Inputs { survey, permit: flat(survey, top), limits: sketches.limits }
@@ -284,20 +285,6 @@ fn without_listed_spikes(survey: Grid, outcome: Outcome) -> Grid {
   var ground = copy survey
   for cell in cells_of(outcome, :spike).flat_map(cells => cells) { ground.heights[cell] = none }
   ground
-}
-
-// The cells under the same water as `start`, including any gaps.
-fn model_pool(ground: Grid, start: Size, level: Int) -> List<Size> {
-  var reached: List<Size> = [start], at = 0
-  while at < reached.size {
-    for other in around(ground.frame, reached[at]) {
-      if (ground.heights[other] else level - 1) < level { reached.push_unique(other) }
-    }
-
-    at += 1
-  }
-
-  reached.sorted()
 }
 
 test "each hollow that reaches the footprint and is over the tolerance is reported once, whole" {
@@ -686,7 +673,7 @@ test "past surveys give the same outcome in their windows as when they're padded
       moved(littered_site(rng.below(3000)).survey, rng.below(7) - 3, rng.below(7) - 3)
     })
 
-    padded = past.map(other => sketches.model_fit(other, frame))
+    padded = past.map(other => model_fit(other, frame))
     small = past.map(other => alignment.fit(other, alignment.window(other.frame, frame)))
     [expected, outcome] = [padded, small].map(waste => {
       run(Inputs {

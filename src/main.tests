@@ -3,7 +3,8 @@ import decimal
 import random
 import server/scenarios { CommandResult, run_command, write_file }
 import ./grid { Height }
-import ./sketches { model_fit, moved }
+import ./models { model_fit }
+import ./sketches { moved }
 
 const header = "ncols 3\nnrows 1\nxllcorner 0\nyllcorner 0\ncellsize 1\n"
 

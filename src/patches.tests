@@ -1,4 +1,5 @@
-import ./sketches { model_closed, rough, sketch }
+import ./models { model_closed }
+import ./sketches { rough, sketch }
 
 fn possible(rows: [Str]) -> List<PossibleHollow> {
   ground = sketch(rows)

@@ -1,6 +1,7 @@
 import random
 import ./grid { Height }
-import ./sketches { model_cut, rough, sketch }
+import ./models { model_cut }
+import ./sketches { rough, sketch }
 
 const three_to_one = Slope { run: 300, rise: 100 }
 

@@ -1,5 +1,6 @@
 import random
-import ./sketches { around, limits, rough, sketch }
+import ./models { around, can_escape }
+import ./sketches { limits, rough, sketch }
 
 fn spike_cells(survey: Grid) -> List<List<Size>> {
   find(survey, limits).map(spike => spike.cells.sorted())
@@ -149,7 +150,7 @@ fn model_encloses(frame: Frame, patch: [Size]) -> Bool {
   walled = Grid { frame, heights }
   var beside = patch.flat_map(cell => around(frame, cell)).sorted()
   beside.dedup()
-  beside.any(cell => not patch.has(cell) and not sketches.can_escape(walled, cell, 0))
+  beside.any(cell => not patch.has(cell) and not can_escape(walled, cell, 0))
 }
 
 // Whether the cell is less than half of `spike_height` above its ground line in this direction.

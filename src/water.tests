@@ -1,5 +1,6 @@
 import ./areas { Measurement }
-import ./sketches { can_escape, model_water_depth, rough, sketch }
+import ./models { can_escape, model_water_depth }
+import ./sketches { rough, sketch }
 
 test "hollows are exactly where a search finds no way out" {
   var seen = 0
