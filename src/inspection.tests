@@ -2,11 +2,8 @@ import random
 import ./areas { Measurement }
 import ./cores
 import ./models { around, model_closed, model_cut, model_fit, model_pool, model_water_depth }
+import ./sites { littered_site, noisy_site, ragged_site, rough_site, under_permit }
 import ./sketches { flat, moved, sketch }
-
-fn under_permit(survey: Grid, top: grid.Height) -> Inputs {
-  Inputs { survey, permit: flat(survey, top), limits: sketches.limits }
-}
 
 fn cells_of(outcome: Outcome, kind: findings.Kind) -> List<List<Size>> {
   outcome.findings.filter(finding => finding.kind == kind).map(finding => finding.cells.sorted())
@@ -216,23 +213,11 @@ test "gaps are listed with the largest first, each located halfway down" {
   expect outcome.findings.map(finding => finding.location()) == [5, 0]
 }
 
-// Rough ground, with a permit and waste that have its heights and gaps in other places.
-fn rough_site(seed: Int, lift: Int) -> Inputs {
-  rough = sketches.rough(u64(seed), 20 + seed % 300)
-  heights = rough.heights.map(reading => reading.map(height => Height(height + lift)))
-  Inputs {
-    survey: Grid { frame: rough.frame, heights },
-    permit: Grid { frame: rough.frame, heights: heights.reversed() },
-    limits: Limits { ..sketches.limits, max_spike_area_m2: 2 },
-    waste: [Grid { frame: rough.frame, heights: heights[1..] + heights[..1] }],
-  }
-}
-
 // A gap that was taken for ground at any fixed height would break this.
 test "lifting or sinking a whole site changes no finding's cells, depth or volume" {
   lift = each(-5000, 5000)
   for seed in 0..300 {
-    (before, after) = (run(rough_site(seed, 0)), run(rough_site(seed, lift)))
+    (before, after) = (run(rough_site(seed)), run(rough_site(seed, lift)))
     expect before.findings.map(finding => Finding { ..finding, detail: none })
       == after.findings.map(finding => Finding { ..finding, detail: none })
   }
@@ -240,7 +225,7 @@ test "lifting or sinking a whole site changes no finding's cells, depth or volum
 
 test "each cell that's overfilled, thinly covered or unsurveyed is reported once" {
   for seed in 0..500 {
-    inputs = rough_site(seed, 0)
+    inputs = rough_site(seed)
     found = run(inputs).findings
     waste_spikes = spikes.find(inputs.waste[0], inputs.limits)
     for cell, reading in inputs.survey.heights {
@@ -261,17 +246,6 @@ test "each cell that's overfilled, thinly covered or unsurveyed is reported once
       if reading is none or kinds.has(:spike) { expect not kinds.any(kind => kind.is_violation) }
     }
   }
-}
-
-// A rough site whose footprint is anything from a few scattered cells to nearly all of them.
-fn ragged_site(seed: Int) -> Inputs {
-  var rng = random.new(u64(seed))
-  inputs = rough_site(seed, 0)
-  heights: List<Height?> = inputs.survey.heights.map(_ => {
-    if rng.below(6) <= seed % 5 { some(Height(0)) } else { none }
-  })
-
-  Inputs { ..inputs, permit: Grid { frame: inputs.survey.frame, heights } }
 }
 
 fn of_kind(outcome: Outcome, kind: findings.Kind) -> List<Finding> {
@@ -323,32 +297,6 @@ test "each hollow that reaches the footprint and is over the tolerance is report
   }
 
   expect listed > 200 and outside > 20 and shallow > 20
-}
-
-// Gentle ground with ditches, strewn with vehicles, pits and gaps. Some of it is beyond the
-// footprint.
-fn littered_site(seed: Int) -> Inputs {
-  var rng = random.new(u64(seed))
-  frame = Frame { columns: 4 + rng.below(5), rows: 4 + rng.below(5), cell_size: 100 }
-  var survey = List<Height?>(), permit = List<Height?>()
-  for _ in 0..frame.cell_count() {
-    height: Height? = match rng.below(20) {
-      0 | 1 => none
-      2 => Height(if rng.below(3) == 0 { -300 } else { 300 })
-      3..=8 => Height(-10 - rng.below(3))
-      else => Height(rng.below(3))
-    }
-
-    survey.push(height)
-    is_inside = rng.below(4) <= seed % 4 and (height is not none or seed % 5 == 0)
-    permit.push(if is_inside { Height(300) } else { none })
-  }
-
-  Inputs {
-    survey: Grid { frame, heights: survey },
-    permit: Grid { frame, heights: permit },
-    limits: Limits { ..sketches.limits, tolerance_cm: seed % 7 * 2 },
-  }
 }
 
 test "no site passes if water would stand in its footprint, with its spikes and gaps closed" {
@@ -480,29 +428,6 @@ test "a mound that's built to its permit at the limit passes, with a ditch along
   })
 
   expect outcome.findings.is_empty() and outcome.areas_within_tolerance == 0
-}
-
-// A rough or a littered site with waste in it, and noise limits of any size.
-fn noisy_site(seed: Int) -> Inputs {
-  var rng = random.new(u64(seed))
-  site = if seed % 2 == 0 { littered_site(seed / 2) } else { ragged_site(seed / 2) }
-  (frame, heights) = (site.survey.frame, site.survey.heights[..])
-  below = heights.map(reading => reading.map(height => Height(height + 2 - rng.below(70))))
-  permit = List.filled_by(heights.size, cell => {
-    site.permit.heights[cell].map(_ => Height((heights[cell] else 0) + 30 - rng.below(50)))
-  })
-
-  Inputs {
-    survey: site.survey,
-    permit: Grid { frame, heights: permit },
-    limits: Limits {
-      ..site.limits,
-      tolerance_cm: rng.below(12),
-      max_noise_area_m2: rng.below(7),
-      max_noise_depth_cm: rng.below(if seed % 3 == 0 { 400 } else { 40 }),
-    },
-    waste: if seed % 5 < 2 { [Grid { frame, heights: below }] } else { [] },
-  }
 }
 
 fn without_noise_limits(inputs: Inputs) -> Inputs {

@@ -1,35 +1,30 @@
 import decimal
-import ./grid { Grid }
 import ./inspection { Inputs }
 import ./site { Limits }
+import ./sites { rough_site }
 import ./sketches { flat, sketch }
-
-// Rough ground, with a permit and waste that have its heights and gaps in other places.
-fn rough_outcome(seed: Int, noise: site.NoiseLimit? = none) -> Outcome {
-  survey = sketches.rough(u64(seed), 20 + seed % 300)
-  (frame, heights) = (survey.frame, survey.heights[..])
-  inspection.run(Inputs {
-    survey,
-    permit: Grid { frame, heights: heights.reversed() },
-    limits: Limits {
-      ..sketches.limits,
-      max_spike_area_m2: 2,
-      max_noise_area_m2: noise,
-      max_noise_depth_cm: noise,
-    },
-    waste: [Grid { frame, heights: heights[1..] + heights[..1] }],
-  })
-}
 
 // Reads a printed number, in units of its last place.
 fn number(word: Str, places: Int) -> Int {
   Int(decimal.read(word.replace(",", ""), places) else panic("not a number"))
 }
 
+fn report_lines(inputs: Inputs) -> List<Text> {
+  text(inspection.run(inputs)).lines().map(line => "{line}")
+}
+
+// The number, area and volume in a kind's heading.
+fn totals(lines: [Text], kind: Kind) -> (Int, Int, Int) {
+  heading = lines.first_where(line => line.starts_with("{kind.heading}:")) else return (0, 0, 0)
+  words = heading.trim_prefix("{kind.heading}:").words().list()
+  if words[0] == "none" or words[0] == "not" { return (0, 0, 0) }
+  (number(words[0], 0), number(words[2], 0), number(words[4], 6))
+}
+
 test "each finding has one row, with its own place, area, depth and volume, and the totals add up" {
   var kinds_seen = Set<Kind>()
   for seed in 0..500 {
-    outcome = rough_outcome(seed)
+    outcome = inspection.run(rough_site(seed))
     (columns, rows) = (outcome.frame.columns, outcome.frame.rows)
     lines = text(outcome).lines().map(line => "{line}")
     for kind in Kind.all {
@@ -113,8 +108,9 @@ test "real cores follow their finding, unless one is all of it, and add nothing 
 test "the rows for noise and the headings add up to the headings without noise limits" {
   var kinds_seen = Set<Kind>()
   for seed in 0..500 {
-    plain = text(rough_outcome(seed)).lines().map(line => "{line}")
-    sifted = text(rough_outcome(seed, noise: seed % 200)).lines().map(line => "{line}")
+    (inputs, most) = (rough_site(seed), seed % 200)
+    limits = Limits { ..inputs.limits, max_noise_area_m2: most, max_noise_depth_cm: most }
+    (plain, sifted) = (report_lines(inputs), report_lines(Inputs { ..inputs, limits }))
     for kind in Kind.all.filter(kind => kind.has_cores) {
       var (count, total_area, total_volume) = totals(sifted, kind)
       if sifted.first_where(line => line.starts_with("{kind.heading}  ")) is some(line) {
@@ -130,14 +126,6 @@ test "the rows for noise and the headings add up to the headings without noise l
   }
 
   expect kinds_seen.size == 5
-}
-
-// The number, area and volume in a kind's heading.
-fn totals(lines: [Text], kind: Kind) -> (Int, Int, Int) {
-  heading = lines.first_where(line => line.starts_with("{kind.heading}:")) else return (0, 0, 0)
-  words = heading.trim_prefix("{kind.heading}:").words().list()
-  if words[0] == "none" or words[0] == "not" { return (0, 0, 0) }
-  (number(words[0], 0), number(words[2], 0), number(words[4], 6))
 }
 
 test "footprint past the survey is counted, and is one area with a gap that it touches" {
