@@ -2,19 +2,18 @@
 import decimal
 import random
 import server/scenarios { CommandResult, run_command, write_file }
+import ./command/files { in_meters, level, write_grid, write_limits, write_sketch }
 import ./grid { Height }
 import ./models { model_fit }
-import ./sketches { moved }
-
-const header = "ncols 3\nnrows 1\nxllcorner 0\nyllcorner 0\ncellsize 1\n"
+import ./sketches { moved, shaped }
 
 const arguments = "survey --permit permit --site site"
 
 fn with_tool(scene: fn()) {
   scenarios.run(main, autostart: false, () => {
-    write_file("site", `{"max_slope": "3H:1V", "min_cover_cm": 30, "tolerance_cm": 2}`)
-    write_file("permit", "{header}10 10 10")
-    write_file("survey", "{header}10 10 10")
+    write_limits(tolerance: 2)
+    write_grid("permit", ["10 10 10"])
+    write_grid("survey", ["10 10 10"])
     scene()
   })
 }
@@ -25,7 +24,7 @@ fn refused(message: Str) -> CommandResult {
 
 test "reports each finding's location, area, depth and volume" with scenarios {
   with_tool(() => {
-    write_file("survey", "{header}10.25 -9999 10.02")
+    write_grid("survey", ["10.25 -9999 10.02"])
     stdout = """
       Survey     3 x 1 cells of 1.00 m from 0.000 E, 0.000 N
       Footprint  3 m², with cover checked on 0 m²
@@ -59,7 +58,7 @@ test "a clean survey exits with 0, and a blank one doesn't" with scenarios {
   with_tool(() => {
     clean = run_command(arguments)
     expect clean.exit_code == 0 and clean.stdout.contains("no violations, but cover wasn't checked")
-    write_file("survey", "{header}nan nan nan")
+    write_grid("survey", ["nan nan nan"])
     blank = run_command(arguments)
     expect blank.exit_code == 3 and blank.stdout.contains("part of the footprint is unsurveyed")
   })
@@ -67,7 +66,7 @@ test "a clean survey exits with 0, and a blank one doesn't" with scenarios {
 
 test "gaps beyond the footprint are reported as a total" with scenarios {
   with_tool(() => {
-    for name in ["survey", "permit"] { write_file(name, "{header}10 nan nan") }
+    for name in ["survey", "permit"] { write_grid(name, ["10 nan nan"]) }
     expect run_command(arguments).stdout.contains("Also unsurveyed: 2 m² beyond the footprint.")
   })
 }
@@ -77,21 +76,21 @@ test "bad input is refused, with the file's name and the reason" with scenarios 
     expect run_command("missing --permit permit --site site")
       == refused("missing: no such file or folder")
 
-    write_file("permit", "{header}1 2")
+    write_file("permit", "ncols 3\nnrows 1\nxllcorner 0\nyllcorner 0\ncellsize 1\n1 2")
     expect run_command(arguments)
       == refused("permit: the header calls for 3 cells, but the file has 2")
 
-    write_file("permit", "{header}nan nan nan")
+    write_grid("permit", ["nan nan nan"])
     expect run_command(arguments) == refused("permit: no cell has a permitted height")
 
-    write_file("permit", "{header.replace("xllcorner 0", "xllcorner 3")}1 2 3")
+    write_grid("permit", ["1 2 3"], corner: ("3", "0"))
     size = "3 x 1 cells of 1.00 m"
     expect run_command(arguments) == refused(
       "permit: it has {size} from 3.000 E, 0.000 N, but the survey has {size} from 0.000 E, 0.000 N"
         + ", and they share no cell"
     )
 
-    write_file("site", `{"max_slope": "3:1", "min_cover_cm": 30}`)
+    write_limits(slope: "3:1")
     expect run_command(arguments)
       == refused("site: \"max_slope\": must be a slope such as 3H:1V or 25%")
   })
@@ -99,7 +98,7 @@ test "bad input is refused, with the file's name and the reason" with scenarios 
 
 test "an earlier survey of other cells is refused, and so is a missing option" with scenarios {
   with_tool(() => {
-    write_file("moved", "{header.replace("yllcorner 0", "yllcorner 1")}1 2 3")
+    write_grid("moved", ["1 2 3"], corner: ("0", "1"))
     size = "3 x 1 cells of 1.00 m"
     expect run_command("{arguments} {each("--waste", "--earlier")} moved") == refused(
       "moved: it has {size} from 0.000 E, 1.000 N, but the survey has {size} from 0.000 E, 0.000 N"
@@ -112,8 +111,8 @@ test "an earlier survey of other cells is refused, and so is a missing option" w
 
 test "a second permit or site file is refused, and doesn't replace the first" with scenarios {
   with_tool(() => {
-    write_file("low", "{header}9 nan nan")
-    write_file("strict", `{"max_slope": "5H:1V", "min_cover_cm": 60}`)
+    write_grid("low", ["9 nan nan"])
+    write_limits(slope: "5H:1V", cover: 60, name: "strict")
     (option, file) = each(("--permit", "low"), ("--site", "strict"))
     expect run_command("{option} {file} {arguments}")
       == refused("{option} was given twice (see --help)")
@@ -122,8 +121,10 @@ test "a second permit or site file is refused, and doesn't replace the first" wi
 
 test "says where a hollow spills, and that a gap in it isn't measured" with scenarios {
   with_tool(() => {
-    tall = header.replace("nrows 1", "nrows 4")
-    for name in ["survey", "permit"] { write_file(name, "{tall}9 8.95 9\n9 8.8 9\n9 nan 9\n9 9 9") }
+    for name in ["survey", "permit"] {
+      write_grid(name, ["9 8.95 9", "9 8.8 9", "9 nan 9", "9 9 9"])
+    }
+
     expect run_command(arguments).stdout.lines().first_where(line => line.starts_with("H1"))
       == "H1    1.500     2.500        1     0.15       0.15  "
         + "spills at 8.95 m over 1.500 E, 3.500 N; part of its floor isn't measured"
@@ -132,8 +133,8 @@ test "says where a hollow spills, and that a gap in it isn't measured" with scen
 
 test "cover is checked against a survey of the waste" with scenarios {
   with_tool(() => {
-    write_file("deep", "{header}9.7 9.7 nan")
-    write_file("shallow", "{header}nan 9.8 nan")
+    write_grid("deep", ["9.7 9.7 nan"])
+    write_grid("shallow", ["nan 9.8 nan"])
     expect run_command("{arguments} --waste deep").stdout.ends_with("Result: no violations.\n")
     thin = run_command("{arguments} --waste deep --waste shallow")
     expect thin.exit_code == 1 and thin.stdout.contains("Thin cover: 1 area, 1 m², 0.10 m³")
@@ -142,7 +143,7 @@ test "cover is checked against a survey of the waste" with scenarios {
 
 test "a tolerance that's as large as the cover is refused" with scenarios {
   with_tool(() => {
-    write_file("site", `{"max_slope": "3H:1V", "min_cover_cm": 15, "tolerance_cm": 15}`)
+    write_limits(cover: 15, tolerance: 15)
     expect run_command("{arguments} --waste survey") == refused(
       "site: with --waste, tolerance_cm must be less than min_cover_cm, or bare waste would pass"
     )
@@ -152,10 +153,7 @@ test "a tolerance that's as large as the cover is refused" with scenarios {
 test "bare waste only passes if no cover is required, whatever the tolerance" with scenarios {
   with_tool(() => {
     (cover, tolerance) = (each(0, 1, 15), each(0, 14, 15, 16))
-    write_file(
-      "site",
-      "\{\"max_slope\": \"3H:1V\", \"min_cover_cm\": {cover}, \"tolerance_cm\": {tolerance}}",
-    )
+    write_limits(cover: cover, tolerance: tolerance)
     expect run_command("{arguments} --waste survey").exit_code
       == if cover == 0 { 0 } else if tolerance < cover { 1 } else { 2 }
 
@@ -166,9 +164,11 @@ test "bare waste only passes if no cover is required, whatever the tolerance" wi
 
 test "an earlier survey shows what has changed, and which spikes have stayed" with scenarios {
   with_tool(() => {
-    tall = header.replace("nrows 1", "nrows 5")
-    for name in ["survey", "permit"] { write_file(name, "{tall}1 1 1\n1 4 1\n1 1 1\n1 4 1\n1 1 1") }
-    write_file("may", "{tall}0 0 0\n0 4 0\n0 0 0\n0 0 0\n0 0 nan")
+    for name in ["survey", "permit"] {
+      write_grid(name, ["1 1 1", "1 4 1", "1 1 1", "1 4 1", "1 1 1"])
+    }
+
+    write_grid("may", ["0 0 0", "0 4 0", "0 0 0", "0 0 0", "0 0 nan"])
     lines = run_command("{arguments} --earlier may").stdout
       .lines()
       .map(line => line.words().list().join(" "))
@@ -180,34 +180,18 @@ test "an earlier survey shows what has changed, and which spikes have stayed" wi
 
 test "the plan has the report's labels and exit code, even with no ground to draw" with scenarios {
   with_tool(() => {
-    write_file("survey", "{header}nan nan nan")
+    write_grid("survey", ["nan nan nan"])
     drawn = run_command("{arguments} --svg")
     expect drawn.exit_code == 3 and drawn.stdout.starts_with("<svg ")
     expect drawn.stdout.contains("M3 0v1h-3v-1z") and drawn.stdout.contains(">U1</text>")
   })
 }
 
-fn grid_file(rows: [Str], cell_size: Str = "1", corner: (Str, Str) = ("0", "0")) -> Text {
-  size = "ncols {rows[0].words().count()}\nnrows {rows.size}"
-  "{size}\nxllcorner {corner.0}\nyllcorner {corner.1}\ncellsize {cell_size}\n{rows.join("\n")}\n"
-}
-
-fn flat_file(
-  columns: Int,
-  rows: Int,
-  height: Str,
-  cell_size: Str = "1",
-  corner: (Str, Str) = ("0", "0"),
-) -> Text {
-  row = "{height} ".repeat(columns)
-  grid_file(List.filled(rows, row[..]), cell_size, corner)
-}
-
 // Returns the exit code, and each section of the report that lists a finding.
-fn check_at_four_to_one(survey: [Str], permit: [Str]) -> (Int, List<Text>) {
-  write_file("site", `{"max_slope": "4H:1V", "min_cover_cm": 30}`)
-  write_file("survey", grid_file(survey))
-  write_file("permit", grid_file(permit))
+fn check_at_four_to_one(survey: [Text], permit: [Text]) -> (Int, List<Text>) {
+  write_limits(slope: "4H:1V")
+  write_grid("survey", survey)
+  write_grid("permit", permit)
   ran = run_command(arguments)
   sections = ran.stdout.split_text("\n\n").filter(section => section.contains("Easting"))
   (ran.exit_code, sections.map(section => "{section}"))
@@ -284,10 +268,9 @@ test "ground beyond the footprint surrounds a spike" with scenarios {
 
 test "a sinkhole of one large cell is a hollow with steep sides, and not noise" with scenarios {
   with_tool(() => {
-    coarse = "ncols 3\nnrows 3\nxllcorner 0\nyllcorner 0\ncellsize 10\n"
-    write_file("site", `{"max_slope": "3H:1V", "min_cover_cm": 30}`)
-    write_file("survey", "{coarse}10 10 10\n10 4 9.9\n10 10 10")
-    write_file("permit", "{coarse}{"11 ".repeat(9)}")
+    write_limits()
+    write_grid("survey", ["10 10 10", "10 4 9.9", "10 10 10"], cell_size: "10")
+    write_grid("permit", level(3, 3, "11"), cell_size: "10")
     stdout = """
       Survey     3 x 3 cells of 10.00 m from 0.000 E, 0.000 N
       Footprint  900 m², with cover checked on 0 m²
@@ -321,12 +304,9 @@ test "a sinkhole of one large cell is a hollow with steep sides, and not noise" 
 fn check_pond(middle_row: Str, is_all_inside: Bool = true, tolerance: Int = 0) -> CommandResult {
   (rim, pond) = ("10.3 10.3 10.3 10.3 10.3", "10.3 10.0 10.3 10.3 10.3")
   top = if is_all_inside { "11 11 11 11 11" } else { "11 11 nan nan nan" }
-  write_file("survey", grid_file([rim, pond, middle_row, pond, rim]))
-  write_file("permit", grid_file([top, top, top, top, top]))
-  write_file(
-    "site",
-    "\{\"max_slope\": \"3H:1V\", \"min_cover_cm\": 30, \"tolerance_cm\": {tolerance}}",
-  )
+  write_grid("survey", [rim, pond, middle_row, pond, rim])
+  write_grid("permit", [top, top, top, top, top])
+  write_limits(tolerance: tolerance)
   run_command(arguments)
 }
 
@@ -401,8 +381,8 @@ test "a possible hollow may take in a listed one, and changes no other result" w
 test "a truck in the middle of a hollow makes no possible hollow" with scenarios {
   with_tool(() => {
     (rim, floor) = ("10.3 10.3 10.3 10.3 10.3", "10.3 10.0 10.0 10.0 10.3")
-    write_file("survey", grid_file([rim, floor, "10.3 10.0 11.7 10.0 10.2", floor, rim]))
-    write_file("permit", grid_file([rim, rim, rim, rim, rim]))
+    write_grid("survey", [rim, floor, "10.3 10.0 11.7 10.0 10.2", floor, rim])
+    write_grid("permit", [rim, rim, rim, rim, rim])
     ran = run_command(arguments)
     expect ran.exit_code == 1 and ran.stdout.contains("Hollows: 1 area, 8 m², 1.60 m³")
     expect not ran.stdout.contains("Possible")
@@ -431,18 +411,9 @@ test "water behind a gap beyond the footprint is a possible hollow" with scenari
   })
 }
 
-const noise_limits = `"max_noise_area_m2": 2, "max_noise_depth_cm": 15`
-
-fn write_site(more_limits: Str, cover: Int = 30) {
-  write_file(
-    "site",
-    "\{\"max_slope\": \"3H:1V\", \"min_cover_cm\": {cover}, \"tolerance_cm\": 5, {more_limits}}",
-  )
-}
-
 test "the report gives the noise limits" with scenarios {
   with_tool(() => {
-    write_site(noise_limits)
+    write_limits(tolerance: 5, noise_area: 2, noise_depth: 15)
     expect run_command(arguments).stdout.lines()[2]
       == "Limits     slope 3H:1V, cover 30 cm, tolerance 5 cm, noise up to 2 m² and 15 cm"
   })
@@ -450,26 +421,27 @@ test "the report gives the noise limits" with scenarios {
 
 test "one noise limit without the other is refused" with scenarios {
   with_tool(() => {
-    (area, depth) = ("max_noise_area_m2", "max_noise_depth_cm")
-    (given, missing) = each((area, depth), (depth, area))
-    write_site("\"{given}\": {each(0, 2)}")
-    expect run_command(arguments)
-      == refused("site: {missing} is missing, and the other noise limit needs it")
+    reason = "is missing, and the other noise limit needs it"
+    given = each(0, 2)
+    write_limits(tolerance: 5, noise_area: given)
+    expect run_command(arguments) == refused("site: max_noise_depth_cm {reason}")
+    write_limits(tolerance: 5, noise_depth: given)
+    expect run_command(arguments) == refused("site: max_noise_area_m2 {reason}")
   })
 }
 
 test "a possible hollow's real core gets a row, and the warning stands" with scenarios {
   with_tool(() => {
-    write_site(noise_limits)
-    write_file("survey", grid_file([
+    write_limits(tolerance: 5, noise_area: 2, noise_depth: 15)
+    write_grid("survey", [
       "10.08 10.08 10.08 10.08 10.08",
       "10.08 10.00 10.08 10.08 10.08",
       "10.08 10.00 12.00 10.00 10.00",
       "10.08 10.00 10.08 10.08 10.08",
       "10.08 10.05 10.08 10.08 10.08",
       "10.08 10.08 10.08 10.08 10.08",
-    ]))
-    write_file("permit", flat_file(5, 6, "11.00"))
+    ])
+    write_grid("permit", level(5, 6, "11.00"))
     stdout = """
       Survey     5 x 6 cells of 1.00 m from 0.000 E, 0.000 N
       Footprint  30 m², with cover checked on 0 m²
@@ -503,15 +475,15 @@ test "a possible hollow's real core gets a row, and the warning stands" with sce
 
 test "two real overfills that noise has joined each get a row" with scenarios {
   with_tool(() => {
-    write_site(noise_limits)
-    write_file("survey", grid_file([
+    write_limits(tolerance: 5, noise_area: 2, noise_depth: 15)
+    write_grid("survey", [
       "10.00 10.00 10.00 10.00 10.00 10.00 10.00 10.00 10.00 10.00",
       "10.00 10.20 10.25 10.02 10.03 10.01 10.10 10.10 10.00 10.00",
       "10.00 10.18 10.00 10.00 10.05 10.00 10.10 10.12 10.00 10.00",
       "10.00 10.00 10.00 10.00 10.08 10.00 10.00 10.00 10.00 10.00",
       "10.00 10.00 10.00 10.00 10.00 10.00 10.00 10.00 10.03 10.07",
-    ]))
-    write_file("permit", flat_file(10, 5, "10.00"))
+    ])
+    write_grid("permit", level(10, 5, "10.00"))
     stdout = """
       Survey     10 x 5 cells of 1.00 m from 0.000 E, 0.000 N
       Footprint  50 m², with cover checked on 0 m²
@@ -545,17 +517,17 @@ test "two real overfills that noise has joined each get a row" with scenarios {
 
 test "a site whose findings are all taken for noise passes" with scenarios {
   with_tool(() => {
-    write_site(noise_limits)
-    write_file("survey", grid_file([
+    write_limits(tolerance: 5, noise_area: 2, noise_depth: 15)
+    write_grid("survey", [
       "10.00 10.00 10.00 10.00 10.00 10.00 10.00",
       "10.00 10.07 10.02 10.00 10.00 9.92 10.00",
       "10.00 10.00 10.00 10.00 10.00 9.98 10.00",
       "10.00 10.00 10.00 10.03 10.00 10.00 10.00",
       "10.09 10.00 10.00 10.00 10.00 10.00 10.00",
-    ]))
-    write_file("permit", flat_file(7, 5, "10.00"))
-    write_file("waste", flat_file(7, 5, "9.55"))
-    write_file("earlier.asc", flat_file(7, 5, "9.90"))
+    ])
+    write_grid("permit", level(7, 5, "10.00"))
+    write_grid("waste", level(7, 5, "9.55"))
+    write_grid("earlier.asc", level(7, 5, "9.90"))
     stdout = """
       Survey     7 x 5 cells of 1.00 m from 0.000 E, 0.000 N
       Footprint  35 m², with cover checked on 35 m²
@@ -592,19 +564,17 @@ test "a site whose findings are all taken for noise passes" with scenarios {
 test "a core at both noise limits is noise, and one that's just over either is real"
     with scenarios {
   with_tool(() => {
-    write_site(`"max_noise_area_m2": 1, "max_noise_depth_cm": 15`)
-    write_file("survey", flat_file(10, 4, "10.00", cell_size: "0.5"))
-    write_file(
+    write_limits(tolerance: 5, noise_area: 1, noise_depth: 15)
+    write_grid("survey", level(10, 4, "10.00"), cell_size: "0.5")
+    write_grid(
       "permit",
-      grid_file(
-        [
-          "9.85 9.85 10.00 9.94 9.94 10.00 10.00 10.00 10.00 9.84",
-          "9.94 9.94 10.00 9.94 9.94 10.00 10.00 10.00 10.00 10.00",
-          "9.95 10.00 10.00 10.00 10.00 9.94 10.00 10.00 10.00 10.00",
-          "10.00 10.00 10.00 10.00 10.00 10.00 10.00 10.00 10.00 10.00",
-        ],
-        cell_size: "0.5",
-      ),
+      [
+        "9.85 9.85 10.00 9.94 9.94 10.00 10.00 10.00 10.00 9.84",
+        "9.94 9.94 10.00 9.94 9.94 10.00 10.00 10.00 10.00 10.00",
+        "9.95 10.00 10.00 10.00 10.00 9.94 10.00 10.00 10.00 10.00",
+        "10.00 10.00 10.00 10.00 10.00 10.00 10.00 10.00 10.00 10.00",
+      ],
+      cell_size: "0.5",
     )
     stdout = """
       Survey     10 x 4 cells of 0.50 m from 0.000 E, 0.000 N
@@ -638,14 +608,14 @@ test "a core at both noise limits is noise, and one that's just over either is r
 
 test "bare waste is never taken for noise" with scenarios {
   with_tool(() => {
-    write_site(`"max_noise_area_m2": 2, "max_noise_depth_cm": 20`, cover: 15)
-    write_file("survey", flat_file(7, 3, "10.00"))
-    write_file("permit", flat_file(7, 3, "10.50"))
-    write_file("waste", grid_file([
+    write_limits(cover: 15, tolerance: 5, noise_area: 2, noise_depth: 20)
+    write_grid("survey", level(7, 3, "10.00"))
+    write_grid("permit", level(7, 3, "10.50"))
+    write_grid("waste", [
       "9.80 9.80 9.80 9.80 9.80 9.80 9.80",
       "9.80 10.00 9.88 9.80 9.80 9.99 9.80",
       "9.80 9.80 9.80 9.80 9.80 9.80 9.80",
-    ]))
+    ])
     stdout = """
       Survey     7 x 3 cells of 1.00 m from 0.000 E, 0.000 N
       Footprint  21 m², with cover checked on 21 m²
@@ -678,15 +648,15 @@ test "bare waste is never taken for noise" with scenarios {
 
 test "steep faces and hollows have cores too" with scenarios {
   with_tool(() => {
-    write_site(noise_limits)
-    write_file("survey", grid_file([
+    write_limits(tolerance: 5, noise_area: 2, noise_depth: 15)
+    write_grid("survey", [
       "10.00 10.00 10.00 10.00 10.00 10.00 10.00 10.00 10.00 10.00 10.00 10.00",
       "10.00 9.80 9.97 9.92 9.92 9.92 10.00 10.00 10.00 10.00 10.00 10.00",
       "10.00 10.00 10.00 10.00 10.00 10.00 10.00 10.00 10.00 10.00 10.00 10.00",
       "10.00 10.00 10.00 10.00 10.00 10.00 10.00 10.00 10.00 10.00 10.00 10.00",
       "10.00 10.42 10.00 10.00 10.00 10.00 10.00 10.00 10.55 10.36 10.00 10.00",
-    ]))
-    write_file("permit", flat_file(12, 5, "11.00"))
+    ])
+    write_grid("permit", level(12, 5, "11.00"))
     stdout = """
       Survey     12 x 5 cells of 1.00 m from 0.000 E, 0.000 N
       Footprint  60 m², with cover checked on 0 m²
@@ -724,15 +694,15 @@ test "steep faces and hollows have cores too" with scenarios {
 test "a possible hollow that's taken for noise has no section, and gives no warning"
     with scenarios {
   with_tool(() => {
-    write_site(noise_limits)
-    write_file("survey", grid_file([
+    write_limits(tolerance: 5, noise_area: 2, noise_depth: 15)
+    write_grid("survey", [
       "10.08 10.08 10.08 10.08 10.08",
       "10.08 10.08 10.08 10.08 10.08",
       "10.08 10.00 12.00 10.00 10.00",
       "10.08 10.08 10.08 10.08 10.08",
       "10.08 10.08 10.08 10.08 10.08",
-    ]))
-    write_file("permit", flat_file(5, 5, "11.00"))
+    ])
+    write_grid("permit", level(5, 5, "11.00"))
     stdout = """
       Survey     5 x 5 cells of 1.00 m from 0.000 E, 0.000 N
       Footprint  25 m², with cover checked on 0 m²
@@ -762,20 +732,16 @@ test "a possible hollow that's taken for noise has no section, and gives no warn
   })
 }
 
-const plain_limits = `{"max_slope": "3H:1V", "min_cover_cm": 30}`
-
 test "cover is measured where each waste survey lies on the map" with scenarios {
   with_tool(() => {
-    write_file("site", plain_limits)
-    write_file("survey", flat_file(5, 4, "20", cell_size: "0.5", corner: ("512000", "4180000")))
-    write_file("permit", flat_file(5, 4, "21", cell_size: "0.5", corner: ("512000", "4180000")))
-    write_file(
+    write_limits()
+    write_grid("survey", level(5, 4, "20"), cell_size: "0.5", corner: ("512000", "4180000"))
+    write_grid("permit", level(5, 4, "21"), cell_size: "0.5", corner: ("512000", "4180000"))
+    write_grid(
       "waste1.asc",
-      grid_file(
-        ["19.95 19.95 19.95 19.95", "19.95 19.6 19.6 19.6", "19.95 19.6 19.8 19.75"],
-        cell_size: "0.5",
-        corner: ("511999.5", "4180001"),
-      ),
+      ["19.95 19.95 19.95 19.95", "19.95 19.6 19.6 19.6", "19.95 19.6 19.8 19.75"],
+      cell_size: "0.5",
+      corner: ("511999.5", "4180001"),
     )
     write_file(
       "waste2.asc",
@@ -819,21 +785,19 @@ test "cover is measured where each waste survey lies on the map" with scenarios 
 
 test "an earlier survey is trimmed before its spikes are found" with scenarios {
   with_tool(() => {
-    write_file("site", plain_limits)
-    write_file("survey", flat_file(3, 3, "10", corner: ("10", "10")))
-    write_file("permit", flat_file(3, 3, "11", corner: ("10", "10")))
-    write_file(
+    write_limits()
+    write_grid("survey", level(3, 3, "10"), corner: ("10", "10"))
+    write_grid("permit", level(3, 3, "11"), corner: ("10", "10"))
+    write_grid(
       "earlier.asc",
-      grid_file(
-        [
-          "9.5 9.5 9.5 9.5 9.5 9.5",
-          "9.5 9.5 9.5 9.5 9.5 9.5",
-          "9.5 9.5 12 9.5 9.5 9.5",
-          "9.5 9.5 9.5 9.5 9.5 9.5",
-          "9.5 9.5 9.5 9.5 9.5 9.5",
-        ],
-        corner: ("8", "9"),
-      ),
+      [
+        "9.5 9.5 9.5 9.5 9.5 9.5",
+        "9.5 9.5 9.5 9.5 9.5 9.5",
+        "9.5 9.5 12 9.5 9.5 9.5",
+        "9.5 9.5 9.5 9.5 9.5 9.5",
+        "9.5 9.5 9.5 9.5 9.5 9.5",
+      ],
+      corner: ("8", "9"),
     )
     stdout = """
       Survey     3 x 3 cells of 1.00 m from 10.000 E, 10.000 N
@@ -865,11 +829,11 @@ test "an earlier survey is trimmed before its spikes are found" with scenarios {
 
 test "a waste survey's spikes are found as if it had been trimmed and padded" with scenarios {
   with_tool(() => {
-    for name in ["survey", "permit"] { write_file(name, flat_file(5, 3, "10")) }
+    for name in ["survey", "permit"] { write_grid(name, level(5, 3, "10")) }
 
     // The western block is on the survey's edge, so it's ground, and the eastern one is a spike.
     side = "9 9 9 9 9 9"
-    write_file("waste", grid_file([side, "9 12 9 9 12 9", side], corner: ("-1", "0")))
+    write_grid("waste", [side, "9 12 9 9 12 9", side], corner: ("-1", "0"))
     stdout = run_command("{arguments} --waste waste").stdout
     expect stdout.contains("cover checked on 14 m²")
     expect stdout.contains("C1    0.500     1.500        1     0.30       0.30\n\n")
@@ -878,7 +842,7 @@ test "a waste survey's spikes are found as if it had been trimmed and padded" wi
 
 test "a grid that doesn't fit the survey is refused, with its name and the reason" with scenarios {
   with_tool(() => {
-    for name in ["survey", "permit"] { write_file(name, flat_file(4, 4, "10")) }
+    for name in ["survey", "permit"] { write_grid(name, level(4, 4, "10")) }
     (size, east, north, reason) = each(
       ("1.00", "1.000", "1.001", "their cells don't line up"),
       ("1.00", "-0.500", "0.000", "their cells don't line up"),
@@ -886,7 +850,7 @@ test "a grid that doesn't fit the survey is refused, with its name and the reaso
       ("1.00", "4.000", "1.000", "they share no cell"),
       ("1.00", "-2.000", "-2.000", "they share no cell"),
     )
-    write_file("other", flat_file(2, 2, "9", size, (east, north)))
+    write_grid("other", level(2, 2, "9"), size, (east, north))
     command = each(
       "survey --permit other --site site",
       "survey --permit permit --site site --waste other",
@@ -901,29 +865,27 @@ test "a grid that doesn't fit the survey is refused, with its name and the reaso
 
 test "a corner is rounded to the millimeter, and a shared cell needs no reading" with scenarios {
   with_tool(() => {
-    write_file("other", grid_file(["nan 9.9"], corner: ("2.0004", "-0.0004")))
+    write_grid("other", ["nan 9.9"], corner: ("2.0004", "-0.0004"))
     expect run_command("{arguments} --waste other") == run_command(arguments)
   })
 }
 
 test "a permit that stops short of the survey leaves the rest beyond the footprint" with scenarios {
   with_tool(() => {
-    write_file("site", plain_limits)
-    write_file(
+    write_limits()
+    write_grid(
       "survey",
-      grid_file(
-        [
-          "10.2 10.2 10.2 10.2 10.2 10.2",
-          "10.2 10.2 10.2 10.2 10.2 10.2",
-          "10.2 10.4 10.2 10.0 10.05 10.1",
-          "10.2 10.2 10.2 10.2 10.2 10.2",
-          "10.2 10.2 10.2 10.2 10.2 10.2",
-          "10.2 10.2 10.2 10.2 10.2 10.2",
-        ],
-        corner: ("100", "200"),
-      ),
+      [
+        "10.2 10.2 10.2 10.2 10.2 10.2",
+        "10.2 10.2 10.2 10.2 10.2 10.2",
+        "10.2 10.4 10.2 10.0 10.05 10.1",
+        "10.2 10.2 10.2 10.2 10.2 10.2",
+        "10.2 10.2 10.2 10.2 10.2 10.2",
+        "10.2 10.2 10.2 10.2 10.2 10.2",
+      ],
+      corner: ("100", "200"),
     )
-    write_file("permit", grid_file(["10.5 10.5 10.15", "10.3 10.5 10.5"], corner: ("101", "203")))
+    write_grid("permit", ["10.5 10.5 10.15", "10.3 10.5 10.5"], corner: ("101", "203"))
     stdout = """
       Survey     6 x 6 cells of 1.00 m from 100.000 E, 200.000 N
       Footprint  6 m², with cover checked on 0 m²
@@ -955,29 +917,25 @@ test "a permit that stops short of the survey leaves the rest beyond the footpri
 
 test "a permit's blank margin past the survey isn't unsurveyed" with scenarios {
   with_tool(() => {
-    write_file("site", plain_limits)
-    write_file(
+    write_limits()
+    write_grid(
       "survey",
-      grid_file(
-        ["10 10 10 -9999", "10 10 10 10", "10 10 10 10"],
-        cell_size: "2",
-        corner: ("-4", "-2"),
-      ),
+      ["10 10 10 -9999", "10 10 10 10", "10 10 10 10"],
+      cell_size: "2",
+      corner: ("-4", "-2"),
     )
-    write_file(
+    write_grid(
       "permit",
-      grid_file(
-        [
-          "-9999 -9999 -9999 -9999 -9999 -9999 -9999",
-          "-9999 -9999 -9999 -9999 -9999 -9999 -9999",
-          "-9999 -9999 -9999 -9999 -9999 -9999 -9999",
-          "-9999 -9999 -9999 10 10 -9999 -9999",
-          "-9999 -9999 10 10 10 -9999 -9999",
-          "-9999 -9999 -9999 -9999 -9999 -9999 -9999",
-        ],
-        cell_size: "2",
-        corner: ("-8", "-4"),
-      ),
+      [
+        "-9999 -9999 -9999 -9999 -9999 -9999 -9999",
+        "-9999 -9999 -9999 -9999 -9999 -9999 -9999",
+        "-9999 -9999 -9999 -9999 -9999 -9999 -9999",
+        "-9999 -9999 -9999 10 10 -9999 -9999",
+        "-9999 -9999 10 10 10 -9999 -9999",
+        "-9999 -9999 -9999 -9999 -9999 -9999 -9999",
+      ],
+      cell_size: "2",
+      corner: ("-8", "-4"),
     )
     stdout = """
       Survey     4 x 3 cells of 2.00 m from -4.000 E, -2.000 N
@@ -1006,26 +964,24 @@ test "a permit's blank margin past the survey isn't unsurveyed" with scenarios {
 
 test "an earlier survey is compared, and marks spikes, where it lies on the map" with scenarios {
   with_tool(() => {
-    write_file("site", plain_limits)
-    write_file("survey", grid_file([
+    write_limits()
+    write_grid("survey", [
       "10 10 10 10 10 10 10",
       "10 10 10 10 13 10 10",
       "10 10 10 10 10 10 10",
       "10 12 10 10 10 10 10",
       "10 10 10 10 10 10 10",
-    ]))
-    write_file("permit", flat_file(5, 3, "11", corner: ("1", "1")))
-    write_file(
+    ])
+    write_grid("permit", level(5, 3, "11"), corner: ("1", "1"))
+    write_grid(
       "earlier.asc",
-      grid_file(
-        [
-          "9.7 9.7 9.7 9.7 9.7",
-          "9.9 9.9 9.9 9.9 9.7",
-          "9.8 12.8 9.8 9.9 9.7",
-          "9.8 9.8 10.1 9.9 9.7",
-        ],
-        corner: ("3", "2"),
-      ),
+      [
+        "9.7 9.7 9.7 9.7 9.7",
+        "9.9 9.9 9.9 9.9 9.7",
+        "9.8 12.8 9.8 9.9 9.7",
+        "9.8 9.8 10.1 9.9 9.7",
+      ],
+      corner: ("3", "2"),
     )
     stdout = """
       Survey     7 x 5 cells of 1.00 m from 0.000 E, 0.000 N
@@ -1060,7 +1016,7 @@ test "an earlier survey is compared, and marks spikes, where it lies on the map"
 
 test "a flight that misses part of the footprint doesn't pass" with scenarios {
   with_tool(() => {
-    write_file("permit", flat_file(5, 1, "10"))
+    write_grid("permit", level(5, 1, "10"))
     stdout = """
       Survey     3 x 1 cells of 1.00 m from 0.000 E, 0.000 N
       Footprint  5 m², with cover checked on 0 m²
@@ -1089,7 +1045,7 @@ test "a flight that misses part of the footprint doesn't pass" with scenarios {
 
 test "a permit whose heights all lie past the survey is all unsurveyed" with scenarios {
   with_tool(() => {
-    write_file("permit", grid_file(["10 10 nan"], corner: ("-2", "0")))
+    write_grid("permit", ["10 10 nan"], corner: ("-2", "0"))
     ran = run_command(arguments)
     expect ran.exit_code == 3 and ran.stdout.contains("Unsurveyed: 1 area, 2 m²")
   })
@@ -1136,30 +1092,15 @@ fn with_margin(source: Grid, depth: fn() -> Int) -> Grid {
   model_fit(source, Frame { ..frame, columns, rows })
 }
 
-fn write_grid(name: Str, source: Grid) {
-  write_spelled(name, source, (_, height) => decimal.text(height, 2))
-}
-
-// `spell` is given each cell that has a reading, and its height.
-fn write_spelled(name: Str, source: Grid, spell: fn(Size, Height) -> Text) {
-  frame = source.frame
-  words = List.filled_by(frame.cell_count(), cell => {
-    source.heights[cell].map(height => spell(cell, height)) else "nan"
-  })
-
-  rows = words.chunks(frame.columns).map(row => row.join(" "))
-  (west, south) = (decimal.text(frame.west, 3), decimal.text(frame.south, 3))
-  write_file(
-    name,
-    grid_file(rows.map(row => row[..]), units.meters(frame.cell_size), (west, south)),
-  )
-}
-
-fn check_site(given: Site, option: Str = "") -> CommandResult {
-  write_grid("survey", given.survey)
-  write_grid("permit", given.permit)
-  write_grid("waste", given.waste)
-  write_grid("earlier", given.earlier)
+fn check_site(
+  given: Site,
+  option: Str = "",
+  spell: fn(Size, Height) -> Text = in_meters,
+) -> CommandResult {
+  write_sketch("survey", given.survey, spell)
+  write_sketch("permit", given.permit, spell)
+  write_sketch("waste", given.waste, spell)
+  write_sketch("earlier", given.earlier, spell)
   ran = run_command("{arguments} --waste waste --earlier earlier {option}")
   expect ran.stderr == ""
   ran
@@ -1213,7 +1154,7 @@ fn without_extent(stdout: Str) -> List<Text> {
 test "footprint past the survey is reported as if the survey had gaps there" with scenarios {
   with_tool(() => {
     // Padding the survey would move its edge, on which its spikes depend.
-    write_site(`"max_spike_area_m2": 0`)
+    write_limits(tolerance: 5, spike_area: 0)
     for seed in 0..150 {
       var rng = random.new(u64(seed))
       given = random_site(edit rng)
@@ -1232,17 +1173,6 @@ test "footprint past the survey is reported as if the survey had gaps there" wit
   })
 }
 
-const survey_limits = `{"max_slope": "3H:1V", "min_cover_cm": 30, "tolerance_cm": 5}`
-
-// A grid of 1 m cells, given the height in centimeters at each column and row.
-fn shaped_file(columns: Int, rows: Int, height: fn(Int, Int) -> Int) -> Text {
-  lines = List.filled_by(rows, row => {
-    List.filled_by(columns, column => decimal.text(height(column, row), 2)).join(" ")
-  })
-
-  grid_file(lines.map(line => line[..]))
-}
-
 // The height of a square bank that's 1.5 m high, at this far from its middle.
 fn bank(east: Int, south: Int, radius: Int) -> Int {
   if max(east.abs(), south.abs()) == radius { 150 } else { 0 }
@@ -1250,9 +1180,9 @@ fn bank(east: Int, south: Int, radius: Int) -> Int {
 
 test "a banked pond on a slope isn't a vehicle" with scenarios {
   with_tool(() => {
-    write_file("site", survey_limits)
-    write_file("survey", shaped_file(11, 11, (x, y) => 10_000 - 2 * x + bank(x - 5, y - 5, 2)))
-    write_file("permit", flat_file(11, 11, "100.5"))
+    write_limits(tolerance: 5)
+    write_sketch("survey", shaped(11, 11, (x, y) => 10_000 - 2 * x + bank(x - 5, y - 5, 2)))
+    write_grid("permit", level(11, 11, "100.5"))
     stdout = """
       Survey     11 x 11 cells of 1.00 m from 0.000 E, 0.000 N
       Footprint  121 m², with cover checked on 0 m²
@@ -1285,9 +1215,9 @@ test "a banked pond on a slope isn't a vehicle" with scenarios {
 
 test "a bank isn't a vehicle because its pond is larger than one" with scenarios {
   with_tool(() => {
-    write_file("site", survey_limits)
-    write_file("survey", shaped_file(11, 11, (x, y) => 10_000 + bank(x - 5, y - 5, 4)))
-    write_file("permit", flat_file(11, 11, "100.5"))
+    write_limits(tolerance: 5)
+    write_sketch("survey", shaped(11, 11, (x, y) => 10_000 + bank(x - 5, y - 5, 4)))
+    write_grid("permit", level(11, 11, "100.5"))
     stdout = """
       Survey     11 x 11 cells of 1.00 m from 0.000 E, 0.000 N
       Footprint  121 m², with cover checked on 0 m²
@@ -1320,12 +1250,12 @@ test "a bank isn't a vehicle because its pond is larger than one" with scenarios
 
 // A truck on a slope of 10%, with a bed that's this far above the ground.
 fn check_open_truck(bed: Int) -> CommandResult {
-  write_file("site", survey_limits)
-  write_file("survey", shaped_file(9, 7, (x, y) => {
+  write_limits(tolerance: 5)
+  write_sketch("survey", shaped(9, 7, (x, y) => {
     1200 - 10 * x + if (x, y) == (4, 3) { bed } else { bank(x - 4, y - 3, 1) }
   }))
 
-  write_file("permit", shaped_file(9, 7, (x, _) => 1250 - 10 * x))
+  write_sketch("permit", shaped(9, 7, (x, _) => 1250 - 10 * x))
   run_command(arguments)
 }
 
@@ -1391,12 +1321,12 @@ test "an open bed that's any lower is a banked pond" with scenarios {
 
 test "a banked pond on a ridge isn't a vehicle" with scenarios {
   with_tool(() => {
-    write_file("site", survey_limits)
-    write_file(
+    write_limits(tolerance: 5)
+    write_sketch(
       "survey",
-      shaped_file(7, 7, (x, y) => 1000 - 30 * (y - 3).abs() + bank(x - 3, y - 3, 1)),
+      shaped(7, 7, (x, y) => 1000 - 30 * (y - 3).abs() + bank(x - 3, y - 3, 1)),
     )
-    write_file("permit", shaped_file(7, 7, (_, y) => 1050 - 30 * (y - 3).abs()))
+    write_sketch("permit", shaped(7, 7, (_, y) => 1050 - 30 * (y - 3).abs()))
     stdout = """
       Survey     7 x 7 cells of 1.00 m from 0.000 E, 0.000 N
       Footprint  49 m², with cover checked on 0 m²
@@ -1429,12 +1359,12 @@ test "a banked pond on a ridge isn't a vehicle" with scenarios {
 
 test "a spike that's in a waste survey too may be real" with scenarios {
   with_tool(() => {
-    write_file("site", survey_limits)
-    write_file("permit", flat_file(9, 6, "10.5"))
+    write_limits(tolerance: 5)
+    write_grid("permit", level(9, 6, "10.5"))
 
     // Both have the block. Where the survey has a vehicle, the waste has a pit.
     for (name, ground, odd) in [("survey", 1040, 1240), ("waste", 1000, 800)] {
-      write_file(name, shaped_file(9, 6, (x, y) => {
+      write_sketch(name, shaped(9, 6, (x, y) => {
         if 2 <= x <= 3 and 2 <= y <= 3 { 1150 } else if (x, y) == (6, 3) { odd } else { ground }
       }))
     }
@@ -1472,12 +1402,12 @@ fn spike_rows(stdout: Str) -> List<Text> {
 
 test "spikes get the same remarks whichever option a past survey is given by" with scenarios {
   with_tool(() => {
-    write_site(`"max_spike_area_m2": 1`)
+    write_limits(tolerance: 5, spike_area: 1)
     var marked = 0, unmarked = 0
     for seed in 0..300 {
       var rng = random.new(u64(seed))
       survey = random_grid(edit rng, 0)
-      for name in ["survey", "permit"] { write_grid(name, survey) }
+      for name in ["survey", "permit"] { write_sketch(name, survey) }
 
       // Each has the survey's shape, but some of its bumps have gone, or were pits.
       for name in ["may", "june"] {
@@ -1487,7 +1417,7 @@ test "spikes get the same remarks whichever option a past survey is given by" wi
           )
         })
 
-        write_grid(name, with_margin(Grid { ..survey, heights }, () => rng.below(2)))
+        write_sketch(name, with_margin(Grid { ..survey, heights }, () => rng.below(2)))
       }
 
       rows = spike_rows(run_command("{arguments} --earlier may --earlier june").stdout)
@@ -1505,8 +1435,8 @@ test "spikes get the same remarks whichever option a past survey is given by" wi
 
 test "a face at the slope limit passes where it crosses a height of zero" with scenarios {
   with_tool(() => {
-    write_file("site", `{"max_slope": "4H:1V", "min_cover_cm": 30}`)
-    for name in ["survey", "permit"] { write_file(name, flat_file(1, 3, "-0.125 0.125 0.375")) }
+    write_limits(slope: "4H:1V")
+    for name in ["survey", "permit"] { write_grid(name, List.filled(3, "-0.125 0.125 0.375")) }
     stdout = """
       Survey     3 x 3 cells of 1.00 m from 0.000 E, 0.000 N
       Footprint  9 m², with cover checked on 0 m²
@@ -1533,10 +1463,10 @@ test "a face at the slope limit passes where it crosses a height of zero" with s
 
 test "29 cm of cover is thin where it crosses a height of zero" with scenarios {
   with_tool(() => {
-    write_file("site", plain_limits)
-    write_file("survey", flat_file(3, 3, "0.125"))
-    write_file("permit", flat_file(3, 3, "1"))
-    write_file("waste", flat_file(3, 3, "-0.165"))
+    write_limits()
+    write_grid("survey", level(3, 3, "0.125"))
+    write_grid("permit", level(3, 3, "1"))
+    write_grid("waste", level(3, 3, "-0.165"))
     stdout = """
       Survey     3 x 3 cells of 1.00 m from 0.000 E, 0.000 N
       Footprint  9 m², with cover checked on 9 m²
@@ -1564,27 +1494,19 @@ test "29 cm of cover is thin where it crosses a height of zero" with scenarios {
 }
 
 // Gives each height a digit for millimeters, which is mostly a 5, and raises it by `lift` cm.
-fn write_raised(name: Str, source: Grid, lift: Int) {
-  write_spelled(name, source, (cell, height) => {
+// Returns the exit code, and the report without the levels of its water.
+fn check_raised(given: Site, lift: Int) -> (Int, List<Text>) {
+  ran = check_site(given, spell: (cell, height) => {
     decimal.text(10 * (height + lift) + if cell % 3 == 0 { cell % 10 } else { 5 }, 3)
   })
-}
 
-// The exit code, and the report without the levels of its water.
-fn check_raised(given: Site, lift: Int) -> (Int, List<Text>) {
-  write_raised("survey", given.survey, lift)
-  write_raised("permit", given.permit, lift)
-  write_raised("waste", given.waste, lift)
-  write_raised("earlier", given.earlier, lift)
-  ran = run_command("{arguments} --waste waste --earlier earlier")
-  expect ran.stderr == ""
   lines = ran.stdout.lines().map(line => line.cut_text("spills at").0.cut_text("may fill to").0)
   (ran.exit_code, lines.map(line => "{line}"))
 }
 
 test "raising every height in the files by whole centimeters changes no finding" with scenarios {
   with_tool(() => {
-    write_file("site", plain_limits)
+    write_limits()
     for seed in 0..150 {
       var rng = random.new(u64(seed))
       given = random_site(edit rng)
@@ -1615,13 +1537,13 @@ fn cells_held(options: Str) -> List<Int> {
 
 test "50 small surveys take at most 1.5 times the cells of one for the same ground" with scenarios {
   scenarios.run(print_cells_held, autostart: false, () => {
-    write_file("site", plain_limits)
-    for name in ["survey", "permit"] { write_file(name, flat_file(200, 200, "10")) }
-    write_file("whole", flat_file(200, 100, "9"))
+    write_limits()
+    for name in ["survey", "permit"] { write_grid(name, level(200, 200, "10")) }
+    write_grid("whole", level(200, 100, "9"))
     option = each("--waste", "--earlier")
     parts = List.filled_by(50, at => {
       corner = ("{at % 10 * 20}", "{at / 10 * 20}")
-      write_file("part{at}", flat_file(20, 20, "9", corner: (corner.0, corner.1)))
+      write_grid("part{at}", level(20, 20, "9"), corner: (corner.0, corner.1))
       "{option} part{at}"
     })
 
@@ -1632,14 +1554,14 @@ test "50 small surveys take at most 1.5 times the cells of one for the same grou
 test "a past survey is held as no more than the ground that it shares, and a cell around that"
     with scenarios {
   scenarios.run(print_cells_held, autostart: false, () => {
-    write_file("site", plain_limits)
+    write_limits()
     for seed in 0..150 {
       var rng = random.new(u64(seed))
       middle = random_grid(edit rng, 0)
       past = overlapping_grid(edit rng, 0, middle.frame)
       survey = with_margin(middle, () => rng.below(4))
-      for name in ["survey", "permit"] { write_grid(name, survey) }
-      write_grid("past", past)
+      for name in ["survey", "permit"] { write_sketch(name, survey) }
+      write_sketch("past", past)
 
       grown = with_margin(past, () => 1)
       near =
@@ -1653,14 +1575,14 @@ test "a past survey is held as no more than the ground that it shares, and a cel
 test "a past survey's edge inside the survey is a gap, beside which nothing is a spike"
     with scenarios {
   with_tool(() => {
-    for name in ["survey", "permit"] { write_file(name, flat_file(5, 5, "10")) }
+    for name in ["survey", "permit"] { write_grid(name, level(5, 5, "10")) }
 
     // Its ground is small enough to be one patch with the peak, and that patch is beside the gap.
     peak = sketches.sketch(["900 900 900", "900 1200 900", "900 900 900"])
     (east, north) = each((0, 0), (1, 1), (2, 2), (0, 2), (2, 0), (1, 0), (0, 1))
     past = moved(peak, east, north)
-    write_grid("small", past)
-    write_grid("padded", model_fit(past, Frame { columns: 5, rows: 5, cell_size: 100 }))
+    write_sketch("small", past)
+    write_sketch("padded", model_fit(past, Frame { columns: 5, rows: 5, cell_size: 100 }))
     expect run_command("{arguments} --waste small") == run_command("{arguments} --waste padded")
   })
 }

@@ -26,6 +26,13 @@ pub fn sketch(rows: [Str], cell_size: Extent = 100) -> Grid {
   Grid { frame: Frame { columns: heights.size / rows.size, rows: rows.size, cell_size }, heights }
 }
 
+// A grid of 1 m cells, given the height in centimeters at each column and row.
+pub fn shaped(columns: Int, rows: Int, height: fn(Int, Int) -> Int) -> Grid {
+  heights =
+    List.filled_by(columns * rows, cell => some(Height(height(cell % columns, cell / columns))))
+  Grid { frame: Frame { columns, rows, cell_size: 100 }, heights }
+}
+
 // The grid with its southwest corner moved by this many cells.
 pub fn moved(source: Grid, east: Int, north: Int) -> Grid {
   (frame, width) = (source.frame, 10 * source.frame.cell_size)
