@@ -3,6 +3,7 @@ import decimal
 import random
 import server/scenarios { CommandResult, run_command, write_file }
 import ./command/files { in_meters, level, write_grid, write_limits, write_sketch }
+import ./command/results { refused, reported }
 import ./grid { Height }
 import ./models { model_fit }
 import ./sketches { moved, shaped }
@@ -18,10 +19,7 @@ fn with_tool(scene: fn()) {
   })
 }
 
-fn refused(message: Str) -> CommandResult {
-  CommandResult { exit_code: 2, stderr: "landfill-check: {message}\n" }
-}
-
+// This is the one report that's written out whole. `reported` fills in the others' empty sections.
 test "reports each finding's location, area, depth and volume" with scenarios {
   with_tool(() => {
     write_grid("survey", ["10.25 -9999 10.02"])
@@ -271,31 +269,22 @@ test "a sinkhole of one large cell is a hollow with steep sides, and not noise" 
     write_limits()
     write_grid("survey", ["10 10 10", "10 4 9.9", "10 10 10"], cell_size: "10")
     write_grid("permit", level(3, 3, "11"), cell_size: "10")
-    stdout = """
+    brief = """
       Survey     3 x 3 cells of 10.00 m from 0.000 E, 0.000 N
       Footprint  900 m², with cover checked on 0 m²
       Limits     slope 3H:1V, cover 30 cm, tolerance 0 cm
-
-      Overfill: none
 
       Steep faces: 1 area, 800 m², 1,566.00 m³
           Easting  Northing  Area m²  Depth m  Volume m³
       S1   15.000    25.000      800     2.66   1,566.00
 
-      Thin cover: not checked, with no surveyed waste to measure from
-
       Hollows: 1 area, 100 m², 590.00 m³
           Easting  Northing  Area m²  Depth m  Volume m³
       H1   15.000    15.000      100     5.90     590.00  spills at 9.90 m over 25.000 E, 15.000 N
 
-      Spikes set aside: none
-
-      Unsurveyed: none
-
       Result: 2 violations.
-
       """
-    expect run_command(arguments) == CommandResult { exit_code: 1, stdout }
+    expect run_command(arguments) == reported(1, brief)
   })
 }
 
@@ -312,18 +301,10 @@ fn check_pond(middle_row: Str, is_all_inside: Bool = true, tolerance: Int = 0) -
 
 test "water behind a truck on a berm is a possible hollow" with scenarios {
   with_tool(() => {
-    stdout = """
+    brief = """
       Survey     5 x 5 cells of 1.00 m from 0.000 E, 0.000 N
       Footprint  25 m², with cover checked on 0 m²
       Limits     slope 3H:1V, cover 30 cm, tolerance 0 cm
-
-      Overfill: none
-
-      Steep faces: none
-
-      Thin cover: not checked, with no surveyed waste to measure from
-
-      Hollows: none
 
       Possible hollows: 1 area, 3 m², 0.90 m³
           Easting  Northing  Area m²  Depth m  Volume m³
@@ -333,12 +314,9 @@ test "water behind a truck on a berm is a possible hollow" with scenarios {
           Easting  Northing  Area m²  Depth m  Volume m³
       X1    2.500     2.500        1     1.70       1.70  possibly a vehicle or noise
 
-      Unsurveyed: none
-
       Result: no violations found, but water may be held behind a spike or a gap.
-
       """
-    expect check_pond("10.3 10.0 12 10.0 10.0") == CommandResult { exit_code: 3, stdout }
+    expect check_pond("10.3 10.0 12 10.0 10.0") == reported(3, brief)
   })
 }
 
@@ -442,18 +420,10 @@ test "a possible hollow's real core gets a row, and the warning stands" with sce
       "10.08 10.08 10.08 10.08 10.08",
     ])
     write_grid("permit", level(5, 6, "11.00"))
-    stdout = """
+    brief = """
       Survey     5 x 6 cells of 1.00 m from 0.000 E, 0.000 N
       Footprint  30 m², with cover checked on 0 m²
       Limits     slope 3H:1V, cover 30 cm, tolerance 5 cm, noise up to 2 m² and 15 cm
-
-      Overfill: none
-
-      Steep faces: none
-
-      Thin cover: not checked, with no surveyed waste to measure from
-
-      Hollows: none
 
       Possible hollows: 1 area, 4 m², 0.27 m³
             Easting  Northing  Area m²  Depth m  Volume m³
@@ -464,12 +434,9 @@ test "a possible hollow's real core gets a row, and the warning stands" with sce
           Easting  Northing  Area m²  Depth m  Volume m³
       X1    2.500     3.500        1     1.92       1.92  possibly a vehicle or noise
 
-      Unsurveyed: none
-
       Result: no violations found, but water may be held behind a spike or a gap.
-
       """
-    expect run_command(arguments) == CommandResult { exit_code: 3, stdout }
+    expect run_command(arguments) == reported(3, brief)
   })
 }
 
@@ -484,7 +451,7 @@ test "two real overfills that noise has joined each get a row" with scenarios {
       "10.00 10.00 10.00 10.00 10.00 10.00 10.00 10.00 10.03 10.07",
     ])
     write_grid("permit", level(10, 5, "10.00"))
-    stdout = """
+    brief = """
       Survey     10 x 5 cells of 1.00 m from 0.000 E, 0.000 N
       Footprint  50 m², with cover checked on 0 m²
       Limits     slope 3H:1V, cover 30 cm, tolerance 5 cm, noise up to 2 m² and 15 cm
@@ -495,23 +462,12 @@ test "two real overfills that noise has joined each get a row" with scenarios {
       O1.1    2.500     3.500        3     0.25       0.63
       O1.2    7.500     2.500        4     0.12       0.42
 
-      Steep faces: none
-
-      Thin cover: not checked, with no surveyed waste to measure from
-
-      Hollows: none
-
-      Spikes set aside: none
-
-      Unsurveyed: none
-
       Taken for noise  Areas  Area m²  Deepest m  Volume m³
       Overfill             1        2       0.07       0.10
 
       Result: 1 violation.
-
       """
-    expect run_command(arguments) == CommandResult { exit_code: 1, stdout }
+    expect run_command(arguments) == reported(1, brief)
   })
 }
 
@@ -528,22 +484,10 @@ test "a site whose findings are all taken for noise passes" with scenarios {
     write_grid("permit", level(7, 5, "10.00"))
     write_grid("waste", level(7, 5, "9.55"))
     write_grid("earlier.asc", level(7, 5, "9.90"))
-    stdout = """
+    brief = """
       Survey     7 x 5 cells of 1.00 m from 0.000 E, 0.000 N
       Footprint  35 m², with cover checked on 35 m²
       Limits     slope 3H:1V, cover 30 cm, tolerance 5 cm, noise up to 2 m² and 15 cm
-
-      Overfill: none
-
-      Steep faces: none
-
-      Thin cover: none
-
-      Hollows: none
-
-      Spikes set aside: none
-
-      Unsurveyed: none
 
       Taken for noise  Areas  Area m²  Deepest m  Volume m³
       Overfill             2        3       0.09       0.18
@@ -554,10 +498,8 @@ test "a site whose findings are all taken for noise passes" with scenarios {
 
       Not listed: 1 area within the tolerance.
       Result: no violations.
-
       """
-    expect run_command("{arguments} --waste waste --earlier earlier.asc")
-      == CommandResult { exit_code: 0, stdout }
+    expect run_command("{arguments} --waste waste --earlier earlier.asc") == reported(0, brief)
   })
 }
 
@@ -576,7 +518,7 @@ test "a core at both noise limits is noise, and one that's just over either is r
       ],
       cell_size: "0.5",
     )
-    stdout = """
+    brief = """
       Survey     10 x 4 cells of 0.50 m from 0.000 E, 0.000 N
       Footprint  10.00 m², with cover checked on 0.00 m²
       Limits     slope 3H:1V, cover 30 cm, tolerance 5 cm, noise up to 1 m² and 15 cm
@@ -586,23 +528,12 @@ test "a core at both noise limits is noise, and one that's just over either is r
       O1    1.750     1.750     1.25     0.06     0.0750
       O2    4.750     1.750     0.25     0.16     0.0400
 
-      Steep faces: none
-
-      Thin cover: not checked, with no surveyed waste to measure from
-
-      Hollows: none
-
-      Spikes set aside: none
-
-      Unsurveyed: none
-
       Taken for noise  Areas  Area m²  Deepest m  Volume m³
       Overfill             1     1.25       0.15     0.1175
 
       Result: 2 violations.
-
       """
-    expect run_command(arguments) == CommandResult { exit_code: 1, stdout }
+    expect run_command(arguments) == reported(1, brief)
   })
 }
 
@@ -616,33 +547,22 @@ test "bare waste is never taken for noise" with scenarios {
       "9.80 10.00 9.88 9.80 9.80 9.99 9.80",
       "9.80 9.80 9.80 9.80 9.80 9.80 9.80",
     ])
-    stdout = """
+    brief = """
       Survey     7 x 3 cells of 1.00 m from 0.000 E, 0.000 N
       Footprint  21 m², with cover checked on 21 m²
       Limits     slope 3H:1V, cover 15 cm, tolerance 5 cm, noise up to 2 m² and 20 cm
-
-      Overfill: none
-
-      Steep faces: none
 
       Thin cover: 1 area, 2 m², 0.18 m³
             Easting  Northing  Area m²  Depth m  Volume m³
       C1      1.500     1.500        2     0.15       0.18
       C1.1    1.500     1.500        1     0.15       0.15
 
-      Hollows: none
-
-      Spikes set aside: none
-
-      Unsurveyed: none
-
       Taken for noise  Areas  Area m²  Deepest m  Volume m³
       Thin cover           1        1       0.14       0.14
 
       Result: 1 violation.
-
       """
-    expect run_command("{arguments} --waste waste") == CommandResult { exit_code: 1, stdout }
+    expect run_command("{arguments} --waste waste") == reported(1, brief)
   })
 }
 
@@ -657,19 +577,15 @@ test "steep faces and hollows have cores too" with scenarios {
       "10.00 10.42 10.00 10.00 10.00 10.00 10.00 10.00 10.55 10.36 10.00 10.00",
     ])
     write_grid("permit", level(12, 5, "11.00"))
-    stdout = """
+    brief = """
       Survey     12 x 5 cells of 1.00 m from 0.000 E, 0.000 N
       Footprint  60 m², with cover checked on 0 m²
       Limits     slope 3H:1V, cover 30 cm, tolerance 5 cm, noise up to 2 m² and 15 cm
-
-      Overfill: none
 
       Steep faces: 1 area, 2 m², 0.23 m³
             Easting  Northing  Area m²  Depth m  Volume m³
       S1      8.500     0.500        2     0.21       0.23
       S1.1    8.500     0.500        1     0.21       0.21
-
-      Thin cover: not checked, with no surveyed waste to measure from
 
       Hollows: 1 area, 5 m², 0.47 m³
             Easting  Northing  Area m²  Depth m  Volume m³
@@ -677,17 +593,12 @@ test "steep faces and hollows have cores too" with scenarios {
       H1.1    3.500     3.500        3     0.08       0.24
       H1.2    1.500     3.500        1     0.20       0.20
 
-      Spikes set aside: none
-
-      Unsurveyed: none
-
       Taken for noise  Areas  Area m²  Deepest m  Volume m³
       Steep faces          1        1       0.08       0.08
 
       Result: 2 violations.
-
       """
-    expect run_command(arguments) == CommandResult { exit_code: 1, stdout }
+    expect run_command(arguments) == reported(1, brief)
   })
 }
 
@@ -703,32 +614,21 @@ test "a possible hollow that's taken for noise has no section, and gives no warn
       "10.08 10.08 10.08 10.08 10.08",
     ])
     write_grid("permit", level(5, 5, "11.00"))
-    stdout = """
+    brief = """
       Survey     5 x 5 cells of 1.00 m from 0.000 E, 0.000 N
       Footprint  25 m², with cover checked on 0 m²
       Limits     slope 3H:1V, cover 30 cm, tolerance 5 cm, noise up to 2 m² and 15 cm
-
-      Overfill: none
-
-      Steep faces: none
-
-      Thin cover: not checked, with no surveyed waste to measure from
-
-      Hollows: none
 
       Spikes set aside: 1 area, 1 m², 1.92 m³
           Easting  Northing  Area m²  Depth m  Volume m³
       X1    2.500     2.500        1     1.92       1.92  possibly a vehicle or noise
 
-      Unsurveyed: none
-
       Taken for noise   Areas  Area m²  Deepest m  Volume m³
       Possible hollows      1        1       0.08       0.08
 
       Result: no violations, but cover wasn't checked.
-
       """
-    expect run_command(arguments) == CommandResult { exit_code: 0, stdout }
+    expect run_command(arguments) == reported(0, brief)
   })
 }
 
@@ -756,30 +656,18 @@ test "cover is measured where each waste survey lies on the map" with scenarios 
         19.6 19.7
         """,
     )
-    stdout = """
+    brief = """
       Survey     5 x 4 cells of 0.50 m from 512000.000 E, 4180000.000 N
       Footprint  5.00 m², with cover checked on 2.25 m²
       Limits     slope 3H:1V, cover 30 cm, tolerance 0 cm
-
-      Overfill: none
-
-      Steep faces: none
 
       Thin cover: 1 area, 0.50 m², 0.0625 m³
              Easting     Northing  Area m²  Depth m  Volume m³
       C1  512001.250  4180001.250     0.50     0.15     0.0625
 
-      Hollows: none
-
-      Spikes set aside: none
-
-      Unsurveyed: none
-
       Result: 1 violation.
-
       """
-    expect run_command("{arguments} --waste waste1.asc --waste waste2.asc")
-      == CommandResult { exit_code: 1, stdout }
+    expect run_command("{arguments} --waste waste1.asc --waste waste2.asc") == reported(1, brief)
   })
 }
 
@@ -799,31 +687,17 @@ test "an earlier survey is trimmed before its spikes are found" with scenarios {
       ],
       corner: ("8", "9"),
     )
-    stdout = """
+    brief = """
       Survey     3 x 3 cells of 1.00 m from 10.000 E, 10.000 N
       Footprint  9 m², with cover checked on 0 m²
       Limits     slope 3H:1V, cover 30 cm, tolerance 0 cm
-
-      Overfill: none
-
-      Steep faces: none
-
-      Thin cover: not checked, with no surveyed waste to measure from
-
-      Hollows: none
-
-      Spikes set aside: none
-
-      Unsurveyed: none
 
       Change since  Compared m²  Raised m³  Lowered m³  Raised beyond footprint m³
       earlier.asc             9       4.00        2.00                        0.00
 
       Result: no violations, but cover wasn't checked.
-
       """
-    expect run_command("{arguments} --earlier earlier.asc")
-      == CommandResult { exit_code: 0, stdout }
+    expect run_command("{arguments} --earlier earlier.asc") == reported(0, brief)
   })
 }
 
@@ -886,7 +760,7 @@ test "a permit that stops short of the survey leaves the rest beyond the footpri
       corner: ("100", "200"),
     )
     write_grid("permit", ["10.5 10.5 10.15", "10.3 10.5 10.5"], corner: ("101", "203"))
-    stdout = """
+    brief = """
       Survey     6 x 6 cells of 1.00 m from 100.000 E, 200.000 N
       Footprint  6 m², with cover checked on 0 m²
       Limits     slope 3H:1V, cover 30 cm, tolerance 0 cm
@@ -896,22 +770,13 @@ test "a permit that stops short of the survey leaves the rest beyond the footpri
       O1  101.500   203.500        1     0.10       0.10
       O2  103.500   204.500        1     0.05       0.05
 
-      Steep faces: none
-
-      Thin cover: not checked, with no surveyed waste to measure from
-
       Hollows: 1 area, 2 m², 0.15 m³
           Easting  Northing  Area m²  Depth m  Volume m³
       H1  103.500   203.500        2     0.10       0.15  spills at 10.10 m over 105.500 E, 203.500 N
 
-      Spikes set aside: none
-
-      Unsurveyed: none
-
       Result: 3 violations.
-
       """
-    expect run_command(arguments) == CommandResult { exit_code: 1, stdout }
+    expect run_command(arguments) == reported(1, brief)
   })
 }
 
@@ -937,28 +802,15 @@ test "a permit's blank margin past the survey isn't unsurveyed" with scenarios {
       cell_size: "2",
       corner: ("-8", "-4"),
     )
-    stdout = """
+    brief = """
       Survey     4 x 3 cells of 2.00 m from -4.000 E, -2.000 N
       Footprint  20 m², with cover checked on 0 m²
       Limits     slope 3H:1V, cover 30 cm, tolerance 0 cm
 
-      Overfill: none
-
-      Steep faces: none
-
-      Thin cover: not checked, with no surveyed waste to measure from
-
-      Hollows: none
-
-      Spikes set aside: none
-
-      Unsurveyed: none
-
       Also unsurveyed: 4 m² beyond the footprint.
       Result: no violations, but cover wasn't checked.
-
       """
-    expect run_command(arguments) == CommandResult { exit_code: 0, stdout }
+    expect run_command(arguments) == reported(0, brief)
   })
 }
 
@@ -983,63 +835,40 @@ test "an earlier survey is compared, and marks spikes, where it lies on the map"
       ],
       corner: ("3", "2"),
     )
-    stdout = """
+    brief = """
       Survey     7 x 5 cells of 1.00 m from 0.000 E, 0.000 N
       Footprint  15 m², with cover checked on 0 m²
       Limits     slope 3H:1V, cover 30 cm, tolerance 0 cm
-
-      Overfill: none
-
-      Steep faces: none
-
-      Thin cover: not checked, with no surveyed waste to measure from
-
-      Hollows: none
 
       Spikes set aside: 2 areas, 2 m², 5.00 m³
           Easting  Northing  Area m²  Depth m  Volume m³
       X1    4.500     3.500        1     3.00       3.00  also in an earlier survey, so it may be real
       X2    1.500     1.500        1     2.00       2.00  possibly a vehicle or noise
 
-      Unsurveyed: none
-
       Change since  Compared m²  Raised m³  Lowered m³  Raised beyond footprint m³
       earlier.asc             5       0.80        0.10                        0.60
 
       Result: no violations, but cover wasn't checked.
-
       """
-    expect run_command("{arguments} --earlier earlier.asc")
-      == CommandResult { exit_code: 0, stdout }
+    expect run_command("{arguments} --earlier earlier.asc") == reported(0, brief)
   })
 }
 
 test "a flight that misses part of the footprint doesn't pass" with scenarios {
   with_tool(() => {
     write_grid("permit", level(5, 1, "10"))
-    stdout = """
+    brief = """
       Survey     3 x 1 cells of 1.00 m from 0.000 E, 0.000 N
       Footprint  5 m², with cover checked on 0 m²
       Limits     slope 3H:1V, cover 30 cm, tolerance 2 cm
-
-      Overfill: none
-
-      Steep faces: none
-
-      Thin cover: not checked, with no surveyed waste to measure from
-
-      Hollows: none
-
-      Spikes set aside: none
 
       Unsurveyed: 1 area, 2 m²
           Easting  Northing  Area m²
       U1    4.500     0.500        2
 
       Result: no violations found, but part of the footprint is unsurveyed.
-
       """
-    expect run_command(arguments) == CommandResult { exit_code: 3, stdout }
+    expect run_command(arguments) == reported(3, brief)
   })
 }
 
@@ -1183,7 +1012,7 @@ test "a banked pond on a slope isn't a vehicle" with scenarios {
     write_limits(tolerance: 5)
     write_sketch("survey", shaped(11, 11, (x, y) => 10_000 - 2 * x + bank(x - 5, y - 5, 2)))
     write_grid("permit", level(11, 11, "100.5"))
-    stdout = """
+    brief = """
       Survey     11 x 11 cells of 1.00 m from 0.000 E, 0.000 N
       Footprint  121 m², with cover checked on 0 m²
       Limits     slope 3H:1V, cover 30 cm, tolerance 5 cm
@@ -1196,20 +1025,13 @@ test "a banked pond on a slope isn't a vehicle" with scenarios {
           Easting  Northing  Area m²  Depth m  Volume m³
       S1    7.500     7.500       16     1.18      18.72
 
-      Thin cover: not checked, with no surveyed waste to measure from
-
       Hollows: 1 area, 9 m², 13.14 m³
           Easting  Northing  Area m²  Depth m  Volume m³
       H1    6.500     6.500        9     1.48      13.14  spills at 101.36 m over 7.500 E, 4.500 N
 
-      Spikes set aside: none
-
-      Unsurveyed: none
-
       Result: 3 violations.
-
       """
-    expect run_command(arguments) == CommandResult { exit_code: 1, stdout }
+    expect run_command(arguments) == reported(1, brief)
   })
 }
 
@@ -1218,7 +1040,7 @@ test "a bank isn't a vehicle because its pond is larger than one" with scenarios
     write_limits(tolerance: 5)
     write_sketch("survey", shaped(11, 11, (x, y) => 10_000 + bank(x - 5, y - 5, 4)))
     write_grid("permit", level(11, 11, "100.5"))
-    stdout = """
+    brief = """
       Survey     11 x 11 cells of 1.00 m from 0.000 E, 0.000 N
       Footprint  121 m², with cover checked on 0 m²
       Limits     slope 3H:1V, cover 30 cm, tolerance 5 cm
@@ -1231,20 +1053,13 @@ test "a bank isn't a vehicle because its pond is larger than one" with scenarios
           Easting  Northing  Area m²  Depth m  Volume m³
       S1    1.500     9.500       32     1.16      37.12
 
-      Thin cover: not checked, with no surveyed waste to measure from
-
       Hollows: 1 area, 49 m², 73.50 m³
           Easting  Northing  Area m²  Depth m  Volume m³
       H1    2.500     8.500       49     1.50      73.50  spills at 101.50 m over 1.500 E, 9.500 N
 
-      Spikes set aside: none
-
-      Unsurveyed: none
-
       Result: 3 violations.
-
       """
-    expect run_command(arguments) == CommandResult { exit_code: 1, stdout }
+    expect run_command(arguments) == reported(1, brief)
   })
 }
 
@@ -1261,35 +1076,24 @@ fn check_open_truck(bed: Int) -> CommandResult {
 
 test "an open bed at half the spike height is part of its truck" with scenarios {
   with_tool(() => {
-    stdout = """
+    brief = """
       Survey     9 x 7 cells of 1.00 m from 0.000 E, 0.000 N
       Footprint  63 m², with cover checked on 0 m²
       Limits     slope 3H:1V, cover 30 cm, tolerance 5 cm
-
-      Overfill: none
-
-      Steep faces: none
-
-      Thin cover: not checked, with no surveyed waste to measure from
-
-      Hollows: none
 
       Spikes set aside: 1 area, 9 m², 12.50 m³
           Easting  Northing  Area m²  Depth m  Volume m³
       X1    3.500     4.500        9     1.60      12.50  possibly a vehicle or noise
 
-      Unsurveyed: none
-
       Result: no violations, but cover wasn't checked.
-
       """
-    expect check_open_truck(50) == CommandResult { exit_code: 0, stdout }
+    expect check_open_truck(50) == reported(0, brief)
   })
 }
 
 test "an open bed that's any lower is a banked pond" with scenarios {
   with_tool(() => {
-    stdout = """
+    brief = """
       Survey     9 x 7 cells of 1.00 m from 0.000 E, 0.000 N
       Footprint  63 m², with cover checked on 0 m²
       Limits     slope 3H:1V, cover 30 cm, tolerance 5 cm
@@ -1302,20 +1106,13 @@ test "an open bed that's any lower is a banked pond" with scenarios {
           Easting  Northing  Area m²  Depth m  Volume m³
       S1    5.500     4.500        9     1.26       9.50
 
-      Thin cover: not checked, with no surveyed waste to measure from
-
       Hollows: 1 area, 1 m², 0.91 m³
           Easting  Northing  Area m²  Depth m  Volume m³
       H1    4.500     3.500        1     0.91       0.91  spills at 13.00 m over 5.500 E, 3.500 N
 
-      Spikes set aside: none
-
-      Unsurveyed: none
-
       Result: 3 violations.
-
       """
-    expect check_open_truck(49) == CommandResult { exit_code: 1, stdout }
+    expect check_open_truck(49) == reported(1, brief)
   })
 }
 
@@ -1327,7 +1124,7 @@ test "a banked pond on a ridge isn't a vehicle" with scenarios {
       shaped(7, 7, (x, y) => 1000 - 30 * (y - 3).abs() + bank(x - 3, y - 3, 1)),
     )
     write_sketch("permit", shaped(7, 7, (_, y) => 1050 - 30 * (y - 3).abs()))
-    stdout = """
+    brief = """
       Survey     7 x 7 cells of 1.00 m from 0.000 E, 0.000 N
       Footprint  49 m², with cover checked on 0 m²
       Limits     slope 3H:1V, cover 30 cm, tolerance 5 cm
@@ -1340,20 +1137,13 @@ test "a banked pond on a ridge isn't a vehicle" with scenarios {
           Easting  Northing  Area m²  Depth m  Volume m³
       S1    2.500     4.500        8     1.46      11.62
 
-      Thin cover: not checked, with no surveyed waste to measure from
-
       Hollows: 1 area, 1 m², 1.20 m³
           Easting  Northing  Area m²  Depth m  Volume m³
       H1    3.500     3.500        1     1.20       1.20  spills at 11.20 m over 2.500 E, 2.500 N
 
-      Spikes set aside: none
-
-      Unsurveyed: none
-
       Result: 3 violations.
-
       """
-    expect run_command(arguments) == CommandResult { exit_code: 1, stdout }
+    expect run_command(arguments) == reported(1, brief)
   })
 }
 
@@ -1369,30 +1159,19 @@ test "a spike that's in a waste survey too may be real" with scenarios {
       }))
     }
 
-    stdout = """
+    brief = """
       Survey     9 x 6 cells of 1.00 m from 0.000 E, 0.000 N
       Footprint  54 m², with cover checked on 49 m²
       Limits     slope 3H:1V, cover 30 cm, tolerance 5 cm
-
-      Overfill: none
-
-      Steep faces: none
-
-      Thin cover: none
-
-      Hollows: none
 
       Spikes set aside: 2 areas, 5 m², 6.40 m³
           Easting  Northing  Area m²  Depth m  Volume m³
       X1    2.500     3.500        4     1.10       4.40  also in an earlier survey, so it may be real
       X2    6.500     2.500        1     2.00       2.00  possibly a vehicle or noise
 
-      Unsurveyed: none
-
       Result: no violations.
-
       """
-    expect run_command("{arguments} --waste waste") == CommandResult { exit_code: 0, stdout }
+    expect run_command("{arguments} --waste waste") == reported(0, brief)
   })
 }
 
@@ -1437,27 +1216,14 @@ test "a face at the slope limit passes where it crosses a height of zero" with s
   with_tool(() => {
     write_limits(slope: "4H:1V")
     for name in ["survey", "permit"] { write_grid(name, List.filled(3, "-0.125 0.125 0.375")) }
-    stdout = """
+    brief = """
       Survey     3 x 3 cells of 1.00 m from 0.000 E, 0.000 N
       Footprint  9 m², with cover checked on 0 m²
       Limits     slope 4H:1V, cover 30 cm, tolerance 0 cm
 
-      Overfill: none
-
-      Steep faces: none
-
-      Thin cover: not checked, with no surveyed waste to measure from
-
-      Hollows: none
-
-      Spikes set aside: none
-
-      Unsurveyed: none
-
       Result: no violations, but cover wasn't checked.
-
       """
-    expect run_command(arguments) == CommandResult { exit_code: 0, stdout }
+    expect run_command(arguments) == reported(0, brief)
   })
 }
 
@@ -1467,29 +1233,18 @@ test "29 cm of cover is thin where it crosses a height of zero" with scenarios {
     write_grid("survey", level(3, 3, "0.125"))
     write_grid("permit", level(3, 3, "1"))
     write_grid("waste", level(3, 3, "-0.165"))
-    stdout = """
+    brief = """
       Survey     3 x 3 cells of 1.00 m from 0.000 E, 0.000 N
       Footprint  9 m², with cover checked on 9 m²
       Limits     slope 3H:1V, cover 30 cm, tolerance 0 cm
-
-      Overfill: none
-
-      Steep faces: none
 
       Thin cover: 1 area, 9 m², 0.09 m³
           Easting  Northing  Area m²  Depth m  Volume m³
       C1    0.500     2.500        9     0.01       0.09
 
-      Hollows: none
-
-      Spikes set aside: none
-
-      Unsurveyed: none
-
       Result: 1 violation.
-
       """
-    expect run_command("{arguments} --waste waste") == CommandResult { exit_code: 1, stdout }
+    expect run_command("{arguments} --waste waste") == reported(1, brief)
   })
 }
 
