@@ -1,16 +1,18 @@
-// These tests run the real main on a simulated machine.
+// These tests run the real main on a simulated machine. Those in command/ do the same, each file
+// for one subject.
 import decimal
 import random
 import server/scenarios { CommandResult, run_command, write_file }
-import ./command/files { in_meters, level, write_grid, write_limits, write_sketch }
-import ./command/results { refused, reported }
 import ./grid { Height }
 import ./models { model_fit }
-import ./sketches { moved, shaped }
+import ./sketches { flat, moved, shaped, sketch }
+import ./command/files { in_meters, level, write_grid, write_limits, write_sketch }
+import ./command/results { refused, reported }
 
-const arguments = "survey --permit permit --site site"
+pub const arguments = "survey --permit permit --site site"
 
-fn with_tool(scene: fn()) {
+// The scene starts with the files of a level site that passes.
+pub fn with_tool(scene: fn()) {
   scenarios.run(main, autostart: false, () => {
     write_limits(tolerance: 2)
     write_grid("permit", ["10 10 10"])
@@ -62,13 +64,6 @@ test "a clean survey exits with 0, and a blank one doesn't" with scenarios {
   })
 }
 
-test "gaps beyond the footprint are reported as a total" with scenarios {
-  with_tool(() => {
-    for name in ["survey", "permit"] { write_grid(name, ["10 nan nan"]) }
-    expect run_command(arguments).stdout.contains("Also unsurveyed: 2 m² beyond the footprint.")
-  })
-}
-
 test "bad input is refused, with the file's name and the reason" with scenarios {
   with_tool(() => {
     expect run_command("missing --permit permit --site site")
@@ -114,18 +109,6 @@ test "a second permit or site file is refused, and doesn't replace the first" wi
     (option, file) = each(("--permit", "low"), ("--site", "strict"))
     expect run_command("{option} {file} {arguments}")
       == refused("{option} was given twice (see --help)")
-  })
-}
-
-test "says where a hollow spills, and that a gap in it isn't measured" with scenarios {
-  with_tool(() => {
-    for name in ["survey", "permit"] {
-      write_grid(name, ["9 8.95 9", "9 8.8 9", "9 nan 9", "9 9 9"])
-    }
-
-    expect run_command(arguments).stdout.lines().first_where(line => line.starts_with("H1"))
-      == "H1    1.500     2.500        1     0.15       0.15  "
-        + "spills at 8.95 m over 1.500 E, 3.500 N; part of its floor isn't measured"
   })
 }
 
@@ -182,210 +165,6 @@ test "the plan has the report's labels and exit code, even with no ground to dra
     drawn = run_command("{arguments} --svg")
     expect drawn.exit_code == 3 and drawn.stdout.starts_with("<svg ")
     expect drawn.stdout.contains("M3 0v1h-3v-1z") and drawn.stdout.contains(">U1</text>")
-  })
-}
-
-// Returns the exit code, and each section of the report that lists a finding.
-fn check_at_four_to_one(survey: [Text], permit: [Text]) -> (Int, List<Text>) {
-  write_limits(slope: "4H:1V")
-  write_grid("survey", survey)
-  write_grid("permit", permit)
-  ran = run_command(arguments)
-  sections = ran.stdout.split_text("\n\n").filter(section => section.contains("Easting"))
-  (ran.exit_code, sections.map(section => "{section}"))
-}
-
-test "a drop to the ground beyond the footprint is no steep face" with scenarios {
-  with_tool(() => {
-    slope = "10.00 10.25 10.50 10.75 11.00 11.25"
-    expect check_at_four_to_one(["9.00 9.50 {slope}"], ["nan nan {slope}"]) == (0, [])
-    expect check_at_four_to_one(
-      ["10 10 10", "10 10 10", "8 8 8"],
-      ["10 10 10", "10 10 10", "nan nan nan"],
-    ) == (0, [])
-  })
-}
-
-test "a face that crosses the boundary is measured on its inside part" with scenarios {
-  with_tool(() => {
-    face = """
-      Steep faces: 1 area, 3 m², 1.00 m³
-          Easting  Northing  Area m²  Depth m  Volume m³
-      S1    4.500     0.500        3     0.50       1.00
-      """
-    expect check_at_four_to_one(["9 9.5 10 10.5 11 11 11"], ["nan nan 11 11 11 11 11"])
-      == (1, [face])
-  })
-}
-
-test "cells of the footprint are compared across outside ground" with scenarios {
-  with_tool(() => {
-    face = """
-      Steep faces: 1 area, 2 m², 0.75 m³
-          Easting  Northing  Area m²  Depth m  Volume m³
-      S1    2.500     0.500        2     0.50       0.75
-      """
-    expect check_at_four_to_one(["10 5 11 11"], ["11 nan 11 11"]) == (1, [face])
-  })
-}
-
-test "a gap at the boundary doesn't bring in the ground beyond it" with scenarios {
-  with_tool(() => {
-    gap = """
-      Unsurveyed: 1 area, 1 m²
-          Easting  Northing  Area m²
-      U1    1.500     0.500        1
-      """
-    expect check_at_four_to_one(["9 nan 10 10.25"], ["nan 10 10 10.25"]) == (3, [gap])
-  })
-}
-
-test "ground beyond the footprint holds water, and carries it away" with scenarios {
-  with_tool(() => {
-    hollow = """
-      Hollows: 1 area, 2 m², 0.70 m³
-          Easting  Northing  Area m²  Depth m  Volume m³
-      H1    2.500     1.500        2     0.60       0.70  spills at 10.10 m over 3.500 E, 1.500 N
-      """
-    (rim, top) = ("10.2 10.2 10.2 10.2", "10.2 10.2 nan nan")
-    expect check_at_four_to_one([rim, "10.2 10.0 9.5 10.1", rim], [top, top, top]) == (1, [hollow])
-  })
-}
-
-test "ground beyond the footprint surrounds a spike" with scenarios {
-  with_tool(() => {
-    spike = """
-      Spikes set aside: 1 area, 1 m², 3.00 m³
-          Easting  Northing  Area m²  Depth m  Volume m³
-      X1    1.500     1.500        1     3.00       3.00  possibly a vehicle or noise
-      """
-    (side, top) = ("10 10 9.5", "10 10 nan")
-    expect check_at_four_to_one([side, "10 13 9.5", side], [top, top, top]) == (0, [spike])
-  })
-}
-
-test "a sinkhole of one large cell is a hollow with steep sides, and not noise" with scenarios {
-  with_tool(() => {
-    write_limits()
-    write_grid("survey", ["10 10 10", "10 4 9.9", "10 10 10"], cell_size: "10")
-    write_grid("permit", level(3, 3, "11"), cell_size: "10")
-    brief = """
-      Survey     3 x 3 cells of 10.00 m from 0.000 E, 0.000 N
-      Footprint  900 m², with cover checked on 0 m²
-      Limits     slope 3H:1V, cover 30 cm, tolerance 0 cm
-
-      Steep faces: 1 area, 800 m², 1,566.00 m³
-          Easting  Northing  Area m²  Depth m  Volume m³
-      S1   15.000    25.000      800     2.66   1,566.00
-
-      Hollows: 1 area, 100 m², 590.00 m³
-          Easting  Northing  Area m²  Depth m  Volume m³
-      H1   15.000    15.000      100     5.90     590.00  spills at 9.90 m over 25.000 E, 15.000 N
-
-      Result: 2 violations.
-      """
-    expect run_command(arguments) == reported(1, brief)
-  })
-}
-
-// Checks a pond whose only way out is along its middle row. The footprint is the whole grid, or
-// just its two western columns.
-fn check_pond(middle_row: Str, is_all_inside: Bool = true, tolerance: Int = 0) -> CommandResult {
-  (rim, pond) = ("10.3 10.3 10.3 10.3 10.3", "10.3 10.0 10.3 10.3 10.3")
-  top = if is_all_inside { "11 11 11 11 11" } else { "11 11 nan nan nan" }
-  write_grid("survey", [rim, pond, middle_row, pond, rim])
-  write_grid("permit", [top, top, top, top, top])
-  write_limits(tolerance: tolerance)
-  run_command(arguments)
-}
-
-test "water behind a truck on a berm is a possible hollow" with scenarios {
-  with_tool(() => {
-    brief = """
-      Survey     5 x 5 cells of 1.00 m from 0.000 E, 0.000 N
-      Footprint  25 m², with cover checked on 0 m²
-      Limits     slope 3H:1V, cover 30 cm, tolerance 0 cm
-
-      Possible hollows: 1 area, 3 m², 0.90 m³
-          Easting  Northing  Area m²  Depth m  Volume m³
-      P1    1.500     3.500        3     0.30       0.90  may fill to 10.30 m
-
-      Spikes set aside: 1 area, 1 m², 1.70 m³
-          Easting  Northing  Area m²  Depth m  Volume m³
-      X1    2.500     2.500        1     1.70       1.70  possibly a vehicle or noise
-
-      Result: no violations found, but water may be held behind a spike or a gap.
-      """
-    expect check_pond("10.3 10.0 12 10.0 10.0") == reported(3, brief)
-  })
-}
-
-test "a gap that reaches the edge, or water within the tolerance, isn't mentioned" with scenarios {
-  with_tool(() => {
-    passed = "Result: no violations, but cover wasn't checked.\n"
-    open = check_pond("10.3 10.0 nan nan nan", is_all_inside: false)
-    expect open.exit_code == 0 and open.stdout.contains("Hollows: none\n\nSpikes set aside: none")
-    expect open.stdout.ends_with("none\n\nAlso unsurveyed: 3 m² beyond the footprint.\n{passed}")
-
-    shallow = check_pond("10.3 10.0 12 10.0 10.0", tolerance: 30)
-    expect shallow.exit_code == 0
-      and shallow.stdout.contains("Hollows: none\n\nSpikes set aside: 1")
-    expect shallow.stdout.ends_with("Unsurveyed: none\n\n{passed}")
-    expect check_pond("10.3 10.0 12 10.0 10.0", tolerance: 29).exit_code == 3
-  })
-}
-
-test "a possible hollow may take in a listed one, and changes no other result" with scenarios {
-  with_tool(() => {
-    both = """
-      Hollows: 1 area, 3 m², 0.30 m³
-          Easting  Northing  Area m²  Depth m  Volume m³
-      H1    1.500     3.500        3     0.10       0.30  spills at 10.10 m over 3.500 E, 2.500 N; part of its floor isn't measured
-
-      Possible hollows: 1 area, 3 m², 0.90 m³
-          Easting  Northing  Area m²  Depth m  Volume m³
-      P1    1.500     3.500        3     0.30       0.90  may fill to 10.30 m
-      """
-    listed = check_pond("10.3 10.0 12 10.1 10.05")
-    expect listed.exit_code == 1 and listed.stdout.contains(both)
-    expect listed.stdout.ends_with("Result: 1 violation.\n")
-
-    gap = check_pond("10.3 10.0 nan 10.0 10.0")
-    expect gap.exit_code == 3 and gap.stdout.contains("may fill to 10.30 m")
-    expect gap.stdout.ends_with("but part of the footprint is unsurveyed.\n")
-  })
-}
-
-test "a truck in the middle of a hollow makes no possible hollow" with scenarios {
-  with_tool(() => {
-    (rim, floor) = ("10.3 10.3 10.3 10.3 10.3", "10.3 10.0 10.0 10.0 10.3")
-    write_grid("survey", [rim, floor, "10.3 10.0 11.7 10.0 10.2", floor, rim])
-    write_grid("permit", [rim, rim, rim, rim, rim])
-    ran = run_command(arguments)
-    expect ran.exit_code == 1 and ran.stdout.contains("Hollows: 1 area, 8 m², 1.60 m³")
-    expect not ran.stdout.contains("Possible")
-  })
-}
-
-test "water behind a gap beyond the footprint is a possible hollow" with scenarios {
-  with_tool(() => {
-    ran = check_pond("10.3 10.0 nan 10.0 10.0", is_all_inside: false)
-    ending = """
-      Hollows: none
-
-      Possible hollows: 1 area, 3 m², 0.90 m³
-          Easting  Northing  Area m²  Depth m  Volume m³
-      P1    1.500     3.500        3     0.30       0.90  may fill to 10.30 m
-
-      Spikes set aside: none
-
-      Unsurveyed: none
-
-      Also unsurveyed: 1 m² beyond the footprint.
-      Result: no violations found, but water may be held behind a spike or a gap.
-
-      """
-    expect ran.exit_code == 3 and ran.stdout.ends_with(ending)
   })
 }
 
@@ -1319,8 +1098,7 @@ test "a past survey is held as no more than the ground that it shares, and a cel
       write_sketch("past", past)
 
       grown = with_margin(past, () => 1)
-      near =
-        model_fit(sketches.flat(grown, 0), survey.frame).heights.count(height => height is not none)
+      near = model_fit(flat(grown, 0), survey.frame).heights.count(height => height is not none)
       held = cells_held("--waste past --earlier past")
       expect held.size == 2 and held.all(count => count <= near)
     }
@@ -1333,7 +1111,7 @@ test "a past survey's edge inside the survey is a gap, beside which nothing is a
     for name in ["survey", "permit"] { write_grid(name, level(5, 5, "10")) }
 
     // Its ground is small enough to be one patch with the peak, and that patch is beside the gap.
-    peak = sketches.sketch(["900 900 900", "900 1200 900", "900 900 900"])
+    peak = sketch(["900 900 900", "900 1200 900", "900 900 900"])
     (east, north) = each((0, 0), (1, 1), (2, 2), (0, 2), (2, 0), (1, 0), (0, 1))
     past = moved(peak, east, north)
     write_sketch("small", past)
