@@ -3,10 +3,12 @@
 import decimal
 import random
 import server/scenarios { CommandResult, run_command, write_file }
-import ./grid { Height }
 import ./models { model_fit }
-import ./sketches { flat, moved, shaped, sketch }
-import ./command/files { in_meters, level, write_grid, write_limits, write_sketch }
+import ./sketches { flat, moved, sketch }
+import ./command/files { level, write_grid, write_limits, write_sketch }
+import ./command/random_sites {
+  Site, check_site, overlapping_grid, random_grid, random_site, with_margin,
+}
 import ./command/results { refused, reported }
 
 pub const arguments = "survey --permit permit --site site"
@@ -140,22 +142,6 @@ test "bare waste only passes if no cover is required, whatever the tolerance" wi
 
     // With no waste to check, any tolerance will do.
     expect run_command(arguments).exit_code == 0
-  })
-}
-
-test "an earlier survey shows what has changed, and which spikes have stayed" with scenarios {
-  with_tool(() => {
-    for name in ["survey", "permit"] {
-      write_grid(name, ["1 1 1", "1 4 1", "1 1 1", "1 4 1", "1 1 1"])
-    }
-
-    write_grid("may", ["0 0 0", "0 4 0", "0 0 0", "0 0 0", "0 0 nan"])
-    lines = run_command("{arguments} --earlier may").stdout
-      .lines()
-      .map(line => line.words().list().join(" "))
-    expect lines.has("X1 1.500 3.500 1 3.00 3.00 also in an earlier survey, so it may be real")
-    expect lines.has("X2 1.500 1.500 1 3.00 3.00 possibly a vehicle or noise")
-    expect lines.has("may 12 12.00 0.00 0.00")
   })
 }
 
@@ -416,61 +402,6 @@ test "a permit whose heights all lie past the survey is all unsurveyed" with sce
   })
 }
 
-data Site { survey: Grid, permit: Grid, waste: Grid, earlier: Grid }
-
-// Uneven ground of up to 9 by 9 cells, with a few gaps and vehicles.
-fn random_grid(edit rng: random.Rng, base: Int) -> Grid {
-  (columns, rows) = (1 + rng.below(9), 1 + rng.below(9))
-  frame = Frame { columns, rows, cell_size: 50, west: -1234, south: 567 }
-  var heights = List<Height?>()
-  for _ in 0..columns * rows {
-    roll = rng.below(20)
-    height = Height(base + rng.below(25) + if roll < 3 { 300 } else { 0 })
-    heights.push(if roll == 19 and not heights.is_empty() { none } else { height })
-  }
-
-  Grid { frame, heights }
-}
-
-// A grid that lies anywhere that it shares a cell with the survey.
-fn overlapping_grid(edit rng: random.Rng, base: Int, survey: Frame) -> Grid {
-  other = random_grid(edit rng, base)
-  east = rng.below(survey.columns) - rng.below(other.frame.columns)
-  moved(other, east, rng.below(survey.rows) - rng.below(other.frame.rows))
-}
-
-fn random_site(edit rng: random.Rng) -> Site {
-  survey = random_grid(edit rng, 0)
-  Site {
-    permit: overlapping_grid(edit rng, 0, survey.frame),
-    waste: overlapping_grid(edit rng, -30, survey.frame),
-    earlier: overlapping_grid(edit rng, -5, survey.frame),
-    survey,
-  }
-}
-
-// Pads a grid with missing readings, as deep on each side as `depth` says.
-fn with_margin(source: Grid, depth: fn() -> Int) -> Grid {
-  (west, east, south, north) = (depth(), depth(), depth(), depth())
-  frame = moved(source, -west, -south).frame
-  (columns, rows) = (frame.columns + west + east, frame.rows + south + north)
-  model_fit(source, Frame { ..frame, columns, rows })
-}
-
-fn check_site(
-  given: Site,
-  option: Str = "",
-  spell: fn(Size, Height) -> Text = in_meters,
-) -> CommandResult {
-  write_sketch("survey", given.survey, spell)
-  write_sketch("permit", given.permit, spell)
-  write_sketch("waste", given.waste, spell)
-  write_sketch("earlier", given.earlier, spell)
-  ran = run_command("{arguments} --waste waste --earlier earlier {option}")
-  expect ran.stderr == ""
-  ran
-}
-
 test "a blank margin around a permit, waste or earlier survey changes nothing" with scenarios {
   with_tool(() => {
     option = each("", "--svg")
@@ -535,216 +466,6 @@ test "footprint past the survey is reported as if the survey had gaps there" wit
       expect ran.exit_code == expected.exit_code
       expect without_extent(ran.stdout) == without_extent(expected.stdout)
     }
-  })
-}
-
-// The height of a square bank that's 1.5 m high, at this far from its middle.
-fn bank(east: Int, south: Int, radius: Int) -> Int {
-  if max(east.abs(), south.abs()) == radius { 150 } else { 0 }
-}
-
-test "a banked pond on a slope isn't a vehicle" with scenarios {
-  with_tool(() => {
-    write_limits(tolerance: 5)
-    write_sketch("survey", shaped(11, 11, (x, y) => 10_000 - 2 * x + bank(x - 5, y - 5, 2)))
-    write_grid("permit", level(11, 11, "100.5"))
-    brief = """
-      Survey     11 x 11 cells of 1.00 m from 0.000 E, 0.000 N
-      Footprint  121 m², with cover checked on 0 m²
-      Limits     slope 3H:1V, cover 30 cm, tolerance 5 cm
-
-      Overfill: 1 area, 16 m², 14.40 m³
-          Easting  Northing  Area m²  Depth m  Volume m³
-      O1    3.500     7.500       16     0.94      14.40
-
-      Steep faces: 1 area, 16 m², 18.72 m³
-          Easting  Northing  Area m²  Depth m  Volume m³
-      S1    7.500     7.500       16     1.18      18.72
-
-      Hollows: 1 area, 9 m², 13.14 m³
-          Easting  Northing  Area m²  Depth m  Volume m³
-      H1    6.500     6.500        9     1.48      13.14  spills at 101.36 m over 7.500 E, 4.500 N
-
-      Result: 3 violations.
-      """
-    expect run_command(arguments) == reported(1, brief)
-  })
-}
-
-test "a bank isn't a vehicle because its pond is larger than one" with scenarios {
-  with_tool(() => {
-    write_limits(tolerance: 5)
-    write_sketch("survey", shaped(11, 11, (x, y) => 10_000 + bank(x - 5, y - 5, 4)))
-    write_grid("permit", level(11, 11, "100.5"))
-    brief = """
-      Survey     11 x 11 cells of 1.00 m from 0.000 E, 0.000 N
-      Footprint  121 m², with cover checked on 0 m²
-      Limits     slope 3H:1V, cover 30 cm, tolerance 5 cm
-
-      Overfill: 1 area, 32 m², 32.00 m³
-          Easting  Northing  Area m²  Depth m  Volume m³
-      O1    1.500     9.500       32     1.00      32.00
-
-      Steep faces: 1 area, 32 m², 37.12 m³
-          Easting  Northing  Area m²  Depth m  Volume m³
-      S1    1.500     9.500       32     1.16      37.12
-
-      Hollows: 1 area, 49 m², 73.50 m³
-          Easting  Northing  Area m²  Depth m  Volume m³
-      H1    2.500     8.500       49     1.50      73.50  spills at 101.50 m over 1.500 E, 9.500 N
-
-      Result: 3 violations.
-      """
-    expect run_command(arguments) == reported(1, brief)
-  })
-}
-
-// A truck on a slope of 10%, with a bed that's this far above the ground.
-fn check_open_truck(bed: Int) -> CommandResult {
-  write_limits(tolerance: 5)
-  write_sketch("survey", shaped(9, 7, (x, y) => {
-    1200 - 10 * x + if (x, y) == (4, 3) { bed } else { bank(x - 4, y - 3, 1) }
-  }))
-
-  write_sketch("permit", shaped(9, 7, (x, _) => 1250 - 10 * x))
-  run_command(arguments)
-}
-
-test "an open bed at half the spike height is part of its truck" with scenarios {
-  with_tool(() => {
-    brief = """
-      Survey     9 x 7 cells of 1.00 m from 0.000 E, 0.000 N
-      Footprint  63 m², with cover checked on 0 m²
-      Limits     slope 3H:1V, cover 30 cm, tolerance 5 cm
-
-      Spikes set aside: 1 area, 9 m², 12.50 m³
-          Easting  Northing  Area m²  Depth m  Volume m³
-      X1    3.500     4.500        9     1.60      12.50  possibly a vehicle or noise
-
-      Result: no violations, but cover wasn't checked.
-      """
-    expect check_open_truck(50) == reported(0, brief)
-  })
-}
-
-test "an open bed that's any lower is a banked pond" with scenarios {
-  with_tool(() => {
-    brief = """
-      Survey     9 x 7 cells of 1.00 m from 0.000 E, 0.000 N
-      Footprint  63 m², with cover checked on 0 m²
-      Limits     slope 3H:1V, cover 30 cm, tolerance 5 cm
-
-      Overfill: 1 area, 8 m², 8.00 m³
-          Easting  Northing  Area m²  Depth m  Volume m³
-      O1    3.500     4.500        8     1.00       8.00
-
-      Steep faces: 1 area, 9 m², 9.50 m³
-          Easting  Northing  Area m²  Depth m  Volume m³
-      S1    5.500     4.500        9     1.26       9.50
-
-      Hollows: 1 area, 1 m², 0.91 m³
-          Easting  Northing  Area m²  Depth m  Volume m³
-      H1    4.500     3.500        1     0.91       0.91  spills at 13.00 m over 5.500 E, 3.500 N
-
-      Result: 3 violations.
-      """
-    expect check_open_truck(49) == reported(1, brief)
-  })
-}
-
-test "a banked pond on a ridge isn't a vehicle" with scenarios {
-  with_tool(() => {
-    write_limits(tolerance: 5)
-    write_sketch(
-      "survey",
-      shaped(7, 7, (x, y) => 1000 - 30 * (y - 3).abs() + bank(x - 3, y - 3, 1)),
-    )
-    write_sketch("permit", shaped(7, 7, (_, y) => 1050 - 30 * (y - 3).abs()))
-    brief = """
-      Survey     7 x 7 cells of 1.00 m from 0.000 E, 0.000 N
-      Footprint  49 m², with cover checked on 0 m²
-      Limits     slope 3H:1V, cover 30 cm, tolerance 5 cm
-
-      Overfill: 1 area, 8 m², 8.00 m³
-          Easting  Northing  Area m²  Depth m  Volume m³
-      O1    2.500     4.500        8     1.00       8.00
-
-      Steep faces: 1 area, 8 m², 11.62 m³
-          Easting  Northing  Area m²  Depth m  Volume m³
-      S1    2.500     4.500        8     1.46      11.62
-
-      Hollows: 1 area, 1 m², 1.20 m³
-          Easting  Northing  Area m²  Depth m  Volume m³
-      H1    3.500     3.500        1     1.20       1.20  spills at 11.20 m over 2.500 E, 2.500 N
-
-      Result: 3 violations.
-      """
-    expect run_command(arguments) == reported(1, brief)
-  })
-}
-
-test "a spike that's in a waste survey too may be real" with scenarios {
-  with_tool(() => {
-    write_limits(tolerance: 5)
-    write_grid("permit", level(9, 6, "10.5"))
-
-    // Both have the block. Where the survey has a vehicle, the waste has a pit.
-    for (name, ground, odd) in [("survey", 1040, 1240), ("waste", 1000, 800)] {
-      write_sketch(name, shaped(9, 6, (x, y) => {
-        if 2 <= x <= 3 and 2 <= y <= 3 { 1150 } else if (x, y) == (6, 3) { odd } else { ground }
-      }))
-    }
-
-    brief = """
-      Survey     9 x 6 cells of 1.00 m from 0.000 E, 0.000 N
-      Footprint  54 m², with cover checked on 49 m²
-      Limits     slope 3H:1V, cover 30 cm, tolerance 5 cm
-
-      Spikes set aside: 2 areas, 5 m², 6.40 m³
-          Easting  Northing  Area m²  Depth m  Volume m³
-      X1    2.500     3.500        4     1.10       4.40  also in an earlier survey, so it may be real
-      X2    6.500     2.500        1     2.00       2.00  possibly a vehicle or noise
-
-      Result: no violations.
-      """
-    expect run_command("{arguments} --waste waste") == reported(0, brief)
-  })
-}
-
-fn spike_rows(stdout: Str) -> List<Text> {
-  stdout.lines().filter(line => line.starts_with("X")).map(line => "{line}")
-}
-
-test "spikes get the same remarks whichever option a past survey is given by" with scenarios {
-  with_tool(() => {
-    write_limits(tolerance: 5, spike_area: 1)
-    var marked = 0, unmarked = 0
-    for seed in 0..300 {
-      var rng = random.new(u64(seed))
-      survey = random_grid(edit rng, 0)
-      for name in ["survey", "permit"] { write_sketch(name, survey) }
-
-      // Each has the survey's shape, but some of its bumps have gone, or were pits.
-      for name in ["may", "june"] {
-        heights = survey.heights.map(reading => {
-          reading.map(
-            height => Height(if height < 300 { height } else { 300 * rng.below(3) - 300 })
-          )
-        })
-
-        write_sketch(name, with_margin(Grid { ..survey, heights }, () => rng.below(2)))
-      }
-
-      rows = spike_rows(run_command("{arguments} --earlier may --earlier june").stdout)
-      for past in ["--waste may --waste june", "--earlier may --waste june"] {
-        expect spike_rows(run_command("{arguments} {past}").stdout) == rows
-      }
-
-      marked += rows.count(row => row.ends_with("may be real"))
-      unmarked += rows.count(row => row.ends_with("noise"))
-    }
-
-    expect marked > 20 and unmarked > 20
   })
 }
 
