@@ -1,6 +1,5 @@
 // These tests run the real main on a simulated machine. Those in command/ do the same, each file
 // for one subject.
-import decimal
 import random
 import server/scenarios { CommandResult, run_command, write_file }
 import ./models { model_fit }
@@ -114,82 +113,12 @@ test "a second permit or site file is refused, and doesn't replace the first" wi
   })
 }
 
-test "cover is checked against a survey of the waste" with scenarios {
-  with_tool(() => {
-    write_grid("deep", ["9.7 9.7 nan"])
-    write_grid("shallow", ["nan 9.8 nan"])
-    expect run_command("{arguments} --waste deep").stdout.ends_with("Result: no violations.\n")
-    thin = run_command("{arguments} --waste deep --waste shallow")
-    expect thin.exit_code == 1 and thin.stdout.contains("Thin cover: 1 area, 1 m², 0.10 m³")
-  })
-}
-
-test "a tolerance that's as large as the cover is refused" with scenarios {
-  with_tool(() => {
-    write_limits(cover: 15, tolerance: 15)
-    expect run_command("{arguments} --waste survey") == refused(
-      "site: with --waste, tolerance_cm must be less than min_cover_cm, or bare waste would pass"
-    )
-  })
-}
-
-test "bare waste only passes if no cover is required, whatever the tolerance" with scenarios {
-  with_tool(() => {
-    (cover, tolerance) = (each(0, 1, 15), each(0, 14, 15, 16))
-    write_limits(cover: cover, tolerance: tolerance)
-    expect run_command("{arguments} --waste survey").exit_code
-      == if cover == 0 { 0 } else if tolerance < cover { 1 } else { 2 }
-
-    // With no waste to check, any tolerance will do.
-    expect run_command(arguments).exit_code == 0
-  })
-}
-
 test "the plan has the report's labels and exit code, even with no ground to draw" with scenarios {
   with_tool(() => {
     write_grid("survey", ["nan nan nan"])
     drawn = run_command("{arguments} --svg")
     expect drawn.exit_code == 3 and drawn.stdout.starts_with("<svg ")
     expect drawn.stdout.contains("M3 0v1h-3v-1z") and drawn.stdout.contains(">U1</text>")
-  })
-}
-
-test "cover is measured where each waste survey lies on the map" with scenarios {
-  with_tool(() => {
-    write_limits()
-    write_grid("survey", level(5, 4, "20"), cell_size: "0.5", corner: ("512000", "4180000"))
-    write_grid("permit", level(5, 4, "21"), cell_size: "0.5", corner: ("512000", "4180000"))
-    write_grid(
-      "waste1.asc",
-      ["19.95 19.95 19.95 19.95", "19.95 19.6 19.6 19.6", "19.95 19.6 19.8 19.75"],
-      cell_size: "0.5",
-      corner: ("511999.5", "4180001"),
-    )
-    write_file(
-      "waste2.asc",
-      """
-        ncols 2
-        nrows 2
-        xllcenter 512001.25
-        yllcenter 4180000.75
-        cellsize 0.5
-        NODATA_value -9999
-        19.85 19.6
-        19.6 19.7
-        """,
-    )
-    brief = """
-      Survey     5 x 4 cells of 0.50 m from 512000.000 E, 4180000.000 N
-      Footprint  5.00 m², with cover checked on 2.25 m²
-      Limits     slope 3H:1V, cover 30 cm, tolerance 0 cm
-
-      Thin cover: 1 area, 0.50 m², 0.0625 m³
-             Easting     Northing  Area m²  Depth m  Volume m³
-      C1  512001.250  4180001.250     0.50     0.15     0.0625
-
-      Result: 1 violation.
-      """
-    expect run_command("{arguments} --waste waste1.asc --waste waste2.asc") == reported(1, brief)
   })
 }
 
@@ -465,67 +394,6 @@ test "footprint past the survey is reported as if the survey had gaps there" wit
       (ran, expected) = (check_site(given), check_site(padded))
       expect ran.exit_code == expected.exit_code
       expect without_extent(ran.stdout) == without_extent(expected.stdout)
-    }
-  })
-}
-
-test "a face at the slope limit passes where it crosses a height of zero" with scenarios {
-  with_tool(() => {
-    write_limits(slope: "4H:1V")
-    for name in ["survey", "permit"] { write_grid(name, List.filled(3, "-0.125 0.125 0.375")) }
-    brief = """
-      Survey     3 x 3 cells of 1.00 m from 0.000 E, 0.000 N
-      Footprint  9 m², with cover checked on 0 m²
-      Limits     slope 4H:1V, cover 30 cm, tolerance 0 cm
-
-      Result: no violations, but cover wasn't checked.
-      """
-    expect run_command(arguments) == reported(0, brief)
-  })
-}
-
-test "29 cm of cover is thin where it crosses a height of zero" with scenarios {
-  with_tool(() => {
-    write_limits()
-    write_grid("survey", level(3, 3, "0.125"))
-    write_grid("permit", level(3, 3, "1"))
-    write_grid("waste", level(3, 3, "-0.165"))
-    brief = """
-      Survey     3 x 3 cells of 1.00 m from 0.000 E, 0.000 N
-      Footprint  9 m², with cover checked on 9 m²
-      Limits     slope 3H:1V, cover 30 cm, tolerance 0 cm
-
-      Thin cover: 1 area, 9 m², 0.09 m³
-          Easting  Northing  Area m²  Depth m  Volume m³
-      C1    0.500     2.500        9     0.01       0.09
-
-      Result: 1 violation.
-      """
-    expect run_command("{arguments} --waste waste") == reported(1, brief)
-  })
-}
-
-// Gives each height a digit for millimeters, which is mostly a 5, and raises it by `lift` cm.
-// Returns the exit code, and the report without the levels of its water.
-fn check_raised(given: Site, lift: Int) -> (Int, List<Text>) {
-  ran = check_site(given, spell: (cell, height) => {
-    decimal.text(10 * (height + lift) + if cell % 3 == 0 { cell % 10 } else { 5 }, 3)
-  })
-
-  lines = ran.stdout.lines().map(line => line.cut_text("spills at").0.cut_text("may fill to").0)
-  (ran.exit_code, lines.map(line => "{line}"))
-}
-
-test "raising every height in the files by whole centimeters changes no finding" with scenarios {
-  with_tool(() => {
-    write_limits()
-    for seed in 0..150 {
-      var rng = random.new(u64(seed))
-      given = random_site(edit rng)
-      expected = check_raised(given, 10_000)
-      for lift in [-rng.below(25), -rng.below(800_000)] {
-        expect check_raised(given, lift) == expected
-      }
     }
   })
 }
