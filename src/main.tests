@@ -6,7 +6,7 @@ import ./models { model_fit }
 import ./sketches { flat }
 import ./command/files { level, write_grid, write_limits, write_sketch }
 import ./command/random_sites { overlapping_grid, random_grid, with_margin }
-import ./command/results { refused }
+import ./command/results { refused, reported }
 
 pub const arguments = "survey --permit permit --site site"
 
@@ -80,6 +80,26 @@ test "a clean survey exits with 0, and a blank one doesn't" with scenarios {
   })
 }
 
+test "a slope limit may be a percentage, which the report gives as a ratio" with scenarios {
+  with_tool(() => {
+    write_limits(slope: "25%")
+    write_grid("survey", ["10 11.1 11.1 11.1"], cell_size: "2")
+    write_grid("permit", level(4, 1, "12"), cell_size: "2")
+    brief = """
+      Survey     4 x 1 cells of 2.00 m from 0.000 E, 0.000 N
+      Footprint  16 m², with cover checked on 0 m²
+      Limits     slope 100H:25V, cover 30 cm, tolerance 0 cm
+
+      Steep faces: 1 area, 8 m², 2.80 m³
+          Easting  Northing  Area m²  Depth m  Volume m³
+      S1    3.000     1.000        8     0.60       2.80
+
+      Result: 1 violation.
+      """
+    expect run_command(arguments) == reported(1, brief)
+  })
+}
+
 test "the plan has the report's labels and exit code, even with no ground to draw" with scenarios {
   with_tool(() => {
     write_grid("survey", ["nan nan nan"])
@@ -111,6 +131,17 @@ test "bad input is refused, with the file's name and the reason" with scenarios 
     write_limits(slope: "3:1")
     expect run_command(arguments)
       == refused("site: \"max_slope\": must be a slope such as 3H:1V or 25%")
+  })
+}
+
+test "a mark for a missing reading that the header doesn't declare is refused" with scenarios {
+  with_tool(() => {
+    write_limits()
+    write_grid("survey", ["10 10", "10 -32768"])
+    write_grid("permit", level(2, 2, "10"))
+    expect run_command(arguments) == refused(
+      `survey: row 2, column 2: "-32768" is neither a height on Earth in meters nor the NODATA_value`
+    )
   })
 }
 

@@ -73,3 +73,25 @@ test "cover is measured where each waste survey lies on the map" with scenarios 
     expect run_command("{arguments} --waste waste1.asc --waste waste2.asc") == reported(1, brief)
   })
 }
+
+test "where a vehicle hid the waste, cover is measured from another survey" with scenarios {
+  with_tool(() => {
+    write_limits()
+    write_grid("survey", level(3, 3, "10"))
+    write_grid("permit", level(3, 3, "11"))
+    write_grid("june", ["9.65 9.6 9.65", "9.6 12.6 9.6", "9.65 9.6 9.65"])
+    write_grid("may", ["9.5 9.5 9.5", "9.5 9.75 9.5", "9.5 9.5 9.5"])
+    brief = """
+      Survey     3 x 3 cells of 1.00 m from 0.000 E, 0.000 N
+      Footprint  9 m², with cover checked on 9 m²
+      Limits     slope 3H:1V, cover 30 cm, tolerance 0 cm
+
+      Thin cover: 1 area, 1 m², 0.05 m³
+          Easting  Northing  Area m²  Depth m  Volume m³
+      C1    1.500     1.500        1     0.05       0.05
+
+      Result: 1 violation.
+      """
+    expect run_command("{arguments} --waste june --waste may") == reported(1, brief)
+  })
+}

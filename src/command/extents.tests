@@ -135,6 +135,26 @@ test "a flight that misses part of the footprint doesn't pass" with scenarios {
   })
 }
 
+test "footprint past the survey is one area with a gap that it touches" with scenarios {
+  with_tool(() => {
+    write_limits()
+    write_grid("survey", ["10 10 10", "10 10 -9999", "10 10 10"])
+    write_grid("permit", level(5, 3, "10"))
+    brief = """
+      Survey     3 x 3 cells of 1.00 m from 0.000 E, 0.000 N
+      Footprint  15 m², with cover checked on 0 m²
+      Limits     slope 3H:1V, cover 30 cm, tolerance 0 cm
+
+      Unsurveyed: 1 area, 7 m²
+          Easting  Northing  Area m²
+      U1    3.500     1.500        7
+
+      Result: no violations found, but part of the footprint is unsurveyed.
+      """
+    expect run_command(arguments) == reported(3, brief)
+  })
+}
+
 test "a permit whose heights all lie past the survey is all unsurveyed" with scenarios {
   with_tool(() => {
     write_grid("permit", ["10 10 nan"], corner: ("-2", "0"))

@@ -1,8 +1,10 @@
 // Tests of the command with noise limits.
-import server/scenarios { run_command }
+import server/scenarios { CommandResult, run_command }
 import ../main { arguments, with_tool }
 import ./files { level, write_grid, write_limits }
 import ./results { refused, reported }
+
+const crowded_plan: Str = embed "crowded_plan.svg"
 
 test "the report gives the noise limits" with scenarios {
   with_tool(() => {
@@ -244,5 +246,20 @@ test "bare waste is never taken for noise" with scenarios {
       Result: 1 violation.
       """
     expect run_command("{arguments} --waste waste") == reported(1, brief)
+  })
+}
+
+test "the plan is drawn exactly, with findings and cores crowded at two places" with scenarios {
+  with_tool(() => {
+    write_limits(tolerance: 5, noise_area: 2, noise_depth: 15)
+    write_grid("survey", [
+      "10.30 10.30 10.30 10.30 10.30 10.30 10.30 10.90",
+      "10.30 10.28 10.30 10.30 10.30 10.30 10.30 10.32",
+      "10.30 10.00 12.00 10.20 10.15 10.15 10.15 10.15",
+      "10.30 10.18 10.30 10.30 10.30 10.30 10.30 10.30",
+      "10.30 10.30 10.30 10.30 10.30 10.30 10.30 10.30",
+    ])
+    write_grid("permit", level(8, 5, "10.30"))
+    expect run_command("{arguments} --svg") == CommandResult { exit_code: 1, stdout: crowded_plan }
   })
 }

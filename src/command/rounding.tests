@@ -1,4 +1,4 @@
-// Tests that the rounding of heights doesn't depend on the datum.
+// Tests of how heights are rounded, which mustn't depend on the datum.
 import decimal
 import random
 import server/scenarios { run_command }
@@ -16,6 +16,27 @@ fn check_raised(given: Site, lift: Int) -> (Int, List<Text>) {
 
   lines = ran.stdout.lines().map(line => line.cut_text("spills at").0.cut_text("may fill to").0)
   (ran.exit_code, lines.map(line => "{line}"))
+}
+
+test "a height rounds from its written digits, with a half upward" with scenarios {
+  with_tool(() => {
+    write_limits()
+    write_grid("survey", ["10.0049999999999998934 10 10.005 9.995 1000.5e-2"])
+    write_grid("permit", level(5, 1, "10"))
+    brief = """
+      Survey     5 x 1 cells of 1.00 m from 0.000 E, 0.000 N
+      Footprint  5 m², with cover checked on 0 m²
+      Limits     slope 3H:1V, cover 30 cm, tolerance 0 cm
+
+      Overfill: 2 areas, 2 m², 0.02 m³
+          Easting  Northing  Area m²  Depth m  Volume m³
+      O1    2.500     0.500        1     0.01       0.01
+      O2    4.500     0.500        1     0.01       0.01
+
+      Result: 2 violations.
+      """
+    expect run_command(arguments) == reported(1, brief)
+  })
 }
 
 test "a face at the slope limit passes where it crosses a height of zero" with scenarios {

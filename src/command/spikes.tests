@@ -115,6 +115,34 @@ test "a bank isn't a vehicle because its pond is larger than one" with scenarios
   })
 }
 
+test "a banked pond isn't a vehicle even with a spike height of 0" with scenarios {
+  with_tool(() => {
+    write_limits(spike_height: 0)
+    write_sketch("survey", shaped(5, 5, (x, y) => 1000 - 10 * x + bank(x - 2, y - 2, 1)))
+    write_sketch("permit", shaped(5, 5, (x, _) => 1050 - 10 * x))
+    brief = """
+      Survey     5 x 5 cells of 1.00 m from 0.000 E, 0.000 N
+      Footprint  25 m², with cover checked on 0 m²
+      Limits     slope 3H:1V, cover 30 cm, tolerance 0 cm
+
+      Overfill: 1 area, 8 m², 8.00 m³
+          Easting  Northing  Area m²  Depth m  Volume m³
+      O1    1.500     3.500        8     1.00       8.00
+
+      Steep faces: 1 area, 8 m², 9.68 m³
+          Easting  Northing  Area m²  Depth m  Volume m³
+      S1    3.500     3.500        8     1.26       9.68
+
+      Hollows: 1 area, 1 m², 1.40 m³
+          Easting  Northing  Area m²  Depth m  Volume m³
+      H1    2.500     2.500        1     1.40       1.40  spills at 11.20 m over 3.500 E, 2.500 N
+
+      Result: 3 violations.
+      """
+    expect run_command(arguments) == reported(1, brief)
+  })
+}
+
 test "an open bed at half the spike height is part of its truck" with scenarios {
   with_tool(() => {
     brief = """
@@ -170,6 +198,30 @@ test "an earlier survey shows what has changed, and which spikes have stayed" wi
     expect lines.has("X1 1.500 3.500 1 3.00 3.00 also in an earlier survey, so it may be real")
     expect lines.has("X2 1.500 1.500 1 3.00 3.00 possibly a vehicle or noise")
     expect lines.has("may 12 12.00 0.00 0.00")
+  })
+}
+
+test "a pit where a vehicle once stood isn't marked, and neither is a volume moved" with scenarios {
+  with_tool(() => {
+    write_limits()
+    write_grid("survey", ["10 10 10", "10 8.5 10", "10 10 10"])
+    write_grid("permit", level(3, 3, "11"))
+    write_grid("may.asc", ["9.9 9.9 9.9", "9.9 12.9 9.9", "9.9 9.9 9.9"])
+    brief = """
+      Survey     3 x 3 cells of 1.00 m from 0.000 E, 0.000 N
+      Footprint  9 m², with cover checked on 0 m²
+      Limits     slope 3H:1V, cover 30 cm, tolerance 0 cm
+
+      Spikes set aside: 1 area, 1 m², 1.50 m³
+          Easting  Northing  Area m²  Depth m  Volume m³
+      X1    1.500     1.500        1     1.50       1.50  a pit, possibly noise
+
+      Change since  Compared m²  Raised m³  Lowered m³  Raised beyond footprint m³
+      may.asc                 8       0.80        0.00                        0.00
+
+      Result: no violations, but cover wasn't checked.
+      """
+    expect run_command("{arguments} --earlier may.asc") == reported(0, brief)
   })
 }
 
