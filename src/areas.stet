@@ -10,6 +10,21 @@ pub data Measurement {
   volume: i128,  // In cubic centimeters.
 }
 
+// Anything that's made of cells, such as a hollow, a spike or a finding.
+pub trait Area {
+  type Cell
+  members(self) -> [Self.Cell]
+}
+
+pub List<T> is Area {
+  fn members(self) -> [T] { self }
+}
+
+// How many times the cell is in these areas.
+pub spec fn appearances<T: Area of Size>(found: [T], cell: Int) -> Int {
+  found.sum(area => area.members().count(member => member == cell))
+}
+
 // Each cell but the first touches an earlier one, so the area is in one piece.
 pub spec fn is_one_piece(frame: Frame, area: [Size]) -> Bool {
   area.size > 0 and every i in 1..area.size {
@@ -118,10 +133,6 @@ pub fn Splitter.split(edit self, cells: [Size]) -> List<List<Size>> {
   }
 
   found
-}
-
-pub spec fn appearances(found: [List<Size>], cell: Int) -> Int {
-  found.sum(area => area.count(member => member == cell))
 }
 
 pub spec fn has_all_it_joins(

@@ -2,7 +2,7 @@
 // then encloses it. A small floor joins the patch, and is a low part of it.
 part proofs/banks
 
-import ./areas { Splitter }
+import ./areas { Splitter, appearances }
 import ./grid { Frame, Grid, Height, touching }
 import ./site { Limits }
 

@@ -3,12 +3,16 @@
 // A core is a whole connected group of a finding's cells that are each deeper than the tolerance.
 part proofs/cores
 
-import ./areas { Depth, Measurement, Splitter }
+import ./areas { Area, Depth, Measurement, Splitter, appearances }
 import ./findings { Kind }
 import ./grid { Frame, Grid, Height }
 import ./site { Limits }
 
 pub data Core { cells: List<Size>, measurement: Measurement }
+
+pub Core is Area {
+  fn members(self) -> [Size] { @cells }
+}
 
 // Where a finding's depths come from: a list for the whole grid, or water up to a level.
 pub type Depths = by_cell([Depth]) | under_water(read Grid, Height)
@@ -86,10 +90,6 @@ pub spec fn is_real(
     or any cell in group { is_too_deep(limits, kind, depths.of(cell)) }
 }
 
-pub spec fn times_found(found: [Core], cell: Int) -> Int {
-  found.sum(core => core.cells.count(member => member == cell))
-}
-
 // These are the real cores of a finding with these cells: all of them, once each.
 pub spec fn lists_real(
   found: [Core],
@@ -104,7 +104,7 @@ pub spec fn lists_real(
   every core in found {
     is_core(frame, limits, cells, depths, core) and is_real(frame, limits, kind, depths, core.cells)
   }
-    and every cell in cells { times_found(found, cell) <= 1 }
+    and every cell in cells { appearances(found, cell) <= 1 }
     and every cell in cells {
       if depths.of(cell) > limits.tolerance_cm {
         any core: Core {

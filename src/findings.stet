@@ -1,5 +1,5 @@
 // What a check finds, and the rule for which areas count as violations.
-import ./areas { Depth, Measurement, Splitter }
+import ./areas { Area, Depth, Measurement, Splitter, appearances }
 import ./cores { Core, Depths }
 import ./grid { Frame, Grid, Height }
 import ./patches
@@ -31,6 +31,10 @@ pub data Finding {
   cores: List<Core> = [],  // The real ones, if the site has noise limits.
 } where not cells.is_empty()
 
+pub Finding is Area {
+  fn members(self) -> [Size] { @cells }
+}
+
 // The deepest cell, or else one halfway down the area.
 pub fn Finding.location(self) -> Size {
   @measurement?.deepest_cell else @cells.sorted()[@cells.size / 2]
@@ -44,10 +48,6 @@ pub fn Finding.core_rows(self, name: Str) -> List<(Text, Finding)> {
     core = @cores[at]
     ("{name}.{at + 1}", Finding { kind: @kind, cells: core.cells, measurement: core.measurement })
   })
-}
-
-pub spec fn times_listed(found: [Finding], cell: Int) -> Int {
-  found.sum(finding => finding.cells.count(member => member == cell))
 }
 
 // The finding is one whole connected area of the cells that have a depth, and is measured exactly.
@@ -69,7 +69,7 @@ pub spec fn lists_areas(found: [Finding], frame: Frame, depths: [Depth], toleran
     is_area(finding, frame, depths) and is_deeper(finding, tolerance)
   }
     and every cell, depth in depths {
-      Int(depth > tolerance) <= times_listed(found, cell) <= Int(depth > 0)
+      Int(depth > tolerance) <= appearances(found, cell) <= Int(depth > 0)
     }
 }
 

@@ -2,11 +2,9 @@
 part verdicts, proofs/inspection, proofs/noise
 
 import ./alignment
-import ./areas { Depth, Splitter }
+import ./areas { Depth, Splitter, appearances }
 import ./cores { Depths }
-import ./findings {
-  Finding, Kind, has_area_cores, has_cores, has_water_cores, lists_areas, times_listed,
-}
+import ./findings { Finding, Kind, has_area_cores, has_cores, has_water_cores, lists_areas }
 import ./grid { Frame, Grid, Height }
 import ./history
 import ./layers
@@ -80,7 +78,7 @@ pub spec fn lists_spikes(found: [Finding], survey: Grid, limits: Limits, judged:
   judged.frame == survey.frame
     and every finding in found { is_spike(finding, survey, limits) }
     and every cell, height in judged.heights {
-      times = times_listed(found, cell)
+      times = appearances(found, cell)
       (times == 0 and height == survey.heights[cell]) or (times == 1 and height is none)
     }
 }
@@ -99,7 +97,7 @@ pub spec fn lists_gaps(found: [Finding], survey: Grid, permit: Grid) -> Bool {
     every cell in finding.cells { cell < permit.heights.size }
   }
     and every cell, top in permit.heights {
-      times_listed(found, cell) == Int(top is not none and not was_surveyed(survey, permit, cell))
+      appearances(found, cell) == Int(top is not none and not was_surveyed(survey, permit, cell))
     }
 }
 
@@ -132,7 +130,7 @@ pub spec fn lists_hollows(
         any finding in found { describes(finding, hollow) }
       }
     }
-    and every cell in 0..footprint.size { times_listed(found, cell) <= 1 }
+    and every cell in 0..footprint.size { appearances(found, cell) <= 1 }
 }
 
 pub spec fn counts(hollow: water.Hollow, footprint: [Bool], tolerance: Int) -> Bool {
@@ -164,7 +162,7 @@ pub spec fn lists_possible(
         any finding in found { warns_of(finding, hollow) }
       }
     }
-    and every cell in 0..footprint.size { times_listed(found, cell) <= 1 }
+    and every cell in 0..footprint.size { appearances(found, cell) <= 1 }
 }
 
 pub spec fn may_count(hollow: PossibleHollow, footprint: [Bool], tolerance: Int) -> Bool {
@@ -362,7 +360,7 @@ fn hollows(ground: Grid, all: [water.Hollow], footprint: [Bool], limits: Limits)
   var found = List<Finding>(), splitter = Splitter(ground.frame)
   for done, hollow in all {
     invariant every cell in 0..footprint.size {
-      times_listed(found, cell) <= water.times_found(all[..done], cell)
+      appearances(found, cell) <= appearances(all[..done], cell)
     }
 
     if hollow.cells.any(cell => footprint[cell]) {
@@ -380,7 +378,7 @@ fn possible_hollows(
   footprint: [Bool],
   limits: Limits,
 ) -> List<Finding> {
-  proved require every cell in 0..footprint.size { patches.times_found(all, cell) <= 1 }
+  proved require every cell in 0..footprint.size { appearances(all, cell) <= 1 }
 
   claim every finding in result { finding.kind is :possible_hollow }
   claim lists_possible(result, all, footprint, limits.tolerance_cm)
@@ -396,7 +394,7 @@ fn possible_hollows(
     }
 
     invariant every cell in 0..footprint.size {
-      times_listed(found, cell) <= patches.times_found(all[..done], cell)
+      appearances(found, cell) <= appearances(all[..done], cell)
     }
 
     if hollow.measurement.depth > tolerance and hollow.cells.any(cell => footprint[cell]) {

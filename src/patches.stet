@@ -4,12 +4,16 @@
 // is the least that they could hold back. Here they're closed, at a height that's only supposed.
 part proofs/patches
 
-import ./areas { Depth, Measurement }
+import ./areas { Area, Depth, Measurement, appearances }
 import ./grid { Grid, Height, touching }
 import ./water { Hollow }
 
 // Water that stands higher with the patches closed. Its cells are the ones that have a reading.
 pub data PossibleHollow { cells: List<Size>, measurement: Measurement, level: Height }
+
+pub PossibleHollow is Area {
+  fn members(self) -> [Size] { @cells }
+}
 
 pub spec data Patch { cells: List<Size> }
 
@@ -90,19 +94,15 @@ pub spec fn holds_no_more(ground: Grid, closed: Grid, cell: Size) -> Bool {
   }
 }
 
-pub spec fn times_found(found: [PossibleHollow], cell: Int) -> Int {
-  found.sum(hollow => hollow.cells.count(member => member == cell))
-}
-
 pub fn possible_hollows(ground: Grid, open: [Hollow]) -> List<PossibleHollow> {
   proved require water.are_all_hollows(ground, open)
 
   claim every hollow in result { is_possible(ground, close(ground), hollow) }
 
   // None is missed, and no cell is in two.
-  claim every cell in 0..ground.heights.size { times_found(result, cell) <= 1 }
+  claim every cell in 0..ground.heights.size { appearances(result, cell) <= 1 }
   claim every cell in 0..ground.heights.size {
-    if ground.has_reading(cell) and times_found(result, cell) == 0 {
+    if ground.has_reading(cell) and appearances(result, cell) == 0 {
       holds_no_more(ground, close(ground), cell)
     }
   }
@@ -118,12 +118,12 @@ pub fn possible_hollows(ground: Grid, open: [Hollow]) -> List<PossibleHollow> {
   for done, hollow in held {
     invariant every each in found { is_possible(ground, closed, each) }
     invariant every cell in 0..ground.heights.size {
-      times_found(found, cell) <= water.times_found(held[..done], cell)
+      appearances(found, cell) <= appearances(held[..done], cell)
     }
 
     invariant every cell in 0..ground.heights.size {
       if ground.has_reading(cell) and after[cell] > before[cell] {
-        times_found(found, cell) == water.times_found(held[..done], cell)
+        appearances(found, cell) == appearances(held[..done], cell)
       }
     }
 
@@ -141,7 +141,7 @@ pub fn possible_hollows(ground: Grid, open: [Hollow]) -> List<PossibleHollow> {
   }
 
   prove every cell in 0..ground.heights.size {
-    if ground.has_reading(cell) and times_found(found, cell) == 0 {
+    if ground.has_reading(cell) and appearances(found, cell) == 0 {
       holds_no_more(ground, closed, cell)
     }
   } by {
@@ -164,7 +164,7 @@ pub fn close(ground: Grid) -> Grid {
   for done, patch in patches {
     invariant heights.size == ground.heights.size
     invariant every cell in 0..heights.size {
-      if areas.appearances(patches[..done], cell) > 0 {
+      if appearances(patches[..done], cell) > 0 {
         not ground.has_reading(cell) and is_supposed(ground, cell, heights[cell])
       } else {
         heights[cell] == ground.heights[cell]

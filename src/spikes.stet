@@ -5,7 +5,7 @@
 // doubt stays in the survey, since setting it aside could hide a violation.
 part proofs/spikes
 
-import ./areas { Depth, Measurement, Splitter }
+import ./areas { Area, Depth, Measurement, Splitter, appearances }
 import ./banks
 import ./grid { Frame, Grid, Height, touching }
 import ./site { Limits }
@@ -17,6 +17,10 @@ pub data Spike {
   direction: Direction,
   base: Height,              // The median height of the ground around it.
   measurement: Measurement,  // From the base.
+}
+
+pub Spike is Area {
+  fn members(self) -> [Size] { @cells }
 }
 
 // The rule for what may be set aside.
@@ -93,24 +97,20 @@ pub spec fn is_measured_from(
     and areas.is_exact(survey.frame, cells, measurement, cell => (survey.height(cell) - base).abs())
 }
 
-pub spec fn times_found(found: [Spike], cell: Int) -> Int {
-  found.sum(spike => spike.cells.count(member => member == cell))
-}
-
 pub fn find(survey: Grid, limits: Limits) -> List<Spike> {
   claim every spike in result { is_lone(survey, limits, spike.cells, spike.direction) }
   claim every spike in result {
     is_measured_from(survey, spike.cells, spike.base, spike.measurement)
   }
 
-  claim every cell in 0..survey.heights.size { times_found(result, cell) <= 1 }
+  claim every cell in 0..survey.heights.size { appearances(result, cell) <= 1 }
 
   var found = List<Spike>(), depths = List.filled(survey.heights.size, Depth(0))
   patches = walled_patches(survey, limits)
   var splitter = Splitter(survey.frame)
   for done, cells in patches {
     invariant every cell in 0..survey.heights.size {
-      times_found(found, cell) <= areas.appearances(patches[..done], cell)
+      appearances(found, cell) <= appearances(patches[..done], cell)
     }
 
     (direction, base) = surroundings(survey, cells) else continue
@@ -160,14 +160,14 @@ pub proof fn no_bank_is_set_aside(
 pub fn set_aside(survey: Grid, found: [Spike]) -> Grid {
   claim result.frame == survey.frame
   claim every cell, height in result.heights {
-    if times_found(found, cell) > 0 { height is none } else { height == survey.heights[cell] }
+    if appearances(found, cell) > 0 { height is none } else { height == survey.heights[cell] }
   }
 
   var heights = copy survey.heights
   for done, spike in found {
     invariant every cell in 0..heights.size {
       heights[cell]
-        == if times_found(found[..done], cell) > 0 { none } else { survey.heights[cell] }
+        == if appearances(found[..done], cell) > 0 { none } else { survey.heights[cell] }
     }
 
     spec before = heights
@@ -186,7 +186,7 @@ pub fn set_aside(survey: Grid, found: [Spike]) -> Grid {
 // Splits the survey at its walls, and merges small pieces that touch, like a truck's cab and bed.
 fn walled_patches(survey: Grid, limits: Limits) -> List<List<Size>> {
   claim every patch in result { is_walled_patch(survey, limits, patch) }
-  claim every cell in 0..survey.heights.size { areas.appearances(result, cell) <= 1 }
+  claim every cell in 0..survey.heights.size { appearances(result, cell) <= 1 }
 
   frame = survey.frame
   wall = wall_height(frame, limits)

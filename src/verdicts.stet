@@ -11,7 +11,7 @@ pub spec fn is_judged(permit: Grid, judged: Grid, cell: Size) -> Bool {
 // How far a cell may be wrong in this way without being listed. That's the tolerance, unless the
 // cell is in a finding of the kind that's taken for noise.
 pub spec fn Outcome.allowance(self, kind: Kind, cell: Size) -> Depth {
-  if @limits.max_noise_depth_cm is some(most) and times_listed(@taken_for_noise(kind), cell) > 0 {
+  if @limits.max_noise_depth_cm is some(most) and appearances(@taken_for_noise(kind), cell) > 0 {
     max(min(most, 2 * grid.max_height), @limits.tolerance_cm)  // No cell can be deeper than that.
   } else {
     @limits.tolerance_cm
@@ -152,7 +152,7 @@ pub proof fn no_gap_passes(inputs: Inputs) {
   gaps = run(inputs).listed(:unsurveyed)
   if gaps.size > 0 {
     cell = gaps[0].cells[0]
-    prove times_listed(gaps, cell) > 0
+    prove appearances(gaps, cell) > 0
     prove inputs.permit.has_reading(cell) and not was_surveyed(inputs.survey, inputs.permit, cell)
   }
 }

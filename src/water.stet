@@ -5,10 +5,14 @@
 // would pool however those cells turn out.
 part proofs/water, proofs/drain_order, proofs/spills
 
-import ./areas { Depth }
+import ./areas { Area, Depth, appearances }
 import ./grid { Frame, Grid, Height, max_height, touching }
 
 pub data Hollow { cells: List<Size>, measurement: areas.Measurement, spill: Spill }
+
+pub Hollow is Area {
+  fn members(self) -> [Size] { @cells }
+}
 
 pub data Spill {
   cell: Size,  // The point on the rim where the water leaves.
@@ -111,15 +115,11 @@ pub spec fn touches_gap(ground: Grid, cell: Size) -> Bool {
   }
 }
 
-pub spec fn times_found(found: [Hollow], cell: Int) -> Int {
-  found.sum(hollow => hollow.cells.count(member => member == cell))
-}
-
 // The part of the claims of `hollows` that says how deep the water is on each cell.
 pub spec fn are_all_hollows(ground: Grid, found: [Hollow]) -> Bool {
   every hollow in found { is_full(ground, hollow) } and every cell in 0..ground.heights.size {
-    times_found(found, cell) <= 1
-      and if ground.has_reading(cell) and times_found(found, cell) == 0 {
+    appearances(found, cell) <= 1
+      and if ground.has_reading(cell) and appearances(found, cell) == 0 {
         can_leave(ground, cell, ground.height(cell))
       }
   }
@@ -134,9 +134,9 @@ pub fn hollows(ground: Grid) -> List<Hollow> {
   claim every hollow in result { spills_at_rim(ground, hollow) }
 
   // No hollow is missed: water can leave any other surveyed cell without rising.
-  claim every cell in 0..ground.heights.size { times_found(result, cell) <= 1 }
+  claim every cell in 0..ground.heights.size { appearances(result, cell) <= 1 }
   claim every cell in 0..ground.heights.size {
-    if ground.has_reading(cell) and times_found(result, cell) == 0 {
+    if ground.has_reading(cell) and appearances(result, cell) == 0 {
       can_leave(ground, cell, ground.height(cell))
     }
   }
@@ -157,8 +157,8 @@ pub fn hollows(ground: Grid) -> List<Hollow> {
     invariant every hollow in found { holds_water(ground, hollow) }
     invariant every hollow in found { is_full(ground, hollow) }
     invariant every cell in 0..depths.size {
-      times_found(found, cell)
-        == if depths[cell] > 0 { areas.appearances(pools[..done], cell) } else { 0 }
+      appearances(found, cell)
+        == if depths[cell] > 0 { appearances(pools[..done], cell) } else { 0 }
     }
 
     cells = pool.filter(cell => depths[cell] > 0)

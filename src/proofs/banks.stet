@@ -19,7 +19,7 @@ proof fn whole_ring_leaves_no_yard(
 ) {
   require every cell in patch { cell < frame.cell_count() and not frame.is_edge(cell) }
   require is_ring(frame, patch, ring) and pieces.size <= 1
-  require every cell: Size { areas.appearances(pieces, cell) == Int(ring.has(cell)) }
+  require every cell: Size { appearances(pieces, cell) == Int(ring.has(cell)) }
   require every piece in pieces { areas.is_piece_of(frame, piece, ring) }
 
   claim every yard: Yard { not encloses(frame, patch, yard.cells) } by {

@@ -9,7 +9,7 @@ spec fn lists_all(
   depths: Depths,
 ) -> Bool {
   every core in found { is_core(frame, limits, cells, depths, core) } and every cell in cells {
-    times_found(found, cell) == Int(depths.of(cell) > limits.tolerance_cm)
+    appearances(found, cell) == Int(depths.of(cell) > limits.tolerance_cm)
   }
 }
 
@@ -26,7 +26,7 @@ proof fn pieces_are_cores(
     deep.has(cell) == (cells.has(cell) and depths.of(cell) > limits.tolerance_cm)
   }
 
-  require every cell: Size { areas.appearances(pieces, cell) == Int(deep.has(cell)) }
+  require every cell: Size { appearances(pieces, cell) == Int(deep.has(cell)) }
   require every piece in pieces { areas.is_piece_of(frame, piece, deep) }
   require found.size == pieces.size and every i, core in found {
     core.cells == pieces[i]
@@ -66,7 +66,7 @@ proof fn real_cores_are_kept(
     found.has(core) or not is_real(frame, limits, kind, depths, core.cells)
   }
 
-  prove every cell in cells { times_found(found, cell) <= times_found(all, cell) }
+  prove every cell in cells { appearances(found, cell) <= appearances(all, cell) }
   prove every cell in cells {
     if depths.of(cell) > limits.tolerance_cm {
       any core in all { core.cells.has(cell) }

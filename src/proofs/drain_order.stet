@@ -165,7 +165,7 @@ pub proof fn shallow_water_leaves(ground: Grid, found: [Hollow], cell: Size, ris
       and if hollow.cells.has(cell) { hollow.spill.level <= ground.height(cell) + rise }
   }
 
-  require if times_found(found, cell) == 0 { can_leave(ground, cell, ground.height(cell)) }
+  require if appearances(found, cell) == 0 { can_leave(ground, cell, ground.height(cell)) }
 
   claim can_leave(ground, cell, ground.height(cell) + rise)
 }

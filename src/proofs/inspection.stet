@@ -89,7 +89,7 @@ proof fn listing_keeps_cell(
   require is_listing(listed, all, tolerance)
 
   (before, after) =
-    (times_listed(with_kind(all, kind), cell), times_listed(with_kind(listed, kind), cell))
+    (appearances(with_kind(all, kind), cell), appearances(with_kind(listed, kind), cell))
 
   claim 0 <= after <= before
   claim after == before or any finding in with_kind(all, kind) {
@@ -121,7 +121,7 @@ proof fn listing_keeps_areas(
   claim lists_areas(with_kind(listed, kind), frame, depths, tolerance)
 
   prove every cell, depth in depths {
-    Int(depth > tolerance) <= times_listed(with_kind(listed, kind), cell) <= Int(depth > 0)
+    Int(depth > tolerance) <= appearances(with_kind(listed, kind), cell) <= Int(depth > 0)
   } by {
     listing_keeps_cell(listed, all, kind, tolerance, cell)
   }
@@ -143,7 +143,7 @@ proof fn listing_keeps_hollows(
     finding.is_within(tolerance) or with_kind(listed, :hollow).has(finding)
   }
 
-  prove every cell in 0..footprint.size { times_listed(with_kind(listed, :hollow), cell) <= 1 } by {
+  prove every cell in 0..footprint.size { appearances(with_kind(listed, :hollow), cell) <= 1 } by {
     listing_keeps_cell(listed, all, :hollow, tolerance, cell)
   }
 }
@@ -179,7 +179,7 @@ proof fn listing_keeps_others(
 
   claim every finding in with_kind(listed, kind) { with_kind(all, kind).has(finding) }
   claim every cell in 0..count {
-    times_listed(with_kind(listed, kind), cell) == times_listed(with_kind(all, kind), cell)
+    appearances(with_kind(listed, kind), cell) == appearances(with_kind(all, kind), cell)
   }
 }
 
@@ -198,7 +198,7 @@ proof fn spikes_become_findings(
   }
 
   require judged.frame == survey.frame and every cell, height in judged.heights {
-    times = spikes.times_found(lone, cell)
+    times = appearances(lone, cell)
     times <= 1 and if times > 0 { height is none } else { height == survey.heights[cell] }
   }
 

@@ -17,7 +17,7 @@ proof fn unlisted_is_noise(outcome: Outcome, kind: Kind) {
 }
 
 proof fn some_finding_has(found: [Finding], cell: Size) {
-  claim (times_listed(found, cell) > 0) == any finding in found { finding.cells.has(cell) }
+  claim (appearances(found, cell) > 0) == any finding in found { finding.cells.has(cell) }
 }
 
 proof fn noise_is_shallow(

@@ -10,7 +10,7 @@ proof fn patch_is_supposed(ground: Grid, cells: [Size], height: Height?) {
 spec fn has_depths(ground: Grid, hollows: [Hollow], depths: [Depth]) -> Bool {
   depths.size == ground.heights.size and every cell in 0..depths.size {
     if ground.has_reading(cell) {
-      (depths[cell] == 0 and water.times_found(hollows, cell) == 0) or any hollow in hollows {
+      (depths[cell] == 0 and appearances(hollows, cell) == 0) or any hollow in hollows {
         hollow.cells.has(cell) and depths[cell] == hollow.spill.level - ground.height(cell)
       }
     }
@@ -95,7 +95,7 @@ pub proof fn shallow_water_leaves(
     is_possible(ground, closed, hollow) and if hollow.cells.has(cell) { hollow.level <= level }
   }
 
-  require if times_found(found, cell) == 0 { holds_no_more(ground, closed, cell) }
+  require if appearances(found, cell) == 0 { holds_no_more(ground, closed, cell) }
   require water.can_leave(ground, cell, level)
 
   claim water.can_leave(closed, cell, level)
