@@ -133,12 +133,13 @@ and 20 cm. Cover is the difference of two surveys, so it's noisier, and may need
 A noise core in a listed finding gets no row, but is still in that finding's area and volume.
 
 ### Banks and vehicles
-In any survey, a raised patch isn't a spike if either of these is true:
+An *island* is a small group of cells that a sudden step parts from the ground on every side. In any
+survey, a raised island isn't a spike if either of these is true:
 - It encloses a cell that isn't its own, so that every route from there to the grid's edge crosses
-  the patch. Routes cross corners, as water does.
+  the island. Routes cross corners, as water does.
 - Any of its cells stands less than half of `min_spike_height_cm`, or less than 1 cm, above either
   of that cell's *ground lines*. One runs along its row and one along its column, straight between
-  the heights of the nearest cells outside the patch on either side. Nothing is rounded.
+  the heights of the nearest cells outside the island on either side. Nothing is rounded.
 
 Heights can't always tell a bank from a truck's open bed, so the rule has limits:
 - **A banked pond that fits in the spike area still passes as a vehicle if its whole floor is at
@@ -263,7 +264,7 @@ These words are used below:
 
 **Spikes**
 - Only lone spikes are set aside, and each is listed once. Each is within the area limit, and is
-  one cell or a raised patch. On every side it's parted from surveyed ground by a step that's at
+  one cell or a raised island. On every side it's parted from surveyed ground by a step that's at
   least the spike height and steeper than the slope limit.
 - A raised spike encloses no cell. Each of its cells is above the lowest ground around it, and at
   least half the spike height above both of its ground lines.

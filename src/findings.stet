@@ -180,7 +180,7 @@ pub fn from_spike(spike: spikes.Spike, was_there_before: Bool) -> Finding {
 
 // Whether a violation is too shallow to tell from survey error. It goes by the deepest cell, so
 // that an area which is listed keeps its shallow edges and its whole volume.
-pub fn Finding.is_within(self, tolerance: Int) -> Bool {
+pub fn Finding.is_tolerated(self, tolerance: Int) -> Bool {
   @kind.is_violation and @measurement is some(measured) and measured.depth <= tolerance
 }
 

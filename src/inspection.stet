@@ -73,11 +73,11 @@ pub spec fn is_noise(finding: Finding, limits: Limits) -> Bool {
     and finding.cores.size == 0
 }
 
-// The findings are lone spikes, and `judged` is the survey with just those cells left out.
-pub spec fn lists_spikes(found: [Finding], survey: Grid, limits: Limits, judged: Grid) -> Bool {
-  judged.frame == survey.frame
+// The findings are lone spikes, and `ground` is the survey with just those cells left out.
+pub spec fn lists_spikes(found: [Finding], survey: Grid, limits: Limits, ground: Grid) -> Bool {
+  ground.frame == survey.frame
     and every finding in found { is_spike(finding, survey, limits) }
-    and every cell, height in judged.heights {
+    and every cell, height in ground.heights {
       times = appearances(found, cell)
       (times == 0 and height == survey.heights[cell]) or (times == 1 and height is none)
     }
@@ -176,8 +176,10 @@ pub spec fn warns_of(finding: Finding, hollow: PossibleHollow) -> Bool {
     and level == hollow.level
 }
 
+// The survey without its spikes.
+pub spec fn Inputs.ground(self) -> Grid { spikes.set_aside(@survey, spikes.find(@survey, @limits)) }
+
 pub fn run(inputs: Inputs) -> Outcome {
-  spec judged = spikes.set_aside(inputs.survey, spikes.find(inputs.survey, inputs.limits))
   spec permitted = alignment.fit(inputs.permit, inputs.survey.frame)
   spec tolerance = inputs.limits.tolerance_cm
 
@@ -187,7 +189,7 @@ pub fn run(inputs: Inputs) -> Outcome {
   claim result.footprint_cell_count == inputs.permit.heights.count(top => top is not none)
 
   // Only lone spikes are left out of the checks, and each is listed.
-  claim lists_spikes(result.listed(:spike), inputs.survey, inputs.limits, judged)
+  claim lists_spikes(result.listed(:spike), inputs.survey, inputs.limits, inputs.ground())
 
   // Each gap is listed, or is counted if it's beyond the footprint.
   claim lists_gaps(result.listed(:unsurveyed), inputs.survey, inputs.permit)
@@ -198,13 +200,13 @@ pub fn run(inputs: Inputs) -> Outcome {
   claim lists_areas(
     result.found(:overfill),
     result.frame,
-    layers.overfill(judged.heights, permitted.heights),
+    layers.overfill(inputs.ground().heights, permitted.heights),
     tolerance,
   )
   claim lists_areas(
     result.found(:steep_face),
     result.frame,
-    slopes.cut_depths(clip(judged, result.footprint), inputs.limits.max_slope),
+    slopes.cut_depths(clip(inputs.ground(), result.footprint), inputs.limits.max_slope),
     tolerance,
   )
   claim lists_areas(
@@ -212,14 +214,23 @@ pub fn run(inputs: Inputs) -> Outcome {
     result.frame,
     within(
       result.footprint,
-      layers.missing_cover(judged.heights, merge_waste(inputs).top, inputs.limits.min_cover_cm),
+      layers.missing_cover(
+        inputs.ground().heights,
+        merge_waste(inputs).top,
+        inputs.limits.min_cover_cm,
+      ),
     ),
     tolerance,
   )
-  claim lists_hollows(result.found(:hollow), water.hollows(judged), result.footprint, tolerance)
+  claim lists_hollows(
+    result.found(:hollow),
+    water.hollows(inputs.ground()),
+    result.footprint,
+    tolerance,
+  )
   claim lists_possible(
     result.found(:possible_hollow),
-    patches.possible_hollows(judged, water.hollows(judged)),
+    patches.possible_hollows(inputs.ground(), water.hollows(inputs.ground())),
     result.footprint,
     tolerance,
   )
@@ -229,13 +240,13 @@ pub fn run(inputs: Inputs) -> Outcome {
     result.found(:overfill),
     result.frame,
     inputs.limits,
-    layers.overfill(judged.heights, permitted.heights),
+    layers.overfill(inputs.ground().heights, permitted.heights),
   )
   claim has_area_cores(
     result.found(:steep_face),
     result.frame,
     inputs.limits,
-    slopes.cut_depths(clip(judged, result.footprint), inputs.limits.max_slope),
+    slopes.cut_depths(clip(inputs.ground(), result.footprint), inputs.limits.max_slope),
   )
   claim has_area_cores(
     result.found(:thin_cover),
@@ -243,11 +254,15 @@ pub fn run(inputs: Inputs) -> Outcome {
     inputs.limits,
     within(
       result.footprint,
-      layers.missing_cover(judged.heights, merge_waste(inputs).top, inputs.limits.min_cover_cm),
+      layers.missing_cover(
+        inputs.ground().heights,
+        merge_waste(inputs).top,
+        inputs.limits.min_cover_cm,
+      ),
     ),
   )
-  claim has_water_cores(result.found(:hollow), judged, inputs.limits)
-  claim has_water_cores(result.found(:possible_hollow), judged, inputs.limits)
+  claim has_water_cores(result.found(:hollow), inputs.ground(), inputs.limits)
+  claim has_water_cores(result.found(:possible_hollow), inputs.ground(), inputs.limits)
   claim every finding in result.findings { not is_noise(finding, inputs.limits) }
   claim every finding in result.noise { is_noise(finding, inputs.limits) }
 
@@ -288,8 +303,8 @@ pub fn run(inputs: Inputs) -> Outcome {
   proof kinds_stay_apart(set_aside, overfilled, steep, thin, pooled, possible, gaps)
   var found = set_aside + overfilled + steep + thin + pooled + possible + gaps
   spec all = found
-  areas_within_tolerance = found.count(finding => finding.is_within(limits.tolerance_cm))
-  found.retain(finding => not finding.is_within(limits.tolerance_cm))
+  areas_within_tolerance = found.count(finding => finding.is_tolerated(limits.tolerance_cm))
+  found.retain(finding => not finding.is_tolerated(limits.tolerance_cm))
   findings.sort(edit found)
   spec sorted = found
   noise = found.filter(finding => finding.is_noise(limits))

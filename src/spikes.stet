@@ -1,8 +1,8 @@
 // Finds lone spikes, which may be vehicles or survey noise.
 //
-// A spike is a small patch that's parted by a wall from surveyed ground on every side, and stands
-// above all of it. A small patch of one cell that's walled in below it counts too. Anything in
-// doubt stays in the survey, since setting it aside could hide a violation.
+// An island is a small group of cells that a wall parts from the ground around it. It's a spike if
+// all of that ground is surveyed and it stands above it, or if it's one cell and lies below it.
+// Anything in doubt stays in the survey, since setting it aside could hide a violation.
 part proofs/spikes
 
 import ./areas { Area, Depth, Measurement, Splitter, appearances }
@@ -37,32 +37,32 @@ pub spec fn is_vehicle_sized(frame: Frame, limits: Limits, cells: [Size]) -> Boo
   cells.size * frame.cell_size * frame.cell_size <= limits.max_spike_area_m2 * 10_000
 }
 
-// Each of the cell's eight neighbors is in the patch, or is surveyed ground beyond a wall.
+// Each of the cell's eight neighbors is in the island, or is surveyed ground beyond a wall.
 pub spec fn is_walled_in(
   survey: Grid,
   limits: Limits,
-  patch: [Size],
+  island: [Size],
   cell: Size,
   direction: Direction,
 ) -> Bool {
   frame = survey.frame
   survey.has_reading(cell) and not frame.is_edge(cell) and every other in 0..survey.heights.size {
-    if frame.are_touching(cell, other) and not patch.has(other) {
+    if frame.are_touching(cell, other) and not island.has(other) {
       survey.has_reading(other)
         and is_wall(frame, limits, stands_out(survey, cell, other, direction))
     }
   }
 }
 
-// The cell is above the lowest ground around a raised patch, or below the highest around a pit.
+// The cell is above the lowest ground around a raised island, or below the highest around a pit.
 pub spec fn stands_out_somewhere(
   survey: Grid,
-  patch: [Size],
+  island: [Size],
   cell: Size,
   direction: Direction,
 ) -> Bool {
   any other in 0..survey.heights.size {
-    is_around(survey, patch, other) and stands_out(survey, cell, other, direction) > 0
+    is_around(survey, island, other) and stands_out(survey, cell, other, direction) > 0
   }
 }
 
@@ -77,11 +77,11 @@ pub spec fn stands_out(survey: Grid, cell: Int, other: Int, direction: Direction
   if direction is :up { rise } else { -rise }
 }
 
-// Whether `other` is surveyed ground that touches the patch.
-pub spec fn is_around(survey: Grid, patch: [Size], other: Int) -> Bool {
+// Whether `other` is surveyed ground that touches the island.
+pub spec fn is_around(survey: Grid, island: [Size], other: Int) -> Bool {
   survey.has_reading(other)
-    and not patch.has(other)
-    and any cell in patch { survey.frame.are_touching(cell, other) }
+    and not island.has(other)
+    and any cell in island { survey.frame.are_touching(cell, other) }
 }
 
 // The spike is measured exactly, from the height of some of the ground around it.
@@ -106,11 +106,11 @@ pub fn find(survey: Grid, limits: Limits) -> List<Spike> {
   claim every cell in 0..survey.heights.size { appearances(result, cell) <= 1 }
 
   var found = List<Spike>(), depths = List.filled(survey.heights.size, Depth(0))
-  patches = walled_patches(survey, limits)
+  islands = walled_islands(survey, limits)
   var splitter = Splitter(survey.frame)
-  for done, cells in patches {
+  for done, cells in islands {
     invariant every cell in 0..survey.heights.size {
-      appearances(found, cell) <= appearances(patches[..done], cell)
+      appearances(found, cell) <= appearances(islands[..done], cell)
     }
 
     (direction, base) = surroundings(survey, cells) else continue
@@ -124,7 +124,7 @@ pub fn find(survey: Grid, limits: Limits) -> List<Spike> {
       depths[cell] = (reading(survey, cell) - base).abs()
     }
 
-    proof walled_patch_is_lone(survey, limits, cells, direction)
+    proof walled_island_is_lone(survey, limits, cells, direction)
     found.push(Spike {
       measurement: areas.measure(survey.frame, cells, depths),
       cells,
@@ -184,8 +184,8 @@ pub fn set_aside(survey: Grid, found: [Spike]) -> Grid {
 }
 
 // Splits the survey at its walls, and merges small pieces that touch, like a truck's cab and bed.
-fn walled_patches(survey: Grid, limits: Limits) -> List<List<Size>> {
-  claim every patch in result { is_walled_patch(survey, limits, patch) }
+fn walled_islands(survey: Grid, limits: Limits) -> List<List<Size>> {
+  claim every island in result { is_walled_island(survey, limits, island) }
   claim every cell in 0..survey.heights.size { appearances(result, cell) <= 1 }
 
   frame = survey.frame
@@ -212,7 +212,7 @@ fn walled_patches(survey: Grid, limits: Limits) -> List<List<Size>> {
     }
   }
 
-  areas.connected(frame, is_loose).filter(patch => is_small(frame, patch, limits))
+  areas.connected(frame, is_loose).filter(island => is_small(frame, island, limits))
 }
 
 // The least step that's a wall. On a coarse grid, a permitted slope may climb more than the spike
@@ -227,45 +227,45 @@ fn is_small(frame: Frame, cells: [Size], limits: Limits) -> Bool {
   i128(cells.size) * frame.cell_area() <= i128(limits.max_spike_area_m2) * 10_000
 }
 
-// Returns which way a patch sticks out, and its base. Returns none if it's beside a gap or the
+// Returns which way an island sticks out, and its base. Returns none if it's beside a gap or the
 // edge, if it's a ledge between higher and lower ground, or if it has a hole that's as low as all
 // the ground around it.
-fn surroundings(survey: Grid, patch: [Size]) -> (Direction, Height)? {
-  proved require every cell in patch { survey.has_reading(cell) }
+fn surroundings(survey: Grid, island: [Size]) -> (Direction, Height)? {
+  proved require every cell in island { survey.has_reading(cell) }
 
   claim if result is some((side, _)) {
-    every cell in patch { faces_one_way(survey, patch, cell, side) }
+    every cell in island { faces_one_way(survey, island, cell, side) }
   }
 
   claim if result is some((:up, _)) {
     any other in 0..survey.heights.size {
-      is_around(survey, patch, other)
-        and every cell in patch { survey.height(cell) > survey.height(other) }
+      is_around(survey, island, other)
+        and every cell in island { survey.height(cell) > survey.height(other) }
     }
   }
 
   claim if result is some((_, base)) {
     any other in 0..survey.heights.size {
-      is_around(survey, patch, other) and survey.height(other) == base
+      is_around(survey, island, other) and survey.height(other) == base
     }
   }
 
-  members = Set.of(patch)
+  members = Set.of(island)
   var ring = Map<Size, Height>(), direction: Direction? = none
-  for at, cell in patch {
+  for at, cell in island {
     invariant every other, height in ring {
-      is_around(survey, patch, other) and survey.height(other) == height
+      is_around(survey, island, other) and survey.height(other) == height
     }
 
     for done, step in touching {
       invariant every other, height in ring {
-        is_around(survey, patch, other) and survey.height(other) == height
+        is_around(survey, island, other) and survey.height(other) == height
       }
 
-      invariant every i in 0..at { faces_one_way(survey, patch, patch[i], direction) }
+      invariant every i in 0..at { faces_one_way(survey, island, island[i], direction) }
       invariant every i in 0..done {
         if survey.frame.neighbor(cell, touching[i]) is some(other) {
-          patch.has(other) or faces(survey, cell, other, direction)
+          island.has(other) or faces(survey, cell, other, direction)
         }
       }
 
@@ -280,7 +280,7 @@ fn surroundings(survey: Grid, patch: [Size]) -> (Direction, Height)? {
 
     prove every other in 0..survey.heights.size {
       if survey.frame.are_touching(cell, other) {
-        patch.has(other) or faces(survey, cell, other, direction)
+        island.has(other) or faces(survey, cell, other, direction)
       }
     } by {
       grid.touching_is_complete(survey.frame, cell, other)
@@ -289,7 +289,7 @@ fn surroundings(survey: Grid, patch: [Size]) -> (Direction, Height)? {
 
   side = try direction
   around = ring.values().sorted()
-  if side is :up and patch.any(cell => reading(survey, cell) <= around[0]) { return none }
+  if side is :up and island.any(cell => reading(survey, cell) <= around[0]) { return none }
   (side, around[around.size / 2])
 }
 

@@ -22,7 +22,7 @@ test "a truck on a ramp is one spike, measured from the ground around it" {
   ]
 }
 
-test "a patch over the spike area is ground, even if it's a single cell" {
+test "an island over the spike area is ground, even if it's a single cell" {
   pair = sketch(["0 0 0 0", "0 900 900 0", "0 0 0 0"], cell_size: 400)
   expect find(pair, Limits { ..limits, max_spike_area_m2: 32 }).size == 1
   expect find(pair, Limits { ..limits, max_spike_area_m2: 31 }).is_empty()
@@ -144,26 +144,26 @@ test "no part of a closed bank on an even slope is set aside, whatever the limit
   }
 }
 
-// Walls the patch up, and searches for a way off the grid from each other cell.
-fn model_encloses(frame: Frame, patch: [Size]) -> Bool {
-  heights = List.filled_by(frame.cell_count(), cell => some(Height(Int(patch.has(cell)))))
+// Walls the island up, and searches for a way off the grid from each other cell.
+fn model_encloses(frame: Frame, island: [Size]) -> Bool {
+  heights = List.filled_by(frame.cell_count(), cell => some(Height(Int(island.has(cell)))))
   walled = Grid { frame, heights }
-  var beside = patch.flat_map(cell => around(frame, cell)).sorted()
+  var beside = island.flat_map(cell => around(frame, cell)).sorted()
   beside.dedup()
-  beside.any(cell => not patch.has(cell) and not can_escape(walled, cell, 0))
+  beside.any(cell => not island.has(cell) and not can_escape(walled, cell, 0))
 }
 
 // Whether the cell is less than half of `spike_height` above its ground line in this direction.
-fn model_is_low(survey: Grid, patch: [Size], cell: Size, stride: Int, spike_height: Int) -> Bool {
+fn model_is_low(survey: Grid, island: [Size], cell: Size, stride: Int, spike_height: Int) -> Bool {
   var back = 1, ahead = 1
-  while patch.has(cell - back * stride) { back += 1 }
-  while patch.has(cell + ahead * stride) { ahead += 1 }
+  while island.has(cell - back * stride) { back += 1 }
+  while island.has(cell + ahead * stride) { ahead += 1 }
   (from, to) = (reading(survey, cell - back * stride), reading(survey, cell + ahead * stride))
   2 * (reading(survey, cell) - from) * (back + ahead) - 2 * (to - from) * back
     < spike_height * (back + ahead)
 }
 
-test "a raised patch of any shape is a spike unless it encloses a cell or has a low one" {
+test "a raised island of any shape is a spike unless it encloses a cell or has a low one" {
   frame = Frame { columns: 9, rows: 8, cell_size: 100 }
   var enclosing = 0, low = 0, lone = 0
   for seed in 0..1000 {
@@ -172,31 +172,31 @@ test "a raised patch of any shape is a spike unless it encloses a cell or has a 
       not frame.is_edge(cell) and rng.below(10) < 5 + seed % 5
     })
 
-    patch = areas.connected(frame, is_raised).max_by(cells => cells.size)?.sorted() else continue
+    island = areas.connected(frame, is_raised).max_by(cells => cells.size)?.sorted() else continue
 
-    // Uneven ground, and a patch that may have beds at about half the spike height.
+    // Uneven ground, and an island that may have beds at about half the spike height.
     var heights = List.filled_by(frame.cell_count(), _ => some(Height(rng.below(4))))
-    for cell in patch {
-      is_inner = around(frame, cell).all(other => patch.has(other))
+    for cell in island {
+      is_inner = around(frame, cell).all(other => island.has(other))
       heights[cell] = Height(if is_inner and rng.below(2) == 0 { 50 + rng.below(6) } else { 200 })
     }
 
-    // A yard that's small enough would join the patch, so the area limit leaves it no room.
+    // A yard that's small enough would join the island, so the area limit leaves it no room.
     survey = Grid { frame, heights }
     spike_height = 100 + seed % 2
-    site = Limits { ..limits, min_spike_height_cm: spike_height, max_spike_area_m2: patch.size }
+    site = Limits { ..limits, min_spike_height_cm: spike_height, max_spike_area_m2: island.size }
     found = find(survey, site).map(spike => spike.cells.sorted())
-    if model_encloses(frame, patch) {
+    if model_encloses(frame, island) {
       enclosing += 1
       expect found.is_empty()
-    } else if patch.any(cell => {
-      [1, frame.columns].any(stride => model_is_low(survey, patch, cell, stride, spike_height))
+    } else if island.any(cell => {
+      [1, frame.columns].any(stride => model_is_low(survey, island, cell, stride, spike_height))
     }) {
       low += 1
       expect found.is_empty()
     } else {
       lone += 1
-      expect found == [patch]
+      expect found == [island]
     }
   }
 

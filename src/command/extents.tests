@@ -273,7 +273,7 @@ test "a past survey's edge inside the survey is a gap, beside which nothing is a
   with_tool(() => {
     for name in ["survey", "permit"] { write_grid(name, level(5, 5, "10")) }
 
-    // Its ground is small enough to be one patch with the peak, and that patch is beside the gap.
+    // Its ground is small enough to be one island with the peak, and that island is beside the gap.
     peak = sketch(["900 900 900", "900 1200 900", "900 900 900"])
     (east, north) = each((0, 0), (1, 1), (2, 2), (0, 2), (2, 0), (1, 0), (0, 1))
     past = moved(peak, east, north)

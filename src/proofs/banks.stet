@@ -1,55 +1,56 @@
-// Why a patch with a whole ring around it encloses nothing, and why no bank on an even slope
+// Why an island with a whole ring around it encloses nothing, and why no bank on an even slope
 // passes.
 part of banks
 
-// The ring has each cell that touches the patch, and none of the patch's own.
-spec fn is_ring(frame: Frame, patch: [Size], ring: [Size]) -> Bool {
-  every cell in ring { cell < frame.cell_count() and not patch.has(cell) } and every cell in patch {
-    every other in 0..frame.cell_count() {
-      if frame.are_touching(cell, other) { patch.has(other) or ring.has(other) }
+// The ring has each cell that touches the island, and none of the island's own.
+spec fn is_ring(frame: Frame, island: [Size], ring: [Size]) -> Bool {
+  every cell in ring { cell < frame.cell_count() and not island.has(cell) }
+    and every cell in island {
+      every other in 0..frame.cell_count() {
+        if frame.are_touching(cell, other) { island.has(other) or ring.has(other) }
+      }
     }
-  }
 }
 
 proof fn whole_ring_leaves_no_yard(
   frame: Frame,
-  patch: [Size],
+  island: [Size],
   ring: [Size],
   pieces: [List<Size>],
 ) {
-  require every cell in patch { cell < frame.cell_count() and not frame.is_edge(cell) }
-  require is_ring(frame, patch, ring) and pieces.size <= 1
+  require every cell in island { cell < frame.cell_count() and not frame.is_edge(cell) }
+  require is_ring(frame, island, ring) and pieces.size <= 1
   require every cell: Size { appearances(pieces, cell) == Int(ring.has(cell)) }
   require every piece in pieces { areas.is_piece_of(frame, piece, ring) }
 
-  claim every yard: Yard { not encloses(frame, patch, yard.cells) } by {
-    if encloses(frame, patch, yard.cells) {
+  claim every yard: Yard { not encloses(frame, island, yard.cells) } by {
+    if encloses(frame, island, yard.cells) {
       if pieces.size == 1 {
         areas.piece_is_on_one_side(frame, pieces[0], yard.cells, pieces[0].size)
       }
 
-      no_way_north(frame, patch, ring, yard.cells, yard.cells[0])
+      no_way_north(frame, island, ring, yard.cells, yard.cells[0])
     }
   }
 }
 
 // If the ring were all in the yard, or all outside it, a walk north from the yard would never reach
 // the grid's edge.
-proof fn no_way_north(frame: Frame, patch: [Size], ring: [Size], yard: [Size], cell: Size) {
-  require every each in patch { each < frame.cell_count() and not frame.is_edge(each) }
-  require is_ring(frame, patch, ring) and encloses(frame, patch, yard)
+proof fn no_way_north(frame: Frame, island: [Size], ring: [Size], yard: [Size], cell: Size) {
+  require every each in island { each < frame.cell_count() and not frame.is_edge(each) }
+  require is_ring(frame, island, ring) and encloses(frame, island, yard)
   require every a in ring {
     every b in ring { yard.has(a) == yard.has(b) }
   }
 
-  require yard.has(cell) or (patch.has(cell) and any each in ring { yard.has(each) })
+  require yard.has(cell) or (island.has(cell) and any each in ring { yard.has(each) })
 
   decreases cell
 
   claim false
 
   north = cell - frame.columns
-  no_way_north(frame, patch, ring, yard, north)
+  no_way_north(frame, island, ring, yard, north)
 }
 
 // A plane, whose height in centimeters is `(base + east * column + south * row) / scale`.
@@ -73,61 +74,61 @@ pub proof fn whole_bank_is_told(
   slope: EvenSlope,
   bank: [Size],
   floor: [Size],
-  patch: [Size],
+  island: [Size],
 ) {
-  require is_banked_slope(survey, slope, bank, floor) and every cell in bank { patch.has(cell) }
-  require every cell in patch {
+  require is_banked_slope(survey, slope, bank, floor) and every cell in bank { island.has(cell) }
+  require every cell in island {
     cell < survey.heights.size and not survey.frame.is_edge(cell)
   }
 
-  claim not is_no_bank(survey, limits, patch)
+  claim not is_no_bank(survey, limits, island)
 
-  if floor.find_where(cell => patch.has(cell)) is some(found) {
+  if floor.find_where(cell => island.has(cell)) is some(found) {
     cell = floor[found]
-    run_exists(survey.frame, patch, cell, cell, 1)
-    prove every first in patch {
+    run_exists(survey.frame, island, cell, cell, 1)
+    prove every first in island {
       every length: Size {
-        if is_row_run(survey.frame, patch, cell, first, length) {
+        if is_row_run(survey.frame, island, cell, first, length) {
           not is_clear(survey, limits, first, 1, length, cell - first)
         }
       }
     } by {
-      if is_row_run(survey.frame, patch, cell, first, length) {
+      if is_row_run(survey.frame, island, cell, first, length) {
         untouched_is_low(survey, limits, slope, first, length, cell - first)
       }
     }
   } else {
-    // The floor is all left out of the patch, which encloses it as the bank does.
-    prove encloses(survey.frame, patch, floor)
+    // The floor is all left out of the island, which encloses it as the bank does.
+    prove encloses(survey.frame, island, floor)
   }
 }
 
 // The run takes in `cell`, and the ground at both of its ends is in the same row.
-spec fn is_row_run(frame: Frame, patch: [Size], cell: Int, first: Size, length: Size) -> Bool {
-  is_run(patch, first, 1, length)
+spec fn is_row_run(frame: Frame, island: [Size], cell: Int, first: Size, length: Size) -> Bool {
+  is_run(island, first, 1, length)
     and first <= cell < first + length
     and first + length < frame.cell_count()
     and 0 < frame.column(first) < frame.columns - length
 }
 
-// Grows a stretch of a row until it crosses the patch.
-proof fn run_exists(frame: Frame, patch: [Size], cell: Int, start: Size, count: Size) {
-  require every each in patch { each < frame.cell_count() and not frame.is_edge(each) }
-  require start <= cell < start + count and every at in 0..count { is_in(patch, start + at) }
+// Grows a stretch of a row until it crosses the island.
+proof fn run_exists(frame: Frame, island: [Size], cell: Int, start: Size, count: Size) {
+  require every each in island { each < frame.cell_count() and not frame.is_edge(each) }
+  require start <= cell < start + count and every at in 0..count { is_in(island, start + at) }
   require frame.column(start) + count <= frame.columns
 
   decreases frame.columns - count
 
-  claim any first in patch {
-    any length: Size { is_row_run(frame, patch, cell, first, length) }
+  claim any first in island {
+    any length: Size { is_row_run(frame, island, cell, first, length) }
   }
 
-  prove is_in(patch, start + 0) and is_in(patch, start + (count - 1))
+  prove is_in(island, start + 0) and is_in(island, start + (count - 1))
 
-  if is_in(patch, start - 1) {
-    run_exists(frame, patch, cell, start - 1, count + 1)
-  } else if is_in(patch, start + count) {
-    run_exists(frame, patch, cell, start, count + 1)
+  if is_in(island, start - 1) {
+    run_exists(frame, island, cell, start - 1, count + 1)
+  } else if is_in(island, start + count) {
+    run_exists(frame, island, cell, start, count + 1)
   }
 }
 

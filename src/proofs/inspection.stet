@@ -54,7 +54,7 @@ proof fn kinds_stay_apart(
 }
 
 spec fn is_listing(listed: [Finding], all: [Finding], tolerance: Int) -> Bool {
-  is_permutation(listed, all.filter(finding => not finding.is_within(tolerance)))
+  is_permutation(listed, all.filter(finding => not finding.is_tolerated(tolerance)))
 }
 
 proof fn sifting_loses_nothing(
@@ -93,13 +93,13 @@ proof fn listing_keeps_cell(
 
   claim 0 <= after <= before
   claim after == before or any finding in with_kind(all, kind) {
-    finding.cells.has(cell) and finding.is_within(tolerance)
+    finding.cells.has(cell) and finding.is_tolerated(tolerance)
   }
 
   prove after == listed.sum(finding => share(finding, kind, cell))
   prove before == all.sum(finding => share(finding, kind, cell))
   prove after == all
-    .filter(finding => not finding.is_within(tolerance))
+    .filter(finding => not finding.is_tolerated(tolerance))
     .sum(finding => share(finding, kind, cell))
 }
 
@@ -140,7 +140,7 @@ proof fn listing_keeps_hollows(
   claim lists_hollows(with_kind(listed, :hollow), pools, footprint, tolerance)
 
   prove every finding in with_kind(all, :hollow) {
-    finding.is_within(tolerance) or with_kind(listed, :hollow).has(finding)
+    finding.is_tolerated(tolerance) or with_kind(listed, :hollow).has(finding)
   }
 
   prove every cell in 0..footprint.size { appearances(with_kind(listed, :hollow), cell) <= 1 } by {
@@ -188,7 +188,7 @@ proof fn spikes_become_findings(
   lone: [spikes.Spike],
   survey: Grid,
   limits: Limits,
-  judged: Grid,
+  ground: Grid,
 ) {
   require found.size == lone.size and every i, spike in lone {
     found[i].cells == spike.cells
@@ -197,12 +197,12 @@ proof fn spikes_become_findings(
       and spikes.is_measured_from(survey, spike.cells, spike.base, spike.measurement)
   }
 
-  require judged.frame == survey.frame and every cell, height in judged.heights {
+  require ground.frame == survey.frame and every cell, height in ground.heights {
     times = appearances(lone, cell)
     times <= 1 and if times > 0 { height is none } else { height == survey.heights[cell] }
   }
 
-  claim lists_spikes(found, survey, limits, judged)
+  claim lists_spikes(found, survey, limits, ground)
 }
 
 proof fn no_depth_is_no_area(found: [Finding], frame: Frame, depths: [Depth], tolerance: Depth) {
@@ -214,16 +214,16 @@ proof fn no_depth_is_no_area(found: [Finding], frame: Frame, depths: [Depth], to
 proof fn sound_ground_needs_no_cut(
   limits: Limits,
   permit: Grid,
-  judged: Grid,
+  ground: Grid,
   waste: [Height?],
   inside: Grid,
   cuts: [Depth],
 ) {
   limit = limits.max_slope
 
-  require is_sound_site(limits, permit, judged, waste) and inside.frame == judged.frame
+  require is_sound_site(limits, permit, ground, waste) and inside.frame == ground.frame
   require every cell, height in inside.heights {
-    height is none or (is_judged(permit, judged, cell) and height == judged.heights[cell])
+    height is none or (is_judged(permit, ground, cell) and height == ground.heights[cell])
   }
 
   require every cell, depth in cuts {
@@ -240,21 +240,21 @@ proof fn sound_ground_needs_no_cut(
 proof fn sound_ground_holds_no_water(
   limits: Limits,
   permit: Grid,
-  judged: Grid,
+  ground: Grid,
   waste: [Height?],
   outcome: Outcome,
   pools: [water.Hollow],
 ) {
-  require is_sound_site(limits, permit, judged, waste)
+  require is_sound_site(limits, permit, ground, waste)
   require outcome.footprint == permit.heights.map(top => top is not none)
-  require every hollow in pools { water.holds_water(judged, hollow) }
+  require every hollow in pools { water.holds_water(ground, hollow) }
   require lists_hollows(outcome.found(:hollow), pools, outcome.footprint, limits.tolerance_cm)
 
   claim outcome.found(:hollow).size == 0
 
   prove every hollow in pools {
     every cell in hollow.cells {
-      water.is_trapped(judged, cell, 1) and not is_judged(permit, judged, cell)
+      water.is_trapped(ground, cell, 1) and not is_judged(permit, ground, cell)
     }
   }
 }

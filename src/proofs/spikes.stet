@@ -1,4 +1,4 @@
-// Why each patch that `find` keeps is a lone spike.
+// Why each island that `find` keeps is a lone spike.
 part of spikes
 
 // The cell is inland, and a wall parts it from any surveyed neighbor that isn't loose.
@@ -12,14 +12,14 @@ spec fn is_walled_off(survey: Grid, wall: Int, cell: Size, is_loose: [Bool]) -> 
   }
 }
 
-spec fn is_walled_patch(survey: Grid, limits: Limits, patch: [Size]) -> Bool {
+spec fn is_walled_island(survey: Grid, limits: Limits, island: [Size]) -> Bool {
   frame = survey.frame
-  areas.is_one_piece(frame, patch)
-    and is_vehicle_sized(frame, limits, patch)
-    and every cell in patch { survey.has_reading(cell) and not frame.is_edge(cell) }
-    and every cell in patch {
+  areas.is_one_piece(frame, island)
+    and is_vehicle_sized(frame, limits, island)
+    and every cell in island { survey.has_reading(cell) and not frame.is_edge(cell) }
+    and every cell in island {
       every other in 0..survey.heights.size {
-        if survey.has_reading(other) and frame.are_touching(cell, other) and not patch.has(other) {
+        if survey.has_reading(other) and frame.are_touching(cell, other) and not island.has(other) {
           (survey.height(cell) - survey.height(other)).abs() >= wall_height(frame, limits)
         }
       }
@@ -32,10 +32,10 @@ spec fn faces(survey: Grid, cell: Size, other: Int, direction: Direction?) -> Bo
     and stands_out(survey, cell, other, side) >= 0
 }
 
-spec fn faces_one_way(survey: Grid, patch: [Size], cell: Size, direction: Direction?) -> Bool {
+spec fn faces_one_way(survey: Grid, island: [Size], cell: Size, direction: Direction?) -> Bool {
   every other in 0..survey.heights.size {
     if survey.frame.are_touching(cell, other) {
-      patch.has(other) or faces(survey, cell, other, direction)
+      island.has(other) or faces(survey, cell, other, direction)
     }
   }
 }
@@ -46,20 +46,21 @@ proof fn high_step_is_wall(frame: Frame, limits: Limits, step: Int) {
   claim step > 0 and is_wall(frame, limits, step)
 }
 
-proof fn walled_patch_is_lone(survey: Grid, limits: Limits, patch: [Size], direction: Direction) {
-  require is_walled_patch(survey, limits, patch) and (patch.size == 1 or direction is :up)
-  require every cell in patch { faces_one_way(survey, patch, cell, direction) }
-  require direction is :down or banks.is_no_bank(survey, limits, patch)
+proof fn walled_island_is_lone(survey: Grid, limits: Limits, island: [Size], direction: Direction) {
+  require is_walled_island(survey, limits, island) and (island.size == 1 or direction is :up)
+  require every cell in island { faces_one_way(survey, island, cell, direction) }
+  require direction is :down or banks.is_no_bank(survey, limits, island)
   require any other in 0..survey.heights.size {
-    is_around(survey, patch, other)
-      and (direction is :down or every cell in patch { survey.height(cell) > survey.height(other) })
+    is_around(survey, island, other)
+      and (direction is :down
+        or every cell in island { survey.height(cell) > survey.height(other) })
   }
 
-  claim is_lone(survey, limits, patch, direction)
+  claim is_lone(survey, limits, island, direction)
 
-  prove every cell in patch {
+  prove every cell in island {
     every other in 0..survey.heights.size {
-      if survey.frame.are_touching(cell, other) and not patch.has(other) {
+      if survey.frame.are_touching(cell, other) and not island.has(other) {
         step = stands_out(survey, cell, other, direction)
         step > 0 and is_wall(survey.frame, limits, step)
       }
