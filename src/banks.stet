@@ -127,11 +127,11 @@ fn has_low_cell(
 fn dips(survey: Grid, limits: Limits, first: Size, stride: Size, length: Size) -> Bool {
   claim result == any at in 0..length { not is_clear(survey, limits, first, stride, length, at) }
 
-  (before, after) = (reading(survey, first - stride), reading(survey, first + length * stride))
+  (before, after) = (survey.reading(first - stride), survey.reading(first + length * stride))
   least = i128(length + 1) * max(limits.min_spike_height_cm, 2)
   for at in 0..length {
     line = (length + 1) * before + (at + 1) * (after - before)
-    if 2 * ((length + 1) * reading(survey, first + at * stride) - line) < least { return true }
+    if 2 * ((length + 1) * survey.reading(first + at * stride) - line) < least { return true }
   }
 
   false
@@ -183,8 +183,4 @@ fn ring_around(frame: Frame, island: [Size], members: Set<Size>) -> List<Size> {
   }
 
   ring
-}
-
-fn reading(survey: Grid, cell: Size) -> Height {
-  survey.heights[cell] else panic("an island and the ground around it are surveyed")
 }

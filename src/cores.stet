@@ -22,8 +22,7 @@ fn Depths.at(self, cell: Size) -> Depth {
 
   match self {
     :by_cell(depths) => depths[cell]
-    :under_water(ground, level) =>
-      Depth(level - (ground.heights[cell] else panic("a hollow's cells have readings")))
+    :under_water(ground, level) => Depth(level - ground.reading(cell))
   }
 }
 

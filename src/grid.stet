@@ -27,6 +27,11 @@ pub data Frame {
 pub data Grid { frame: Frame, heights: List<Height?> }
   where heights.size == frame.columns * frame.rows
 
+// For a cell that's known to have one.
+pub fn Grid.reading(self, cell: Size) -> Height {
+  @heights[cell] else panic("the cell was known to have a reading")
+}
+
 pub spec fn Grid.has_reading(self, cell: Int) -> Bool {
   0 <= cell < @heights.size and @heights[cell] is not none
 }

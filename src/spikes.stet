@@ -29,7 +29,6 @@ pub spec fn is_lone(survey: Grid, limits: Limits, cells: [Size], direction: Dire
     and is_vehicle_sized(survey.frame, limits, cells)
     and (cells.size == 1 or direction is :up)
     and every cell in cells { is_walled_in(survey, limits, cells, cell, direction) }
-    and every cell in cells { stands_out_somewhere(survey, cells, cell, direction) }
     and (direction is :down or banks.is_no_bank(survey, limits, cells))
 }
 
@@ -51,18 +50,6 @@ pub spec fn is_walled_in(
       survey.has_reading(other)
         and is_wall(frame, limits, stands_out(survey, cell, other, direction))
     }
-  }
-}
-
-// The cell is above the lowest ground around a raised island, or below the highest around a pit.
-pub spec fn stands_out_somewhere(
-  survey: Grid,
-  island: [Size],
-  cell: Size,
-  direction: Direction,
-) -> Bool {
-  any other in 0..survey.heights.size {
-    is_around(survey, island, other) and stands_out(survey, cell, other, direction) > 0
   }
 }
 
@@ -121,7 +108,7 @@ pub fn find(survey: Grid, limits: Limits) -> List<Spike> {
     for at, cell in cells {
       invariant every i in 0..at { depths[cells[i]] == (survey.height(cells[i]) - base).abs() }
 
-      depths[cell] = (reading(survey, cell) - base).abs()
+      depths[cell] = (survey.reading(cell) - base).abs()
     }
 
     proof walled_island_is_lone(survey, limits, cells, direction)
@@ -134,6 +121,29 @@ pub fn find(survey: Grid, limits: Limits) -> List<Spike> {
   }
 
   found
+}
+
+// Each cell of a raised spike is above the lowest ground around it, and a pit is below the highest.
+// That takes no check of its own, since the ground lines and the walls see to it.
+pub proof fn spike_stands_out(
+  survey: Grid,
+  limits: Limits,
+  cells: [Size],
+  direction: Direction,
+  cell: Size,
+) {
+  require is_lone(survey, limits, cells, direction) and cells.has(cell)
+
+  claim any other in 0..survey.heights.size {
+    is_around(survey, cells, other) and stands_out(survey, cell, other, direction) > 0
+  }
+
+  if direction is :up {
+    banks.clear_cell_is_above_ground(survey, limits, cells, cell)
+  } else {
+    prove survey.frame.are_touching(cell, cell - 1) and not cells.has(cell - 1)
+    prove is_around(survey, cells, cell - 1) and stands_out(survey, cell, cell - 1, direction) > 0
+  }
 }
 
 // On any even slope, a whole closed bank with untouched ground inside is never set aside.
@@ -191,7 +201,7 @@ fn walled_islands(survey: Grid, limits: Limits) -> List<List<Size>> {
   frame = survey.frame
   wall = wall_height(frame, limits)
   pieces = areas.joined(frame, survey.heights.map(height => height is not none), (a, b) => {
-    (reading(survey, a) - reading(survey, b)).abs() < wall
+    (survey.reading(a) - survey.reading(b)).abs() < wall
   })
 
   var is_loose = List.filled(survey.heights.size, false)
@@ -228,20 +238,12 @@ fn is_small(frame: Frame, cells: [Size], limits: Limits) -> Bool {
 }
 
 // Returns which way an island sticks out, and its base. Returns none if it's beside a gap or the
-// edge, if it's a ledge between higher and lower ground, or if it has a hole that's as low as all
-// the ground around it.
+// edge, or if it's a ledge between higher and lower ground.
 fn surroundings(survey: Grid, island: [Size]) -> (Direction, Height)? {
   proved require every cell in island { survey.has_reading(cell) }
 
   claim if result is some((side, _)) {
     every cell in island { faces_one_way(survey, island, cell, side) }
-  }
-
-  claim if result is some((:up, _)) {
-    any other in 0..survey.heights.size {
-      is_around(survey, island, other)
-        and every cell in island { survey.height(cell) > survey.height(other) }
-    }
   }
 
   claim if result is some((_, base)) {
@@ -272,7 +274,7 @@ fn surroundings(survey: Grid, island: [Size]) -> (Direction, Height)? {
       other = try survey.frame.neighbor(cell, step)
       if members.has(other) { continue }
       beside = try survey.heights[other]
-      here: Direction = if reading(survey, cell) > beside { :up } else { :down }
+      here: Direction = if survey.reading(cell) > beside { :up } else { :down }
       if direction is some(elsewhere) and elsewhere != here { return none }
       direction = here
       ring[other] = beside
@@ -289,10 +291,5 @@ fn surroundings(survey: Grid, island: [Size]) -> (Direction, Height)? {
 
   side = try direction
   around = ring.values().sorted()
-  if side is :up and island.any(cell => reading(survey, cell) <= around[0]) { return none }
   (side, around[around.size / 2])
-}
-
-fn reading(survey: Grid, cell: Size) -> Height {
-  survey.heights[cell] else panic("pieces are made of surveyed cells")
 }

@@ -158,8 +158,8 @@ fn model_is_low(survey: Grid, island: [Size], cell: Size, stride: Int, spike_hei
   var back = 1, ahead = 1
   while island.has(cell - back * stride) { back += 1 }
   while island.has(cell + ahead * stride) { ahead += 1 }
-  (from, to) = (reading(survey, cell - back * stride), reading(survey, cell + ahead * stride))
-  2 * (reading(survey, cell) - from) * (back + ahead) - 2 * (to - from) * back
+  (from, to) = (survey.reading(cell - back * stride), survey.reading(cell + ahead * stride))
+  2 * (survey.reading(cell) - from) * (back + ahead) - 2 * (to - from) * back
     < spike_height * (back + ahead)
 }
 

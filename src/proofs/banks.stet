@@ -103,6 +103,57 @@ pub proof fn whole_bank_is_told(
   }
 }
 
+// A cell that's clear of its row's ground line is above the ground at one end of that line.
+pub proof fn clear_cell_is_above_ground(survey: Grid, limits: Limits, island: [Size], cell: Size) {
+  frame = survey.frame
+
+  require stands_clear(survey, limits, island, 1) and island.has(cell)
+  require every each in island { each < survey.heights.size and not frame.is_edge(each) }
+
+  claim is_above_ground(survey, island, cell)
+
+  run_exists(frame, island, cell, cell, 1)
+  prove every first in island {
+    every length: Size {
+      if is_row_run(frame, island, cell, first, length) { is_above_ground(survey, island, cell) }
+    }
+  } by {
+    if is_row_run(frame, island, cell, first, length) {
+      clear_cell_is_above_an_end(survey, limits, island, cell, first, length)
+    }
+  }
+}
+
+pub spec fn is_above_ground(survey: Grid, island: [Size], cell: Size) -> Bool {
+  any other in 0..survey.heights.size {
+    not island.has(other)
+      and survey.height(cell) > survey.height(other)
+      and any member in island { survey.frame.are_touching(member, other) }
+  }
+}
+
+proof fn clear_cell_is_above_an_end(
+  survey: Grid,
+  limits: Limits,
+  island: [Size],
+  cell: Size,
+  first: Size,
+  length: Size,
+) {
+  (frame, last) = (survey.frame, first + length - 1)
+
+  require is_row_run(frame, island, cell, first, length)
+  require is_clear(survey, limits, first, 1, length, cell - first)
+
+  claim is_above_ground(survey, island, cell)
+
+  prove survey.height(cell) > min(survey.height(first - 1), survey.height(first + length))
+  prove is_in(island, first + 0 * 1) and is_in(island, first + (length - 1) * 1)
+  prove island.has(first) and island.has(last)
+  prove frame.are_touching(first, first - 1)
+  prove frame.are_touching(last, first + length)
+}
+
 // The run takes in `cell`, and the ground at both of its ends is in the same row.
 spec fn is_row_run(frame: Frame, island: [Size], cell: Int, first: Size, length: Size) -> Bool {
   is_run(island, first, 1, length)

@@ -50,11 +50,6 @@ proof fn walled_island_is_lone(survey: Grid, limits: Limits, island: [Size], dir
   require is_walled_island(survey, limits, island) and (island.size == 1 or direction is :up)
   require every cell in island { faces_one_way(survey, island, cell, direction) }
   require direction is :down or banks.is_no_bank(survey, limits, island)
-  require any other in 0..survey.heights.size {
-    is_around(survey, island, other)
-      and (direction is :down
-        or every cell in island { survey.height(cell) > survey.height(other) })
-  }
 
   claim is_lone(survey, limits, island, direction)
 
