@@ -240,12 +240,7 @@ pub spec fn is_exact(
 pub fn measure(frame: Frame, cells: [Size], depths: [Depth]) -> Measurement {
   require not cells.is_empty() and cells.all(cell => cell < depths.size)
 
-  // The volume is the exact sum over the cells.
-  claim result.volume == cells.sum(cell => depths[cell]) * frame.cell_size * frame.cell_size
-
-  // The depth is the area's greatest, and is found at the cell that's named.
-  claim cells.has(result.deepest_cell) and result.depth == depths[result.deepest_cell]
-  claim every cell in cells { depths[cell] <= result.depth }
+  claim is_exact(frame, cells, result, cell => depths[cell])
 
   measure_by(frame, cells, cell => depths[cell])
 }

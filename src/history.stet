@@ -12,12 +12,7 @@ pub data Change {
 pub fn change(earlier: Grid, ground: Grid, footprint: [Bool]) -> Change {
   require earlier.heights.size == footprint.size and ground.heights.size == footprint.size
 
-  // Raised less lowered is the exact net change, to which a missing reading adds nothing.
-  claim result.raised - result.lowered
-    == net_rise(earlier.heights, ground.heights, footprint, footprint.size) * ground.frame.cell_size
-      * ground.frame.cell_size
-
-  // So is each volume by itself.
+  // Each volume is the exact sum, to which a missing reading adds nothing.
   spec cell_area = ground.frame.cell_size * ground.frame.cell_size
   claim result.raised == rise(earlier, ground, footprint, true, footprint.size) * cell_area
   claim result.lowered == rise(ground, earlier, footprint, true, footprint.size) * cell_area
@@ -25,7 +20,6 @@ pub fn change(earlier: Grid, ground: Grid, footprint: [Bool]) -> Change {
 
   var compared_cells: Size = 0, raised = 0, lowered = 0, raised_outside = 0
   for cell, is_inside in footprint {
-    invariant raised - lowered == net_rise(earlier.heights, ground.heights, footprint, cell)
     invariant raised == rise(earlier, ground, footprint, true, cell)
     invariant lowered == rise(ground, earlier, footprint, true, cell)
     invariant raised_outside == rise(earlier, ground, footprint, false, cell)
@@ -46,14 +40,6 @@ pub fn change(earlier: Grid, ground: Grid, footprint: [Bool]) -> Change {
     lowered: lowered * area,
     raised_outside: raised_outside * area,
   }
-}
-
-spec fn net_rise(earlier: [Height?], ground: [Height?], footprint: [Bool], count: Int) -> Int {
-  range_list(0, count)
-    .sum(cell => match (footprint.get(cell), earlier.get(cell), ground.get(cell)) {
-      (some(true), some(some(before)), some(some(now))) => now - before
-      else => 0
-    })
 }
 
 // How far `to` stands above `from`, over the first `count` cells on one side of the boundary.
