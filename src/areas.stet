@@ -240,7 +240,7 @@ pub spec fn is_exact(
 pub fn measure(frame: Frame, cells: [Size], depths: [Depth]) -> Measurement {
   require not cells.is_empty() and cells.all(cell => cell < depths.size)
 
-  claim is_exact(frame, cells, result, cell => depths[cell])
+  claim is_exact(frame, cells, result, cell => depths.get(cell) else 0)
 
   measure_by(frame, cells, cell => depths[cell])
 }

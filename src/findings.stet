@@ -2,12 +2,13 @@
 import ./areas { Area, Depth, Measurement, Splitter, appearances }
 import ./cores { Core, Depths }
 import ./grid { Frame, Grid, Height }
-import ./patches
 import ./site { Limits }
 import ./spikes
-import ./water
+import ./water { Hollow }
 
-pub table Kind    | heading: Str       | letter: Str | is_violation: Bool | has_cores: Bool {
+// The tolerance and the noise limits apply to faults. A possible hollow is the one fault that
+// isn't a violation.
+pub table Kind    | heading: Str       | letter: Str | is_violation: Bool | is_fault: Bool {
   overfill        | "Overfill"         | "O"         | true               | true
   steep_face      | "Steep faces"      | "S"         | true               | true
   thin_cover      | "Thin cover"       | "C"         | true               | true
@@ -20,7 +21,7 @@ pub table Kind    | heading: Str       | letter: Str | is_violation: Bool | has_
 // Names the finding at this position among those of its kind, the same way in every format.
 pub fn Kind.label(self, index: Size) -> Text { "{@letter}{index + 1}" }
 
-pub type Detail = spill(water.Spill) | may_fill_to(Height) | spike(spikes.Direction) | lasting_spike
+pub type Detail = fills_to(Height, water.Spill?) | spike(spikes.Direction) | lasting_spike
 
 // Its cells are numbered in the grid that `Outcome.frame_of` gives for its kind.
 pub data Finding {
@@ -73,6 +74,39 @@ pub spec fn lists_areas(found: [Finding], frame: Frame, depths: [Depth], toleran
     }
 }
 
+// The findings are the hollows that reach into the footprint and are deeper than the tolerance: all
+// of them, once each.
+pub spec fn lists_hollows(
+  found: [Finding],
+  all: [Hollow],
+  footprint: [Bool],
+  tolerance: Int,
+) -> Bool {
+  every finding in found {
+    any hollow in all {
+      counts(hollow, footprint, tolerance) and describes(finding, hollow)
+    }
+  }
+    and every hollow in all {
+      if counts(hollow, footprint, tolerance) {
+        any finding in found { describes(finding, hollow) }
+      }
+    }
+    and every cell in 0..footprint.size { appearances(found, cell) <= 1 }
+}
+
+pub spec fn counts(hollow: Hollow, footprint: [Bool], tolerance: Int) -> Bool {
+  hollow.measurement.depth > tolerance and any cell in hollow.cells { footprint.get(cell) == true }
+}
+
+pub spec fn describes(finding: Finding, hollow: Hollow) -> Bool {
+  finding.cells == hollow.cells
+    and finding.measurement == hollow.measurement
+    and finding.detail is some(:fills_to(level, spill))
+    and level == hollow.level
+    and spill == hollow.spill
+}
+
 // The finding has all of its real cores, and nothing else as one.
 pub spec fn has_cores(finding: Finding, frame: Frame, limits: Limits, depths: Depths) -> Bool {
   cores.lists_real(finding.cores, frame, limits, finding.kind, finding.cells, depths)
@@ -95,11 +129,7 @@ pub spec fn has_water_cores(found: [Finding], ground: Grid, limits: Limits) -> B
 
 // Claims only use this for a hollow or a possible hollow.
 pub spec fn Finding.water_level(self) -> Height {
-  match @detail {
-    some(:spill(spill)) => spill.level
-    some(:may_fill_to(level)) => level
-    else => 0
-  }
+  if @detail is some(:fills_to(level, _)) { level } else { 0 }
 }
 
 // The connected areas of the cells that have a depth.
@@ -117,37 +147,42 @@ pub fn from_depths(kind: Kind, frame: Frame, depths: [Depth], limits: Limits) ->
   })
 }
 
-pub fn from_hollow(
-  edit splitter: Splitter,
+// The hollows, or the possible ones, that reach into the footprint. Each is reported whole.
+pub fn from_hollows(
+  kind: Kind,
   ground: Grid,
+  all: [Hollow],
+  footprint: [Bool],
   limits: Limits,
-  hollow: water.Hollow,
-) -> Finding {
-  proved require splitter.frame == ground.frame
+) -> List<Finding> {
+  require footprint.size == ground.heights.size
+  proved require every hollow in all { water.is_sheet(ground, hollow) }
+  proved require every cell in 0..footprint.size { appearances(all, cell) <= 1 }
 
-  claim splitter.frame == ground.frame
-  claim has_cores(result, ground.frame, limits, :under_water(ground, result.water_level()))
+  claim every finding in result { finding.kind == kind }
+  claim lists_hollows(result, all, footprint, 0)
+  claim has_water_cores(result, ground, limits)
 
-  Finding {
-    kind: :hollow,
-    cells: hollow.cells,
-    measurement: hollow.measurement,
-    detail: :spill(hollow.spill),
-    cores: cores.find_real(
-      edit splitter,
-      limits,
-      :hollow,
-      hollow.cells,
-      :under_water(ground, hollow.spill.level),
-    ),
+  var found = List<Finding>(), splitter = Splitter(ground.frame)
+  for done, hollow in all {
+    invariant every cell in 0..footprint.size {
+      appearances(found, cell) <= appearances(all[..done], cell)
+    }
+
+    if hollow.cells.any(cell => footprint[cell]) {
+      found.push(from_hollow(edit splitter, kind, ground, hollow, limits))
+    }
   }
+
+  found
 }
 
-pub fn from_possible_hollow(
+fn from_hollow(
   edit splitter: Splitter,
+  kind: Kind,
   ground: Grid,
+  hollow: Hollow,
   limits: Limits,
-  hollow: patches.PossibleHollow,
 ) -> Finding {
   proved require splitter.frame == ground.frame
 
@@ -155,14 +190,14 @@ pub fn from_possible_hollow(
   claim has_cores(result, ground.frame, limits, :under_water(ground, result.water_level()))
 
   Finding {
-    kind: :possible_hollow,
+    kind,
     cells: hollow.cells,
     measurement: hollow.measurement,
-    detail: :may_fill_to(hollow.level),
+    detail: :fills_to(hollow.level, hollow.spill),
     cores: cores.find_real(
       edit splitter,
       limits,
-      :possible_hollow,
+      kind,
       hollow.cells,
       :under_water(ground, hollow.level),
     ),
@@ -178,15 +213,15 @@ pub fn from_spike(spike: spikes.Spike, was_there_before: Bool) -> Finding {
   }
 }
 
-// Whether a violation is too shallow to tell from survey error. It goes by the deepest cell, so
-// that an area which is listed keeps its shallow edges and its whole volume.
+// Whether a fault is too shallow to tell from survey error. It goes by the deepest cell, so that an
+// area which is listed keeps its shallow edges and its whole volume.
 pub fn Finding.is_tolerated(self, tolerance: Int) -> Bool {
-  @kind.is_violation and @measurement is some(measured) and measured.depth <= tolerance
+  @kind.is_fault and @measurement is some(measured) and measured.depth <= tolerance
 }
 
 // Whether a finding that's deeper than the tolerance is taken for noise.
 pub fn Finding.is_noise(self, limits: Limits) -> Bool {
-  @kind.has_cores and limits.noise() is not none and @cores.is_empty()
+  @kind.is_fault and limits.noise() is not none and @cores.is_empty()
 }
 
 // Orders findings by kind, and then with the largest first.

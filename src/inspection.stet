@@ -4,11 +4,13 @@ part verdicts, proofs/inspection, proofs/noise
 import ./alignment
 import ./areas { Depth, Splitter, appearances }
 import ./cores { Depths }
-import ./findings { Finding, Kind, has_area_cores, has_cores, has_water_cores, lists_areas }
+import ./findings {
+  Finding, Kind, has_area_cores, has_cores, has_water_cores, lists_areas, lists_hollows,
+}
 import ./grid { Frame, Grid, Height }
 import ./history
 import ./layers
-import ./patches { PossibleHollow }
+import ./patches
 import ./site { Limits }
 import ./slopes
 import ./spikes
@@ -112,70 +114,6 @@ pub spec fn gaps_outside(survey: Grid, footprint: [Bool], count: Int) -> Int {
   range_list(0, count).count(cell => footprint.get(cell) == false and not survey.has_reading(cell))
 }
 
-// The findings are the hollows that reach into the footprint and are deeper than the tolerance: all
-// of them, once each.
-pub spec fn lists_hollows(
-  found: [Finding],
-  all: [water.Hollow],
-  footprint: [Bool],
-  tolerance: Int,
-) -> Bool {
-  every finding in found {
-    any hollow in all {
-      counts(hollow, footprint, tolerance) and describes(finding, hollow)
-    }
-  }
-    and every hollow in all {
-      if counts(hollow, footprint, tolerance) {
-        any finding in found { describes(finding, hollow) }
-      }
-    }
-    and every cell in 0..footprint.size { appearances(found, cell) <= 1 }
-}
-
-pub spec fn counts(hollow: water.Hollow, footprint: [Bool], tolerance: Int) -> Bool {
-  hollow.measurement.depth > tolerance and any cell in hollow.cells { footprint.get(cell) == true }
-}
-
-pub spec fn describes(finding: Finding, hollow: water.Hollow) -> Bool {
-  finding.cells == hollow.cells
-    and finding.measurement == hollow.measurement
-    and finding.detail is some(:spill(spill))
-    and spill == hollow.spill
-}
-
-// The findings are the possible hollows that reach into the footprint and are deeper than the
-// tolerance: all of them, once each.
-pub spec fn lists_possible(
-  found: [Finding],
-  all: [PossibleHollow],
-  footprint: [Bool],
-  tolerance: Int,
-) -> Bool {
-  every finding in found {
-    any hollow in all {
-      may_count(hollow, footprint, tolerance) and warns_of(finding, hollow)
-    }
-  }
-    and every hollow in all {
-      if may_count(hollow, footprint, tolerance) {
-        any finding in found { warns_of(finding, hollow) }
-      }
-    }
-    and every cell in 0..footprint.size { appearances(found, cell) <= 1 }
-}
-
-pub spec fn may_count(hollow: PossibleHollow, footprint: [Bool], tolerance: Int) -> Bool {
-  hollow.measurement.depth > tolerance and any cell in hollow.cells { footprint.get(cell) == true }
-}
-
-pub spec fn warns_of(finding: Finding, hollow: PossibleHollow) -> Bool {
-  finding.cells == hollow.cells
-    and finding.measurement == hollow.measurement
-    and finding.detail is some(:may_fill_to(level))
-    and level == hollow.level
-}
-
 // The survey without its spikes.
 pub spec fn Inputs.ground(self) -> Grid { spikes.set_aside(@survey, spikes.find(@survey, @limits)) }
 
@@ -228,7 +166,7 @@ pub fn run(inputs: Inputs) -> Outcome {
     result.footprint,
     tolerance,
   )
-  claim lists_possible(
+  claim lists_hollows(
     result.found(:possible_hollow),
     patches.possible_hollows(inputs.ground(), water.hollows(inputs.ground())),
     result.footprint,
@@ -295,15 +233,16 @@ pub fn run(inputs: Inputs) -> Outcome {
   }
 
   open = water.hollows(ground)
-  pooled = hollows(ground, open, footprint, limits)
+  pooled = findings.from_hollows(:hollow, ground, open, footprint, limits)
   held = patches.possible_hollows(ground, open)
-  possible = possible_hollows(ground, held, footprint, limits)
+  possible = findings.from_hollows(:possible_hollow, ground, held, footprint, limits)
   gaps = unsurveyed(inputs.survey, inputs.permit)
 
   proof kinds_stay_apart(set_aside, overfilled, steep, thin, pooled, possible, gaps)
   var found = set_aside + overfilled + steep + thin + pooled + possible + gaps
   spec all = found
-  areas_within_tolerance = found.count(finding => finding.is_tolerated(limits.tolerance_cm))
+  areas_within_tolerance =
+    found.count(finding => finding.kind.is_violation and finding.is_tolerated(limits.tolerance_cm))
   found.retain(finding => not finding.is_tolerated(limits.tolerance_cm))
   findings.sort(edit found)
   spec sorted = found
@@ -321,8 +260,8 @@ pub fn run(inputs: Inputs) -> Outcome {
     limits.tolerance_cm,
   )
   proof listing_keeps_areas(both, all, :thin_cover, frame, missing, limits.tolerance_cm)
-  proof listing_keeps_hollows(both, all, open, footprint, limits.tolerance_cm)
-  proof listing_keeps_possible(both, all, held, footprint, limits.tolerance_cm)
+  proof listing_keeps_hollows(both, all, :hollow, open, footprint, limits.tolerance_cm)
+  proof listing_keeps_hollows(both, all, :possible_hollow, held, footprint, limits.tolerance_cm)
   proof listing_keeps_others(both, all, :spike, limits.tolerance_cm, footprint.size)
   proof listing_keeps_others(
     both, all, :unsurveyed, limits.tolerance_cm, inputs.permit.heights.size,
@@ -361,63 +300,6 @@ pub proof fn steep_faces_ignore_outside_ground(
   }
 
   claim steep_faces(a, footprint, limits) == steep_faces(b, footprint, limits)
-}
-
-// A hollow that reaches into the footprint is reported whole.
-fn hollows(ground: Grid, all: [water.Hollow], footprint: [Bool], limits: Limits) -> List<Finding> {
-  require footprint.size == ground.heights.size
-  proved require water.are_all_hollows(ground, all)
-
-  claim every finding in result { finding.kind is :hollow }
-  claim lists_hollows(result, all, footprint, 0)
-  claim has_water_cores(result, ground, limits)
-
-  var found = List<Finding>(), splitter = Splitter(ground.frame)
-  for done, hollow in all {
-    invariant every cell in 0..footprint.size {
-      appearances(found, cell) <= appearances(all[..done], cell)
-    }
-
-    if hollow.cells.any(cell => footprint[cell]) {
-      found.push(findings.from_hollow(edit splitter, ground, limits, hollow))
-    }
-  }
-
-  found
-}
-
-// One that's within the tolerance is dropped here, since it isn't counted as a violation would be.
-fn possible_hollows(
-  ground: Grid,
-  all: [PossibleHollow],
-  footprint: [Bool],
-  limits: Limits,
-) -> List<Finding> {
-  proved require every cell in 0..footprint.size { appearances(all, cell) <= 1 }
-
-  claim every finding in result { finding.kind is :possible_hollow }
-  claim lists_possible(result, all, footprint, limits.tolerance_cm)
-  claim has_water_cores(result, ground, limits)
-
-  tolerance = limits.tolerance_cm
-  var found = List<Finding>(), splitter = Splitter(ground.frame)
-  for done, hollow in all {
-    invariant every i in 0..done {
-      if may_count(all[i], footprint, tolerance) {
-        any finding in found { warns_of(finding, all[i]) }
-      }
-    }
-
-    invariant every cell in 0..footprint.size {
-      appearances(found, cell) <= appearances(all[..done], cell)
-    }
-
-    if hollow.measurement.depth > tolerance and hollow.cells.any(cell => footprint[cell]) {
-      found.push(findings.from_possible_hollow(edit splitter, ground, limits, hollow))
-    }
-  }
-
-  found
 }
 
 // The ground with no readings beyond the footprint.

@@ -37,8 +37,7 @@ fn model_depth(inputs: Inputs, cuts: [Depth], finding: Finding, cell: Size) -> (
       waste = inputs.waste[0].heights[cell] else panic("its waste was seen")
       (30 - max(height - waste, 0), height <= waste)
     }
-    (_, some(:spill(spill))) => (spill.level - height, false)
-    (_, some(:may_fill_to(level))) => (level - height, false)
+    (_, some(:fills_to(level, _))) => (level - height, false)
     else => panic("it has no cores")
   }
 }
@@ -292,9 +291,9 @@ test "each hollow that reaches the footprint and is over the tolerance is report
     }
 
     reported = of_kind(outcome, :hollow).map(hollow => {
-      (some(measured), some(:spill(spill))) =
+      (some(measured), some(:fills_to(level, some(_)))) =
         (hollow.measurement, hollow.detail) else panic("a hollow is measured, and spills")
-      (hollow.cells.sorted(), Int(measured.depth), Int(measured.volume), Int(spill.level))
+      (hollow.cells.sorted(), Int(measured.depth), Int(measured.volume), Int(level))
     })
 
     expect reported.sorted() == expected
@@ -333,7 +332,7 @@ test "possible hollows are the pools that a search finds to stand higher, with t
     }
 
     reported = of_kind(outcome, :possible_hollow).map(hollow => {
-      (some(measured), some(:may_fill_to(level))) =
+      (some(measured), some(:fills_to(level, none))) =
         (hollow.measurement, hollow.detail) else panic("a possible hollow is measured, to a level")
       (hollow.cells.sorted(), Int(measured.depth), Int(measured.volume), Int(level))
     })

@@ -31,7 +31,7 @@ fn usual_mark(kind: Kind) -> (Int, F64) {
 
 fn Marks.add_finding(edit self, finding: Finding, name: Str) {
   (cell, (radius, usual)) = (finding.location(), usual_mark(finding.kind))
-  if finding.detail is some(:spill(spill)) {
+  if finding.detail is some(:fills_to(_, some(spill))) {
     @findings.push(Mark { cell: spill.cell, fill: "navy", radius: 3, role: :spill(cell) })
   }
 

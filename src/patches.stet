@@ -4,16 +4,9 @@
 // is the least that they could hold back. Here they're closed, at a height that's only supposed.
 part proofs/patches
 
-import ./areas { Area, Depth, Measurement, appearances }
+import ./areas { Depth, appearances }
 import ./grid { Grid, Height, touching }
 import ./water { Hollow }
-
-// Water that stands higher with the patches closed. Its cells are the ones that have a reading.
-pub data PossibleHollow { cells: List<Size>, measurement: Measurement, level: Height }
-
-pub PossibleHollow is Area {
-  fn members(self) -> [Size] { @cells }
-}
 
 pub spec data Patch { cells: List<Size> }
 
@@ -66,23 +59,13 @@ pub spec fn keeps_readings(ground: Grid, closed: Grid) -> Bool {
 
 // Water stands at this level with the patches closed, and lower with them open. It's measured
 // whole, from surveyed heights alone.
-pub spec fn is_possible(ground: Grid, closed: Grid, hollow: PossibleHollow) -> Bool {
-  (cells, level) = (hollow.cells, hollow.level)
-  areas.is_exact(ground.frame, cells, hollow.measurement, cell => level - ground.height(cell))
-    and every cell in cells {
-      ground.has_reading(cell) and water.fills_to(closed, cell, level)
+pub spec fn is_possible(ground: Grid, closed: Grid, hollow: Hollow) -> Bool {
+  water.is_sheet(ground, hollow)
+    and hollow.spill is none
+    and every cell in hollow.cells {
+      ground.has_reading(cell) and water.fills_to(closed, cell, hollow.level)
     }
-    and every cell in cells { has_shore(ground, cells, level, cell) }
-    and any cell in cells { water.can_leave(ground, cell, level - 1) }
-}
-
-// Any surveyed ground beside the cell is one of `cells`, or isn't under their water.
-pub spec fn has_shore(ground: Grid, cells: [Size], level: Int, cell: Size) -> Bool {
-  every other in 0..ground.heights.size {
-    if ground.frame.are_touching(cell, other) and ground.has_reading(other) {
-      cells.has(other) or ground.height(other) >= level
-    }
-  }
+    and any cell in hollow.cells { water.can_leave(ground, cell, hollow.level - 1) }
 }
 
 // Closing the patches doesn't raise the water over this cell.
@@ -94,9 +77,11 @@ pub spec fn holds_no_more(ground: Grid, closed: Grid, cell: Size) -> Bool {
   }
 }
 
-pub fn possible_hollows(ground: Grid, open: [Hollow]) -> List<PossibleHollow> {
+// The water that stands higher with the patches closed than it does in the `open` hollows.
+pub fn possible_hollows(ground: Grid, open: [Hollow]) -> List<Hollow> {
   proved require water.are_all_hollows(ground, open)
 
+  claim close(ground) returns _
   claim every hollow in result { is_possible(ground, close(ground), hollow) }
 
   // None is missed, and no cell is in two.
@@ -114,7 +99,7 @@ pub fn possible_hollows(ground: Grid, open: [Hollow]) -> List<PossibleHollow> {
   (before, after) = (depths_on(ground, open), depths_on(ground, held))
   proof depths_are_rises(ground, ground, open, before)
   proof depths_are_rises(ground, closed, held, after)
-  var found = List<PossibleHollow>()
+  var found = List<Hollow>()
   for done, hollow in held {
     invariant every each in found { is_possible(ground, closed, each) }
     invariant every cell in 0..ground.heights.size {
@@ -135,7 +120,7 @@ pub fn possible_hollows(ground: Grid, open: [Hollow]) -> List<PossibleHollow> {
 
     if cells.all(cell => after[cell] <= before[cell]) { continue }
     measurement = areas.measure(ground.frame, cells, after)
-    possible = PossibleHollow { cells, measurement, level: hollow.spill.level }
+    possible = Hollow { cells, measurement, level: hollow.level, spill: none }
     proof higher_water_is_possible(ground, closed, before, after, hollow, possible)
     found.push(possible)
   }
@@ -234,11 +219,10 @@ fn depths_on(ground: Grid, hollows: [Hollow]) -> List<Depth> {
     for at, cell in hollow.cells {
       invariant depths.size == before.size and every each in 0..depths.size {
         is_covered = ground.has_reading(each) and hollow.cells[..at].has(each)
-        depths[each]
-          == if is_covered { hollow.spill.level - ground.height(each) } else { before[each] }
+        depths[each] == if is_covered { hollow.level - ground.height(each) } else { before[each] }
       }
 
-      if ground.heights[cell] is some(height) { depths[cell] = Depth(hollow.spill.level - height) }
+      if ground.heights[cell] is some(height) { depths[cell] = Depth(hollow.level - height) }
     }
   }
 

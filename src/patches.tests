@@ -1,7 +1,8 @@
+import ./areas { Measurement }
 import ./models { model_closed }
 import ./sketches { rough, sketch }
 
-fn possible(rows: [Str]) -> List<PossibleHollow> {
+fn possible(rows: [Str]) -> List<Hollow> {
   ground = sketch(rows)
   possible_hollows(ground, water.hollows(ground))
 }
@@ -33,10 +34,11 @@ test "a patch under the water adds no area or volume" {
 
 test "a gap across a hollow may hold back the side that's away from its spill point" {
   expect possible(["9 9 9 9 9", "9 1 . 1 5", "9 9 9 9 9"]) == [
-    PossibleHollow {
+    Hollow {
       cells: [6],
       measurement: Measurement { deepest_cell: 6, depth: 8, volume: 80_000 },
       level: 9,
+      spill: none,
     },
   ]
 }

@@ -98,7 +98,7 @@ fn renumber(edit finding: Finding, from: Frame, to: Frame) {
     measured.deepest_cell = alignment.same_cell(from, measured.deepest_cell, to)
   }
 
-  if edit finding.detail is some(:spill(spill)) {
+  if edit finding.detail is some(:fills_to(_, some(spill))) {
     spill.cell = alignment.same_cell(from, spill.cell, to)
   }
 

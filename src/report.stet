@@ -81,11 +81,11 @@ pub fn remark(frame: Frame, detail: findings.Detail) -> Text {
     :spike(:up) => "possibly a vehicle or noise"
     :spike(:down) => "a pit, possibly noise"
     :lasting_spike => "also in an earlier survey, so it may be real"
-    :may_fill_to(level) => "may fill to {units.meters(level)} m"
-    :spill(spill) => {
+    :fills_to(level, none) => "may fill to {units.meters(level)} m"
+    :fills_to(level, some(spill)) => {
       place = "{units.easting(frame, spill.cell)} E, {units.northing(frame, spill.cell)} N"
       caveat = if spill.covers_gap { "; part of its floor isn't measured" } else { "" }
-      "spills at {units.meters(spill.level)} m over {place}{caveat}"
+      "spills at {units.meters(level)} m over {place}{caveat}"
     }
   }
 }

@@ -111,7 +111,7 @@ test "the rows for noise and the headings add up to the headings without noise l
     (inputs, most) = (rough_site(seed), seed % 200)
     limits = Limits { ..inputs.limits, max_noise_area_m2: most, max_noise_depth_cm: most }
     (plain, sifted) = (report_lines(inputs), report_lines(Inputs { ..inputs, limits }))
-    for kind in Kind.all.filter(kind => kind.has_cores) {
+    for kind in Kind.all.filter(kind => kind.is_fault) {
       var (count, total_area, total_volume) = totals(sifted, kind)
       if sifted.first_where(line => line.starts_with("{kind.heading}  ")) is some(line) {
         words = line.trim_prefix(kind.heading).words().list()

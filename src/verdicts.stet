@@ -74,7 +74,9 @@ pub proof fn no_fault_passes(inputs: Inputs, cell: Size, other: Size) {
   missing = layers.missing_cover(ground.heights, merge_waste(inputs).top, limits.min_cover_cm)
   unlisted_area_is_shallow(outcome, :thin_cover, within(outcome.footprint, missing), cell)
 
-  unlisted_hollow_is_shallow(outcome, ground, water.hollows(ground), cell)
+  pools = water.hollows(ground)
+  unlisted_hollow_is_shallow(outcome, :hollow, ground, pools, cell)
+  water.shallow_water_leaves(ground, pools, cell, outcome.allowance(:hollow, cell))
 }
 
 // The cell keeps to the permit and the limits, and water leaves it without rising. A drop may be
@@ -174,16 +176,11 @@ pub proof fn no_hidden_pond_passes(inputs: Inputs, cell: Size) {
   claim water.can_leave(closed, cell, ground.height(cell) + allowance)
 
   pools = water.hollows(ground)
-  unlisted_hollow_is_shallow(outcome, ground, pools, cell)
-  water.leaves_at_a_higher_level(
-    ground,
-    cell,
-    ground.height(cell) + outcome.allowance(:hollow, cell),
-    ground.height(cell) + allowance,
-  )
+  unlisted_hollow_is_shallow(outcome, :hollow, ground, pools, cell)
+  water.shallow_water_leaves(ground, pools, cell, allowance)
 
   held = patches.possible_hollows(ground, pools)
-  unlisted_possible_is_shallow(outcome, ground, held, cell)
+  unlisted_hollow_is_shallow(outcome, :possible_hollow, ground, held, cell)
   patches.shallow_water_leaves(ground, closed, held, cell, allowance)
 }
 
@@ -203,9 +200,7 @@ pub proof fn no_warning_without_water(inputs: Inputs) {
   held = patches.possible_hollows(ground, water.hollows(ground))
   prove outcome.listed(:possible_hollow).size > 0
   prove outcome.found(:possible_hollow).size > 0
-  prove any hollow in held {
-    may_count(hollow, outcome.footprint, inputs.limits.tolerance_cm)
-  }
+  warning_is_of_water(outcome, permit, ground, patches.close(ground), held)
 }
 
 // The cells are connected, distinct, surveyed and not set aside.
@@ -280,12 +275,12 @@ pub proof fn no_real_pond_passes(inputs: Inputs, cells: [Size], level: Height, c
 
   pools = water.hollows(ground)
   rise = level - 1 - ground.height(cell)
-  real_pond_is_over_unlisted_hollows(outcome, ground, pools, cells, level, cell)
+  real_pond_is_over_unlisted_hollows(outcome, :hollow, ground, pools, cells, level, cell)
   water.shallow_water_leaves(ground, pools, cell, rise)
 
   if outcome.verdict() is :passed {
     held = patches.possible_hollows(ground, pools)
-    real_pond_is_over_unlisted_possible(outcome, ground, closed, held, cells, level, cell)
+    real_pond_is_over_unlisted_hollows(outcome, :possible_hollow, ground, held, cells, level, cell)
     patches.shallow_water_leaves(ground, closed, held, cell, rise)
   }
 }

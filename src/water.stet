@@ -8,15 +8,16 @@ part proofs/water, proofs/drain_order, proofs/spills
 import ./areas { Area, Depth, appearances }
 import ./grid { Frame, Grid, Height, max_height, touching }
 
-pub data Hollow { cells: List<Size>, measurement: areas.Measurement, spill: Spill }
+// Water that stands at one level over these cells, which all have readings. A possible hollow has
+// no spill point, since its level rests on heights that are only supposed.
+pub data Hollow { cells: List<Size>, measurement: areas.Measurement, level: Height, spill: Spill? }
 
 pub Hollow is Area {
   fn members(self) -> [Size] { @cells }
 }
 
 pub data Spill {
-  cell: Size,  // The point on the rim where the water leaves.
-  level: Height,
+  cell: Size,        // The point on the rim where the water leaves.
   covers_gap: Bool,  // Whether the water reaches cells with no reading, which aren't measured.
 }
 
@@ -75,36 +76,44 @@ pub spec fn fills_to(ground: Grid, cell: Size, level: Int) -> Bool {
     and can_leave(ground, cell, level)
 }
 
-// The hollow is all the ground under one sheet of water, and is measured up to its spill level.
-pub spec fn is_full(ground: Grid, hollow: Hollow) -> Bool {
-  (cells, level) = (hollow.cells, hollow.spill.level)
+// The hollow is under its level, is measured up to there, and leaves out no ground beside it that's
+// under that level too.
+pub spec fn is_sheet(ground: Grid, hollow: Hollow) -> Bool {
+  (cells, level) = (hollow.cells, hollow.level)
   areas.is_exact(ground.frame, cells, hollow.measurement, cell => level - ground.height(cell))
-    and (hollow.spill.covers_gap or areas.is_one_piece(ground.frame, cells))
     and every cell in cells {
-      fills_to(ground, cell, level) and has_shore(ground, hollow, cell)
+      ground.height(cell) < level and has_shore(ground, cells, level, cell)
     }
 }
 
-// Any surveyed ground beside the cell is in the hollow, or isn't under its water.
-pub spec fn has_shore(ground: Grid, hollow: Hollow, cell: Size) -> Bool {
+// Any surveyed ground beside the cell is one of `cells`, or isn't under their water.
+pub spec fn has_shore(ground: Grid, cells: [Size], level: Int, cell: Size) -> Bool {
   every other in 0..ground.heights.size {
     if ground.frame.are_touching(cell, other) and ground.has_reading(other) {
-      hollow.cells.has(other) or ground.height(other) >= hollow.spill.level
+      cells.has(other) or ground.height(other) >= level
     }
   }
+}
+
+// The hollow is one sheet of water, at the level where it spills.
+pub spec fn is_full(ground: Grid, hollow: Hollow) -> Bool {
+  is_sheet(ground, hollow)
+    and hollow.spill is some(spill)
+    and (spill.covers_gap or areas.is_one_piece(ground.frame, hollow.cells))
+    and every cell in hollow.cells { fills_to(ground, cell, hollow.level) }
 }
 
 // The spill point is on the rim at the water's level, and the overflow gets away from there without
 // rising or passing back through the hollow.
 pub spec fn spills_at_rim(ground: Grid, hollow: Hollow) -> Bool {
-  spill = hollow.spill
-  ground.has_reading(spill.cell)
-    and ground.height(spill.cell) == spill.level
+  hollow.spill is some(spill)
+    and ground.has_reading(spill.cell)
+    and ground.height(spill.cell) == hollow.level
     and spill.covers_gap == any cell in hollow.cells { touches_gap(ground, cell) }
     and (any cell in hollow.cells { ground.frame.are_touching(cell, spill.cell) }
       or (spill.covers_gap and touches_gap(ground, spill.cell)))
     and any route: Route {
-      leads_out(ground, route.cells, spill.cell, spill.level)
+      leads_out(ground, route.cells, spill.cell, hollow.level)
         and every cell in route.cells { not hollow.cells.has(cell) }
     }
 }
@@ -176,12 +185,12 @@ pub fn hollows(ground: Grid) -> List<Hollow> {
 
     spill = Spill {
       cell: spill_cell(frame, pool, drained.turns),
-      level: drained.levels[cells[0]],
       covers_gap: cells.size < pool.size,
     }
 
-    hollow = Hollow { measurement: areas.measure(frame, cells, depths), cells, spill }
-    proof pool_is_a_hollow(ground, drained, submerged, depths, pool, hollow)
+    level = Height(drained.levels[cells[0]])
+    hollow = Hollow { measurement: areas.measure(frame, cells, depths), cells, level, spill }
+    proof pool_is_a_hollow(ground, drained, submerged, depths, pool, hollow, spill)
     found.push(hollow)
   }
 

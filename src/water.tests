@@ -15,12 +15,13 @@ test "hollows are exactly where a search finds no way out" {
 
     for hollow in found {
       expect hollow.measurement.volume == hollow.cells.sum(cell => depths[cell]) * 10_000
-      expect ground.heights[hollow.spill.cell] == hollow.spill.level
+      spill = hollow.spill else panic("a hollow spills")
+      expect ground.heights[spill.cell] == hollow.level
 
       // The overflow gets away without passing back through the hollow.
       var heights = copy ground.heights
       for cell in hollow.cells { heights[cell] = 99 }
-      expect can_escape(Grid { ..ground, heights }, hollow.spill.cell, hollow.spill.level)
+      expect can_escape(Grid { ..ground, heights }, spill.cell, hollow.level)
     }
   }
 
@@ -32,7 +33,8 @@ test "a hollow spills at its notch, and not at a shelf of the same height" {
     Hollow {
       cells: [7, 8],
       measurement: Measurement { deepest_cell: 7, depth: 4, volume: 60_000 },
-      spill: Spill { cell: 9, level: 5, covers_gap: false },
+      level: 5,
+      spill: Spill { cell: 9, covers_gap: false },
     },
   ]
 }
@@ -49,7 +51,9 @@ test "a gap isn't a hollow, and a gap in the rim may be a way out" {
 
 test "a gap in the floor, as standing water leaves, doesn't hide or split a hollow" {
   [hollow] = hollows(sketch(["9 9 9 9 9", "9 7 . 8 9", "9 9 9 9 9"])) else panic("expected one")
-  expect hollow.cells == [6, 8] and hollow.measurement.volume == 30_000 and hollow.spill.covers_gap
+  expect hollow.cells == [6, 8]
+    and hollow.measurement.volume == 30_000
+    and hollow.spill?.covers_gap == true
 }
 
 test "the deepest possible hollow is measured" {

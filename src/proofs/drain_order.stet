@@ -162,7 +162,7 @@ proof fn pool_has_shore(ground: Grid, levels: [Int], submerged: [Bool], pool: [S
 pub proof fn shallow_water_leaves(ground: Grid, found: [Hollow], cell: Size, rise: Depth) {
   require every hollow in found {
     is_full(ground, hollow)
-      and if hollow.cells.has(cell) { hollow.spill.level <= ground.height(cell) + rise }
+      and if hollow.cells.has(cell) { hollow.level <= ground.height(cell) + rise }
   }
 
   require if appearances(found, cell) == 0 { can_leave(ground, cell, ground.height(cell)) }

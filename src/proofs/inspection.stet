@@ -115,7 +115,7 @@ proof fn listing_keeps_areas(
   depths: [Depth],
   tolerance: Depth,
 ) {
-  require is_listing(listed, all, tolerance) and kind.is_violation
+  require is_listing(listed, all, tolerance) and kind.is_fault
   require lists_areas(with_kind(all, kind), frame, depths, 0)
 
   claim lists_areas(with_kind(listed, kind), frame, depths, tolerance)
@@ -130,44 +130,26 @@ proof fn listing_keeps_areas(
 proof fn listing_keeps_hollows(
   listed: [Finding],
   all: [Finding],
+  kind: Kind,
   pools: [water.Hollow],
   footprint: [Bool],
   tolerance: Depth,
 ) {
-  require is_listing(listed, all, tolerance)
-    and lists_hollows(with_kind(all, :hollow), pools, footprint, 0)
+  require is_listing(listed, all, tolerance) and kind.is_fault
+  require lists_hollows(with_kind(all, kind), pools, footprint, 0)
 
-  claim lists_hollows(with_kind(listed, :hollow), pools, footprint, tolerance)
+  claim lists_hollows(with_kind(listed, kind), pools, footprint, tolerance)
 
-  prove every finding in with_kind(all, :hollow) {
-    finding.is_tolerated(tolerance) or with_kind(listed, :hollow).has(finding)
+  prove every finding in with_kind(all, kind) {
+    finding.is_tolerated(tolerance) or with_kind(listed, kind).has(finding)
   }
 
-  prove every cell in 0..footprint.size { appearances(with_kind(listed, :hollow), cell) <= 1 } by {
-    listing_keeps_cell(listed, all, :hollow, tolerance, cell)
+  prove every cell in 0..footprint.size { appearances(with_kind(listed, kind), cell) <= 1 } by {
+    listing_keeps_cell(listed, all, kind, tolerance, cell)
   }
 }
 
-proof fn listing_keeps_possible(
-  listed: [Finding],
-  all: [Finding],
-  held: [PossibleHollow],
-  footprint: [Bool],
-  tolerance: Depth,
-) {
-  require is_listing(listed, all, tolerance)
-    and lists_possible(with_kind(all, :possible_hollow), held, footprint, tolerance)
-
-  claim lists_possible(with_kind(listed, :possible_hollow), held, footprint, tolerance)
-
-  prove every finding in with_kind(all, :possible_hollow) {
-    with_kind(listed, :possible_hollow).has(finding)
-  }
-
-  listing_keeps_others(listed, all, :possible_hollow, tolerance, footprint.size)
-}
-
-// The tolerance only leaves out violations.
+// The tolerance only leaves out faults.
 proof fn listing_keeps_others(
   listed: [Finding],
   all: [Finding],
@@ -175,7 +157,7 @@ proof fn listing_keeps_others(
   tolerance: Depth,
   count: Int,
 ) {
-  require is_listing(listed, all, tolerance) and not kind.is_violation
+  require is_listing(listed, all, tolerance) and not kind.is_fault
 
   claim every finding in with_kind(listed, kind) { with_kind(all, kind).has(finding) }
   claim every cell in 0..count {
@@ -255,6 +237,35 @@ proof fn sound_ground_holds_no_water(
   prove every hollow in pools {
     every cell in hollow.cells {
       water.is_trapped(ground, cell, 1) and not is_judged(permit, ground, cell)
+    }
+  }
+}
+
+proof fn warning_is_of_water(
+  outcome: Outcome,
+  permit: Grid,
+  ground: Grid,
+  closed: Grid,
+  held: [water.Hollow],
+) {
+  found = outcome.found(:possible_hollow)
+
+  require outcome.footprint == permit.heights.map(top => top is not none)
+  require every hollow in held { patches.is_possible(ground, closed, hollow) }
+  require lists_hollows(found, held, outcome.footprint, outcome.limits.tolerance_cm)
+    and found.size > 0
+
+  claim any cell in 0..ground.heights.size {
+    is_judged(permit, ground, cell) and water.is_trapped(closed, cell, 1)
+  }
+
+  prove any hollow in held {
+    findings.counts(hollow, outcome.footprint, outcome.limits.tolerance_cm)
+  }
+
+  prove every hollow in held {
+    every cell in hollow.cells {
+      ground.has_reading(cell) and water.is_trapped(closed, cell, 1)
     }
   }
 }

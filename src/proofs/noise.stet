@@ -58,83 +58,38 @@ proof fn unlisted_area_is_shallow(outcome: Outcome, kind: Kind, depths: [Depth],
   }
 }
 
-proof fn unlisted_water_is_shallow(outcome: Outcome, kind: Kind, ground: Grid, cell: Size) {
-  require lists_none(outcome, kind)
-  require has_water_cores(outcome.found(kind), ground, outcome.limits)
+proof fn unlisted_hollow_is_shallow(
+  outcome: Outcome,
+  kind: Kind,
+  ground: Grid,
+  pools: [water.Hollow],
+  cell: Size,
+) {
+  (found, limits) = (outcome.found(kind), outcome.limits)
+  highest = ground.height(cell) + outcome.allowance(kind, cell)
 
-  claim every finding in outcome.found(kind) {
-    if finding.cells.has(cell) {
-      finding.water_level() <= ground.height(cell) + outcome.allowance(kind, cell)
-    }
+  require lists_none(outcome, kind) and every hollow in pools { water.is_sheet(ground, hollow) }
+  require lists_hollows(found, pools, outcome.footprint, limits.tolerance_cm)
+  require has_water_cores(found, ground, limits) and outcome.footprint.get(cell) == true
+
+  claim every hollow in pools {
+    if hollow.cells.has(cell) { hollow.level <= highest }
+  }
+
+  prove every finding in found {
+    if finding.cells.has(cell) { finding.water_level() <= highest }
   } by {
     unlisted_is_noise(outcome, kind)
     if finding.cells.has(cell) {
       noise_is_shallow(
         finding,
         ground.frame,
-        outcome.limits,
+        limits,
         :under_water(ground, finding.water_level()),
         cell,
       )
     }
   }
-}
-
-proof fn unlisted_hollow_is_shallow(
-  outcome: Outcome,
-  ground: Grid,
-  pools: [water.Hollow],
-  cell: Size,
-) {
-  level = ground.height(cell) + outcome.allowance(:hollow, cell)
-
-  require lists_none(outcome, :hollow) and water.are_all_hollows(ground, pools)
-  require ground.has_reading(cell) and outcome.footprint.get(cell) == true
-  require lists_hollows(
-    outcome.found(:hollow),
-    pools,
-    outcome.footprint,
-    outcome.limits.tolerance_cm,
-  )
-  require has_water_cores(outcome.found(:hollow), ground, outcome.limits)
-
-  claim water.can_leave(ground, cell, level)
-
-  unlisted_water_is_shallow(outcome, :hollow, ground, cell)
-  water.shallow_water_leaves(ground, pools, cell, outcome.allowance(:hollow, cell))
-}
-
-proof fn unlisted_possible_is_shallow(
-  outcome: Outcome,
-  ground: Grid,
-  held: [PossibleHollow],
-  cell: Size,
-) {
-  require lists_none(outcome, :possible_hollow) and outcome.footprint.get(cell) == true
-  require every hollow in held {
-    areas.is_exact(
-      ground.frame,
-      hollow.cells,
-      hollow.measurement,
-      each => hollow.level - ground.height(each),
-    )
-  }
-
-  require lists_possible(
-    outcome.found(:possible_hollow),
-    held,
-    outcome.footprint,
-    outcome.limits.tolerance_cm,
-  )
-  require has_water_cores(outcome.found(:possible_hollow), ground, outcome.limits)
-
-  claim every hollow in held {
-    if hollow.cells.has(cell) {
-      hollow.level <= ground.height(cell) + outcome.allowance(:possible_hollow, cell)
-    }
-  }
-
-  unlisted_water_is_shallow(outcome, :possible_hollow, ground, cell)
 }
 
 proof fn unlisted_area_is_small(
@@ -205,7 +160,7 @@ proof fn real_pond_has_a_core(
   (frame, top) = (ground.frame, finding.water_level())
 
   require has_cores(finding, frame, limits, :under_water(ground, top))
-  require every each in finding.cells { patches.has_shore(ground, finding.cells, top, each) }
+  require every each in finding.cells { water.has_shore(ground, finding.cells, top, each) }
   require is_real_pond(ground, limits, cells, level) and level <= top
   require cells.has(cell) and finding.cells.has(cell)
 
@@ -225,55 +180,25 @@ proof fn real_pond_has_a_core(
 
 proof fn real_pond_is_over_unlisted_hollows(
   outcome: Outcome,
+  kind: Kind,
   ground: Grid,
   pools: [water.Hollow],
   cells: [Size],
   level: Height,
   cell: Size,
 ) {
-  (found, limits) = (outcome.found(:hollow), outcome.limits)
+  (found, limits) = (outcome.found(kind), outcome.limits)
 
-  require lists_none(outcome, :hollow) and every hollow in pools { water.is_full(ground, hollow) }
+  require lists_none(outcome, kind) and every hollow in pools { water.is_sheet(ground, hollow) }
   require lists_hollows(found, pools, outcome.footprint, limits.tolerance_cm)
   require has_water_cores(found, ground, limits) and is_real_pond(ground, limits, cells, level)
   require cells.has(cell) and outcome.footprint.get(cell) == true
 
   claim every hollow in pools {
-    if hollow.cells.has(cell) { hollow.spill.level < level }
-  }
-
-  unlisted_is_noise(outcome, :hollow)
-  prove every finding in found {
-    if finding.cells.has(cell) { finding.water_level() < level }
-  } by {
-    if finding.water_level() >= level {
-      real_pond_has_a_core(finding, ground, limits, cells, level, cell)
-    }
-  }
-}
-
-proof fn real_pond_is_over_unlisted_possible(
-  outcome: Outcome,
-  ground: Grid,
-  closed: Grid,
-  held: [PossibleHollow],
-  cells: [Size],
-  level: Height,
-  cell: Size,
-) {
-  (found, limits) = (outcome.found(:possible_hollow), outcome.limits)
-
-  require lists_none(outcome, :possible_hollow)
-    and every hollow in held { patches.is_possible(ground, closed, hollow) }
-  require lists_possible(found, held, outcome.footprint, limits.tolerance_cm)
-  require has_water_cores(found, ground, limits) and is_real_pond(ground, limits, cells, level)
-  require cells.has(cell) and outcome.footprint.get(cell) == true
-
-  claim every hollow in held {
     if hollow.cells.has(cell) { hollow.level < level }
   }
 
-  unlisted_is_noise(outcome, :possible_hollow)
+  unlisted_is_noise(outcome, kind)
   prove every finding in found {
     if finding.cells.has(cell) { finding.water_level() < level }
   } by {

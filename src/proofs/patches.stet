@@ -11,7 +11,7 @@ spec fn has_depths(ground: Grid, hollows: [Hollow], depths: [Depth]) -> Bool {
   depths.size == ground.heights.size and every cell in 0..depths.size {
     if ground.has_reading(cell) {
       (depths[cell] == 0 and appearances(hollows, cell) == 0) or any hollow in hollows {
-        hollow.cells.has(cell) and depths[cell] == hollow.spill.level - ground.height(cell)
+        hollow.cells.has(cell) and depths[cell] == hollow.level - ground.height(cell)
       }
     }
   }
@@ -55,13 +55,13 @@ proof fn higher_water_is_possible(
   before: [Depth],
   after: [Depth],
   hollow: Hollow,
-  possible: PossibleHollow,
+  possible: Hollow,
 ) {
   (cells, level) = (possible.cells, possible.level)
 
   require keeps_readings(ground, closed) and water.is_full(closed, hollow)
   require are_rises(ground, ground, before) and are_rises(ground, closed, after)
-  require level == hollow.spill.level
+  require level == hollow.level and possible.spill is none
   require every cell in cells { hollow.cells.has(cell) and ground.has_reading(cell) }
   require every cell in hollow.cells {
     if ground.has_reading(cell) { cells.has(cell) }
@@ -77,15 +77,15 @@ proof fn higher_water_is_possible(
     leaves_from_its_rise_on(closed, cell, after[cell], level - 1)
   }
 
-  prove every cell in cells { has_shore(ground, cells, level, cell) } by {
-    prove water.has_shore(closed, hollow, cell)
+  prove every cell in cells { water.has_shore(ground, cells, level, cell) } by {
+    prove water.has_shore(closed, hollow.cells, level, cell)
   }
 }
 
 pub proof fn shallow_water_leaves(
   ground: Grid,
   closed: Grid,
-  found: [PossibleHollow],
+  found: [Hollow],
   cell: Size,
   rise: Depth,
 ) {

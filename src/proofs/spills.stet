@@ -57,15 +57,16 @@ proof fn first_to_drain_is_the_spill(
   submerged: [Bool],
   pool: [Size],
   hollow: Hollow,
+  spill: Spill,
 ) {
-  (frame, levels, turns, spill) = (ground.frame, drained.levels, drained.turns, hollow.spill)
+  (frame, levels, turns, level) = (ground.frame, drained.levels, drained.turns, hollow.level)
 
   require is_in_order(ground, drained) and is_pool(ground, levels, submerged, pool)
   require hollow.cells == pool.filter(cell => ground.has_reading(cell)) and hollow.cells.size > 0
   require spill.covers_gap == (hollow.cells.size < pool.size)
-  require is_in_or_beside(frame, pool, spill.cell)
+  require hollow.spill == spill and is_in_or_beside(frame, pool, spill.cell)
   require every cell in pool {
-    levels[cell] == spill.level and precedes_neighbors(frame, turns, spill.cell, cell)
+    levels[cell] == level and precedes_neighbors(frame, turns, spill.cell, cell)
   }
 
   claim spills_at_rim(ground, hollow)
@@ -74,7 +75,7 @@ proof fn first_to_drain_is_the_spill(
   prove every cell in pool { not frame.is_edge(cell) and turns[spill.cell] < turns[cell] }
   prove not pool.has(spill.cell) and not submerged[spill.cell]
   prove every cell in pool {
-    if frame.are_touching(cell, spill.cell) { levels[spill.cell] == spill.level }
+    if frame.are_touching(cell, spill.cell) { levels[spill.cell] == level }
   } by {
     water_runs_between(ground, levels, cell, spill.cell)
   }
@@ -82,7 +83,7 @@ proof fn first_to_drain_is_the_spill(
   covered_gap_is_touched(ground, levels, submerged, pool, hollow.cells)
 
   route = Route { cells: way_down(frame, turns, spill.cell) }
-  prove leads_out(ground, route.cells, spill.cell, spill.level)
+  prove leads_out(ground, route.cells, spill.cell, level)
   prove every cell in route.cells { not hollow.cells.has(cell) }
 }
 
@@ -94,8 +95,9 @@ proof fn pool_is_a_hollow(
   depths: [Depth],
   pool: [Size],
   hollow: Hollow,
+  spill: Spill,
 ) {
-  (frame, levels, cells, spill) = (ground.frame, drained.levels, hollow.cells, hollow.spill)
+  (frame, levels, cells, level) = (ground.frame, drained.levels, hollow.cells, hollow.level)
 
   require is_in_order(ground, drained) and is_pool(ground, levels, submerged, pool)
   require depths.size == levels.size and every cell, depth in depths {
@@ -104,8 +106,8 @@ proof fn pool_is_a_hollow(
 
   require cells == pool.filter(cell => depths[cell] > 0) and cells.size > 0
   require areas.is_exact(frame, cells, hollow.measurement, cell => depths[cell])
-  require spill.level == levels[cells[0]] and spill.covers_gap == (cells.size < pool.size)
-  require is_in_or_beside(frame, pool, spill.cell)
+  require level == levels[cells[0]] and spill.covers_gap == (cells.size < pool.size)
+  require hollow.spill == spill and is_in_or_beside(frame, pool, spill.cell)
   require every cell in pool { precedes_neighbors(frame, drained.turns, spill.cell, cell) }
 
   claim is_full(ground, hollow) and spills_at_rim(ground, hollow)
@@ -113,19 +115,17 @@ proof fn pool_is_a_hollow(
   filter_same(pool, cell => depths[cell] > 0, cell => ground.has_reading(cell))
   pool_is_level(ground, levels, submerged, pool, pool.size)
   prove every cell in cells {
-    pool.has(cell)
-      and ground.has_reading(cell)
-      and depths[cell] == spill.level - ground.height(cell)
+    pool.has(cell) and ground.has_reading(cell) and depths[cell] == level - ground.height(cell)
   }
 
-  prove every cell in cells { fills_to(ground, cell, spill.level) } by {
+  prove every cell in cells { fills_to(ground, cell, level) } by {
     resting_water_is_trapped(ground, levels, cell, depths[cell])
     water_leaves_at_its_level(ground, drained, cell)
   }
 
-  prove every cell in cells { has_shore(ground, hollow, cell) } by {
+  prove every cell in cells { has_shore(ground, cells, level, cell) } by {
     pool_has_shore(ground, levels, submerged, pool, cell)
   }
 
-  first_to_drain_is_the_spill(ground, drained, submerged, pool, hollow)
+  first_to_drain_is_the_spill(ground, drained, submerged, pool, hollow, spill)
 }
