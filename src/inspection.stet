@@ -8,15 +8,13 @@ import ./findings {
   Finding, Kind, has_area_cores, has_cores, has_water_cores, lists_areas, lists_hollows,
 }
 import ./grid { Frame, Grid, Height }
-import ./history
+import ./history { Earlier }
 import ./layers
 import ./patches
 import ./site { Limits }
 import ./slopes
 import ./spikes
 import ./water
-
-pub data Earlier { name: Text, survey: Grid }
 
 // The permit keeps its own extent, since trimming it would hide footprint that the survey missed.
 // A waste or earlier survey may cover any part of the survey's grid.
@@ -117,6 +115,12 @@ pub spec fn gaps_outside(survey: Grid, footprint: [Bool], count: Int) -> Int {
 // The survey without its spikes.
 pub spec fn Inputs.ground(self) -> Grid { spikes.set_aside(@survey, spikes.find(@survey, @limits)) }
 
+// The top of the waste at each cell of the survey.
+pub spec fn Inputs.waste_top(self) -> [Height?] {
+  footprint = alignment.fit(@permit, @survey.frame).heights.map(top => top is not none)
+  history.review(@waste, @earlier, @ground(), footprint, @limits).waste
+}
+
 pub fn run(inputs: Inputs) -> Outcome {
   spec permitted = alignment.fit(inputs.permit, inputs.survey.frame)
   spec tolerance = inputs.limits.tolerance_cm
@@ -152,11 +156,7 @@ pub fn run(inputs: Inputs) -> Outcome {
     result.frame,
     within(
       result.footprint,
-      layers.missing_cover(
-        inputs.ground().heights,
-        merge_waste(inputs).top,
-        inputs.limits.min_cover_cm,
-      ),
+      layers.missing_cover(inputs.ground().heights, inputs.waste_top(), inputs.limits.min_cover_cm),
     ),
     tolerance,
   )
@@ -192,11 +192,7 @@ pub fn run(inputs: Inputs) -> Outcome {
     inputs.limits,
     within(
       result.footprint,
-      layers.missing_cover(
-        inputs.ground().heights,
-        merge_waste(inputs).top,
-        inputs.limits.min_cover_cm,
-      ),
+      layers.missing_cover(inputs.ground().heights, inputs.waste_top(), inputs.limits.min_cover_cm),
     ),
   )
   claim has_water_cores(result.found(:hollow), inputs.ground(), inputs.limits)
@@ -211,22 +207,18 @@ pub fn run(inputs: Inputs) -> Outcome {
 
   lone = spikes.find(inputs.survey, limits)
   ground = spikes.set_aside(inputs.survey, lone)
-  (changes, earlier_spikes) = look_back(inputs, ground, footprint)
+  past = history.review(inputs.waste, inputs.earlier, ground, footprint, limits)
 
   overfill = layers.overfill(ground.heights, permit.heights)
   overfilled = findings.from_depths(:overfill, frame, overfill, limits)
 
   steep = steep_faces(ground, footprint, limits)
 
-  waste = merge_waste(inputs)
-  missing = within(footprint, layers.missing_cover(ground.heights, waste.top, limits.min_cover_cm))
+  missing = within(footprint, layers.missing_cover(ground.heights, past.waste, limits.min_cover_cm))
   thin = findings.from_depths(:thin_cover, frame, missing, limits)
-  cells_checked_for_cover = count_shared(footprint, ground.heights, waste.top)
+  cells_checked_for_cover = count_shared(footprint, ground.heights, past.waste)
 
-  past_spikes = earlier_spikes.union(waste.spike_cells)
-  set_aside = lone.map(spike => {
-    findings.from_spike(spike, spike.cells.any(cell => past_spikes.has((cell, spike.direction))))
-  })
+  set_aside = lone.map(spike => findings.from_spike(spike, past.has_seen(spike)))
 
   prove lists_spikes(set_aside, inputs.survey, limits, ground) by {
     spikes_become_findings(set_aside, lone, inputs.survey, limits, ground)
@@ -275,7 +267,7 @@ pub fn run(inputs: Inputs) -> Outcome {
     footprint,
     findings: found,
     noise,
-    changes,
+    changes: past.changes,
     cells_checked_for_cover,
     areas_within_tolerance,
   }
@@ -320,90 +312,6 @@ fn clip(ground: Grid, footprint: [Bool]) -> Grid {
   })
 
   Grid { frame: ground.frame, heights }
-}
-
-// A cell of the survey where a past one had a spike, and the way that it pointed.
-type SpikeCell = (Size, spikes.Direction)
-
-// Returns the change since each earlier survey, and where any of them had a spike.
-fn look_back(
-  inputs: Inputs,
-  ground: Grid,
-  footprint: [Bool],
-) -> (List<(Text, history.Change)>, Set<SpikeCell>) {
-  var changes = List<(Text, history.Change)>(), spike_cells = Set<SpikeCell>()
-  for earlier in inputs.earlier {
-    seen = without_spikes(earlier.survey, inputs.limits)
-    spike_cells.extend(seen.spike_cells(inputs.survey.frame))
-    frame = seen.ground.frame
-    now = Grid { frame, heights: alignment.crop(ground.heights, ground.frame, frame) }
-    change = history.change(seen.ground, now, alignment.crop(footprint, ground.frame, frame))
-    changes.push((earlier.name, change))
-  }
-
-  (changes, spike_cells)
-}
-
-data Waste { top: List<Height?>, spike_cells: Set<SpikeCell> }
-
-fn merge_waste(inputs: Inputs) -> Waste {
-  spec frame = inputs.survey.frame
-
-  claim result.top.size == inputs.survey.heights.size
-
-  // Cover is only measured from a height that was surveyed at that cell.
-  claim every cell, top in result.top {
-    top is none or any survey in inputs.waste { layers.has_reading_at(survey, frame, cell, top) }
-  }
-
-  // A cell has the highest of the waste surveys' readings, and has none only if they all lack one.
-  claim every survey in inputs.waste {
-    if without_spikes(survey, inputs.limits) returns seen {
-      layers.is_nowhere_above(seen.ground, frame, result.top)
-    }
-  }
-
-  claim every cell, top in result.top {
-    top is none or any survey in inputs.waste {
-      without_spikes(survey, inputs.limits) returns _
-        and layers.has_reading_at(without_spikes(survey, inputs.limits).ground, frame, cell, top)
-    }
-  }
-
-  var top: List<Height?> = List.filled(inputs.survey.heights.size, none)
-  var spike_cells = Set<SpikeCell>()
-  for survey in inputs.waste {
-    seen = without_spikes(survey, inputs.limits)
-    spike_cells.extend(seen.spike_cells(inputs.survey.frame))
-    layers.keep_highest(edit top, inputs.survey.frame, seen.ground)
-  }
-
-  Waste { top, spike_cells }
-}
-
-data Seen { ground: Grid, lone: List<spikes.Spike> }
-
-fn Seen.spike_cells(self, survey: Frame) -> List<SpikeCell> {
-  @lone.flat_map(spike => {
-    spike.cells.map(cell => (alignment.same_cell(@ground.frame, cell, survey), spike.direction))
-  })
-}
-
-// A vehicle in a past survey would look like thin cover, or like a volume that was moved. Its cells
-// become a gap, since any height that was put in their place would be a guess.
-fn without_spikes(past: Grid, limits: Limits) -> Seen {
-  claim result.ground.frame == past.frame
-
-  // A reading is only lost if it's in a lone spike, and none is changed.
-  claim every cell, height in result.ground.heights {
-    height == past.heights[cell]
-      or (height is none and any spike in spikes.find(past, limits) {
-        spike.cells.has(cell) and spikes.is_lone(past, limits, spike.cells, spike.direction)
-      })
-  }
-
-  lone = spikes.find(past, limits)
-  Seen { ground: spikes.set_aside(past, lone), lone }
 }
 
 // Counts the cells of the footprint where both surfaces have a reading.

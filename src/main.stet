@@ -5,7 +5,8 @@ import system
 import ./alignment
 import ./ascii_grid
 import ./grid { Frame, Grid }
-import ./inspection { Earlier, Inputs, Verdict }
+import ./history { Earlier }
+import ./inspection { Inputs, Verdict }
 import ./plan
 import ./report
 import ./site

@@ -1,4 +1,5 @@
 import decimal
+import ./history { Earlier }
 import ./inspection { Inputs }
 import ./site { Limits }
 import ./sites { rough_site }
@@ -69,7 +70,7 @@ test "each volume moved is in its own column" {
     survey: sketch(["17 8 13"]),
     permit: sketch(["20 20 ."]),
     limits: sketches.limits,
-    earlier: [inspection.Earlier { name: "may", survey: sketch(["10 10 10"]) }],
+    earlier: [Earlier { name: "may", survey: sketch(["10 10 10"]) }],
   })
 
   expect changes(outcome).lines().map(line => line.words().list().join(" ")) == [

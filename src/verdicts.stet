@@ -39,12 +39,12 @@ pub proof fn no_fault_passes(inputs: Inputs, cell: Size, other: Size) {
     )
   }
 
-  claim if merge_waste(inputs).top[cell] is some(top) {
+  claim if inputs.waste_top()[cell] is some(top) {
     max(height - top, 0) + outcome.allowance(:thin_cover, cell) >= limits.min_cover_cm
   }
 
   // Whatever the limits, waste with no cover never passes, unless none is required.
-  claim if merge_waste(inputs).top[cell] is some(top) { height > top or limits.min_cover_cm == 0 }
+  claim if inputs.waste_top()[cell] is some(top) { height > top or limits.min_cover_cm == 0 }
 
   claim water.can_leave(ground, cell, height + outcome.allowance(:hollow, cell))
 
@@ -71,7 +71,7 @@ pub proof fn no_fault_passes(inputs: Inputs, cell: Size, other: Size) {
     )
   }
 
-  missing = layers.missing_cover(ground.heights, merge_waste(inputs).top, limits.min_cover_cm)
+  missing = layers.missing_cover(ground.heights, inputs.waste_top(), limits.min_cover_cm)
   unlisted_area_is_shallow(outcome, :thin_cover, within(outcome.footprint, missing), cell)
 
   pools = water.hollows(ground)
@@ -115,7 +115,7 @@ pub spec fn is_sound_site(limits: Limits, permit: Grid, ground: Grid, waste: [He
 pub proof fn sound_ground_passes(inputs: Inputs) {
   ground = inputs.ground()
   permit = alignment.fit(inputs.permit, inputs.survey.frame)
-  waste = merge_waste(inputs).top
+  waste = inputs.waste_top()
 
   require is_sound_site(inputs.limits, permit, ground, waste)
 
@@ -218,7 +218,7 @@ pub proof fn no_large_fault_passes(inputs: Inputs, cells: [Size]) {
   permit = alignment.fit(inputs.permit, inputs.survey.frame)
   (outcome, tolerance) = (run(inputs), limits.tolerance_cm)
   cuts = slopes.cut_depths(clip(ground, outcome.footprint), limits.max_slope)
-  waste = merge_waste(inputs).top
+  waste = inputs.waste_top()
 
   require outcome.verdict() is not :violations
   require is_stretch(ground, cells) and every cell in cells { permit.has_reading(cell) }
