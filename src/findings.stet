@@ -107,6 +107,24 @@ pub spec fn describes(finding: Finding, hollow: Hollow) -> Bool {
     and spill == hollow.spill
 }
 
+// The findings are lone spikes, and `ground` is the survey with just those cells left out.
+pub spec fn lists_spikes(found: [Finding], survey: Grid, limits: Limits, ground: Grid) -> Bool {
+  ground.frame == survey.frame
+    and every finding in found { is_spike(finding, survey, limits) }
+    and every cell, height in ground.heights {
+      times = appearances(found, cell)
+      (times == 0 and height == survey.heights[cell]) or (times == 1 and height is none)
+    }
+}
+
+pub spec fn is_spike(finding: Finding, survey: Grid, limits: Limits) -> Bool {
+  finding.measurement is some(measured)
+    and any direction: spikes.Direction { spikes.is_lone(survey, limits, finding.cells, direction) }
+    and any base: Height {
+      spikes.is_measured_from(survey, finding.cells, base, measured)
+    }
+}
+
 // The finding has all of its real cores, and nothing else as one.
 pub spec fn has_cores(finding: Finding, frame: Frame, limits: Limits, depths: Depths) -> Bool {
   cores.lists_real(finding.cores, frame, limits, finding.kind, finding.cells, depths)

@@ -6,7 +6,9 @@ import ./areas { Depth, Splitter, appearances }
 import ./cores { Depths }
 import ./findings {
   Finding, Kind, has_area_cores, has_cores, has_water_cores, lists_areas, lists_hollows,
+  lists_spikes,
 }
+import ./gaps { gaps_outside, lists_gaps, was_surveyed }
 import ./grid { Frame, Grid, Height }
 import ./history { Earlier }
 import ./layers
@@ -71,45 +73,6 @@ pub spec fn is_noise(finding: Finding, limits: Limits) -> Bool {
   limits.max_noise_area_m2 is not none
     and finding.kind is not :spike | :unsurveyed
     and finding.cores.size == 0
-}
-
-// The findings are lone spikes, and `ground` is the survey with just those cells left out.
-pub spec fn lists_spikes(found: [Finding], survey: Grid, limits: Limits, ground: Grid) -> Bool {
-  ground.frame == survey.frame
-    and every finding in found { is_spike(finding, survey, limits) }
-    and every cell, height in ground.heights {
-      times = appearances(found, cell)
-      (times == 0 and height == survey.heights[cell]) or (times == 1 and height is none)
-    }
-}
-
-pub spec fn is_spike(finding: Finding, survey: Grid, limits: Limits) -> Bool {
-  finding.measurement is some(measured)
-    and any direction: spikes.Direction { spikes.is_lone(survey, limits, finding.cells, direction) }
-    and any base: Height {
-      spikes.is_measured_from(survey, finding.cells, base, measured)
-    }
-}
-
-// Each cell of the footprint that has no reading is listed once, and no other is.
-pub spec fn lists_gaps(found: [Finding], survey: Grid, permit: Grid) -> Bool {
-  every finding in found {
-    every cell in finding.cells { cell < permit.heights.size }
-  }
-    and every cell, top in permit.heights {
-      appearances(found, cell) == Int(top is not none and not was_surveyed(survey, permit, cell))
-    }
-}
-
-// The survey has a reading at the place of this cell of the permit.
-pub spec fn was_surveyed(survey: Grid, permit: Grid, cell: Size) -> Bool {
-  any other in 0..survey.heights.size {
-    alignment.is_same_place(permit.frame, cell, survey.frame, other) and survey.has_reading(other)
-  }
-}
-
-pub spec fn gaps_outside(survey: Grid, footprint: [Bool], count: Int) -> Int {
-  range_list(0, count).count(cell => footprint.get(cell) == false and not survey.has_reading(cell))
 }
 
 // The survey without its spikes.
@@ -228,10 +191,10 @@ pub fn run(inputs: Inputs) -> Outcome {
   pooled = findings.from_hollows(:hollow, ground, open, footprint, limits)
   held = patches.possible_hollows(ground, open)
   possible = findings.from_hollows(:possible_hollow, ground, held, footprint, limits)
-  gaps = unsurveyed(inputs.survey, inputs.permit)
+  unsurveyed = gaps.in_footprint(inputs.survey, inputs.permit)
 
-  proof kinds_stay_apart(set_aside, overfilled, steep, thin, pooled, possible, gaps)
-  var found = set_aside + overfilled + steep + thin + pooled + possible + gaps
+  proof kinds_stay_apart(set_aside, overfilled, steep, thin, pooled, possible, unsurveyed)
+  var found = set_aside + overfilled + steep + thin + pooled + possible + unsurveyed
   spec all = found
   areas_within_tolerance =
     found.count(finding => finding.kind.is_violation and finding.is_tolerated(limits.tolerance_cm))
@@ -263,7 +226,7 @@ pub fn run(inputs: Inputs) -> Outcome {
     permit_frame: inputs.permit.frame,
     limits,
     footprint_cell_count: inputs.permit.heights.count(top => top is not none),
-    unsurveyed_cells_outside: count_gaps_outside(inputs.survey, footprint),
+    unsurveyed_cells_outside: gaps.count_outside(inputs.survey, footprint),
     footprint,
     findings: found,
     noise,
@@ -337,33 +300,6 @@ fn within(footprint: [Bool], take depths: List<Depth>) -> List<Depth> {
   }
 
   depths
-}
-
-// Returns the unsurveyed areas of the whole footprint, as cells of the permit.
-fn unsurveyed(survey: Grid, permit: Grid) -> List<Finding> {
-  claim every finding in result { finding.kind is :unsurveyed }
-  claim lists_gaps(result, survey, permit)
-
-  seen = alignment.fit(survey, permit.frame)
-  is_gap = List.filled_by(permit.heights.size, cell => {
-    permit.heights[cell] is not none and seen.heights[cell] is none
-  })
-
-  gaps = areas.connected(permit.frame, is_gap)
-  gaps.map(cells => Finding { kind: :unsurveyed, cells, measurement: none })
-}
-
-fn count_gaps_outside(survey: Grid, footprint: [Bool]) -> Size {
-  require footprint.size == survey.heights.size
-
-  claim result == gaps_outside(survey, footprint, footprint.size)
-
-  var count: Size = 0
-  for cell, height in survey.heights {
-    if height is none and not footprint[cell] { count += 1 }
-  }
-
-  count
 }
 
 pub fn Outcome.verdict(self) -> Verdict {

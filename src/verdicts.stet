@@ -151,10 +151,10 @@ pub proof fn no_gap_passes(inputs: Inputs) {
     if inputs.permit.has_reading(cell) { was_surveyed(inputs.survey, inputs.permit, cell) }
   }
 
-  gaps = run(inputs).listed(:unsurveyed)
-  if gaps.size > 0 {
-    cell = gaps[0].cells[0]
-    prove appearances(gaps, cell) > 0
+  unsurveyed = run(inputs).listed(:unsurveyed)
+  if unsurveyed.size > 0 {
+    cell = unsurveyed[0].cells[0]
+    prove appearances(unsurveyed, cell) > 0
     prove inputs.permit.has_reading(cell) and not was_surveyed(inputs.survey, inputs.permit, cell)
   }
 }

@@ -22,15 +22,17 @@ proof fn kinds_stay_apart(
   thin: [Finding],
   pooled: [Finding],
   possible: [Finding],
-  gaps: [Finding],
+  unsurveyed: [Finding],
 ) {
   require are_all(set_aside, :spike)
     and are_all(overfilled, :overfill)
     and are_all(steep, :steep_face)
-  require are_all(thin, :thin_cover) and are_all(pooled, :hollow) and are_all(gaps, :unsurveyed)
+  require are_all(thin, :thin_cover)
+    and are_all(pooled, :hollow)
+    and are_all(unsurveyed, :unsurveyed)
   require are_all(possible, :possible_hollow)
 
-  all = set_aside + overfilled + steep + thin + pooled + possible + gaps
+  all = set_aside + overfilled + steep + thin + pooled + possible + unsurveyed
 
   claim every kind: Kind {
     with_kind(all, kind) == match kind {
@@ -40,7 +42,7 @@ proof fn kinds_stay_apart(
       :thin_cover => thin
       :hollow => pooled
       :possible_hollow => possible
-      :unsurveyed => gaps
+      :unsurveyed => unsurveyed
     }
   } by {
     kind_is_kept(set_aside, :spike, kind)
@@ -49,7 +51,7 @@ proof fn kinds_stay_apart(
     kind_is_kept(thin, :thin_cover, kind)
     kind_is_kept(pooled, :hollow, kind)
     kind_is_kept(possible, :possible_hollow, kind)
-    kind_is_kept(gaps, :unsurveyed, kind)
+    kind_is_kept(unsurveyed, :unsurveyed, kind)
   }
 }
 
