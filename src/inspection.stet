@@ -11,7 +11,7 @@ import ./findings {
 import ./gaps { gaps_outside, lists_gaps, was_surveyed }
 import ./grid { Frame, Grid, Height }
 import ./history { Earlier }
-import ./layers
+import ./layers { clip }
 import ./patches
 import ./site { Limits }
 import ./slopes
@@ -117,9 +117,10 @@ pub fn run(inputs: Inputs) -> Outcome {
   claim lists_areas(
     result.found(:thin_cover),
     result.frame,
-    within(
-      result.footprint,
-      layers.missing_cover(inputs.ground().heights, inputs.waste_top(), inputs.limits.min_cover_cm),
+    layers.missing_cover(
+      clip(inputs.ground(), result.footprint).heights,
+      inputs.waste_top(),
+      inputs.limits.min_cover_cm,
     ),
     tolerance,
   )
@@ -153,9 +154,10 @@ pub fn run(inputs: Inputs) -> Outcome {
     result.found(:thin_cover),
     result.frame,
     inputs.limits,
-    within(
-      result.footprint,
-      layers.missing_cover(inputs.ground().heights, inputs.waste_top(), inputs.limits.min_cover_cm),
+    layers.missing_cover(
+      clip(inputs.ground(), result.footprint).heights,
+      inputs.waste_top(),
+      inputs.limits.min_cover_cm,
     ),
   )
   claim has_water_cores(result.found(:hollow), inputs.ground(), inputs.limits)
@@ -170,16 +172,17 @@ pub fn run(inputs: Inputs) -> Outcome {
 
   lone = spikes.find(inputs.survey, limits)
   ground = spikes.set_aside(inputs.survey, lone)
+  judged = clip(ground, footprint)
   past = history.review(inputs.waste, inputs.earlier, ground, footprint, limits)
 
   overfill = layers.overfill(ground.heights, permit.heights)
   overfilled = findings.from_depths(:overfill, frame, overfill, limits)
 
-  steep = steep_faces(ground, footprint, limits)
+  steep = steep_faces(judged, limits)
 
-  missing = within(footprint, layers.missing_cover(ground.heights, past.waste, limits.min_cover_cm))
+  missing = layers.missing_cover(judged.heights, past.waste, limits.min_cover_cm)
   thin = findings.from_depths(:thin_cover, frame, missing, limits)
-  cells_checked_for_cover = count_shared(footprint, ground.heights, past.waste)
+  cells_checked_for_cover = layers.count_shared(judged.heights, past.waste)
 
   set_aside = lone.map(spike => findings.from_spike(spike, past.has_seen(spike)))
 
@@ -236,10 +239,14 @@ pub fn run(inputs: Inputs) -> Outcome {
   }
 }
 
-// The limit applies only between cells of the footprint, so the ground beyond it counts as a gap.
-fn steep_faces(ground: Grid, footprint: [Bool], limits: Limits) -> List<Finding> {
-  cuts = slopes.cut_depths(clip(ground, footprint), limits.max_slope)
-  findings.from_depths(:steep_face, ground.frame, cuts, limits)
+// The limit applies only between judged cells, so the ground beyond the footprint counts as a gap.
+fn steep_faces(judged: Grid, limits: Limits) -> List<Finding> {
+  findings.from_depths(
+    :steep_face,
+    judged.frame,
+    slopes.cut_depths(judged, limits.max_slope),
+    limits,
+  )
 }
 
 // No height beyond the footprint makes, enlarges or hides a steep face.
@@ -254,52 +261,7 @@ pub proof fn steep_faces_ignore_outside_ground(
     if is_inside { a.heights[cell] == b.heights[cell] }
   }
 
-  claim steep_faces(a, footprint, limits) == steep_faces(b, footprint, limits)
-}
-
-// The ground with no readings beyond the footprint.
-fn clip(ground: Grid, footprint: [Bool]) -> Grid {
-  require footprint.size == ground.heights.size
-
-  claim result.frame == ground.frame
-  claim every cell, is_inside in footprint {
-    if is_inside {
-      result.heights[cell] == ground.heights[cell]
-    } else {
-      result.heights[cell] is none
-    }
-  }
-
-  heights = List.filled_by(footprint.size, cell => {
-    if footprint[cell] { ground.heights[cell] } else { none }
-  })
-
-  Grid { frame: ground.frame, heights }
-}
-
-// Counts the cells of the footprint where both surfaces have a reading.
-fn count_shared(footprint: [Bool], a: [Height?], b: [Height?]) -> Size {
-  var count: Size = 0
-  for cell, is_inside in footprint {
-    if is_inside and a[cell] is not none and b[cell] is not none { count += 1 }
-  }
-
-  count
-}
-
-fn within(footprint: [Bool], take depths: List<Depth>) -> List<Depth> {
-  claim result.size == (old depths).size
-  claim every cell, is_inside in footprint {
-    if cell < result.size {
-      result[cell] == if is_inside { (old depths)[cell] } else { 0 }
-    }
-  }
-
-  for cell, is_inside in footprint {
-    if not is_inside { depths[cell] = 0 }
-  }
-
-  depths
+  claim steep_faces(clip(a, footprint), limits) == steep_faces(clip(b, footprint), limits)
 }
 
 pub fn Outcome.verdict(self) -> Verdict {

@@ -3,6 +3,26 @@ import ./alignment
 import ./areas { Depth }
 import ./grid { Frame, Grid, Height }
 
+// The ground with no readings beyond the footprint. What it still has is judged.
+pub fn clip(ground: Grid, footprint: [Bool]) -> Grid {
+  require footprint.size == ground.heights.size
+
+  claim result.frame == ground.frame
+  claim every cell, is_inside in footprint {
+    if is_inside {
+      result.heights[cell] == ground.heights[cell]
+    } else {
+      result.heights[cell] is none
+    }
+  }
+
+  heights = List.filled_by(footprint.size, cell => {
+    if footprint[cell] { ground.heights[cell] } else { none }
+  })
+
+  Grid { frame: ground.frame, heights }
+}
+
 // How far each cell stands above its permitted height.
 pub fn overfill(ground: [Height?], permit: [Height?]) -> List<Depth> {
   require ground.size == permit.size
@@ -98,4 +118,14 @@ pub fn missing_cover(ground: [Height?], waste: [Height?], required: Depth) -> Li
     (some(height), some(top)) if height - top < required => Depth(required - max(height - top, 0))
     else => 0
   })
+}
+
+// Counts the cells where both surfaces have a reading.
+pub fn count_shared(a: [Height?], b: [Height?]) -> Size {
+  var count: Size = 0
+  for cell, height in a {
+    if height is not none and b[cell] is not none { count += 1 }
+  }
+
+  count
 }

@@ -71,8 +71,12 @@ pub proof fn no_fault_passes(inputs: Inputs, cell: Size, other: Size) {
     )
   }
 
-  missing = layers.missing_cover(ground.heights, inputs.waste_top(), limits.min_cover_cm)
-  unlisted_area_is_shallow(outcome, :thin_cover, within(outcome.footprint, missing), cell)
+  missing = layers.missing_cover(
+    clip(ground, outcome.footprint).heights,
+    inputs.waste_top(),
+    limits.min_cover_cm,
+  )
+  unlisted_area_is_shallow(outcome, :thin_cover, missing, cell)
 
   pools = water.hollows(ground)
   unlisted_hollow_is_shallow(outcome, :hollow, ground, pools, cell)
@@ -133,7 +137,7 @@ pub proof fn sound_ground_passes(inputs: Inputs) {
   no_depth_is_no_area(outcome.found(:steep_face), ground.frame, cuts, limits.tolerance_cm)
 
   missing =
-    within(outcome.footprint, layers.missing_cover(ground.heights, waste, limits.min_cover_cm))
+    layers.missing_cover(clip(ground, outcome.footprint).heights, waste, limits.min_cover_cm)
   prove every depth in missing { depth == 0 }
   no_depth_is_no_area(outcome.found(:thin_cover), ground.frame, missing, limits.tolerance_cm)
 
@@ -242,8 +246,9 @@ pub proof fn no_large_fault_passes(inputs: Inputs, cells: [Size]) {
     cells,
   )
   unlisted_area_is_small(outcome, :steep_face, ground, cuts, cells)
-  missing = layers.missing_cover(ground.heights, waste, limits.min_cover_cm)
-  unlisted_area_is_small(outcome, :thin_cover, ground, within(outcome.footprint, missing), cells)
+  missing =
+    layers.missing_cover(clip(ground, outcome.footprint).heights, waste, limits.min_cover_cm)
+  unlisted_area_is_small(outcome, :thin_cover, ground, missing, cells)
 }
 
 // Water at this level would be deeper than the tolerance on the whole stretch, and larger or deeper
