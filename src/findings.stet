@@ -241,10 +241,3 @@ pub fn Finding.is_tolerated(self, tolerance: Int) -> Bool {
 pub fn Finding.is_noise(self, limits: Limits) -> Bool {
   @kind.is_fault and limits.noise() is not none and @cores.is_empty()
 }
-
-// Orders findings by kind, and then with the largest first.
-pub fn sort(edit found: List<Finding>) {
-  found.sort_by(finding => {
-    (Int(finding.kind), -(finding.measurement?.volume else 0), -finding.cells.size)
-  })
-}

@@ -12,6 +12,7 @@ import ./gaps { gaps_outside, lists_gaps, was_surveyed }
 import ./grid { Frame, Grid, Height }
 import ./history { Earlier }
 import ./layers { clip }
+import ./listing { is_noise }
 import ./patches
 import ./site { Limits }
 import ./slopes
@@ -65,14 +66,6 @@ pub spec fn Outcome.taken_for_noise(self, kind: Kind) -> [Finding] {
 // The findings that are listed, together with those that are taken for noise.
 pub spec fn Outcome.found(self, kind: Kind) -> [Finding] {
   (@findings + @noise).filter(finding => finding.kind == kind)
-}
-
-// With noise limits, a finding is taken for noise exactly if it has no real core. A spike or a gap
-// never is, and nor is anything without them.
-pub spec fn is_noise(finding: Finding, limits: Limits) -> Bool {
-  limits.max_noise_area_m2 is not none
-    and finding.kind is not :spike | :unsurveyed
-    and finding.cores.size == 0
 }
 
 // The survey without its spikes.
@@ -196,20 +189,13 @@ pub fn run(inputs: Inputs) -> Outcome {
   possible = findings.from_hollows(:possible_hollow, ground, held, footprint, limits)
   unsurveyed = gaps.in_footprint(inputs.survey, inputs.permit)
 
-  proof kinds_stay_apart(set_aside, overfilled, steep, thin, pooled, possible, unsurveyed)
-  var found = set_aside + overfilled + steep + thin + pooled + possible + unsurveyed
+  proof listing.kinds_stay_apart(set_aside, overfilled, steep, thin, pooled, possible, unsurveyed)
+  found = set_aside + overfilled + steep + thin + pooled + possible + unsurveyed
   spec all = found
-  areas_within_tolerance =
-    found.count(finding => finding.kind.is_violation and finding.is_tolerated(limits.tolerance_cm))
-  found.retain(finding => not finding.is_tolerated(limits.tolerance_cm))
-  findings.sort(edit found)
-  spec sorted = found
-  noise = found.filter(finding => finding.is_noise(limits))
-  found.retain(finding => not finding.is_noise(limits))
-  spec both = found + noise
-  proof sifting_loses_nothing(found, noise, sorted, all, limits)
-  proof listing_keeps_areas(both, all, :overfill, frame, overfill, limits.tolerance_cm)
-  proof listing_keeps_areas(
+  sifted = listing.sift(found, limits)
+  spec both = sifted.listed + sifted.noise
+  proof listing.keeps_areas(both, all, :overfill, frame, overfill, limits.tolerance_cm)
+  proof listing.keeps_areas(
     both,
     all,
     :steep_face,
@@ -217,11 +203,11 @@ pub fn run(inputs: Inputs) -> Outcome {
     slopes.cut_depths(clip(ground, footprint), limits.max_slope),
     limits.tolerance_cm,
   )
-  proof listing_keeps_areas(both, all, :thin_cover, frame, missing, limits.tolerance_cm)
-  proof listing_keeps_hollows(both, all, :hollow, open, footprint, limits.tolerance_cm)
-  proof listing_keeps_hollows(both, all, :possible_hollow, held, footprint, limits.tolerance_cm)
-  proof listing_keeps_others(both, all, :spike, limits.tolerance_cm, footprint.size)
-  proof listing_keeps_others(
+  proof listing.keeps_areas(both, all, :thin_cover, frame, missing, limits.tolerance_cm)
+  proof listing.keeps_hollows(both, all, :hollow, open, footprint, limits.tolerance_cm)
+  proof listing.keeps_hollows(both, all, :possible_hollow, held, footprint, limits.tolerance_cm)
+  proof listing.keeps_others(both, all, :spike, limits.tolerance_cm, footprint.size)
+  proof listing.keeps_others(
     both, all, :unsurveyed, limits.tolerance_cm, inputs.permit.heights.size,
   )
   Outcome {
@@ -231,11 +217,11 @@ pub fn run(inputs: Inputs) -> Outcome {
     footprint_cell_count: inputs.permit.heights.count(top => top is not none),
     unsurveyed_cells_outside: gaps.count_outside(inputs.survey, footprint),
     footprint,
-    findings: found,
-    noise,
+    findings: sifted.listed,
+    noise: sifted.noise,
     changes: past.changes,
     cells_checked_for_cover,
-    areas_within_tolerance,
+    areas_within_tolerance: sifted.areas_within_tolerance,
   }
 }
 
