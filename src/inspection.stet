@@ -1,8 +1,8 @@
 // Runs every check on one survey.
-part verdicts, proofs/inspection, proofs/noise
+part terms, verdicts, proofs/inspection, proofs/noise
 
 import ./alignment
-import ./areas { Depth, Splitter, appearances }
+import ./areas { Depth, appearances }
 import ./cores { Depths }
 import ./findings {
   Finding, Kind, has_area_cores, has_cores, has_water_cores, lists_areas, lists_hollows,
@@ -17,7 +17,7 @@ import ./patches
 import ./site { Limits }
 import ./slopes
 import ./spikes
-import ./water
+import ./water { Hollow }
 
 // The permit keeps its own extent, since trimming it would hide footprint that the survey missed.
 // A waste or earlier survey may cover any part of the survey's grid.
@@ -55,35 +55,9 @@ pub fn Outcome.frame_of(self, kind: Kind) -> Frame {
   if kind is :unsurveyed { @permit_frame } else { @frame }
 }
 
-pub spec fn Outcome.listed(self, kind: Kind) -> [Finding] {
-  @findings.filter(finding => finding.kind == kind)
-}
-
-pub spec fn Outcome.taken_for_noise(self, kind: Kind) -> [Finding] {
-  @noise.filter(finding => finding.kind == kind)
-}
-
-// The findings that are listed, together with those that are taken for noise.
-pub spec fn Outcome.found(self, kind: Kind) -> [Finding] {
-  (@findings + @noise).filter(finding => finding.kind == kind)
-}
-
-// The survey without its spikes.
-pub spec fn Inputs.ground(self) -> Grid { spikes.set_aside(@survey, spikes.find(@survey, @limits)) }
-
-// The top of the waste at each cell of the survey.
-pub spec fn Inputs.waste_top(self) -> [Height?] {
-  footprint = alignment.fit(@permit, @survey.frame).heights.map(top => top is not none)
-  history.review(@waste, @earlier, @ground(), footprint, @limits).waste
-}
-
 pub fn run(inputs: Inputs) -> Outcome {
-  spec permitted = alignment.fit(inputs.permit, inputs.survey.frame)
-  spec tolerance = inputs.limits.tolerance_cm
-
   claim result.frame == inputs.survey.frame and result.limits == inputs.limits
-  claim result.permit_frame == inputs.permit.frame
-  claim result.footprint == permitted.heights.map(top => top is not none)
+  claim result.permit_frame == inputs.permit.frame and result.footprint == inputs.footprint()
   claim result.footprint_cell_count == inputs.permit.heights.count(top => top is not none)
 
   // Only lone spikes are left out of the checks, and each is listed.
@@ -94,122 +68,47 @@ pub fn run(inputs: Inputs) -> Outcome {
   claim result.unsurveyed_cells_outside
     == gaps_outside(inputs.survey, result.footprint, result.footprint.size)
 
-  // Each area in violation is found once, whole, with the exact sum over its cells.
-  claim lists_areas(
-    result.found(:overfill),
-    result.frame,
-    layers.overfill(inputs.ground().heights, permitted.heights),
-    tolerance,
-  )
-  claim lists_areas(
-    result.found(:steep_face),
-    result.frame,
-    slopes.cut_depths(clip(inputs.ground(), result.footprint), inputs.limits.max_slope),
-    tolerance,
-  )
-  claim lists_areas(
-    result.found(:thin_cover),
-    result.frame,
-    layers.missing_cover(
-      clip(inputs.ground(), result.footprint).heights,
-      inputs.waste_top(),
-      inputs.limits.min_cover_cm,
-    ),
-    tolerance,
-  )
-  claim lists_hollows(
-    result.found(:hollow),
-    water.hollows(inputs.ground()),
-    result.footprint,
-    tolerance,
-  )
-  claim lists_hollows(
-    result.found(:possible_hollow),
-    patches.possible_hollows(inputs.ground(), water.hollows(inputs.ground())),
-    result.footprint,
-    tolerance,
-  )
-
-  // Each has its real cores, and those decide whether it's listed.
-  claim has_area_cores(
-    result.found(:overfill),
-    result.frame,
-    inputs.limits,
-    layers.overfill(inputs.ground().heights, permitted.heights),
-  )
-  claim has_area_cores(
-    result.found(:steep_face),
-    result.frame,
-    inputs.limits,
-    slopes.cut_depths(clip(inputs.ground(), result.footprint), inputs.limits.max_slope),
-  )
-  claim has_area_cores(
-    result.found(:thin_cover),
-    result.frame,
-    inputs.limits,
-    layers.missing_cover(
-      clip(inputs.ground(), result.footprint).heights,
-      inputs.waste_top(),
-      inputs.limits.min_cover_cm,
-    ),
-  )
-  claim has_water_cores(result.found(:hollow), inputs.ground(), inputs.limits)
-  claim has_water_cores(result.found(:possible_hollow), inputs.ground(), inputs.limits)
+  // Each fault is found, and its real cores decide whether it's listed.
+  claim result.finds_areas(:overfill, inputs.overfill())
+  claim result.finds_areas(:steep_face, inputs.cuts())
+  claim result.finds_areas(:thin_cover, inputs.missing_cover())
+  claim result.finds_hollows(:hollow, inputs.ground(), inputs.hollows())
+  claim result.finds_hollows(:possible_hollow, inputs.ground(), inputs.possible_hollows())
   claim every finding in result.findings { not is_noise(finding, inputs.limits) }
   claim every finding in result.noise { is_noise(finding, inputs.limits) }
 
-  frame = inputs.survey.frame
-  limits = inputs.limits
+  (frame, limits) = (inputs.survey.frame, inputs.limits)
   permit = alignment.fit(inputs.permit, frame)
   footprint = permit.heights.map(top => top is not none)
-
   lone = spikes.find(inputs.survey, limits)
   ground = spikes.set_aside(inputs.survey, lone)
   judged = clip(ground, footprint)
   past = history.review(inputs.waste, inputs.earlier, ground, footprint, limits)
 
-  overfill = layers.overfill(ground.heights, permit.heights)
-  overfilled = findings.from_depths(:overfill, frame, overfill, limits)
-
-  steep = steep_faces(judged, limits)
-
-  missing = layers.missing_cover(judged.heights, past.waste, limits.min_cover_cm)
-  thin = findings.from_depths(:thin_cover, frame, missing, limits)
-  cells_checked_for_cover = layers.count_shared(judged.heights, past.waste)
-
   set_aside = lone.map(spike => findings.from_spike(spike, past.has_seen(spike)))
-
-  prove lists_spikes(set_aside, inputs.survey, limits, ground) by {
-    spikes_become_findings(set_aside, lone, inputs.survey, limits, ground)
-  }
-
+  overfilled = overfilled_areas(ground, permit, limits)
+  steep = steep_faces(judged, limits)
+  thin = thin_cover(judged, past.waste, limits)
   open = water.hollows(ground)
   pooled = findings.from_hollows(:hollow, ground, open, footprint, limits)
   held = patches.possible_hollows(ground, open)
   possible = findings.from_hollows(:possible_hollow, ground, held, footprint, limits)
   unsurveyed = gaps.in_footprint(inputs.survey, inputs.permit)
 
+  proof spikes_become_findings(set_aside, lone, inputs.survey, limits, ground)
   proof listing.kinds_stay_apart(set_aside, overfilled, steep, thin, pooled, possible, unsurveyed)
   found = set_aside + overfilled + steep + thin + pooled + possible + unsurveyed
   spec all = found
   sifted = listing.sift(found, limits)
-  spec both = sifted.listed + sifted.noise
-  proof listing.keeps_areas(both, all, :overfill, frame, overfill, limits.tolerance_cm)
-  proof listing.keeps_areas(
-    both,
-    all,
-    :steep_face,
-    frame,
-    slopes.cut_depths(clip(ground, footprint), limits.max_slope),
-    limits.tolerance_cm,
-  )
-  proof listing.keeps_areas(both, all, :thin_cover, frame, missing, limits.tolerance_cm)
-  proof listing.keeps_hollows(both, all, :hollow, open, footprint, limits.tolerance_cm)
-  proof listing.keeps_hollows(both, all, :possible_hollow, held, footprint, limits.tolerance_cm)
-  proof listing.keeps_others(both, all, :spike, limits.tolerance_cm, footprint.size)
-  proof listing.keeps_others(
-    both, all, :unsurveyed, limits.tolerance_cm, inputs.permit.heights.size,
-  )
+
+  spec kept = sifted.listed + sifted.noise
+  proof listing.keeps_areas(kept, all, :overfill, frame, inputs.overfill(), limits)
+  proof listing.keeps_areas(kept, all, :steep_face, frame, inputs.cuts(), limits)
+  proof listing.keeps_areas(kept, all, :thin_cover, frame, inputs.missing_cover(), limits)
+  proof listing.keeps_hollows(kept, all, :hollow, ground, open, footprint, limits)
+  proof listing.keeps_hollows(kept, all, :possible_hollow, ground, held, footprint, limits)
+  proof listing.keeps_others(kept, all, :spike, limits, footprint.size)
+  proof listing.keeps_others(kept, all, :unsurveyed, limits, inputs.permit.heights.size)
   Outcome {
     frame,
     permit_frame: inputs.permit.frame,
@@ -219,20 +118,26 @@ pub fn run(inputs: Inputs) -> Outcome {
     footprint,
     findings: sifted.listed,
     noise: sifted.noise,
-    changes: past.changes,
-    cells_checked_for_cover,
     areas_within_tolerance: sifted.areas_within_tolerance,
+    cells_checked_for_cover: layers.count_shared(judged.heights, past.waste),
+    changes: past.changes,
   }
+}
+
+fn overfilled_areas(ground: Grid, permit: Grid, limits: Limits) -> List<Finding> {
+  overfill = layers.overfill(ground.heights, permit.heights)
+  findings.from_depths(:overfill, ground.frame, overfill, limits)
+}
+
+fn thin_cover(judged: Grid, waste: [Height?], limits: Limits) -> List<Finding> {
+  missing = layers.missing_cover(judged.heights, waste, limits.min_cover_cm)
+  findings.from_depths(:thin_cover, judged.frame, missing, limits)
 }
 
 // The limit applies only between judged cells, so the ground beyond the footprint counts as a gap.
 fn steep_faces(judged: Grid, limits: Limits) -> List<Finding> {
-  findings.from_depths(
-    :steep_face,
-    judged.frame,
-    slopes.cut_depths(judged, limits.max_slope),
-    limits,
-  )
+  cuts = slopes.cut_depths(judged, limits.max_slope)
+  findings.from_depths(:steep_face, judged.frame, cuts, limits)
 }
 
 // No height beyond the footprint makes, enlarges or hides a steep face.

@@ -2,8 +2,8 @@
 part proofs/listing
 
 import ./areas { Depth, appearances }
-import ./findings { Finding, Kind, lists_areas, lists_hollows }
-import ./grid { Frame }
+import ./findings { Finding, Kind, has_area_cores, has_water_cores, lists_areas, lists_hollows }
+import ./grid { Frame, Grid }
 import ./site { Limits }
 import ./water
 

@@ -22,11 +22,10 @@ pub spec fn Outcome.allowance(self, kind: Kind, cell: Size) -> Depth {
 pub proof fn no_fault_passes(inputs: Inputs, cell: Size, other: Size) {
   limits = inputs.limits
   ground = inputs.ground()
-  permit = alignment.fit(inputs.permit, inputs.survey.frame)
+  permit = inputs.permitted()
   (outcome, height) = (run(inputs), ground.height(cell))
 
   require outcome.verdict() is not :violations and is_judged(permit, ground, cell)
-  require water.hollows(ground) returns _  // It does if `run` does, which makes the same call.
 
   claim height <= permit.height(cell) + outcome.allowance(:overfill, cell)
   claim if is_judged(permit, ground, other) {
@@ -50,19 +49,13 @@ pub proof fn no_fault_passes(inputs: Inputs, cell: Size, other: Size) {
 
   prove outcome.listed(:overfill).size == 0 and outcome.listed(:steep_face).size == 0
   prove outcome.listed(:thin_cover).size == 0 and outcome.listed(:hollow).size == 0
-  unlisted_area_is_shallow(
-    outcome,
-    :overfill,
-    layers.overfill(ground.heights, permit.heights),
-    cell,
-  )
+  unlisted_area_is_shallow(outcome, :overfill, inputs.overfill(), cell)
 
-  inside = clip(ground, outcome.footprint)
-  cuts = slopes.cut_depths(inside, limits.max_slope)
+  cuts = inputs.cuts()
   unlisted_area_is_shallow(outcome, :steep_face, cuts, cell)
   if is_judged(permit, ground, other) {
     slopes.deeper_cut_is_enough(
-      inside,
+      inputs.judged(),
       limits.max_slope,
       cell,
       other,
@@ -71,14 +64,9 @@ pub proof fn no_fault_passes(inputs: Inputs, cell: Size, other: Size) {
     )
   }
 
-  missing = layers.missing_cover(
-    clip(ground, outcome.footprint).heights,
-    inputs.waste_top(),
-    limits.min_cover_cm,
-  )
-  unlisted_area_is_shallow(outcome, :thin_cover, missing, cell)
+  unlisted_area_is_shallow(outcome, :thin_cover, inputs.missing_cover(), cell)
 
-  pools = water.hollows(ground)
+  pools = inputs.hollows()
   unlisted_hollow_is_shallow(outcome, :hollow, ground, pools, cell)
   water.shallow_water_leaves(ground, pools, cell, outcome.allowance(:hollow, cell))
 }
@@ -118,7 +106,7 @@ pub spec fn is_sound_site(limits: Limits, permit: Grid, ground: Grid, waste: [He
 // A site that's sound wherever it's judged has no violation.
 pub proof fn sound_ground_passes(inputs: Inputs) {
   ground = inputs.ground()
-  permit = alignment.fit(inputs.permit, inputs.survey.frame)
+  permit = inputs.permitted()
   waste = inputs.waste_top()
 
   require is_sound_site(inputs.limits, permit, ground, waste)
@@ -127,21 +115,19 @@ pub proof fn sound_ground_passes(inputs: Inputs) {
 
   outcome = run(inputs)
   limits = inputs.limits
-  overfill = layers.overfill(ground.heights, permit.heights)
+  overfill = inputs.overfill()
   prove every depth in overfill { depth == 0 }
   no_depth_is_no_area(outcome.found(:overfill), ground.frame, overfill, limits.tolerance_cm)
 
-  inside = clip(ground, outcome.footprint)
-  cuts = slopes.cut_depths(inside, limits.max_slope)
-  sound_ground_needs_no_cut(limits, permit, ground, waste, inside, cuts)
+  cuts = inputs.cuts()
+  sound_ground_needs_no_cut(limits, permit, ground, waste, inputs.judged(), cuts)
   no_depth_is_no_area(outcome.found(:steep_face), ground.frame, cuts, limits.tolerance_cm)
 
-  missing =
-    layers.missing_cover(clip(ground, outcome.footprint).heights, waste, limits.min_cover_cm)
+  missing = inputs.missing_cover()
   prove every depth in missing { depth == 0 }
   no_depth_is_no_area(outcome.found(:thin_cover), ground.frame, missing, limits.tolerance_cm)
 
-  sound_ground_holds_no_water(limits, permit, ground, waste, outcome, water.hollows(ground))
+  sound_ground_holds_no_water(limits, permit, ground, waste, outcome, inputs.hollows())
 }
 
 // A site with no violation is called incomplete exactly if part of its footprint wasn't surveyed,
@@ -167,23 +153,19 @@ pub proof fn no_gap_passes(inputs: Inputs) {
 // closed.
 pub proof fn no_hidden_pond_passes(inputs: Inputs, cell: Size) {
   ground = inputs.ground()
-  permit = alignment.fit(inputs.permit, inputs.survey.frame)
+  permit = inputs.permitted()
   (outcome, closed) = (run(inputs), patches.close(ground))
   allowance = max(outcome.allowance(:hollow, cell), outcome.allowance(:possible_hollow, cell))
 
   require outcome.verdict() is :passed and is_judged(permit, ground, cell)
 
-  // These return if `run` does, which makes the same calls.
-  require water.hollows(ground) returns _ and patches.close(ground) returns _
-  require patches.possible_hollows(ground, water.hollows(ground)) returns _
-
   claim water.can_leave(closed, cell, ground.height(cell) + allowance)
 
-  pools = water.hollows(ground)
+  pools = inputs.hollows()
   unlisted_hollow_is_shallow(outcome, :hollow, ground, pools, cell)
   water.shallow_water_leaves(ground, pools, cell, allowance)
 
-  held = patches.possible_hollows(ground, pools)
+  held = inputs.possible_hollows()
   unlisted_hollow_is_shallow(outcome, :possible_hollow, ground, held, cell)
   patches.shallow_water_leaves(ground, closed, held, cell, allowance)
 }
@@ -191,17 +173,16 @@ pub proof fn no_hidden_pond_passes(inputs: Inputs, cell: Size) {
 // A site only gets the warning if some judged cell holds water with the patches closed.
 pub proof fn no_warning_without_water(inputs: Inputs) {
   ground = inputs.ground()
-  permit = alignment.fit(inputs.permit, inputs.survey.frame)
+  permit = inputs.permitted()
 
   require run(inputs).verdict() is :may_hold_water
-  require patches.possible_hollows(ground, water.hollows(ground)) returns _  // As `run` calls it.
 
   claim any cell in 0..ground.heights.size {
     is_judged(permit, ground, cell) and water.is_trapped(patches.close(ground), cell, 1)
   }
 
   outcome = run(inputs)
-  held = patches.possible_hollows(ground, water.hollows(ground))
+  held = inputs.possible_hollows()
   prove outcome.listed(:possible_hollow).size > 0
   prove outcome.found(:possible_hollow).size > 0
   warning_is_of_water(outcome, permit, ground, patches.close(ground), held)
@@ -219,9 +200,9 @@ pub spec fn is_stretch(ground: Grid, cells: [Size]) -> Bool {
 pub proof fn no_large_fault_passes(inputs: Inputs, cells: [Size]) {
   limits = inputs.limits
   ground = inputs.ground()
-  permit = alignment.fit(inputs.permit, inputs.survey.frame)
+  permit = inputs.permitted()
   (outcome, tolerance) = (run(inputs), limits.tolerance_cm)
-  cuts = slopes.cut_depths(clip(ground, outcome.footprint), limits.max_slope)
+  cuts = inputs.cuts()
   waste = inputs.waste_top()
 
   require outcome.verdict() is not :violations
@@ -238,17 +219,9 @@ pub proof fn no_large_fault_passes(inputs: Inputs, cells: [Size]) {
   }
 
   prove outcome.listed(:thin_cover).size == 0
-  unlisted_area_is_small(
-    outcome,
-    :overfill,
-    ground,
-    layers.overfill(ground.heights, permit.heights),
-    cells,
-  )
+  unlisted_area_is_small(outcome, :overfill, ground, inputs.overfill(), cells)
   unlisted_area_is_small(outcome, :steep_face, ground, cuts, cells)
-  missing =
-    layers.missing_cover(clip(ground, outcome.footprint).heights, waste, limits.min_cover_cm)
-  unlisted_area_is_small(outcome, :thin_cover, ground, missing, cells)
+  unlisted_area_is_small(outcome, :thin_cover, ground, inputs.missing_cover(), cells)
 }
 
 // Water at this level would be deeper than the tolerance on the whole stretch, and larger or deeper
@@ -265,26 +238,22 @@ pub spec fn is_real_pond(ground: Grid, limits: Limits, cells: [Size], level: Hei
 // its water leaves at a lower level. If the site passes, it does so with the patches closed too.
 pub proof fn no_real_pond_passes(inputs: Inputs, cells: [Size], level: Height, cell: Size) {
   ground = inputs.ground()
-  permit = alignment.fit(inputs.permit, inputs.survey.frame)
+  permit = inputs.permitted()
   (outcome, closed) = (run(inputs), patches.close(ground))
 
   require outcome.verdict() is not :violations and is_real_pond(ground, inputs.limits, cells, level)
   require cells.has(cell) and is_judged(permit, ground, cell)
 
-  // These return if `run` does, which makes the same calls.
-  require water.hollows(ground) returns _ and patches.close(ground) returns _
-  require patches.possible_hollows(ground, water.hollows(ground)) returns _
-
   claim water.can_leave(ground, cell, level - 1)
   claim if outcome.verdict() is :passed { water.can_leave(closed, cell, level - 1) }
 
-  pools = water.hollows(ground)
+  pools = inputs.hollows()
   rise = level - 1 - ground.height(cell)
   real_pond_is_over_unlisted_hollows(outcome, :hollow, ground, pools, cells, level, cell)
   water.shallow_water_leaves(ground, pools, cell, rise)
 
   if outcome.verdict() is :passed {
-    held = patches.possible_hollows(ground, pools)
+    held = inputs.possible_hollows()
     real_pond_is_over_unlisted_hollows(outcome, :possible_hollow, ground, held, cells, level, cell)
     patches.shallow_water_leaves(ground, closed, held, cell, rise)
   }

@@ -61,7 +61,7 @@ proof fn sound_ground_holds_no_water(
   ground: Grid,
   waste: [Height?],
   outcome: Outcome,
-  pools: [water.Hollow],
+  pools: [Hollow],
 ) {
   require is_sound_site(limits, permit, ground, waste)
   require outcome.footprint == permit.heights.map(top => top is not none)
@@ -82,7 +82,7 @@ proof fn warning_is_of_water(
   permit: Grid,
   ground: Grid,
   closed: Grid,
-  held: [water.Hollow],
+  held: [Hollow],
 ) {
   found = outcome.found(:possible_hollow)
 

@@ -67,9 +67,6 @@ proof fn sifting_loses_nothing(
   claim every finding in noise { is_noise(finding, limits) }
   claim with_kind(listed + noise, :spike) == with_kind(listed, :spike)
   claim with_kind(listed + noise, :unsurveyed) == with_kind(listed, :unsurveyed)
-  claim every kind: Kind {
-    every finding in with_kind(listed + noise, kind) { with_kind(all, kind).has(finding) }
-  }
 }
 
 // A cell is listed as often as it was found, unless it's in an area that's within the tolerance.
@@ -101,12 +98,16 @@ pub proof fn keeps_areas(
   kind: Kind,
   frame: Frame,
   depths: [Depth],
-  tolerance: Depth,
+  limits: Limits,
 ) {
+  tolerance = limits.tolerance_cm
+
   require is_listing(listed, all, tolerance) and kind.is_fault
   require lists_areas(with_kind(all, kind), frame, depths, 0)
+  require has_area_cores(with_kind(all, kind), frame, limits, depths)
 
   claim lists_areas(with_kind(listed, kind), frame, depths, tolerance)
+  claim has_area_cores(with_kind(listed, kind), frame, limits, depths)
 
   prove every cell, depth in depths {
     Int(depth > tolerance) <= appearances(with_kind(listed, kind), cell) <= Int(depth > 0)
@@ -119,14 +120,19 @@ pub proof fn keeps_hollows(
   listed: [Finding],
   all: [Finding],
   kind: Kind,
+  ground: Grid,
   pools: [water.Hollow],
   footprint: [Bool],
-  tolerance: Depth,
+  limits: Limits,
 ) {
+  tolerance = limits.tolerance_cm
+
   require is_listing(listed, all, tolerance) and kind.is_fault
   require lists_hollows(with_kind(all, kind), pools, footprint, 0)
+  require has_water_cores(with_kind(all, kind), ground, limits)
 
   claim lists_hollows(with_kind(listed, kind), pools, footprint, tolerance)
+  claim has_water_cores(with_kind(listed, kind), ground, limits)
 
   prove every finding in with_kind(all, kind) {
     finding.is_tolerated(tolerance) or with_kind(listed, kind).has(finding)
@@ -142,9 +148,11 @@ pub proof fn keeps_others(
   listed: [Finding],
   all: [Finding],
   kind: Kind,
-  tolerance: Depth,
+  limits: Limits,
   count: Int,
 ) {
+  tolerance = limits.tolerance_cm
+
   require is_listing(listed, all, tolerance) and not kind.is_fault
 
   claim every finding in with_kind(listed, kind) { with_kind(all, kind).has(finding) }

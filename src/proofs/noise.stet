@@ -38,8 +38,7 @@ proof fn unlisted_area_is_shallow(outcome: Outcome, kind: Kind, depths: [Depth],
   (frame, limits) = (outcome.frame, outcome.limits)
 
   require lists_none(outcome, kind) and cell < depths.size
-  require lists_areas(outcome.found(kind), frame, depths, limits.tolerance_cm)
-  require has_area_cores(outcome.found(kind), frame, limits, depths)
+  require outcome.finds_areas(kind, depths)
 
   claim depths[cell] <= outcome.allowance(kind, cell)
   claim if kind is :thin_cover {
@@ -62,15 +61,14 @@ proof fn unlisted_hollow_is_shallow(
   outcome: Outcome,
   kind: Kind,
   ground: Grid,
-  pools: [water.Hollow],
+  pools: [Hollow],
   cell: Size,
 ) {
   (found, limits) = (outcome.found(kind), outcome.limits)
   highest = ground.height(cell) + outcome.allowance(kind, cell)
 
   require lists_none(outcome, kind) and every hollow in pools { water.is_sheet(ground, hollow) }
-  require lists_hollows(found, pools, outcome.footprint, limits.tolerance_cm)
-  require has_water_cores(found, ground, limits) and outcome.footprint.get(cell) == true
+  require outcome.finds_hollows(kind, ground, pools) and outcome.footprint.get(cell) == true
 
   claim every hollow in pools {
     if hollow.cells.has(cell) { hollow.level <= highest }
@@ -102,8 +100,7 @@ proof fn unlisted_area_is_small(
   (frame, limits) = (outcome.frame, outcome.limits)
 
   require lists_none(outcome, kind) and ground.frame == frame and depths.size == ground.heights.size
-  require lists_areas(outcome.found(kind), frame, depths, limits.tolerance_cm)
-  require has_area_cores(outcome.found(kind), frame, limits, depths)
+  require outcome.finds_areas(kind, depths)
   require is_stretch(ground, cells) and cores.is_too_large(frame, limits, cells)
 
   claim any cell in cells { depths[cell] <= limits.tolerance_cm }
@@ -182,7 +179,7 @@ proof fn real_pond_is_over_unlisted_hollows(
   outcome: Outcome,
   kind: Kind,
   ground: Grid,
-  pools: [water.Hollow],
+  pools: [Hollow],
   cells: [Size],
   level: Height,
   cell: Size,
@@ -190,8 +187,7 @@ proof fn real_pond_is_over_unlisted_hollows(
   (found, limits) = (outcome.found(kind), outcome.limits)
 
   require lists_none(outcome, kind) and every hollow in pools { water.is_sheet(ground, hollow) }
-  require lists_hollows(found, pools, outcome.footprint, limits.tolerance_cm)
-  require has_water_cores(found, ground, limits) and is_real_pond(ground, limits, cells, level)
+  require outcome.finds_hollows(kind, ground, pools) and is_real_pond(ground, limits, cells, level)
   require cells.has(cell) and outcome.footprint.get(cell) == true
 
   claim every hollow in pools {
