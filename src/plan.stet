@@ -23,6 +23,8 @@ const shade_count = 16
 // do its first cores.
 const labels_per_kind = 20
 
+const spill_color = "navy"
+
 table color(kind: Kind) -> Str {
   :overfill        => "#d7301f"
   :steep_face      => "#f29e0c"
@@ -46,10 +48,15 @@ pub fn svg(survey: Grid, outcome: Outcome) -> Text {
     for index, finding in found {
       rows = finding.core_rows(kind.label(index))
       shapes.push(shape(frame, finding, kind.label(index), is_pale: not rows.is_empty()))
-      if index < labels_per_kind { marks.add_finding(finding, kind.label(index)) }
+      mark = if index < labels_per_kind {
+        some(marks.add_finding(finding, kind.label(index)))
+      } else {
+        none
+      }
+
       for (name, core) in rows {
         shapes.push(shape(frame, core, name, is_pale: false))
-        if cores_drawn < labels_per_kind { marks.add_core(finding, core, name) }
+        if cores_drawn < labels_per_kind { marks.add_core(finding, mark, core, name) }
         cores_drawn += 1
       }
     }
@@ -60,7 +67,7 @@ pub fn svg(survey: Grid, outcome: Outcome) -> Text {
   (legend_parts, legend_height) = legend(outcome, frame)
   (width, height) = (plan_size + 2 * margin, margin + legend_y + legend_height)
   page: Html = """
-    <svg xmlns="http://www.w3.org/2000/svg" width="{width}" height="{height}" font-family="sans-serif" font-size="14">
+    <svg xmlns="http://www.w3.org/2000/svg" width="{width}" height="{height}" font-family="sans-serif" font-size="{font_size}">
     <rect width="100%" height="100%" fill="white"/>
     <g transform="translate({margin} {margin})">
     <g transform="scale({cell_pixels(frame)})" shape-rendering="crispEdges">{shapes}</g>
@@ -179,7 +186,8 @@ fn shape(frame: Frame, finding: Finding, name: Str, is_pale: Bool) -> Html {
 
 // Returns the legend and its height. It has rows of keys, and then a caption.
 fn legend(outcome: Outcome, frame: Frame) -> (List<Html>, Int) {
-  keys = outcome.kinds_shown().map(kind => (color(kind), kind.heading)) + [("navy", "Spill point")]
+  keys =
+    outcome.kinds_shown().map(kind => (color(kind), kind.heading)) + [(spill_color, "Spill point")]
   caption_y = legend_top + keys.size.ceil_div(keys_per_row) * legend_row_height
   var parts: List<Html> = [
     "<text y='{caption_y}'>{units.describe(frame)}. North is up, and higher ground is lighter.</text>",
