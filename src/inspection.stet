@@ -82,17 +82,19 @@ pub fn run(inputs: Inputs) -> Outcome {
   footprint = permit.heights.map(top => top is not none)
   lone = spikes.find(inputs.survey, limits)
   ground = spikes.set_aside(inputs.survey, lone)
-  judged = clip(ground, footprint)
-  past = history.review(inputs.waste, inputs.earlier, ground, footprint, limits)
-
-  set_aside = lone.map(spike => findings.from_spike(spike, past.has_seen(spike)))
   overfilled = overfilled_areas(ground, permit, limits)
-  steep = steep_faces(judged, limits)
-  thin = thin_cover(judged, past.waste, limits)
+
+  // Water takes the most memory, so it's worked out before the grids below are made.
   open = water.hollows(ground)
   pooled = findings.from_hollows(:hollow, ground, open, footprint, limits)
   held = patches.possible_hollows(ground, open)
   possible = findings.from_hollows(:possible_hollow, ground, held, footprint, limits)
+
+  judged = clip(ground, footprint)
+  steep = steep_faces(judged, limits)
+  past = history.review(inputs.waste, inputs.earlier, ground, footprint, limits)
+  thin = thin_cover(judged, past.waste, limits)
+  set_aside = lone.map(spike => findings.from_spike(spike, past.has_seen(spike)))
   unsurveyed = gaps.in_footprint(inputs.survey, inputs.permit)
 
   proof spikes_become_findings(set_aside, lone, inputs.survey, limits, ground)
