@@ -74,8 +74,15 @@ pub spec fn is_clear(
 }
 
 // The island has to be in one piece, with surveyed ground all around it.
-pub fn may_be_bank(edit splitter: Splitter, survey: Grid, limits: Limits, island: [Size]) -> Bool {
+pub fn may_be_bank(
+  edit splitter: Splitter,
+  survey: Grid,
+  limits: Limits,
+  island: [Size],
+  members: Set<Size>,
+) -> Bool {
   proved require splitter.frame == survey.frame
+  proved require every cell: Size { members.has(cell) == island.has(cell) }
   proved require every cell in island {
     cell < survey.heights.size and not survey.frame.is_edge(cell)
   }
@@ -83,7 +90,6 @@ pub fn may_be_bank(edit splitter: Splitter, survey: Grid, limits: Limits, island
   claim splitter.frame == survey.frame
   claim result or is_no_bank(survey, limits, island)
 
-  members = Set.of(island)
   has_low_cell(survey, limits, island, members, 1)
     or has_low_cell(survey, limits, island, members, survey.frame.columns)
     or has_yard(edit splitter, island, members)

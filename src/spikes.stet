@@ -5,7 +5,7 @@
 // Anything in doubt stays in the survey, since setting it aside could hide a violation.
 part proofs/spikes
 
-import ./areas { Area, Depth, Measurement, Splitter, appearances }
+import ./areas { Area, Measurement, Splitter, appearances }
 import ./banks
 import ./grid { Frame, Grid, Height, touching }
 import ./site { Limits }
@@ -92,7 +92,7 @@ pub fn find(survey: Grid, limits: Limits) -> List<Spike> {
 
   claim every cell in 0..survey.heights.size { appearances(result, cell) <= 1 }
 
-  var found = List<Spike>(), depths = List.filled(survey.heights.size, Depth(0))
+  var found = List<Spike>()
   islands = walled_islands(survey, limits)
   var splitter = Splitter(survey.frame)
   for done, cells in islands {
@@ -100,24 +100,18 @@ pub fn find(survey: Grid, limits: Limits) -> List<Spike> {
       appearances(found, cell) <= appearances(islands[..done], cell)
     }
 
-    (direction, base) = surroundings(survey, cells) else continue
+    members = Set.of(cells)
+    (direction, base) = surroundings(survey, cells, members) else continue
 
     // A vehicle doesn't make a hole, and noise doesn't make a wide one.
     if direction is :down and cells.size > 1 { continue }
-    if direction is :up and banks.may_be_bank(edit splitter, survey, limits, cells) { continue }
-    for at, cell in cells {
-      invariant every i in 0..at { depths[cells[i]] == (survey.height(cells[i]) - base).abs() }
-
-      depths[cell] = (survey.reading(cell) - base).abs()
+    if direction is :up and banks.may_be_bank(edit splitter, survey, limits, cells, members) {
+      continue
     }
 
     proof walled_island_is_lone(survey, limits, cells, direction)
-    found.push(Spike {
-      measurement: areas.measure(survey.frame, cells, depths),
-      cells,
-      direction,
-      base,
-    })
+    measurement = areas.measure_by(survey.frame, cells, cell => (survey.reading(cell) - base).abs())
+    found.push(Spike { cells, direction, base, measurement })
   }
 
   found
@@ -239,7 +233,8 @@ fn is_small(frame: Frame, cells: [Size], limits: Limits) -> Bool {
 
 // Returns which way an island sticks out, and its base. Returns none if it's beside a gap or the
 // edge, or if it's a ledge between higher and lower ground.
-fn surroundings(survey: Grid, island: [Size]) -> (Direction, Height)? {
+fn surroundings(survey: Grid, island: [Size], members: Set<Size>) -> (Direction, Height)? {
+  proved require every cell: Size { members.has(cell) == island.has(cell) }
   proved require every cell in island { survey.has_reading(cell) }
 
   claim if result is some((side, _)) {
@@ -252,7 +247,6 @@ fn surroundings(survey: Grid, island: [Size]) -> (Direction, Height)? {
     }
   }
 
-  members = Set.of(island)
   var ring = Map<Size, Height>(), direction: Direction? = none
   for at, cell in island {
     invariant every other, height in ring {
