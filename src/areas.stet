@@ -74,8 +74,6 @@ pub fn joined(frame: Frame, marked: [Bool], joins: fn(Size, Size) -> Bool) -> Li
       appearances(found, cell) + Int(waiting[cell]) == Int(marked[cell])
     }
 
-    invariant every cell in 0..start { not waiting[cell] }
-
     invariant every cell in 0..marked.size {
       if marked[cell] and not waiting[cell] { is_finished(frame, cell, waiting, joins) }
     }
@@ -110,7 +108,6 @@ pub fn Splitter.split(edit self, cells: [Size]) -> List<List<Size>> {
   claim every piece in result { is_piece_of(@frame, piece, cells) }
 
   for done, cell in cells {
-    invariant every each in 0..@waiting.size { @waiting[each] == cells[..done].has(each) }
     invariant every each in cells[..done] { each < @waiting.size }
 
     @waiting[cell] = true

@@ -147,7 +147,6 @@ pub fn close(ground: Grid) -> Grid {
   var heights = copy ground.heights
   patches = areas.connected(ground.frame, ground.heights.map(height => height is none))
   for done, patch in patches {
-    invariant heights.size == ground.heights.size
     invariant every cell in 0..heights.size {
       if appearances(patches[..done], cell) > 0 {
         not ground.has_reading(cell) and is_supposed(ground, cell, heights[cell])

@@ -136,7 +136,6 @@ pub proof fn spike_stands_out(
     banks.clear_cell_is_above_ground(survey, limits, cells, cell)
   } else {
     prove survey.frame.are_touching(cell, cell - 1) and not cells.has(cell - 1)
-    prove is_around(survey, cells, cell - 1) and stands_out(survey, cell, cell - 1, direction) > 0
   }
 }
 

@@ -145,7 +145,6 @@ pub proof fn no_gap_passes(inputs: Inputs) {
   if unsurveyed.size > 0 {
     cell = unsurveyed[0].cells[0]
     prove appearances(unsurveyed, cell) > 0
-    prove inputs.permit.has_reading(cell) and not was_surveyed(inputs.survey, inputs.permit, cell)
   }
 }
 

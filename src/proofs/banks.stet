@@ -147,11 +147,10 @@ proof fn clear_cell_is_above_an_end(
 
   claim is_above_ground(survey, island, cell)
 
+  // The line is nowhere below its lower end, and the ground at each end touches the run.
   prove survey.height(cell) > min(survey.height(first - 1), survey.height(first + length))
   prove is_in(island, first + 0 * 1) and is_in(island, first + (length - 1) * 1)
   prove island.has(first) and island.has(last)
-  prove frame.are_touching(first, first - 1)
-  prove frame.are_touching(last, first + length)
 }
 
 // The run takes in `cell`, and the ground at both of its ends is in the same row.

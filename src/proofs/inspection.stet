@@ -98,10 +98,4 @@ proof fn warning_is_of_water(
   prove any hollow in held {
     findings.counts(hollow, outcome.footprint, outcome.limits.tolerance_cm)
   }
-
-  prove every hollow in held {
-    every cell in hollow.cells {
-      ground.has_reading(cell) and water.is_trapped(closed, cell, 1)
-    }
-  }
 }

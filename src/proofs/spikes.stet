@@ -40,27 +40,10 @@ spec fn faces_one_way(survey: Grid, island: [Size], cell: Size, direction: Direc
   }
 }
 
-proof fn high_step_is_wall(frame: Frame, limits: Limits, step: Int) {
-  require step >= wall_height(frame, limits)
-
-  claim step > 0 and is_wall(frame, limits, step)
-}
-
 proof fn walled_island_is_lone(survey: Grid, limits: Limits, island: [Size], direction: Direction) {
   require is_walled_island(survey, limits, island) and (island.size == 1 or direction is :up)
   require every cell in island { faces_one_way(survey, island, cell, direction) }
   require direction is :down or banks.is_no_bank(survey, limits, island)
 
   claim is_lone(survey, limits, island, direction)
-
-  prove every cell in island {
-    every other in 0..survey.heights.size {
-      if survey.frame.are_touching(cell, other) and not island.has(other) {
-        step = stands_out(survey, cell, other, direction)
-        step > 0 and is_wall(survey.frame, limits, step)
-      }
-    }
-  } by {
-    high_step_is_wall(survey.frame, limits, stands_out(survey, cell, other, direction))
-  }
 }
