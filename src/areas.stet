@@ -10,7 +10,8 @@ pub data Measurement {
   volume: i128,  // In cubic centimeters.
 }
 
-// Anything that's made of cells, such as a hollow, a spike or a finding.
+// Anything that's made of cells, such as a hollow, a spike or a finding. Only claims use this.
+// `Cell` is always Size, but a plain list can only be given a line for every type of item.
 pub trait Area {
   type Cell
   members(self) -> [Self.Cell]

@@ -215,7 +215,10 @@ fn walled_islands(survey: Grid, limits: Limits) -> List<List<Size>> {
     }
   }
 
-  areas.connected(frame, is_loose).filter(island => is_small(frame, island, limits))
+  islands = areas.connected(frame, is_loose)
+  small = islands.filter(island => is_small(frame, island, limits))
+  prove every cell in 0..is_loose.size { appearances(small, cell) <= appearances(islands, cell) }
+  small
 }
 
 // The least step that's a wall. On a coarse grid, a permitted slope may climb more than the spike
